@@ -1,0 +1,49 @@
+# Notes
+
+## Open questions
+The brief doesn't settle these. Each says what the app does until the owner decides.
+
+- **When is a move finished?** When it's withdrawn, or when it's approved and its start date has come. One that was sent back, or whose date passed unsigned, still holds its addresses.
+- **May a move start before one that's already approved for the same round?** No. It would change slot numbers in instructions that may have been printed. It can start on the same day or later.
+- **Does sending a request back clear its signatures?** Yes, even if it's then sent again unchanged.
+- **Does approving one move clear the signatures on another for the same round?** No. Its figures are redrawn, and it can't be signed further if the frame is now too full, or the place that was chosen has gone.
+- **Can an approval be undone?** No. Once the move has started, the stretch can be handed back by a new request.
+- **Are the rounds themselves secret?** No. Everyone in the office can see who delivers where on any day, so a carrier can see the result of an approved move between two other rounds, though never its request.
+
+## Rules that always hold
+1. Every address belongs to exactly one round on any day.
+2. A round changes only by an approved move, from that move's start date. Today and the past are never rewritten.
+3. No round has more addresses than its frame has slots.
+4. A request that overlaps another unfinished move is refused, and neither is altered.
+5. Only a round's carrier can ask to hand over its addresses, and only they can change that request.
+6. Changing the addresses or the date clears all signatures.
+7. Nobody signs out of turn: first the receiving carrier, then a sorting lead, and last a supervisor. Nobody signs in another's name.
+8. Nobody approves their own request or signs one twice, even if their job or round has changed since.
+9. A move is approved only with all three signatures, and goes where the receiving carrier chose.
+10. Only the person whose turn it is can send a request back, and they have to give a reason.
+11. An approved or withdrawn request stays that way, and nothing is ever taken out of a request's history.
+12. Carriers see only the requests that touch their rounds.
+13. Only a supervisor or an admin says who walks a round.
+
+| Who | Sees | Does |
+|-|-|-|
+| A visitor | The sign-in form | Nothing. Accounts are by invitation |
+| A carrier | Every round, and the requests that touch theirs | Asks to hand over a stretch, changes or withdraws that request, and signs for a stretch that they'd receive |
+| A sorting lead | Every round and request | Confirms that the frame has room, and records that the labels have been moved |
+| A supervisor | Every round, request and account | Signs last, withdraws any open request, invites carriers and gives out rounds |
+| An admin | Every round, request and account | Gives out jobs and rounds, and loads the sample staff. Signs nothing |
+
+## Other rules
+- A stretch is a run of house numbers on one street, on both sides of it.
+- A start date is from tomorrow to 90 days ahead, by the office's clock, which keeps UK time.
+- A request whose start date has come can't be signed until its author gives it a new date.
+- A round keeps at least one address.
+- A request goes to a round that someone else walks. To offer the stretch to a different round, withdraw it and ask again.
+- Changing only a request's note keeps its signatures.
+- A stretch that doesn't fit the frame can be asked for and agreed to, since another move may make room. It can't be confirmed or approved.
+- The target for a round is 3 hours. Going over it is shown, and doesn't stop a move.
+- A frame has one slot for each address, in walking order from the top left, with no gaps.
+- Until the receiving carrier chooses a place, the figures show the quickest one, and say so.
+- A round has at most one carrier, and a carrier may cover several. Requests follow the round, so a new carrier sees its old ones, and may withdraw an open one that would give its addresses away.
+- Someone who is disabled, or stops being a carrier, loses their rounds.
+- A move starts on its date whether or not anyone has recorded that the labels were moved.
