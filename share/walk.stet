@@ -1,0 +1,72 @@
+// A walk is a round's addresses in the order that they're delivered. It begins and ends at the
+// office.
+import ./paths
+import ./round { Round }
+import ./town { Address, Street }
+
+pub type Walk = List<Address>
+
+pub const target_minutes = 180
+pub const meters_a_minute = 80
+
+// How each round was walked before any move.
+pub fn opening_walk(round: Round) -> Walk {
+  streets: List<Street> = match round {
+    :minster => [:market, :castle, :abbey, :glebe, :church, :vicarage]
+    :orchards => [:station, :kiln, :pippin, :orchard, :bramley, :russet, :mill]
+    :riverside => [:bridge, :tannery, :weir, :ferry, :quay]
+    :commons => [:high, :school, :sheep, :pound, :common, :forge]
+  }
+
+  town.addresses_on(streets)
+}
+
+pub fn meters(walk: [Address]) -> Int {
+  var total = 0, here = paths.office
+  for address in walk {
+    next = paths.spot_of(address)
+    total += paths.shortest_way(here, next).meters
+    here = next
+  }
+
+  total + paths.shortest_way(here, paths.office).meters
+}
+
+// Each part is in minutes, and is rounded up by itself, so that the figures on a screen add up.
+pub data Timing { on_foot: Int, at_doors: Int }
+
+pub fn Timing.total(self) -> Int { @on_foot + @at_doors }
+
+pub fn timing(walk: [Address]) -> Timing {
+  Timing {
+    on_foot: meters(walk).ceil_div(meters_a_minute),
+    at_doors: walk.sum(address => address.street.premises.door_seconds).ceil_div(60),
+  }
+}
+
+// A part of a walk that goes from door to door along one street, in either direction. `at` is its
+// position in the walk.
+pub data Leg { key at: Int, first: Address, last: Address }
+
+pub fn Leg.size(self) -> Int { (@last.number - @first.number).abs() + 1 }
+
+pub fn Leg.title(self) -> Text {
+  town.title_of_run(@first.street, @first.number, @last.number)
+}
+
+pub fn legs(walk: [Address]) -> List<Leg> {
+  var found = List<Leg>()
+  for at, address in walk {
+    if at > 0 and are_neighbors(walk[at - 1], address) {
+      found[found.size - 1].last = address
+    } else {
+      found.push(Leg { at, first: address, last: address })
+    }
+  }
+
+  found
+}
+
+pub fn are_neighbors(a: Address, b: Address) -> Bool {
+  a.street == b.street and (a.number - b.number).abs() == 1
+}
