@@ -1,0 +1,59 @@
+// What moving a stretch does to the two walks.
+import ./town { Address, Stretch }
+import ./walk { Walk }
+
+pub data Walks { giver: Walk, receiver: Walk }
+
+// Where a stretch goes in the receiver's walk. With no `after` it comes first, and if it
+// `is_reversed` it's walked from its highest number down.
+pub data Placement { after: Address?, is_reversed: Bool }
+
+// This is none if the address that the stretch should follow isn't on that walk.
+pub fn Placement.position_in(self, receiver: [Address]) -> Size? {
+  previous = @after else return 0
+  (try receiver.find(previous)) + 1
+}
+
+pub fn hand_over(before: Walks, stretch: Stretch, placement: Placement) -> Walks {
+  // No address is lost, and none is delivered twice.
+  claim is_permutation(result.giver + result.receiver, before.giver + before.receiver)
+
+  // The giver loses just the stretch, and walks the rest in the same order.
+  claim result.giver == before.giver.filter(address => not stretch.has(address))
+
+  at = placement.position_in(before.receiver) else panic("that place isn't on the receiver's walk")
+  var moved = before.giver.filter(address => stretch.has(address))
+  moved.sort_by(address => if placement.is_reversed { -address.number } else { address.number })
+  Walks {
+    giver: before.giver.filter(address => not stretch.has(address)),
+    receiver: before.receiver[..at] + moved + before.receiver[at..],
+  }
+}
+
+// The natural places for a stretch, which are the start of the walk and the end of each leg.
+pub fn gaps(receiver: [Address]) -> List<Address?> {
+  var found: List<Address?> = [none]
+  for leg in walk.legs(receiver) { found.push(leg.last) }
+  found
+}
+
+// Of equally short walks, these two choose the earliest place and the rising numbers.
+pub fn quickest_placement(before: Walks, stretch: Stretch) -> Placement {
+  choices = gaps(before.receiver).map(after => quickest_after(before, stretch, after))
+  choices.min_by(placement => meters_with(before, stretch, placement))
+    else panic("every walk has a start")
+}
+
+pub fn quickest_after(before: Walks, stretch: Stretch, after: Address?) -> Placement {
+  rising = Placement { after, is_reversed: false }
+  falling = Placement { after, is_reversed: true }
+  if meters_with(before, stretch, falling) < meters_with(before, stretch, rising) {
+    falling
+  } else {
+    rising
+  }
+}
+
+fn meters_with(before: Walks, stretch: Stretch, placement: Placement) -> Int {
+  walk.meters(hand_over(before, stretch, placement).receiver)
+}

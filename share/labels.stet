@@ -1,0 +1,46 @@
+// The instructions for moving the slot labels. They're in an order that never puts a label into a
+// slot that still has one.
+import ./handover { Walks }
+import ./town { Address }
+
+// In the order that they're done: the receiver's labels shift along to open a gap, the stretch's
+// labels are carried over, and the giver's shift back to close the gap that's left.
+pub type Operation = open_gap | carry_over | close_gap
+
+// `from` and `to` are slots.
+pub data LabelMove { address: Address, from: Int, to: Int }
+
+pub data Instruction { key operation: Operation, labels: List<LabelMove> }
+
+// An operation that has no labels to move is left out.
+pub fn instructions(before: Walks, after: Walks) -> List<Instruction> {
+  all = [
+    Instruction {
+      operation: :open_gap,
+      labels: shifted(before.receiver, after.receiver).reversed(),
+    },
+    Instruction { operation: :carry_over, labels: common_labels(before.giver, after.receiver) },
+    Instruction { operation: :close_gap, labels: shifted(before.giver, after.giver) },
+  ]
+
+  all.filter(instruction => not instruction.labels.is_empty())
+}
+
+fn shifted(before: [Address], after: [Address]) -> List<LabelMove> {
+  common_labels(before, after).filter(label => label.from != label.to)
+}
+
+// The labels that both frames have, in the order of `target`.
+fn common_labels(source: [Address], target: [Address]) -> List<LabelMove> {
+  // Each label is taken from the slot that it's in, and put in the one where it belongs.
+  claim every label in result {
+    source.get(label.from) == label.address and target.get(label.to) == label.address
+  }
+
+  var labels = List<LabelMove>()
+  for to, address in target {
+    if source.find(address) is some(from) { labels.push(LabelMove { address, from, to }) }
+  }
+
+  labels
+}
