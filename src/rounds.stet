@@ -1,14 +1,49 @@
 // The rounds, which everyone in the office may see, and who walks each.
-import server/backend { User }
+import calls { Edit }
+import time { Date }
+import server/backend { Now, Staff, Tx, User }
 import ../share/round { Round }
+import ../share/walk { Walk }
 import ./account
+import ./calendar
+import ./roles
 import ./state { State }
 
 pub data Carrier { key id: Text, name: Text }
-pub data RoundPlan { key round: Round, carrier: Carrier? }
+pub data RoundPlan { key round: Round, carrier: Carrier?, walk: Walk }
+pub data DayPlan { day: Date, today: Date, rounds: List<RoundPlan> }
 
-export query list(_user: User, db: State) -> List<RoundPlan> {
-  Round.all.map(round => RoundPlan { round, carrier: carrier_of(db, round) })
+// With no `day`, this gives today's.
+export query plan(_user: User, db: State, now: Now, day: Date?) -> DayPlan {
+  today = calendar.today(now)
+  rounds = Round.all.map(round => RoundPlan {
+    round,
+    carrier: carrier_of(db, round),
+    walk: db.walk_on(round, day else today),
+  })
+
+  DayPlan { day: day else today, today, rounds }
+}
+
+export mutation assign(
+  _: Staff,
+  edit db: State,
+  edit tx: Tx,
+  round: Round,
+  carrier_id: Edit<Text?>,
+) -> Text? {
+  id = carrier_id.over(db.carrier_id(round)) else {
+    db.carriers.remove(round.number)
+    return none
+  }
+
+  member = tx.members.get(id) else fail calls.invalid("That person no longer has an account.")
+  if member.disabled or roles.with_rank(member.role) is not :carrier {
+    fail calls.invalid("Only a carrier who still works here can have a round.")
+  }
+
+  db.carriers.put(round.number, id)
+  id
 }
 
 pub fn carrier_of(db: State, round: Round) -> Carrier? {

@@ -3,11 +3,11 @@ import ../../src/rounds
 import ./layout { Layout }
 
 view RoundsScreen() at "/" in Layout {
-  live plans = await Server.rounds.list()
+  live today = await Server.rounds.plan(none)
 
   <h1>"Rounds"</h1>
   <ul class="list">
-    for plan in @plans {
+    for plan in @today.rounds {
       <li>"{plan.round.title()}: {plan.carrier?.name else "no carrier"}"</li>
     }
   </ul>

@@ -1,0 +1,17 @@
+// The office's days, which follow UK time wherever the server or a browser is.
+import time { Date }
+import tzdata
+
+pub fn today(now: Moment) -> Date {
+  zone = tzdata.load("Europe/London") else panic("tzdata has London")
+  zone.to_local(now).date
+}
+
+pub fn days_after(day: Date, days: Int) -> Date {
+  day.plus_days(days) else panic("the clock is past the year 9999")
+}
+
+test "the day turns at the office's midnight, in summer and in winter" {
+  expect "{today(time.parse("2027-06-30T23:30:00Z") else never)}" == "2027-07-01"
+  expect "{today(time.parse("2027-01-30T23:30:00Z") else never)}" == "2027-01-30"
+}
