@@ -1,24 +1,33 @@
 // What the server saves, and the rules that it follows. Rows are held in memory, and each change is
 // synced to a log on disk before the reply is sent.
+part rules
+
 import time { Date }
 import server/members
+import server/private_rows { Private }
 import server/saved_state
 import server/store
 import ../share/frame
+import ../share/handover { Walks }
 import ../share/round { Round }
+import ../share/town { Stretch }
 import ../share/walk { Walk }
+import ./calendar
 import ./edition { Edition }
+import ./move { Move }
 import ./roles { Role }
 
 // A form shows the message that follows each `where`.
 pub type UserName = Text
   where not it.is_blank() and it.char_count() <= 100, "Enter a name of up to 100 characters."
 
+// Everyone in the office may see all of this but `moves`, which they read through access.stet.
 pub type State {
   // By user id. Show these to others, and not email addresses.
   pub names: store.Table<Text, UserName> = store.Table(),
   pub carriers: store.Table<Int, Text> = store.Table(),           // user ids, by the round's number
   pub editions: store.Table<Int, List<Edition>> = store.Table(),  // likewise, and oldest first
+  pub moves: store.Table<Text, Private<Move>> = store.Table(),    // by id
 }
 
 pub State is store.Tables
@@ -43,7 +52,7 @@ pub State is saved_state.Stored {
   // This runs after every change, whichever mutation or job made it. If a rule is broken, nothing
   // is saved. Each `proved require` has the prover show that no mutation can break its rule.
   fn rules(before: State, after: State, edit tx: saved_state.Tx) {
-    State { names, carriers, editions: _ } = after
+    State { names, carriers, editions, moves: _ } = after
     is_staff = tx.role >= Role.supervisor.rank()
 
     only_own_name = names.all_changes(before.names, (member_id, _, _) => member_id == tx.user_id)
@@ -52,6 +61,72 @@ pub State is saved_state.Stored {
     same_carriers = carriers.all_changes(before.carriers, (_, _, _) => false)
     kept_carriers = tx.keeps_rule("only staff say who walks a round", is_staff or same_carriers)
     proved require kept_carriers
+
+    actor = Actor { id: tx.user_id, rank: tx.role }
+    today = calendar.today(tx.now)
+
+    kept_authors = tx.keeps_rule(
+      "only a round's carrier makes or changes a request for it",
+      after.all_changed_moves(before, (_, was, now) => is_authors_work(before, actor, was, now)),
+    )
+    proved require kept_authors
+
+    kept_apart = tx.keeps_rule(
+      "a request doesn't overlap another unfinished move",
+      after.all_changed_moves(before, (id, was, now) => {
+        stretch = now.proposal.stretch
+        was?.proposal.stretch == stretch or after.overlapping_move(id, stretch, today) is none
+      }),
+    )
+    proved require kept_apart
+
+    kept_clearing = tx.keeps_rule(
+      "changing the addresses or the date clears all signatures",
+      after.all_changed_moves(before, (_, was, now) => is_unsigned_if_changed(was, now)),
+    )
+    proved require kept_clearing
+
+    kept_independence = tx.keeps_rule(
+      "nobody signs their own request, or signs twice",
+      after.all_changed_moves(before, (_, was, now) => is_signer_independent(was, now)),
+    )
+    proved require kept_independence
+
+    kept_turns = tx.keeps_rule(
+      "nobody signs out of turn",
+      after.all_changed_moves(before, (_, was, now) => is_signed_in_turn(before, actor, was, now)),
+    )
+    proved require kept_turns
+
+    kept_stops = tx.keeps_rule(
+      "only the right person sends back or withdraws a request",
+      after.all_changed_moves(before, (_, was, now) => is_stopped_rightly(before, actor, was, now)),
+    )
+    proved require kept_stops
+
+    kept_record = tx.keeps_rule(
+      "a decision is final, and history isn't rewritten",
+      after.all_changed_moves(before, (_, was, now) => is_record_kept(was, now)),
+    )
+    proved require kept_record
+
+    kept_approvals = tx.keeps_rule(
+      "an approval moves the stretch as it was signed",
+      after.all_changed_moves(before, (id, was, now) => {
+        was?.status == :approved
+          or now.status != :approved
+          or is_carried_out(before, after, id, now)
+      }),
+    )
+    proved require kept_approvals
+
+    kept_editions = tx.keeps_rule(
+      "a round changes only by an approval, and only in the future",
+      editions.all_changes(before.editions, (number, was, now) => {
+        is_approved_edition(before, after, number, was else [], now else [], today)
+      }),
+    )
+    proved require kept_editions
   }
 
   // These are checked after every change too, and on the rows that a new release starts with.
@@ -75,6 +150,14 @@ pub fn State.walk_on(self, round: Round, day: Date) -> Walk {
   edition.walk_on(round, @editions_of(round), day)
 }
 
+// The two rounds' walks once every approved move has started, which is what a new move builds on.
+pub fn State.final_walks(self, from: Round, to: Round) -> Walks {
+  Walks {
+    giver: edition.final_walk(from, @editions_of(from)),
+    receiver: edition.final_walk(to, @editions_of(to)),
+  }
+}
+
 // The rounds only change on a day when an edition starts, so those are the days to check.
 fn State.is_town_always_covered(self) -> Bool {
   days = Round.all.flat_map(round => @editions_of(round).map(it => it.starts_on))
@@ -83,4 +166,47 @@ fn State.is_town_always_covered(self) -> Bool {
 
 fn State.do_rounds_always_fit(self) -> Bool {
   Round.all.all(round => @editions_of(round).all(it => it.walk.size <= frame.capacity(round)))
+}
+
+// This is private to the module, so that only the rules and the search below can use it.
+fn opened(stored: Private<Move>) -> Move {
+  stored.read(private_rows.read_as(stored.owner)) else panic("a row's owner can read it")
+}
+
+// The id of an unfinished move, other than `own_id`, that has some of the stretch's addresses.
+pub fn State.overlapping_move(self, own_id: Str, stretch: Stretch, today: Date) -> Text? {
+  claim (result is none) == every id: Text {
+    if id != own_id and @moves.row(id) is some(stored) {
+      not is_in_the_way(opened(stored), stretch, today)
+    }
+  }
+
+  for row in @moves.all() {
+    if row.key() != own_id and is_in_the_way(opened(row.value()), stretch, today) {
+      return row.key()
+    }
+  }
+
+  none
+}
+
+fn is_in_the_way(other: Move, stretch: Stretch, today: Date) -> Bool {
+  other.is_unfinished(today) and other.proposal.stretch.overlaps(stretch)
+}
+
+pub fn State.save_move(edit self, id: Str, saved: Move) {
+  @moves.put(id, Private(saved.author_id, saved))
+}
+
+// Adds the move to both of its rounds, from its start date.
+pub fn State.carry_out(edit self, id: Str, approved: Move) {
+  Move { from, to, proposal, .. } = approved
+  placement = approved.placement else panic("the first signature came with a place")
+  walks = handover.hand_over(@final_walks(from, to), proposal.stretch, placement)
+  @add_edition(from, Edition { move_id: id, starts_on: proposal.starts_on, walk: walks.giver })
+  @add_edition(to, Edition { move_id: id, starts_on: proposal.starts_on, walk: walks.receiver })
+}
+
+fn State.add_edition(edit self, round: Round, added: Edition) {
+  @editions.put(round.number, @editions_of(round) + [added])
 }

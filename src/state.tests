@@ -1,14 +1,52 @@
 // These tests break each rule in `State.rules` on purpose. The mutations never do, so nothing else
 // would notice if a rule were weakened or removed.
 import ../share/walk { opening_walk }
-import ./move { march }
+import ./move { march, mill_lane, signed_move, after_bridge_street }
 
-fn is_allowed(before: State, user_id: Str, role: Role, make_edit: fn(edit State)) -> Bool {
-  var after = copy before, tx = saved_state.fake_tx(user_id, Moment.epoch(), role.rank())
+table role_of(name: Str) -> Role {
+  "lena"  => :sorting_lead
+  "sam"   => :supervisor
+  "admin" => :admin
+  else    => :carrier
+}
+
+// Returns the name of the first rule that the edit breaks, or "" if it breaks none.
+fn broken_rule(
+  before: State,
+  user_id: Str,
+  role: Role,
+  day: Int = 1,
+  make_edit: fn(edit State),
+) -> Text {
+  var after = copy before, tx = saved_state.fake_tx(user_id, march(day).start_of_day(), role.rank())
   make_edit(edit after)
   saved_state.run_rules(before, after, edit tx)
-  tx.broken_rule is none
+  if tx.broken_rule is some(rule) { "{rule.text()}" } else { "" }
 }
+
+fn is_allowed(before: State, user_id: Str, role: Role, make_edit: fn(edit State)) -> Bool {
+  broken_rule(before, user_id, role, make_edit).is_empty()
+}
+
+// Priya walks Orchards and Tom walks Riverside.
+fn office_with(saved: Move?) -> State {
+  var db = State {}
+  db.carriers.put(2, "priya")
+  db.carriers.put(3, "tom")
+  if saved is some(existing) { db.save_move("m", existing) }
+  db
+}
+
+// The rule that someone breaks by saving `now` in place of `was`.
+fn saving(user_id: Str, was: Move?, now: Move, role: Role? = none) -> Text {
+  broken_rule(office_with(was), user_id, role else role_of(user_id), db => {
+    db.save_move("m", now)
+    if now.status is :approved and was?.status != :approved { db.carry_out("m", now) }
+  })
+}
+
+const everyone: List<Text> = ["priya", "tom", "uma", "lena", "sam", "admin"]
+const at = Moment.epoch()
 
 test "only staff can set someone else's name" {
   expect is_allowed(State {}, "ann", :carrier, db => db.names.put("ann", "Ann"))
@@ -48,4 +86,94 @@ test "a frame may be full, but no fuller" {
   count = each(14, 15)
   shift_doors(edit db, count, count)
   expect db.do_rounds_always_fit() == (count == 14)
+}
+
+test "only a round's carrier makes or changes a request for it" {
+  name = each(everyone)
+  own = Move(name, at, :orchards, :riverside, mill_lane())
+  returned = signed_move(0).sent_back("tom", at, "No")
+  for broken in [
+    saving(name, none, own),
+    saving(name, none, signed_move(0)),
+    saving(name, signed_move(1), signed_move(1).revised(at, mill_lane(day: 16))),
+    saving(name, returned, returned.revised(at, mill_lane())),
+  ] {
+    expect if name == "priya" { broken == "" } else { broken.contains("only a round's carrier") }
+  }
+}
+
+test "a request doesn't overlap another unfinished move" {
+  before = office_with(Move("priya", at, :orchards, :riverside, mill_lane(1, 6)))
+  first = each(6, 7)
+  second = Move("priya", at, :orchards, :minster, mill_lane(first, 12))
+  broken = broken_rule(before, "priya", :carrier, db => db.save_move("n", second))
+  expect if first == 7 { broken == "" } else { broken.contains("doesn't overlap") }
+}
+
+test "changing the addresses or the date clears all signatures" {
+  changed = Move { ..signed_move(2), proposal: each(mill_lane(first: 2), mill_lane(day: 16)) }
+  expect saving("priya", signed_move(2), changed).contains("clears all signatures")
+}
+
+fn signed_next(was: Move, name: Str) -> Move {
+  match was.turn() else never {
+    :agree => was.agreed(name, at, after_bridge_street())
+    :confirm => was.confirmed(name, at)
+    :approve => was.approved(name, at)
+  }
+}
+
+test "only the person whose turn it is signs or sends back, and in their own name" {
+  (count, name) = (each(0..3), each(everyone))
+  (was, is_due) = (signed_move(count), name == ["tom", "lena", "sam"][count])
+  expect (saving(name, was, signed_next(was, name)) == "") == is_due
+  expect (saving(name, was, was.sent_back(name, at, "No")) == "") == is_due
+  expect saving(name, was, signed_next(was, "someone else")).contains("out of turn")
+}
+
+test "a signature can't be skipped, and the chosen place can't be changed under one" {
+  expect saving("sam", signed_move(1), signed_move(3)).contains("out of turn")
+  expect saving("priya", none, signed_move(1)) != ""
+  elsewhere = Move {
+    ..signed_move(2),
+    placement: handover.Placement { after: none, is_reversed: false },
+  }
+
+  expect saving("lena", signed_move(1), elsewhere).contains("out of turn")
+}
+
+test "nobody signs their own request or signs twice, even after a promotion" {
+  (was, name) = (signed_move(2), each("priya", "tom", "lena"))
+  expect saving(name, was, was.approved(name, at), role: :supervisor).contains("their own request")
+}
+
+test "a request isn't sent back without a reason" {
+  expect saving("tom", signed_move(0), Move { ..signed_move(0), status: :sent_back })
+    .contains("sends back")
+}
+
+test "only the giving carrier or a supervisor withdraws a request" {
+  (was, name) = (signed_move(1), each(everyone))
+  expect (saving(name, was, was.withdrawn(name, at)) == "") == (name == "priya" or name == "sam")
+}
+
+test "a decision is final, and history isn't rewritten" {
+  withdrawn = signed_move(0).withdrawn("priya", at)
+  expect saving("priya", withdrawn, Move { ..withdrawn, status: :signing }).contains("is final")
+  expect saving("sam", signed_move(1), Move { ..signed_move(1), history: [] }).contains("is final")
+  expect not is_allowed(office_with(withdrawn), "admin", :admin, db => db.moves.remove("m"))
+}
+
+test "an approval and its change to the rounds only come together, and before the start date" {
+  before = office_with(signed_move(2))
+  expect broken_rule(before, "sam", :supervisor, db => db.save_move("m", signed_move(3)))
+    .contains("as it was signed")
+  expect broken_rule(before, "sam", :supervisor, db => db.carry_out("m", signed_move(3)))
+    .contains("only by an approval")
+  too_late = broken_rule(before, "sam", :supervisor, day: 15, db => {
+    db.save_move("m", signed_move(3))
+    db.carry_out("m", signed_move(3))
+  })
+
+  expect too_late.contains("only in the future")
 }
