@@ -3,7 +3,7 @@ import calls
 import server/backend { Password, Session, User }
 import ../share/joining { anyone_may_join }
 import ./account_mail
-import ./roles { Role }
+import ../share/roles { Role }
 import ./state { database, State }
 
 pub type UserName = state.UserName

@@ -6,7 +6,7 @@ import ../share/round { Round }
 import ../share/walk { Walk }
 import ./account
 import ./calendar
-import ./roles
+import ../share/roles
 import ./state { State }
 
 pub data Carrier { key id: Text, name: Text }

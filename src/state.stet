@@ -15,7 +15,7 @@ import ../share/walk { Walk }
 import ./calendar
 import ./edition { Edition }
 import ./move { Move }
-import ./roles { Role }
+import ../share/roles { Role }
 
 // A form shows the message that follows each `where`.
 pub type UserName = Text
