@@ -11,6 +11,8 @@ pub fn days_after(day: Date, days: Int) -> Date {
   day.plus_days(days) else panic("the clock is past the year 9999")
 }
 
+pub fn in_words(day: Date) -> Text { "{time.month_names[day.month - 1]} {day.day}" }
+
 test "the day turns at the office's midnight, in summer and in winter" {
   expect "{today(time.parse("2027-06-30T23:30:00Z") else never)}" == "2027-07-01"
   expect "{today(time.parse("2027-01-30T23:30:00Z") else never)}" == "2027-01-30"

@@ -150,12 +150,13 @@ pub fn State.walk_on(self, round: Round, day: Date) -> Walk {
   edition.walk_on(round, @editions_of(round), day)
 }
 
-// The two rounds' walks once every approved move has started, which is what a new move builds on.
+// The round's walk once every approved move has started, which is what a new move builds on.
+pub fn State.final_walk(self, round: Round) -> Walk {
+  edition.final_walk(round, @editions_of(round))
+}
+
 pub fn State.final_walks(self, from: Round, to: Round) -> Walks {
-  Walks {
-    giver: edition.final_walk(from, @editions_of(from)),
-    receiver: edition.final_walk(to, @editions_of(to)),
-  }
+  Walks { giver: @final_walk(from), receiver: @final_walk(to) }
 }
 
 // The rounds only change on a day when an edition starts, so those are the days to check.

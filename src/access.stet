@@ -1,0 +1,110 @@
+// Who may see and do what. Queries and mutations get their requests from these functions, and
+// don't test the user themselves.
+import calls
+import server/backend { User }
+import server/private_rows { Private }
+import ../share/roles { Role }
+import ../share/round { Round }
+import ../share/signing { Step }
+import ./move { Move }
+import ./state { State }
+
+fn role_of(user: User) -> Role { roles.with_rank(user.role) }
+
+pub fn walks(db: State, user: User, round: Round) -> Bool { db.carrier_id(round) == user.id }
+
+pub fn check_walks(db: State, user: User, round: Round) {
+  if not walks(db, user, round) {
+    fail calls.forbidden("Only {round.title()}'s carrier can hand over its addresses.")
+  }
+}
+
+// ## Seeing
+
+fn readable(db: State, user: User, stored: Private<Move>) -> Move? {
+  // A carrier is only given a request that touches one of their rounds.
+  claim if result is some(shown) and user.role == Role.carrier.rank() {
+    db.carriers.row(shown.from.number) == user.id or db.carriers.row(shown.to.number) == user.id
+  }
+
+  saved = try stored.read(private_rows.read_as(stored.owner))
+  is_involved = walks(db, user, saved.from) or walks(db, user, saved.to)
+  if is_involved or role_of(user) is not :carrier { saved } else { none }
+}
+
+// A request that's hidden gets the same answer as one that doesn't exist.
+pub fn visible_move(db: State, user: User, id: Str) -> Move {
+  if db.moves.get(id) is some(stored) and readable(db, user, stored) is some(found) { return found }
+  fail calls.not_found("There's no such request, or it doesn't touch your round.")
+}
+
+// They're keyed by id.
+pub fn visible_moves(db: State, user: User) -> Map<Text, Move> {
+  var moves = Map<Text, Move>()
+  for row in db.moves.all() {
+    if readable(db, user, row.value()) is some(found) { moves[row.key()] = found }
+  }
+
+  moves
+}
+
+// ## Doing
+
+pub type Action = revise | withdraw | sign(Step) | send_back | record_labels
+
+// Returns the request if `user` may take `action` on it now.
+pub fn move_for(db: State, user: User, id: Str, action: Action) -> Move {
+  saved = visible_move(db, user, id)
+  if refusal(db, user, saved, action) is some(reason) { fail calls.forbidden(reason) }
+  saved
+}
+
+// The page's buttons come from this, so it offers only what the server would allow.
+pub fn may(db: State, user: User, saved: Move, action: Action) -> Bool {
+  refusal(db, user, saved, action) is none
+}
+
+fn refusal(db: State, user: User, saved: Move, action: Action) -> Text? {
+  if saved.status is :withdrawn { return "This request has been withdrawn." }
+  if saved.status is :approved and action is not :record_labels {
+    return "This request has already been approved."
+  }
+
+  is_giver = walks(db, user, saved.from)
+  match action {
+    :revise if is_giver and saved.author_id == user.id => none
+    :revise => "Only the carrier who made this request can change it."
+    :withdraw if is_giver or role_of(user) is :supervisor => none
+    :withdraw => "Only {saved.from.title()}'s carrier or a supervisor can withdraw this request."
+    :sign(step) => signing_refusal(db, user, saved, step)
+    :send_back => signing_refusal(db, user, saved, saved.turn())
+    :record_labels => labels_refusal(user, saved)
+  }
+}
+
+fn signing_refusal(db: State, user: User, saved: Move, step: Step?) -> Text? {
+  if saved.author_id == user.id { return "You can't sign or send back your own request." }
+  turn = saved.turn() else return "This request has been sent back to the carrier who made it."
+  if saved.is_signed_by(user.id) { return "You've already signed this request." }
+
+  has_the_job = match turn {
+    :agree => walks(db, user, saved.to)
+    :confirm => role_of(user) is :sorting_lead
+    :approve => role_of(user) is :supervisor
+  }
+
+  if has_the_job and step == turn { return none }
+  "That's out of turn. This request is waiting for the {turn.signer.lower_ascii()}."
+}
+
+fn labels_refusal(user: User, saved: Move) -> Text? {
+  if role_of(user) is not :sorting_lead {
+    "Only a sorting lead can record that the labels were moved."
+  } else if saved.status is not :approved {
+    "The labels can't be moved until the request is approved."
+  } else if saved.are_labels_moved() {
+    "The labels have already been moved."
+  } else {
+    none
+  }
+}

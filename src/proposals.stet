@@ -1,0 +1,89 @@
+// Making a request, and changing one.
+import calls { Edit }
+import time { Date }
+import server/backend { Now, User }
+import ../share/round { Round }
+import ./access
+import ./calendar
+import ./feasibility
+import ./move { Move }
+import ./state { State }
+
+pub type Proposal = move.Proposal
+
+// Returns the new request's id.
+export mutation propose(
+  user: User,
+  edit db: State,
+  now: Now,
+  from: Round,
+  to: Round,
+  proposal: Proposal,
+) -> Text {
+  access.check_walks(db, user, from)
+  if access.walks(db, user, to) {
+    fail calls.invalid("Choose a round that someone else walks.")
+  }
+
+  if db.carrier_id(to) is none {
+    fail calls.invalid("{to.title()} has no carrier to agree to this.")
+  }
+
+  id = next_id(db, from, to)
+  proposed = Move(user.id, now, from, to, proposal)
+  check_can_be_asked(db, id, proposed, calendar.today(now))
+  db.save_move(id, proposed)
+  id
+}
+
+// This also sends a request that was sent back on its way again.
+export mutation revise(
+  user: User,
+  edit db: State,
+  now: Now,
+  id: Text,
+  change: Edit<Proposal>,
+) -> Proposal {
+  saved = access.move_for(db, user, id, :revise)
+  revised = saved.revised(now, change.over(saved.proposal))
+  check_can_be_asked(db, id, revised, calendar.today(now))
+  db.save_move(id, revised)
+  revised.proposal
+}
+
+// The third request from Round 2 to Round 4 is "2-4-03". One counter for the whole office would
+// tell a carrier how many requests the others had made.
+fn next_id(db: State, from: Round, to: Round) -> Text {
+  claim not db.moves.has(result)
+
+  var count = 1
+  loop {
+    id = "{from.number}-{to.number}-{count.zero_pad(2)}"
+    if not db.moves.has(id) { return id }
+    count += 1
+  }
+}
+
+fn check_can_be_asked(db: State, id: Str, asked: Move, today: Date) {
+  Proposal { stretch, starts_on, .. } = asked.proposal
+
+  // This comes first, so that asking for someone else's addresses doesn't reveal their requests.
+  own = db.walk_on(asked.from, today) + db.final_walk(asked.from)
+  if feasibility.stray_address(own, asked.from, stretch) is some(reason) {
+    fail calls.invalid(reason)
+  }
+
+  if db.overlapping_move(id, stretch, today) is some(other_id) {
+    fail calls.invalid(
+      "Some of those addresses are in request {other_id}, which isn't finished. Nothing has been changed."
+    )
+  }
+
+  if feasibility.stretch_problem(db, asked.from, stretch) is some(reason) {
+    fail calls.invalid(reason)
+  }
+
+  if feasibility.date_problem(db, asked.from, asked.to, starts_on, today) is some(reason) {
+    fail calls.invalid(reason)
+  }
+}
