@@ -1,12 +1,28 @@
 // Whether a move can be made, whoever is asking. Time passes and other moves are approved, so this
 // is asked when a move is proposed, and again at each signature.
 import time { Date }
+import ../share/frame
+import ../share/handover { Placement }
 import ../share/round { Round }
 import ../share/town { Address, Stretch }
 import ./calendar
+import ./move { Move }
 import ./state { State }
 
 pub const most_days_ahead = 90
+
+// Why the request can't be given its next signature as things stand.
+pub fn obstacle(db: State, saved: Move, today: Date) -> Text? {
+  Move { from, to, proposal, .. } = saved
+  if saved.status is not :signing { return none }
+  if date_problem(db, from, to, proposal.starts_on, today) is some(reason) { return reason }
+  if stretch_problem(db, from, proposal.stretch) is some(reason) { return reason }
+
+  // The receiving carrier may agree while the frame is too full, since another move may make room.
+  placement = try saved.placement
+  if place_problem(db, to, placement) is some(reason) { return reason }
+  room_problem(db, to, proposal.stretch)
+}
 
 // A round's moves start in the order that they're approved, so that the slot numbers in
 // instructions that have been issued stay right.
@@ -42,4 +58,16 @@ pub fn stretch_problem(db: State, from: Round, stretch: Stretch) -> Text? {
 pub fn stray_address(own: [Address], round: Round, stretch: Stretch) -> Text? {
   stray = try stretch.addresses().first_where(address => not own.has(address))
   "{stray.title()} isn't on {round.title()}."
+}
+
+pub fn place_problem(db: State, to: Round, placement: Placement) -> Text? {
+  previous = try placement.after
+  if db.final_walk(to).has(previous) { return none }
+  "The stretch can't follow {previous.title()}, which won't be on {to.title()} by then."
+}
+
+fn room_problem(db: State, to: Round, stretch: Stretch) -> Text? {
+  spare = frame.capacity(to) - db.final_walk(to).size
+  if stretch.size() <= spare { return none }
+  "{to.title()}'s frame has {spare.with_noun("spare slot", "spare slots")}, and this stretch needs {stretch.size()}."
 }

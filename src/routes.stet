@@ -5,6 +5,7 @@ import ./account
 import ./account_mail
 import ./people
 import ./proposals
+import ./requests
 import ./reset
 import ./rounds
 import ./sample
@@ -22,6 +23,7 @@ pub fn add(edit router: backend.Router) {
   account.add_routes(edit router)
   people.add_routes(edit router)
   proposals.add_routes(edit router)
+  requests.add_routes(edit router)
   reset.add_routes(edit router)
   rounds.add_routes(edit router)
   sample.add_routes(edit router)

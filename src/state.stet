@@ -159,6 +159,13 @@ pub fn State.final_walks(self, from: Round, to: Round) -> Walks {
   Walks { giver: @final_walk(from), receiver: @final_walk(to) }
 }
 
+// The round's walk just before a move. For one that isn't approved, that's its final walk.
+pub fn State.walk_before(self, round: Round, move_id: Str) -> Walk {
+  editions = @editions_of(round)
+  count = editions.find_where(it => it.move_id == move_id) else editions.size
+  edition.final_walk(round, editions[..count])
+}
+
 // The rounds only change on a day when an edition starts, so those are the days to check.
 fn State.is_town_always_covered(self) -> Bool {
   days = Round.all.flat_map(round => @editions_of(round).map(it => it.starts_on))

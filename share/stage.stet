@@ -1,0 +1,13 @@
+// How far a request has got, as it's shown. This follows from what's saved and today's date.
+pub table Stage   | title: Str               | tone: Literal {
+  with_carrier    | "With receiving carrier" | "waiting"
+  with_lead       | "With sorting lead"      | "waiting"
+  with_supervisor | "With supervisor"        | "waiting"
+  needs_date      | "Needs a new date"       | "warning"
+  sent_back       | "Sent back"              | "warning"
+  approved        | "Approved"               | "success"
+  started         | "In effect"              | "success"
+  withdrawn       | "Withdrawn"              | "muted"
+}
+
+pub fn Stage.is_approved(self) -> Bool { self is :approved | :started }

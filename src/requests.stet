@@ -1,0 +1,134 @@
+// Requests, as they're shown to the people who may see them.
+import time { Date }
+import server/backend { Now, User }
+import ../share/handover { Placement, Walks }
+import ../share/round { Round }
+import ../share/signing { Step }
+import ../share/stage { Stage }
+import ./access
+import ./account
+import ./calendar
+import ./feasibility
+import ./move { Move, Proposal }
+import ./rounds
+import ./state { State }
+
+pub type Deed = move.Deed
+
+// One of a request's two rounds, and the name of whoever walks it now.
+pub data Side { round: Round, carrier: Text? }
+
+pub data Summary {
+  key id: Text,
+  giver: Side,
+  receiver: Side,
+  proposal: Proposal,
+  stage: Stage,
+  task: Task?,
+}
+
+// What a request needs this user to do.
+pub type Task = sign(Step) | revise | move_labels
+
+// A decision passes this back, and is refused if anything has since happened to the request, or
+// another move has changed its figures.
+pub data Version { id: Text, events: Int, editions: Int }
+
+pub data SignedBy { name: Text, at: Moment }
+pub data HistoryLine { name: Text, at: Moment, deed: Deed }
+
+pub data Sheet {
+  summary: Summary,
+  version: Version,
+  author: Text,
+  before: Walks?,  // A withdrawn request has no figures, since its addresses may have moved on.
+  placement: Placement?,  // This is none until a place is chosen, and again if that place has gone.
+  signatures: List<SignedBy>,
+  turn: Step?,
+  obstacle: Text?,
+  history: List<HistoryLine>,
+  may_revise: Bool,
+  may_withdraw: Bool,
+}
+
+// The request that something happened to last comes first.
+export query list(user: User, db: State, now: Now) -> List<Summary> {
+  today = calendar.today(now)
+  moves = access.visible_moves(db, user)
+  ids = moves.keys().sorted_by(id => moves[id].history.last()?.at else Moment.epoch())
+  ids.reversed().map(id => summary_of(db, user, id, moves[id], today))
+}
+
+export query sheet(user: User, db: State, now: Now, id: Text) -> Sheet {
+  today = calendar.today(now)
+  saved = access.visible_move(db, user, id)
+  before = Walks { giver: db.walk_before(saved.from, id), receiver: db.walk_before(saved.to, id) }
+  is_placed = saved.placement?.position_in(before.receiver) is not none
+  Sheet {
+    summary: summary_of(db, user, id, saved, today),
+    version: version_of(db, id, saved),
+    author: account.name_of(db, saved.author_id),
+    before: if saved.status is :withdrawn { none } else { before },
+    placement: if is_placed { saved.placement } else { none },
+    signatures: saved.signatures.map(it => SignedBy {
+      name: account.name_of(db, it.user_id),
+      at: it.at,
+    }),
+    turn: saved.turn(),
+    obstacle: feasibility.obstacle(db, saved, today),
+    history: saved.history.map(it => HistoryLine {
+      name: account.name_of(db, it.user_id),
+      at: it.at,
+      deed: it.deed,
+    }),
+    may_revise: access.may(db, user, saved, :revise),
+    may_withdraw: access.may(db, user, saved, :withdraw),
+  }
+}
+
+pub fn version_of(db: State, id: Str, saved: Move) -> Version {
+  editions = db.editions_of(saved.from).size + db.editions_of(saved.to).size
+  Version { id, events: saved.history.size, editions }
+}
+
+pub fn side_of(db: State, round: Round) -> Side {
+  Side { round, carrier: rounds.carrier_of(db, round)?.name }
+}
+
+fn summary_of(db: State, user: User, id: Str, saved: Move, today: Date) -> Summary {
+  stage = stage_of(db, saved, today)
+  Summary {
+    id,
+    giver: side_of(db, saved.from),
+    receiver: side_of(db, saved.to),
+    proposal: saved.proposal,
+    stage,
+    task: task_for(db, user, saved, stage),
+  }
+}
+
+fn stage_of(db: State, saved: Move, today: Date) -> Stage {
+  starts_on = saved.proposal.starts_on
+  match saved.status {
+    :withdrawn => :withdrawn
+    :sent_back => :sent_back
+    :approved => if today < starts_on { :approved } else { :started }
+    :signing if starts_on < feasibility.earliest_start(db, saved.from, saved.to, today) =>
+      :needs_date
+    :signing if saved.turn() == :agree => :with_carrier
+    :signing if saved.turn() == :confirm => :with_lead
+    :signing => :with_supervisor
+  }
+}
+
+fn task_for(db: State, user: User, saved: Move, stage: Stage) -> Task? {
+  if stage is :sent_back | :needs_date and access.may(db, user, saved, :revise) {
+    :revise
+  } else if saved.turn() is some(step) and access.may(db, user, saved, :sign(step)) {
+    :sign(step)
+  } else if access.may(db, user, saved, :record_labels) {
+    :move_labels
+  } else {
+    none
+  }
+}
