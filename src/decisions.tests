@@ -1,0 +1,175 @@
+import calls { Edit }
+import server/scenarios { TestClient, day, kill, start, wait }
+import ../share/round { Round }
+import ../share/town { Address, door }
+import ./account { signed_in }
+import ./main { play }
+import ./move { after_bridge_street, march, mill_lane }
+import ./people
+import ./proposals { ask }
+import ./requests { sheet_for }
+import ./rounds { give_round }
+import ./sample { Office, staffed_office }
+
+pub fn seen_by(client: TestClient, id: Str) -> Seen<Version> {
+  Seen.of(sheet_for(client, id).version)
+}
+
+pub const at_the_start = Placement { after: none, is_reversed: false }
+
+pub fn sign(client: TestClient, id: Str, step: Step, placement: Placement = at_the_start) {
+  seen = seen_by(client, id)
+  client.send(match step {
+    :agree => Server.decisions.agree(seen, placement)
+    :confirm => Server.decisions.confirm(seen)
+    :approve => Server.decisions.approve(seen)
+  })
+}
+
+// Gives a request to Tom its first `count` signatures.
+pub fn sign_in_turn(
+  office: Office,
+  id: Str,
+  count: Int = 3,
+  placement: Placement = after_bridge_street(),
+) {
+  if count >= 1 { sign(office.tom, id, :agree, placement) }
+  if count >= 2 { sign(office.lena, id, :confirm) }
+  if count >= 3 { sign(office.sam, id, :approve) }
+}
+
+fn rounds_with(client: TestClient, address: Address, day_of_march: Int?) -> List<Round> {
+  plan = client.send(Server.rounds.plan(day_of_march.map(it => march(it))))
+  plan.rounds.filter(it => it.walk.has(address)).map(it => it.round)
+}
+
+fn carrier_id(office: Office, round: Round) -> Text {
+  office.sam.send(Server.rounds.plan(none)).rounds[Int(round)].carrier?.id else never
+}
+
+test "an approved stretch changes rounds on its start date, and survives a restart" with scenarios {
+  play(() => {
+    office = staffed_office()
+    id = ask(office.priya, mill_lane(3, 12, day: 3))
+    sign_in_turn(office, id, 2)
+    expect rounds_with(office.owen, door(:mill, 3), 3) == [:orchards]
+    sign(office.sam, id, :approve)
+    kill()
+    start([])
+    expect rounds_with(office.owen, door(:mill, 3), none) == [:orchards]
+
+    wait(day * 2)
+    expect rounds_with(office.owen, door(:mill, 3), none) == [:riverside]
+    expect rounds_with(office.owen, door(:mill, 3), 2) == [:orchards]
+    expect rounds_with(office.owen, door(:mill, 2), none) == [:orchards]
+    expect sheet_for(office.tom, id).summary.stage is :started
+  })
+}
+
+test "every signature but the next, from anyone but its signer, is refused" with scenarios {
+  play(() => {
+    office = staffed_office()
+    id = ask(office.priya, mill_lane())
+    everyone = [office.tom, office.lena, office.sam, office.priya, office.admin]
+    for turn, due in Step.all {
+      seen = seen_by(office.sam, id)
+      for position, client in everyone {
+        for step in Step.all.filter(it => (position, it) != (turn, due)) {
+          expect sign(client, id, step) fails e and e.kind is :forbidden
+        }
+
+        if position != turn {
+          expect client.send(Server.decisions.send_back(seen, "No")) fails e
+            and e.kind is :forbidden
+        }
+      }
+
+      expect office.owen.send(Server.decisions.agree(seen, at_the_start)) fails e
+        and e.kind is :not_found
+      sign(everyone[turn], id, due)
+    }
+  })
+}
+
+test "a new round or job doesn't let anyone sign their own request, or sign twice" with scenarios {
+  play(() => {
+    office = staffed_office()
+    (priya_id, tom_id) = (carrier_id(office, :orchards), carrier_id(office, :riverside))
+    (first, second) = (ask(office.priya, mill_lane(1, 6)), ask(office.priya, mill_lane(7, 12)))
+    sign_in_turn(office, second, 2)
+    give_round(office.sam, :riverside, priya_id)
+    expect sign(office.priya, first, :agree) fails e and e.message.contains("your own request")
+
+    for id in [priya_id, tom_id] { office.admin.send(Server.people.set_role(id, :supervisor)) }
+    expect sign(signed_in("priya"), second, :approve) fails e
+      and e.message.contains("your own request")
+    expect sign(signed_in("tom"), second, :approve) fails e and e.message.contains("already signed")
+  })
+}
+
+test "a signature isn't taken for a request that has changed since it was seen" with scenarios {
+  play(() => {
+    office = staffed_office()
+    id = ask(office.priya, mill_lane(1, 2))
+    seen = seen_by(office.tom, id)
+    _ = office.priya.send(Server.proposals.revise(id, Edit.of(mill_lane(1, 2), mill_lane())))
+    expect office.tom.send(Server.decisions.agree(seen, at_the_start)) fails e
+      and e.message.contains("changed since you saw")
+  })
+}
+
+test "a request can't be approved once its date has come, but can be sent back" with scenarios {
+  play(() => {
+    office = staffed_office()
+    id = ask(office.priya, mill_lane(day: 2))
+    sign_in_turn(office, id, 2)
+    wait(day)
+    expect sign(office.sam, id, :approve) fails e
+      and e.message == "The start date has to be after today."
+    office.sam.send(Server.decisions.send_back(seen_by(office.sam, id), "Too late"))
+    expect sheet_for(office.priya, id).signatures.is_empty()
+    expect ask(office.priya, mill_lane()) fails e and e.message.contains("isn't finished")
+  })
+}
+
+test "only its author changes a request, and withdrawing it frees its addresses" with scenarios {
+  play(() => {
+    office = staffed_office()
+    id = ask(office.priya, mill_lane())
+    revision = Server.proposals.revise(id, Edit.of(mill_lane(), mill_lane(day: 20)))
+    withdrawal = Server.decisions.withdraw(seen_by(office.sam, id))
+    expect office.sam.send(revision) fails e and e.kind is :forbidden
+    for other in [office.tom, office.lena, office.admin] {
+      expect other.send(revision) fails e and e.kind is :forbidden
+      expect other.send(withdrawal) fails e and e.kind is :forbidden
+    }
+
+    each(office.priya, office.sam).send(withdrawal)
+    expect sign(office.tom, id, :agree) fails e and e.message == "This request has been withdrawn."
+    expect office.priya.send(revision) fails e and e.kind is :forbidden
+    expect ask(office.priya, mill_lane()) == "2-3-02"
+  })
+}
+
+test "an approved move is final, and only a sorting lead records its labels, once" with scenarios {
+  play(() => {
+    office = staffed_office()
+    id = ask(office.priya, mill_lane())
+    recording = Server.decisions.record_labels(id)
+    expect office.lena.send(recording) fails e
+      and e.message.contains("until the request is approved")
+    sign_in_turn(office, id)
+    expect office.priya.send(Server.decisions.withdraw(seen_by(office.priya, id))) fails e
+      and e.message == "This request has already been approved."
+    expect office.priya.send(
+      Server.proposals.revise(id, Edit.of(mill_lane(), mill_lane(2)))
+    ) fails e and e.kind is :forbidden
+    for other in [office.priya, office.tom, office.sam] {
+      expect other.send(recording) fails e and e.kind is :forbidden
+    }
+
+    office.lena.send(recording)
+    expect office.lena.send(recording) fails e
+      and e.message == "The labels have already been moved."
+  })
+}
