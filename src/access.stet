@@ -54,6 +54,8 @@ pub type Action = revise | withdraw | sign(Step) | send_back | record_labels
 
 // Returns the request if `user` may take `action` on it now.
 pub fn move_for(db: State, user: User, id: Str, action: Action) -> Move {
+  claim if succeeds { db.has_move(id, result) and may(db, user, result, action) }
+
   saved = visible_move(db, user, id)
   if refusal(db, user, saved, action) is some(reason) { fail calls.forbidden(reason) }
   saved

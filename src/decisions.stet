@@ -20,7 +20,8 @@ export mutation agree(
   seen: Seen<Version>,
   placement: Placement,
 ) {
-  saved = move_to_sign(db, user, now, seen, :agree)
+  saved = seen_move(db, user, seen, :sign(:agree))
+  check_can_be_made(db, saved, now)
   if feasibility.place_problem(db, saved.to, placement) is some(reason) {
     fail calls.invalid(reason)
   }
@@ -29,12 +30,15 @@ export mutation agree(
 }
 
 export mutation confirm(user: User, edit db: State, now: Now, seen: Seen<Version>) {
-  saved = move_to_sign(db, user, now, seen, :confirm)
+  saved = seen_move(db, user, seen, :sign(:confirm))
+  check_can_be_made(db, saved, now)
   db.save_move(seen.value.id, saved.confirmed(user.id, now))
 }
 
 export mutation approve(user: User, edit db: State, now: Now, seen: Seen<Version>) {
-  approved = move_to_sign(db, user, now, seen, :approve).approved(user.id, now)
+  saved = seen_move(db, user, seen, :sign(:approve))
+  check_can_be_made(db, saved, now)
+  approved = saved.approved(user.id, now)
   db.save_move(seen.value.id, approved)
   db.carry_out(seen.value.id, approved)
 }
@@ -62,6 +66,10 @@ export mutation record_labels(user: User, edit db: State, now: Now, id: Text) {
 }
 
 fn seen_move(db: State, user: User, seen: Seen<Version>, action: Action) -> Move {
+  claim if succeeds {
+    db.has_move(seen.value.id, result) and access.may(db, user, result, action)
+  }
+
   id = seen.value.id
   saved = access.move_for(db, user, id, action)
   seen.check_unchanged(
@@ -71,11 +79,12 @@ fn seen_move(db: State, user: User, seen: Seen<Version>, action: Action) -> Move
   saved
 }
 
-fn move_to_sign(db: State, user: User, now: Moment, seen: Seen<Version>, step: Step) -> Move {
-  saved = seen_move(db, user, seen, :sign(step))
+fn check_can_be_made(db: State, saved: Move, now: Moment) {
+  claim if succeeds and saved.status is :signing {
+    feasibility.starts_in_order(db, saved, calendar.today(now))
+  }
+
   if feasibility.obstacle(db, saved, calendar.today(now)) is some(reason) {
     fail calls.invalid(reason)
   }
-
-  saved
 }

@@ -13,6 +13,8 @@ pub const most_days_ahead = 90
 
 // Why the request can't be given its next signature as things stand.
 pub fn obstacle(db: State, saved: Move, today: Date) -> Text? {
+  claim if result is none and saved.status is :signing { starts_in_order(db, saved, today) }
+
   Move { from, to, proposal, .. } = saved
   if saved.status is not :signing { return none }
   if date_problem(db, from, to, proposal.starts_on, today) is some(reason) { return reason }
@@ -29,6 +31,12 @@ pub fn obstacle(db: State, saved: Move, today: Date) -> Text? {
 pub fn earliest_start(db: State, from: Round, to: Round, today: Date) -> Date {
   tomorrow = calendar.days_after(today, 1)
   max(tomorrow, max(last_start(db, from) else tomorrow, last_start(db, to) else tomorrow))
+}
+
+pub spec fn starts_in_order(db: State, saved: Move, today: Date) -> Bool {
+  saved.proposal.starts_on > today
+    and db.starts_last(saved.from, saved)
+    and db.starts_last(saved.to, saved)
 }
 
 fn last_start(db: State, round: Round) -> Date? { db.editions_of(round).last()?.starts_on }

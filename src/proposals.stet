@@ -65,6 +65,10 @@ fn next_id(db: State, from: Round, to: Round) -> Text {
 }
 
 fn check_can_be_asked(db: State, id: Str, asked: Move, today: Date) {
+  claim if succeeds {
+    db.overlapping_move(id, asked.proposal.stretch, today) is none
+  }
+
   Proposal { stretch, starts_on, .. } = asked.proposal
 
   // This comes first, so that asking for someone else's addresses doesn't reveal their requests.

@@ -181,6 +181,11 @@ fn opened(stored: Private<Move>) -> Move {
   stored.read(private_rows.read_as(stored.owner)) else panic("a row's owner can read it")
 }
 
+// Says, for claims, that this is the request that's saved under `id`.
+pub spec fn State.has_move(self, id: Str, request: Move) -> Bool {
+  @moves.row(id) is some(stored) and identical(opened(stored), request)
+}
+
 // The id of an unfinished move, other than `own_id`, that has some of the stretch's addresses.
 pub fn State.overlapping_move(self, own_id: Str, stretch: Stretch, today: Date) -> Text? {
   claim (result is none) == every id: Text {
@@ -203,11 +208,32 @@ fn is_in_the_way(other: Move, stretch: Stretch, today: Date) -> Bool {
 }
 
 pub fn State.save_move(edit self, id: Str, saved: Move) {
+  claim @has_move(id, saved) and @moves.differs_only_at(old @moves, id)
+
   @moves.put(id, Private(saved.author_id, saved))
 }
 
 // Adds the move to both of its rounds, from its start date.
 pub fn State.carry_out(edit self, id: Str, approved: Move) {
+  proved require @starts_last(approved.from, approved) and @starts_last(approved.to, approved)
+
+  // On any day, the two rounds have the same addresses between them as they would have had.
+  claim every day: Date {
+    is_permutation(
+      @walk_on(approved.from, day) + @walk_on(approved.to, day),
+      old @walk_on(approved.from, day) + old @walk_on(approved.to, day),
+    )
+  }
+
+  // No other round changes, and nor does any earlier day.
+  claim every round: Round {
+    every day: Date {
+      if day < approved.proposal.starts_on or (round != approved.from and round != approved.to) {
+        @walk_on(round, day) == old @walk_on(round, day)
+      }
+    }
+  }
+
   Move { from, to, proposal, .. } = approved
   placement = approved.placement else panic("the first signature came with a place")
   walks = handover.hand_over(@final_walks(from, to), proposal.stretch, placement)
@@ -215,6 +241,23 @@ pub fn State.carry_out(edit self, id: Str, approved: Move) {
   @add_edition(to, Edition { move_id: id, starts_on: proposal.starts_on, walk: walks.receiver })
 }
 
+pub spec fn State.starts_last(self, round: Round, request: Move) -> Bool {
+  if @editions_of(round).last() is some(latest) { latest.starts_on <= request.proposal.starts_on }
+}
+
 fn State.add_edition(edit self, round: Round, added: Edition) {
+  claim every other: Round {
+    every day: Date {
+      identical(
+        @walk_on(other, day),
+        if other == round and day >= added.starts_on {
+          added.walk
+        } else {
+          old @walk_on(other, day)
+        },
+      )
+    }
+  }
+
   @editions.put(round.number, @editions_of(round) + [added])
 }
