@@ -1,9 +1,18 @@
+import calls { Edit, Seen }
 import server/access_test { Customer }
-import server/scenarios { anonymous }
+import server/scenarios { TestClient, anonymous }
 import server/two_worlds
+import ../share/round { Round }
+import ../share/town { Street, doors }
 import ./account { joined, signed_in }
+import ./decisions { at_the_start, seen_by, sign }
 import ./main { play }
+import ./move { Proposal, march, mill_lane }
 import ./people { invited }
+import ./proposals
+import ./requests { Version }
+import ./rounds { give_round }
+import ./sample { staffed_office }
 
 // This fails if a user can see or change what's another's, or use what's only for staff. It finds
 // each export by itself, and skips those that are listed as shared.
@@ -13,6 +22,7 @@ test "each route keeps users apart" with scenarios {
     :shared("/_calls/account/join"),
     :shared("/_calls/reset/*"),
     :shared("/_calls/rounds/plan"),
+    :shared_input("/_calls/proposals/propose", "to"),  // A stretch may be offered to any round.
   ])
 }
 
@@ -31,24 +41,105 @@ test "only staff can tell what a member's email address is" with scenarios {
   })
 }
 
+test "a carrier can't tell that two others have a request" with scenarios {
+  set_time_limit(5m)
+  two_worlds.run(play, worlds => {
+    office = staffed_office()
+    _ = worlds.secretly(
+      owner: office.priya,
+      outsiders: [office.owen, anonymous()],
+      () => office.priya.post_call(Server.proposals.propose(:orchards, :riverside, mill_lane())),
+    )
+
+    // Owen guesses its id and its addresses.
+    seen = Seen.of(Version { id: "2-3-01", events: 1, editions: 0 })
+    for decision in [
+      Server.decisions.agree(seen, at_the_start),
+      Server.decisions.confirm(seen),
+      Server.decisions.approve(seen),
+      Server.decisions.send_back(seen, "No"),
+      Server.decisions.withdraw(seen),
+    ] {
+      _ = office.owen.post_call(decision)
+    }
+
+    own = Proposal { ..mill_lane(), stretch: doors(:abbey, 1, 2) }
+    id = office.owen.send(Server.proposals.propose(:minster, :riverside, own))
+    _ = office.owen.post_call(Server.proposals.revise(id, Edit.of(own, mill_lane())))
+    _ = office.owen.post_call(Server.proposals.propose(:minster, :riverside, mill_lane()))
+  })
+}
+
 // List what a lower role may use after `except`, so that a route that's added later is refused too.
 const only_for_admins = """
   /_calls/sample/* /_calls/people/* except /_calls/people/list /_calls/people/invite
   /_calls/people/withdraw /_calls/people/set_disabled
   """
 
-// This is called for each of two users, on one server. If the test can't make an export work, it
-// prints a line to add here, and a release waits for that.
+const not_for_carriers: List<Text> = [
+  "/_calls/people/*",
+  "/_calls/sample/*",
+  "/_calls/rounds/assign",
+  "/_calls/decisions/confirm",
+  "/_calls/decisions/approve",
+  "/_calls/decisions/record_labels",
+]
+
+// This is called twice on one server. Each customer is a pair of carriers, with requests between
+// their two rounds.
 fn set_up_users(name: Str) -> Customer {
-  (user, signed_out, admin) = (joined(name), joined("old-{name}"), signed_in("admin"))
+  (from, to, street) = if name == access_test.names[0] {
+    (Round.minster, Round.commons, Street.abbey)
+  } else {
+    (Round.orchards, Round.riverside, Street.mill)
+  }
+
+  (signed_out, admin) = (joined("old-{name}"), signed_in("admin"))
   expect signed_out.post("/_calls/sign_out", "").status() == 204
-  ((clerk, _), (leaver, leaver_id)) =
-    (invited("clerk-{name}", :supervisor), invited("left-{name}", :supervisor))
+  ((giver, giver_id), (receiver, receiver_id)) = (invited(name), invited("next-{name}"))
+  ((lead, _), (supervisor, _)) =
+    (invited("lead-{name}", :sorting_lead), invited("boss-{name}", :supervisor))
+  (leaver, leaver_id) = invited("left-{name}", :supervisor)
+  give_round(admin, from, giver_id)
+  give_round(admin, to, receiver_id)
+
+  proposals = List.filled_by(7, i => Proposal {
+    stretch: doors(street, i + 1, i + 1),
+    starts_on: march(15),
+    note: "From {name}",
+  })
+
+  ids = proposals.map(proposal => giver.send(Server.proposals.propose(from, to, proposal)))
+  _ = giver.send(Server.proposals.revise(ids[0], Edit.of(proposals[0], Proposal {
+    ..proposals[0],
+    starts_on: march(16),
+  })))
+
+  leave_one_at_each_stage(ids, giver, receiver, lead, supervisor)
   Customer {
-    people: [user],
-    staff: [copy admin, copy clerk],  // They may see every user's data.
-    staff_only: ["/_calls/people/*", "/_calls/rounds/assign", "/_calls/sample/*"],
-    refused: [(signed_out, "/_calls/account/my_name"), (clerk, only_for_admins)],
+    people: [giver, receiver],
+    staff: [copy admin, copy supervisor, lead],  // They may see every request.
+    staff_only: not_for_carriers,
+    refused: [
+      (signed_out, "/_calls/account/my_name"),
+      (supervisor, only_for_admins),
+      (lead, "/_calls/people/* /_calls/sample/* /_calls/rounds/assign"),
+    ],
     leavers: [(leaver, admin.new_call(Server.people.set_disabled(leaver_id, true)))],
   }
+}
+
+fn leave_one_at_each_stage(
+  ids: [Text],
+  giver: TestClient,
+  receiver: TestClient,
+  lead: TestClient,
+  supervisor: TestClient,
+) {
+  giver.send(Server.decisions.withdraw(seen_by(giver, ids[1])))
+  receiver.send(Server.decisions.send_back(seen_by(receiver, ids[2]), "Too far"))
+  for id in ids[3..] { sign(receiver, id, :agree) }
+  for id in ids[4..] { sign(lead, id, :confirm) }
+  for id in ids[5..] { sign(supervisor, id, :approve) }
+  lead.send(Server.decisions.record_labels(ids[6]))
 }

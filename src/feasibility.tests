@@ -1,0 +1,130 @@
+// What one move does to another that shares a round with it.
+import tasks
+import server/scenarios { day, wait }
+import ../share/town { doors }
+import ./decisions { seen_by, sign, sign_in_turn }
+import ./edition
+import ./main { play }
+import ./move { Proposal, march, mill_lane }
+import ./proposals { ask }
+import ./requests { sheet_for }
+import ./rounds
+import ./sample { Office, staffed_office }
+
+fn proposal_for(stretch: Stretch, day_of_march: Int = 15) -> Proposal {
+  Proposal { ..mill_lane(day: day_of_march), stretch }
+}
+
+// Tom hands a stretch to Owen, and everyone signs.
+fn tom_gives_away(office: Office, proposal: Proposal) {
+  id = office.tom.send(Server.proposals.propose(:riverside, :minster, proposal))
+  sign(office.owen, id, :agree)
+  sign(office.lena, id, :confirm)
+  sign(office.sam, id, :approve)
+}
+
+fn round_sizes(office: Office) -> List<Int> {
+  office.sam.send(Server.rounds.plan(march(31))).rounds.map(it => Int(it.walk.size))
+}
+
+test "a stretch that's too long for the frame is only confirmed once there's room" with scenarios {
+  play(() => {
+    office = staffed_office()
+    id = ask(office.priya, proposal_for(doors(:russet, 1, 15)))
+    sign_in_turn(office, id, 1)
+    expect sign(office.lena, id, :confirm) fails e
+      and e.message == "Round 3's frame has 14 spare slots, and this stretch needs 15."
+    tom_gives_away(office, proposal_for(doors(:quay, 1, 1)))
+    sign(office.lena, id, :confirm)
+  })
+}
+
+test "of two approvals at once that each need the last slots, one succeeds" with scenarios {
+  play(() => {
+    office = staffed_office()
+    ids = [
+      ask(office.priya, mill_lane(1, 10)),
+      ask(office.priya, proposal_for(doors(:kiln, 1, 10))),
+    ]
+    for id in ids { sign_in_turn(office, id, 2) }
+    approvals = ids.map(id => Server.decisions.approve(seen_by(office.sam, id)))
+    simulate(only: [], () => {
+      replies = tasks.map_index(2, i => office.sam.post_call(approvals[i]))
+      expect replies.count(reply => reply.status() == 200) == 1
+      expect replies.count(reply => reply.contains("its figures have changed")) == 1
+    })
+
+    loser = ids.first_where(id => sheet_for(office.sam, id).turn is not none) else never
+    expect sign(office.sam, loser, :approve) fails e and e.message.contains("has 4 spare slots")
+    expect round_sizes(office) == [68, 82, 68, 68]
+  })
+}
+
+test "an approval changes both rounds once, even if the server crashes or its disk fails"
+    with scenarios {
+  play(() => {
+    office = staffed_office()
+    id = ask(office.priya, mill_lane())
+    sign_in_turn(office, id, 2)
+    same_call = office.sam.with_header("idempotency-key", "approval")
+    approval = Server.decisions.approve(seen_by(office.sam, id))
+    _ = simulate(() => same_call.post_call(approval))
+    same_call.send(approval)
+    expect round_sizes(office) == [68, 80, 70, 68]
+  })
+}
+
+test "a move isn't approved if the address that it was to follow has gone" with scenarios {
+  play(() => {
+    office = staffed_office()
+    (id, unsigned) = (ask(office.priya, mill_lane(1, 6)), ask(office.priya, mill_lane(7, 12)))
+    sign_in_turn(office, id, 2)
+    tom_gives_away(office, proposal_for(doors(:bridge, 13, 14)))
+    gone = "The stretch can't follow 14 Bridge Street, which won't be on Round 3 by then."
+    expect sign(office.sam, id, :approve) fails e and e.message == gone
+    expect sign_in_turn(office, unsigned, 1) fails e and e.message == gone
+    expect sheet_for(office.sam, id).placement is none
+  })
+}
+
+test "a move can't start before one that's approved for either of its rounds" with scenarios {
+  play(() => {
+    office = staffed_office()
+    id = ask(office.priya, mill_lane(day: 15))
+    sign_in_turn(office, id, 2)
+    tom_gives_away(office, proposal_for(doors(:quay, 1, 2), 16))
+    expect sign(office.sam, id, :approve) fails e and e.message.contains("on March 16")
+    expect sheet_for(office.priya, id).summary.task == :revise
+    earlier = proposal_for(doors(:quay, 3, 4), 15)
+    expect office.tom.send(Server.proposals.propose(:riverside, :commons, earlier)) fails e
+      and e.message.contains("on March 16")
+  })
+}
+
+test "an approved move holds its addresses until it starts, and then keeps its figures"
+    with scenarios {
+  play(() => {
+    office = staffed_office()
+    id = ask(office.priya, mill_lane(day: 2))
+    sign_in_turn(office, id)
+    figures = sheet_for(office.lena, id).before
+    expect ask(office.priya, mill_lane()) fails e and e.message.contains("isn't finished")
+    expect tom_gives_away(office, mill_lane()) fails e and e.message.contains("isn't finished")
+
+    wait(day)
+    expect ask(office.priya, mill_lane()) fails e and e.message == "1 Mill Lane isn't on Round 2."
+    tom_gives_away(office, mill_lane())
+    expect sheet_for(office.lena, id).before == figures
+  })
+}
+
+test "a round keeps at least one address" {
+  var db = State {}
+  last_street = doors(:mill, 1, 12)
+  db.editions.put(2, [
+    edition.Edition { move_id: "m", starts_on: march(1), walk: last_street.addresses() },
+  ])
+  expect stretch_problem(db, :orchards, last_street)
+    == "That would leave Round 2 with no addresses."
+  expect stretch_problem(db, :orchards, doors(:mill, 1, 11)) is none
+}
