@@ -92,10 +92,10 @@ pub fn Stretch.overlaps(self, other: Stretch) -> Bool {
   @street == other.street and @first <= other.last and other.first <= @last
 }
 
-pub fn Stretch.title(self) -> Text { title_of_run(@street, @first, @last) }
+pub fn Stretch.title(self) -> Text { "{number_range(@first, @last)} {@street.title}" }
 
-pub fn title_of_run(street: Street, from: Int, to: Int) -> Text {
-  if from == to { "{from} {street.title}" } else { "{from}–{to} {street.title}" }
+pub fn number_range(from: Int, to: Int) -> Text {
+  if from == to { "{from}" } else { "{from}–{to}" }
 }
 
 pub fn addresses_on(streets: [Street]) -> List<Address> {

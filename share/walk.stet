@@ -50,9 +50,9 @@ pub data Leg { key at: Int, first: Address, last: Address }
 
 pub fn Leg.size(self) -> Int { (@last.number - @first.number).abs() + 1 }
 
-pub fn Leg.title(self) -> Text {
-  town.title_of_run(@first.street, @first.number, @last.number)
-}
+pub fn Leg.numbers(self) -> Text { town.number_range(@first.number, @last.number) }
+
+pub fn Leg.title(self) -> Text { "{@numbers()} {@first.street.title}" }
 
 pub fn legs(walk: [Address]) -> List<Leg> {
   var found = List<Leg>()

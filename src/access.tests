@@ -121,7 +121,7 @@ fn set_up_users(name: Str) -> Customer {
     staff: [copy admin, copy supervisor, lead],  // They may see every request.
     staff_only: not_for_carriers,
     refused: [
-      (signed_out, "/_calls/account/my_name"),
+      (signed_out, "/_calls/account/me"),
       (supervisor, only_for_admins),
       (lead, "/_calls/people/* /_calls/sample/* /_calls/rounds/assign"),
     ],

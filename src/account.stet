@@ -2,6 +2,8 @@
 import calls
 import server/backend { Password, Session, User }
 import ../share/joining { anyone_may_join }
+import ../share/round { Round }
+import ./access
 import ./account_mail
 import ../share/roles { Role }
 import ./state { database, State }
@@ -10,10 +12,17 @@ pub type UserName = state.UserName
 
 pub fn name_of(db: State, user_id: Str) -> Text { db.names.get(user_id) else "" }
 
-export query my_name(user: User, db: State) -> Text { name_of(db, user.id) }
+// `rounds` are those that they walk.
+pub data Me { name: Text, role: Role, is_staff: Bool, rounds: List<Round> }
 
-export query is_staff(user: User) -> Bool { user.role >= Role.supervisor.rank() }
-export query is_admin(user: User) -> Bool { user.role >= Role.admin.rank() }
+export query me(user: User, db: State) -> Me {
+  Me {
+    name: name_of(db, user.id),
+    role: roles.with_rank(user.role),
+    is_staff: user.role >= Role.supervisor.rank(),
+    rounds: Round.all.filter(round => access.walks(db, user, round)),
+  }
+}
 
 // The page calls this twice: the first call mails a code, and the second brings it. Without that, a
 // stranger could take someone's address, and be given their records by staff who go by it. The

@@ -11,18 +11,18 @@ import ./state { State }
 
 pub data Carrier { key id: Text, name: Text }
 pub data RoundPlan { key round: Round, carrier: Carrier?, walk: Walk }
-pub data DayPlan { day: Date, today: Date, rounds: List<RoundPlan> }
+pub data DayPlan { day: Date, rounds: List<RoundPlan> }
 
 // With no `day`, this gives today's.
 export query plan(_user: User, db: State, now: Now, day: Date?) -> DayPlan {
-  today = calendar.today(now)
+  shown_day = day else calendar.today(now)
   rounds = Round.all.map(round => RoundPlan {
     round,
     carrier: carrier_of(db, round),
-    walk: db.walk_on(round, day else today),
+    walk: db.walk_on(round, shown_day),
   })
 
-  DayPlan { day: day else today, today, rounds }
+  DayPlan { day: shown_day, rounds }
 }
 
 export mutation assign(

@@ -2,11 +2,12 @@
 import ../../src/account
 import ../../src/people { Person }
 import ../../share/roles { Role }
-import ./layout { Field, Layout }
+import ./layout { Field, Shell }
 
-view PeopleScreen() at "/people" in Layout {
+view PeopleScreen() at "/people" in Shell {
   live everyone = await Server.people.list()
-  live is_admin = await Server.account.is_admin()
+  live me = await Server.account.me()
+  live is_admin = @me.role is :admin
 
   <title>"People"</title>
   <nav><a href="/account">"Back"</a></nav>

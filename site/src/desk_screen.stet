@@ -1,0 +1,14 @@
+// The first screen, which has a carrier's own rounds.
+import ../../src/account
+import ../../src/rounds
+import ./layout { Heading, Shell }
+import ./round_card { RoundCard }
+import ./words
+
+view DeskScreen() at "/" in Shell {
+  live me = await Server.account.me()
+  live plan = await Server.rounds.plan(none)
+
+  <Heading eyebrow={words.day(@plan.day)} title="Requests"/>
+  for round in @plan.rounds if @me.rounds.has(round.round) { <RoundCard plan={round}/> }
+}

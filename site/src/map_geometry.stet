@@ -1,0 +1,58 @@
+// Where things are on the town's map.
+import ../../share/paths { Spot }
+import ../../share/town { Address, Junction, Street }
+import ./figure { Point, point }
+
+// How far a house stands from the middle of its street.
+const setback = 17.0
+
+pub fn junction_point(junction: Junction) -> Point { point(junction.x, junction.y) }
+
+// From the street's start to its end.
+fn span(street: Street) -> Point {
+  point(street.end.x - street.start.x, street.end.y - street.start.y)
+}
+
+pub fn spot_point(spot: Spot) -> Point {
+  Point { x, y } = span(spot.street)
+  true_share = F64(spot.meters) / F64(spot.street.meters)
+
+  // Houses are drawn a little toward the middle of their street, so that none collide at a corner.
+  share = if spot.meters == 0 { 0.0 } else { 0.08 + 0.84 * true_share }
+  junction_point(spot.street.start).moved(x * share, y * share)
+}
+
+// Odd numbers are on the left, going up the street.
+pub fn door_point(address: Address) -> Point {
+  Point { x, y } = span(address.street)
+  scale = (if address.number % 2 == 1 { setback } else { -setback }) / (x * x + y * y).sqrt()
+  spot_point(paths.spot_of(address)).moved(y * scale, -x * scale)
+}
+
+// The street's slope in degrees, turned so that its name is never upside down.
+pub fn slope(street: Street) -> F64 {
+  Point { x, y } = span(street)
+  (y / x).atan().to_degrees()
+}
+
+// The line that someone follows to visit these spots in order.
+pub fn trail(spots: [Spot]) -> List<Point> {
+  var points = List<Point>()
+  for i, spot in spots {
+    if i > 0 {
+      points += paths.shortest_way(spots[i - 1], spot).junctions.map(it => junction_point(it))
+    }
+
+    points.push(spot_point(spot))
+  }
+
+  points
+}
+
+pub fn spots(addresses: [Address]) -> List<Spot> { addresses.map(it => paths.spot_of(it)) }
+
+// A callout's leader, from a door away from its street.
+pub fn leader_from(address: Address) -> List<Point> {
+  (road, door) = (spot_point(paths.spot_of(address)), door_point(address))
+  [door, door.moved((door.x - road.x) * 1.7, (door.y - road.y) * 1.7)]
+}
