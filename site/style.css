@@ -24,7 +24,7 @@
 .moving { --hue: var(--moving); --tint: 100% }
 .faded { --hue: var(--faint); --tint: 0% }
 
-body, .shell { background: var(--paper) }
+html, body, .shell { background: var(--paper) }
 .shell > header { padding-inline: max(var(--margin), (100% - 90rem) / 2 + var(--margin)); background: var(--plate); border-top: 4px solid var(--moving); border-bottom: 1px solid var(--ink) }
 .shell > main { width: 100%; max-width: 90rem; margin-inline: auto; padding: 1.5rem var(--margin) 3rem; background: none; --gap: 1.25rem }
 .shell > main > * { --gap: .75rem }

@@ -7,6 +7,7 @@ import ./account_screen
 import ./desk_screen
 import ./people_screen
 import ./reset_screens
+import ./round_screen
 import ./rounds_screen
 import ./sign_in { SignInForm }
 

@@ -30,3 +30,26 @@ test "the cards, the map and the index show the rounds on the chosen day" {
       == "Mill Lane|1–4|Round 2|Priya Nair|G9–G12|Mill Lane|12–5|Round 3|Tom Okafor|B3–B10"
   })
 }
+
+test "a round's walking order matches its frame" {
+  play(() => {
+    tab = staffed_office().owen.open_tab("/rounds")
+    tab.click("Round 3 · Riverside")
+    expect tab.texts(css(".legs span"))[..2] == ["1–14 Bridge Street", "1–12 Tannery Road"]
+    expect tab.texts(css(".legs small")) == ["A1–B2", "B3–C2", "C3–C10", "C11–D10", "D11–E10"]
+    expect tab.texts(css("[data-slot=B3] text")) == ["1", "TAN"]
+    expect tab.count(css(".slot")) == 72 and tab.count(css(".slot.mark-none")) == 14
+    expect not tab.is_visible("Save carrier")
+  })
+}
+
+test "a supervisor takes a round from its carrier, and gives it to another" {
+  play(() => {
+    tab = staffed_office().sam.open_tab("/rounds/riverside")
+    for (choice, shown) in [("Nobody", "No carrier"), ("Marta Kowal", "Marta Kowal")] {
+      tab.type("Who walks this round", choice)
+      tab.click("Save carrier")
+      expect tab.texts(css(".round-card header span")) == [shown]
+    }
+  })
+}
