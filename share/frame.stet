@@ -17,5 +17,20 @@ pub fn span_name(first: Int, count: Int) -> Text {
   if count == 1 { slot_name(first) } else { "{slot_name(first)}–{slot_name(first + count - 1)}" }
 }
 
+// Names any slots, which are in rising order, as in "A1–A3, B5".
+pub fn slots_name(slots: [Int]) -> Text {
+  var spans = List<Text>(), count = 0
+  for i, slot in slots {
+    count += 1
+    if slots.get(i + 1) != slot + 1 {
+      spans.push(span_name(slot - count + 1, count))
+      count = 0
+    }
+  }
+
+  spans.join(", ")
+}
+
+expect slots_name([0, 1, 2, 16]) == "A1–A3, B5"
 expect [0, 11, 12, 95].map(slot => slot_name(slot)) == ["A1", "A12", "B1", "H12"]
 expect span_name(14, 12) == "B3–C2" and span_name(14, 1) == "B3"

@@ -35,8 +35,9 @@ pub fn slope(street: Street) -> F64 {
   (y / x).atan().to_degrees()
 }
 
-// The line that someone follows to visit these spots in order.
-pub fn trail(spots: [Spot]) -> List<Point> {
+// The line that a carrier follows, from the office to these addresses and back.
+pub fn trail(addresses: [Address]) -> List<Point> {
+  spots = [paths.office] + addresses.map(it => paths.spot_of(it)) + [paths.office]
   var points = List<Point>()
   for i, spot in spots {
     if i > 0 {
@@ -49,10 +50,10 @@ pub fn trail(spots: [Spot]) -> List<Point> {
   points
 }
 
-pub fn spots(addresses: [Address]) -> List<Spot> { addresses.map(it => paths.spot_of(it)) }
-
-// A callout's leader, from a door away from its street.
-pub fn leader_from(address: Address) -> List<Point> {
-  (road, door) = (spot_point(paths.spot_of(address)), door_point(address))
+// A callout's leader, from a door away from its street. With no door, it's from the office.
+pub fn leader_from(address: Address?) -> List<Point> {
+  office = spot_point(paths.office)
+  house = address else return [office, office.moved(-38.0, 44.0)]
+  (road, door) = (spot_point(paths.spot_of(house)), door_point(house))
   [door, door.moved((door.x - road.x) * 1.7, (door.y - road.y) * 1.7)]
 }

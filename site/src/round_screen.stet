@@ -2,7 +2,6 @@
 import editing { Draft }
 import time { Date }
 import ../../share/frame
-import ../../share/paths
 import ../../share/round { Round }
 import ../../share/walk { Leg }
 import ../../src/account
@@ -66,10 +65,12 @@ view WalkingOrder(legs: [Leg]) {
 }
 
 view RouteFigure(plan: RoundPlan, legs: [Leg]) {
-  route = [paths.office] + map_geometry.spots(plan.walk) + [paths.office]
-
   <Figure number={1} caption="The walk, from the office and back. The numbers give its order.">
-    <TownMap label="Map of {plan.round.title()}" route={route} class="round-{plan.round.number}">
+    <TownMap
+      label="Map of {plan.round.title()}"
+      route={plan.walk}
+      class="round-{plan.round.number}"
+    >
       <OtherDoors besides={plan.walk}/>
       <Doors addresses={plan.walk}/>
       for i, leg in legs {

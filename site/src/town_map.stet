@@ -6,7 +6,7 @@ import ./figure { polyline }
 import ./map_geometry { door_point, junction_point, slope, spot_point }
 
 // `route` is traced along the streets, in the color of the round that the map's class names.
-pub view TownMap(label: Str, route: [Spot] = [], children: view(), ...svg) {
+pub view TownMap(label: Str, route: [Address] = [], children: view(), ...svg) {
   <Zoomable label={label} most={4.0}>
     <svg viewBox="-5 -10 1010 665" role="img" aria-label={label} ...>
       <Scenery/>

@@ -1,6 +1,7 @@
-// How the screens write times and days.
+// How the screens write times, days and places.
 import locale
 import time { Date }
+import ../../share/handover { Placement }
 import ../../share/walk { target_minutes }
 
 pub fn duration(minutes: Int) -> Text {
@@ -18,6 +19,16 @@ pub fn against_target(minutes: Int) -> Text {
 }
 
 pub fn addresses(count: Int) -> Text { count.with_noun("address", "addresses") }
+
+pub fn placement(chosen: Placement) -> Text {
+  place = if chosen.after is some(previous) {
+    "after {previous.title()}"
+  } else {
+    "straight from the office"
+  }
+
+  "{place}, {if chosen.is_reversed { "high" } else { "low" }} numbers first"
+}
 
 pub fn day(date: Date) -> Text { "{locale.date(date, :short_weekday)}, {locale.date(date)}" }
 

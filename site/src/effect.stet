@@ -1,0 +1,43 @@
+// What a move would do to its two rounds, which is all that its figures draw.
+import ../../share/handover { Placement, Walks }
+import ../../share/round { Round }
+import ../../share/town { Address, Stretch }
+import ../../share/walk
+import ../../src/requests { Sheet }
+
+// If no place `is_chosen` yet, `placement` is the quickest one.
+pub data Effect {
+  from: Round,
+  to: Round,
+  stretch: Stretch,
+  placement: Placement,
+  is_chosen: Bool,
+  before: Walks,
+  after: Walks,
+}
+
+pub fn Effect.new(
+  from: Round,
+  to: Round,
+  stretch: Stretch,
+  before: Walks,
+  chosen: Placement?,
+) -> Effect {
+  placement = chosen else handover.quickest_placement(before, stretch)
+  after = handover.hand_over(before, stretch, placement)
+  Effect { from, to, stretch, placement, is_chosen: chosen is not none, before, after }
+}
+
+// `trial` is a place that the receiving carrier is looking at, and hasn't agreed to.
+pub fn effect_of(sheet: Sheet, trial: Placement? = none) -> Effect? {
+  (summary, before) = (sheet.summary, try sheet.before)
+
+  // Another move may have taken that place away while they looked.
+  is_trying = summary.task == :sign(:agree) and trial?.position_in(before.receiver) is not none
+  chosen = if is_trying { trial } else { sheet.placement }
+  Effect(summary.giver.round, summary.receiver.round, summary.proposal.stretch, before, chosen)
+}
+
+pub fn added_minutes(before: [Address], after: [Address]) -> Int {
+  walk.timing(after).total() - walk.timing(before).total()
+}

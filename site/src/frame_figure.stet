@@ -1,0 +1,109 @@
+// A frame before or after a move, with a callout for each thing that the move does to it.
+import ../../share/frame
+import ../../share/round { Round }
+import ../../share/town { Address, Stretch }
+import ./effect { Effect }
+import ./figure { Figure }
+import ./frame_drawing { FrameDrawing, Label, Mark }
+
+// Both frames, before and after, as four figures that are numbered from `first`.
+pub view FrameFigures(first: Int, effect: Effect) {
+  Effect { from, to, stretch, before, after, .. } = effect
+
+  <FramePair
+    first={first}
+    round={from}
+    stretch={stretch}
+    before={before.giver}
+    after={after.giver}
+  />
+  <FramePair
+    first={first + 2}
+    round={to}
+    stretch={stretch}
+    before={before.receiver}
+    after={after.receiver}
+  />
+}
+
+view FramePair(first: Int, round: Round, stretch: Stretch, before: [Address], after: [Address]) {
+  <div class="pair">
+    <FrameFigure
+      number={first}
+      round={round}
+      stretch={stretch}
+      labels={marked(before, after)}
+      when="before"
+    />
+    <FrameFigure
+      number={first + 1}
+      round={round}
+      stretch={stretch}
+      labels={marked(after, before)}
+      when="after"
+    />
+  </div>
+}
+
+view FrameFigure(number: Int, round: Round, stretch: Stretch, labels: [Label], when: Str) {
+  caption = "{round.title()}'s frame {when}: {labels.size} labels, {frame.capacity(round)} slots"
+  parts = parts_of(round, stretch, labels)
+
+  <Figure number={number} caption={caption} legend={parts.map(part => "{part.name}, {part.place}")}>
+    <FrameDrawing
+      round={round}
+      labels={labels}
+      callouts={parts.map(part => part.slot)}
+      description={caption}
+    />
+  </Figure>
+}
+
+// Marks each label by where it is on the other side of the move.
+fn marked(addresses: [Address], other: [Address]) -> List<Label> {
+  List.filled_by(addresses.size, slot => {
+    mark: Mark = match other.find(addresses[slot]) {
+      none => :moving
+      some(other_slot) => if other_slot == slot { :stays } else { :shifted }
+    }
+
+    Label { address: addresses[slot], mark }
+  })
+}
+
+// `slot` is the one that its callout points at.
+data Part { name: Text, place: Text, slot: Int }
+
+fn parts_of(round: Round, stretch: Stretch, labels: [Label]) -> List<Part> {
+  capacity = frame.capacity(round)
+  var moving = List<Int>(), shifted = List<Int>(), spare = List<Int>()
+  for slot in 0..max(capacity, labels.size) {
+    match labels.get(slot)?.mark {
+      some(:moving) => moving.push(slot)
+      some(:shifted) => shifted.push(slot)
+      some(:stays) => {}
+      none => spare.push(slot)
+    }
+  }
+
+  groups = [
+    (stretch.title(), moving),
+    (shifted.size.with_noun("label shifts", "labels shift"), shifted),
+    ("{spare.size} spare", spare),
+  ]
+  var parts = groups.filter_map(((name, slots)) => some(Part {
+    name,
+    slot: try slots.first(),
+    place: frame.slots_name(slots),
+  }))
+
+  if labels.size > capacity {
+    parts.push(Part {
+      name: "{labels.size - capacity} too many",
+      place: "drawn below the frame",
+      slot: labels.size - 1,
+    })
+  }
+
+  parts.sorted_by(part => part.slot)
+}

@@ -1,0 +1,56 @@
+// A move's seven figures: the map, both walking times, and both frames before and after.
+import ../../share/walk
+import ./effect { Effect }
+import ./figure { Callout, Figure }
+import ./frame_figure { FrameFigures }
+import ./layout { RoundTag }
+import ./map_geometry
+import ./time_figure { TimeFigure }
+import ./town_map { Doors, OtherDoors, TownMap }
+import ./words
+
+pub view MoveFigures(effect: Effect) {
+  <div class="stack">
+    <MapFigure effect={effect}/>
+    <TimeFigures effect={effect}/>
+    <FrameFigures first={4} effect={effect}/>
+  </div>
+}
+
+view MapFigure(effect: Effect) {
+  Effect { from, to, stretch, placement, before, after, .. } = effect
+  moving = stretch.addresses()
+  place = if effect.is_chosen {
+    "Walked"
+  } else {
+    "No place has been chosen, so these figures use the quickest:"
+  }
+
+  legend = [
+    "{stretch.title()}, {words.addresses(stretch.size())}",
+    "{place} {words.placement(placement)}",
+  ]
+
+  <Figure number={1} caption="The stretch, with {to.title()}'s new walk shaded" legend={legend}>
+    <p class="row"><RoundTag round={from}/>"hands over to"<RoundTag round={to}/></p>
+    <TownMap label="Map of both rounds" route={after.receiver} class="round-{to.number}">
+      <OtherDoors besides={before.giver + before.receiver}/>
+      <Doors class="round-{from.number}" addresses={after.giver}/>
+      <Doors class="round-{to.number}" addresses={before.receiver}/>
+      <Doors class="moving" addresses={moving}/>
+      <Callout number={1} leader={map_geometry.leader_from(moving[moving.size / 2])}/>
+      <Callout number={2} leader={map_geometry.leader_from(placement.after)}/>
+    </TownMap>
+  </Figure>
+}
+
+view TimeFigures(effect: Effect) {
+  Effect { from, to, before, after, .. } = effect
+  times = [before.giver, after.giver, before.receiver, after.receiver].map(it => walk.timing(it))
+  hours = max(4, times.map(it => it.total().ceil_div(60)).max() else 0)
+
+  <div class="pair">
+    <TimeFigure number={2} round={from} before={times[0]} after={times[1]} hours={hours}/>
+    <TimeFigure number={3} round={to} before={times[2]} after={times[3]} hours={hours}/>
+  </div>
+}

@@ -1,0 +1,85 @@
+// A request's figures, read back and compared with answers that were worked out by hand.
+import test_tabs { BrowserTab, css }
+import server/scenarios
+import ../../share/handover { Placement }
+import ../../share/town { door, doors }
+import ../decisions { sign_in_turn }
+import ../main { play }
+import ../move { Proposal, mill_lane }
+import ../proposals { ask }
+import ../sample { staffed_office }
+
+with scenarios, test_tabs
+
+// Its caption, and then its legend.
+pub fn figure_text(tab: BrowserTab, number: Int) -> List<Text> {
+  tab.texts(css("#figure-{number} figcaption p")) + tab.texts(css("#figure-{number} li"))
+}
+
+pub fn label_in(tab: BrowserTab, figure: Int, slot: Str) -> Text {
+  tab.texts(css("#figure-{figure} [data-slot={slot}] text")).join(" ")
+}
+
+// Twelve doors take 15 minutes. Priya goes home down Mill Lane anyway, and Tom walks 420 m up it
+// and back, which makes his 3,420 m into 4,260.
+test "the walking times are shown before and after" {
+  play(() => {
+    office = staffed_office()
+    tab = office.sam.open_tab("/requests/{ask(office.priya, mill_lane())}")
+    expect figure_text(tab, 2) == [
+      "Fig. 2 Round 2's walking time: −15 min, ending 7 min under target",
+      "On foot, 68 → 68 min",
+      "At the doors, 120 → 105 min",
+    ]
+    expect figure_text(tab, 3) == [
+      "Fig. 3 Round 3's walking time: +26 min, ending 38 min under target",
+      "On foot, 43 → 54 min",
+      "At the doors, 73 → 88 min",
+    ]
+    expect tab.texts(css(".bar .total")) == ["3 h 08 min", "2 h 53 min", "1 h 56 min", "2 h 22 min"]
+
+    // Four hours is 425 wide.
+    width = tab.attribute(css(".bar.over .at-doors"), "width")?.to_float() else never
+    expect width.to_fixed(1) == "332.9"
+    expect figure_text(tab, 1)[2].starts_with("No place has been chosen")
+  })
+}
+
+test "the map and the frames show what moves, what shifts and what's spare" {
+  play(() => {
+    office = staffed_office()
+    id = ask(office.priya, mill_lane(3, 6))
+    sign_in_turn(office, id, 1, Placement { after: door(:ferry, 12), is_reversed: true })
+    tab = office.priya.open_tab("/requests/{id}")
+    expect figure_text(tab, 1)[1..]
+      == ["3–6 Mill Lane, 4 addresses", "Walked after 12 Ferry Road, high numbers first"]
+    expect [".moving", ".round-2", ".round-3"].map(it => tab.count(css(".doors{it} .door")))
+      == [4, 88, 58]
+    expect figure_text(tab, 4) == [
+      "Fig. 4 Round 2's frame before: 92 labels, 96 slots",
+      "3–6 Mill Lane, G11–H2",
+      "6 labels shift, H3–H8",
+      "4 spare, H9–H12",
+    ]
+    expect figure_text(tab, 5) == [
+      "Fig. 5 Round 2's frame after: 88 labels, 96 slots",
+      "6 labels shift, G11–H4",
+      "8 spare, H5–H12",
+    ]
+    expect figure_text(tab, 6)[1..] == ["12 labels shift, D11–E10", "14 spare, E11–F12"]
+    expect figure_text(tab, 7)[1..]
+      == ["3–6 Mill Lane, D11–E2", "12 labels shift, E3–F2", "10 spare, F3–F12"]
+    expect [label_in(tab, 4, "G11"), label_in(tab, 5, "G11")] == ["3 MIL", "7 MIL"]
+    expect [label_in(tab, 6, "D11"), label_in(tab, 7, "D11")] == ["1 QUA", "6 MIL"]
+  })
+}
+
+test "labels that wouldn't fit are drawn outside the frame" {
+  play(() => {
+    office = staffed_office()
+    id = ask(office.priya, Proposal { ..mill_lane(), stretch: doors(:russet, 1, 16) })
+    tab = office.priya.open_tab("/requests/{id}")
+    expect tab.count(css("#figure-7 .outside")) == 2
+    expect figure_text(tab, 7).has("2 too many, drawn below the frame")
+  })
+}
