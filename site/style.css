@@ -35,7 +35,7 @@ h2 { font: 700 1.2rem var(--font-heading); text-transform: uppercase; letter-spa
 .ruled { padding-bottom: .25rem; border-bottom: 2px solid var(--ink) }
 .eyebrow { font: 700 .8rem var(--font-heading); text-transform: uppercase; letter-spacing: .09em; color: var(--muted-foreground) }
 
-.panel { padding: 1rem; background: var(--plate); border: 1px solid var(--ink) }
+.panel { padding: 1rem; overflow-wrap: break-word; background: var(--plate); border: 1px solid var(--ink) }
 .panel.urgent { border-top: 4px solid var(--moving) }
 
 /* A narrow column for the controls, beside a wide one for the figures. */

@@ -1,0 +1,35 @@
+// Everything that has happened to a request, newest first.
+import locale
+import ../../src/requests { Deed, HistoryLine }
+import ./words
+
+pub view History(lines: [HistoryLine]) {
+  <section class="panel stack">
+    <h2>"History"</h2>
+    <ol class="list history">
+      for i, line in lines.reversed() key i {
+        <li>
+          <div>
+            <p><b>{line.name}</b>" {describe(line.deed)}"</p>
+            <small>{locale.date_time(line.at)}</small>
+          </div>
+        </li>
+      }
+    </ol>
+  </section>
+}
+
+fn describe(deed: Deed) -> Text {
+  match deed {
+    :proposed(asked) => "asked to move {asked.stretch.title()} from {words.day(asked.starts_on)}."
+    :changed(asked) => "changed it to {asked.stretch.title()} from {words.day(asked.starts_on)}, which cleared any signatures."
+    :changed_note => "changed the note."
+    :sent_again => "sent it again."
+    :signed(:agree) => "chose its place, and agreed."
+    :signed(:confirm) => "confirmed that the frame has room."
+    :signed(:approve) => "approved it."
+    :sent_back(reason) => "sent it back: “{reason}”"
+    :withdrew => "withdrew it."
+    :moved_labels => "recorded that the labels were moved."
+  }
+}

@@ -1,0 +1,47 @@
+// A request's particulars and signatures, set out like the title block of a drawing.
+import locale
+import ../../share/signing { Step }
+import ../../share/stage { Stage }
+import ../../src/requests { Sheet, Side }
+import ./layout { RoundTag }
+import ./words
+
+pub view TitleBlock(sheet: Sheet) {
+  summary = sheet.summary
+
+  <div class="title-block">
+    <dl class="particulars">
+      <div><dt class="eyebrow">"From"</dt><dd><SideName side={summary.giver}/></dd></div>
+      <div><dt class="eyebrow">"To"</dt><dd><SideName side={summary.receiver}/></dd></div>
+      <div><dt class="eyebrow">"Starts"</dt><dd>{words.day(summary.proposal.starts_on)}</dd></div>
+      <div><dt class="eyebrow">"Status"</dt><dd><StageBadge stage={summary.stage}/></dd></div>
+    </dl>
+    <ol class="signatures" aria-label="Signatures">
+      for step in Step.all { <SignatureBox sheet={sheet} step={step}/> }
+    </ol>
+    if not summary.proposal.note.is_blank() {
+      <p class="note"><b>"{sheet.author}: "</b>{summary.proposal.note}</p>
+    }
+  </div>
+}
+
+view SignatureBox(sheet: Sheet, step: Step) {
+  <li aria-current={if sheet.turn == step { "step" }}>
+    <span class="eyebrow">"{Int(step) + 1}. {step.signer}"</span>
+    if sheet.signatures.get(Int(step)) is some(signed) {
+      <p class="signed">{signed.name}</p>
+      <small class="muted">"Signed {locale.date_time(signed.at)}"</small>
+    } else {
+      <p class="unsigned">
+        if sheet.turn == step { "To sign next" } else { "Not signed" }
+      </p>
+      <small class="muted">{step.duty}</small>
+    }
+  </li>
+}
+
+pub view SideName(side: Side) {
+  <span><RoundTag round={side.round}/>" {side.carrier else "No carrier"}"</span>
+}
+
+pub view StageBadge(stage: Stage) { <span class="badge {stage.tone}">{stage.title}</span> }
