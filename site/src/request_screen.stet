@@ -1,19 +1,33 @@
 // One request: what it asks for, who has signed it, and what it would do to both rounds.
-import ../../src/requests
+import calls
+import icons { Icon }
+import widgets/dialog
+import ../../share/handover { Placement }
+import ../../src/decisions
+import ../../src/requests { Sheet }
 import ./effect { effect_of }
 import ./history { History }
 import ./layout { Heading, Shell }
 import ./move_figures { MoveFigures }
+import ./signing_panel { SigningPanel }
 import ./title_block { TitleBlock }
 
 view RequestScreen(id: Text) at "/requests/{id}" in Shell {
   live sheet = await Server.requests.sheet(id)
-  live shown = effect_of(@sheet)
+  var trial: Placement? = none
+  live shown = effect_of(@sheet, @trial)
 
-  <Heading eyebrow="Request {id}" title={@sheet.summary.proposal.stretch.title()}/>
+  <Heading eyebrow="Request {id}" title={@sheet.summary.proposal.stretch.title()}>
+    <button class="ghost" on.click={Window.print()}><Icon name={icons.printer}/>"Print"</button>
+    if @sheet.may_withdraw { <WithdrawButton sheet={@sheet}/> }
+  </Heading>
   <TitleBlock sheet={@sheet}/>
+  <Holdup sheet={@sheet}/>
   <div class="workbench">
     <div class="stack screen-only">
+      if @sheet.summary.task is some(:sign(step)) and @shown is some(shown) {
+        <SigningPanel sheet={@sheet} step={step} effect={shown} on.try_place={@trial = value}/>
+      }
       <History lines={@sheet.history}/>
     </div>
     if @shown is some(shown) {
@@ -22,4 +36,31 @@ view RequestScreen(id: Text) at "/requests/{id}" in Shell {
       <p class="empty">"This request was withdrawn, so neither round changes."</p>
     }
   </div>
+}
+
+// Says why the request has stopped, if it has.
+pub view Holdup(sheet: Sheet) {
+  if sheet.history.last() is some(line) and line.deed is :sent_back(reason) {
+    <p class="alert warning">"{line.name} sent this back: “{reason}”"</p>
+  } else if sheet.obstacle is some(reason) {
+    <p class="alert warning">"This can't be signed as it stands. {reason}"</p>
+  }
+}
+
+view WithdrawButton(sheet: Sheet) {
+  live decision = calls.deciding_on(sheet.version)
+
+  fn withdraw() {
+    detail = "The addresses stay where they are, and it can't be reopened."
+    if await dialog.confirm(
+      "Withdraw this request?",
+      detail: detail,
+      accept: "Withdraw it",
+      is_destructive: true,
+    ) {
+      await Server.decisions.withdraw(@decision.seen)
+    }
+  }
+
+  <button class="ghost" on.click={await withdraw()}><Icon name={icons.ban}/>"Withdraw"</button>
 }

@@ -4,7 +4,7 @@
 .signatures { grid-template-columns: repeat(3, minmax(0, 1fr)) }
 .particulars > div, li, .note { margin: 0; padding: .5rem .75rem; background: var(--plate); overflow-wrap: anywhere }
 .note { max-width: none; white-space: pre-line }
-dd { margin: .1rem 0 0 }
+dd, li p { margin: .1rem 0 0 }
 li[aria-current] { box-shadow: inset 0 -4px var(--moving) }
 li[aria-current] .unsigned { font-weight: 700; color: var(--moving) }
 .signed { font: italic 1.4rem/1.7rem var(--font-caption); color: light-dark(#1d3f8f, #a9c4ff) }

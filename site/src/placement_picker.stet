@@ -1,0 +1,84 @@
+// The receiving carrier's walking order, with a place to choose between each of its parts.
+import ../../share/handover { Placement }
+import ../../share/town { Address }
+import ../../share/walk
+import ./effect { Effect, added_minutes }
+import ./words
+
+pub view PlacementPicker(effect: Effect, on.choose: Placement) {
+  live least = minutes_for(effect, handover.quickest_placement(effect.before, effect.stretch))
+
+  <fieldset class="order">
+    <legend class="sr-only">"Where it fits"</legend>
+    <p class="stop">"Leave the office"</p>
+    <Gap effect={effect} after={none} least={@least} on.choose={on.choose(value)}/>
+    for leg in walk.legs(effect.before.receiver) {
+      <p class="stop">{leg.title()}</p>
+      <Gap effect={effect} after={leg.last} least={@least} on.choose={on.choose(value)}/>
+    }
+    <p class="stop">"Back to the office"</p>
+  </fieldset>
+  <DoorChoice effect={effect} on.choose={on.choose(value)}/>
+  if effect.is_chosen and effect.stretch.size() > 1 {
+    <label>
+      <input
+        type="checkbox"
+        checked={effect.placement.is_reversed}
+        on.change={on.choose(Placement { ..effect.placement, is_reversed: checked })}
+      />
+      "Walk it from {effect.stretch.last} down to {effect.stretch.first}"
+    </label>
+  }
+}
+
+fn minutes_for(effect: Effect, placement: Placement) -> Int {
+  after = handover.hand_over(effect.before, effect.stretch, placement)
+  added_minutes(effect.before.receiver, after.receiver)
+}
+
+// `least` is the number of minutes that the quickest place adds.
+view Gap(effect: Effect, after: Address?, least: Int, on.choose: Placement) {
+  live is_chosen = effect.is_chosen and effect.placement.after == after
+  live placement = if @is_chosen {
+    effect.placement
+  } else {
+    handover.quickest_after(effect.before, effect.stretch, after)
+  }
+
+  live minutes = minutes_for(effect, @placement)
+
+  <label class="gap">
+    <input
+      type="radio"
+      name="place"
+      aria-label="After {after?.title() else "leaving the office"}, {words.change(@minutes)}"
+      checked={@is_chosen}
+      on.change={on.choose(@placement)}
+    />
+    <span>
+      if @is_chosen { {effect.stretch.title()} } else { "Here" }
+    </span>
+    if @minutes == least and not @is_chosen { <span class="badge success">"Quickest"</span> }
+    <b>{words.change(@minutes)}</b>
+  </label>
+}
+
+// For a place that's partway along a street.
+view DoorChoice(effect: Effect, on.choose: Placement) {
+  fn choose(title: Str) {
+    door = effect.before.receiver.first_where(address => address.title() == title) else return
+    on.choose(handover.quickest_after(effect.before, effect.stretch, door))
+  }
+
+  chosen = if effect.is_chosen { effect.placement.after?.title() else "" } else { "" }
+
+  <label>
+    "Or after any door"
+    <select value={chosen} on.change={choose(value)}>
+      <option value="" disabled>"Choose a door"</option>
+      for address in effect.before.receiver key address.title() {
+        <option value={address.title()}>{address.title()}</option>
+      }
+    </select>
+  </label>
+}

@@ -1,0 +1,5 @@
+.sum { display: grid; gap: .3rem; margin: 0; grid-template-columns: 1fr }
+.sum > div { display: flex; gap: 1rem; align-items: baseline; justify-content: space-between }
+.sum dd { margin: 0; font: 700 1.15rem var(--font-heading) }
+.result { padding-top: .3rem; border-top: 1px solid var(--ink) }
+.result dt { font-weight: 700; color: inherit }

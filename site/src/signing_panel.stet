@@ -1,0 +1,123 @@
+// What the person whose turn it is sees: the question that's theirs to answer, and their buttons.
+import calls { Seen }
+import widgets/dialog
+import widgets/toasts
+import ../../share/frame
+import ../../share/handover { Placement }
+import ../../share/round { Round }
+import ../../share/signing { Step }
+import ../../share/town { Address }
+import ../../share/walk
+import ../../src/decisions { Reason }
+import ../../src/requests { Sheet, Version }
+import ./effect { Effect }
+import ./layout { RoundTag }
+import ./placement_picker { PlacementPicker }
+import ./words
+
+table question(step: Step) -> Str {
+  :agree   => "Where does it fit?"
+  :confirm => "Does the frame have room?"
+  :approve => "Approve this move?"
+}
+
+table answer(step: Step) -> Str {
+  :agree   => "Agree and sign"
+  :confirm => "Confirm and sign"
+  :approve => "Approve and sign"
+}
+
+pub view SigningPanel(sheet: Sheet, step: Step, effect: Effect, on.try_place: Placement) {
+  live decision = calls.deciding_on(sheet.version)
+  var is_sending_back = false
+
+  <section class="panel urgent stack">
+    <hgroup><p class="eyebrow">"Your turn"</p><h2>{question(step)}</h2></hgroup>
+    match step {
+      :agree => <PlacementPicker effect={effect} on.choose={on.try_place(value)}/>
+      :confirm => <SlotCount effect={effect}/>
+      :approve => <Outcome effect={effect}/>
+    }
+    <div class="row">
+      <button
+        class="primary"
+        disabled={sheet.obstacle is not none or not effect.is_chosen}
+        on.click={await sign(step, @decision.seen, effect.placement)}
+      >
+        {answer(step)}
+      </button>
+      <button on.click={@is_sending_back = true}>"Send back…"</button>
+    </div>
+  </section>
+  if @is_sending_back {
+    <SendBackDialog
+      author={sheet.author}
+      on.close={@is_sending_back = false}
+      on.send={await Server.decisions.send_back(@decision.seen, value)}
+    />
+  }
+}
+
+fn sign(step: Step, seen: Seen<Version>, placement: Placement) {
+  match step {
+    :agree => await Server.decisions.agree(seen, placement)
+    :confirm => await Server.decisions.confirm(seen)
+    :approve => await Server.decisions.approve(seen)
+  }
+
+  toasts.show("You've signed request {seen.value.id}.", kind: :success)
+}
+
+view SlotCount(effect: Effect) {
+  capacity = frame.capacity(effect.to)
+  spare = capacity - effect.after.receiver.size
+
+  <dl class="sum">
+    <div><dt>"Slots in {effect.to.title()}'s frame"</dt><dd>"{capacity}"</dd></div>
+    <div><dt>"In use before this move"</dt><dd>"{effect.before.receiver.size}"</dd></div>
+    <div><dt>"Needed for the stretch"</dt><dd>"{effect.stretch.size()}"</dd></div>
+    <div class="result" class.danger={spare < 0}>
+      <dt>
+        if spare < 0 { "Short by" } else { "Spare afterward" }
+        " ("
+        <a href="#figure-7">"Fig. 7"</a>")"
+      </dt>
+      <dd>"{spare.abs()}"</dd>
+    </div>
+  </dl>
+}
+
+view Outcome(effect: Effect) {
+  <dl class="sum">
+    <TimeChange round={effect.from} before={effect.before.giver} after={effect.after.giver}/>
+    <TimeChange round={effect.to} before={effect.before.receiver} after={effect.after.receiver}/>
+  </dl>
+  <p class="muted">
+    "Yours is the last signature. It issues the label instructions, and can't be taken back."
+  </p>
+}
+
+view TimeChange(round: Round, before: [Address], after: [Address]) {
+  <div>
+    <dt><RoundTag round={round}/></dt>
+    <dd>
+      "{words.duration(walk.timing(before).total())} → {words.duration(walk.timing(after).total())}"
+    </dd>
+  </div>
+}
+
+view SendBackDialog(author: Str, on.close, on.send: Reason) {
+  fn send(reason: Reason) { await on.send(reason) }
+
+  <dialog.Dialog aria-label="Send this request back" on.close={on.close()}>
+    <form on.submit={await send(form)}>
+      <h2>"Send it back"</h2>
+      <p>"It returns to {author}, and any signatures are cleared."</p>
+      <div><label>"Reason" <textarea name="reason" rows="3" autofocus></textarea></label></div>
+      <footer>
+        <button type="button" on.click={on.close()}>"Cancel"</button>
+        <button class="primary">"Send back"</button>
+      </footer>
+    </form>
+  </dialog.Dialog>
+}
