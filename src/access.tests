@@ -23,6 +23,9 @@ test "each route keeps users apart" with scenarios {
     :shared("/_calls/reset/*"),
     :shared("/_calls/rounds/plan"),
     :shared_input("/_calls/proposals/propose", "to"),  // A stretch may be offered to any round.
+
+    // These name every round's carrier. A test below shows that they reveal no request.
+    :shared_reply("/_calls/proposals/choices /_calls/proposals/choices_to_revise"),
   ])
 }
 
@@ -65,6 +68,8 @@ test "a carrier can't tell that two others have a request" with scenarios {
 
     own = Proposal { ..mill_lane(), stretch: doors(:abbey, 1, 2) }
     id = office.owen.send(Server.proposals.propose(:minster, :riverside, own))
+    _ = office.owen.send(Server.proposals.choices(:minster))
+    _ = office.owen.send(Server.proposals.choices_to_revise(id))
     _ = office.owen.post_call(Server.proposals.revise(id, Edit.of(own, mill_lane())))
     _ = office.owen.post_call(Server.proposals.propose(:minster, :riverside, mill_lane()))
   })

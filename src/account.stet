@@ -2,8 +2,6 @@
 import calls
 import server/backend { Password, Session, User }
 import ../share/joining { anyone_may_join }
-import ../share/round { Round }
-import ./access
 import ./account_mail
 import ../share/roles { Role }
 import ./state { database, State }
@@ -12,15 +10,13 @@ pub type UserName = state.UserName
 
 pub fn name_of(db: State, user_id: Str) -> Text { db.names.get(user_id) else "" }
 
-// `rounds` are those that they walk.
-pub data Me { name: Text, role: Role, is_staff: Bool, rounds: List<Round> }
+pub data Me { name: Text, role: Role, is_staff: Bool }
 
 export query me(user: User, db: State) -> Me {
   Me {
     name: name_of(db, user.id),
     role: roles.with_rank(user.role),
     is_staff: user.role >= Role.supervisor.rank(),
-    rounds: Round.all.filter(round => access.walks(db, user, round)),
   }
 }
 

@@ -3,13 +3,65 @@ import calls { Edit }
 import time { Date }
 import server/backend { Now, User }
 import ../share/round { Round }
+import ../share/town { Stretch }
+import ../share/walk { Walk }
 import ./access
 import ./calendar
 import ./feasibility
 import ./move { Move }
+import ./requests { Side }
 import ./state { State }
 
 pub type Proposal = move.Proposal
+
+// Addresses that an unfinished move has.
+pub data Hold { key id: Text, stretch: Stretch }
+
+pub data Receiver { side: Side, walk: Walk, earliest_start: Date, can_receive: Bool }
+
+// What a round's carrier has to choose from. The walks include every approved move.
+pub data Choices {
+  from: Round,
+  walk: Walk,
+  holds: List<Hold>,
+  receivers: List<Receiver>,
+  latest_start: Date,
+}
+
+export query choices(user: User, db: State, now: Now, from: Round) -> Choices {
+  access.check_walks(db, user, from)
+  choices_for(db, user, from, calendar.today(now))
+}
+
+export query choices_to_revise(user: User, db: State, now: Now, id: Text) -> Choices {
+  from = access.move_for(db, user, id, :revise).from
+  var found = choices_for(db, user, from, calendar.today(now))
+  found.holds.retain(hold => hold.id != id)
+  found
+}
+
+fn choices_for(db: State, user: User, from: Round, today: Date) -> Choices {
+  var holds = List<Hold>()
+  for id, other in access.visible_moves(db, user) {
+    if other.is_unfinished(today) { holds.push(Hold { id, stretch: other.proposal.stretch }) }
+  }
+
+  receivers = Round.all.map(to => Receiver {
+    side: requests.side_of(db, to),
+    walk: db.final_walk(to),
+    earliest_start: feasibility.earliest_start(db, from, to, today),
+    can_receive: receiver_problem(db, user, to) is none,
+  })
+
+  latest_start = calendar.days_after(today, feasibility.most_days_ahead)
+  Choices { from, walk: db.final_walk(from), holds, receivers, latest_start }
+}
+
+fn receiver_problem(db: State, user: User, to: Round) -> Text? {
+  if access.walks(db, user, to) { return "Choose a round that someone else walks." }
+  if db.carrier_id(to) is none { return "{to.title()} has no carrier to agree to this." }
+  none
+}
 
 // Returns the new request's id.
 export mutation propose(
@@ -21,13 +73,7 @@ export mutation propose(
   proposal: Proposal,
 ) -> Text {
   access.check_walks(db, user, from)
-  if access.walks(db, user, to) {
-    fail calls.invalid("Choose a round that someone else walks.")
-  }
-
-  if db.carrier_id(to) is none {
-    fail calls.invalid("{to.title()} has no carrier to agree to this.")
-  }
+  if receiver_problem(db, user, to) is some(reason) { fail calls.invalid(reason) }
 
   id = next_id(db, from, to)
   proposed = Move(user.id, now, from, to, proposal)

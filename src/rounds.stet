@@ -4,21 +4,23 @@ import time { Date }
 import server/backend { Now, Staff, Tx, User }
 import ../share/round { Round }
 import ../share/walk { Walk }
+import ./access
 import ./account
 import ./calendar
 import ../share/roles
 import ./state { State }
 
 pub data Carrier { key id: Text, name: Text }
-pub data RoundPlan { key round: Round, carrier: Carrier?, walk: Walk }
+pub data RoundPlan { key round: Round, carrier: Carrier?, is_mine: Bool, walk: Walk }
 pub data DayPlan { day: Date, rounds: List<RoundPlan> }
 
 // With no `day`, this gives today's.
-export query plan(_user: User, db: State, now: Now, day: Date?) -> DayPlan {
+export query plan(user: User, db: State, now: Now, day: Date?) -> DayPlan {
   shown_day = day else calendar.today(now)
   rounds = Round.all.map(round => RoundPlan {
     round,
     carrier: carrier_of(db, round),
+    is_mine: access.walks(db, user, round),
     walk: db.walk_on(round, shown_day),
   })
 

@@ -6,6 +6,7 @@ import ./layout { Lobby }
 import ./account_screen
 import ./desk_screen
 import ./people_screen
+import ./proposal_screens
 import ./request_screen
 import ./reset_screens
 import ./round_screen

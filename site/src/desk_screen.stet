@@ -6,9 +6,8 @@ import ./round_card { RoundCard }
 import ./words
 
 view DeskScreen() at "/" in Shell {
-  live me = await Server.account.me()
   live plan = await Server.rounds.plan(none)
 
   <Heading eyebrow={words.day(@plan.day)} title="Requests"/>
-  for round in @plan.rounds if @me.rounds.has(round.round) { <RoundCard plan={round}/> }
+  for round in @plan.rounds if round.is_mine { <RoundCard plan={round}/> }
 }

@@ -1,4 +1,5 @@
 // A move's seven figures: the map, both walking times, and both frames before and after.
+import ../../share/town { Address }
 import ../../share/walk
 import ./effect { Effect }
 import ./figure { Callout, Figure }
@@ -9,15 +10,16 @@ import ./time_figure { TimeFigure }
 import ./town_map { Doors, OtherDoors, TownMap }
 import ./words
 
-pub view MoveFigures(effect: Effect) {
+// `on.pick` hears a click on a door that the giver is keeping.
+pub view MoveFigures(effect: Effect, on.pick: Address) {
   <div class="stack">
-    <MapFigure effect={effect}/>
+    <MapFigure effect={effect} on.pick={on.pick(value)}/>
     <TimeFigures effect={effect}/>
     <FrameFigures first={4} effect={effect}/>
   </div>
 }
 
-view MapFigure(effect: Effect) {
+view MapFigure(effect: Effect, on.pick: Address) {
   Effect { from, to, stretch, placement, before, after, .. } = effect
   moving = stretch.addresses()
   place = if effect.is_chosen {
@@ -35,7 +37,7 @@ view MapFigure(effect: Effect) {
     <p class="row"><RoundTag round={from}/>"hands over to"<RoundTag round={to}/></p>
     <TownMap label="Map of both rounds" route={after.receiver} class="round-{to.number}">
       <OtherDoors besides={before.giver + before.receiver}/>
-      <Doors class="round-{from.number}" addresses={after.giver}/>
+      <Doors class="round-{from.number}" addresses={after.giver} on.pick={on.pick(value)}/>
       <Doors class="round-{to.number}" addresses={before.receiver}/>
       <Doors class="moving" addresses={moving}/>
       <Callout number={1} leader={map_geometry.leader_from(moving[moving.size / 2])}/>

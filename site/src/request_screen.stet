@@ -20,6 +20,11 @@ view RequestScreen(id: Text) at "/requests/{id}" in Shell {
   <Heading eyebrow="Request {id}" title={@sheet.summary.proposal.stretch.title()}>
     <button class="ghost" on.click={Window.print()}><Icon name={icons.printer}/>"Print"</button>
     if @sheet.may_withdraw { <WithdrawButton sheet={@sheet}/> }
+    if @sheet.may_revise {
+      <a class="button" class.primary={@sheet.summary.task == :revise} href="/requests/{id}/change">
+        <Icon name={icons.pencil}/>"Change request"
+      </a>
+    }
   </Heading>
   <TitleBlock sheet={@sheet}/>
   <Holdup sheet={@sheet}/>

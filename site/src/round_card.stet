@@ -5,8 +5,8 @@ import ../../share/walk { target_minutes }
 import ../../src/rounds { RoundPlan }
 import ./words
 
-// It links to the round on `day`, or else today. Its children are any buttons.
-pub view RoundCard(plan: RoundPlan, day: Date? = none, children: view()) {
+// It links to the round on `day`, or else today.
+pub view RoundCard(plan: RoundPlan, day: Date? = none) {
   round = plan.round
   minutes = walk.timing(plan.walk).total()
   capacity = frame.capacity(round)
@@ -33,6 +33,10 @@ pub view RoundCard(plan: RoundPlan, day: Date? = none, children: view()) {
         <dd>"{capacity - plan.walk.size} spare"</dd>
       </div>
     </dl>
-    children()
+    if plan.is_mine {
+      <a class="button primary screen-only" href="/rounds/{round.name}/hand-over">
+        "Hand over a stretch"
+      </a>
+    }
   </article>
 }

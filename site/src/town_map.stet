@@ -55,13 +55,15 @@ view Office() {
 }
 
 // They take their color from the group's class, which is a round's, `moving` or `faded`.
-pub view Doors(addresses: [Address], ...g) {
+pub view Doors(addresses: [Address], on.pick: Address, ...g) {
   <g class="doors" ...>
-    for address in addresses key address.title() { <Door address={address}/> }
+    for address in addresses key address.title() {
+      <Door address={address} on.click={on.pick(address)}/>
+    }
   </g>
 }
 
-pub view Door(address: Address, ...rect) {
+view Door(address: Address, ...rect) {
   here = door_point(address)
   <rect
     class="door"

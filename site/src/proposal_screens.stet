@@ -1,0 +1,139 @@
+// Asking to hand over a stretch, and changing that request. The figures follow the form.
+import editing { Draft }
+import router
+import ../../share/round { Round }
+import ../../share/town { Address, Stretch }
+import ../../src/proposals { Choices, Proposal, Receiver }
+import ../../src/requests
+import ./effect { Effect }
+import ./figure { Figure }
+import ./layout { Field, Heading, Shell }
+import ./move_figures { MoveFigures }
+import ./receiver_picker { ReceiverPicker, preview }
+import ./request_screen { Holdup }
+import ./stretch_picker { StretchPicker, free_stretch_around }
+import ./title_block { SideName }
+import ./town_map { Doors, OtherDoors, TownMap }
+
+view NewRequest(from: Round) at "/rounds/{from}/hand-over" in Shell {
+  live choices = await Server.proposals.choices(from)
+  var draft = Draft<Proposal>.blank()
+  var chosen: Round? = none
+  live stretch = @draft.stretch.value()
+  live receiver = receiver_picker.chosen_or_suggested(@choices, @stretch, @chosen)
+
+  fn send(proposal: Proposal, to: Round) {
+    id = await Server.proposals.propose(from, to, proposal)
+    router.push("/requests/{id}")
+  }
+
+  <Heading eyebrow="{from.title()} · {from.district}" title="Hand over a stretch"/>
+  <div class="workbench">
+    <form class="panel" edits={edit @draft} key={from} on.submit={await send(form)}>
+      <h2>"1. The addresses"</h2>
+      <StretchPicker choices={@choices} chosen={@stretch} on.choose={@draft.stretch.set(value)}/>
+      if @stretch is some(stretch) {
+        <h2>"2. Who takes them"</h2>
+        <ReceiverPicker
+          choices={@choices}
+          stretch={stretch}
+          chosen={@receiver?.side.round}
+          on.choose={@chosen = value}
+        />
+      }
+      if @receiver is some(receiver) {
+        <h2>"3. When"</h2>
+        <DateAndNote draft={edit @draft} choices={@choices} receiver={receiver}/>
+        <button class="primary">"Send to {receiver.side.carrier else "them"}"</button>
+      }
+    </form>
+    <Preview
+      choices={@choices}
+      stretch={@stretch}
+      receiver={@receiver}
+      on.choose={@draft.stretch.set(value)}
+    />
+  </div>
+}
+
+view ChangeRequest(id: Text) at "/requests/{id}/change" in Shell {
+  live sheet = await Server.requests.sheet(id)
+  live choices = await Server.proposals.choices_to_revise(id)
+  var draft = Draft.of(@sheet.summary.proposal)
+  live saved = @sheet.summary.proposal
+  live stretch = @draft.stretch.value()
+  live receiver = @choices.receivers[Int(@sheet.summary.receiver.round)]
+  live is_changed = @stretch != @saved.stretch or @draft.starts_on.value() != @saved.starts_on
+
+  <Heading eyebrow="Request {id}" title="Change the request"/>
+  <Holdup sheet={@sheet}/>
+  <div class="workbench">
+    <form
+      class="panel"
+      edits={edit @draft}
+      key={id}
+      on.submit={
+        await Server.proposals.revise(id, form)
+        router.push("/requests/{id}")
+      }
+    >
+      <h2>"1. The addresses"</h2>
+      <StretchPicker choices={@choices} chosen={@stretch} on.choose={@draft.stretch.set(value)}/>
+      <h2>"2. Who takes them"</h2>
+      <p>
+        <SideName side={@receiver.side}/>
+        <br/>
+        <small class="muted">"To ask someone else, withdraw this and make a new request."</small>
+      </p>
+      <h2>"3. When"</h2>
+      <DateAndNote draft={edit @draft} choices={@choices} receiver={@receiver}/>
+      if @is_changed and not @sheet.signatures.is_empty() {
+        <p class="alert warning">
+          "Saving this clears {@sheet.signatures.size.with_noun("signature", "signatures")}."
+        </p>
+      }
+      <footer>
+        <button type="button" on.click={router.push("/requests/{id}")}>"Cancel"</button>
+        <button class="primary">
+          if @sheet.summary.stage is :sent_back { "Send it again" } else { "Save" }
+        </button>
+      </footer>
+    </form>
+    <Preview
+      choices={@choices}
+      stretch={@stretch}
+      receiver={@receiver}
+      on.choose={@draft.stretch.set(value)}
+    />
+  </div>
+}
+
+view DateAndNote(edit draft: Draft<Proposal>, choices: Choices, receiver: Receiver) {
+  <Field
+    label="Start date"
+    type="date"
+    value={edit @draft.starts_on}
+    min="{receiver.earliest_start}"
+    max="{choices.latest_start}"
+    required
+  />
+  <div>
+    <label>"Note (optional)" <textarea rows="2" value={edit @draft.note}></textarea></label>
+  </div>
+}
+
+// Until there's a move to draw, this is a map of the round to choose from.
+view Preview(choices: Choices, stretch: Stretch?, receiver: Receiver?, on.choose: Stretch) {
+  fn pick(door: Address) { on.choose(free_stretch_around(choices, door) else return) }
+
+  if stretch is some(moving) and receiver is some(other) {
+    <MoveFigures effect={preview(choices, moving, other)} on.pick={pick(value)}/>
+  } else {
+    <Figure number={1} caption="Your round. Choose a street, or press one of its houses here.">
+      <TownMap label="Map of your round" route={choices.walk} class="round-{choices.from.number}">
+        <OtherDoors besides={choices.walk}/>
+        <Doors addresses={choices.walk} style.cursor="pointer" on.pick={pick(value)}/>
+      </TownMap>
+    </Figure>
+  }
+}
