@@ -47,6 +47,7 @@ h2 { font: 700 1.2rem var(--font-heading); text-transform: uppercase; letter-spa
 
 @media print {
   :root { --paper: white; --plate: white }
+  .pair { grid-template-columns: 1fr 1fr }
   .screen-only, .shell > header { display: none }
 }
 

@@ -5,6 +5,7 @@ import site
 import ./layout { Lobby }
 import ./account_screen
 import ./desk_screen
+import ./labels_screen
 import ./people_screen
 import ./proposal_screens
 import ./request_screen

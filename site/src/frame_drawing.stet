@@ -81,13 +81,15 @@ fn corner_of(slot: Int) -> Point {
   point(left + slot % slots_per_shelf * slot_width, shelf_top(slot / slots_per_shelf))
 }
 
-// Each runs along the shelf under its slot, to a balloon that keeps clear of the one above.
+// Each runs along the shelf under its slot, to a balloon that keeps clear of the one before. If
+// the next needs the same shelf, it runs along the one above.
 fn leaders_to(slots: [Int]) -> List<List<Point>> {
-  var leaders = List<List<Point>>(), free_from = 0.0
-  for slot in slots {
-    part = corner_of(slot).moved(F64(slot_width / 2), F64(slot_height))
-    bend = part.moved(0.0, F64(board) / 2.0)
-    balloon = Point { x: F64(right + 32), y: max(bend.y - 24.0, free_from) }
+  var leaders = List<List<Point>>(), free_from = 14.0
+  for i, slot in slots {
+    is_above = slots.get(i + 1) is some(next) and next / slots_per_shelf == slot / slots_per_shelf
+    part = corner_of(slot).moved(F64(slot_width / 2), if is_above { 0.0 } else { F64(slot_height) })
+    bend = part.moved(0.0, if is_above { -3.0 } else { 3.5 })
+    balloon = Point { x: F64(right + 32), y: max(bend.y - 8.0, free_from) }
     leaders.push([part, bend, Point { x: F64(right + 10), y: bend.y }, balloon])
     free_from = balloon.y + 27.0
   }

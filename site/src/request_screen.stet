@@ -11,6 +11,7 @@ import ./layout { Heading, Shell }
 import ./move_figures { MoveFigures }
 import ./signing_panel { SigningPanel }
 import ./title_block { TitleBlock }
+import ./words
 
 view RequestScreen(id: Text) at "/requests/{id}" in Shell {
   live sheet = await Server.requests.sheet(id)
@@ -32,6 +33,15 @@ view RequestScreen(id: Text) at "/requests/{id}" in Shell {
     <div class="stack screen-only">
       if @sheet.summary.task is some(:sign(step)) and @shown is some(shown) {
         <SigningPanel sheet={@sheet} step={step} effect={shown} on.try_place={@trial = value}/>
+      }
+      if @sheet.summary.stage.is_approved() {
+        <section class="panel stack">
+          <h2>"Approved"</h2>
+          <p>
+            "{@sheet.summary.receiver.round.title()} delivers this stretch from {words.day(@sheet.summary.proposal.starts_on)}."
+          </p>
+          <a class="button primary" href="/requests/{id}/labels">"Label instructions"</a>
+        </section>
       }
       <History lines={@sheet.history}/>
     </div>

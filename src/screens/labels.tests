@@ -1,0 +1,51 @@
+// The instructions for moving the labels.
+import test_tabs { css }
+import server/scenarios
+import ../../share/handover { Placement }
+import ../../share/town { door }
+import ../decisions { sign_in_turn }
+import ../main { play }
+import ../move { mill_lane }
+import ../proposals { ask }
+import ../sample { staffed_office }
+
+with scenarios, test_tabs
+
+test "approval produces instructions for each label, which the sorting lead records as done" {
+  play(() => {
+    office = staffed_office()
+    id = ask(office.priya, mill_lane(8, 10))
+    sign_in_turn(office, id, 3, Placement { after: door(:quay, 10), is_reversed: true })
+    tab = office.lena.open_tab("/requests/{id}")
+    tab.click("Label instructions")
+    expect tab.texts(css(".open_gap li")) == ["12 Quay Street E10 → F1", "11 Quay Street E9 → E12"]
+    expect tab.texts(css(".carry_over li"))
+      == ["10 Mill Lane H6 → E9", "9 Mill Lane H5 → E10", "8 Mill Lane H4 → E11"]
+    expect tab.texts(css(".close_gap li")) == ["11 Mill Lane H7 → H4", "12 Mill Lane H8 → H5"]
+    expect tab.texts(css(".procedure h2"))[1..4] == [
+      "Open a gap in Round 3's frame",
+      "Carry the stretch over",
+      "Close the gap in Round 2's frame",
+    ]
+    expect tab.screen()
+      .contains("Round 2 should have 92 labels (Fig. 4) and Round 3 should have 58")
+    expect tab.is_visible("Move 3 labels from Round 2's H4–H6 to Round 3's E9–E11.")
+    expect tab.is_visible(
+      "Round 2 now has 89 labels (Fig. 5) and Round 3 has 61 (Fig. 7), with no gaps."
+    )
+
+    expect not office.tom.open_tab("/requests/{id}/labels").is_visible("The labels have been moved")
+    tab.click("The labels have been moved")
+    expect tab.screen().contains("Lena Fischer recorded that the labels were moved")
+  })
+}
+
+test "there are no instructions before the last signature" {
+  play(() => {
+    office = staffed_office()
+    id = ask(office.priya, mill_lane())
+    sign_in_turn(office, id, 2)
+    tab = office.lena.open_tab("/requests/{id}/labels")
+    expect tab.count(css(".procedure")) == 0 and tab.screen().contains("only issued once")
+  })
+}
