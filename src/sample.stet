@@ -4,8 +4,8 @@ import calls
 import server/backend { After, Password, Staff, Tx }
 import server/members
 import ../share/roles
-import ../share/sample_staff { sample_staff }
-import ./state { database, State, UserName }
+import ./sample_staff { sample_staff }
+import ./state { database, State }
 
 export mutation load(staff: Staff, password: Password) -> After<SampleLoad, ()> {
   roles.check_is_admin(staff.role)
@@ -24,7 +24,7 @@ SampleLoad is backend.Change {
       id = members.add_account(edit tx, person.email, @password, database).id
       members.confirm_address(edit tx, id, person.email, members.as_staff(staff), database)
       members.set_role(edit tx, id, person.role.rank(), members.as_staff(staff), database)
-      db.names.put(id, UserName.of(person.name) else panic("the sample names are short"))
+      db.names.put(id, person.name)
       if person.round is some(round) { db.carriers.put(round.number, id) }
     }
   }

@@ -1,3 +1,4 @@
+import test_tabs { css }
 import server/scenarios { TestClient }
 import ./account { signed_in }
 import ./main { play }
@@ -35,5 +36,15 @@ test "only an admin loads the sample staff, and only once" with scenarios {
     expect office.sam.send(Server.sample.load("a-password")) fails e and e.kind is :forbidden
     expect office.admin.send(Server.sample.load("another-password")) fails e
       and e.message == "This office already has its staff."
+  })
+}
+
+test "the admin of a new office is led to the sample staff" with scenarios, test_tabs {
+  play(() => {
+    tab = signed_in("admin").open_tab("/")
+    tab.click("Add the staff")
+    tab.type("Their password", "a-password")
+    tab.click("Load the sample staff")
+    expect tab.is_visible("priya@example.com") and not tab.is_visible("Load the sample staff")
   })
 }

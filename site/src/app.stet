@@ -2,7 +2,7 @@
 // import that file here.
 import calls { CallError }
 import site
-import ./layout { Lobby }
+import ./layout { Layout }
 import ./account_screen
 import ./desk_screen
 import ./labels_screen
@@ -12,19 +12,21 @@ import ./request_screen
 import ./reset_screens
 import ./round_screen
 import ./rounds_screen
-import ./sign_in { SignInForm }
+import ./welcome { Welcome }
 
 // The page's settings, which an ordinary app leaves as they are.
 const config = site.Config {}
 
 // This takes a screen's place if there's no such address, or if a query that the screen awaits is
 // refused.
-view ErrorPage(error: CallError) at else in Lobby {
+view ErrorPage(error: CallError) at else in Layout {
   // If a session has just ended, the layout is already offering a sign-in.
   if error.kind is :signed_out and not Server.session_ended {
-    <SignInForm/>
+    <Welcome/>
   } else {
-    <h1>{error.message}</h1>
-    <a href="/">"Back to the start"</a>
+    <main class="flow narrow">
+      <h1>{error.message}</h1>
+      <a href="/">"Back to your requests"</a>
+    </main>
   }
 }

@@ -32,6 +32,9 @@ pub view Shell(children: view()) in Layout {
     <header>
       <a class="brand" href="/"><Icon name={icons.mailbox}/>"Round Book"</a>
       <nav>
+        <a href="/" aria-current={if is_in("requests") { "page" }}>
+          <Icon name={icons.clipboard_list}/>"Requests"
+        </a>
         <a href="/rounds" aria-current={if is_in("rounds") { "page" }}>
           <Icon name={icons.map}/>"Rounds"
         </a>

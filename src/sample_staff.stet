@@ -1,8 +1,9 @@
 // The made-up staff, whom an admin can load to try the app.
-import ./roles { Role }
-import ./round { Round }
+import ../share/roles { Role }
+import ../share/round { Round }
+import ./state { UserName }
 
-pub data SamplePerson { key name: Text, email: Text, role: Role, round: Round? = none }
+pub data SamplePerson { name: UserName, email: Text, role: Role, round: Round? = none }
 
 pub const sample_staff: List<SamplePerson> = [
   SamplePerson { name: "Owen Price", email: "owen@example.com", role: :carrier, round: :minster },
