@@ -32,10 +32,10 @@ html, body, .shell { background: var(--paper) }
 
 h1 { font-size: 2.1rem; font-weight: 700; line-height: 1.1; letter-spacing: 0 }
 h2 { font: 700 1.2rem var(--font-heading); text-transform: uppercase; letter-spacing: .05em }
-.ruled { padding-bottom: .25rem; border-bottom: 2px solid var(--ink) }
 .eyebrow { font: 700 .8rem var(--font-heading); text-transform: uppercase; letter-spacing: .09em; color: var(--muted-foreground) }
 
-.panel { padding: 1rem; overflow-wrap: break-word; background: var(--plate); border: 1px solid var(--ink) }
+.panel { --background: var(--plate); padding: 1rem; overflow-wrap: break-word; background: var(--plate); border: 1px solid var(--ink) }
+.panel > p { margin-block: 0 }
 .panel.urgent { border-top: 4px solid var(--moving) }
 
 /* A narrow column for the controls, beside a wide one for the figures. */

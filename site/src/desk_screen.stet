@@ -2,10 +2,12 @@
 import icons { Icon }
 import ../../src/account
 import ../../src/requests { Summary, Task }
-import ../../src/rounds
+import ../../src/rounds { RoundPlan }
+import ./figure { Figure }
 import ./layout { Heading, RoundTag, Shell }
 import ./request_table { RequestTable }
 import ./round_card { RoundCard }
+import ./town_map { Doors, MovingStretch, OtherDoors, TownMap }
 import ./words
 
 view DeskScreen() at "/" in Shell {
@@ -33,12 +35,15 @@ view DeskScreen() at "/" in Shell {
         <p class="panel">"You don't have a round yet. Your supervisor can give you one."</p>
       }
     </div>
-    <section class="panel stack">
-      <h2>
-        if @is_carrier { "Requests that touch your rounds" } else { "Every request" }
-      </h2>
-      if @summaries.is_empty() { <HowItWorks/> } else { <RequestTable summaries={@summaries}/> }
-    </section>
+    <div class="stack">
+      <section class="panel stack">
+        <h2>
+          if @is_carrier { "Requests that touch your rounds" } else { "Every request" }
+        </h2>
+        if @summaries.is_empty() { <HowItWorks/> } else { <RequestTable summaries={@summaries}/> }
+      </section>
+      <UnfinishedMoves plans={@shown_rounds} summaries={@summaries}/>
+    </div>
   </div>
 }
 
@@ -81,6 +86,26 @@ view WaitingCard(summary: Summary) {
     </span>
     <b>{title_of(next)}<Icon name={icons.arrow_right}/></b>
   </a>
+}
+
+view UnfinishedMoves(plans: [RoundPlan], summaries: [Summary]) {
+  stretches =
+    summaries.filter(it => it.stage is not :started | :withdrawn).map(it => it.proposal.stretch)
+  caption = if stretches.is_empty() {
+    "Today's deliveries"
+  } else {
+    "Today's deliveries, with unfinished moves in red"
+  }
+
+  <Figure number={1} caption={caption} legend={stretches.map(stretch => stretch.title())}>
+    <TownMap label="Map of today's deliveries">
+      <OtherDoors besides={plans.flat_map(plan => plan.walk)}/>
+      for plan in plans {
+        <Doors class="round-{plan.round.number}" addresses={plan.walk}/>
+      }
+      for i, stretch in stretches key i { <MovingStretch number={i + 1} stretch={stretch}/> }
+    </TownMap>
+  </Figure>
 }
 
 view HowItWorks() {

@@ -11,5 +11,5 @@
 .mark-shifted rect { fill: light-dark(#fbe9b0, #54471f) }
 .mark-moving rect { fill: var(--moving) }
 .mark-moving text { fill: var(--plate) }
-.outside rect { fill: none; stroke: var(--moving); stroke-width: 1.5; stroke-dasharray: 4 3 }
+.outside rect { fill: var(--plate); stroke: var(--moving); stroke-width: 1.5; stroke-dasharray: 4 3 }
 .outside text { fill: var(--moving) }

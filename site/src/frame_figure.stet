@@ -94,7 +94,7 @@ fn parts_of(round: Round, stretch: Stretch, labels: [Label]) -> List<Part> {
   var parts = groups.filter_map(((name, slots)) => some(Part {
     name,
     slot: try slots.first(),
-    place: frame.slots_name(slots),
+    place: place_of(slots, capacity),
   }))
 
   if labels.size > capacity {
@@ -106,4 +106,11 @@ fn parts_of(round: Round, stretch: Stretch, labels: [Label]) -> List<Part> {
   }
 
   parts.sorted_by(part => part.slot)
+}
+
+// A slot past the frame's end has no name.
+fn place_of(slots: [Int], capacity: Int) -> Text {
+  inside = slots.filter(slot => slot < capacity)
+  if inside.is_empty() { return "past the last slot" }
+  "{frame.slots_name(inside)}{if inside.size < slots.size { " and beyond" } else { "" }}"
 }

@@ -7,7 +7,7 @@ import ./frame_figure { FrameFigures }
 import ./layout { RoundTag }
 import ./map_geometry
 import ./time_figure { TimeFigure }
-import ./town_map { Doors, OtherDoors, TownMap }
+import ./town_map { Doors, MovingStretch, OtherDoors, TownMap }
 import ./words
 
 // `on.pick` hears a click on a door that the giver is keeping.
@@ -21,7 +21,6 @@ pub view MoveFigures(effect: Effect, on.pick: Address) {
 
 view MapFigure(effect: Effect, on.pick: Address) {
   Effect { from, to, stretch, placement, before, after, .. } = effect
-  moving = stretch.addresses()
   place = if effect.is_chosen {
     "Walked"
   } else {
@@ -39,8 +38,7 @@ view MapFigure(effect: Effect, on.pick: Address) {
       <OtherDoors besides={before.giver + before.receiver}/>
       <Doors class="round-{from.number}" addresses={after.giver} on.pick={on.pick(value)}/>
       <Doors class="round-{to.number}" addresses={before.receiver}/>
-      <Doors class="moving" addresses={moving}/>
-      <Callout number={1} leader={map_geometry.leader_from(moving[moving.size / 2])}/>
+      <MovingStretch number={1} stretch={stretch}/>
       <Callout number={2} leader={map_geometry.leader_from(placement.after)}/>
     </TownMap>
   </Figure>

@@ -5,7 +5,6 @@ import widgets/menus
 import ../../share/roles { Role }
 import ../../src/account
 import ../../src/people { Person }
-import ../../src/rounds
 import ./layout { Heading, Shell }
 import ./people_forms { InviteForm, SampleForm }
 
@@ -37,7 +36,7 @@ view PeopleTable(everyone: List<Person>, is_admin: Bool) {
     data_table.column("role", "Job"),
     data_table.actions_column("Changes"),
   ]
-  live table = data_table.table(everyone, person => person.id, @columns)
+  live table = data_table.table(everyone, person => person.id, @columns, default_sort: "name")
 
   <data_table.DataTable table={@table} label="Accounts">
     view cell(person, field) {

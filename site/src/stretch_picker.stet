@@ -104,5 +104,5 @@ view DoorPicker(choices: Choices, stretch: Stretch, on.choose: Stretch) {
     "these {stretch.size()} addresses"
   }
 
-  <b role="status">"Without {these}, your round takes {words.duration(minutes)}."</b>
+  <b role="status">"Your round takes {words.duration(minutes)} without {these}."</b>
 }

@@ -10,3 +10,8 @@ polyline { fill: none; stroke-linecap: round; stroke-linejoin: round }
 .minster { fill: none; stroke: var(--faint); stroke-width: 1.5 }
 .place { font: italic 15px var(--font-caption); fill: var(--muted-foreground); text-anchor: middle }
 .office path { fill: none; stroke: var(--plate); stroke-width: 1.8 }
+
+/* On a phone, this keeps the zoom buttons off the streets. */
+@media screen and (max-width: 40rem) {
+  svg { box-sizing: content-box; padding-bottom: 2.5rem }
+}

@@ -1,8 +1,8 @@
 // The map of the town, on which each figure marks its own doors and callouts.
 import extra/zoomable { Zoomable }
 import ../../share/paths { Spot }
-import ../../share/town { Address, Street }
-import ./figure { polyline }
+import ../../share/town { Address, Street, Stretch }
+import ./figure { Callout, polyline }
 import ./map_geometry { door_point, junction_point, slope, spot_point }
 
 // `route` is traced along the streets, in the color of the round that the map's class names.
@@ -81,4 +81,12 @@ view Door(address: Address, ...rect) {
 // The rest of the town, for a figure that's about just these addresses.
 pub view OtherDoors(besides: [Address]) {
   <Doors class="faded" addresses={town.all_addresses.filter(address => not besides.has(address))}/>
+}
+
+// A stretch in red, with a callout.
+pub view MovingStretch(number: Int, stretch: Stretch) {
+  addresses = stretch.addresses()
+
+  <Doors class="moving" addresses={addresses}/>
+  <Callout number={number} leader={map_geometry.leader_from(addresses[addresses.size / 2])}/>
 }

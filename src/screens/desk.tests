@@ -47,6 +47,9 @@ test "the table has a carrier's own requests, latest first, and nobody else's" {
     expect tab.texts(css("tbody .badge"))
       == ["Sent back", "Approved", "With supervisor", "With sorting lead", "With receiving carrier"]
     expect tab.texts(css(".round-card h3")) == ["Round 3 · Riverside"]
+    expect tab.count(css(".moving .door")) == 5
+    office.priya.send(Server.decisions.withdraw(seen_by(office.priya, "2-3-01")))
+    expect scenarios.becomes_true(15s, () => tab.count(css(".moving .door")) == 4)
     expect office.owen.open_tab("/").screen().contains("There are none yet.")
   })
 }

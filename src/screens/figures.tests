@@ -80,6 +80,7 @@ test "labels that wouldn't fit are drawn outside the frame" {
     id = ask(office.priya, Proposal { ..mill_lane(), stretch: doors(:russet, 1, 16) })
     tab = office.priya.open_tab("/requests/{id}")
     expect tab.count(css("#figure-7 .outside")) == 2
-    expect figure_text(tab, 7).has("2 too many, drawn below the frame")
+    expect figure_text(tab, 7)[2..]
+      == ["44 labels shift, C7–F12 and beyond", "2 too many, drawn below the frame"]
   })
 }

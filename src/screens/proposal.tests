@@ -24,7 +24,7 @@ test "a carrier selects addresses, compares her colleagues and sends one request
     tab.click(role(:button, "12 Mill Lane"))
     tab.click(role(:button, "5 Mill Lane"))
     expect figure_text(tab, 1)[1] == "5–12 Mill Lane, 8 addresses"
-    expect tab.is_visible("Without these 8 addresses, your round takes 2 h 58 min.")
+    expect tab.is_visible("Your round takes 2 h 58 min without these 8 addresses.")
 
     tab.type("Start date", "2027-03-08")
     tab.type("Note (optional)", "Too many new houses")
