@@ -10,6 +10,10 @@ pub data Placement { after: Address?, is_reversed: Bool }
 
 // This is none if the address that the stretch should follow isn't on that walk.
 pub fn Placement.position_in(self, receiver: [Address]) -> Size? {
+  claim if result is some(place) {
+    if @after is none { place == 0 } else { receiver.get(place - 1) == @after }
+  }
+
   previous = @after else return 0
   (try receiver.find(previous)) + 1
 }
@@ -20,6 +24,12 @@ pub fn hand_over(before: Walks, stretch: Stretch, placement: Placement) -> Walks
 
   // The giver loses just the stretch, and walks the rest in the same order.
   claim result.giver == before.giver.filter(address => not stretch.has(address))
+
+  // The receiver's own addresses stay in order, before and after the chosen place.
+  claim placement.position_in(before.receiver) is some(place)
+    and result.receiver[..place] == before.receiver[..place]
+    and result.receiver[place + result.receiver.size - before.receiver.size..]
+      == before.receiver[place..]
 
   at = placement.position_in(before.receiver) else panic("that place isn't on the receiver's walk")
   var moved = before.giver.filter(address => stretch.has(address))

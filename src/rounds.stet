@@ -2,12 +2,12 @@
 import calls { Edit }
 import time { Date }
 import server/backend { Now, Staff, Tx, User }
+import ../share/roles
 import ../share/round { Round }
 import ../share/walk { Walk }
 import ./access
 import ./account
 import ./calendar
-import ../share/roles
 import ./state { State }
 
 pub data Carrier { key id: Text, name: Text }

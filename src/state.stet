@@ -1,6 +1,8 @@
 // What the server saves, and the rules that it follows. Rows are held in memory, and each change is
 // synced to a log on disk before the reply is sent.
 part rules
+part saved_moves
+part schedule
 
 import time { Date }
 import server/members
@@ -9,13 +11,13 @@ import server/saved_state
 import server/store
 import ../share/frame
 import ../share/handover { Walks }
+import ../share/roles { Role }
 import ../share/round { Round }
 import ../share/town { Stretch }
 import ../share/walk { Walk }
 import ./calendar
 import ./edition { Edition }
 import ./move { Move }
-import ../share/roles { Role }
 
 // A form shows the message that follows each `where`.
 pub type UserName = Text
@@ -141,123 +143,3 @@ pub State is saved_state.Stored {
 }
 
 pub fn State.carrier_id(self, round: Round) -> Text? { @carriers.get(round.number) }
-
-pub fn State.editions_of(self, round: Round) -> List<Edition> {
-  @editions.get(round.number) else []
-}
-
-pub fn State.walk_on(self, round: Round, day: Date) -> Walk {
-  edition.walk_on(round, @editions_of(round), day)
-}
-
-// The round's walk once every approved move has started, which is what a new move builds on.
-pub fn State.final_walk(self, round: Round) -> Walk {
-  edition.final_walk(round, @editions_of(round))
-}
-
-pub fn State.final_walks(self, from: Round, to: Round) -> Walks {
-  Walks { giver: @final_walk(from), receiver: @final_walk(to) }
-}
-
-// The round's walk just before a move. For one that isn't approved, that's its final walk.
-pub fn State.walk_before(self, round: Round, move_id: Str) -> Walk {
-  editions = @editions_of(round)
-  count = editions.find_where(it => it.move_id == move_id) else editions.size
-  edition.final_walk(round, editions[..count])
-}
-
-// The rounds only change on a day when an edition starts, so those are the days to check.
-fn State.is_town_always_covered(self) -> Bool {
-  days = Round.all.flat_map(round => @editions_of(round).map(it => it.starts_on))
-  days.all(day => edition.has_each_address_once(Round.all.map(round => @walk_on(round, day))))
-}
-
-fn State.do_rounds_always_fit(self) -> Bool {
-  Round.all.all(round => @editions_of(round).all(it => it.walk.size <= frame.capacity(round)))
-}
-
-// This is private to the module, so that only the rules and the search below can use it.
-fn opened(stored: Private<Move>) -> Move {
-  stored.read(private_rows.read_as(stored.owner)) else panic("a row's owner can read it")
-}
-
-// Says, for claims, that this is the request that's saved under `id`.
-pub spec fn State.has_move(self, id: Str, request: Move) -> Bool {
-  @moves.row(id) is some(stored) and identical(opened(stored), request)
-}
-
-// The id of an unfinished move, other than `own_id`, that has some of the stretch's addresses.
-pub fn State.overlapping_move(self, own_id: Str, stretch: Stretch, today: Date) -> Text? {
-  claim (result is none) == every id: Text {
-    if id != own_id and @moves.row(id) is some(stored) {
-      not is_in_the_way(opened(stored), stretch, today)
-    }
-  }
-
-  for row in @moves.all() {
-    if row.key() != own_id and is_in_the_way(opened(row.value()), stretch, today) {
-      return row.key()
-    }
-  }
-
-  none
-}
-
-fn is_in_the_way(other: Move, stretch: Stretch, today: Date) -> Bool {
-  other.is_unfinished(today) and other.proposal.stretch.overlaps(stretch)
-}
-
-pub fn State.save_move(edit self, id: Str, saved: Move) {
-  claim @has_move(id, saved) and @moves.differs_only_at(old @moves, id)
-
-  @moves.put(id, Private(saved.author_id, saved))
-}
-
-// Adds the move to both of its rounds, from its start date.
-pub fn State.carry_out(edit self, id: Str, approved: Move) {
-  proved require @starts_last(approved.from, approved) and @starts_last(approved.to, approved)
-
-  // On any day, the two rounds have the same addresses between them as they would have had.
-  claim every day: Date {
-    is_permutation(
-      @walk_on(approved.from, day) + @walk_on(approved.to, day),
-      old @walk_on(approved.from, day) + old @walk_on(approved.to, day),
-    )
-  }
-
-  // No other round changes, and nor does any earlier day.
-  claim every round: Round {
-    every day: Date {
-      if day < approved.proposal.starts_on or (round != approved.from and round != approved.to) {
-        @walk_on(round, day) == old @walk_on(round, day)
-      }
-    }
-  }
-
-  Move { from, to, proposal, .. } = approved
-  placement = approved.placement else panic("the first signature came with a place")
-  walks = handover.hand_over(@final_walks(from, to), proposal.stretch, placement)
-  @add_edition(from, Edition { move_id: id, starts_on: proposal.starts_on, walk: walks.giver })
-  @add_edition(to, Edition { move_id: id, starts_on: proposal.starts_on, walk: walks.receiver })
-}
-
-pub spec fn State.starts_last(self, round: Round, request: Move) -> Bool {
-  if @editions_of(round).last() is some(latest) { latest.starts_on <= request.proposal.starts_on }
-}
-
-fn State.add_edition(edit self, round: Round, added: Edition) {
-  claim every other: Round {
-    every day: Date {
-      identical(
-        @walk_on(other, day),
-        if other == round and day >= added.starts_on {
-          added.walk
-        } else {
-          old @walk_on(other, day)
-        },
-      )
-    }
-  }
-
-  @editions.put(round.number, @editions_of(round) + [added])
-}

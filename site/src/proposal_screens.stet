@@ -5,7 +5,6 @@ import ../../share/round { Round }
 import ../../share/town { Address, Stretch }
 import ../../src/proposals { Choices, Proposal, Receiver }
 import ../../src/requests
-import ./effect { Effect }
 import ./figure { Figure }
 import ./layout { Field, Heading, Shell }
 import ./move_figures { MoveFigures }

@@ -1,0 +1,48 @@
+// Saving a request, and finding one that's in a new request's way.
+part of state
+
+// This is private to the module, so that only the rules and the search below can use it.
+fn opened(stored: Private<Move>) -> Move {
+  stored.read(private_rows.read_as(stored.owner)) else panic("a row's owner can read it")
+}
+
+// Says, for claims, that this is the request that's saved under `id`.
+pub spec fn State.has_move(self, id: Str, request: Move) -> Bool {
+  @moves.row(id) is some(stored) and identical(opened(stored), request)
+}
+
+// The id of an unfinished move, other than `own_id`, that has some of the stretch's addresses.
+pub fn State.overlapping_move(self, own_id: Str, stretch: Stretch, today: Date) -> Text? {
+  claim (result is none) == every id: Text {
+    if id != own_id and @moves.row(id) is some(stored) {
+      not is_in_the_way(opened(stored), stretch, today)
+    }
+  }
+
+  for row in @moves.all() {
+    if row.key() != own_id and is_in_the_way(opened(row.value()), stretch, today) {
+      return row.key()
+    }
+  }
+
+  none
+}
+
+fn is_in_the_way(other: Move, stretch: Stretch, today: Date) -> Bool {
+  // The rule and the code both call this, so it has a claim of its own.
+  spec held = other.proposal.stretch
+  spec has_started = other.status is :approved and other.proposal.starts_on <= today
+  claim result
+    == (other.status is not :withdrawn
+      and not has_started
+      and held.street == stretch.street
+      and max(held.first, stretch.first) <= min(held.last, stretch.last))
+
+  other.is_unfinished(today) and other.proposal.stretch.overlaps(stretch)
+}
+
+pub fn State.save_move(edit self, id: Str, saved: Move) {
+  claim @has_move(id, saved) and @moves.differs_only_at(old @moves, id)
+
+  @moves.put(id, Private(saved.author_id, saved))
+}

@@ -1,0 +1,90 @@
+// How each round is walked on each day, and how an approved move changes that.
+part of state
+
+pub fn State.editions_of(self, round: Round) -> List<Edition> {
+  @editions.get(round.number) else []
+}
+
+pub fn State.walk_on(self, round: Round, day: Date) -> Walk {
+  edition.walk_on(round, @editions_of(round), day)
+}
+
+// The round's walk once every approved move has started, which is what a new move builds on.
+pub fn State.final_walk(self, round: Round) -> Walk {
+  edition.final_walk(round, @editions_of(round))
+}
+
+pub fn State.final_walks(self, from: Round, to: Round) -> Walks {
+  Walks { giver: @final_walk(from), receiver: @final_walk(to) }
+}
+
+// The round's walk just before a move. For one that isn't approved, that's its final walk.
+pub fn State.walk_before(self, round: Round, move_id: Str) -> Walk {
+  editions = @editions_of(round)
+  count = editions.find_where(it => it.move_id == move_id) else editions.size
+  edition.final_walk(round, editions[..count])
+}
+
+// The rounds only change on a day when an edition starts, so those are the days to check.
+fn State.is_town_always_covered(self) -> Bool {
+  by_round = Round.all.map(round => @editions_of(round))
+  days = by_round.flat_map(editions => editions.map(it => it.starts_on))
+  days.all(day => {
+    walks = Round.all.map(round => edition.walk_on(round, by_round[Int(round)], day))
+    edition.has_each_address_once(walks)
+  })
+}
+
+fn State.do_rounds_always_fit(self) -> Bool {
+  Round.all.all(round => @editions_of(round).all(it => it.walk.size <= frame.capacity(round)))
+}
+
+// Adds the move to both of its rounds, from its start date.
+pub fn State.carry_out(edit self, id: Str, approved: Move) {
+  proved require @starts_last(approved.from, approved) and @starts_last(approved.to, approved)
+
+  // On any day, the two rounds have the same addresses between them as they would have had.
+  claim every day: Date {
+    is_permutation(
+      @walk_on(approved.from, day) + @walk_on(approved.to, day),
+      old @walk_on(approved.from, day) + old @walk_on(approved.to, day),
+    )
+  }
+
+  // No other round changes, and nor does any earlier day.
+  claim every round: Round {
+    every day: Date {
+      if day < approved.proposal.starts_on or (round != approved.from and round != approved.to) {
+        @walk_on(round, day) == old @walk_on(round, day)
+      }
+    }
+  }
+
+  Move { from, to, proposal, .. } = approved
+  placement = approved.placement else panic("the first signature came with a place")
+  walks = handover.hand_over(@final_walks(from, to), proposal.stretch, placement)
+  @add_edition(from, Edition { move_id: id, starts_on: proposal.starts_on, walk: walks.giver })
+  @add_edition(to, Edition { move_id: id, starts_on: proposal.starts_on, walk: walks.receiver })
+}
+
+// No move that's already approved for the round starts after this one.
+pub spec fn State.starts_last(self, round: Round, request: Move) -> Bool {
+  if @editions_of(round).last() is some(latest) { latest.starts_on <= request.proposal.starts_on }
+}
+
+fn State.add_edition(edit self, round: Round, added: Edition) {
+  claim every other: Round {
+    every day: Date {
+      identical(
+        @walk_on(other, day),
+        if other == round and day >= added.starts_on {
+          added.walk
+        } else {
+          old @walk_on(other, day)
+        },
+      )
+    }
+  }
+
+  @editions.put(round.number, @editions_of(round) + [added])
+}
