@@ -1,7 +1,3 @@
-.waiting { display: grid; gap: 1.25rem; grid-template-columns: repeat(auto-fill, minmax(min(21.5rem, 100%), 1fr)) }
-@media (min-width: 62rem) {
-  .waiting { grid-template-columns: repeat(auto-fill, 21.5rem) }
-}
 .waiting a { display: grid; gap: .25rem; color: inherit; text-decoration: none }
 .waiting a:hover { box-shadow: 3px 3px 0 var(--ink) }
 .waiting h3 { margin: 0; font: 700 1.45rem var(--font-heading) }

@@ -1,5 +1,6 @@
 // The first screen: what's waiting for this person, their rounds, and every request they may see.
 import icons { Icon }
+import locale
 import ../../src/account
 import ../../src/requests { Summary, Task }
 import ../../src/rounds { RoundPlan }
@@ -27,9 +28,9 @@ view DeskScreen() at "/" in Shell {
       </span>
     </p>
   }
-  <WaitingList summaries={@summaries}/>
   <div class="workbench">
     <div class="stack">
+      <WaitingList summaries={@summaries}/>
       for round in @shown_rounds { <RoundCard plan={round}/> }
       if @shown_rounds.is_empty() {
         <p class="panel">"You don't have a round yet. Your supervisor can give you one."</p>
@@ -62,7 +63,7 @@ view WaitingList(summaries: [Summary]) {
     summaries.filter(it => it.task is not none).reversed().sorted_by(it => it.proposal.starts_on)
 
   if waiting.is_empty() { return }
-  <section class="waiting" aria-label="Waiting for you">
+  <section class="stack waiting" aria-label="Waiting for you">
     for summary in waiting { <WaitingCard summary={summary}/> }
   </section>
 }
@@ -82,7 +83,7 @@ view WaitingCard(summary: Summary) {
       <RoundTag round={summary.giver.round}/>
       " to "
       <RoundTag round={summary.receiver.round}/>
-      ", from {words.day(summary.proposal.starts_on)}"
+      ", from {locale.date(summary.proposal.starts_on, :month_and_day)}"
     </span>
     <b>{title_of(next)}<Icon name={icons.arrow_right}/></b>
   </a>

@@ -21,6 +21,7 @@ pub view MoveFigures(effect: Effect, on.pick: Address) {
 
 view MapFigure(effect: Effect, on.pick: Address) {
   Effect { from, to, stretch, placement, before, after, .. } = effect
+  both_rounds = before.giver + before.receiver
   place = if effect.is_chosen {
     "Walked"
   } else {
@@ -35,7 +36,7 @@ view MapFigure(effect: Effect, on.pick: Address) {
   <Figure number={1} caption="The stretch, with {to.title()}'s new walk shaded" legend={legend}>
     <p class="row"><RoundTag round={from}/>"hands over to"<RoundTag round={to}/></p>
     <TownMap label="Map of both rounds" route={after.receiver} class="round-{to.number}">
-      <OtherDoors besides={before.giver + before.receiver}/>
+      <OtherDoors besides={both_rounds}/>
       <Doors class="round-{from.number}" addresses={after.giver} on.pick={on.pick(value)}/>
       <Doors class="round-{to.number}" addresses={before.receiver}/>
       <MovingStretch number={1} stretch={stretch}/>

@@ -55,10 +55,11 @@ view Office() {
 }
 
 // They take their color from the group's class, which is a round's, `moving` or `faded`.
+// `on.pick` is a short cut for a pointer, so a form that uses it has to offer its own controls too.
 pub view Doors(addresses: [Address], on.pick: Address, ...g) {
   <g class="doors" ...>
     for address in addresses key address.title() {
-      <Door address={address} on.click={on.pick(address)}/>
+      <Door address={address} role="presentation" on.click={on.pick(address)}/>
     }
   </g>
 }
