@@ -16,7 +16,7 @@ fn proposal_for(stretch: Stretch, day_of_march: Int = 15) -> Proposal {
 }
 
 // Tom hands a stretch to Owen, and everyone signs.
-fn tom_gives_away(office: Office, proposal: Proposal) {
+pub fn tom_gives_away(office: Office, proposal: Proposal) {
   id = office.tom.send(Server.proposals.propose(:riverside, :minster, proposal))
   sign(office.owen, id, :agree)
   sign(office.lena, id, :confirm)

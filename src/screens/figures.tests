@@ -20,6 +20,14 @@ pub fn label_in(tab: BrowserTab, figure: Int, slot: Str) -> Text {
   tab.texts(css("#figure-{figure} [data-slot={slot}] text")).join(" ")
 }
 
+fn drawn(tab: BrowserTab, selector: Str, name: Str) -> Text {
+  tab.attribute(css(selector), name) else never
+}
+
+fn measure(tab: BrowserTab, selector: Str, name: Str) -> Text {
+  (drawn(tab, selector, name).to_float() else never).to_fixed(1)
+}
+
 // Twelve doors take 15 minutes. Priya goes home down Mill Lane anyway, and Tom walks 420 m up it
 // and back, which makes his 3,420 m into 4,260.
 test "the walking times are shown before and after" {
@@ -39,8 +47,9 @@ test "the walking times are shown before and after" {
     expect tab.texts(css(".bar .total")) == ["3 h 08 min", "2 h 53 min", "1 h 56 min", "2 h 22 min"]
 
     // Four hours is 425 wide.
-    width = tab.attribute(css(".bar.over .at-doors"), "width")?.to_float() else never
-    expect width.to_fixed(1) == "332.9"
+    expect measure(tab, ".bar.over .at-doors", "width") == "332.9"
+    expect measure(tab, ".bar.over .on-foot", "width") == "120.4"
+    expect drawn(tab, "#figure-2 .target", "d").starts_with("M318.7")
     expect figure_text(tab, 1)[2].starts_with("No place has been chosen")
   })
 }
@@ -71,6 +80,17 @@ test "the map and the frames show what moves, what shifts and what's spare" {
       == ["3–6 Mill Lane, D11–E2", "12 labels shift, E3–F2", "10 spare, F3–F12"]
     expect [label_in(tab, 4, "G11"), label_in(tab, 5, "G11")] == ["3 MIL", "7 MIL"]
     expect [label_in(tab, 6, "D11"), label_in(tab, 7, "D11")] == ["1 QUA", "6 MIL"]
+
+    // D11 is ten slots of 36 along and three shelves of 45 down, and its callout is at its foot.
+    expect drawn(tab, "#figure-7 [data-slot=D11]", "transform").replace(".0", "")
+      == "translate(386 157)"
+    expect ["cx", "cy"].map(it => measure(tab, "#figure-7 .slot + .callout .dot", it))
+      == ["404.0", "193.0"]
+
+    // Tom's new walk reaches number 3, which stands on the east side of Mill Lane.
+    expect drawn(tab, ".route", "points").contains("716.8,279.4")
+    expect drawn(tab, ".moving .door:first-of-type", "transform")
+      .starts_with("translate(733.8 280.4)")
   })
 }
 

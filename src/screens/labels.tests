@@ -29,6 +29,8 @@ test "approval produces instructions for each label, which the sorting lead reco
     ]
     expect tab.screen()
       .contains("Round 2 should have 92 labels (Fig. 4) and Round 3 should have 58")
+    expect tab.screen().contains("Move 2 labels from E9–E10 to E12–F1.")
+    expect tab.screen().contains("Move 2 labels from H7–H8 to H4–H5.")
     expect tab.is_visible("Move 3 labels from Round 2's H4–H6 to Round 3's E9–E11.")
     expect tab.is_visible(
       "Round 2 now has 89 labels (Fig. 5) and Round 3 has 61 (Fig. 7), with no gaps."

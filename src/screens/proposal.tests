@@ -64,6 +64,9 @@ test "addresses that another request has taken are refused, and can't be picked 
     expect tab.is_disabled(role(:button, "5 Mill Lane")) and tab.value("Start date") == "2027-03-08"
     for door in ["2 Mill Lane", "9 Mill Lane", "7 Mill Lane"] { tab.click(role(:button, door)) }
     expect figure_text(tab, 1)[1] == "7–9 Mill Lane, 3 addresses"
+
+    priya.send(Server.decisions.withdraw(seen_by(priya, "2-3-01")))
+    expect scenarios.becomes_true(15s, () => tab.is_enabled(role(:button, "5 Mill Lane")))
   })
 }
 

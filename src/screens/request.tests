@@ -4,6 +4,7 @@ import test_tabs { BrowserTab, css, wait }
 import server/scenarios { becomes_true }
 import ../../share/town { doors }
 import ../decisions { sign, sign_in_turn }
+import ../feasibility { tom_gives_away }
 import ../main { play }
 import ../move { Proposal, mill_lane }
 import ../proposals { ask }
@@ -57,6 +58,7 @@ test "the receiving carrier tries places, and signs for the one that the figures
     // minutes.
     added = tab.texts(css(".gap b"))
     expect [added[0], added[1], added[5]] == ["+40 min", "+26 min", "+42 min"]
+    expect tab.texts(css(".gap .badge + b")) == ["+26 min"]
     tab.click("After 14 Bridge Street, +26 min")
     expect label_in(tab, 7, "B3") == "1 MIL"
     tab.type("Or after any door", "4 Weir Lane")
@@ -130,5 +132,16 @@ test "a carrier withdraws her request" {
     tab.click("Withdraw")
     tab.click("Withdraw it")
     expect tab.is_visible("This request was withdrawn, so neither round changes.")
+  })
+}
+
+test "if the place that he's trying leaves his round, he has to choose again" {
+  play(() => {
+    office = staffed_office()
+    tab = office.tom.open_tab("/requests/{ask(office.priya, mill_lane())}")
+    tab.click("After 14 Bridge Street, +26 min")
+    tom_gives_away(office, Proposal { ..mill_lane(), stretch: doors(:bridge, 13, 14) })
+    expect becomes_true(15s, () => tab.is_visible("1–12 Bridge Street"))
+    expect tab.is_disabled("Agree and sign")
   })
 }
