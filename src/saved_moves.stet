@@ -21,6 +21,7 @@ pub fn State.overlapping_move(self, own_id: Str, stretch: Stretch, today: Date) 
 
   for row in @moves.all() {
     if row.key() != own_id and is_in_the_way(opened(row.value()), stretch, today) {
+      prove @moves.row(row.key()) is some(stored) and is_in_the_way(opened(stored), stretch, today)
       return row.key()
     }
   }

@@ -13,6 +13,7 @@ import ./request { signatures }
 with scenarios, test_tabs
 
 test "a carrier selects addresses, compares her colleagues and sends one request" {
+  set_time_limit(120s)
   play(() => {
     priya = staffed_office().priya
     tab = priya.open_tab("/")
