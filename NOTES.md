@@ -27,7 +27,7 @@ The brief doesn't settle these. Each says what the app does until the owner deci
 
 | Who | Sees | Does |
 |-|-|-|
-| A visitor | The sign-in form | Nothing. Accounts are by invitation |
+| A visitor | The sign-in form, and a map of the rounds as they first were | Nothing. Accounts are by invitation |
 | A carrier | Every round, and the requests that touch theirs | Asks to hand over a stretch, changes or withdraws that request, and signs for a stretch that they'd receive |
 | A sorting lead | Every round and request | Confirms that the frame has room, and records that the labels have been moved |
 | A supervisor | Every round, request and account | Signs last, withdraws any open request, invites carriers and gives out rounds |
@@ -43,7 +43,12 @@ The brief doesn't settle these. Each says what the app does until the owner deci
 - A stretch that doesn't fit the frame can be asked for and agreed to, since another move may make room. It can't be confirmed or approved.
 - The target for a round is 3 hours. Going over it is shown, and doesn't stop a move.
 - A frame has one slot for each address, in walking order from the top left, with no gaps.
+- A request's "before" figures include every move that was approved ahead of it, even one that hasn't started. Once it's approved, they never change. A withdrawn request has none.
+- A round's time is the shortest way from the office past its doors in order and back, at 80 m a minute, plus 75 seconds at a house, 80 at a new house and 120 at a shop.
+- A signature stands even if its signer later changes round or job, or leaves.
 - Until the receiving carrier chooses a place, the figures show the quickest one, and say so.
 - A round has at most one carrier, and a carrier may cover several. Requests follow the round, so a new carrier sees its old ones, and may withdraw an open one that would give its addresses away.
 - Someone who is disabled, or stops being a carrier, loses their rounds.
 - A move starts on its date whether or not anyone has recorded that the labels were moved.
+- The ticks on the label instructions only keep the reader's place, and aren't saved.
+- The sample staff can be loaded once, and only while no round has a carrier.
