@@ -10,12 +10,19 @@ pub data Placement { after: Address?, is_reversed: Bool }
 
 // This is none if the address that the stretch should follow isn't on that walk.
 pub fn Placement.position_in(self, receiver: [Address]) -> Size? {
+  claim (result is none) == (@after is some(address) and not receiver.has(address))
   claim if result is some(place) {
     if @after is none { place == 0 } else { receiver.get(place - 1) == @after }
   }
 
   previous = @after else return 0
   (try receiver.find(previous)) + 1
+}
+
+pub spec fn has_each_once(addresses: [Address], stretch: Stretch) -> Bool {
+  every address: Address {
+    if stretch.has(address) { addresses.count_of(address) == 1 }
+  }
 }
 
 pub fn hand_over(before: Walks, stretch: Stretch, placement: Placement) -> Walks {
@@ -31,13 +38,53 @@ pub fn hand_over(before: Walks, stretch: Stretch, placement: Placement) -> Walks
     and result.receiver[place + result.receiver.size - before.receiver.size..]
       == before.receiver[place..]
 
+  // If the giver has the whole stretch, all of it goes in at that place, from door to door in the
+  // chosen direction.
+  claim if has_each_once(before.giver, stretch) {
+    placement.position_in(before.receiver) is some(place)
+      and result.receiver
+        == before.receiver[..place]
+          + stretch.walked(placement.is_reversed)
+          + before.receiver[place..]
+  }
+
   at = placement.position_in(before.receiver) else panic("that place isn't on the receiver's walk")
-  var moved = before.giver.filter(address => stretch.has(address))
-  moved.sort_by(address => if placement.is_reversed { -address.number } else { address.number })
+  moved = gathered(before.giver, stretch, placement.is_reversed)
   Walks {
     giver: before.giver.filter(address => not stretch.has(address)),
     receiver: before.receiver[..at] + moved + before.receiver[at..],
   }
+}
+
+// Earlier moves may have left the stretch scattered through the giver's walk.
+fn gathered(giver: [Address], stretch: Stretch, is_reversed: Bool) -> List<Address> {
+  claim is_permutation(result, giver.filter(address => stretch.has(address)))
+  claim if has_each_once(giver, stretch) { result == stretch.walked(is_reversed) }
+
+  var moved = giver.filter(address => stretch.has(address))
+  moved.sort_by(address => if is_reversed { -address.number } else { address.number })
+  spec whole = stretch.walked(is_reversed)
+  prove if has_each_once(giver, stretch) { moved == whole } by {
+    prove every address: Address { whole.count_of(address) == Int(stretch.has(address)) } by {
+      once_if_distinct(whole, address)
+    }
+
+    prove every address: Address { moved.count_of(address) == Int(stretch.has(address)) }
+    permutation_sorted(moved, whole, (a, b) => if is_reversed {
+      a.number > b.number
+    } else {
+      a.number < b.number
+    })
+  }
+
+  moved
+}
+
+pub proof fn once_if_distinct(addresses: [Address], address: Address) {
+  require addresses.all_distinct(it => it)
+  claim addresses.count_of(address) == Int(addresses.has(address))
+
+  if addresses.size > 0 { once_if_distinct(addresses[..addresses.size - 1], address) }
 }
 
 // The natural places for a stretch, which are the start of the walk and the end of each leg.

@@ -81,7 +81,22 @@ pub fn Stretch.has(self, address: Address) -> Bool {
 
 // They're in rising order.
 pub fn Stretch.addresses(self) -> List<Address> {
+  claim result.size == @last - @first + 1
+  claim every i, address in result { address.street == @street and address.number == @first + i }
+  claim every address: Address { result.has(address) == @has(address) }
+
   List.filled_by(@size(), i => Address { street: @street, number: @first + i })
+}
+
+// From door to door, which is from the highest number down if it `is_reversed`.
+pub fn Stretch.walked(self, is_reversed: Bool) -> List<Address> {
+  claim result.size == @last - @first + 1
+  claim every i, address in result {
+    address.street == @street and address.number == if is_reversed { @last - i } else { @first + i }
+  }
+  claim every address: Address { result.has(address) == @has(address) }
+
+  if is_reversed { @addresses().reversed() } else { @addresses() }
 }
 
 pub fn Stretch.overlaps(self, other: Stretch) -> Bool {

@@ -3,6 +3,7 @@ pub fn door(street: Street, number: Int) -> Address { Address { street, number }
 pub fn doors(street: Street, first: Int, last: Int) -> Stretch { Stretch { street, first, last } }
 
 expect doors(:mill, 3, 5).addresses() == [door(:mill, 3), door(:mill, 4), door(:mill, 5)]
+expect doors(:mill, 3, 5).walked(true) == [door(:mill, 5), door(:mill, 4), door(:mill, 3)]
 expect doors(:mill, 3, 5).title() == "3–5 Mill Lane"
 expect doors(:mill, 3, 3).title() == "3 Mill Lane"
 
