@@ -1,7 +1,9 @@
 // The instructions for moving the slot labels. They're in an order that never puts a label into a
 // slot that still has one.
-import ./handover { Walks }
-import ./town { Address }
+part following_labels
+
+import ./handover { Placement, Walks }
+import ./town { Address, Stretch }
 
 // In the order that they're done: the receiver's labels shift along to open a gap, the stretch's
 // labels are carried over, and the giver's shift back to close the gap that's left.
@@ -14,6 +16,11 @@ pub data Instruction { key operation: Operation, labels: List<LabelMove> }
 
 // An operation that has no labels to move is left out.
 pub fn instructions(before: Walks, after: Walks) -> List<Instruction> {
+  // Following them one label at a time leaves both frames right.
+  claim if is_handover(before, after) {
+    do_steps_work(before, after, result.flat_map(it => steps_of(it.operation, it.labels)))
+  }
+
   all = [
     Instruction {
       operation: :open_gap,
@@ -23,6 +30,17 @@ pub fn instructions(before: Walks, after: Walks) -> List<Instruction> {
     Instruction { operation: :close_gap, labels: shifted(before.giver, after.giver) },
   ]
 
+  prove if is_handover(before, after) {
+    do_steps_work(before, after, all.flat_map(it => steps_of(it.operation, it.labels)))
+  } by {
+    issued_steps_work(before, after, all[0].labels, all[1].labels, all[2].labels)
+  }
+
+  proof filter_flat_map(
+    all,
+    instruction => not instruction.labels.is_empty(),
+    it => steps_of(it.operation, it.labels),
+  )
   all.filter(instruction => not instruction.labels.is_empty())
 }
 
@@ -36,6 +54,15 @@ fn common_labels(source: [Address], target: [Address]) -> List<LabelMove> {
   claim every label in result {
     source.get(label.from) == label.address and target.get(label.to) == label.address
   }
+
+  // None is left out, and none comes twice.
+  claim every to, address in target {
+    if source.has(address) {
+      any label in result { label.to == to }
+    }
+  }
+
+  claim result.strictly_sorted((a, b) => a.to < b.to)
 
   var labels = List<LabelMove>()
   for to, address in target {
