@@ -16,7 +16,7 @@ The brief doesn't settle these. Each says what the app does until the owner deci
 3. No round has more addresses than its frame has slots.
 4. A request that overlaps another unfinished move is refused, and neither is altered.
 5. Only a round's carrier can ask to hand over its addresses, and only they can change that request.
-6. Changing the addresses or the date clears all signatures.
+6. Changing the addresses or the date clears all signatures, and so does sending the request back. Nothing else clears them.
 7. Nobody signs out of turn: first the receiving carrier, then a sorting lead, and last a supervisor. Nobody signs in another's name.
 8. Nobody approves their own request or signs one twice, even if their job or round has changed since.
 9. A move is approved only with all three signatures, and goes where the receiving carrier chose.
@@ -24,6 +24,8 @@ The brief doesn't settle these. Each says what the app does until the owner deci
 11. An approved or withdrawn request stays that way, and nothing is ever taken out of a request's history.
 12. Carriers see only the requests that touch their rounds.
 13. Only a supervisor or an admin says who walks a round.
+14. Each change to a request adds one line to its history, which says who did what, and when.
+15. Only a sorting lead records that a move's labels were moved, once, after it's approved.
 
 | Who | Sees | Does |
 |-|-|-|

@@ -2,8 +2,8 @@
 // with how it is `now`. They don't call access.stet, so that a slip there isn't repeated here.
 part of state
 
-// Whoever is making the change.
-data Actor { id: Text, rank: Int }
+// Whoever is making the change, and when.
+data Actor { id: Text, rank: Int, at: Moment }
 
 // A request is never removed, so removing one fails every test.
 fn State.all_changed_moves(self, before: State, is_allowed: fn(Text, Move?, Move) -> Bool) -> Bool {
@@ -20,11 +20,22 @@ fn is_authors_work(db: State, actor: Actor, was: Move?, now: Move) -> Bool {
     and (is_author or (earlier.proposal == now.proposal and not is_sent_again))
 }
 
+// The terms are what people sign for, which is all of a proposal but its note.
+fn has_same_terms(was: Move, now: Move) -> Bool {
+  was.proposal.stretch == now.proposal.stretch and was.proposal.starts_on == now.proposal.starts_on
+}
+
 fn is_unsigned_if_changed(was: Move?, now: Move) -> Bool {
-  now.signatures.is_empty()
-    or (was is some(earlier)
-      and earlier.proposal.stretch == now.proposal.stretch
-      and earlier.proposal.starts_on == now.proposal.starts_on)
+  now.signatures.is_empty() or (was is some(earlier) and has_same_terms(earlier, now))
+}
+
+fn is_cleared_rightly(was: Move?, now: Move) -> Bool {
+  earlier = was else return true
+  if now.status is :sent_back and earlier.status is not :sent_back {
+    return now.signatures.is_empty()
+  }
+
+  now.signatures.size >= earlier.signatures.size or not has_same_terms(earlier, now)
 }
 
 fn is_signer_independent(was: Move?, now: Move) -> Bool {
@@ -43,7 +54,7 @@ fn is_signed_in_turn(db: State, actor: Actor, was: Move?, now: Move) -> Bool {
   now.signatures == earlier.signatures
     or (now.signatures.size == count + 1
       and now.signatures[..count] == earlier.signatures
-      and now.signatures[count].user_id == actor.id
+      and now.signatures[count] == Signature { user_id: actor.id, at: actor.at }
       and is_actors_turn(db, actor, earlier))
 }
 
@@ -73,6 +84,45 @@ fn is_record_kept(was: Move?, now: Move) -> Bool {
   now.history.size >= count
     and now.history[..count] == earlier.history
     and (not is_decided or Move { ..now, history: earlier.history } == earlier)
+}
+
+// A stale screen is known by its count of these lines, so no change may go without one.
+fn is_recorded(actor: Actor, was: Move?, now: Move) -> Bool {
+  if was == now { return true }
+  line = now.history.last() else return false
+  now.history.size - 1 == (was?.history.size else 0)
+    and line.user_id == actor.id
+    and line.at == actor.at
+    and is_what_happened(line.deed, was, now)
+}
+
+fn is_what_happened(deed: Deed, was: Move?, now: Move) -> Bool {
+  earlier = was else return deed == :proposed(now.proposal)
+  (count, same_terms) = (earlier.signatures.size, has_same_terms(earlier, now))
+  same_proposal = now.proposal == earlier.proposal
+  same_status = now.status == earlier.status
+  same_signatures = now.signatures == earlier.signatures
+  match deed {
+    :proposed(_) => false
+    :changed(proposal) => proposal == now.proposal and not same_terms and now.status is :signing
+    :changed_note => same_terms and not same_proposal and same_status and same_signatures
+    :sent_again => same_terms and earlier.status is :sent_back and now.status is :signing
+    :signed(step) => same_proposal
+      and Int(step) == count
+      and now.signatures.size == count + 1
+      and now.status is :signing | :approved
+    :sent_back(_) => same_proposal and not same_status and now.status is :sent_back
+    :withdrew => same_proposal and same_signatures and not same_status and now.status is :withdrawn
+    :moved_labels => same_proposal and same_signatures and same_status
+  }
+}
+
+fn are_labels_recorded_rightly(actor: Actor, was: Move?, now: Move) -> Bool {
+  earlier = was else return true
+  if now.history.get(earlier.history.size)?.deed is not some(:moved_labels) { return true }
+  roles.with_rank(actor.rank) is :sorting_lead
+    and earlier.status is :approved
+    and earlier.history.all(line => line.deed is not :moved_labels)
 }
 
 fn is_carried_out(before: State, after: State, id: Str, approved: Move) -> Bool {

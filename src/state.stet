@@ -17,7 +17,7 @@ import ../share/town { Stretch }
 import ../share/walk { Walk }
 import ./calendar
 import ./edition { Edition }
-import ./move { Move }
+import ./move { Deed, Move, Signature }
 
 // A form shows the message that follows each `where`.
 pub type UserName = Text
@@ -64,7 +64,7 @@ pub State is saved_state.Stored {
     kept_carriers = tx.keeps_rule("only staff say who walks a round", is_staff or same_carriers)
     proved require kept_carriers
 
-    actor = Actor { id: tx.user_id, rank: tx.role }
+    actor = Actor { id: tx.user_id, rank: tx.role, at: tx.now }
     today = calendar.today(tx.now)
 
     kept_authors = tx.keeps_rule(
@@ -111,6 +111,27 @@ pub State is saved_state.Stored {
       after.all_changed_moves(before, (_, was, now) => is_record_kept(was, now)),
     )
     proved require kept_record
+
+    kept_signatures = tx.keeps_rule(
+      "signatures are cleared by sending back, and otherwise only by new addresses or a new date",
+      after.all_changed_moves(before, (_, was, now) => is_cleared_rightly(was, now)),
+    )
+    proved require kept_signatures
+
+    kept_history = tx.keeps_rule(
+      "each change adds one line to the history, which says who did what, and when",
+      after.all_changed_moves(before, (_, was, now) => is_recorded(actor, was, now)),
+    )
+    proved require kept_history
+
+    kept_labels = tx.keeps_rule(
+      "only a sorting lead records that an approved move's labels were moved, and only once",
+      after.all_changed_moves(
+        before,
+        (_, was, now) => are_labels_recorded_rightly(actor, was, now),
+      ),
+    )
+    proved require kept_labels
 
     kept_approvals = tx.keeps_rule(
       "an approval moves the stretch as it was signed",

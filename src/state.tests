@@ -1,7 +1,7 @@
 // These tests break each rule in `State.rules` on purpose. The mutations never do, so nothing else
 // would notice if a rule were weakened or removed.
 import ../share/walk { opening_walk }
-import ./move { march, mill_lane, signed_move, after_bridge_street }
+import ./move { Event, Proposal, march, mill_lane, signed_move, after_bridge_street }
 
 table role_of(name: Str) -> Role {
   "lena"  => :sorting_lead
@@ -46,7 +46,7 @@ fn saving(user_id: Str, was: Move?, now: Move, role: Role? = none) -> Text {
 }
 
 const everyone: List<Text> = ["priya", "tom", "uma", "lena", "sam", "admin"]
-const at = Moment.epoch()
+const at = march(1).start_of_day()
 
 test "only staff can set someone else's name" {
   expect is_allowed(State {}, "ann", :carrier, db => db.names.put("ann", "Ann"))
@@ -164,15 +164,91 @@ test "a decision is final, and history isn't rewritten" {
   expect not is_allowed(office_with(withdrawn), "admin", :admin, db => db.moves.remove("m"))
 }
 
+test "nobody clears the signatures for no reason, or keeps them on a request that's sent back" {
+  (was, name) = (signed_move(2), each(everyone))
+  expect saving(name, was, Move { ..was, signatures: [], placement: none }).contains("are cleared")
+
+  for kept in [was.withdrawn("priya", at), was.revised(at, with_note())] {
+    expect saving("priya", was, Move { ..kept, signatures: [], placement: none })
+      .contains("are cleared")
+  }
+
+  returned = was.sent_back("sam", at, "No")
+  expect saving("sam", was, Move {
+    ..returned,
+    signatures: was.signatures,
+    placement: was.placement,
+  }).contains("are cleared")
+}
+
+fn with_note() -> Proposal { Proposal { ..mill_lane(), note: "Dog at 4" } }
+
+// A request before and after each thing that its history can say.
+fn one_change_of_each_kind() -> List<(Move?, Move)> {
+  returned = signed_move(1).sent_back("lena", at, "No")
+  [
+    (none, signed_move(0)),
+    (some(signed_move(1)), signed_move(1).revised(at, mill_lane(day: 16))),
+    (some(signed_move(1)), signed_move(1).revised(at, mill_lane(first: 2))),
+    (some(signed_move(1)), signed_move(1).revised(at, with_note())),
+    (some(signed_move(1)), returned),
+    (some(returned), returned.revised(at, mill_lane())),
+    (some(signed_move(1)), signed_move(1).withdrawn("priya", at)),
+    (some(signed_move(0)), signed_move(1)),
+    (some(signed_move(1)), signed_move(2)),
+    (some(signed_move(2)), signed_move(3)),
+    (some(signed_move(3)), signed_move(3).with_labels_moved("lena", at)),
+  ]
+}
+
+test "each change adds one line to the history, which says who did what, and when" {
+  changes = one_change_of_each_kind()
+  (was, now) = changes[each(0..changes.size)]
+  (earlier, line) = (was?.history else [], now.history.last() else never)
+  expect saving(line.user_id, was, now) == ""
+
+  var wrong: List<List<Event>> = [
+    [line, line],
+    [Event { ..line, user_id: "uma" }],
+    [Event { ..line, at: at - 1h }],
+  ]
+  if line.deed is not :moved_labels { wrong.push([]) }  // Without its line, that changes nothing.
+  for (_, other) in changes {
+    deed = other.history.last()?.deed else never
+    if deed != line.deed { wrong.push([Event { ..line, deed }]) }
+  }
+
+  for lines in wrong {
+    // An earlier rule already looks for the reason why a request was sent back.
+    lacks_reason = now.status is :sent_back and lines.last()?.deed != line.deed
+    expect saving(line.user_id, was, Move { ..now, history: earlier + lines })
+      .contains(if lacks_reason { "sends back" } else { "adds one line" })
+  }
+}
+
+test "only a sorting lead records the labels, after the approval and only once" {
+  (was, name) = (signed_move(each(0..=3)), each(everyone))
+  recorded = was.with_labels_moved(name, at)
+  broken = saving(name, was, recorded)
+  expect if name == "lena" and was.status is :approved {
+    broken == ""
+  } else {
+    broken.contains("labels")
+  }
+
+  expect saving(name, recorded, recorded.with_labels_moved(name, at)).contains("labels")
+}
+
 test "an approval and its change to the rounds only come together, and before the start date" {
   before = office_with(signed_move(2))
   expect broken_rule(before, "sam", :supervisor, db => db.save_move("m", signed_move(3)))
     .contains("as it was signed")
   expect broken_rule(before, "sam", :supervisor, db => db.carry_out("m", signed_move(3)))
     .contains("only by an approval")
+  on_the_day = signed_move(2).approved("sam", march(15).start_of_day())
   too_late = broken_rule(before, "sam", :supervisor, day: 15, db => {
-    db.save_move("m", signed_move(3))
-    db.carry_out("m", signed_move(3))
+    db.save_move("m", on_the_day)
+    db.carry_out("m", on_the_day)
   })
 
   expect too_late.contains("only in the future")
