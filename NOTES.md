@@ -13,7 +13,7 @@ The brief doesn't settle these. Each says what the app does until the owner deci
 ## Rules that always hold
 1. Every address belongs to exactly one round on any day.
 2. A round changes only by an approved move, from that move's start date. Today and the past are never rewritten.
-3. No round has more addresses than its frame has slots.
+3. Every round has at least one address, and no more than its frame has slots.
 4. A request that overlaps another unfinished move is refused, and neither is altered.
 5. Only a round's carrier can ask to hand over its addresses, and only they can change that request.
 6. Changing the addresses or the date clears all signatures, and so does sending the request back. Nothing else clears them.
@@ -39,7 +39,6 @@ The brief doesn't settle these. Each says what the app does until the owner deci
 - A stretch is a run of house numbers on one street, on both sides of it.
 - A start date is from tomorrow to 90 days ahead, by the office's clock, which keeps UK time.
 - A request whose start date has come can't be signed until its author gives it a new date.
-- A round keeps at least one address.
 - A request goes to a round that someone else walks. To offer the stretch to a different round, withdraw it and ask again.
 - Changing only a request's note keeps its signatures.
 - A stretch that doesn't fit the frame can be asked for and agreed to, since another move may make room. It can't be confirmed or approved.

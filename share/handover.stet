@@ -66,7 +66,7 @@ fn gathered(giver: [Address], stretch: Stretch, is_reversed: Bool) -> List<Addre
   spec whole = stretch.walked(is_reversed)
   prove if has_each_once(giver, stretch) { moved == whole } by {
     prove every address: Address { whole.count_of(address) == Int(stretch.has(address)) } by {
-      once_if_distinct(whole, address)
+      town.once_if_distinct(whole, address)
     }
 
     prove every address: Address { moved.count_of(address) == Int(stretch.has(address)) }
@@ -78,13 +78,6 @@ fn gathered(giver: [Address], stretch: Stretch, is_reversed: Bool) -> List<Addre
   }
 
   moved
-}
-
-pub proof fn once_if_distinct(addresses: [Address], address: Address) {
-  require addresses.all_distinct(it => it)
-  claim addresses.count_of(address) == Int(addresses.has(address))
-
-  if addresses.size > 0 { once_if_distinct(addresses[..addresses.size - 1], address) }
 }
 
 // The natural places for a stretch, which are the start of the walk and the end of each leg.

@@ -94,6 +94,7 @@ pub fn Stretch.walked(self, is_reversed: Bool) -> List<Address> {
   claim every i, address in result {
     address.street == @street and address.number == if is_reversed { @last - i } else { @first + i }
   }
+
   claim every address: Address { result.has(address) == @has(address) }
 
   if is_reversed { @addresses().reversed() } else { @addresses() }
@@ -114,7 +115,34 @@ pub fn number_range(from: Int, to: Int) -> Text {
 }
 
 pub fn addresses_on(streets: [Street]) -> List<Address> {
-  streets.flat_map(street => List.filled_by(street.doors, i => Address { street, number: i + 1 }))
+  claim every address: Address { result.count_of(address) == streets.count_of(address.street) }
+  claim result.size == streets.sum(street => street.doors)
+
+  var found = List<Address>()
+  for done, street in streets {
+    invariant every address: Address {
+      found.count_of(address) == streets[..done].count_of(address.street)
+    }
+
+    invariant found.size == streets[..done].sum(it => it.doors)
+
+    doors = List.filled_by(street.doors, i => Address { street, number: i + 1 })
+    prove every address: Address { doors.count_of(address) == Int(address.street == street) } by {
+      prove if address.street == street { doors[address.number - 1] == address }
+      once_if_distinct(doors, address)
+    }
+
+    found.append(doors)
+  }
+
+  found
 }
 
 pub const all_addresses: List<Address> = addresses_on(Street.all)
+
+pub proof fn once_if_distinct(addresses: [Address], address: Address) {
+  require addresses.all_distinct(it => it)
+  claim addresses.count_of(address) == Int(addresses.has(address))
+
+  if addresses.size > 0 { once_if_distinct(addresses[..addresses.size - 1], address) }
+}

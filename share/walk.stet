@@ -1,5 +1,6 @@
 // A walk is a round's addresses in the order that they're delivered. It begins and ends at the
 // office.
+import ./frame
 import ./paths
 import ./round { Round }
 import ./town { Address, Street }
@@ -11,6 +12,8 @@ pub const meters_a_minute = 80
 
 // How each round was walked before any move.
 pub fn opening_walk(round: Round) -> Walk {
+  claim 1 <= result.size <= frame.capacity(round)
+
   streets: List<Street> = match round {
     :minster => [:market, :castle, :abbey, :glebe, :church, :vicarage]
     :orchards => [:station, :kiln, :pippin, :orchard, :bramley, :russet, :mill]
@@ -19,6 +22,12 @@ pub fn opening_walk(round: Round) -> Walk {
   }
 
   town.addresses_on(streets)
+}
+
+pub proof fn opening_walks_share_the_town(address: Address) {
+  claim Round.all.sum(round => opening_walk(round).count_of(address)) == 1 by {
+    cases address.street
+  }
 }
 
 pub fn meters(walk: [Address]) -> Int {

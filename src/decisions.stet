@@ -80,8 +80,8 @@ fn seen_move(db: State, user: User, seen: Seen<Version>, action: Action) -> Move
 }
 
 fn check_can_be_made(db: State, saved: Move, now: Moment) {
-  claim if succeeds and saved.status is :signing {
-    feasibility.starts_in_order(db, saved, calendar.today(now))
+  claim if saved.status is :signing {
+    succeeds == feasibility.can_be_made(db, saved, calendar.today(now))
   }
 
   if feasibility.obstacle(db, saved, calendar.today(now)) is some(reason) {

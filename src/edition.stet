@@ -2,7 +2,7 @@
 // applies from the move's start date, so nothing has to happen on that day.
 import time { Date }
 import ../share/round { Round }
-import ../share/town
+import ../share/town { Address, Street }
 import ../share/walk { Walk }
 
 pub data Edition { move_id: Text, starts_on: Date, walk: Walk }
@@ -17,8 +17,18 @@ pub fn final_walk(round: Round, editions: [Edition]) -> Walk {
   editions.last()?.walk else walk.opening_walk(round)
 }
 
-pub fn has_each_address_once(walks: [Walk]) -> Bool {
-  delivered = walks.flat_map(addresses => addresses)
+pub fn has_each_address_once(delivered: [Address]) -> Bool {
+  claim if result {
+    every address: Address { delivered.count_of(address) == 1 }
+  }
+
   distinct = Set.of(delivered)
-  distinct.size == delivered.size and town.all_addresses.all(address => distinct.has(address))
+  if distinct.size != delivered.size { return false }
+  prove every address: Address { delivered.count_of(address) == Int(delivered.has(address)) } by {
+    town.once_if_distinct(delivered, address)
+  }
+
+  whole_town = town.addresses_on(Street.all)
+  prove every address: Address { whole_town.count_of(address) == 1 } by { cases address.street }
+  whole_town.all(address => distinct.has(address))
 }

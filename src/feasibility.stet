@@ -6,14 +6,14 @@ import ../share/handover { Placement }
 import ../share/round { Round }
 import ../share/town { Address, Stretch }
 import ./calendar
-import ./move { Move }
+import ./move { Move, Proposal }
 import ./state { State }
 
 pub const most_days_ahead = 90
 
 // Why the request can't be given its next signature as things stand.
 pub fn obstacle(db: State, saved: Move, today: Date) -> Text? {
-  claim if result is none and saved.status is :signing { starts_in_order(db, saved, today) }
+  claim if saved.status is :signing { (result is none) == can_be_made(db, saved, today) }
 
   Move { from, to, proposal, .. } = saved
   if saved.status is not :signing { return none }
@@ -26,17 +26,23 @@ pub fn obstacle(db: State, saved: Move, today: Date) -> Text? {
   room_problem(db, to, proposal.stretch)
 }
 
+pub spec fn can_be_made(db: State, saved: Move, today: Date) -> Bool {
+  Proposal { stretch, starts_on, .. } = saved.proposal
+  today < starts_on
+    and time.days_between(today, starts_on) <= 90
+    and db.starts_last(saved.from, saved)
+    and db.starts_last(saved.to, saved)
+    and db.can_spare(saved.from, stretch)
+    and if saved.placement is some(placement) {
+      placement.position_in(db.final_walk(saved.to)) is not none and db.has_room(saved.to, stretch)
+    }
+}
+
 // A round's moves start in the order that they're approved, so that the slot numbers in
 // instructions that have been issued stay right.
 pub fn earliest_start(db: State, from: Round, to: Round, today: Date) -> Date {
   tomorrow = calendar.days_after(today, 1)
   max(tomorrow, max(last_start(db, from) else tomorrow, last_start(db, to) else tomorrow))
-}
-
-pub spec fn starts_in_order(db: State, saved: Move, today: Date) -> Bool {
-  saved.proposal.starts_on > today
-    and db.starts_last(saved.from, saved)
-    and db.starts_last(saved.to, saved)
 }
 
 fn last_start(db: State, round: Round) -> Date? { db.editions_of(round).last()?.starts_on }

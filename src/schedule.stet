@@ -26,22 +26,28 @@ pub fn State.walk_before(self, round: Round, move_id: Str) -> Walk {
 }
 
 // The rounds only change on a day when an edition starts, so those are the days to check.
-fn State.is_town_always_covered(self) -> Bool {
+fn State.do_editions_cover_town(self) -> Bool {
   by_round = Round.all.map(round => @editions_of(round))
   days = by_round.flat_map(editions => editions.map(it => it.starts_on))
   days.all(day => {
-    walks = Round.all.map(round => edition.walk_on(round, by_round[Int(round)], day))
-    edition.has_each_address_once(walks)
+    delivered = Round.all.flat_map(round => edition.walk_on(round, by_round[Int(round)], day))
+    edition.has_each_address_once(delivered)
   })
 }
 
-fn State.do_rounds_always_fit(self) -> Bool {
-  Round.all.all(round => @editions_of(round).all(it => it.walk.size <= frame.capacity(round)))
+fn State.do_editions_fit(self) -> Bool {
+  claim if result { do_rounds_always_fit(@editions) }
+
+  Round.all.all(round => @editions_of(round).all(it => 1 <= it.walk.size <= frame.capacity(round)))
 }
 
 // Adds the move to both of its rounds, from its start date.
 pub fn State.carry_out(edit self, id: Str, approved: Move) {
   proved require @starts_last(approved.from, approved) and @starts_last(approved.to, approved)
+  proved require @can_spare(approved.from, approved.proposal.stretch)
+  proved require @has_room(approved.to, approved.proposal.stretch)
+
+  claim if old @is_valid() { @is_valid() }
 
   // On any day, the two rounds have the same addresses between them as they would have had.
   claim every day: Date {
@@ -63,13 +69,37 @@ pub fn State.carry_out(edit self, id: Str, approved: Move) {
   Move { from, to, proposal, .. } = approved
   placement = approved.placement else panic("the first signature came with a place")
   walks = handover.hand_over(@final_walks(from, to), proposal.stretch, placement)
+  prove if @is_valid() { handover.has_each_once(@final_walk(from), proposal.stretch) } by {
+    giver_has_each_once(self, approved)
+  }
+
   @add_edition(from, Edition { move_id: id, starts_on: proposal.starts_on, walk: walks.giver })
   @add_edition(to, Edition { move_id: id, starts_on: proposal.starts_on, walk: walks.receiver })
+  prove if old @is_valid() { do_rounds_always_fit(@editions) }
+  prove every day: Date {
+    every address: Address {
+      deliveries(@editions, address, day) == deliveries(old @editions, address, day)
+    }
+  } by {
+    swap_keeps_deliveries(old self, self, from, to, address, day)
+  }
 }
 
 // No move that's already approved for the round starts after this one.
 pub spec fn State.starts_last(self, round: Round, request: Move) -> Bool {
   if @editions_of(round).last() is some(latest) { latest.starts_on <= request.proposal.starts_on }
+}
+
+// The round has every address of the stretch, and at least one more.
+pub spec fn State.can_spare(self, round: Round, stretch: Stretch) -> Bool {
+  own = @final_walk(round)
+  (every address: Address {
+    if stretch.has(address) { own.has(address) }
+  }) and any address in own { not stretch.has(address) }
+}
+
+pub spec fn State.has_room(self, round: Round, stretch: Stretch) -> Bool {
+  @final_walk(round).size + stretch.size() <= frame.capacity(round)
 }
 
 fn State.add_edition(edit self, round: Round, added: Edition) {

@@ -1,5 +1,6 @@
 // What the server saves, and the rules that it follows. Rows are held in memory, and each change is
 // synced to a log on disk before the reply is sent.
+part coverage
 part rules
 part saved_moves
 part schedule
@@ -13,7 +14,7 @@ import ../share/frame
 import ../share/handover { Walks }
 import ../share/roles { Role }
 import ../share/round { Round }
-import ../share/town { Stretch }
+import ../share/town { Address, Stretch }
 import ../share/walk { Walk }
 import ./calendar
 import ./edition { Edition }
@@ -150,6 +151,12 @@ pub State is saved_state.Stored {
       }),
     )
     proved require kept_editions
+
+    // On any day, every address is on exactly one round, and no round is empty or overfills its
+    // frame. This doesn't rest on the checks in `invariants`. Only tests skip proofs.
+    if not tx.skips_proof {
+      proved require if before.is_valid() { after.is_valid() }
+    }
   }
 
   // These are checked after every change too, and on the rows that a new release starts with.
@@ -157,9 +164,12 @@ pub State is saved_state.Stored {
     is_same = after.editions.all_changes(before.editions, (_, _, _) => false)
     checks.guard_rule(
       "every address is on exactly one round on any day",
-      is_same or after.is_town_always_covered(),
+      is_same or after.do_editions_cover_town(),
     )
-    checks.guard_rule("every round fits its frame", is_same or after.do_rounds_always_fit())
+    checks.guard_rule(
+      "every round has an address, and fits its frame",
+      is_same or after.do_editions_fit(),
+    )
   }
 }
 

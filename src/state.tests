@@ -78,14 +78,21 @@ test "an address on two rounds or on none is noticed, even for one day" {
   var db = State {}
   (gained, gained_on) = (each(1, 2, 3), each(14, 15, 16))
   shift_doors(edit db, 2, gained, gained_on: gained_on)
-  expect db.is_town_always_covered() == (gained == 2 and gained_on == 15)
+  expect db.do_editions_cover_town() == (gained == 2 and gained_on == 15)
 }
 
 test "a frame may be full, but no fuller" {
   var db = State {}
   count = each(14, 15)
   shift_doors(edit db, count, count)
-  expect db.do_rounds_always_fit() == (count == 14)
+  expect db.do_editions_fit() == (count == 14)
+}
+
+test "a round with no addresses is noticed" {
+  var db = State {}
+  left = each(0, 1)
+  shift_doors(edit db, opening_walk(:orchards).size - left, 0)
+  expect db.do_editions_fit() == (left == 1)
 }
 
 test "only a round's carrier makes or changes a request for it" {

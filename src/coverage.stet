@@ -1,0 +1,89 @@
+// What's true of the whole town on every day. These take just the editions, so that a change to any
+// other table plainly keeps them true.
+part of state
+
+type Editions = store.Table<Int, List<Edition>>
+
+// A new office starts out like this, and `State.rules` has the prover show that it stays so.
+spec fn State.is_valid(self) -> Bool {
+  is_town_always_covered(@editions) and do_rounds_always_fit(@editions)
+}
+
+spec fn is_town_always_covered(editions: Editions) -> Bool {
+  opaque
+  every day: Date {
+    every address: Address { deliveries(editions, address, day) == 1 }
+  }
+}
+
+// How many times the address comes up in all of that day's walks.
+spec fn deliveries(editions: Editions, address: Address, day: Date) -> Int {
+  Round.all.sum(round => walk_in(editions, round, day).count_of(address))
+}
+
+spec fn do_rounds_always_fit(editions: Editions) -> Bool {
+  opaque
+  every round: Round {
+    every day: Date {
+      1 <= walk_in(editions, round, day).size <= frame.capacity(round)
+    }
+  }
+}
+
+spec fn walk_in(editions: Editions, round: Round, day: Date) -> [Address] {
+  edition.walk_on(round, editions.row(round.number) else [], day)
+}
+
+pub proof fn new_office_is_valid() {
+  claim State {}.is_valid()
+
+  prove every day: Date {
+    every address: Address { deliveries(State {}.editions, address, day) == 1 }
+  } by {
+    walk.opening_walks_share_the_town(address)
+  }
+}
+
+// ## Lemmas
+
+proof fn giver_has_each_once(db: State, request: Move) {
+  require db.is_valid(), db.starts_last(request.from, request)
+  require db.can_spare(request.from, request.proposal.stretch)
+  claim handover.has_each_once(db.final_walk(request.from), request.proposal.stretch)
+
+  day = request.proposal.starts_on
+  prove db.final_walk(request.from) == walk_in(db.editions, request.from, day)
+  prove every address: Address {
+    walk_in(db.editions, request.from, day).count_of(address) <= 1
+  } by {
+    prove deliveries(db.editions, address, day) == 1
+  }
+}
+
+proof fn swap_keeps_deliveries(
+  before: State,
+  after: State,
+  from: Round,
+  to: Round,
+  address: Address,
+  day: Date,
+) {
+  require from != to
+  require is_permutation(
+    after.walk_on(from, day) + after.walk_on(to, day),
+    before.walk_on(from, day) + before.walk_on(to, day),
+  )
+  require every round: Round {
+    round == from
+      or round == to
+      or identical(walk_in(after.editions, round, day), walk_in(before.editions, round, day))
+  }
+
+  claim deliveries(after.editions, address, day) == deliveries(before.editions, address, day)
+
+  permutation_count_of(
+    after.walk_on(from, day) + after.walk_on(to, day),
+    before.walk_on(from, day) + before.walk_on(to, day),
+    address,
+  )
+}
