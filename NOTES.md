@@ -19,7 +19,7 @@ The brief doesn't settle these. Each says what the app does until the owner deci
 6. Changing the addresses or the date clears all signatures, and so does sending the request back. Nothing else clears them.
 7. Nobody signs out of turn: first the receiving carrier, then a sorting lead, and last a supervisor. Nobody signs in another's name.
 8. Nobody approves their own request or signs one twice, even if their job or round has changed since.
-9. A move is approved only with all three signatures, and goes where the receiving carrier chose.
+9. A move is approved only with all three signatures, and all of its stretch goes where the receiving carrier chose, in the direction that they chose.
 10. Only the person whose turn it is can send a request back, and they have to give a reason.
 11. An approved or withdrawn request stays that way, and nothing is ever taken out of a request's history.
 12. Carriers see only the requests that touch their rounds.

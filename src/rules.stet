@@ -1,5 +1,6 @@
 // The tests behind `State.rules`. Each compares a request as it `was`, which is none for a new one,
-// with how it is `now`. They don't call access.stet, so that a slip there isn't repeated here.
+// with how it is `now`. They don't call access.stet or handover.stet, so that a slip there isn't
+// repeated here.
 part of state
 
 // Whoever is making the change, and when.
@@ -125,13 +126,31 @@ fn are_labels_recorded_rightly(actor: Actor, was: Move?, now: Move) -> Bool {
     and earlier.history.all(line => line.deed is not :moved_labels)
 }
 
+// A sorting lead or a supervisor only signs while the receiver's frame has room.
+fn is_signed_with_room(db: State, was: Move?, now: Move) -> Bool {
+  if now.signatures.size <= max(1, was?.signatures.size else 0) { return true }
+  Stretch { first, last, .. } = now.proposal.stretch
+  db.final_walk(now.to).size + last - first + 1 <= frame.capacity(now.to)
+}
+
+// Every door of the stretch leaves the giver's walk, and joins the receiver's at the chosen place.
 fn is_carried_out(before: State, after: State, id: Str, approved: Move) -> Bool {
-  Move { from, to, proposal, .. } = approved
+  Move { from, to, .. } = approved
+  Proposal { stretch, starts_on, .. } = approved.proposal
   placement = approved.placement else return false
-  walks = handover.hand_over(before.final_walks(from, to), proposal.stretch, placement)
-  starts_on = proposal.starts_on
-  after.editions_of(from).last() == Edition { move_id: id, starts_on, walk: walks.giver }
-    and after.editions_of(to).last() == Edition { move_id: id, starts_on, walk: walks.receiver }
+  (giver, receiver) = (before.final_walk(from), before.final_walk(to))
+  place = if placement.after is some(door) {
+    (receiver.find(door) else return false) + 1
+  } else {
+    0
+  }
+
+  doors = stretch.walked(placement.is_reversed)
+  shorter = giver.filter(door => not stretch.has(door))
+  longer = receiver[..place] + doors + receiver[place..]
+  doors.all(door => giver.has(door))
+    and after.editions_of(from).last() == Edition { move_id: id, starts_on, walk: shorter }
+    and after.editions_of(to).last() == Edition { move_id: id, starts_on, walk: longer }
 }
 
 // A round gains one edition, from a move of its own that this change approves.

@@ -18,7 +18,7 @@ import ../share/town { Address, Stretch }
 import ../share/walk { Walk }
 import ./calendar
 import ./edition { Edition }
-import ./move { Deed, Move, Signature }
+import ./move { Deed, Move, Proposal, Signature }
 
 // A form shows the message that follows each `where`.
 pub type UserName = Text
@@ -134,15 +134,18 @@ pub State is saved_state.Stored {
     )
     proved require kept_labels
 
-    kept_approvals = tx.keeps_rule(
-      "an approval moves the stretch as it was signed",
-      after.all_changed_moves(before, (id, was, now) => {
-        was?.status == :approved
-          or now.status != :approved
-          or is_carried_out(before, after, id, now)
-      }),
+    kept_room = tx.keeps_rule(
+      "nobody confirms or approves a stretch that the frame has no room for",
+      after.all_changed_moves(before, (_, was, now) => is_signed_with_room(before, was, now)),
     )
-    proved require kept_approvals
+    proved require kept_room
+
+    is_moved_as_signed = after.all_changed_moves(before, (id, was, now) => {
+      was?.status == :approved or now.status != :approved or is_carried_out(before, after, id, now)
+    })
+
+    // This is proved below, since it needs the giver to have no address twice.
+    tx.guard_rule("an approval moves the whole stretch as it was signed", is_moved_as_signed)
 
     kept_editions = tx.keeps_rule(
       "a round changes only by an approval, and only in the future",
@@ -156,6 +159,7 @@ pub State is saved_state.Stored {
     // frame. This doesn't rest on the checks in `invariants`. Only tests skip proofs.
     if not tx.skips_proof {
       proved require if before.is_valid() { after.is_valid() }
+      proved require if before.is_valid() { is_moved_as_signed }
     }
   }
 

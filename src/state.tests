@@ -1,5 +1,6 @@
 // These tests break each rule in `State.rules` on purpose. The mutations never do, so nothing else
 // would notice if a rule were weakened or removed.
+import ../share/town { doors }
 import ../share/walk { opening_walk }
 import ./move { Event, Proposal, march, mill_lane, signed_move, after_bridge_street }
 
@@ -259,4 +260,70 @@ test "an approval and its change to the rounds only come together, and before th
   })
 
   expect too_late.contains("only in the future")
+}
+
+// The rule that Sam breaks by approving Mill Lane's move, and saving these walks for it.
+fn approving_with(walks: Walks, day: Int = 15) -> Text {
+  broken_rule(office_with(signed_move(2)), "sam", :supervisor, db => {
+    db.save_move("m", signed_move(3))
+    db.add_edition(:orchards, Edition { move_id: "m", starts_on: march(day), walk: walks.giver })
+    db.add_edition(:riverside, Edition {
+      move_id: "m",
+      starts_on: march(day),
+      walk: walks.receiver,
+    })
+  })
+}
+
+test "an approval moves all of the stretch, to the place, direction and day that were signed for" {
+  (before, stretch) = (State {}.final_walks(:orchards, :riverside), mill_lane().stretch)
+  chosen = after_bridge_street()
+  right = handover.hand_over(before, stretch, chosen)
+  expect approving_with(right) == ""
+  expect approving_with(right, day: 16).contains("as it was signed")
+  for wrong in [
+    copy before,
+    handover.hand_over(before, mill_lane(last: 11).stretch, chosen),
+    handover.hand_over(before, stretch, handover.Placement { ..chosen, is_reversed: false }),
+    handover.hand_over(before, stretch, handover.Placement { ..chosen, after: none }),
+    Walks { ..right, giver: right.giver.reversed() },
+  ] {
+    expect approving_with(wrong).contains("as it was signed")
+  }
+}
+
+test "a stretch that the giver doesn't have isn't approved" {
+  was = Move {
+    ..signed_move(2),
+    proposal: Proposal { ..mill_lane(), stretch: doors(:abbey, 1, 2) },
+  }
+
+  expect saving("sam", was, was.approved("sam", at)).contains("as it was signed")
+}
+
+test "only the receiving carrier may sign while the frame has no room" {
+  (count, size) = (each(0..3), each(14, 15))
+  proposal = Proposal { ..mill_lane(), stretch: doors(:russet, 1, size) }
+  (was, name) = (Move { ..signed_move(count), proposal }, ["tom", "lena", "sam"][count])
+  broken = saving(name, was, signed_next(was, name))
+  expect if count == 0 or size == 14 { broken == "" } else { broken.contains("no room") }
+}
+
+test "an approval isn't saved on top of rows that have lost an address, or overfill a frame" {
+  (minster, commons) = (opening_walk(:minster), opening_walk(:commons))
+  (gained, rule) = each((0, "exactly one round"), (5, "fits its frame"))
+  var before = office_with(signed_move(2))
+  before.add_edition(:minster, Edition { move_id: "old", starts_on: march(1), walk: minster[5..] })
+  before.add_edition(:commons, Edition {
+    move_id: "old",
+    starts_on: march(1),
+    walk: commons + minster[..gained],
+  })
+
+  broken = broken_rule(before, "sam", :supervisor, db => {
+    db.save_move("m", signed_move(3))
+    db.carry_out("m", signed_move(3))
+  })
+
+  expect broken.contains(rule)
 }
