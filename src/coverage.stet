@@ -87,3 +87,81 @@ proof fn swap_keeps_deliveries(
     address,
   )
 }
+
+spec fn has_same_rows(before: Editions, after: Editions) -> Bool {
+  every round: Round { after.row(round.number) == before.row(round.number) }
+}
+
+proof fn same_rows_stay_valid(before: State, after: State) {
+  claim if before.is_valid() and has_same_rows(before.editions, after.editions) { after.is_valid() }
+
+  (was, now) = (before.editions, after.editions)
+  if has_same_rows(was, now) {
+    prove every round: Round {
+      every day: Date {
+        identical(walk_in(now, round, day), walk_in(was, round, day))
+      }
+    }
+
+    prove every day: Date {
+      every address: Address {
+        deliveries(now, address, day) == deliveries(was, address, day)
+      }
+    }
+  }
+}
+
+// Any other day is like the latest start date before it, or else like the office's first day.
+proof fn start_dates_are_enough(editions: Editions, by_round: [List<Edition>]) {
+  require by_round.size == Round.all.size
+  require every round: Round {
+    identical(by_round[Int(round)], editions.row(round.number) else [])
+  }
+
+  require every own in by_round {
+    every it in own { edition.is_each_delivered_once(by_round, it.starts_on) }
+  }
+
+  claim is_town_always_covered(editions)
+
+  all = by_round.flat_map(own => own)
+  prove every day: Date {
+    every address: Address { deliveries(editions, address, day) == 1 }
+  } by {
+    if latest_start(all, day) is some(start) {
+      prove every round: Round {
+        identical(walk_in(editions, round, day), walk_in(editions, round, start))
+      } by {
+        prove every it in by_round[Int(round)] { all.has(it) }
+      }
+
+      prove edition.is_each_delivered_once(by_round, start)
+      prove Round.all.sum(
+        round => edition.walk_on(round, by_round[Int(round)], start).count_of(address)
+      ) == 1
+      prove deliveries(editions, address, start) == 1
+    } else {
+      prove every round: Round {
+        identical(walk_in(editions, round, day), walk.opening_walk(round))
+      } by {
+        prove every it in by_round[Int(round)] { all.has(it) }
+      }
+
+      walk.opening_walks_share_the_town(address)
+    }
+  }
+}
+
+spec fn latest_start(all: [Edition], day: Date) -> Date? {
+  claim if result is some(start) {
+    start <= day and any it in all { it.starts_on == start }
+  }
+
+  claim every it in all {
+    if it.starts_on <= day { result is some(start) and it.starts_on <= start }
+  }
+
+  last = (try all.last()).starts_on
+  earlier = latest_start(all[..all.size - 1], day)
+  if last > day or (earlier is some(start) and start > last) { earlier } else { last }
+}

@@ -17,7 +17,21 @@ pub fn final_walk(round: Round, editions: [Edition]) -> Walk {
   editions.last()?.walk else walk.opening_walk(round)
 }
 
-pub fn has_each_address_once(delivered: [Address]) -> Bool {
+// `by_round` has each round's editions, in the order of Round.
+pub fn is_town_covered_on(by_round: [List<Edition>], day: Date) -> Bool {
+  require by_round.size == Round.all.size
+  claim if result { is_each_delivered_once(by_round, day) }
+
+  has_each_address_once(Round.all.flat_map(round => walk_on(round, by_round[Int(round)], day)))
+}
+
+pub spec fn is_each_delivered_once(by_round: [List<Edition>], day: Date) -> Bool {
+  by_round.size == Round.all.size and every address: Address {
+    Round.all.sum(round => walk_on(round, by_round[Int(round)], day).count_of(address)) == 1
+  }
+}
+
+fn has_each_address_once(delivered: [Address]) -> Bool {
   claim if result {
     every address: Address { delivered.count_of(address) == 1 }
   }

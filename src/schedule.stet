@@ -27,12 +27,16 @@ pub fn State.walk_before(self, round: Round, move_id: Str) -> Walk {
 
 // The rounds only change on a day when an edition starts, so those are the days to check.
 fn State.do_editions_cover_town(self) -> Bool {
+  claim if result { is_town_always_covered(@editions) }
+
   by_round = Round.all.map(round => @editions_of(round))
-  days = by_round.flat_map(editions => editions.map(it => it.starts_on))
-  days.all(day => {
-    delivered = Round.all.flat_map(round => edition.walk_on(round, by_round[Int(round)], day))
-    edition.has_each_address_once(delivered)
-  })
+  is_covered =
+    by_round.all(editions => editions.all(it => edition.is_town_covered_on(by_round, it.starts_on)))
+  prove if is_covered { is_town_always_covered(@editions) } by {
+    start_dates_are_enough(@editions, by_round)
+  }
+
+  is_covered
 }
 
 fn State.do_editions_fit(self) -> Bool {

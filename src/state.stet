@@ -166,14 +166,18 @@ pub State is saved_state.Stored {
   // These are checked after every change too, and on the rows that a new release starts with.
   fn invariants(before: State, after: State, edit checks: saved_state.Checks) {
     is_same = after.editions.all_changes(before.editions, (_, _, _) => false)
-    checks.guard_rule(
-      "every address is on exactly one round on any day",
-      is_same or after.do_editions_cover_town(),
-    )
-    checks.guard_rule(
-      "every round has an address, and fits its frame",
-      is_same or after.do_editions_fit(),
-    )
+    is_covered = is_same or after.do_editions_cover_town()
+    checks.guard_rule("every address is on exactly one round on any day", is_covered)
+    do_fit = is_same or after.do_editions_fit()
+    checks.guard_rule("every round has an address, and fits its frame", do_fit)
+
+    // So a release only starts on rows that the proofs in `rules` can rest on.
+    proof same_rows_stay_valid(before, after)
+    proved require if checks.have_passed() and is_same {
+      has_same_rows(before.editions, after.editions)
+    }
+
+    proved require if before.is_valid() and checks.have_passed() { after.is_valid() }
   }
 }
 
