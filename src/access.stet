@@ -40,6 +40,11 @@ pub fn visible_move(db: State, user: User, id: Str) -> Move {
 
 // They're keyed by id.
 pub fn visible_moves(db: State, user: User) -> Map<Text, Move> {
+  claim every id: Text {
+    result.get(id)
+      == if db.moves.row(id) is some(stored) { readable(db, user, stored) } else { none }
+  }
+
   var moves = Map<Text, Move>()
   for row in db.moves.all() {
     if readable(db, user, row.value()) is some(found) { moves[row.key()] = found }

@@ -1,0 +1,67 @@
+// Proves what a carrier can't learn of a request between two other rounds, whatever stage it has
+// reached. Nothing calls this code. access.tests tries the routes that it leaves out.
+import server/backend { Now, User }
+import ../share/roles { Role }
+import ./access { Action }
+import ./move { Move }
+import ./requests
+import ./state { State }
+
+type Outcome<T, E> = replied(T) | refused(E)
+
+fn outcome<T, E>(call: fn() -> T fails E) -> Outcome<T, E> {
+  :replied(call() catch refusal { return :refused(refusal) })
+}
+
+// This doesn't call access.stet, or a slip there would change the rule along with the code.
+fn is_hidden(db: State, user: User, request: Move) -> Bool {
+  user.role == Role.carrier.rank()
+    and db.carriers.get(request.from.number) != user.id
+    and db.carriers.get(request.to.number) != user.id
+}
+
+// Asking for any request's sheet gets the same reply or refusal, with the secret and without it.
+pub fn sheet_keeps_secret(
+  edit db: State,
+  user: User,
+  now: Now,
+  asked_id: Text,
+  id: Text,
+  secret: Move,
+) -> ProofOnly<Bool> fails nothing {
+  claim result
+
+  if db.moves.has(id) or not is_hidden(db, user, secret) { return proof_only(true) }
+  without = outcome(() => requests.sheet(user, db, now, asked_id))
+  db.save_move(id, secret)
+  with_it = outcome(() => requests.sheet(user, db, now, asked_id))
+  proof_only(identical(without, with_it))
+}
+
+// So does `move_for`, with which every action on a saved request begins.
+pub fn refusal_keeps_secret(
+  edit db: State,
+  user: User,
+  action: Action,
+  asked_id: Text,
+  id: Text,
+  secret: Move,
+) -> ProofOnly<Bool> fails nothing {
+  claim result
+
+  if db.moves.has(id) or not is_hidden(db, user, secret) { return proof_only(true) }
+  without = outcome(() => access.move_for(db, user, asked_id, action))
+  db.save_move(id, secret)
+  with_it = outcome(() => access.move_for(db, user, asked_id, action))
+  proof_only(identical(without, with_it))
+}
+
+pub fn list_leaves_secret_out(edit db: State, user: User, now: Now, id: Text, secret: Move) -> Bool
+    fails nothing {
+  claim result
+
+  if not is_hidden(db, user, secret) { return true }
+  db.save_move(id, secret)
+  listed = requests.list(user, db, now) catch _ { return true }
+  listed.all(summary => summary.id != id)
+}
