@@ -61,6 +61,11 @@ pub type Action = revise | withdraw | sign(Step) | send_back | record_labels
 pub fn move_for(db: State, user: User, id: Str, action: Action) -> Move {
   claim if succeeds { db.has_move(id, result) and may(db, user, result, action) }
 
+  // Nobody is turned away from what they may do.
+  claim every request: Move {
+    if db.has_move(id, request) and may(db, user, request, action) { succeeds }
+  }
+
   saved = visible_move(db, user, id)
   if refusal(db, user, saved, action) is some(reason) { fail calls.forbidden(reason) }
   saved
@@ -68,7 +73,33 @@ pub fn move_for(db: State, user: User, id: Str, action: Action) -> Move {
 
 // The page's buttons come from this, so it offers only what the server would allow.
 pub fn may(db: State, user: User, saved: Move, action: Action) -> Bool {
+  // A request isn't stuck: whoever is next can sign it or send it back, and a supervisor can always
+  // withdraw it. `State.rules` has who may not.
+  claim every step: Step {
+    if is_next_signer(db, user, saved, step) and (action == :sign(step) or action is :send_back) {
+      result
+    }
+  }
+
+  claim if saved.status is :signing | :sent_back
+      and action is :withdraw
+      and user.role == Role.supervisor.rank() {
+    result
+  }
+
   refusal(db, user, saved, action) is none
+}
+
+spec fn is_next_signer(db: State, user: User, saved: Move, step: Step) -> Bool {
+  saved.status is :signing
+    and saved.signatures.size == Int(step)
+    and saved.author_id != user.id
+    and saved.signatures.all(it => it.user_id != user.id)
+    and match step {
+      :agree => db.carriers.row(saved.to.number) == user.id
+      :confirm => user.role == Role.sorting_lead.rank()
+      :approve => user.role == Role.supervisor.rank()
+    }
 }
 
 fn refusal(db: State, user: User, saved: Move, action: Action) -> Text? {

@@ -70,6 +70,9 @@ fn seen_move(db: State, user: User, seen: Seen<Version>, action: Action) -> Move
     db.has_move(seen.value.id, result) and access.may(db, user, result, action)
   }
 
+  // Each change to a request adds a line to its history, so this is the request that they saw.
+  claim if succeeds { seen.value.events == result.history.size }
+
   id = seen.value.id
   saved = access.move_for(db, user, id, action)
   seen.check_unchanged(

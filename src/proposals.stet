@@ -115,6 +115,12 @@ fn check_can_be_asked(db: State, id: Str, asked: Move, today: Date) {
     db.overlapping_move(id, asked.proposal.stretch, today) is none
   }
 
+  // A move that can be made, and overlaps no other, isn't refused.
+  claim if feasibility.can_be_made(db, asked, today)
+      and db.overlapping_move(id, asked.proposal.stretch, today) is none {
+    succeeds
+  }
+
   Proposal { stretch, starts_on, .. } = asked.proposal
 
   // This comes first, so that asking for someone else's addresses doesn't reveal their requests.
