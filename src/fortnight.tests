@@ -1,98 +1,248 @@
-// A busy fortnight on the real server, compared with a plain model of who delivers where.
+// A busy fortnight on the real server, compared at each step with the model in office_model.tests.
+import calls { Edit, Seen }
 import random
-import time { Date }
 import server/scenarios { TestClient, day, wait }
 import ../share/frame
 import ../share/handover { Placement }
+import ../share/roles { Role }
 import ../share/round { Round }
 import ../share/signing { Step }
 import ../share/town { Address, doors }
-import ../share/walk { opening_walk }
 import ./account { signed_in }
-import ./decisions { seen_by, sign }
+import ./decisions { seen_by }
 import ./main { play }
 import ./move { Proposal, march }
+import ./office_model { Action, Model, Person, Refusal, Request, last_day }
+import ./people { id_of }
 import ./proposals
-import ./rounds
-import ./sample { Office, staffed_office }
+import ./requests { sheet_for }
+import ./rounds { give_round }
+import ./sample { staffed_office }
 
-data Request { id: Text, to: Round, proposal: Proposal, signatures: Int = 0 }
+// `met` has the refusals that the server has given so far.
+type Fortnight { model: Model, dice: random.Rng, clients: List<TestClient>, met: Set<Refusal> }
 
-data Model { today: Int = 1, open: List<Request> = [], approved: List<Request> = [] }
+fn Fortnight.client(self, who: Person) -> TestClient { @clients[Int(who)] }
 
-fn Model.round_of(self, address: Address, date: Date) -> Round {
-  moves = @approved.filter(it => it.proposal.stretch.has(address) and it.proposal.starts_on <= date)
-  moves.last()?.to
-    else (Round.all.first_where(round => opening_walk(round).has(address)) else never)
-}
-
-fn Model.is_held(self, address: Address) -> Bool {
-  unfinished = @open + @approved.filter(it => it.proposal.starts_on > march(@today))
-  unfinished.any(it => it.proposal.stretch.has(address))
-}
+// ## Choosing what happens
 
 // Requests keep to a few streets, so that they often overlap, and stretches are handed on again.
 const contested: List<Address> = town.addresses_on([:mill, :bridge, :castle, :school])
 
-fn propose_one(edit model: Model, edit dice: random.Rng, carriers: [TestClient]) {
-  door = copy contested[dice.below(contested.size)]
-  stretch = doors(door.street, door.number, min(door.number + dice.below(6), door.street.doors))
-  from = model.round_of(door, march(model.today))
-  to = Round.all[(Int(from) + 1 + dice.below(3)) % 4]
-  proposal = Proposal { stretch, starts_on: march(model.today + 1 + dice.below(3)), note: "" }
-  is_free = stretch.addresses()
-    .all(it => not model.is_held(it) and model.round_of(it, march(model.today)) == from)
-  id = carriers[Int(from)].send(Server.proposals.propose(from, to, proposal)) catch refusal {
-    expect refusal.kind is :invalid
-      and (not is_free or refusal.message.contains("can't start before"))
-    return
-  }
-
-  expect is_free
-  model.open.push(Request { id, to, proposal })
+fn Fortnight.one_of<T: Copy>(edit self, take choices: List<T>) -> T {
+  choices[@dice.below(choices.size)]
 }
 
-// A request that can't be signed is withdrawn.
-fn sign_one(edit model: Model, edit dice: random.Rng, carriers: [TestClient], office: Office) {
-  if model.open.is_empty() { return }
-  var request = model.open.remove(dice.below(model.open.size))
-  signer = copy [carriers[Int(request.to)], office.lena, office.sam][request.signatures]
-  placement = Placement {
-    after: opening_walk(request.to).get(dice.below(80)),
-    is_reversed: dice.below(2) == 0,
-  }
+fn Fortnight.once_in(edit self, times: Int) -> Bool { @dice.below(times) == 0 }
 
-  sign(signer, request.id, Step.all[request.signatures], placement) catch refusal {
-    expect refusal.kind is :invalid
-    return office.sam.send(Server.decisions.withdraw(seen_by(office.sam, request.id)))
-  }
-
-  request.signatures += 1
-  if request.signatures == 3 { model.approved.push(request) } else { model.open.push(request) }
+// This is usually one of the `likely` choices, and now and then any at all.
+fn Fortnight.mostly<T: Copy>(edit self, take likely: List<T>, take all: List<T>) -> T {
+  if likely.is_empty() or @once_in(6) { @one_of(all) } else { @one_of(likely) }
 }
 
-test "every address is on the one round that the model says, on every day" with scenarios {
-  set_time_limit(2m)
+fn Fortnight.some_door(edit self, round: Round) -> Address {
+  own = @model.walk(round, @model.today)
+  @mostly(contested.filter(it => own.has(it)), contested)
+}
+
+fn Fortnight.some_proposal(edit self, from: Round) -> Proposal {
+  Address { street, number } = @some_door(from)
+  Proposal {
+    stretch: doors(street, number, min(number + @dice.below(6), street.doors)),
+    starts_on: march(@model.today + 1 + @dice.below(3)),
+    note: @one_of(["", "Dog at 4"]),
+  }
+}
+
+fn Fortnight.some_action(edit self, request: Request) -> Action {
+  anywhere = copy @model.walk(request.to).get(@dice.below(96))
+  after = if @once_in(2) { anywhere } else { some(@some_door(request.to)) }
+  placement = Placement { after, is_reversed: @once_in(2) }
+  signings = Step.all.map(step => Action.sign(step, placement))
+  next = copy signings[min(request.signers.size, 2)]
+  (was, fresh) = (request.proposal, @some_proposal(request.from))
+  revision = Action.revise(@one_of([
+    was,
+    Proposal { ..was, note: "{was.note}!" },
+    Proposal { ..was, starts_on: fresh.starts_on },
+    Proposal { ..was, stretch: fresh.stretch },
+  ]))
+
+  likely: List<Action> = match @model.stage(request) {
+    :approved | :started => [:record_labels]
+    :sent_back | :needs_date | :withdrawn => [revision, revision, :withdraw, next]
+    _ if @once_in(5) => [revision, revision, :send_back, :send_back, :withdraw]
+    else => [next]
+  }
+
+  @mostly(likely, signings + [revision, :send_back, :withdraw, :record_labels])
+}
+
+fn Fortnight.someone_for(edit self, request: Request, action: Action) -> Person {
+  likely = Person.all.filter(who => match action {
+    :sign(_, _) | :send_back => @model.has_the_turn(who, request)
+    :revise(_) => who == request.author
+    :withdraw => @model.carrier(request.from) == who or @model.job(who) is :supervisor
+    :record_labels => @model.job(who) is :sorting_lead
+  })
+
+  @mostly(likely, Person.all)
+}
+
+// ## Doing it on the server and in the model
+
+// Returns whether the call was accepted, which it has to be just when there's no reason to refuse.
+fn Fortnight.attempt(
+  edit self,
+  who: Person,
+  reasons: [Refusal],
+  call: fn() fails calls.CallError,
+) -> Bool {
+  call() catch error {
+    given =
+      reasons.first_where(it => error.kind.name == it.kind and error.message.contains(it.words))
+    @met.add(
+      given else panic(
+        "refused with \"{error.message}\", and not for {reasons.map(it => it.name).join(", ")}"
+      )
+    )
+    expect @model.requests.all(it => @model.can_see(who, it) or not error.message.contains(it.id))
+    return false
+  }
+
+  expect reasons == []
+  true
+}
+
+fn Fortnight.propose(edit self) {
+  from = @one_of(Round.all)
+  to = Round.all[(Int(from) + 1 + @dice.below(3)) % 4]
+  author = @mostly(Person.all.filter(who => @model.carrier(from) == who), Person.all)
+  number = @model.requests.count(it => (it.from, it.to) == (from, to)) + 1
+  id = "{from.number}-{to.number}-{number.zero_pad(2)}"
+  proposal = @some_proposal(from)
+  request = Request { id, author, from, to, proposal, history: [(author, :proposed(proposal))] }
+  (client, reasons) = (@client(author), @model.proposal_refusals(request))
+  is_accepted = @attempt(author, reasons, () => {
+    given_id = client.send(Server.proposals.propose(from, to, proposal))
+    expect given_id == id
+  })
+
+  if is_accepted { @model.requests.push(request) }
+}
+
+fn Fortnight.act(edit self) {
+  if @model.requests.is_empty() { return }
+  all = List.filled_by(@model.requests.size, i => Int(i))
+  index = @mostly(all.filter(i => @model.requests[i].status is :signing | :sent_back), all)
+  request = copy @model.requests[index]
+  action = @some_action(request)
+  who = @someone_for(request, action)
+  (client, seen) = (@client(who), seen_by(@client(:admin), request.id))
+  reasons = @model.refusals(who, request, action)
+  is_accepted = @attempt(who, reasons, () => match action {
+    :sign(:agree, placement) => client.send(Server.decisions.agree(seen, placement))
+    :sign(:confirm, _) => client.send(Server.decisions.confirm(seen))
+    :sign(:approve, _) => client.send(Server.decisions.approve(seen))
+    :send_back => client.send(Server.decisions.send_back(seen, "Not now"))
+    :withdraw => client.send(Server.decisions.withdraw(seen))
+    :record_labels => client.send(Server.decisions.record_labels(request.id))
+    :revise(proposal) => {
+      _ = client.send(Server.proposals.revise(request.id, Edit.of(request.proposal, proposal)))
+    }
+  })
+
+  if is_accepted { @model.apply(who, index, action) }
+  @compare_sheet(@model.requests[index])
+}
+
+fn Fortnight.give_job(edit self, who: Person, job: Role) {
+  if @model.job(who) == job { return }
+  admin = @client(:admin)
+  admin.send(Server.people.set_role(id_of(admin, who.name), job))
+  @clients[Int(who)] = signed_in(who.name)
+  @model.give_job(who, job)
+}
+
+fn Fortnight.give_out(edit self, round: Round) {
+  (admin, who) = (@client(:admin), @one_of(Person.all.filter(it => @model.job(it) is :carrier)))
+  give_round(admin, round, id_of(admin, who.name))
+  @model.carriers[Int(round)] = who
+}
+
+// Someone covers another job for the end of the day, and then a round changes hands.
+fn Fortnight.work_a_day(edit self) {
+  who = @one_of(Person.all.filter(it => it is not :admin))
+  usual_job = @model.job(who)
+  for hour in 0..6 {
+    if hour == 4 {
+      @give_job(who, @one_of([Role.carrier, :sorting_lead, :supervisor]))
+    }
+
+    @propose()
+    for _ in 0..7 { @act() }
+  }
+
+  @compare_lists()
+  @give_job(who, usual_job)
+  swapped = @one_of(Round.all)
+  for round in Round.all {
+    if round == swapped or @model.carrier(round) is none { @give_out(round) }
+  }
+}
+
+// ## Comparing
+
+fn person_named(name: Str) -> Person { Person.from_name(name.cut(' ').0.lower_ascii()) else never }
+
+fn Fortnight.compare_sheet(self, request: Request) {
+  sheet = sheet_for(@client(:admin), request.id)
+  expect sheet.summary.proposal == request.proposal and sheet.summary.stage == @model.stage(request)
+  expect sheet.signatures.map(it => person_named(it.name)) == request.signers
+  expect sheet.history.map(it => (person_named(it.name), it.deed)) == request.history
+}
+
+fn Fortnight.compare_lists(self) {
+  for who in Person.all {
+    listed = @client(who).send(Server.requests.list())
+    visible = @model.requests.filter(it => @model.can_see(who, it))
+    expect listed.sorted_by(it => it.id).map(it => (it.id, it.proposal, it.stage))
+      == visible.sorted_by(it => it.id).map(it => (it.id, it.proposal, @model.stage(it)))
+  }
+}
+
+fn Fortnight.compare_walks(self, date: Int) {
+  plans = @client(:admin).send(Server.rounds.plan(march(date))).rounds
+  delivered = plans.flat_map(plan => plan.walk)
+  expect delivered.size == 286 and Set.of(delivered).size == 286
+  for plan in plans {
+    expect plan.walk == @model.walk(plan.round, date)
+    expect plan.walk.size <= frame.capacity(plan.round)
+    expect plan.carrier.map(it => person_named(it.name)) == @model.carrier(plan.round)
+  }
+}
+
+fn work_a_fortnight(seed: u64) -> Fortnight {
+  _ = staffed_office()
+  clients = Person.all.map(who => signed_in(who.name))
+  var run = Fortnight { model: Model(), dice: random.new(seed), clients, met: Set() }
+  while run.model.today <= 14 {
+    run.work_a_day()
+    wait(day)
+    run.model.today += 1
+  }
+
+  for date in 1..=last_day { run.compare_walks(date) }
+  run
+}
+
+test "each refusal, request and day's walking order is the one that the model says" with scenarios {
+  set_time_limit(5m)
   play(() => {
-    office = staffed_office()
-    carriers = [office.owen, office.priya, office.tom, signed_in("marta")]
-    var model = Model {}, dice = random.new(each(1, 2, 3, 4))
-    while model.today <= 14 {
-      for _ in 0..4 { propose_one(edit model, edit dice, carriers) }
-      for _ in 0..7 { sign_one(edit model, edit dice, carriers, office) }
-      wait(day)
-      model.today += 1
-    }
+    run = work_a_fortnight(each(9, 25, 30, 38))
 
-    expect model.approved.size >= 10
-    for date in march(1).through(march(18)) {
-      plans = office.sam.send(Server.rounds.plan(date)).rounds
-      delivered = plans.flat_map(plan => plan.walk)
-      expect delivered.size == 286 and Set.of(delivered).size == 286
-      for plan in plans {
-        expect plan.walk.all(address => model.round_of(address, date) == plan.round)
-        expect plan.walk.size <= frame.capacity(plan.round)
-      }
-    }
+    // Any seed has to agree with the model. These were chosen because each also reaches every case.
+    expect run.model.requests.count(it => it.status is :approved) >= 10
+    expect Refusal.all.filter(it => not run.met.has(it)) == []
   })
 }

@@ -1,0 +1,246 @@
+// A plain model of the office, written from NOTES.md, for fortnight.tests. It keeps every round's
+// walk for every day, and calls none of the code that it's compared with.
+import ../share/handover { Placement }
+import ../share/roles { Role }
+import ../share/round { Round }
+import ../share/signing { Step }
+import ../share/stage { Stage }
+import ../share/town { Address, Stretch, door }
+import ../share/walk { Walk, opening_walk }
+import ./move { Deed, Proposal, Status }
+
+pub type Person = owen | priya | tom | marta | lena | sam | admin
+
+pub type Action = sign(Step, Placement) | send_back | withdraw | revise(Proposal) | record_labels
+
+// Each has the kind of error that the server gives for it, and part of its message.
+pub table Refusal | kind: Str   | words: Str {
+  hidden          | "not_found" | "no such request"
+  not_their_round | "forbidden" | "can hand over its addresses"
+  not_the_author  | "forbidden" | "who made this request can change it"
+  not_the_giver   | "forbidden" | "or a supervisor can withdraw"
+  not_a_lead      | "forbidden" | "Only a sorting lead"
+  own_request     | "forbidden" | "your own request"
+  signed_before   | "forbidden" | "already signed"
+  out_of_turn     | "forbidden" | "out of turn"
+  was_sent_back   | "forbidden" | "has been sent back"
+  was_withdrawn   | "forbidden" | "has been withdrawn"
+  was_approved    | "forbidden" | "already been approved"
+  not_approved    | "forbidden" | "until the request is approved"
+  labels_done     | "forbidden" | "already been moved"
+  own_receiver    | "invalid"   | "someone else walks"
+  no_receiver     | "invalid"   | "has no carrier"
+  stray           | "invalid"   | "isn't on Round"
+  overlap         | "invalid"   | "isn't finished"
+  date_passed     | "invalid"   | "after today"
+  too_early       | "invalid"   | "can't start before"
+  no_place        | "invalid"   | "can't follow"
+  no_room         | "invalid"   | "spare slot"
+}
+
+pub data Request {
+  id: Text,
+  author: Person,
+  from: Round,
+  to: Round,
+  proposal: Proposal,
+  status: Status = :signing,
+  signers: List<Person> = [],
+  placement: Placement? = none,
+  history: List<(Person, Deed)> = [],
+}
+
+// Days are those of March.
+pub const last_day = 18
+const slots = [84, 96, 72, 72]
+
+pub data Model {
+  today: Int = 1,
+  jobs: List<Role> = [:carrier, :carrier, :carrier, :carrier, :sorting_lead, :supervisor, :admin],
+  carriers: List<Person?> = [:owen, :priya, :tom, :marta],  // by round
+  requests: List<Request> = [],
+  walks: List<List<Walk>>,  // by day, and then by round
+}
+
+pub fn Model.new() -> Model {
+  Model { walks: List.filled(last_day + 1, Round.all.map(round => opening_walk(round))) }
+}
+
+fn doors_of(stretch: Stretch) -> List<Address> {
+  List.filled_by(stretch.last - stretch.first + 1, i => door(stretch.street, stretch.first + i))
+}
+
+pub fn Model.job(self, who: Person) -> Role { @jobs[Int(who)] }
+
+pub fn Model.carrier(self, round: Round) -> Person? { @carriers[Int(round)] }
+
+pub fn Model.walk(self, round: Round, day: Int = last_day) -> Walk { @walks[day][Int(round)] }
+
+pub fn Model.can_see(self, who: Person, request: Request) -> Bool {
+  @job(who) is not :carrier or @carrier(request.from) == who or @carrier(request.to) == who
+}
+
+pub fn Model.has_the_turn(self, who: Person, request: Request) -> Bool {
+  match request.signers.size {
+    0 => @carrier(request.to) == who
+    1 => @job(who) is :sorting_lead
+    else => @job(who) is :supervisor
+  }
+}
+
+pub fn Model.stage(self, request: Request) -> Stage {
+  match request.status {
+    :withdrawn => :withdrawn
+    :sent_back => :sent_back
+    :approved => if request.proposal.starts_on.day <= @today { :started } else { :approved }
+    :signing if not @date_refusals(request).is_empty() => :needs_date
+    :signing => [Stage.with_carrier, :with_lead, :with_supervisor][request.signers.size]
+  }
+}
+
+// The other unfinished moves that have any of its addresses.
+pub fn Model.in_the_way(self, request: Request) -> List<Request> {
+  wanted = doors_of(request.proposal.stretch)
+  @requests.filter(other => {
+    other.id != request.id
+      and @stage(other) is not :withdrawn | :started
+      and doors_of(other.proposal.stretch).any(it => wanted.has(it))
+  })
+}
+
+// ## Refusals
+// These list every reason that applies. The server has to give one, or accept if there are none.
+
+fn those_that_apply(reasons: [(Refusal, Bool)]) -> List<Refusal> {
+  reasons.filter(it => it.1).map(it => it.0)
+}
+
+pub fn Model.proposal_refusals(self, request: Request) -> List<Refusal> {
+  if @carrier(request.from) != request.author { return [:not_their_round] }
+  @asking_refusals(request) + those_that_apply([
+    (:own_receiver, @carrier(request.to) == request.author),
+    (:no_receiver, @carrier(request.to) is none),
+  ])
+}
+
+fn Model.asking_refusals(self, request: Request) -> List<Refusal> {
+  own = @walk(request.from)
+  @date_refusals(request) + those_that_apply([
+    (:stray, doors_of(request.proposal.stretch).any(it => not own.has(it))),
+    (:overlap, not @in_the_way(request).is_empty()),
+  ])
+}
+
+fn Model.date_refusals(self, request: Request) -> List<Refusal> {
+  (rounds, starts_on) = ([request.from, request.to], request.proposal.starts_on)
+  ahead =
+    @requests.filter(it => it.status is :approved and (rounds.has(it.from) or rounds.has(it.to)))
+  those_that_apply([
+    (:date_passed, starts_on.day <= @today),
+    (:too_early, ahead.any(it => it.proposal.starts_on > starts_on)),
+  ])
+}
+
+pub fn Model.refusals(self, who: Person, request: Request, action: Action) -> List<Refusal> {
+  if not @can_see(who, request) { return [:hidden] }
+  if request.status is :withdrawn { return [:was_withdrawn] }
+  if request.status is :approved and action is not :record_labels { return [:was_approved] }
+
+  is_giver = @carrier(request.from) == who
+  match action {
+    :sign(step, chosen) =>
+      @signer_refusals(who, request, Int(step)) + @signing_refusals(request, chosen)
+    :send_back => @signer_refusals(who, request, request.signers.size)
+    :withdraw => those_that_apply([(:not_the_giver, not is_giver and @job(who) is not :supervisor)])
+    :revise(_) if who != request.author or not is_giver => [:not_the_author]
+    :revise(proposal) => @asking_refusals(Request { ..request, proposal })
+    :record_labels => those_that_apply([
+      (:not_a_lead, @job(who) is not :sorting_lead),
+      (:not_approved, request.status is not :approved),
+      (:labels_done, request.history.any(line => line.1 is :moved_labels)),
+    ])
+  }
+}
+
+fn Model.signer_refusals(self, who: Person, request: Request, position: Int) -> List<Refusal> {
+  those_that_apply([
+    (:own_request, who == request.author),
+    (:was_sent_back, request.status is :sent_back),
+    (:signed_before, request.signers.has(who)),
+    (:out_of_turn, position != request.signers.size or not @has_the_turn(who, request)),
+  ])
+}
+
+fn Model.signing_refusals(self, request: Request, chosen: Placement) -> List<Refusal> {
+  receiver = @walk(request.to)
+  needed = receiver.size + doors_of(request.proposal.stretch).size
+  @date_refusals(request) + those_that_apply([
+    (
+      :no_place,
+      (request.placement else chosen).after is some(previous) and not receiver.has(previous),
+    ),
+    (:no_room, not request.signers.is_empty() and needed > slots[Int(request.to)]),
+  ])
+}
+
+// ## What's accepted
+
+pub fn Model.apply(edit self, who: Person, index: Int, action: Action) {
+  var request = copy @requests[index]
+  deed: Deed = match action {
+    :sign(step, placement) => {
+      request.signers.push(who)
+      if step is :agree { request.placement = placement }
+      if step is :approve {
+        request.status = :approved
+        @move_doors(request)
+      }
+
+      :signed(step)
+    }
+    :send_back => {
+      request = Request { ..request, status: :sent_back, signers: [], placement: none }
+      :sent_back("Not now")
+    }
+    :withdraw => {
+      request.status = :withdrawn
+      :withdrew
+    }
+    :revise(proposal) => request.revise(proposal) else return
+    :record_labels => :moved_labels
+  }
+
+  request.history.push((who, deed))
+  @requests[index] = request
+}
+
+// Returns none if that changes nothing.
+fn Request.revise(edit self, proposal: Proposal) -> Deed? {
+  (was, status) = (replace(edit @proposal, proposal), replace(edit @status, :signing))
+  if (was.stretch, was.starts_on) != (proposal.stretch, proposal.starts_on) {
+    @signers = []
+    @placement = none
+    return :changed(proposal)
+  }
+
+  if status is :sent_back { :sent_again } else if was != proposal { :changed_note } else { none }
+}
+
+fn Model.move_doors(edit self, request: Request) {
+  Placement { after, is_reversed } = request.placement else never
+  for day in request.proposal.starts_on.day..=last_day {
+    for count, address in doors_of(request.proposal.stretch) {
+      @walks[day][Int(request.from)].retain(it => it != address)
+      edit receiver = @walks[day][Int(request.to)]
+      place = if after is some(previous) { (receiver.find(previous) else never) + 1 } else { 0 }
+      receiver.insert(if is_reversed { place } else { place + count }, address)
+    }
+  }
+}
+
+pub fn Model.give_job(edit self, who: Person, job: Role) {
+  @jobs[Int(who)] = job
+  for edit carrier in @carriers {
+    if carrier == who and job is not :carrier { carrier = none }
+  }
+}
