@@ -1,18 +1,19 @@
 import calls { Edit, Seen }
 import server/access_test { Customer }
-import server/scenarios { TestClient, anonymous }
+import server/scenarios { Reply, TestClient, anonymous }
 import server/two_worlds
 import ../share/round { Round }
 import ../share/town { Street, doors }
 import ./account { joined, signed_in }
-import ./decisions { at_the_start, seen_by, sign }
+import ./decisions { at_the_start, seen_by, sign, sign_in_turn }
 import ./main { play }
-import ./move { Proposal, march, mill_lane }
+import ./move { Proposal, march, mill_lane, signed_move }
 import ./people { invited }
-import ./proposals
-import ./requests { Version }
+import ./proposals { ask }
+import ./requests { Version, sheet_for, version_of }
 import ./rounds { give_round }
-import ./sample { staffed_office }
+import ./sample { Office, staffed_office }
+import ./state { State }
 
 // This fails if a user can see or change what's another's, or use what's only for staff. It finds
 // each export by itself, and skips those that are listed as shared.
@@ -44,18 +45,35 @@ test "only staff can tell what a member's email address is" with scenarios {
   })
 }
 
-test "a carrier can't tell that two others have a request" with scenarios {
-  set_time_limit(5m)
-  two_worlds.run(play, worlds => {
-    office = staffed_office()
-    _ = worlds.secretly(
-      owner: office.priya,
-      outsiders: [office.owen, anonymous()],
-      () => office.priya.post_call(Server.proposals.propose(:orchards, :riverside, mill_lane())),
-    )
+type Progress = asked | changed | agreed | confirmed | sent_back | withdrawn
 
-    // Owen guesses its id and its addresses.
-    seen = Seen.of(Version { id: "2-3-01", events: 1, editions: 0 })
+// Takes Priya's request to Tom as far as `progress`, and returns the reply that has its id.
+fn ask_and_reach(office: Office, progress: Progress) -> Reply {
+  reply = office.priya.post_call(Server.proposals.propose(:orchards, :riverside, mill_lane()))
+  id = "2-3-01"
+  sign_in_turn(office, id, match progress {
+    :asked => 0
+    :agreed => 1
+    else => 2
+  })
+
+  match progress {
+    :asked | :agreed | :confirmed => {}
+    :changed => {
+      _ = office.priya.send(Server.proposals.revise(id, Edit.of(mill_lane(), mill_lane(day: 20))))
+    }
+    :sent_back => office.sam.send(Server.decisions.send_back(seen_by(office.sam, id), "Too far"))
+    :withdrawn => office.priya.send(Server.decisions.withdraw(seen_by(office.priya, id)))
+  }
+
+  reply
+}
+
+// Owen guesses the id and the addresses of Priya's request. Then he offers Tom a stretch that would
+// fill his frame, which would show whether any slots or dates were being kept for hers.
+fn pry(office: Office) {
+  for events in 1..=4 {
+    seen = Seen.of(Version { ..version_of(State {}, "2-3-01", signed_move(0)), events })
     for decision in [
       Server.decisions.agree(seen, at_the_start),
       Server.decisions.confirm(seen),
@@ -65,13 +83,58 @@ test "a carrier can't tell that two others have a request" with scenarios {
     ] {
       _ = office.owen.post_call(decision)
     }
+  }
 
-    own = Proposal { ..mill_lane(), stretch: doors(:abbey, 1, 2) }
-    id = office.owen.send(Server.proposals.propose(:minster, :riverside, own))
-    _ = office.owen.send(Server.proposals.choices(:minster))
-    _ = office.owen.send(Server.proposals.choices_to_revise(id))
-    _ = office.owen.post_call(Server.proposals.revise(id, Edit.of(own, mill_lane())))
-    _ = office.owen.post_call(Server.proposals.propose(:minster, :riverside, mill_lane()))
+  own = Proposal { ..mill_lane(), stretch: doors(:abbey, 1, 14) }
+  _ = office.owen.post_call(Server.decisions.record_labels("2-3-01"))
+  _ = office.owen.post_call(Server.proposals.revise("2-3-01", Edit.of(mill_lane(), own)))
+  id = office.owen.send(Server.proposals.propose(:minster, :riverside, own))
+  _ = office.owen.send(Server.proposals.choices(:minster))
+  _ = office.owen.send(Server.proposals.choices_to_revise(id))
+  _ = office.owen.post_call(Server.proposals.revise(id, Edit.of(own, mill_lane())))
+  _ = office.owen.post_call(Server.proposals.propose(:minster, :riverside, mill_lane()))
+  _ = office.owen.post_call(Server.proposals.propose(:orchards, :riverside, mill_lane()))
+  sign(office.tom, id, :agree)
+  _ = sheet_for(office.owen, id)
+}
+
+test "a carrier can't tell that two others have a request, at any stage short of approval"
+    with scenarios {
+  set_time_limit(5m)
+  progress = each(Progress.all)
+  two_worlds.run(play, worlds => {
+    office = staffed_office()
+    _ = worlds.secretly(
+      owner: office.priya,
+      outsiders: [office.owen, anonymous()],
+      () => ask_and_reach(office, progress),
+    )
+
+    pry(office)
+  })
+}
+
+// Hands these stretches to Tom, each at the start of his walk.
+fn hand_over_all(office: Office, proposals: [Proposal]) -> Reply {
+  for proposal in proposals {
+    sign_in_turn(office, ask(office.priya, proposal), placement: at_the_start)
+  }
+
+  office.priya.post_call(Server.requests.list())
+}
+
+test "a carrier sees where two others' addresses have gone, and nothing of how" with scenarios {
+  set_time_limit(5m)
+  two_worlds.run(play, worlds => {
+    office = staffed_office()
+    _ = worlds.secretly_either(
+      owner: office.priya,
+      outsiders: [office.owen, anonymous()],
+      () => hand_over_all(office, [Proposal { ..mill_lane(), note: "Bad knee" }]),
+      () => hand_over_all(office, [mill_lane(7, 12), mill_lane(1, 6)]),
+    )
+
+    pry(office)
   })
 }
 

@@ -1,8 +1,9 @@
 // What one move does to another that shares a round with it.
 import tasks
 import server/scenarios { day, wait }
-import ../share/town { doors }
-import ./decisions { seen_by, sign, sign_in_turn }
+import ../share/town { Street, doors }
+import ./account { signed_in }
+import ./decisions { at_the_start, seen_by, sign, sign_in_turn }
 import ./edition
 import ./main { play }
 import ./move { Proposal, march, mill_lane }
@@ -57,6 +58,29 @@ test "of two approvals at once that each need the last slots, one succeeds" with
     loser = ids.first_where(id => sheet_for(office.sam, id).turn is not none) else never
     expect sign(office.sam, loser, :approve) fails e and e.message.contains("has 4 spare slots")
     expect round_sizes(office) == [68, 82, 68, 68]
+  })
+}
+
+test "a signature isn't taken once another move has changed either round's figures" with scenarios {
+  play(() => {
+    (office, marta) = (staffed_office(), signed_in("marta"))
+    seen = seen_by(office.tom, ask(office.priya, mill_lane()))
+    (giver, from, street) = each(
+      (copy office.priya, Round.orchards, Street.kiln),
+      (copy office.tom, Round.riverside, Street.quay),
+      (marta, Round.commons, Street.school),
+    )
+
+    other = giver.send(Server.proposals.propose(from, :minster, proposal_for(doors(street, 2, 2))))
+    sign(office.owen, other, :agree)
+    sign(office.lena, other, :confirm)
+    sign(office.sam, other, :approve)
+    reply = office.tom.post_call(Server.decisions.agree(seen, at_the_start))
+    expect if from is :commons {
+      reply.status() == 200
+    } else {
+      reply.contains("figures have changed")
+    }
   })
 }
 

@@ -5,6 +5,7 @@ import ../share/handover { Placement, Walks }
 import ../share/round { Round }
 import ../share/signing { Step }
 import ../share/stage { Stage }
+import ../share/walk { Walk }
 import ./access
 import ./account
 import ./calendar
@@ -31,8 +32,9 @@ pub data Summary {
 pub type Task = sign(Step) | revise | move_labels
 
 // A decision passes this back, and is refused if anything has since happened to the request, or
-// another move has changed its figures.
-pub data Version { id: Text, events: Int, editions: Int }
+// another move has changed its figures. It describes the two walks, since a count of their editions
+// would tell a carrier how many requests the other round has had approved.
+pub data Version { id: Text, events: Int, walks: Text }
 
 pub data SignedBy { name: Text, at: Moment }
 pub data HistoryLine { name: Text, at: Moment, deed: Deed }
@@ -87,9 +89,11 @@ export query sheet(user: User, db: State, now: Now, id: Text) -> Sheet {
 }
 
 pub fn version_of(db: State, id: Str, saved: Move) -> Version {
-  editions = db.editions_of(saved.from).size + db.editions_of(saved.to).size
-  Version { id, events: saved.history.size, editions }
+  walks = "{outline(db.final_walk(saved.from))}; {outline(db.final_walk(saved.to))}"
+  Version { id, events: saved.history.size, walks }
 }
+
+fn outline(addresses: Walk) -> Text { walk.legs(addresses).map(leg => leg.title()).join(", ") }
 
 pub fn side_of(db: State, round: Round) -> Side {
   Side { round, carrier: rounds.carrier_of(db, round)?.name }
