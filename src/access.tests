@@ -2,13 +2,15 @@ import calls { Edit, Seen }
 import server/access_test { Customer }
 import server/scenarios { Reply, TestClient, anonymous }
 import server/two_worlds
+import ../share/handover { Placement }
 import ../share/round { Round }
 import ../share/town { Street, doors }
+import ../share/walk { opening_walk }
 import ./account { joined, signed_in }
 import ./decisions { at_the_start, seen_by, sign, sign_in_turn }
 import ./main { play }
 import ./move { Proposal, march, mill_lane, signed_move }
-import ./people { invited }
+import ./people { id_of, invited }
 import ./proposals { ask }
 import ./requests { Version, sheet_for, version_of }
 import ./rounds { give_round }
@@ -17,20 +19,72 @@ import ./state { State }
 
 // This fails if a user can see or change what's another's, or use what's only for staff. It finds
 // each export by itself, and skips those that are listed as shared.
-test "each route keeps users apart" with scenarios {
-  set_time_limit(5m)
-  access_test.run(play, set_up_users, [
+fn expect_kept_apart(set_up: access_test.SetUp) {
+  access_test.run(play_with_carriers, set_up, [
     :shared("/_calls/account/join"),
     :shared("/_calls/reset/*"),
     :shared("/_calls/rounds/plan"),
     :shared_input("/_calls/proposals/propose", "to"),  // A stretch may be offered to any round.
 
-    // These name every round's carrier. A test below shows that they reveal no request.
+    // These name every round's carrier. The tests below show that they reveal no request.
     :shared_reply("/_calls/proposals/choices /_calls/proposals/choices_to_revise"),
   ])
 }
 
-// The test above lets a `:shared` route send anything. This one plays a scene twice, changing only
+test "each route keeps users apart" with scenarios {
+  set_time_limit(5m)
+  expect_kept_apart(set_up_users)
+}
+
+// The test above gives up on proposals/choices, since it replays one customer's second round for
+// the other, who doesn't walk it. This one reaches that route.
+test "each route keeps users apart, where a customer is just the giving carrier" with scenarios {
+  set_time_limit(5m)
+  expect_kept_apart(set_up_giver)
+}
+
+test "only a round's carrier gets its choices, which show only the holds that they may see"
+    with scenarios {
+  play(() => {
+    office = staffed_office()
+    id = ask(office.priya, mill_lane())
+    everyone = [
+      office.owen,
+      office.priya,
+      office.tom,
+      signed_in("marta"),
+      office.lena,
+      office.sam,
+      office.admin,
+    ]
+    for round in Round.all {
+      call = Server.proposals.choices(round)
+      held: List<Text> = if round is :orchards | :riverside { [id] } else { [] }
+      expect anonymous().send(call) fails e and e.kind is :signed_out
+      for position, client in everyone {
+        if position == Int(round) {
+          expect client.send(call).holds.map(it => it.id) == held
+        } else {
+          expect client.send(call) fails e and e.kind is :forbidden
+        }
+      }
+    }
+  })
+}
+
+test "a supervisor who has left can't see or sign a request that they had open" with scenarios {
+  play(() => {
+    office = staffed_office()
+    id = ask(office.priya, mill_lane())
+    sign_in_turn(office, id, 2)
+    seen = seen_by(office.sam, id)
+    office.admin.send(Server.people.set_disabled(id_of(office.admin, "sam"), true))
+    expect sheet_for(office.sam, id) fails e and e.kind is :signed_out
+    expect office.sam.send(Server.decisions.approve(seen)) fails e and e.kind is :signed_out
+  })
+}
+
+// `access_test` lets a `:shared` route send anything. This test plays a scene twice, changing only
 // a secret, and fails if any route then sends an outsider something different.
 test "only staff can tell what a member's email address is" with scenarios {
   set_time_limit(5m)
@@ -153,23 +207,37 @@ const not_for_carriers: List<Text> = [
   "/_calls/decisions/record_labels",
 ]
 
-// This is called twice on one server. Each customer is a pair of carriers, with requests between
-// their two rounds.
-fn set_up_users(name: Str) -> Customer {
-  (from, to, street) = if name == access_test.names[0] {
-    (Round.minster, Round.commons, Street.abbey)
+// Each customer is a pair of carriers, with requests between their two rounds.
+fn rounds_of(name: Str) -> (Round, Round, Street) {
+  if name == access_test.names[0] {
+    (:minster, :commons, :abbey)
   } else {
-    (Round.orchards, Round.riverside, Street.mill)
+    (:orchards, :riverside, :mill)
   }
+}
 
+// The rounds are given out here, since the test can't try an `assign` that comes early in a set-up.
+fn play_with_carriers(scene: fn()) {
+  play(() => {
+    for name in access_test.names {
+      (from, to, _) = rounds_of(name)
+      give_round(signed_in("admin"), from, invited(name).1)
+      give_round(signed_in("admin"), to, invited("next-{name}").1)
+    }
+
+    scene()
+  })
+}
+
+// This is called twice on one server.
+fn set_up_users(name: Str) -> Customer {
+  (from, to, street) = rounds_of(name)
   (signed_out, admin) = (joined("old-{name}"), signed_in("admin"))
   expect signed_out.post("/_calls/sign_out", "").status() == 204
-  ((giver, giver_id), (receiver, receiver_id)) = (invited(name), invited("next-{name}"))
+  (giver, receiver) = (signed_in(name), signed_in("next-{name}"))
   ((lead, _), (supervisor, _)) =
     (invited("lead-{name}", :sorting_lead), invited("boss-{name}", :supervisor))
   (leaver, leaver_id) = invited("left-{name}", :supervisor)
-  give_round(admin, from, giver_id)
-  give_round(admin, to, receiver_id)
 
   proposals = List.filled_by(7, i => Proposal {
     stretch: doors(street, i + 1, i + 1),
@@ -183,7 +251,11 @@ fn set_up_users(name: Str) -> Customer {
     starts_on: march(16),
   })))
 
-  leave_one_at_each_stage(ids, giver, receiver, lead, supervisor)
+  leave_one_at_each_stage(ids, to, giver, receiver, lead, supervisor)
+
+  // The test copies these, and can send each of them again.
+  _ = giver.send(Server.proposals.choices(from))
+  give_round(supervisor, from, id_of(admin, name))
   Customer {
     people: [giver, receiver],
     staff: [copy admin, copy supervisor, lead],  // They may see every request.
@@ -197,8 +269,14 @@ fn set_up_users(name: Str) -> Customer {
   }
 }
 
+fn set_up_giver(name: Str) -> Customer {
+  pair = set_up_users(name)
+  Customer { ..pair, people: pair.people[..1] }
+}
+
 fn leave_one_at_each_stage(
   ids: [Text],
+  to: Round,
   giver: TestClient,
   receiver: TestClient,
   lead: TestClient,
@@ -206,7 +284,8 @@ fn leave_one_at_each_stage(
 ) {
   giver.send(Server.decisions.withdraw(seen_by(giver, ids[1])))
   receiver.send(Server.decisions.send_back(seen_by(receiver, ids[2]), "Too far"))
-  for id in ids[3..] { sign(receiver, id, :agree) }
+  placement = Placement { after: opening_walk(to)[0], is_reversed: false }
+  for id in ids[3..] { sign(receiver, id, :agree, placement) }
   for id in ids[4..] { sign(lead, id, :confirm) }
   for id in ids[5..] { sign(supervisor, id, :approve) }
   lead.send(Server.decisions.record_labels(ids[6]))
