@@ -198,6 +198,8 @@ fn person_named(name: Str) -> Person { Person.from_name(name.cut(' ').0.lower_as
 fn Fortnight.compare_sheet(self, request: Request) {
   sheet = sheet_for(@client(:admin), request.id)
   expect sheet.summary.proposal == request.proposal and sheet.summary.stage == @model.stage(request)
+  expect sheet.before == @model.figures(request)
+  expect request.status is not :approved or sheet.placement == request.placement
   expect sheet.signatures.map(it => person_named(it.name)) == request.signers
   expect sheet.history.map(it => (person_named(it.name), it.deed)) == request.history
 }
@@ -232,6 +234,7 @@ fn work_a_fortnight(seed: u64) -> Fortnight {
     run.model.today += 1
   }
 
+  for request in run.model.requests { run.compare_sheet(request) }
   for date in 1..=last_day { run.compare_walks(date) }
   run
 }

@@ -1,6 +1,6 @@
 // A plain model of the office, written from NOTES.md, for fortnight.tests. It keeps every round's
 // walk for every day, and calls none of the code that it's compared with.
-import ../share/handover { Placement }
+import ../share/handover { Placement, Walks }
 import ../share/roles { Role }
 import ../share/round { Round }
 import ../share/signing { Step }
@@ -47,6 +47,7 @@ pub data Request {
   status: Status = :signing,
   signers: List<Person> = [],
   placement: Placement? = none,
+  signed_figures: Walks? = none,  // as they were when it was approved
   history: List<(Person, Deed)> = [],
 }
 
@@ -96,6 +97,12 @@ pub fn Model.stage(self, request: Request) -> Stage {
     :signing if not @date_refusals(request).is_empty() => :needs_date
     :signing => [Stage.with_carrier, :with_lead, :with_supervisor][request.signers.size]
   }
+}
+
+// The two walks that its "before" figures and its label instructions start from.
+pub fn Model.figures(self, request: Request) -> Walks? {
+  if request.status is :withdrawn { return none }
+  request.signed_figures else Walks { giver: @walk(request.from), receiver: @walk(request.to) }
 }
 
 // The other unfinished moves that have any of its addresses.
@@ -192,6 +199,7 @@ pub fn Model.apply(edit self, who: Person, index: Int, action: Action) {
       request.signers.push(who)
       if step is :agree { request.placement = placement }
       if step is :approve {
+        request.signed_figures = @figures(request)
         request.status = :approved
         @move_doors(request)
       }
