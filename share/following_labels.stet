@@ -69,16 +69,9 @@ pub proof fn every_move_is_a_handover(
 
   filter_moves_down(before.giver, stretch)
   permutation_distinct(after.giver + after.receiver, before.giver + before.receiver, it => it)
-  slots_differ(before)
-  slots_differ(after)
 }
 
 // ## Lemmas
-
-proof fn slots_differ(walks: Walks) {
-  require (walks.giver + walks.receiver).all_distinct(it => it)
-  claim has_no_repeats(walks)
-}
 
 proof fn filter_moves_down(giver: [Address], stretch: Stretch) {
   claim every to, kept in giver.filter(address => not stretch.has(address)) {
@@ -149,10 +142,11 @@ proof fn steps_work(before: Walks, after: Walks, steps: [Step]) {
     label_after(before, steps[..done], step.from) == step.address
       and label_after(before, steps[..done], step.to) is none
   } by {
-    part_way(before, after, steps, done, step.from)
-    part_way(before, after, steps, done, step.to)
+    part_way(before, after, steps, done, step.from)  // No earlier step has touched this slot.
+    part_way(before, after, steps, done, step.to)    // If this one had a label, that has gone.
   }
 
+  // By the end, every slot that had to change has been filled or emptied.
   prove every slot: Slot { label_after(before, steps, slot) == label_in(after, slot) } by {
     part_way(before, after, steps, steps.size, slot)
   }

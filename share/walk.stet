@@ -25,9 +25,7 @@ pub fn opening_walk(round: Round) -> Walk {
 }
 
 pub proof fn opening_walks_share_the_town(address: Address) {
-  claim Round.all.sum(round => opening_walk(round).count_of(address)) == 1 by {
-    cases address.street
-  }
+  claim Round.all.sum(round => opening_walk(round).count_of(address)) == 1
 }
 
 pub fn meters(walk: [Address]) -> Int {

@@ -34,15 +34,7 @@ spec fn walk_in(editions: Editions, round: Round, day: Date) -> [Address] {
   edition.walk_on(round, editions.row(round.number) else [], day)
 }
 
-pub proof fn new_office_is_valid() {
-  claim State {}.is_valid()
-
-  prove every day: Date {
-    every address: Address { deliveries(State {}.editions, address, day) == 1 }
-  } by {
-    walk.opening_walks_share_the_town(address)
-  }
-}
+pub proof fn new_office_is_valid() { claim State {}.is_valid() }
 
 // ## Lemmas
 
@@ -52,7 +44,6 @@ proof fn giver_has_each_once(db: State, request: Move) {
   claim handover.has_each_once(db.final_walk(request.from), request.proposal.stretch)
 
   day = request.proposal.starts_on
-  prove db.final_walk(request.from) == walk_in(db.editions, request.from, day)
   prove every address: Address {
     walk_in(db.editions, request.from, day).count_of(address) <= 1
   } by {
@@ -94,21 +85,6 @@ spec fn has_same_rows(before: Editions, after: Editions) -> Bool {
 
 proof fn same_rows_stay_valid(before: State, after: State) {
   claim if before.is_valid() and has_same_rows(before.editions, after.editions) { after.is_valid() }
-
-  (was, now) = (before.editions, after.editions)
-  if has_same_rows(was, now) {
-    prove every round: Round {
-      every day: Date {
-        identical(walk_in(now, round, day), walk_in(was, round, day))
-      }
-    }
-
-    prove every day: Date {
-      every address: Address {
-        deliveries(now, address, day) == deliveries(was, address, day)
-      }
-    }
-  }
 }
 
 // Any other day is like the latest start date before it, or else like the office's first day.

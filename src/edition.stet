@@ -38,11 +38,8 @@ fn has_each_address_once(delivered: [Address]) -> Bool {
 
   distinct = Set.of(delivered)
   if distinct.size != delivered.size { return false }
-  prove every address: Address { delivered.count_of(address) == Int(delivered.has(address)) } by {
-    town.once_if_distinct(delivered, address)
-  }
+  prove every address: Address { delivered.count_of(address) == Int(delivered.has(address)) }
 
   whole_town = town.addresses_on(Street.all)
-  prove every address: Address { whole_town.count_of(address) == 1 } by { cases address.street }
   whole_town.all(address => distinct.has(address))
 }
