@@ -27,21 +27,35 @@ A real office invites its people instead. The town of Alderwick, its four rounds
 The page uses Stet's look, data tables, zoomable picture, dialogs, menus, toasts and icons. It leaves out extra/sortable, since the receiving carrier places one stretch and may not reorder the rest, and the combobox, since a round has only a few streets and its doors are listed in walking order.
 
 ## What's proved, and what's tested
-`stet prove --thorough` proves that no call to the server can do any of these. The proofs trust Stet's store and sign-in.
+`stet prove --thorough` proves that no call to the server can do any of these. Each is also checked before a change is saved.
+- Leave an address on two rounds or on none, on any day, or leave a round empty or too big for its frame.
 - Make or change a request for a round that the caller doesn't walk.
 - Save a new or changed stretch that overlaps another unfinished move.
-- Keep a signature when the addresses or the date change.
+- Keep a signature when the addresses or the date change or the request is sent back, or clear one for any other reason.
 - Add a signature out of turn, in another's name, to the signer's own request, or to one that already has theirs.
+- Confirm or approve a stretch that the frame has no room for.
 - Send a request back out of turn or without a reason, or withdraw one as anyone but the giving carrier or a supervisor.
-- Reopen or alter an approved or withdrawn request, or take anything out of a history.
-- Change a round's addresses other than by approving a move that starts after today. Working out the office's date is only tested.
+- Record that the labels were moved as anyone but a sorting lead, before the approval, or twice.
+- Change a request without adding one line to its history that says who did what, and when.
+- Reopen an approved or withdrawn request or alter anything but its history, or take anything out of a history.
+- Approve a move without passing every address of its stretch to the receiving round from its start date, at the chosen place and in the chosen direction, with the rest of both walks left in order.
+- Change a round's addresses other than by approving a move that starts after today.
 - Give out a round as anyone but a supervisor or an admin.
 
-It's also proved that carrying out a move leaves its two rounds with the same addresses between them on every day, and changes no other round and no earlier day. And the one function that gives requests to the screens gives a carrier only those that touch their rounds. That nothing else gives one away, such as a refusal or a request's number, is only tested.
+These are proved of single functions:
 
-That the whole town is on exactly one round on every day, and that every round fits its frame, is checked before each approval is saved, and is tested.
+| Proved | Only tested |
+|-|-|
+| Asking for a request's sheet, or for leave to act on one, gets a carrier the same reply or refusal whether or not two other rounds have a request. Their list never includes it. | That nothing else gives it away, such as the rest of that list, the addresses shown as held, a refused proposal or a new request's number. |
+| The checks let through a proposal that can be made and overlaps no other, and let whoever is next sign it or send it back. | That the whole call then succeeds, and saves what was asked for. |
+| A decision's check of its screen refuses it if the request's history has grown since. | That each decision makes that check, and is refused if another move has changed the figures. |
+| For a move between two walks that repeat no address, each label is where the instructions say and goes into an empty slot, and both frames end in the new walking order. | That the screen starts from the right walks, and how it names the slots. |
 
-The rest is only tested, by `stet test --thorough --scripts`: that a fair request is accepted, the walking times, the figures, that following the label instructions leaves both frames right, and what happens with stale screens, races, lost replies and crashes. Nothing about the page is proved.
+The proofs trust Stet's store and sign-in, and that a refused call saves nothing. They don't cover a call that panics, which saves nothing either. A release refuses to start on saved rounds that break the first rule above, but it doesn't recheck old requests.
+
+The rest is only tested, by `stet test --thorough --scripts`: working out the office's date, showing a day's rounds, the walking times, the figures, and what happens with races, lost replies and crashes. Nothing about the page's screens is proved. src/fortnight.tests compares two weeks of random work with a plain model, down to each refusal, history and walking order.
+
+The generated tests in src/access.tests print some "not tested" notes. Its two runs of the access test each reach the routes that the other gives up on, though not with every round and street. Scenes in that file cover each round's choices and a supervisor who has left. Nothing tests whether reset/set_password reveals a request, or whether proposing, revising or agreeing reveals an email address.
 
 ## Putting it online
 Stet's pages are experimental, and `stet doc KNOWN.pages` lists their known bugs.
