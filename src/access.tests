@@ -17,30 +17,30 @@ import ./rounds { give_round }
 import ./sample { Office, staffed_office }
 import ./state { State }
 
+const shared_routes: List<access_test.Exception> = [
+  :shared("/_calls/account/join"),
+  :shared("/_calls/reset/*"),
+  :shared("/_calls/rounds/plan"),
+  :shared_input("/_calls/proposals/propose", "to"),  // A stretch may be offered to any round.
+
+  // These name every round's carrier. The tests below show that they reveal no request.
+  :shared_reply("/_calls/proposals/choices /_calls/proposals/choices_to_revise"),
+]
+
 // This fails if a user can see or change what's another's, or use what's only for staff. It finds
 // each export by itself, and skips those that are listed as shared.
-fn expect_kept_apart(set_up: access_test.SetUp) {
-  access_test.run(play_with_carriers, set_up, [
-    :shared("/_calls/account/join"),
-    :shared("/_calls/reset/*"),
-    :shared("/_calls/rounds/plan"),
-    :shared_input("/_calls/proposals/propose", "to"),  // A stretch may be offered to any round.
-
-    // These name every round's carrier. The tests below show that they reveal no request.
-    :shared_reply("/_calls/proposals/choices /_calls/proposals/choices_to_revise"),
-  ])
-}
-
 test "each route keeps users apart" with scenarios {
   set_time_limit(5m)
-  expect_kept_apart(set_up_users)
+  access_test.run(play_with_carriers, set_up_users, shared_routes)
 }
 
 // The test above gives up on proposals/choices, since it replays one customer's second round for
 // the other, who doesn't walk it. This one reaches that route.
 test "each route keeps users apart, where a customer is just the giving carrier" with scenarios {
   set_time_limit(5m)
-  expect_kept_apart(set_up_giver)
+  for_receivers =
+    access_test.Exception.untested("/_calls/decisions/agree /_calls/decisions/send_back")
+  access_test.run(play_with_carriers, set_up_giver, shared_routes + [for_receivers])
 }
 
 test "only a round's carrier gets its choices, which show only the holds that they may see"
