@@ -1,6 +1,6 @@
 import calls { Edit, Seen }
 import server/access_test { Customer }
-import server/scenarios { Reply, TestClient, anonymous }
+import server/scenarios { Reply, TestClient, anonymous, day, move_clock }
 import server/two_worlds
 import ../share/handover { Placement }
 import ../share/round { Round }
@@ -189,6 +189,22 @@ test "a carrier sees where two others' addresses have gone, and nothing of how" 
     )
 
     pry(office)
+  })
+}
+
+test "an overlap doesn't name a hidden request, even after a fast clock is put right"
+    with scenarios {
+  play(() => {
+    office = staffed_office()
+    id = office.priya.send(Server.proposals.propose(:orchards, :minster, mill_lane(day: 2)))
+    sign(office.owen, id, :agree)
+    sign(office.lena, id, :confirm)
+    sign(office.sam, id, :approve)
+    move_clock(day)
+    _ = office.owen.send(Server.proposals.propose(:minster, :commons, mill_lane()))
+    move_clock(-day)
+    expect ask(office.priya, mill_lane()) fails e
+      and e.message.contains("in request 2-1-01, which isn't finished")
   })
 }
 
