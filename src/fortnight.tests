@@ -1,7 +1,7 @@
 // A busy fortnight on the real server, compared at each step with the model in office_model.tests.
 import calls { Edit, Seen }
 import random
-import server/scenarios { TestClient, day, wait }
+import server/scenarios { TestClient, day, move_clock, wait }
 import ../share/frame
 import ../share/handover { Placement }
 import ../share/roles { Role }
@@ -118,9 +118,13 @@ fn Fortnight.propose(edit self) {
   from = @one_of(Round.all)
   to = Round.all[(Int(from) + 1 + @dice.below(3)) % 4]
   author = @mostly(Person.all.filter(who => @model.carrier(from) == who), Person.all)
+  proposal = @some_proposal(from)
+  @ask(author, from, to, proposal)
+}
+
+fn Fortnight.ask(edit self, author: Person, from: Round, to: Round, proposal: Proposal) {
   number = @model.requests.count(it => (it.from, it.to) == (from, to)) + 1
   id = "{from.number}-{to.number}-{number.zero_pad(2)}"
-  proposal = @some_proposal(from)
   request = Request { id, author, from, to, proposal, history: [(author, :proposed(proposal))] }
   (client, reasons) = (@client(author), @model.proposal_refusals(request))
   is_accepted = @attempt(author, reasons, () => {
@@ -191,6 +195,20 @@ fn Fortnight.work_a_day(edit self) {
   }
 }
 
+// The clock turns out to be fast, so moves that had started are unfinished again. Each held
+// stretch's addresses are then asked for by whoever delivers to them.
+fn Fortnight.set_clock_back(edit self, days: Int) {
+  move_clock(-day * days)
+  @model.today -= days
+  for held in @model.requests.filter(it => @model.stage(it) is not :withdrawn | :started) {
+    door = held.proposal.stretch.addresses()[0]
+    from = Round.all.first_where(it => @model.walk(it, @model.today).has(door)) else never
+    @ask(@model.carrier(from) else never, from, Round.all[(Int(from) + 1) % 4], held.proposal)
+  }
+
+  @compare_lists()
+}
+
 // ## Comparing
 
 fn person_named(name: Str) -> Person { Person.from_name(name.cut(' ').0.lower_ascii()) else never }
@@ -234,6 +252,7 @@ fn work_a_fortnight(seed: u64) -> Fortnight {
     run.model.today += 1
   }
 
+  for _ in 0..4 { run.set_clock_back(3) }
   for request in run.model.requests { run.compare_sheet(request) }
   for date in 1..=last_day { run.compare_walks(date) }
   run
