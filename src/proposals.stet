@@ -41,11 +41,7 @@ export query choices_to_revise(user: User, db: State, now: Now, id: Text) -> Cho
 }
 
 fn choices_for(db: State, user: User, from: Round, today: Date) -> Choices {
-  var holds = List<Hold>()
-  for id, other in access.visible_moves(db, user) {
-    if other.is_unfinished(today) { holds.push(Hold { id, stretch: other.proposal.stretch }) }
-  }
-
+  holds = visible_holds(db, user, today)
   receivers = Round.all.map(to => Receiver {
     side: requests.side_of(db, to),
     walk: db.final_walk(to),
@@ -55,6 +51,15 @@ fn choices_for(db: State, user: User, from: Round, today: Date) -> Choices {
 
   latest_start = calendar.days_after(today, feasibility.most_days_ahead)
   Choices { from, walk: db.final_walk(from), holds, receivers, latest_start }
+}
+
+fn visible_holds(db: State, user: User, today: Date) -> List<Hold> {
+  var holds = List<Hold>()
+  for id, other in access.visible_moves(db, user) {
+    if other.is_unfinished(today) { holds.push(Hold { id, stretch: other.proposal.stretch }) }
+  }
+
+  holds
 }
 
 fn receiver_problem(db: State, user: User, to: Round) -> Text? {
@@ -77,7 +82,7 @@ export mutation propose(
 
   id = next_id(db, from, to)
   proposed = Move(user.id, now, from, to, proposal)
-  check_can_be_asked(db, id, proposed, calendar.today(now))
+  check_can_be_asked(db, user, id, proposed, calendar.today(now))
   db.save_move(id, proposed)
   id
 }
@@ -92,7 +97,7 @@ export mutation revise(
 ) -> Proposal {
   saved = access.move_for(db, user, id, :revise)
   revised = saved.revised(now, change.over(saved.proposal))
-  check_can_be_asked(db, id, revised, calendar.today(now))
+  check_can_be_asked(db, user, id, revised, calendar.today(now))
   db.save_move(id, revised)
   revised.proposal
 }
@@ -110,14 +115,12 @@ fn next_id(db: State, from: Round, to: Round) -> Text {
   }
 }
 
-fn check_can_be_asked(db: State, id: Str, asked: Move, today: Date) {
-  claim if succeeds {
-    db.overlapping_move(id, asked.proposal.stretch, today) is none
-  }
+fn check_can_be_asked(db: State, user: User, id: Str, asked: Move, today: Date) {
+  claim if succeeds { db.is_free(id, asked.proposal.stretch, today) }
 
   // A move that can be made, and overlaps no other, isn't refused.
   claim if feasibility.can_be_made(db, asked, today)
-      and db.overlapping_move(id, asked.proposal.stretch, today) is none {
+      and db.is_free(id, asked.proposal.stretch, today) {
     succeeds
   }
 
@@ -129,9 +132,12 @@ fn check_can_be_asked(db: State, id: Str, asked: Move, today: Date) {
     fail calls.invalid(reason)
   }
 
-  if db.overlapping_move(id, stretch, today) is some(other_id) {
+  if not db.is_free(id, stretch, today) {
+    other = visible_holds(db, user, today)
+        .first_where(it => it.id != id and it.stretch.overlaps(stretch))
+      else panic("a round's addresses are only held while a move of its own is unfinished")
     fail calls.invalid(
-      "Some of those addresses are in request {other_id}, which isn't finished. Nothing has been changed."
+      "Some of those addresses are in request {other.id}, which isn't finished. Nothing has been changed."
     )
   }
 

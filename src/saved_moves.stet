@@ -1,4 +1,4 @@
-// Saving a request, and finding one that's in a new request's way.
+// Saving a request, and finding whether one is in a new request's way.
 part of state
 
 // This is private to the module, so that only the rules and the search below can use it.
@@ -11,9 +11,10 @@ pub spec fn State.has_move(self, id: Str, request: Move) -> Bool {
   @moves.row(id) is some(stored) and identical(opened(stored), request)
 }
 
-// The id of an unfinished move, other than `own_id`, that has some of the stretch's addresses.
-pub fn State.overlapping_move(self, own_id: Str, stretch: Stretch, today: Date) -> Text? {
-  claim (result is none) == every id: Text {
+// Whether no unfinished move but `own_id` has any of the stretch's addresses. This looks at every
+// request, so it doesn't say which is in the way: the caller may not be allowed to know.
+pub fn State.is_free(self, own_id: Str, stretch: Stretch, today: Date) -> Bool {
+  claim result == every id: Text {
     if id != own_id and @moves.row(id) is some(stored) {
       not is_in_the_way(opened(stored), stretch, today)
     }
@@ -22,11 +23,11 @@ pub fn State.overlapping_move(self, own_id: Str, stretch: Stretch, today: Date) 
   for row in @moves.all() {
     if row.key() != own_id and is_in_the_way(opened(row.value()), stretch, today) {
       prove @moves.row(row.key()) is some(stored) and is_in_the_way(opened(stored), stretch, today)
-      return row.key()
+      return false
     }
   }
 
-  none
+  true
 }
 
 fn is_in_the_way(other: Move, stretch: Stretch, today: Date) -> Bool {

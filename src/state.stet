@@ -78,7 +78,7 @@ pub State is saved_state.Stored {
       "a request doesn't overlap another unfinished move",
       after.all_changed_moves(before, (id, was, now) => {
         stretch = now.proposal.stretch
-        was?.proposal.stretch == stretch or after.overlapping_move(id, stretch, today) is none
+        was?.proposal.stretch == stretch or after.is_free(id, stretch, today)
       }),
     )
     proved require kept_apart
