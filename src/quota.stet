@@ -1,0 +1,1 @@
+// How much one carrier can make the server save.

@@ -1,0 +1,76 @@
+import calls { Edit }
+import server/scenarios { day, wait }
+import ../share/town { doors }
+import ../share/walk { opening_walk }
+import ./decisions { seen_by, sign_in_turn }
+import ./main { play }
+import ./move { Proposal, march, mill_lane }
+import ./proposals { ask }
+import ./sample { Office, staffed_office }
+import ./requests
+
+with scenarios
+
+fn revise(office: Office, id: Str, was: Proposal, now: Proposal) {
+  _ = office.priya.send(Server.proposals.revise(id, Edit.of(was, now)))
+}
+
+fn withdraw(office: Office, id: Str) {
+  office.priya.send(Server.decisions.withdraw(seen_by(office.priya, id)))
+}
+
+fn draft(number: Int) -> Proposal { Proposal { ..mill_lane(), note: "Draft {number}" } }
+
+test "a request with 100 lines of history can't be changed, but can still be finished" {
+  play(() => {
+    office = staffed_office()
+    id = ask(office.priya, draft(1))
+    for number in 2..=100 { revise(office, id, draft(number - 1), draft(number)) }
+    expect revise(office, id, draft(100), draft(101)) fails e
+      and e.message.contains("changed too many times")
+    if each(true, false) {
+      sign_in_turn(office, id)
+      office.lena.send(Server.decisions.record_labels(id))
+    } else {
+      withdraw(office, id)
+      expect ask(office.priya, draft(101)) == "2-3-02"
+    }
+  })
+}
+
+test "a carrier who has done 300 things in a day can only finish requests until the next" {
+  set_time_limit(120s)
+  play(() => {
+    office = staffed_office()
+    for _ in 0..149 { withdraw(office, ask(office.priya, mill_lane())) }
+    (first, second) = (ask(office.priya, mill_lane(1, 1)), ask(office.priya, mill_lane(2, 2)))
+    wait(23h)
+    expect ask(office.priya, mill_lane(3, 3)) fails e and e.message.contains("24 hours")
+    expect revise(office, first, mill_lane(1, 1), mill_lane(3, 3)) fails e
+      and e.message.contains("24 hours")
+    withdraw(office, second)
+
+    // Nobody else is held up, even on her requests.
+    sign_in_turn(office, first)
+    toms = Proposal { ..mill_lane(), stretch: doors(:quay, 1, 2) }
+    expect office.tom.send(Server.proposals.propose(:riverside, :minster, toms)) == "3-1-01"
+
+    wait(61m)
+    expect ask(office.priya, mill_lane(3, 3)) == "2-3-152"
+  })
+}
+
+test "in one day, the longest round can offer each door by itself, change each and withdraw each" {
+  set_time_limit(120s)
+  play(() => {
+    office = staffed_office()
+    for door in opening_walk(:orchards) {
+      proposal = Proposal { ..mill_lane(), stretch: doors(door.street, door.number, door.number) }
+      id = ask(office.priya, proposal)
+      revise(office, id, proposal, Proposal { ..proposal, starts_on: march(16) })
+      withdraw(office, id)
+    }
+
+    expect office.priya.send(Server.requests.list()).size == 92
+  })
+}
