@@ -126,6 +126,27 @@ fn are_labels_recorded_rightly(actor: Actor, was: Move?, now: Move) -> Bool {
     and earlier.history.all(line => line.deed is not :moved_labels)
 }
 
+// Past either limit, a change has to bring a request nearer to its end, so only four more can
+// follow.
+fn is_within_quota(db: State, actor: Actor, was: Move?, now: Move) -> Bool {
+  if was is some(earlier) and (earlier == now or steps_left(now) < steps_left(earlier)) {
+    return true
+  }
+
+  now.history.size <= quota.most_lines_in_a_request
+    and db.recent_lines(actor.id, actor.at) < quota.most_lines_in_a_day
+}
+
+// The most changes that can be made to it without its author starting it again.
+fn steps_left(request: Move) -> Int {
+  match request.status {
+    :signing => 4 - request.signatures.size
+    :sent_back => 1
+    :approved => Int(request.history.all(line => line.deed is not :moved_labels))
+    :withdrawn => 0
+  }
+}
+
 // A sorting lead or a supervisor only signs while the receiver's frame has room.
 fn is_signed_with_room(db: State, was: Move?, now: Move) -> Bool {
   if now.signatures.size <= max(1, was?.signatures.size else 0) { return true }

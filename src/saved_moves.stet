@@ -43,6 +43,16 @@ fn is_in_the_way(other: Move, stretch: Stretch, today: Date) -> Bool {
   other.is_unfinished(today) and other.proposal.stretch.overlaps(stretch)
 }
 
+// How many lines this person has added to requests' histories in the 24 hours before `now`.
+pub fn State.recent_lines(self, user_id: Str, now: Moment) -> Int {
+  var count = 0
+  for row in @moves.all() {
+    count += opened(row.value()).history.count(it => it.user_id == user_id and now - it.at < 24h)
+  }
+
+  count
+}
+
 pub fn State.save_move(edit self, id: Str, saved: Move) {
   claim @has_move(id, saved) and @moves.differs_only_at(old @moves, id)
 

@@ -19,6 +19,7 @@ import ../share/walk { Walk }
 import ./calendar
 import ./edition { Edition }
 import ./move { Deed, Move, Proposal, Signature }
+import ./quota
 
 // A form shows the message that follows each `where`.
 pub type UserName = Text
@@ -139,6 +140,12 @@ pub State is saved_state.Stored {
       after.all_changed_moves(before, (_, was, now) => is_signed_with_room(before, was, now)),
     )
     proved require kept_room
+
+    kept_quota = tx.keeps_rule(
+      "no request's history, and nobody's work in a day, grows without limit",
+      after.all_changed_moves(before, (_, was, now) => is_within_quota(before, actor, was, now)),
+    )
+    proved require kept_quota
 
     is_moved_as_signed = after.all_changed_moves(before, (id, was, now) => {
       was?.status == :approved or now.status != :approved or is_carried_out(before, after, id, now)

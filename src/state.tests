@@ -247,6 +247,30 @@ test "only a sorting lead records the labels, after the approval and only once" 
   expect saving(name, recorded, recorded.with_labels_moved(name, at)).contains("labels")
 }
 
+// Priya had also changed its note this many times, at this moment.
+fn padded(request: Move, count: Int, when: Moment) -> Move {
+  line = Event { user_id: "priya", at: when, deed: :changed_note }
+  Move { ..request, history: List.filled(count, line) + request.history }
+}
+
+test "a request with a full history can only be brought nearer to its end" {
+  changes = one_change_of_each_kind()
+  (was, now) = changes[each(1..changes.size)]
+  (line, lines) = (now.history.last() else never, each(100, 101, 5000))
+  (count, long_ago) = (lines - now.history.size, at - 24h)
+  broken =
+    saving(line.user_id, was.map(it => padded(it, count, long_ago)), padded(now, count, long_ago))
+  is_restart = line.deed is :changed(_) | :changed_note | :sent_again
+  expect if is_restart and lines > 100 { broken.contains("without limit") } else { broken == "" }
+}
+
+test "nobody makes a request after adding 300 lines in 24 hours" {
+  (lines, age) = (each(299, 300), each(24h - 1s, 24h))
+  before = office_with(padded(signed_move(0).withdrawn("priya", at), lines - 2, at - age))
+  broken = broken_rule(before, "priya", :carrier, db => db.save_move("n", signed_move(0)))
+  expect if lines == 300 and age < 24h { broken.contains("without limit") } else { broken == "" }
+}
+
 test "an approval and its change to the rounds only come together, and before the start date" {
   before = office_with(signed_move(2))
   expect broken_rule(before, "sam", :supervisor, db => db.save_move("m", signed_move(3)))
