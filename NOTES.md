@@ -26,6 +26,7 @@ The brief doesn't settle these. Each says what the app does until the owner deci
 13. Only a supervisor or an admin says who walks a round.
 14. Each change to a request adds one line to its history, which says who did what, and when.
 15. Only a sorting lead records that a move's labels were moved, once, after it's approved.
+16. No request's history, and nobody's work in a day, grows without limit. No limit stops a signature, a sending back or a withdrawal.
 
 | Who | Sees | Does |
 |-|-|-|
@@ -41,6 +42,7 @@ The brief doesn't settle these. Each says what the app does until the owner deci
 - A request whose start date has come can't be signed until its author gives it a new date.
 - A request goes to a round that someone else walks. To offer the stretch to a different round, withdraw it and ask again.
 - Changing only a request's note keeps its signatures.
+- A request with 100 lines of history can't be changed or sent again, so its author withdraws it and asks afresh. Someone who has added 300 lines to histories in 24 hours can't make or change a request until fewer are that recent.
 - A stretch that doesn't fit the frame can be asked for and agreed to, since another move may make room. It can't be confirmed or approved.
 - The target for a round is 3 hours. Going over it is shown, and doesn't stop a move.
 - A frame has one slot for each address, in walking order from the top left, with no gaps.

@@ -40,6 +40,7 @@ The page uses Stet's look, data tables, zoomable picture, dialogs, menus, toasts
 - Reopen an approved or withdrawn request or alter anything but its history, or take anything out of a history.
 - Approve a move without passing every address of its stretch to the receiving round from its start date, at the chosen place and in the chosen direction, with the rest of both walks left in order.
 - Change a round's addresses other than by approving a move that starts after today.
+- Make or change a request past the limits on its history and on one person's work in a day. Counting that day's work is only tested.
 - Give out a round as anyone but a supervisor or an admin.
 
 These are proved of single functions:

@@ -13,7 +13,8 @@ pub type Person = owen | priya | tom | marta | lena | sam | admin
 
 pub type Action = sign(Step, Placement) | send_back | withdraw | revise(Proposal) | record_labels
 
-// Each has the kind of error that the server gives for it, and part of its message.
+// Each has the kind of error that the server gives for it, and part of its message. A fortnight's
+// work never reaches the limits in quota.stet, which has tests of its own.
 pub table Refusal | kind: Str   | words: Str {
   hidden          | "not_found" | "no such request"
   not_their_round | "forbidden" | "can hand over its addresses"

@@ -9,6 +9,7 @@ import ./access
 import ./calendar
 import ./feasibility
 import ./move { Move }
+import ./quota
 import ./requests { Side }
 import ./state { State }
 
@@ -83,6 +84,7 @@ export mutation propose(
   id = next_id(db, from, to)
   proposed = Move(user.id, now, from, to, proposal)
   check_can_be_asked(db, user, id, proposed, calendar.today(now))
+  quota.check_allows(db, user.id, now, proposed)
   db.save_move(id, proposed)
   id
 }
@@ -98,7 +100,11 @@ export mutation revise(
   saved = access.move_for(db, user, id, :revise)
   revised = saved.revised(now, change.over(saved.proposal))
   check_can_be_asked(db, user, id, revised, calendar.today(now))
-  db.save_move(id, revised)
+  if revised != saved {
+    quota.check_allows(db, user.id, now, revised)
+    db.save_move(id, revised)
+  }
+
   revised.proposal
 }
 
