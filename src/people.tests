@@ -14,10 +14,12 @@ pub fn invited(name: Str, role: Role = :carrier) -> (TestClient, Text) {
   (signed_in(name), id_of(admin, name))
 }
 
-pub fn id_of(staff: TestClient, name: Str) -> Text {
+fn listed(staff: TestClient, name: Str) -> Person {
   everyone = staff.send(Server.people.list())
-  copy (everyone.first_where(it => it.email == "{name}@example.com") else panic("not listed")).id
+  copy (everyone.first_where(it => it.email == "{name}@example.com") else panic("not listed"))
 }
+
+pub fn id_of(staff: TestClient, name: Str) -> Text { listed(staff, name).id }
 
 test "an admin invites someone as a supervisor, demotes them, and disables them"
     with scenarios, test_tabs {
@@ -49,6 +51,21 @@ test "a supervisor can't give a role, or change their equals or an admin" with s
     for person in ann.send(Server.people.list()) {
       expect ann.send(Server.people.set_disabled(person.id, true)) fails e and e.kind is :forbidden
     }
+  })
+}
+
+test "a supervisor can't change a job by inviting someone again, though an admin can"
+    with scenarios {
+  play(() => {
+    (admin, (sam, _)) = (signed_in("admin"), invited("sam", :supervisor))
+    admin.send(Server.people.invite("Lee", "lee@example.com", :sorting_lead))
+    as_carrier = Server.people.invite("Lee", "lee@example.com", :carrier)
+    expect sam.send(as_carrier) fails e and e.kind is :forbidden
+    expect listed(admin, "lee").role is :sorting_lead
+
+    admin.send(as_carrier)
+    sam.send(as_carrier)
+    expect listed(admin, "lee").role is :carrier
   })
 }
 
