@@ -79,6 +79,12 @@ export mutation withdraw(staff: Staff, edit db: State, edit tx: Tx, id: Text) {
 }
 
 export mutation set_role(staff: Staff, edit db: State, edit tx: Tx, id: Text, role: Role) {
+  give_job(staff, edit db, edit tx, id, role)
+}
+
+pub fn give_job(staff: Staff, edit db: State, edit tx: Tx, id: Str, role: Role) {
+  claim before members.set_role() { staff.role >= Role.admin.rank() }
+
   roles.check_is_admin(staff.role)
   members.set_role(edit tx, id, role.rank(), members.as_staff(staff), database)
   if role is not :carrier { release_rounds(edit db, id) }

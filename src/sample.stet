@@ -4,6 +4,7 @@ import calls
 import server/backend { After, Password, Staff, Tx }
 import server/members
 import ../share/roles
+import ./people
 import ./sample_staff { sample_staff }
 import ./state { database, State }
 
@@ -23,7 +24,7 @@ SampleLoad is backend.Change {
     for person in sample_staff {
       id = members.add_account(edit tx, person.email, @password, database).id
       members.confirm_address(edit tx, id, person.email, members.as_staff(staff), database)
-      members.set_role(edit tx, id, person.role.rank(), members.as_staff(staff), database)
+      people.give_job(staff, edit db, edit tx, id, person.role)
       db.names.put(id, person.name)
       if person.round is some(round) { db.carriers.put(round.number, id) }
     }
