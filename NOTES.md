@@ -23,7 +23,7 @@ The brief doesn't settle these. Each says what the app does until the owner deci
 10. Only the person whose turn it is can send a request back, and they have to give a reason.
 11. An approved or withdrawn request stays that way, and nothing is ever taken out of a request's history.
 12. Carriers see only the requests that touch their rounds.
-13. Only a supervisor or an admin says who walks a round.
+13. Only a supervisor or an admin says who walks a round, and only an admin changes anyone's job.
 14. Each change to a request adds one line to its history, which says who did what, and when.
 15. Only a sorting lead records that a move's labels were moved, once, after it's approved.
 16. No request's history, and nobody's work in a day, grows without limit. No limit stops a signature, a sending back or a withdrawal.

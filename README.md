@@ -43,6 +43,8 @@ The page uses Stet's look, data tables, zoomable picture, dialogs, menus, toasts
 - Make or change a request past the limits on its history and on one person's work in a day. Counting that day's work is only tested.
 - Give out a round as anyone but a supervisor or an admin.
 
+It also proves that only an admin changes anyone's job.
+
 These are proved of single functions:
 
 | Proved | Only tested |

@@ -65,9 +65,10 @@ Invitation is backend.Change {
   fn save(self, staff: Staff, edit db: State, edit tx: Tx) {
     if @role is not :carrier { roles.check_is_admin(staff.role) }
     member = password_reset.invite(edit tx, @email, members.as_staff(staff), database)
-    members.set_role(edit tx, member.id, @role.rank(), members.as_staff(staff), database)
     db.names.put(member.id, @name)
-    if @role is not :carrier { release_rounds(edit db, member.id) }
+
+    // Someone new starts as a carrier, and someone who is invited again still has their job.
+    if member.role != @role.rank() { give_job(staff, edit db, edit tx, member.id, @role) }
   }
 }
 
