@@ -132,6 +132,31 @@ test "a request can't be approved once its date has come, but can be sent back" 
   })
 }
 
+// Each of these shows as nothing, and isn't white space.
+pub const invisible_texts: List<Text> = [
+  "\u{ad}",
+  "\u{7f}",
+  "\u{2060} \u{200e}",
+  "\u{3164}",
+  "\u{2800}",
+  "\u{fe0f}",
+]
+
+test "a reason has to have something to read, in any script" with scenarios {
+  play(() => {
+    office = staffed_office()
+    id = ask(office.priya, mill_lane())
+    call = Server.decisions.send_back(seen_by(office.tom, id), "REASON")
+    for reason in invisible_texts {
+      reply = office.tom.post(call.path, call.body.replace("REASON", reason))
+      expect reply.status() == 400 and reply.contains("Give a reason")
+    }
+
+    readable = each("?", "遠い", "\u{200f}بعيد", "👎")
+    expect office.tom.post(call.path, call.body.replace("REASON", readable)).status() == 200
+  })
+}
+
 test "only its author changes a request, and withdrawing it frees its addresses" with scenarios {
   play(() => {
     office = staffed_office()

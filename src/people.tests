@@ -1,6 +1,7 @@
 import test_tabs { open_tab }
 import server/scenarios { TestClient, anonymous, checkpoint }
 import ./account { mailed_code, signed_in }
+import ./decisions { invisible_texts }
 import ./main { play }
 import ./people
 import ./reset
@@ -66,6 +67,16 @@ test "a supervisor can't change a job by inviting someone again, though an admin
     admin.send(as_carrier)
     sam.send(as_carrier)
     expect listed(admin, "lee").role is :carrier
+  })
+}
+
+test "a name has to have something to read, since it's what a signature shows" with scenarios {
+  play(() => {
+    (admin, call) = (signed_in("admin"), Server.people.invite("NAME", "lee@example.com", :carrier))
+    for name in invisible_texts {
+      reply = admin.post(call.path, call.body.replace("NAME", name))
+      expect reply.status() == 400 and reply.contains("Enter a name")
+    }
   })
 }
 
