@@ -71,8 +71,9 @@ fn is_stopped_rightly(db: State, actor: Actor, was: Move?, now: Move) -> Bool {
   earlier = was else return now.status is :signing
   if now.status == earlier.status { return true }
   match now.status {
-    :sent_back =>
-      is_actors_turn(db, actor, earlier) and now.history.last()?.deed is some(:sent_back(_))
+    :sent_back => is_actors_turn(db, actor, earlier)
+      and now.history.last()?.deed is some(:sent_back(reason))
+      and writing.is_readable(reason)
     :withdrawn => db.carrier_id(now.from) == actor.id or roles.with_rank(actor.rank) is :supervisor
     :signing | :approved => true
   }

@@ -16,6 +16,7 @@ import ../share/roles { Role }
 import ../share/round { Round }
 import ../share/town { Address, Stretch }
 import ../share/walk { Walk }
+import ../share/writing
 import ./calendar
 import ./edition { Edition }
 import ./move { Deed, Move, Proposal, Signature }
@@ -61,6 +62,12 @@ pub State is saved_state.Stored {
 
     only_own_name = names.all_changes(before.names, (member_id, _, _) => member_id == tx.user_id)
     tx.guard_rule("only staff can set someone else's name", is_staff or only_own_name)
+
+    can_read_names = names.all_changes(
+      before.names,
+      (_, _, now) => now is not some(name) or writing.is_readable(name),
+    )
+    tx.guard_rule("a new name has something to read", can_read_names)
 
     same_carriers = carriers.all_changes(before.carriers, (_, _, _) => false)
     kept_carriers = tx.keeps_rule("only staff say who walks a round", is_staff or same_carriers)

@@ -55,6 +55,10 @@ test "only staff can set someone else's name" {
   expect is_allowed(State {}, "bo", :supervisor, db => db.names.put("ann", "Ann"))
 }
 
+test "a new name has something to read" {
+  expect not is_allowed(State {}, "bo", :supervisor, db => db.names.put("ann", "\u{ad}"))
+}
+
 test "only staff say who walks a round" {
   role = each(Role.all)
   expect is_allowed(State {}, "ann", role, db => db.carriers.put(1, "ann"))
@@ -157,6 +161,8 @@ test "nobody signs their own request or signs twice, even after a promotion" {
 
 test "a request isn't sent back without a reason" {
   expect saving("tom", signed_move(0), Move { ..signed_move(0), status: :sent_back })
+    .contains("sends back")
+  expect saving("tom", signed_move(0), signed_move(0).sent_back("tom", at, "\u{ad}"))
     .contains("sends back")
 }
 
