@@ -3,10 +3,13 @@ import calls
 import server/backend { Password, Session, User }
 import ../share/joining { anyone_may_join }
 import ../share/roles { Role }
+import ../share/writing
 import ./account_mail
 import ./state { database, State }
 
+// This is stricter than the saved type, which has to go on reading old rows.
 pub type UserName = state.UserName
+  where writing.is_readable(it), "Enter a name of up to 100 characters."
 
 pub fn name_of(db: State, user_id: Str) -> Text { db.names.get(user_id) else "" }
 

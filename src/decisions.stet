@@ -4,6 +4,7 @@ import calls { Seen }
 import server/backend { Now, User }
 import ../share/handover { Placement }
 import ../share/signing { Step }
+import ../share/writing
 import ./access { Action }
 import ./calendar
 import ./feasibility
@@ -11,7 +12,9 @@ import ./move { Move }
 import ./requests { Version }
 import ./state { State }
 
+// This is stricter than the saved type, which has to go on reading old rows.
 pub type Reason = move.Reason
+  where writing.is_readable(it), "Give a reason, in up to 500 characters."
 
 export mutation agree(
   user: User,

@@ -147,7 +147,7 @@ test "a reason has to have something to read, in any script" with scenarios {
     office = staffed_office()
     id = ask(office.priya, mill_lane())
     call = Server.decisions.send_back(seen_by(office.tom, id), "REASON")
-    for reason in invisible_texts {
+    for reason in invisible_texts + ["x".repeat(501)] {
       reply = office.tom.post(call.path, call.body.replace("REASON", reason))
       expect reply.status() == 400 and reply.contains("Give a reason")
     }

@@ -73,7 +73,7 @@ test "a supervisor can't change a job by inviting someone again, though an admin
 test "a name has to have something to read, since it's what a signature shows" with scenarios {
   play(() => {
     (admin, call) = (signed_in("admin"), Server.people.invite("NAME", "lee@example.com", :carrier))
-    for name in invisible_texts {
+    for name in invisible_texts + ["x".repeat(101)] {
       reply = admin.post(call.path, call.body.replace("NAME", name))
       expect reply.status() == 400 and reply.contains("Enter a name")
     }
