@@ -1,10 +1,15 @@
 // What people type can be long, with nowhere to break it. These need a real browser's layout.
 import test_tabs { css }
-import server/scenarios
-import ../decisions { seen_by }
+import server/scenarios { anonymous, checkpoint }
+import ../../share/round { Round }
+import ../account { mailed_code, signed_in }
+import ../decisions { seen_by, sign }
 import ../main { play }
-import ../move { mill_lane }
+import ../move { Proposal, mill_lane }
+import ../people { id_of }
 import ../proposals { ask }
+import ../reset
+import ../rounds { give_round }
 import ../sample { staffed_office }
 
 with scenarios, test_tabs
@@ -18,5 +23,45 @@ test "a reason with a long link in it stays on a phone's screen" {
     tab = office.priya.open_tab("/requests/{id}")
     tab.resize(390, 800)
     expect not tab.overflows_horizontally(css("html"))
+  })
+}
+
+test "no screen is wider than a phone or a laptop, with the longest names, notes and reasons" {
+  set_time_limit(5m)
+  play(() => {
+    (office, words) = (staffed_office(), "W".repeat(500))
+    for (name, round) in [("ann", Round.orchards), ("bo", Round.riverside)] {
+      since = checkpoint()
+      office.sam.send(Server.people.invite("W".repeat(100), "{name}@example.com", :carrier))
+      anonymous().send(Server.reset.set_password(mailed_code(name, since), "a-password"))
+      give_round(office.sam, round, id_of(office.sam, name))
+    }
+
+    (ann, bo) = (signed_in("ann"), signed_in("bo"))
+    ids = [1, 2, 3].map(door => ask(ann, Proposal { ..mill_lane(door, door), note: words }))
+    bo.send(Server.decisions.send_back(seen_by(bo, ids[0]), words))
+    sign(bo, ids[1], :agree)
+    sign(office.lena, ids[1], :confirm)
+    sign(office.sam, ids[1], :approve)
+
+    screens: List<(Text, List<Text>)> = [
+      ("ann", ["/", "/account", "/requests/{ids[0]}", "/requests/{ids[0]}/change"]),
+      ("bo", ["/requests/{ids[1]}/labels", "/requests/{ids[2]}", "/rounds/riverside/hand-over"]),
+      ("sam", ["/people", "/rounds", "/rounds/orchards"]),
+    ]
+    var too_wide = List<Text>()
+    for (name, addresses) in screens {
+      tab = signed_in(name).open_tab("/")
+      for address in addresses {
+        tab.visit(address)
+        if address.ends_with("hand-over") { tab.type("Street", "Quay Street") }
+        for width in [390, 1280] {
+          tab.resize(width, 800)
+          if tab.overflows_horizontally(css("html")) { too_wide.push("{address} at {width}") }
+        }
+      }
+    }
+
+    expect too_wide.join(", ") == ""
   })
 }
