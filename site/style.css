@@ -30,11 +30,15 @@ html, body, .shell { background: var(--paper) }
 .shell > main > * { --gap: .75rem }
 .brand { font: 700 1.2rem var(--font-heading); text-transform: uppercase; letter-spacing: .04em }
 
+/* A name or a reason may be one long word. A table scrolls instead, so its columns stay readable. */
+.shell > main, dialog { overflow-wrap: anywhere }
+table { overflow-wrap: normal }
+
 h1 { font-size: 2.1rem; font-weight: 700; line-height: 1.1; letter-spacing: 0 }
 h2 { font: 700 1.2rem var(--font-heading); text-transform: uppercase; letter-spacing: .05em }
 .eyebrow { font: 700 .8rem var(--font-heading); text-transform: uppercase; letter-spacing: .09em; color: var(--muted-foreground) }
 
-.panel { --background: var(--plate); padding: 1rem; overflow-wrap: break-word; background: var(--plate); border: 1px solid var(--ink) }
+.panel { --background: var(--plate); padding: 1rem; background: var(--plate); border: 1px solid var(--ink) }
 .panel > p { margin-block: 0 }
 .panel.urgent { border-top: 4px solid var(--moving) }
 

@@ -2,7 +2,7 @@
 .particulars, .signatures { display: grid; gap: 1px; margin: 0; padding: 0; list-style: none }
 .particulars { grid-template-columns: 2fr 2fr 1fr 1fr }
 .signatures { grid-template-columns: repeat(3, minmax(0, 1fr)) }
-.particulars > div, li, .note { margin: 0; padding: .5rem .75rem; background: var(--plate); overflow-wrap: anywhere }
+.particulars > div, li, .note { margin: 0; padding: .5rem .75rem; background: var(--plate) }
 .note { max-width: none; white-space: pre-line }
 dd, li p { margin: .1rem 0 0 }
 li[aria-current] { box-shadow: inset 0 -4px var(--moving) }
