@@ -29,7 +29,7 @@ The page uses Stet's look, data tables, zoomable picture, dialogs, menus, toasts
 ## What's proved, and what's tested
 `stet prove --thorough` proves that no call to the server can do any of these. Each is also checked before a change is saved.
 - Leave an address on two rounds or on none, on any day, or leave a round empty or too big for its frame.
-- Make or change a request for a round that the caller doesn't walk.
+- Make or change a request for a round that the caller doesn't walk, or ask for an address that isn't that round's.
 - Save a new or changed stretch that overlaps another unfinished move.
 - Keep a signature when the addresses or the date change or the request is sent back, or clear one for any other reason.
 - Add a signature out of turn, in another's name, to the signer's own request, or to one that already has theirs.

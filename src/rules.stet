@@ -26,6 +26,12 @@ fn has_same_terms(was: Move, now: Move) -> Bool {
   was.proposal.stretch == now.proposal.stretch and was.proposal.starts_on == now.proposal.starts_on
 }
 
+// Otherwise a carrier could tie up a colleague's street, in a request that the colleague can't see.
+fn is_own_stretch(db: State, was: Move?, now: Move) -> Bool {
+  (stretch, own) = (now.proposal.stretch, db.final_walk(now.from))
+  was?.proposal.stretch == stretch or stretch.addresses().all(door => own.has(door))
+}
+
 fn is_unsigned_if_changed(was: Move?, now: Move) -> Bool {
   now.signatures.is_empty() or (was is some(earlier) and has_same_terms(earlier, now))
 }

@@ -82,6 +82,12 @@ pub State is saved_state.Stored {
     )
     proved require kept_authors
 
+    kept_own = tx.keeps_rule(
+      "a request only asks for addresses that are its round's",
+      after.all_changed_moves(before, (_, was, now) => is_own_stretch(before, was, now)),
+    )
+    proved require kept_own
+
     kept_apart = tx.keeps_rule(
       "a request doesn't overlap another unfinished move",
       after.all_changed_moves(before, (id, was, now) => {

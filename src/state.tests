@@ -114,6 +114,13 @@ test "only a round's carrier makes or changes a request for it" {
   }
 }
 
+test "a request only asks for addresses that are its round's" {
+  others = Proposal { ..mill_lane(), stretch: doors(:abbey, 1, 2) }
+  expect saving("priya", none, Move("priya", at, :orchards, :riverside, others))
+    .contains("its round's")
+  expect saving("priya", signed_move(0), signed_move(0).revised(at, others)).contains("its round's")
+}
+
 test "a request doesn't overlap another unfinished move" {
   before = office_with(Move("priya", at, :orchards, :riverside, mill_lane(1, 6)))
   first = each(6, 7)
