@@ -4,7 +4,7 @@ import ../share/round { Round }
 import ../share/town { Address, door }
 import ./account { signed_in }
 import ./main { play }
-import ./move { after_bridge_street, march, mill_lane }
+import ./move { Proposal, after_bridge_street, march, mill_lane }
 import ./people
 import ./proposals { ask }
 import ./requests { sheet_for }
@@ -115,6 +115,29 @@ test "a signature isn't taken for a request that has changed since it was seen" 
     _ = office.priya.send(Server.proposals.revise(id, Edit.of(mill_lane(1, 2), mill_lane())))
     expect office.tom.send(Server.decisions.agree(seen, at_the_start)) fails e
       and e.message.contains("changed since you saw")
+  })
+}
+
+test "no decision is taken on a request whose note has changed since it was seen" with scenarios {
+  play(() => {
+    (office, signatures) = (staffed_office(), each(0..3))
+    id = ask(office.priya, mill_lane())
+    sign_in_turn(office, id, signatures)
+    (signer, seen) = ([office.tom, office.lena, office.sam][signatures], seen_by(office.sam, id))
+    with_note = Proposal { ..mill_lane(), note: "Dog at 4" }
+    _ = office.priya.send(Server.proposals.revise(id, Edit.of(mill_lane(), with_note)))
+    signings = [
+      Server.decisions.agree(seen, at_the_start),
+      Server.decisions.confirm(seen),
+      Server.decisions.approve(seen),
+    ]
+    for reply in [
+      signer.post_call(signings[signatures]),
+      signer.post_call(Server.decisions.send_back(seen, "No")),
+      office.sam.post_call(Server.decisions.withdraw(seen)),
+    ] {
+      expect reply.contains("changed since you saw")
+    }
   })
 }
 

@@ -107,6 +107,7 @@ fn Fortnight.attempt(
       )
     )
     expect @model.requests.all(it => @model.can_see(who, it) or not error.message.contains(it.id))
+    expect not error.message.contains("@example.com")
     return false
   }
 
