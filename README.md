@@ -49,16 +49,16 @@ These are proved of single functions:
 
 | Proved | Only tested |
 |-|-|
-| Asking for a request's sheet, or for leave to act on one, gets a carrier the same reply or refusal whether or not two other rounds have a request. Their list never includes it. | That nothing else gives it away, such as the rest of that list, the addresses shown as held, a refused proposal or a new request's number. |
+| Asking for a request's sheet, or for leave to act on one, gets a carrier the same reply or refusal whether or not two other rounds have a request that isn't approved. Their list never includes such a request, approved or not. | That nothing else gives it away, such as the rest of that list, the addresses shown as held, a refused proposal or a new request's number. An approved one shows in the rounds' walks, and so in other requests' figures and dates. |
 | The check of addresses and dates lets through a move that can be made and overlaps no other, and whoever is next is allowed to sign it or send it back. | That the whole call then succeeds, and saves what was asked for. |
 | A decision's check of its screen refuses it if the request's history has grown since. | That each decision makes that check, and is refused if another move has changed the figures. |
-| For a move between two walks that repeat no address, each label is where the instructions say and goes into an empty slot, and both frames end in the new walking order. | That the screen starts from the right walks, and how it names the slots. |
+| For a move between two walks that repeat no address, each label is where the instructions say and goes into an empty slot, and both frames end in the new walking order. | That the screen starts from the right walks, and how it names the slots. Nothing checks that earlier moves' labels were done first. |
 
-The proofs trust Stet's store and sign-in, and that a refused call saves nothing. They don't cover a call that panics, which saves nothing either. A release refuses to start on saved rounds that break the first rule above, but it doesn't recheck old requests.
+The proofs trust Stet's store and sign-in, and that a refused call saves nothing. They take each account to be a different person, and today to be what the server's clock says, so setting it back can leave a stretch in two unfinished moves. They don't cover a call that panics, which saves nothing either. A release refuses to start on saved rounds that break the first rule above, but it doesn't recheck old requests.
 
-The rest is only tested, by `stet test --thorough --scripts`: working out the office's date, showing a day's rounds, the walking times, the figures, and what happens with races, lost replies and crashes. Nothing about the page's screens is proved. src/fortnight.tests compares two weeks of random work with a plain model, down to each refusal, history and walking order.
+The rest is only tested, by `stet test --thorough --scripts`: working out the office's date, telling whether a reason has anything to read, showing a day's rounds, the walking times, the figures, and what happens with races, lost replies and crashes. Nothing about the page's screens is proved. src/fortnight.tests compares two weeks of random work with a plain model, down to each refusal, history and walking order.
 
-The generated tests in src/access.tests print some "not tested" notes. Its two runs of the access test each reach the routes that the other gives up on, though not with every round and street. Scenes in that file cover each round's choices and a supervisor who has left. Nothing tests whether reset/set_password reveals a request, or whether proposing, revising or agreeing reveals an email address.
+The generated tests in src/access.tests print some "not tested" notes. Its two runs of the access test each reach the routes that the other gives up on, though not with every round and street. Scenes in that file cover each round's choices and a supervisor who has left. The fortnight checks that no refusal has an email address in it. Nothing tests whether reset/set_password reveals a request, though it reads none and replies with nothing.
 
 ## Putting it online
 Stet's pages are experimental, and `stet doc KNOWN.pages` lists their known bugs.

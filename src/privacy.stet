@@ -1,5 +1,6 @@
 // Proves what a carrier can't learn of a request between two other rounds, whatever stage it has
-// reached. Nothing calls this code. access.tests tries the routes that it leaves out.
+// reached. That leaves out what an approval does to the rounds, which everyone may see. Nothing
+// calls this code, and access.tests tries the other routes.
 import server/backend { Now, User }
 import ../share/roles { Role }
 import ./access { Action }
