@@ -49,7 +49,7 @@ These are proved of single functions:
 
 | Proved | Only tested |
 |-|-|
-| Asking for a request's sheet, or for leave to act on one, gets a carrier the same reply or refusal whether or not two other rounds have a request that isn't approved. Their list never includes such a request, approved or not. | That nothing else gives it away, such as the rest of that list, the addresses shown as held, a refused proposal or a new request's number. An approved one shows in the rounds' walks, and so in other requests' figures and dates. |
+| Asking for a request's sheet, or for leave to act on one, gets a carrier the same reply or refusal whether or not two other rounds have a request that isn't approved. Their list never includes a request between two other rounds, at any stage. | That nothing else gives it away, such as the rest of that list, the addresses shown as held, a refused proposal or a new request's number. An approved one shows in the rounds' walks, and so in other requests' figures and dates. |
 | The check of addresses and dates lets through a move that can be made and overlaps no other, and whoever is next is allowed to sign it or send it back. | That the whole call then succeeds, and saves what was asked for. |
 | A decision's check of its screen refuses it if the request's history has grown since. | That each decision makes that check, and is refused if another move has changed the figures. |
 | For a move between two walks that repeat no address, each label is where the instructions say and goes into an empty slot, and both frames end in the new walking order. | That the screen starts from the right walks, and how it names the slots. Nothing checks that earlier moves' labels were done first. |

@@ -122,7 +122,8 @@ fn next_id(db: State, from: Round, to: Round) -> Text {
 }
 
 fn check_can_be_asked(db: State, user: User, id: Str, asked: Move, today: Date) {
-  claim if succeeds { db.is_free(id, asked.proposal.stretch, today) and db.can_spare(asked.from, asked.proposal.stretch) }
+  claim if succeeds { db.is_free(id, asked.proposal.stretch, today) }
+  claim if succeeds { db.can_spare(asked.from, asked.proposal.stretch) }
 
   // A move that can be made, and overlaps no other, isn't refused.
   claim if feasibility.can_be_made(db, asked, today)

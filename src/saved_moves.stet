@@ -1,7 +1,7 @@
-// Saving a request, and finding whether one is in a new request's way.
+// Saving a request, and the questions that need a look at every request.
 part of state
 
-// This is private to the module, so that only the rules and the search below can use it.
+// This is private to the module, so that only the rules and the searches below can use it.
 fn opened(stored: Private<Move>) -> Move {
   stored.read(private_rows.read_as(stored.owner)) else panic("a row's owner can read it")
 }
