@@ -2,9 +2,13 @@
 import test_tabs { BrowserTab, css, wait }
 import server/scenarios
 import ../../share/round { Round }
+import ../../share/town { doors }
+import ../account { signed_in }
+import ../decisions { sign }
 import ../main { play }
 import ../move { Proposal, mill_lane }
 import ../people { id_of }
+import ../proposals { ask }
 import ../requests { sheet_for }
 import ../rounds { give_round }
 import ../sample { Office, staffed_office }
@@ -69,5 +73,91 @@ test "a round that only changes carrier stays picked, under the new name" {
     expect picked(tab) == :commons
     tab.click("Send to Owen Price")
     expect sheet_for(office.owen, "2-4-01").summary.proposal == as_filled()
+  })
+}
+
+// ## Whatever other people do
+
+type Carrier = owen | priya | tom | marta
+type OtherRound = Round where it is not :orchards
+
+// Between them, these change which rounds can receive, and which would be suggested.
+type Change = give(OtherRound, Carrier) | vacate(OtherRound) | disable(OtherRound) | fill_round_3
+
+type Changes = List<Change> where it.size <= 4
+
+// Whoever could take a stretch for this round from Priya.
+fn colleague(office: Office, round: Round) -> rounds.Carrier? {
+  plan = copy office.priya.send(Server.rounds.plan(none)).rounds[Int(round)]
+  if plan.is_mine { none } else { plan.carrier }
+}
+
+fn make(office: Office, change: Change) {
+  match change {
+    :give(round, who) => {
+      office.admin.send(Server.people.set_disabled(id_of(office.admin, who.name), false))
+      give_round(office.sam, round, id_of(office.sam, who.name))
+    }
+    :vacate(round) => give_round(office.sam, round, none)
+    :disable(round) => if colleague(office, round) is some(carrier) {
+      office.sam.send(Server.people.set_disabled(carrier.id, true))
+    }
+    :fill_round_3 => {
+      carrier = colleague(office, :riverside) else return
+      if not office.sam.send(Server.requests.list()).is_empty() { return }
+      id = ask(office.priya, Proposal { ..mill_lane(day: 2), stretch: doors(:station, 1, 14) })
+      sign(signed_in(carrier.name.cut(' ').0.lower_ascii()), id, :agree)
+      sign(office.lena, id, :confirm)
+      sign(office.sam, id, :approve)
+    }
+  }
+}
+
+// The form has to keep the first round that it shows, and send to that or to none.
+fn expect_no_swap(before: [Change], chosen: Round?, meanwhile: [Change]) {
+  office = staffed_office()
+  for change in before { make(office, change) }
+  tab = office.priya.open_tab("/rounds/orchards/hand-over")
+  tab.type("Street", "Mill Lane")
+  if chosen is some(round) and colleague(office, round) is not none { tab.click(radio(round)) }
+
+  var shown = picked(tab)
+  for change in meanwhile {
+    make(office, change)
+    wait(3s)
+    if shown is none { shown = picked(tab) }
+    round = shown else {
+      expect Round.all.all(it => colleague(office, it) is none)
+      continue
+    }
+
+    if colleague(office, round) is some(carrier) {
+      expect picked(tab) == round and tab.is_enabled("Send to {carrier.name}")
+    } else {
+      expect picked(tab) is none and tab.is_disabled(send_button)
+      expect tab.has_text(css("form .alert"), round.title())
+    }
+  }
+}
+
+test "nothing that someone else does swaps the form's round" (
+  before: Changes,
+  chosen: OtherRound?,
+  meanwhile: Changes,
+) {
+  set_time_limit(5m)
+  play(() => expect_no_swap(before, chosen, meanwhile))
+}
+
+test "a suggestion stands when another round becomes the better one" {
+  play(() => {
+    nobody: List<Change> = [:vacate(:minster), :vacate(:riverside), :vacate(:commons)]
+    (before, meanwhile): (List<Change>, List<Change>) = each(
+      ([], [:fill_round_3]),
+      ([:vacate(:riverside)], [:give(:riverside, :tom)]),
+      (nobody, [:give(:commons, :marta), :give(:riverside, :tom)]),
+    )
+
+    expect_no_swap(before, none, meanwhile)
   })
 }
