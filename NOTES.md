@@ -44,6 +44,7 @@ The brief doesn't settle these. Each says what the app does until the owner deci
 - A start date is from tomorrow to 90 days ahead, by the office's clock, which keeps UK time.
 - A request whose start date has come can't be signed until its author gives it a new date.
 - A request goes to a round that someone else walks. To offer the stretch to a different round, withdraw it and ask again.
+- Once the form for a new request shows a receiving round, chosen or suggested, nothing that someone else does swaps it. If that round can't receive, the form says why, keeps what was entered, and can't be sent until another is chosen or that one can receive again. A suggestion still follows the author's own changes to the addresses, unless its round has been lost.
 - A reason or a name has to have at least one character that shows.
 - Changing only a request's note keeps its signatures.
 - A request with 100 lines of history can't be changed or sent again, so its author withdraws it and asks afresh. Someone who has added 300 lines to histories in 24 hours can't make or change a request until fewer are that recent.
@@ -57,5 +58,5 @@ The brief doesn't settle these. Each says what the app does until the owner deci
 - Someone who is disabled, or stops being a carrier, loses their rounds.
 - A move starts on its date whether or not anyone has recorded that the labels were moved.
 - The ticks on the label instructions only keep the reader's place, and aren't saved.
-- Reloading the form for a new request forgets the addresses and the colleague. The date and the note are quoted in a notice.
+- Reloading the form for a new request forgets the addresses, and quotes the date and the note in a notice. They come back, with the chosen colleague, once a street is chosen again.
 - The sample staff can be loaded once, and only while no round has a carrier.

@@ -8,7 +8,7 @@ import ../../src/requests
 import ./figure { Figure }
 import ./layout { Field, Heading, Shell }
 import ./move_figures { MoveFigures }
-import ./receiver_picker { ReceiverPicker, preview }
+import ./receiver_picker { ReceiverPicker, preview, suggestion }
 import ./request_screen { Holdup }
 import ./stretch_picker { StretchPicker, free_stretch_around }
 import ./title_block { SideName }
@@ -17,9 +17,27 @@ import ./town_map { Doors, OtherDoors, TownMap }
 view NewRequest(from: Round) at "/rounds/{from}/hand-over" in Shell {
   live choices = await Server.proposals.choices(from)
   var draft = Draft<Proposal>.blank()
-  var chosen: Round? = none
+
+  // This is kept, and not worked out from `choices`, so that nobody else's change can swap it.
+  var shown_round: Round? = none
+  var is_chosen = false
   live stretch = @draft.stretch.value()
-  live receiver = receiver_picker.chosen_or_suggested(@choices, @stretch, @chosen)
+  live receiver = @shown_round.map(round => @choices.receivers[Int(round)])
+  live is_lost = @receiver?.can_receive == false
+
+  // A suggestion follows the addresses. But once a round is lost, only a choice replaces it.
+  fn choose_stretch(chosen: Stretch) {
+    @draft.stretch.set(chosen)
+    if not @is_chosen and not @is_lost { @shown_round = suggestion(@choices, chosen) }
+  }
+
+  // There may have been no round to suggest when the addresses were chosen.
+  task suggest_first_round {
+    run while @shown_round is none
+    restart on @choices
+
+    if @stretch is some(stretch) { @shown_round = suggestion(@choices, stretch) }
+  }
 
   fn send(proposal: Proposal, to: Round) {
     id = await Server.proposals.propose(from, to, proposal)
@@ -30,27 +48,32 @@ view NewRequest(from: Round) at "/rounds/{from}/hand-over" in Shell {
   <div class="workbench">
     <form class="panel" edits={edit @draft} key={from} on.submit={await send(form)}>
       <h2>"1. The addresses"</h2>
-      <StretchPicker choices={@choices} chosen={@stretch} on.choose={@draft.stretch.set(value)}/>
+      <StretchPicker choices={@choices} chosen={@stretch} on.choose={choose_stretch(value)}/>
       if @stretch is some(stretch) {
         <h2>"2. Who takes them"</h2>
         <ReceiverPicker
           choices={@choices}
           stretch={stretch}
-          chosen={@receiver?.side.round}
-          on.choose={@chosen = value}
+          shown={@receiver}
+          on.choose={
+            @shown_round = value
+            @is_chosen = true
+          }
         />
       }
       if @receiver is some(receiver) {
         <h2>"3. When"</h2>
         <DateAndNote draft={edit @draft} choices={@choices} receiver={receiver}/>
-        <button class="primary">"Send to {receiver.side.carrier else "them"}"</button>
+        <button class="primary" disabled={@is_lost}>
+          if @is_lost { "Send" } else { "Send to {receiver.side.carrier else "them"}" }
+        </button>
       }
     </form>
     <Preview
       choices={@choices}
       stretch={@stretch}
-      receiver={@receiver}
-      on.choose={@draft.stretch.set(value)}
+      receiver={if @is_lost { none } else { @receiver }}
+      on.choose={choose_stretch(value)}
     />
   </div>
 }

@@ -4,6 +4,7 @@ import ../../share/handover { Walks }
 import ../../share/round { Round }
 import ../../share/town { Stretch }
 import ../../src/proposals { Choices, Receiver }
+import ../../src/requests { Side }
 import ./effect { Effect, added_minutes }
 import ./title_block { SideName }
 import ./words
@@ -25,27 +26,32 @@ fn cost(choices: Choices, stretch: Stretch, receiver: Receiver) -> Cost {
 }
 
 // The suggestion is the round with room that the stretch would slow down least.
-pub fn chosen_or_suggested(choices: Choices, stretch: Stretch?, chosen: Round?) -> Receiver? {
-  moving = try stretch
-  choices.receivers.filter(it => it.can_receive).min_by(it => {
-    Cost { minutes, spare_slots } = cost(choices, moving, it)
-    (it.side.round != chosen, spare_slots < 0, minutes)
+pub fn suggestion(choices: Choices, stretch: Stretch) -> Round? {
+  best = choices.receivers.filter(it => it.can_receive).min_by(it => {
+    Cost { minutes, spare_slots } = cost(choices, stretch, it)
+    (spare_slots < 0, minutes)
   })
+
+  best?.side.round
 }
 
-pub view ReceiverPicker(choices: Choices, stretch: Stretch, chosen: Round?, on.choose: Round) {
+// If `shown` can no longer receive, no round is picked, and this says why.
+pub view ReceiverPicker(choices: Choices, stretch: Stretch, shown: Receiver?, on.choose: Round) {
   <fieldset>
     <legend class="sr-only">"Who takes them"</legend>
     for receiver in choices.receivers key receiver.side.round {
-      if not receiver.can_receive { continue }
       round = receiver.side.round
+      if round == choices.from { continue }
       Cost { minutes, spare_slots } = cost(choices, stretch, receiver)
-      <label class="receiver">
+
+      // It's hidden, and not left out, since a choice from before a reload goes back in whenever
+      // its field appears, and would then replace the round that's shown.
+      <label class="receiver" hidden={not receiver.can_receive}>
         <input
           type="radio"
           name="to"
           value={round.name}
-          checked={chosen == round}
+          checked={shown?.side.round == round and receiver.can_receive}
           on.change={on.choose(round)}
         />
         <span class="who">
@@ -57,8 +63,24 @@ pub view ReceiverPicker(choices: Choices, stretch: Stretch, chosen: Round?, on.c
         <b>{words.change(minutes)}</b>
       </label>
     }
-    if chosen is none {
-      <p class="alert warning">"No other round has a carrier yet. Ask your supervisor."</p>
+    has_others = choices.receivers.any(it => it.can_receive)
+    if shown is some(lost) and not lost.can_receive {
+      <p class="alert warning" role="alert">
+        "{why_lost(lost.side)} "
+        if has_others { "Choose another round." } else { {nobody_else} }
+      </p>
+    } else if not has_others {
+      <p class="alert warning">{nobody_else}</p>
     }
   </fieldset>
+}
+
+const nobody_else = "No other round has a carrier yet. Ask your supervisor."
+
+fn why_lost(side: Side) -> Text {
+  if side.carrier is none {
+    "{side.round.title()} no longer has a carrier."
+  } else {
+    "You now walk {side.round.title()} yourself."
+  }
 }

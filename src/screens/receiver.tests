@@ -20,7 +20,7 @@ const send_button = css("form button.primary")
 fn radio(round: Round) -> Text { css("input[value={round.name}]") }
 
 fn picked(tab: BrowserTab) -> Round? {
-  Round.all.first_where(round => tab.count(radio(round)) == 1 and tab.is_checked(radio(round)))
+  Round.all.first_where(round => tab.is_visible(radio(round)) and tab.is_checked(radio(round)))
 }
 
 // Priya has selected Mill Lane, for which Round 3 is suggested, and typed a date and a note.
@@ -60,6 +60,37 @@ test "if the round that was suggested loses its carrier, no other is picked" {
     wait(5s)
     expect picked(tab) is none and tab.is_disabled(send_button)
     expect tab.is_visible("Round 3 no longer has a carrier. Choose another round.")
+
+    tab.type("Street", "Kiln Lane")
+    tab.press_in("Start date", "enter")
+    expect picked(tab) is none and office.priya.send(Server.requests.list()).is_empty()
+  })
+}
+
+test "she's told if she has been given the round herself, and if that leaves no other" {
+  play(() => {
+    office = staffed_office()
+    tab = filled_form(office)
+    give_round(office.sam, :riverside, id_of(office.sam, "priya"))
+    wait(5s)
+    expect tab.is_visible("You now walk Round 3 yourself. Choose another round.")
+    for round in [Round.minster, :commons] { give_round(office.sam, round, none) }
+    wait(5s)
+    expect tab.has_text(css("form .alert"), "No other round has a carrier")
+    expect tab.value("Start date") == "2027-03-08" and tab.value("Note (optional)") == "Dog at 4"
+  })
+}
+
+test "a suggestion follows her addresses, and a choice doesn't" {
+  play(() => {
+    tab = staffed_office().priya.open_tab("/rounds/orchards/hand-over")
+    tab.type("Street", "Mill Lane")
+    expect picked(tab) == :riverside
+    tab.type("Street", "Russet Row")
+    expect picked(tab) == :minster
+    tab.click(radio(:commons))
+    tab.type("Street", "Mill Lane")
+    expect picked(tab) == :commons
   })
 }
 
@@ -73,6 +104,29 @@ test "a round that only changes carrier stays picked, under the new name" {
     expect picked(tab) == :commons
     tab.click("Send to Owen Price")
     expect sheet_for(office.owen, "2-4-01").summary.proposal == as_filled()
+  })
+}
+
+test "a choice from before a reload or Back doesn't wait for its round, to replace a suggestion" {
+  play(() => {
+    office = staffed_office()
+    tab = filled_form(office)
+    tab.click(radio(:commons))
+    if each(true, false) {
+      tab.reload()
+    } else {
+      tab.click("Rounds")
+      tab.back()
+    }
+
+    give_round(office.sam, :commons, none)
+    wait(5s)
+    tab.type("Street", "Mill Lane")
+    expect picked(tab) is none and tab.has_text(css("form .alert"), "Round 4 no longer has")
+    expect tab.texts(css(".receiver .round-tag")) == ["Round 1", "Round 3"]
+    give_round(office.sam, :commons, id_of(office.sam, "marta"))
+    wait(5s)
+    expect picked(tab) == :commons
   })
 }
 
