@@ -47,6 +47,16 @@ pub fn earliest_start(db: State, from: Round, to: Round, today: Date) -> Date {
 
 fn last_start(db: State, round: Round) -> Date? { db.editions_of(round).last()?.starts_on }
 
+// Whether `other` is being signed, and would need a new date only because `saved` was approved.
+pub fn would_block(db: State, saved: Move, other: Move, today: Date) -> Bool {
+  rounds = [saved.from, saved.to]
+  other.status is :signing
+    and (rounds.has(other.from) or rounds.has(other.to))
+    and earliest_start(db, other.from, other.to, today)
+      <= other.proposal.starts_on
+      < saved.proposal.starts_on
+}
+
 pub fn date_problem(db: State, from: Round, to: Round, starts_on: Date, today: Date) -> Text? {
   earliest = earliest_start(db, from, to, today)
   if starts_on <= today {

@@ -15,7 +15,7 @@ import ./move { Proposal, march }
 import ./office_model { Action, Model, Person, Refusal, Request, last_day }
 import ./people { id_of }
 import ./proposals
-import ./requests { sheet_for }
+import ./requests { Blocked, sheet_for }
 import ./rounds { give_round }
 import ./sample { staffed_office }
 
@@ -144,6 +144,7 @@ fn Fortnight.act(edit self) {
   action = @some_action(request)
   who = @someone_for(request, action)
   (client, seen) = (@client(who), seen_by(@client(:admin), request.id))
+  @compare_mentions(who, request)
   reasons = @model.refusals(who, request, action)
   is_accepted = @attempt(who, reasons, () => match action {
     :sign(:agree, placement) => client.send(Server.decisions.agree(seen, placement))
@@ -221,6 +222,20 @@ fn Fortnight.compare_sheet(self, request: Request) {
   expect request.status is not :approved or sheet.placement == request.placement
   expect sheet.signatures.map(it => person_named(it.name)) == request.signers
   expect sheet.history.map(it => (person_named(it.name), it.deed)) == request.history
+}
+
+// What someone is told of other requests, on this one's screens.
+fn Fortnight.compare_mentions(self, who: Person, request: Request) {
+  if not @model.can_see(who, request) { return }
+  sheet = sheet_for(@client(who), request.id)
+  blocked = @model.blocked_by(who, request).map(others => others.map(it => Blocked {
+    id: it.id,
+    stretch: it.proposal.stretch,
+    starts_on: it.proposal.starts_on,
+    signatures: it.signers.size,
+  }))
+
+  expect sheet.warning?.blocked == blocked
 }
 
 fn Fortnight.compare_lists(self) {

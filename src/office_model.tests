@@ -116,6 +116,18 @@ pub fn Model.in_the_way(self, request: Request) -> List<Request> {
   })
 }
 
+// The requests that approving this one would newly leave in need of a date, soonest first. This
+// tries the approval, and looks. It's none if there's no warning to give.
+pub fn Model.blocked_by(self, who: Person, request: Request) -> List<Request>? {
+  is_theirs = request.status is :signing and @signer_refusals(who, request, 2).is_empty()
+  if not is_theirs or request.proposal.starts_on.day <= @today + 1 { return none }
+  requests =
+    @requests.map(it => if it.id == request.id { Request { ..it, status: :approved } } else { it })
+  after = Model { ..self, requests }
+  requests.filter(it => @stage(it) is not :needs_date and after.stage(it) is :needs_date)
+    .sorted_by(it => (it.proposal.starts_on, it.id))
+}
+
 // ## Refusals
 // These list every reason that applies. The server has to give one, or accept if there are none.
 

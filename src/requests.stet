@@ -5,6 +5,7 @@ import ../share/handover { Placement, Walks }
 import ../share/round { Round }
 import ../share/signing { Step }
 import ../share/stage { Stage }
+import ../share/town { Stretch }
 import ../share/walk { Walk }
 import ./access
 import ./account
@@ -39,6 +40,12 @@ pub data Version { id: Text, events: Int, walks: Text }
 pub data SignedBy { name: Text, at: Moment }
 pub data HistoryLine { name: Text, at: Moment, deed: Deed }
 
+// Another request, which would need a new date if this one were approved.
+pub data Blocked { key id: Text, stretch: Stretch, starts_on: Date, signatures: Int }
+
+// An approval leaves both rounds with no move before its date. `blocked` is soonest first.
+pub data Warning { blocked: List<Blocked> }
+
 pub data Sheet {
   summary: Summary,
   version: Version,
@@ -48,6 +55,7 @@ pub data Sheet {
   signatures: List<SignedBy>,
   turn: Step?,
   obstacle: Text?,
+  warning: Warning?,  // for whoever can approve it
   history: List<HistoryLine>,
   may_revise: Bool,
   may_withdraw: Bool,
@@ -78,6 +86,7 @@ export query sheet(user: User, db: State, now: Now, id: Text) -> Sheet {
     }),
     turn: saved.turn(),
     obstacle: feasibility.obstacle(db, saved, today),
+    warning: warning_for(db, user, saved, today),
     history: saved.history.map(it => HistoryLine {
       name: account.name_of(db, it.user_id),
       at: it.at,
@@ -86,6 +95,22 @@ export query sheet(user: User, db: State, now: Now, id: Text) -> Sheet {
     may_revise: access.may(db, user, saved, :revise),
     may_withdraw: access.may(db, user, saved, :withdraw),
   }
+}
+
+// No move can start before tomorrow anyway, so one that starts then blocks nothing.
+fn warning_for(db: State, user: User, saved: Move, today: Date) -> Warning? {
+  if not access.may(db, user, saved, :sign(:approve)) { return none }
+  if saved.proposal.starts_on <= calendar.days_after(today, 1) { return none }
+
+  var blocked = List<Blocked>()
+  for id, other in access.visible_moves(db, user) {
+    if feasibility.would_block(db, saved, other, today) {
+      Proposal { stretch, starts_on, .. } = other.proposal
+      blocked.push(Blocked { id, stretch, starts_on, signatures: other.signatures.size })
+    }
+  }
+
+  Warning { blocked: blocked.sorted_by(it => it.starts_on) }
 }
 
 pub fn version_of(db: State, id: Str, saved: Move) -> Version {

@@ -9,7 +9,7 @@ import ../../share/signing { Step }
 import ../../share/town { Address }
 import ../../share/walk
 import ../../src/decisions { Reason }
-import ../../src/requests { Sheet, Version }
+import ../../src/requests { Sheet, Summary, Version, Warning }
 import ./effect { Effect }
 import ./layout { RoundTag }
 import ./placement_picker { PlacementPicker }
@@ -38,6 +38,7 @@ pub view SigningPanel(sheet: Sheet, step: Step, effect: Effect, on.try_place: Pl
       :confirm => <SlotCount effect={effect}/>
       :approve => <Outcome effect={effect}/>
     }
+    if sheet.warning is some(warning) { <DateWarning summary={sheet.summary} warning={warning}/> }
     <div class="row">
       <button
         class="primary"
@@ -103,6 +104,32 @@ view TimeChange(round: Round, before: [Address], after: [Address]) {
     <dd>
       "{words.duration(walk.timing(before).total())} → {words.duration(walk.timing(after).total())}"
     </dd>
+  </div>
+}
+
+view DateWarning(summary: Summary, warning: Warning) {
+  (from, to) = (summary.giver.round.number, summary.receiver.round.number)
+
+  <div class="alert warning blocks" role="status">
+    <p>
+      "Once you approve, Rounds {min(from, to)} and {max(from, to)} can have no move that starts before {words.day(summary.proposal.starts_on)}."
+    </p>
+    if not warning.blocked.is_empty() {
+      <p>
+        "{if warning.blocked.size == 1 { "This request" } else { "These requests" }} would need a new date:"
+      </p>
+      <ul>
+        for other in warning.blocked {
+          <li>
+            <a href="/requests/{other.id}">{other.id}</a>
+            " {other.stretch.title()} "
+            <small>
+              "{words.day(other.starts_on)} · {other.signatures.with_noun("signature", "signatures")}"
+            </small>
+          </li>
+        }
+      </ul>
+    }
   </div>
 }
 

@@ -1,0 +1,103 @@
+// What the supervisor is told that an approval would block.
+import calls { Edit }
+import test_tabs { BrowserTab, css, wait }
+import server/scenarios { becomes_true }
+import ../../share/town { doors }
+import ../account { signed_in }
+import ../calendar
+import ../decisions { seen_by, sign, sign_in_turn }
+import ../main { play }
+import ../move { Proposal, march, mill_lane }
+import ../proposals { ask }
+import ../requests { sheet_for }
+import ../sample { Office, staffed_office }
+
+with scenarios, test_tabs
+
+fn abbey_road(day_of_march: Int) -> Proposal {
+  Proposal { ..mill_lane(day: day_of_march), stretch: doors(:abbey, 1, 2) }
+}
+
+// 2-3-01 is for March 8, 1-3-01 for March 10, 4-1-01 for March 5 and 2-3-02 for May 30.
+fn office_with_four_requests() -> Office {
+  office = staffed_office()
+  sign_in_turn(office, ask(office.priya, mill_lane(3, 12, day: 8)), 2)
+  _ = office.owen.send(Server.proposals.propose(:minster, :riverside, abbey_road(10)))
+  high_street = Proposal { ..mill_lane(day: 5), stretch: doors(:high, 1, 2) }
+  _ = signed_in("marta").send(Server.proposals.propose(:commons, :minster, high_street))
+  in_may = Proposal { ..mill_lane(1, 1), starts_on: calendar.days_after(march(1), 90) }
+  sign_in_turn(office, ask(office.priya, in_may), 2)
+  office
+}
+
+fn listed(tab: BrowserTab) -> List<Text> { tab.texts(css(".blocks li a")) }
+
+test "he's told which requests would need a new date, as that changes, and may still approve" {
+  play(() => {
+    office = office_with_four_requests()
+    tab = office.sam.open_tab("/requests/2-3-02")
+    expect tab.texts(css(".blocks p, .blocks li")) == [
+      "Once you approve, Rounds 2 and 3 can have no move that starts before Sun, May 30, 2027.",
+      "These requests would need a new date:",
+      "2-3-01 3–12 Mill Lane Mon, Mar 8, 2027 · 2 signatures",
+      "1-3-01 1–2 Abbey Road Wed, Mar 10, 2027 · 0 signatures",
+    ]
+    expect tab.attribute("1-3-01", "href") == "/requests/1-3-01"
+    expect sheet_for(office.priya, "2-3-02").warning is none
+
+    office.owen.send(Server.decisions.withdraw(seen_by(office.owen, "1-3-01")))
+    wait(5s)
+    expect listed(tab) == ["2-3-01"]
+    tab.click("Approve and sign")
+    expect sheet_for(office.sam, "2-3-01").summary.stage is :needs_date
+    expect tab.count(css(".blocks")) == 0
+  })
+}
+
+test "a request for the same day or later isn't listed, and one for the day before is" {
+  play(() => {
+    office = office_with_four_requests()
+    tab = office.sam.open_tab("/requests/2-3-01")
+    expect tab.texts(css(".blocks"))
+      == ["Once you approve, Rounds 2 and 3 can have no move that starts before Mon, Mar 8, 2027."]
+    for (was, now) in [(10, 8), (8, 7)] {
+      expect listed(tab).is_empty()
+      _ = office.owen.send(
+        Server.proposals.revise("1-3-01", Edit.of(abbey_road(was), abbey_road(now)))
+      )
+      wait(5s)
+    }
+
+    expect listed(tab) == ["1-3-01"]
+  })
+}
+
+test "a request that was sent back, or needs a new date already, isn't listed" {
+  play(() => {
+    office = office_with_four_requests()
+    office.sam.send(Server.decisions.send_back(seen_by(office.sam, "2-3-01"), "Not yet"))
+    tab = office.sam.open_tab("/requests/2-3-02")
+    expect listed(tab) == ["1-3-01"]
+
+    // This touches neither of his two rounds, but it holds up Owen's.
+    later = Proposal { ..mill_lane(day: 11), stretch: doors(:glebe, 1, 2) }
+    id = office.owen.send(Server.proposals.propose(:minster, :commons, later))
+    sign(signed_in("marta"), id, :agree)
+    sign(office.lena, id, :confirm)
+    sign(office.sam, id, :approve)
+    expect becomes_true(15s, () => listed(tab).is_empty())
+  })
+}
+
+test "there's no warning once the date is tomorrow" {
+  play(() => {
+    office = staffed_office()
+    id = ask(office.priya, mill_lane(day: 3))
+    sign_in_turn(office, id, 2)
+    scenarios.wait(14h + 59m)
+    tab = office.sam.open_tab("/requests/{id}")
+    expect tab.has_text(css(".blocks"), "before Wed, Mar 3, 2027")
+    wait(2m)
+    expect tab.count(css(".blocks")) == 0 and tab.is_enabled("Approve and sign")
+  })
+}
