@@ -33,9 +33,13 @@ fn readable(db: State, user: User, stored: Private<Move>) -> Move? {
 }
 
 // A request that's hidden gets the same answer as one that doesn't exist.
+pub fn find_move(db: State, user: User, id: Str) -> Move? {
+  readable(db, user, try db.moves.get(id))
+}
+
 pub fn visible_move(db: State, user: User, id: Str) -> Move {
-  if db.moves.get(id) is some(stored) and readable(db, user, stored) is some(found) { return found }
-  fail calls.not_found("There's no such request, or it doesn't touch your round.")
+  find_move(db, user, id)
+    else fail calls.not_found("There's no such request, or it doesn't touch your round.")
 }
 
 // They're keyed by id.

@@ -257,7 +257,7 @@ fn set_up_users(name: Str) -> Customer {
 
   proposals = List.filled_by(7, i => Proposal {
     stretch: doors(street, i + 1, i + 1),
-    starts_on: march(15),
+    starts_on: march(4),
     note: "From {name}",
   })
 
@@ -272,6 +272,7 @@ fn set_up_users(name: Str) -> Customer {
   // The test copies these, and can send each of them again.
   _ = giver.send(Server.proposals.choices(from))
   give_round(supervisor, from, id_of(admin, name))
+  lead.send(Server.decisions.record_labels(ids[5]))
   Customer {
     people: [giver, receiver],
     staff: [copy admin, copy supervisor, lead],  // They may see every request.
@@ -304,5 +305,4 @@ fn leave_one_at_each_stage(
   for id in ids[3..] { sign(receiver, id, :agree, placement) }
   for id in ids[4..] { sign(lead, id, :confirm) }
   for id in ids[5..] { sign(supervisor, id, :approve) }
-  lead.send(Server.decisions.record_labels(ids[6]))
 }

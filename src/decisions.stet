@@ -8,6 +8,7 @@ import ../share/writing
 import ./access { Action }
 import ./calendar
 import ./feasibility
+import ./labelling
 import ./move { Move }
 import ./requests { Version }
 import ./state { State }
@@ -65,6 +66,10 @@ export mutation withdraw(user: User, edit db: State, now: Now, seen: Seen<Versio
 // An approved move's instructions never change, so this needs no version.
 export mutation record_labels(user: User, edit db: State, now: Now, id: Text) {
   saved = access.move_for(db, user, id, :record_labels)
+  if labelling.obstacle(db, user, id, saved, calendar.today(now)) is some(reason) {
+    fail calls.invalid(reason)
+  }
+
   db.save_move(id, saved.with_labels_moved(user.id, now))
 }
 

@@ -202,7 +202,7 @@ test "only its author changes a request, and withdrawing it frees its addresses"
 test "an approved move is final, and only a sorting lead records its labels, once" with scenarios {
   play(() => {
     office = staffed_office()
-    id = ask(office.priya, mill_lane())
+    id = ask(office.priya, mill_lane(day: 4))
     recording = Server.decisions.record_labels(id)
     expect office.lena.send(recording) fails e
       and e.message.contains("until the request is approved")
@@ -210,7 +210,7 @@ test "an approved move is final, and only a sorting lead records its labels, onc
     expect office.priya.send(Server.decisions.withdraw(seen_by(office.priya, id))) fails e
       and e.message == "This request has already been approved."
     expect office.priya.send(
-      Server.proposals.revise(id, Edit.of(mill_lane(), mill_lane(2)))
+      Server.proposals.revise(id, Edit.of(mill_lane(day: 4), mill_lane(2)))
     ) fails e and e.kind is :forbidden
     for other in [office.priya, office.tom, office.sam] {
       expect other.send(recording) fails e and e.kind is :forbidden

@@ -142,7 +142,11 @@ fn Fortnight.act(edit self) {
   index = @mostly(all.filter(i => @model.requests[i].status is :signing | :sent_back), all)
   request = copy @model.requests[index]
   action = @some_action(request)
-  who = @someone_for(request, action)
+  @carry_out(@someone_for(request, action), index, action)
+}
+
+fn Fortnight.carry_out(edit self, who: Person, index: Int, action: Action) {
+  request = copy @model.requests[index]
   (client, seen) = (@client(who), seen_by(@client(:admin), request.id))
   @compare_mentions(who, request)
   reasons = @model.refusals(who, request, action)
@@ -211,6 +215,13 @@ fn Fortnight.set_clock_back(edit self, days: Int) {
   @compare_lists()
 }
 
+// The sorting lead tries each move in turn, including those that are no longer near.
+fn Fortnight.record_all_labels(edit self) {
+  for id in copy @model.approvals {
+    @carry_out(:lena, @model.requests.find_where(it => it.id == id) else never, :record_labels)
+  }
+}
+
 // ## Comparing
 
 fn person_named(name: Str) -> Person { Person.from_name(name.cut(' ').0.lower_ascii()) else never }
@@ -244,6 +255,11 @@ fn Fortnight.compare_lists(self) {
     visible = @model.requests.filter(it => @model.can_see(who, it))
     expect listed.sorted_by(it => it.id).map(it => (it.id, it.proposal, it.stage))
       == visible.sorted_by(it => it.id).map(it => (it.id, it.proposal, @model.stage(it)))
+    expect listed.filter(it => it.task == :move_labels).map(it => it.id).sorted()
+      == visible
+        .filter(it => @model.refusals(who, it, :record_labels).is_empty())
+        .map(it => it.id)
+        .sorted()
   }
 }
 
@@ -269,6 +285,8 @@ fn work_a_fortnight(seed: u64) -> Fortnight {
   }
 
   for _ in 0..4 { run.set_clock_back(3) }
+  run.record_all_labels()
+  run.compare_lists()
   for request in run.model.requests { run.compare_sheet(request) }
   for date in 1..=last_day { run.compare_walks(date) }
   run

@@ -37,6 +37,8 @@ pub table Refusal | kind: Str   | words: Str {
   too_early       | "invalid"   | "can't start before"
   no_place        | "invalid"   | "can't follow"
   no_room         | "invalid"   | "spare slot"
+  labels_early    | "invalid"   | "can't be recorded until"
+  labels_ahead    | "invalid"   | "moved and recorded first"
 }
 
 pub data Request {
@@ -61,7 +63,8 @@ pub data Model {
   jobs: List<Role> = [:carrier, :carrier, :carrier, :carrier, :sorting_lead, :supervisor, :admin],
   carriers: List<Person?> = [:owen, :priya, :tom, :marta],  // by round
   requests: List<Request> = [],
-  walks: List<List<Walk>>,  // by day, and then by round
+  approvals: List<Text> = [],  // ids, oldest first
+  walks: List<List<Walk>>,     // by day, and then by round
 }
 
 pub fn Model.new() -> Model {
@@ -124,9 +127,20 @@ pub fn Model.blocked_by(self, who: Person, request: Request) -> List<Request>? {
   requests =
     @requests.map(it => if it.id == request.id { Request { ..it, status: :approved } } else { it })
   after = Model { ..self, requests }
-  requests.filter(it => @stage(it) is not :needs_date and after.stage(it) is :needs_date)
+  requests
+    .filter(it => @stage(it) is not :needs_date and after.stage(it) is :needs_date)
     .sorted_by(it => (it.proposal.starts_on, it.id))
 }
+
+// The moves on either of its rounds that were approved before it, and whose labels aren't recorded.
+pub fn Model.labels_ahead_of(self, request: Request) -> List<Request> {
+  rounds = [request.from, request.to]
+  @approvals[..@approvals.find(request.id) else 0]
+    .map(id => @requests.first_where(it => it.id == id) else never)
+    .filter(it => (rounds.has(it.from) or rounds.has(it.to)) and not it.has_labels_recorded())
+}
+
+fn Request.has_labels_recorded(self) -> Bool { @history.any(line => line.1 is :moved_labels) }
 
 // ## Refusals
 // These list every reason that applies. The server has to give one, or accept if there are none.
@@ -177,7 +191,9 @@ pub fn Model.refusals(self, who: Person, request: Request, action: Action) -> Li
     :record_labels => those_that_apply([
       (:not_a_lead, @job(who) is not :sorting_lead),
       (:not_approved, request.status is not :approved),
-      (:labels_done, request.history.any(line => line.1 is :moved_labels)),
+      (:labels_done, request.has_labels_recorded()),
+      (:labels_early, @today < request.proposal.starts_on.day - 3),
+      (:labels_ahead, not @labels_ahead_of(request).is_empty()),
     ])
   }
 }
@@ -214,6 +230,7 @@ pub fn Model.apply(edit self, who: Person, index: Int, action: Action) {
       if step is :approve {
         request.signed_figures = @figures(request)
         request.status = :approved
+        @approvals.push(request.id)
         @move_doors(request)
       }
 

@@ -19,7 +19,7 @@ fn withdraw(office: Office, id: Str) {
   office.priya.send(Server.decisions.withdraw(seen_by(office.priya, id)))
 }
 
-fn draft(number: Int) -> Proposal { Proposal { ..mill_lane(), note: "Draft {number}" } }
+fn draft(number: Int) -> Proposal { Proposal { ..mill_lane(day: 4), note: "Draft {number}" } }
 
 test "a request with 100 lines of history can't be changed, but can still be finished" {
   play(() => {

@@ -11,6 +11,7 @@ import ./access
 import ./account
 import ./calendar
 import ./feasibility
+import ./labelling
 import ./move { Move, Proposal }
 import ./rounds
 import ./state { State }
@@ -132,7 +133,7 @@ fn summary_of(db: State, user: User, id: Str, saved: Move, today: Date) -> Summa
     receiver: side_of(db, saved.to),
     proposal: saved.proposal,
     stage,
-    task: task_for(db, user, saved, stage),
+    task: task_for(db, user, id, saved, stage, today),
   }
 }
 
@@ -150,12 +151,13 @@ fn stage_of(db: State, saved: Move, today: Date) -> Stage {
   }
 }
 
-fn task_for(db: State, user: User, saved: Move, stage: Stage) -> Task? {
+fn task_for(db: State, user: User, id: Str, saved: Move, stage: Stage, today: Date) -> Task? {
   if stage is :sent_back | :needs_date and access.may(db, user, saved, :revise) {
     :revise
   } else if saved.turn() is some(step) and access.may(db, user, saved, :sign(step)) {
     :sign(step)
-  } else if access.may(db, user, saved, :record_labels) {
+  } else if access.may(db, user, saved, :record_labels)
+      and labelling.is_due(db, user, id, saved, today) {
     :move_labels
   } else {
     none

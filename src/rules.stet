@@ -133,6 +133,25 @@ fn are_labels_recorded_rightly(actor: Actor, was: Move?, now: Move) -> Bool {
     and earlier.history.all(line => line.deed is not :moved_labels)
 }
 
+// They're at most three days early, and neither frame is still waiting for an earlier move's.
+fn are_labels_in_time(db: State, id: Str, was: Move?, now: Move, today: Date) -> Bool {
+  earlier = was else return true
+  if now.history.get(earlier.history.size)?.deed is not some(:moved_labels) { return true }
+  time.days_between(today, now.proposal.starts_on) <= 3
+    and is_frame_ready(db, now.from, id)
+    and is_frame_ready(db, now.to, id)
+}
+
+// A round's editions are in the order of their approvals.
+fn is_frame_ready(db: State, round: Round, id: Str) -> Bool {
+  editions = db.editions_of(round)
+  count = editions.find_where(it => it.move_id == id) else editions.size
+  editions[..count].all(it => {
+    db.moves.get(it.move_id) is not some(stored)
+      or opened(stored).history.any(line => line.deed is :moved_labels)
+  })
+}
+
 // Past either limit, a change has to bring a request nearer to its end, so only four more can
 // follow.
 fn is_within_quota(db: State, actor: Actor, was: Move?, now: Move) -> Bool {

@@ -25,6 +25,12 @@ pub fn State.walk_before(self, round: Round, move_id: Str) -> Walk {
   edition.final_walk(round, editions[..count])
 }
 
+// The ids of the round's moves that were approved before this one. Some may be hidden from a user.
+pub fn State.moves_before(self, round: Round, move_id: Str) -> List<Text> {
+  ids = @editions_of(round).map(it => it.move_id)
+  ids[..ids.find_where(it => it == move_id) else ids.size]
+}
+
 // The rounds only change on a day when an edition starts, so those are the days to check.
 fn State.do_editions_cover_town(self) -> Bool {
   claim if result { is_town_always_covered(@editions) }

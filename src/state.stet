@@ -148,6 +148,15 @@ pub State is saved_state.Stored {
     )
     proved require kept_labels
 
+    kept_label_order = tx.keeps_rule(
+      "labels are recorded near the day, and after every earlier move's on either frame",
+      after.all_changed_moves(
+        before,
+        (id, was, now) => are_labels_in_time(before, id, was, now, today),
+      ),
+    )
+    proved require kept_label_order
+
     kept_room = tx.keeps_rule(
       "nobody confirms or approves a stretch that the frame has no room for",
       after.all_changed_moves(before, (_, was, now) => is_signed_with_room(before, was, now)),

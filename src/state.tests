@@ -204,6 +204,10 @@ test "nobody clears the signatures for no reason, or keeps them on a request tha
 
 fn with_note() -> Proposal { Proposal { ..mill_lane(), note: "Dog at 4" } }
 
+fn starting_soon(signatures: Int, day: Int = 4) -> Move {
+  Move { ..signed_move(signatures), proposal: mill_lane(day: day) }
+}
+
 // A request before and after each thing that its history can say.
 fn one_change_of_each_kind() -> List<(Move?, Move)> {
   returned = signed_move(1).sent_back("lena", at, "No")
@@ -218,7 +222,7 @@ fn one_change_of_each_kind() -> List<(Move?, Move)> {
     (some(signed_move(0)), signed_move(1)),
     (some(signed_move(1)), signed_move(2)),
     (some(signed_move(2)), signed_move(3)),
-    (some(signed_move(3)), signed_move(3).with_labels_moved("lena", at)),
+    (some(starting_soon(3)), starting_soon(3).with_labels_moved("lena", at)),
   ]
 }
 
@@ -248,7 +252,7 @@ test "each change adds one line to the history, which says who did what, and whe
 }
 
 test "only a sorting lead records the labels, after the approval and only once" {
-  (was, name) = (signed_move(each(0..=3)), each(everyone))
+  (was, name) = (starting_soon(each(0..=3)), each(everyone))
   recorded = was.with_labels_moved(name, at)
   broken = saving(name, was, recorded)
   expect if name == "lena" and was.status is :approved {
@@ -258,6 +262,49 @@ test "only a sorting lead records the labels, after the approval and only once" 
   }
 
   expect saving(name, recorded, recorded.with_labels_moved(name, at)).contains("labels")
+}
+
+test "labels aren't recorded more than three days early" {
+  day = each(1, 4, 5)
+  was = starting_soon(3, day)
+  broken = saving("lena", was, was.with_labels_moved("lena", at))
+  expect if day == 5 { broken.contains("near the day") } else { broken == "" }
+}
+
+// Three moves for one day, approved in this order. The last is from Orchards to Riverside, and so
+// is the second, whose labels were recorded out of order by an older release.
+fn office_with_old_record(first_from: Round, first_to: Round) -> State {
+  var db = State {}
+  for (id, from, to) in [
+    ("first", first_from, first_to),
+    ("second", Round.orchards, Round.riverside),
+    ("last", Round.orchards, Round.riverside),
+  ] {
+    approved = Move { ..starting_soon(3), from, to }
+    db.save_move(id, if id == "second" { approved.with_labels_moved("lena", at) } else { approved })
+    for round in [from, to] {
+      db.add_edition(round, Edition { move_id: id, starts_on: march(4), walk: opening_walk(round) })
+    }
+  }
+
+  db
+}
+
+test "labels aren't recorded ahead of an earlier move's, though a record that already was stands" {
+  (from, to) = (each(Round.all), each(Round.all))
+  if from == to { return }
+  before = office_with_old_record(from, to)
+  for (id, was) in [("first", Move { ..starting_soon(3), from, to }), ("last", starting_soon(3))] {
+    broken = broken_rule(
+      before,
+      "lena",
+      :sorting_lead,
+      db => db.save_move(id, was.with_labels_moved("lena", at)),
+    )
+
+    is_ahead = id == "last" and [from, to].any(it => it is :orchards | :riverside)
+    expect if is_ahead { broken.contains("every earlier move's") } else { broken == "" }
+  }
 }
 
 // Priya had also changed its note this many times, at this moment.

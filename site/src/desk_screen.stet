@@ -56,8 +56,7 @@ table title_of(task: Task) -> Str {
   :move_labels    => "Move the labels"
 }
 
-// The soonest start comes first. Labels for the same day have to be moved in the order that they
-// were approved, so a tie goes to the one that has waited longest.
+// The soonest start comes first. A tie goes to the one that has waited longest.
 view WaitingList(summaries: [Summary]) {
   waiting =
     summaries.filter(it => it.task is not none).reversed().sorted_by(it => it.proposal.starts_on)

@@ -13,7 +13,7 @@ with scenarios, test_tabs
 fn busy_office() -> Office {
   office = staffed_office()
   for number in 1..=4 {
-    sign_in_turn(office, ask(office.priya, mill_lane(number, number, day: 20 - number)), number - 1)
+    sign_in_turn(office, ask(office.priya, mill_lane(number, number, day: 8 - number)), number - 1)
     wait(1s)
   }
 

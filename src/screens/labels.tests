@@ -14,7 +14,7 @@ with scenarios, test_tabs
 test "approval produces instructions for each label, which the sorting lead records as done" {
   play(() => {
     office = staffed_office()
-    id = ask(office.priya, mill_lane(8, 10))
+    id = ask(office.priya, mill_lane(8, 10, day: 4))
     sign_in_turn(office, id, 3, Placement { after: door(:quay, 10), is_reversed: true })
     tab = office.lena.open_tab("/requests/{id}")
     tab.click("Label instructions")

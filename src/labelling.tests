@@ -1,0 +1,109 @@
+import tasks
+import server/scenarios { day, wait }
+import ../share/town { doors }
+import ./account { signed_in }
+import ./decisions { sign, sign_in_turn }
+import ./main { play }
+import ./move { Proposal, mill_lane }
+import ./proposals { ask }
+import ./requests { sheet_for }
+import ./sample { Office, staffed_office }
+
+// Priya's 1–4 Mill Lane goes to Tom, as 2-3-01.
+pub fn approve_mill_lane(office: Office, day_of_march: Int) {
+  sign_in_turn(office, ask(office.priya, mill_lane(1, 4, day: day_of_march)))
+}
+
+// Owen's 1–2 Abbey Road goes to Tom on March 3, as 1-3-01.
+pub fn approve_abbey_road(office: Office) {
+  proposal = Proposal { ..mill_lane(day: 3), stretch: doors(:abbey, 1, 2) }
+  sign_in_turn(office, office.owen.send(Server.proposals.propose(:minster, :riverside, proposal)))
+}
+
+fn record(office: Office, id: Str) { office.lena.send(Server.decisions.record_labels(id)) }
+
+fn waiting(office: Office) -> List<Text> {
+  listed = office.lena.send(Server.requests.list())
+  listed.filter(it => it.task == :move_labels).map(it => it.id).sorted()
+}
+
+test "labels are recorded from three days before the start date, or on any later day"
+    with scenarios {
+  play(() => {
+    office = staffed_office()
+    approve_mill_lane(office, 8)
+    wait(day * 3 + 14h + 59m)
+    expect waiting(office).is_empty()
+    expect record(office, "2-3-01") fails e
+      and e.message == "These labels can't be recorded until March 5."
+
+    wait(each(1m, day * 15 + 1m))
+    expect waiting(office) == ["2-3-01"]
+    record(office, "2-3-01")
+  })
+}
+
+test "labels wait for those of an earlier move on either round" with scenarios {
+  play(() => {
+    office = staffed_office()
+    approve_abbey_road(office)
+    approve_mill_lane(office, 3)
+    history = sheet_for(office.lena, "2-3-01").history
+    expect waiting(office) == ["1-3-01"]
+    expect record(office, "2-3-01") fails e
+      and e.message == "The labels for 1-3-01 have to be moved and recorded first."
+    expect sheet_for(office.lena, "2-3-01").history == history
+
+    record(office, "1-3-01")
+    expect waiting(office) == ["2-3-01"]
+    record(office, "2-3-01")
+  })
+}
+
+test "moves that share no round are recorded in any order" with scenarios {
+  play(() => {
+    office = staffed_office()
+    proposal = Proposal { ..mill_lane(day: 3), stretch: doors(:high, 1, 2) }
+    id = signed_in("marta").send(Server.proposals.propose(:commons, :minster, proposal))
+    sign(office.owen, id, :agree)
+    sign(office.lena, id, :confirm)
+    sign(office.sam, id, :approve)
+    approve_mill_lane(office, 3)
+    expect waiting(office) == ["2-3-01", "4-1-01"]
+    record(office, "2-3-01")
+  })
+}
+
+test "a refusal gives the first day, and each earlier move once, in the order of their approvals"
+    with scenarios {
+  play(() => {
+    office = staffed_office()
+    last = ask(office.priya, mill_lane(5, 6, day: 8))
+    approve_abbey_road(office)
+    sign_in_turn(office, ask(office.priya, mill_lane(1, 4, day: 3)))
+    sign_in_turn(office, last)
+    expect record(office, last) fails e
+      and e.message
+        == "These labels can't be recorded until March 5. The labels for 1-3-01, 2-3-02 have to be moved and recorded first."
+  })
+}
+
+test "of two records that are sent at once, the later move's is never saved first" with scenarios {
+  play(() => {
+    office = staffed_office()
+    approve_abbey_road(office)
+    approve_mill_lane(office, 3)
+    ids = ["2-3-01", "1-3-01"]
+    simulate(only: [], () => {
+      replies =
+        tasks.map_index(2, i => office.lena.post_call(Server.decisions.record_labels(ids[i])))
+      lines = ids.map(id => sheet_for(office.lena, id).history.last() else never)
+      expect lines[1].deed is :moved_labels
+      expect if replies[0].status() == 200 {
+        lines[0].deed is :moved_labels and lines[0].at >= lines[1].at
+      } else {
+        replies[0].contains("labels for 1-3-01") and lines[0].deed == :signed(:approve)
+      }
+    })
+  })
+}
