@@ -8,6 +8,7 @@ import ../share/town { Street, doors }
 import ../share/walk { opening_walk }
 import ./account { joined, signed_in }
 import ./decisions { at_the_start, seen_by, sign, sign_in_turn }
+import ./labelling { approve_abbey_road, approve_mill_lane }
 import ./main { play }
 import ./move { Proposal, march, mill_lane, signed_move }
 import ./people { id_of, invited }
@@ -189,6 +190,43 @@ test "a carrier sees where two others' addresses have gone, and nothing of how" 
     )
 
     pry(office)
+  })
+}
+
+test "nothing that a carrier is sent names a hidden move whose labels come before hers"
+    with scenarios {
+  play(() => {
+    office = staffed_office()
+    approve_abbey_road(office)
+    approve_mill_lane(office, 3)
+    for reply in [
+      office.priya.post_call(Server.requests.sheet("2-3-01")),
+      office.priya.post_call(Server.requests.list()),
+      office.priya.post_call(Server.proposals.choices(:orchards)),
+      office.priya.post_call(Server.decisions.record_labels("2-3-01")),
+    ] {
+      expect not reply.contains("1-3-01")
+    }
+  })
+}
+
+test "a carrier can't tell whether a hidden move's labels have been recorded" with scenarios {
+  set_time_limit(5m)
+  two_worlds.run(play, worlds => {
+    office = staffed_office()
+    approve_abbey_road(office)
+    approve_mill_lane(office, 3)
+    _ = worlds.secretly(
+      owner: office.lena,
+      outsiders: [office.priya],
+      () => office.lena.post_call(Server.decisions.record_labels("1-3-01")),
+    )
+
+    _ = sheet_for(office.priya, "2-3-01")
+    for id in ["1-3-01", "2-3-01"] {
+      _ = office.priya.post_call(Server.decisions.record_labels(id))
+      _ = office.priya.post_call(Server.proposals.revise(id, Edit.of(mill_lane(), mill_lane(2))))
+    }
   })
 }
 

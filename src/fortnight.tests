@@ -247,6 +247,14 @@ fn Fortnight.compare_mentions(self, who: Person, request: Request) {
   }))
 
   expect sheet.warning?.blocked == blocked
+  expect sheet.earlier_moves
+    == @model.labels_ahead_of(request).filter(it => @model.can_see(who, it)).map(it => it.id)
+  reasons = @model.refusals(who, request, :record_labels)
+  if reasons.all(it => it is :labels_early | :labels_ahead) and not reasons.is_empty() {
+    expect sheet.labels_obstacle is some(given) and reasons.all(it => given.contains(it.words))
+  } else {
+    expect sheet.labels_obstacle is none
+  }
 }
 
 fn Fortnight.compare_lists(self) {
@@ -285,6 +293,10 @@ fn work_a_fortnight(seed: u64) -> Fortnight {
   }
 
   for _ in 0..4 { run.set_clock_back(3) }
+  for request in run.model.requests.filter(it => it.status is :approved) {
+    for who in Person.all { run.compare_mentions(who, request) }
+  }
+
   run.record_all_labels()
   run.compare_lists()
   for request in run.model.requests { run.compare_sheet(request) }

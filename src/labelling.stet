@@ -34,6 +34,8 @@ pub fn obstacle(db: State, user: User, id: Str, saved: Move, today: Date) -> Tex
 
 // The ids of those that are still to be done and that `user` may see, in the order to do them.
 pub fn earlier_moves(db: State, user: User, id: Str, saved: Move) -> List<Text> {
+  if saved.status is not :approved { return [] }
+
   var approved_at = Map<Text, Moment>()
   for other_id in approved_before(db, id, saved) {
     if undone(db, user, other_id)?.signatures.last() is some(approval) {

@@ -57,6 +57,8 @@ pub data Sheet {
   turn: Step?,
   obstacle: Text?,
   warning: Warning?,  // for whoever can approve it
+  earlier_moves: List<Text>,  // those that this user may see, whose labels have to be moved first
+  labels_obstacle: Text?,  // for whoever would record the labels, if they can't yet
   history: List<HistoryLine>,
   may_revise: Bool,
   may_withdraw: Bool,
@@ -88,6 +90,12 @@ export query sheet(user: User, db: State, now: Now, id: Text) -> Sheet {
     turn: saved.turn(),
     obstacle: feasibility.obstacle(db, saved, today),
     warning: warning_for(db, user, saved, today),
+    earlier_moves: labelling.earlier_moves(db, user, id, saved),
+    labels_obstacle: if access.may(db, user, saved, :record_labels) {
+      labelling.obstacle(db, user, id, saved, today)
+    } else {
+      none
+    },
     history: saved.history.map(it => HistoryLine {
       name: account.name_of(db, it.user_id),
       at: it.at,

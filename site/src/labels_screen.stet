@@ -43,6 +43,7 @@ view Procedure(sheet: Sheet, effect: Effect) {
       <p>
         "Work after the last sort before {words.day(sheet.summary.proposal.starts_on)}. {from.title()} should have {before.giver.size} labels (Fig. 4) and {to.title()} should have {before.receiver.size} (Fig. 6). If either differs from its figure, an earlier move's labels have to be done first."
       </p>
+      if not sheet.earlier_moves.is_empty() { <EarlierMoves ids={sheet.earlier_moves}/> }
     </li>
     for instruction in labels.instructions(before, after) {
       <Operation instruction={instruction} effect={effect}/>
@@ -55,6 +56,19 @@ view Procedure(sheet: Sheet, effect: Effect) {
       <Completion sheet={sheet}/>
     </li>
   </ol>
+}
+
+view EarlierMoves(ids: [Text]) {
+  <p class="alert warning">
+    <span>
+      "Still to be done before this one: "
+      for i, id in ids key id {
+        if i > 0 { ", " }
+        <a href="/requests/{id}/labels">{id}</a>
+      }
+      "."
+    </span>
+  </p>
 }
 
 view Operation(instruction: Instruction, effect: Effect) {
@@ -111,6 +125,8 @@ view Completion(sheet: Sheet) {
     >
       "The labels have been moved"
     </button>
+  } else if sheet.labels_obstacle is some(reason) {
+    <p class="alert warning">{reason}</p>
   } else {
     <p class="muted">"Then tell the sorting lead, who records that it's done."</p>
   }

@@ -1,9 +1,10 @@
 // The instructions for moving the labels.
 import test_tabs { css }
-import server/scenarios
+import server/scenarios { becomes_true, day, wait }
 import ../../share/handover { Placement }
 import ../../share/town { door }
 import ../decisions { sign_in_turn }
+import ../labelling { approve_abbey_road, approve_mill_lane }
 import ../main { play }
 import ../move { mill_lane }
 import ../proposals { ask }
@@ -49,5 +50,57 @@ test "there are no instructions before the last signature" {
     sign_in_turn(office, id, 2)
     tab = office.lena.open_tab("/requests/{id}/labels")
     expect tab.count(css(".procedure")) == 0 and tab.screen().contains("only issued once")
+  })
+}
+
+const record_button = "The labels have been moved"
+
+test "the instructions can be printed early, and give the first day in place of the button" {
+  play(() => {
+    office = staffed_office()
+    approve_mill_lane(office, 8)
+    wait(day * 3)
+    tab = office.lena.open_tab("/requests/2-3-01/labels")
+    expect tab.count(css(".carry_over li")) == 4 and tab.is_enabled("Print")
+    expect tab.texts(css(".procedure .alert")) == ["These labels can't be recorded until March 5."]
+    expect not tab.is_visible(record_button)
+    tab.visit("/")
+    expect tab.count(css(".waiting")) == 0
+    tab.close()
+
+    wait(day)
+    next_day = office.lena.open_tab("/")
+    next_day.click(css(".waiting a"))
+    next_day.click(record_button)
+    expect next_day.screen().contains("Lena Fischer recorded that the labels were moved")
+  })
+}
+
+test "the first step names an earlier move to those who may see it, until it's recorded" {
+  play(() => {
+    office = staffed_office()
+    approve_abbey_road(office)
+    approve_mill_lane(office, 3)
+    [lena, tom, priya] = [office.lena, office.tom, office.priya].map(
+      it => it.open_tab("/requests/2-3-01/labels")
+    ) else never
+    (in_first_step, reason) = (
+      css(".procedure > li:first-child .alert"),
+      "The labels for 1-3-01 have to be moved and recorded first.",
+    )
+
+    for tab in [lena, tom] {
+      expect tab.texts(in_first_step) == ["Still to be done before this one: 1-3-01."]
+    }
+
+    expect lena.is_visible(reason) and not lena.is_visible(record_button)
+    expect not tom.is_visible(reason) and priya.count(css(".procedure .alert")) == 0
+
+    lena.click("1-3-01")
+    lena.click(record_button)
+    expect becomes_true(15s, () => tom.count(in_first_step) == 0)
+    lena.back()
+    expect becomes_true(15s, () => lena.is_visible(record_button))
+    expect not lena.screen().contains("1-3-01")
   })
 }
