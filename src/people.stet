@@ -1,9 +1,10 @@
-// What staff and admins do to other people's accounts. Each can change those of a lower rank, and
-// admins can also demote or disable each other. Nobody can change their own, so an admin is always
-// left.
+// What staff do to other people's accounts. A supervisor manages only those of carriers who aren't
+// disabled. An admin manages any, even another admin's. Nobody can change their own, so an admin is
+// always left.
 //
 // Nothing here sets a password or an address, since whoever can do that can sign in as anyone, and
 // read what's private to them. People choose their own passwords, by a link that's mailed to them.
+import calls
 import fields
 import server/backend { After, Staff, Tx }
 import server/members
@@ -46,9 +47,20 @@ export query list(staff: Staff) -> List<Person> {
     role: roles.with_rank(member.role),
     is_invited: member.invited,
     is_disabled: member.disabled,
-    may_change: member.role < staff.role
-      or (member.role == staff.role and staff.role >= Role.admin.rank() and member.id != staff.id),
+    may_change: manages(staff, member) and member.id != staff.id,
   })
+}
+
+// A supervisor can't even withdraw a disabled carrier's invitation. That would free the address,
+// and inviting it again would let them back in.
+fn manages(staff: Staff, member: members.Member) -> Bool {
+  staff.role >= Role.admin.rank() or (member.role == Role.carrier.rank() and not member.disabled)
+}
+
+fn check_manages(staff: Staff, tx: Tx, id: Str) {
+  if tx.members.get(id) is some(member) and not manages(staff, member) {
+    fail calls.forbidden("Only an admin can change this account.")
+  }
 }
 
 // Adds a member, and mails them a link. Until they've used it, inviting them again sends a new one.
@@ -74,6 +86,7 @@ Invitation is backend.Change {
 
 // Removes someone who hasn't accepted, which ends their link and frees their address.
 export mutation withdraw(staff: Staff, edit db: State, edit tx: Tx, id: Text) {
+  check_manages(staff, tx, id)
   members.withdraw_invitation(edit tx, id, members.as_staff(staff), database)
   db.names.remove(id)
   release_rounds(edit db, id)
@@ -100,9 +113,11 @@ export mutation set_disabled(
   is_disabled: Bool,
 ) {
   if is_disabled {
+    check_manages(staff, tx, id)
     members.disable(edit tx, id, members.as_staff(staff), database)
     release_rounds(edit db, id)
   } else {
+    roles.check_is_admin(staff.role)
     members.enable(edit tx, id, members.as_staff(staff), database)
   }
 }

@@ -1,10 +1,11 @@
-import test_tabs { open_tab }
+import test_tabs { BrowserTab, css, open_tab }
 import server/scenarios { TestClient, anonymous, checkpoint }
 import ./account { mailed_code, signed_in }
 import ./decisions { invisible_texts }
 import ./main { play }
 import ./people
 import ./reset
+import ./sample { staffed_office }
 import ../share/roles { Role }
 
 // Returns someone whom the admin has invited, and their account's id.
@@ -86,5 +87,69 @@ test "an admin can disable another, even the first, but not themselves" with sce
     ann.send(Server.people.set_disabled(id_of(ann, "admin"), true))
     expect first.send(Server.people.list()) fails e and e.kind is :signed_out
     expect ann.send(Server.people.set_disabled(ann_id, true)) fails e and e.kind is :forbidden
+  })
+}
+
+// What this person's menu offers, apart from jobs.
+fn offers(tab: BrowserTab, name: Str) -> List<Text> {
+  if not tab.is_visible("Change {name}@example.com") { return [] }
+  tab.click("Change {name}@example.com")
+  items = tab.texts(css("[role=menuitem]"))
+  tab.press("escape")
+  items.filter(it => not it.starts_with("Make"))
+}
+
+test "a supervisor is offered and allowed only disabling a carrier, or withdrawing their invitation"
+    with scenarios, test_tabs {
+  play(() => {
+    office = staffed_office()
+    (admin, sam) = (office.admin, office.sam)
+    admin.send(Server.people.set_disabled(id_of(admin, "tom"), true))
+    admin.send(Server.people.invite("Ann", "ann@example.com", :sorting_lead))
+    admin.send(Server.people.invite("Bo", "bo@example.com", :carrier))
+    (his, theirs) = (sam.open_tab("/people"), admin.open_tab("/people"))
+    names: List<Text> = ["tom", "lena", "ann", "marta", "bo", "sam", "admin"]
+    expect names.map(it => offers(his, it).join(", "))
+      == ["", "", "", "Disable", "Disable, Withdraw invitation", "", ""]
+    expect names.map(it => offers(theirs, it).join(", ")) == [
+      "Enable",
+      "Disable",
+      "Disable, Withdraw invitation",
+      "Disable",
+      "Disable, Withdraw invitation",
+      "Disable",
+      "",
+    ]
+
+    sam.send(Server.people.withdraw(id_of(sam, "bo")))
+    his.click("Change marta@example.com")
+    his.click("Disable")
+    expect listed(admin, "marta").is_disabled and offers(his, "marta").is_empty()
+    for call in [
+      Server.people.set_disabled(id_of(sam, "tom"), false),
+      Server.people.set_disabled(id_of(sam, "marta"), false),
+      Server.people.set_disabled(id_of(sam, "lena"), true),
+      Server.people.set_disabled(id_of(sam, "ann"), true),
+      Server.people.withdraw(id_of(sam, "ann")),
+    ] {
+      before = admin.send(Server.people.list())
+      expect sam.send(call) fails e and e.kind is :forbidden
+      expect admin.send(Server.people.list()) == before
+      admin.send(call)
+      expect admin.send(Server.people.list()) != before
+    }
+  })
+}
+
+test "a supervisor can't let a disabled person back in by inviting them afresh" with scenarios {
+  play(() => {
+    office = staffed_office()
+    office.sam.send(Server.people.invite("Bo", "bo@example.com", :carrier))
+    name = each("bo", "tom")
+    id = id_of(office.sam, name)
+    office.admin.send(Server.people.set_disabled(id, true))
+    expect office.sam.send(Server.people.withdraw(id)) fails e and e.kind is :forbidden
+    expect office.sam.send(Server.people.invite("New", "{name}@example.com", :carrier)) fails _
+    expect listed(office.admin, name).is_disabled
   })
 }
