@@ -27,12 +27,11 @@ fn cost(choices: Choices, stretch: Stretch, receiver: Receiver) -> Cost {
 
 // The suggestion is the round with room that the stretch would slow down least.
 pub fn suggestion(choices: Choices, stretch: Stretch) -> Round? {
-  best = choices.receivers.filter(it => it.can_receive).min_by(it => {
-    Cost { minutes, spare_slots } = cost(choices, stretch, it)
+  open_rounds = choices.receivers.filter(it => it.can_receive).map(it => it.side.round)
+  open_rounds.min_by(round => {
+    Cost { minutes, spare_slots } = cost(choices, stretch, choices.receivers[Int(round)])
     (spare_slots < 0, minutes)
   })
-
-  best?.side.round
 }
 
 // If `shown` can no longer receive, no round is picked, and this says why.
