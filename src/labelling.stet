@@ -2,6 +2,7 @@
 // move leaves, so following them out of order, or long before the day, would missort the mail.
 import time { Date }
 import server/backend { User }
+import ../share/roles
 import ./access
 import ./calendar
 import ./move { Move }
@@ -16,6 +17,10 @@ pub fn is_due(db: State, user: User, id: Str, saved: Move, today: Date) -> Bool 
 
 // Why they aren't due, if they aren't.
 pub fn obstacle(db: State, user: User, id: Str, saved: Move, today: Date) -> Text? {
+  claim if roles.with_rank(user.role) is :sorting_lead {
+    (result is none) == db.are_labels_due(id, saved, today)
+  }
+
   if is_due(db, user, id, saved, today) { return none }
 
   var reasons = List<Text>()
@@ -35,15 +40,18 @@ pub fn obstacle(db: State, user: User, id: Str, saved: Move, today: Date) -> Tex
 // The ids of those that are still to be done and that `user` may see, in the order to do them.
 pub fn earlier_moves(db: State, user: User, id: Str, saved: Move) -> List<Text> {
   if saved.status is not :approved { return [] }
+  ids = approved_before(db, id, saved)
+  oldest_first(ids.map(it => (it, undone(db, user, it)?.signatures.last()?.at)))
+}
 
-  var approved_at = Map<Text, Moment>()
-  for other_id in approved_before(db, id, saved) {
-    if undone(db, user, other_id)?.signatures.last() is some(approval) {
-      approved_at[other_id] = approval.at
-    }
+// Gives each id once, and leaves out those with no time.
+fn oldest_first(approvals: [(Text, Moment?)]) -> List<Text> {
+  var times = Map<Text, Moment>()
+  for (id, approved_at) in approvals {
+    if approved_at is some(at) { times[id] = at }
   }
 
-  approved_at.keys().sorted_by(it => approved_at[it])
+  times.keys().sorted_by(id => times[id])
 }
 
 fn is_near(saved: Move, today: Date) -> Bool {

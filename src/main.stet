@@ -25,6 +25,12 @@ claim never uses private_rows.read_as except [access.readable, state.opened]
 // Every job is given by this, which is proved to need an admin.
 claim never uses members.set_role except [people.give_job]
 
+// These are the only ways to shut someone out or let them back in, and each claims who may.
+claim never uses members.enable except [people.set_disabled]
+claim never uses members.disable except [people.set_disabled]
+claim never uses members.withdraw_invitation except [people.withdraw]
+claim never uses members.remove_account except [members.withdraw_invitation]
+
 fn main() {
   system.private_file_modes()  // so that this machine's other users can't read what it saves
   host = settings.host("HOST") else "127.0.0.1"

@@ -86,6 +86,10 @@ Invitation is backend.Change {
 
 // Removes someone who hasn't accepted, which ends their link and frees their address.
 export mutation withdraw(staff: Staff, edit db: State, edit tx: Tx, id: Text) {
+  claim before members.withdraw_invitation(_, withdrawn, _, _) {
+    staff.role >= Role.admin.rank() or is_enabled_carrier(old tx, withdrawn)
+  }
+
   check_manages(staff, tx, id)
   members.withdraw_invitation(edit tx, id, members.as_staff(staff), database)
   db.names.remove(id)
@@ -112,6 +116,11 @@ export mutation set_disabled(
   id: Text,
   is_disabled: Bool,
 ) {
+  claim before members.enable() { staff.role >= Role.admin.rank() }
+  claim before members.disable(_, disabled, _, _) {
+    staff.role >= Role.admin.rank() or is_enabled_carrier(old tx, disabled)
+  }
+
   if is_disabled {
     check_manages(staff, tx, id)
     members.disable(edit tx, id, members.as_staff(staff), database)
@@ -119,6 +128,13 @@ export mutation set_disabled(
   } else {
     roles.check_is_admin(staff.role)
     members.enable(edit tx, id, members.as_staff(staff), database)
+  }
+}
+
+// This is also true of an id that's nobody's, which the library refuses.
+spec fn is_enabled_carrier(tx: Tx, id: Str) -> Bool {
+  if tx.members.get(id) is some(member) {
+    member.role == Role.carrier.rank() and not member.disabled
   }
 }
 

@@ -4,6 +4,7 @@
 import server/backend { Now, User }
 import ../share/roles { Role }
 import ./access { Action }
+import ./labelling
 import ./move { Move }
 import ./requests
 import ./state { State }
@@ -35,6 +36,19 @@ pub fn sheet_keeps_secret(
   if db.moves.has(id) or not is_hidden(db, user, secret) { return proof_only(true) }
   without = outcome(() => requests.sheet(user, db, now, asked_id))
   db.save_move(id, secret)
+
+  // A sheet only looks at earlier moves by way of `find_move`.
+  prove every other_id: Text {
+    identical(access.find_move(db, user, other_id), access.find_move(old db, user, other_id))
+  }
+
+  prove every shown: Move {
+    identical(
+      labelling.earlier_moves(db, user, asked_id, shown),
+      labelling.earlier_moves(old db, user, asked_id, shown),
+    )
+  }
+
   with_it = outcome(() => requests.sheet(user, db, now, asked_id))
   proof_only(identical(without, with_it))
 }

@@ -2,6 +2,7 @@
 import time { Date }
 import server/backend { Now, User }
 import ../share/handover { Placement, Walks }
+import ../share/roles { Role }
 import ../share/round { Round }
 import ../share/signing { Step }
 import ../share/stage { Stage }
@@ -56,9 +57,9 @@ pub data Sheet {
   signatures: List<SignedBy>,
   turn: Step?,
   obstacle: Text?,
-  warning: Warning?,  // for whoever can approve it
+  warning: Warning?,          // for whoever can approve it
   earlier_moves: List<Text>,  // those that this user may see, whose labels have to be moved first
-  labels_obstacle: Text?,  // for whoever would record the labels, if they can't yet
+  labels_obstacle: Text?,     // for whoever would record the labels, if they can't yet
   history: List<HistoryLine>,
   may_revise: Bool,
   may_withdraw: Bool,
@@ -91,11 +92,7 @@ export query sheet(user: User, db: State, now: Now, id: Text) -> Sheet {
     obstacle: feasibility.obstacle(db, saved, today),
     warning: warning_for(db, user, saved, today),
     earlier_moves: labelling.earlier_moves(db, user, id, saved),
-    labels_obstacle: if access.may(db, user, saved, :record_labels) {
-      labelling.obstacle(db, user, id, saved, today)
-    } else {
-      none
-    },
+    labels_obstacle: labels_obstacle_for(db, user, id, saved, today),
     history: saved.history.map(it => HistoryLine {
       name: account.name_of(db, it.user_id),
       at: it.at,
@@ -108,6 +105,8 @@ export query sheet(user: User, db: State, now: Now, id: Text) -> Sheet {
 
 // No move can start before tomorrow anyway, so one that starts then blocks nothing.
 fn warning_for(db: State, user: User, saved: Move, today: Date) -> Warning? {
+  claim if user.role == Role.carrier.rank() { result is none }
+
   if not access.may(db, user, saved, :sign(:approve)) { return none }
   if saved.proposal.starts_on <= calendar.days_after(today, 1) { return none }
 
@@ -120,6 +119,13 @@ fn warning_for(db: State, user: User, saved: Move, today: Date) -> Warning? {
   }
 
   Warning { blocked: blocked.sorted_by(it => it.starts_on) }
+}
+
+fn labels_obstacle_for(db: State, user: User, id: Str, saved: Move, today: Date) -> Text? {
+  claim if user.role == Role.carrier.rank() { result is none }
+
+  if not access.may(db, user, saved, :record_labels) { return none }
+  labelling.obstacle(db, user, id, saved, today)
 }
 
 pub fn version_of(db: State, id: Str, saved: Move) -> Version {

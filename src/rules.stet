@@ -133,13 +133,18 @@ fn are_labels_recorded_rightly(actor: Actor, was: Move?, now: Move) -> Bool {
     and earlier.history.all(line => line.deed is not :moved_labels)
 }
 
-// They're at most three days early, and neither frame is still waiting for an earlier move's.
 fn are_labels_in_time(db: State, id: Str, was: Move?, now: Move, today: Date) -> Bool {
   earlier = was else return true
   if now.history.get(earlier.history.size)?.deed is not some(:moved_labels) { return true }
-  time.days_between(today, now.proposal.starts_on) <= 3
-    and is_frame_ready(db, now.from, id)
-    and is_frame_ready(db, now.to, id)
+  db.are_labels_due(id, now, today)
+}
+
+// They're at most three days early, and neither frame is still waiting for an earlier move's. This
+// is public for claims. It reads hidden requests, so it mustn't decide what a carrier is shown.
+pub fn State.are_labels_due(self, id: Str, request: Move, today: Date) -> Bool {
+  time.days_between(today, request.proposal.starts_on) <= 3
+    and is_frame_ready(self, request.from, id)
+    and is_frame_ready(self, request.to, id)
 }
 
 // A round's editions are in the order of their approvals.

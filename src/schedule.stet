@@ -76,6 +76,19 @@ pub fn State.carry_out(edit self, id: Str, approved: Move) {
     }
   }
 
+  // Each of the two rounds gains one edition, which is this move's, and nothing else changes.
+  claim if old @is_valid() { is_carried_out(old self, self, id, approved) }
+  claim has_gained(old self, self, approved.from, id, approved)
+  claim has_gained(old self, self, approved.to, id, approved)
+  claim every number: Int {
+    if number != approved.from.number and number != approved.to.number {
+      identical(@editions.row(number), old @editions.row(number))
+    }
+  }
+
+  claim identical(self, State { ..old self, editions: @editions })
+  claim @editions.has_same_origin(old @editions)  // so that `all_changes` can compare them
+
   Move { from, to, proposal, .. } = approved
   placement = approved.placement else panic("the first signature came with a place")
   walks = handover.hand_over(@final_walks(from, to), proposal.stretch, placement)
@@ -93,6 +106,15 @@ pub fn State.carry_out(edit self, id: Str, approved: Move) {
   } by {
     swap_keeps_deliveries(old self, self, from, to, address, day)
   }
+}
+
+spec fn has_gained(before: State, after: State, round: Round, id: Str, approved: Move) -> Bool {
+  was = before.editions_of(round)
+  after.editions.row(round.number) is some(now)
+    and now.size == was.size + 1
+    and now[..was.size] == was
+    and now[was.size].move_id == id
+    and now[was.size].starts_on == approved.proposal.starts_on
 }
 
 // No move that's already approved for the round starts after this one.
