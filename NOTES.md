@@ -5,6 +5,7 @@ Each says what the app does until the owner decides.
 
 - **May a supervisor withdraw the invitation of a carrier who is disabled?** No. That frees the address, so the supervisor could invite it again, and only an admin may let a disabled person back in.
 - **If a new request's round loses its carrier and then gets one, is it picked again?** Yes, unless another has been chosen since. That's taken for a change of carrier.
+- **May a date's refusal mention an approved move between two other rounds?** Yes, as before. It says that one of the rounds changes on that day, which everyone can see on the Rounds screen, and never which request does it.
 
 ## Rules that always hold
 1. Every address belongs to exactly one round on any day.

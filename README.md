@@ -13,8 +13,8 @@ Open http://127.0.0.1:8081, sign in, and load the sample staff on the People scr
 |-|-|-|
 | priya@example.com | Round 2's carrier, 8 minutes over target | Hand over Mill Lane. Russet Row won't fit Tom's frame |
 | tom@example.com | Round 3's carrier | Choose where it fits |
-| lena@example.com | The sorting lead | Confirm the frame, and later move the labels |
-| sam@example.com | The supervisor | Approve it, or send it back |
+| lena@example.com | The sorting lead | Confirm the frame, and move the labels from three days before the start |
+| sam@example.com | The supervisor | See what it would block, and approve it or send it back |
 | owen@ or marta@example.com | The other carriers | See that the request is hidden |
 
 A real office invites its people instead. The town of Alderwick, its four rounds and the time estimates are made up, and are fixed in share/, with no screen to edit them.
@@ -24,7 +24,7 @@ A real office invites its people instead. The town of Alderwick, its four rounds
 - src/ is the server. Start with move.stet, state.stet and access.stet.
 - site/src/ is the page, and src/screens/ has its tests.
 
-The page uses Stet's look, data tables, zoomable picture, dialogs, menus, toasts and icons. It leaves out extra/sortable, since the receiving carrier places one stretch and may not reorder the rest, and the combobox, since a round has only a few streets and its doors are listed in walking order.
+The page uses Stet's look, data tables, zoomable picture, dialogs, menus, toasts and icons. The supervisor's warning is a few lines in a narrow panel, so it's a plain list and not a data table. The page leaves out extra/sortable, since the receiving carrier places one stretch and may not reorder the rest, and the combobox, since a round has only a few streets and its doors are listed in walking order.
 
 ## What's proved, and what's tested
 `stet prove --thorough` proves that no call to the server can do any of these. Each is also checked before a change is saved.
@@ -36,6 +36,7 @@ The page uses Stet's look, data tables, zoomable picture, dialogs, menus, toasts
 - Confirm or approve a stretch that the frame has no room for.
 - Send a request back out of turn or without a reason, or withdraw one as anyone but the giving carrier or a supervisor.
 - Record that the labels were moved as anyone but a sorting lead, before the approval, or twice.
+- Record them more than three days before the move starts, or while a move that was approved before it on either round hasn't had its own recorded.
 - Change a request without adding one line to its history that says who did what, and when.
 - Reopen an approved or withdrawn request or alter anything but its history, or take anything out of a history.
 - Approve a move without passing every address of its stretch to the receiving round from its start date, at the chosen place and in the chosen direction, with the rest of both walks left in order.
@@ -43,20 +44,21 @@ The page uses Stet's look, data tables, zoomable picture, dialogs, menus, toasts
 - Make or change a request past the limits on its history and on one person's work in a day. Counting that day's work is only tested.
 - Give out a round as anyone but a supervisor or an admin.
 
-It also proves that only an admin changes anyone's job.
+It also proves that only an admin changes anyone's job or enables an account, and that anyone else can disable, or withdraw the invitation of, only a carrier who isn't disabled. That a disabled address can't be invited again, and what the People screen offers, are only tested.
 
 These are proved of single functions:
 
 | Proved | Only tested |
 |-|-|
-| Asking for a request's sheet, or for leave to act on one, gets a carrier the same reply or refusal whether or not two other rounds have a request that isn't approved. Their list never includes a request between two other rounds, at any stage. | That nothing else gives it away, such as the rest of that list, the addresses shown as held, a refused proposal or a new request's number. An approved one shows in the rounds' walks, and so in other requests' figures and dates. |
+| Asking for a request's sheet, or for leave to act on one, gets a carrier the same reply or refusal whether or not two other rounds have a request that isn't approved. Nor does a sheet show whether such a request's labels have been recorded, or give a carrier the supervisor's warning. Their list never includes a request between two other rounds, at any stage. | That nothing else gives it away, such as the rest of that list, the addresses shown as held, a refused proposal or a new request's number. An approved one shows in the rounds' walks, and so in other requests' figures and dates. |
 | The check of addresses and dates lets through a move that can be made and overlaps no other, and whoever is next is allowed to sign it or send it back. | That the whole call then succeeds, and saves what was asked for. |
+| The check of a move's labels lets a sorting lead through on any day from three days before, once the earlier moves' are recorded. | The first day and the moves that a refusal or the instructions name, and what's under "Waiting for you". |
 | A decision's check of its screen refuses it if the request's history has grown since. | That each decision makes that check, and is refused if another move has changed the figures. |
-| For a move between two walks that repeat no address, each label is where the instructions say and goes into an empty slot, and both frames end in the new walking order. | That the screen starts from the right walks, and how it names the slots. Nothing checks that earlier moves' labels were done first. |
+| For a move between two walks that repeat no address, each label is where the instructions say and goes into an empty slot, and both frames end in the new walking order. | That the screen starts from the right walks, and how it names the slots. Nothing can check that labels which were recorded were really moved. |
 
 The proofs trust Stet's store and sign-in, and that a refused call saves nothing. They take each account to be a different person, and today to be what the server's clock says, so setting it back can leave a stretch in two unfinished moves. They don't cover a call that panics, which saves nothing either. A release refuses to start on saved rounds that break the first rule above, but it doesn't recheck old requests.
 
-The rest is only tested, by `stet test --thorough --scripts`: working out the office's date, telling whether a reason has anything to read, showing a day's rounds, the walking times, the figures, and what happens with races, lost replies and crashes. Nothing about the page's screens is proved. src/fortnight.tests compares two weeks of random work with a plain model, down to each refusal, history and walking order.
+The rest is only tested, by `stet test --thorough --scripts`: working out the office's date, telling whether a reason has anything to read, showing a day's rounds, the walking times, the figures, the requests that the supervisor is warned of, and what happens with races, lost replies and crashes. Nothing about the page's screens is proved. src/fortnight.tests compares two weeks of random work with a plain model, down to each refusal, warning, history and walking order. src/screens/receiver.tests changes the rounds at random under an open form, which has to keep its receiving round.
 
 The generated tests in src/access.tests print some "not tested" notes. Its two runs of the access test each reach the routes that the other gives up on, though not with every round and street. Scenes in that file cover each round's choices and a supervisor who has left. The fortnight checks that no refusal has an email address in it. Nothing tests whether reset/set_password reveals a request, though it reads none and replies with nothing.
 
