@@ -3,16 +3,17 @@
 ## Open questions
 Each says what the app does until the owner decides.
 
-- **May a supervisor withdraw the invitation of a carrier who is disabled?** No. That frees the address, so the supervisor could invite it again, and only an admin may let a disabled person back in.
-- **If a new request's round loses its carrier and then gets one, is it picked again?** Yes, unless another has been chosen since. That's taken for a change of carrier.
-- **May a date's refusal mention an approved move between two other rounds?** Yes, as before. It says that one of the rounds changes on that day, which everyone can see on the Rounds screen, and never which request does it.
+- **May a shelf that was recorded by mistake be taken back?** No, since the ticket says that none can be removed. Nor can a new house that was approved by mistake, since demolitions aren't wanted yet. Both are worth a second look before signing.
+- **Who takes over a request for new houses whose author is no longer an admin?** Nobody. It can still be signed, but if it's sent back or needs a new date, an admin has to withdraw it and ask again.
 
 ## Rules that always hold
-1. Every address belongs to exactly one round on any day.
-2. A round changes only by an approved move, from that move's start date. Today and the past are never rewritten.
-3. Every round has at least one address, and no more than its frame has slots.
+In these notes, a request for new houses counts as a move on its one round, which receives them.
+
+1. Every address belongs to exactly one round on any day. A new house is on none before its start date, and on exactly one on every day from then on.
+2. A round's addresses change only by an approved move, from that move's start date. Today's and the past's are never rewritten.
+3. On every day, every round has at least one address, and no more than its frame has slots that day.
 4. A request that overlaps another unfinished move is refused, and neither is altered.
-5. Only a round's carrier can ask to hand over its addresses, and only they can change that request.
+5. Only a round's carrier can ask to hand over its addresses, and only they can change that request. Only an admin can ask for new houses, and only that admin can change the request, while they still are one.
 6. Changing the addresses or the date clears all signatures, and so does sending the request back. That's so even if it's then sent again unchanged. Nothing else clears them, not even another approval or a new carrier.
 7. Nobody signs out of turn: first the receiving carrier, then a sorting lead, and last a supervisor. Nobody signs in another's name.
 8. Nobody approves their own request or signs one twice, even if their job or round has changed since.
@@ -25,29 +26,31 @@ Each says what the app does until the owner decides.
 15. Only a sorting lead records that a move's labels were moved, once, after it's approved. They're never recorded more than three days before it starts, or ahead of an earlier move's on either frame.
 16. No request's history, and nobody's work in a day, grows without limit. No limit stops a signature, a sending back or a withdrawal.
 17. Only an admin lets a disabled person back in, or shuts out a sorting lead.
+18. An address is added only once, and only with three signatures, none of them its author's. It's one of the 12 numbers after its street's last original one.
+19. Only a sorting lead records a shelf. A frame has ten at most, and none is ever removed. Earlier days, and requests that were already approved, keep the shelves that they had.
 
 | Who | Sees | Does |
 |-|-|-|
 | A visitor | The sign-in form, and a map of the rounds as they first were | Nothing. Accounts are by invitation |
 | A carrier | Every round, and the requests that touch theirs | Asks to hand over a stretch, changes or withdraws that request, and signs for a stretch that they'd receive |
-| A sorting lead | Every round and request | Confirms that the frame has room, and records that the labels have been moved |
+| A sorting lead | Every round and request | Confirms that the frame has room, and records that the labels have been moved or a shelf has been fitted |
 | A supervisor | Every round, request and account | Signs last, withdraws any open request, invites carriers, gives out rounds, disables carriers, and withdraws their invitations |
-| An admin | Every round, request and account | Gives out jobs and rounds, invites, disables and enables anyone else, and loads the sample staff. Signs nothing |
+| An admin | Every round, request and account | Gives out jobs and rounds, invites, disables and enables anyone else, and loads the sample staff. Asks for new houses, and withdraws any open request for them. Signs nothing |
 
 ## Other rules
-- A stretch is a run of house numbers on one street, on both sides of it.
+- A stretch is a run of house numbers on one street, on both sides of it. One that's handed over can have old and new numbers, but none that's unbuilt or hasn't started.
 - A start date is from tomorrow to 90 days ahead, by the office's clock, which keeps UK time.
 - A request whose start date has come can't be signed until its author gives it a new date.
 - A move is finished when it's withdrawn, or when it's approved and its start date has come. A request never lapses, so one that was sent back, or whose date passed unsigned, holds its addresses until it's withdrawn.
-- A round's moves start in the order that they're approved, so that printed slot numbers stay right. A move can start on the same day as an approved one, but not before.
-- Beside the button to approve, the supervisor is told that neither round can then have an earlier move, unless the date is tomorrow or has come. The requests that are being signed, touch either round and would need a new date only because of this approval are listed, soonest first. They may still approve.
+- A round's moves start in the order that they're approved, so that printed slot numbers stay right. A move can start on the same day as an approved one, but not before. The refusal gives that day, even if the approved move is between two other rounds, and never names it.
+- Beside the button to approve, the supervisor is told that the request's rounds can then have no earlier move, unless the date is tomorrow or has come. The requests that are being signed, touch either round and would need a new date only because of this approval are listed, soonest first. They may still approve.
 - An approval can't be undone. Once the move has started, the stretch can be handed back by a new request.
 - Approving one move redraws the figures of another for the same round. That can't be signed further if the frame is now too full, or the place that was chosen has gone.
 - A signature stands even if its signer changes round or job, or leaves, so a carrier's agreement binds the round's next carrier.
 - Everyone may see every round on any day, and so the result of an approved move between two other rounds, even before it starts.
 - Each account counts as one person, though a supervisor could invite a second address of their own as a carrier.
 - A request goes to a round that someone else walks. To offer the stretch to a different round, withdraw it and ask again.
-- Once the form for a new request shows a receiving round, chosen or suggested, nothing that someone else does swaps it. If that round can't receive, the form says why, keeps what was entered, and can't be sent until another is chosen or that one can receive again. A suggestion still follows the author's own changes to the addresses, unless its round has been lost.
+- Once the form for a new request shows a receiving round, chosen or suggested, nothing that someone else does swaps it. If that round can't receive, the form says why, keeps what was entered, and can't be sent until another is chosen or that one can receive again, when it's picked again. A suggestion still follows the author's own changes to the addresses, unless its round has been lost.
 - A reason or a name has to have at least one character that shows.
 - Changing only a request's note keeps its signatures.
 - A request with 100 lines of history can't be changed or sent again, so its author withdraws it and asks afresh. Someone who has added 300 lines to histories in 24 hours can't make or change a request until fewer are that recent.
@@ -55,13 +58,27 @@ Each says what the app does until the owner decides.
 - The target for a round is 3 hours. Going over it is shown, and doesn't stop a move.
 - A frame has one slot for each address, in walking order from the top left, with no gaps.
 - A request's "before" figures include every move that was approved ahead of it, even one that hasn't started. Once it's approved, they never change. A withdrawn request has none.
-- A round's time is the shortest way from the office past its doors in order and back, at 80 m a minute, plus 75 seconds at a house, 80 at a new house and 120 at a shop.
+- A round's time is the shortest way from the office past its doors in order and back, at 80 m a minute, plus 75 seconds at a house, 80 at a new house and 120 at a shop. A house that's added takes 80 on any street.
 - Until the receiving carrier chooses a place, the figures show the quickest one, and say so.
 - A round has at most one carrier, and a carrier may cover several. Requests follow the round, so a new carrier sees its old ones, and may withdraw an open one that would give its addresses away.
 - Someone who is disabled, or stops being a carrier, loses their rounds.
+- A supervisor can't withdraw the invitation of a carrier who is disabled, since they could then invite the address again.
 - A move's labels can be recorded from three days before its start date, or on any later day, once those of every move that was approved before it on either round have been. A refusal gives the first day allowed, and names each such move. Records that were made out of order before this rule stand.
 - Until its labels can be recorded, a move isn't waiting for the sorting lead, and its instructions give them the reason in place of the button. The instructions can be read and printed from the approval on. Their first step names each earlier move that's still to be done, of those that the reader may see.
 - A move starts on its date whether or not anyone has recorded that the labels were moved.
 - The ticks on the label instructions only keep the reader's place, and aren't saved.
 - Reloading the form for a new request forgets the addresses, and quotes the date and the note in a notice. They come back, with the chosen colleague, once a street is chosen again.
 - The sample staff can be loaded once, and only while no round has a carrier.
+
+## New houses
+- A street's 12 new numbers can be asked for in any order, and with gaps. A request is refused if any of its numbers is beyond them, is already an address, or is in another request that isn't withdrawn. The form doesn't offer those.
+- The requests are numbered for each round, as N-3-01 and N-3-02. The round has to have a carrier, and can't be changed afterward.
+- **Where they stand.** The 12 make six facing pairs, 50 m apart and centered on the middle of the street, with odd numbers on the same side as the old odd ones. They're in a second row, behind the old houses. Their numbers run back from the street's far end, so 17 and 18 Russet Row are the pair nearest to 16. Corn Alley and Water Lane have no old houses, so theirs are at the roadside, and rise from the street's start like any others. Water Lane starts at Quay Street, and Corn Alley at School Lane.
+- The Rounds screens have a house from its start date. The first screen's map shows an unfinished request's houses in red, as it does a move's.
+- Behind a request's own rounds, its map shows the other rounds' new houses faintly. While it's open, that's all that are approved. Once it's approved, it's those that stood on that day, so the figure never changes.
+- The label instructions open a gap, and then list each new label to write, with its slot.
+
+## Shelves
+- A shelf adds 12 empty slots at the bottom of the frame, from the day that it's recorded. It moves no label, clears no signature, and doesn't make anyone look again before they sign.
+- The sorting lead confirms a shelf by its letter, so recording one that's already there does nothing, and the first record stands.
+- A round's screen lists the shelves that had been recorded by the day that it shows. It doesn't offer the next one on a day in the past.
