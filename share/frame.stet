@@ -1,10 +1,10 @@
 // A sorting frame has one slot for each address. They're in walking order from the top left, with
 // no gaps, so an address's slot is its position in the walk.
-import ./round { Round }
 
 pub const slots_per_shelf = 12
+pub const most_shelves = 10
 
-pub fn capacity(round: Round) -> Int { round.shelves * slots_per_shelf }
+pub fn capacity(shelves: Int) -> Int { shelves * slots_per_shelf }
 
 pub fn shelf_name(shelf: Int) -> Text { "{Char(u8('A' + shelf))}" }
 

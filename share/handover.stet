@@ -4,6 +4,9 @@ import ./walk { Walk }
 
 pub data Walks { giver: Walk, receiver: Walk }
 
+// How high the two frames are.
+pub data Shelves { giver: Int, receiver: Int }
+
 // Where a stretch goes in the receiver's walk. With no `after` it comes first, and if it
 // `is_reversed` it's walked from its highest number down.
 pub data Placement { after: Address?, is_reversed: Bool }

@@ -1,4 +1,4 @@
-// The office's rounds. Each has a sorting frame of its own, which is `shelves` high.
+// The office's rounds. Each has a sorting frame of its own, which was first `shelves` high.
 pub table Round | number: Int | district: Str | shelves: Int {
   minster       | 1           | "Minster"     | 7
   orchards      | 2           | "Orchards"    | 8

@@ -19,6 +19,14 @@ pub fn check_walks(db: State, user: User, round: Round) {
   }
 }
 
+pub fn may_record_shelves(user: User) -> Bool { role_of(user) is :sorting_lead }
+
+pub fn check_may_record_shelves(user: User) {
+  if not may_record_shelves(user) {
+    fail calls.forbidden("Only a sorting lead can record that a shelf was fitted.")
+  }
+}
+
 // ## Seeing
 
 fn readable(db: State, user: User, stored: Private<Move>) -> Move? {

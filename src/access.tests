@@ -256,6 +256,7 @@ const not_for_carriers: List<Text> = [
   "/_calls/people/*",
   "/_calls/sample/*",
   "/_calls/rounds/assign",
+  "/_calls/rounds/record_shelf",
   "/_calls/decisions/confirm",
   "/_calls/decisions/approve",
   "/_calls/decisions/record_labels",
@@ -311,6 +312,7 @@ fn set_up_users(name: Str) -> Customer {
   _ = giver.send(Server.proposals.choices(from))
   give_round(supervisor, from, id_of(admin, name))
   lead.send(Server.decisions.record_labels(ids[5]))
+  lead.send(Server.rounds.record_shelf(to, to.shelves))
   Customer {
     people: [giver, receiver],
     staff: [copy admin, copy supervisor, lead],  // They may see every request.

@@ -1,12 +1,13 @@
-// What's true of the whole town on every day. These take just the editions, so that a change to any
-// other table plainly keeps them true.
+// What's true of the whole town on every day. These take just the tables that they need, so that a
+// change to any other plainly keeps them true.
 part of state
 
 type Editions = store.Table<Int, List<Edition>>
+type Fittings = store.Table<Int, List<Fitting>>
 
 // A new office starts out like this, and `State.rules` has the prover show that it stays so.
 spec fn State.is_valid(self) -> Bool {
-  is_town_always_covered(@editions) and do_rounds_always_fit(@editions)
+  is_town_always_covered(@editions) and do_rounds_always_fit(@editions, @fittings)
 }
 
 spec fn is_town_always_covered(editions: Editions) -> Bool {
@@ -21,11 +22,14 @@ spec fn deliveries(editions: Editions, address: Address, day: Date) -> Int {
   Round.all.sum(round => walk_in(editions, round, day).count_of(address))
 }
 
-spec fn do_rounds_always_fit(editions: Editions) -> Bool {
+// Each day's walk fits the shelves that it was approved with, and those have all been fitted.
+spec fn do_rounds_always_fit(editions: Editions, fittings: Fittings) -> Bool {
   opaque
   every round: Round {
     every day: Date {
-      1 <= walk_in(editions, round, day).size <= frame.capacity(round)
+      added = edition.added_shelves_on(editions.row(round.number) else [], day)
+      added <= (fittings.row(round.number) else []).size
+        and 1 <= walk_in(editions, round, day).size <= (round.shelves + added) * 12
     }
   }
 }
@@ -79,12 +83,15 @@ proof fn swap_keeps_deliveries(
   )
 }
 
-spec fn has_same_rows(before: Editions, after: Editions) -> Bool {
-  every round: Round { after.row(round.number) == before.row(round.number) }
+spec fn has_same_rows(before: State, after: State) -> Bool {
+  every round: Round {
+    after.editions.row(round.number) == before.editions.row(round.number)
+      and after.fittings.row(round.number) == before.fittings.row(round.number)
+  }
 }
 
 proof fn same_rows_stay_valid(before: State, after: State) {
-  claim if before.is_valid() and has_same_rows(before.editions, after.editions) { after.is_valid() }
+  claim if before.is_valid() and has_same_rows(before, after) { after.is_valid() }
 }
 
 // Any other day is like the latest start date before it, or else like the office's first day.

@@ -5,11 +5,21 @@ import ../share/round { Round }
 import ../share/town { Address, Street }
 import ../share/walk { Walk }
 
-pub data Edition { move_id: Text, starts_on: Date, walk: Walk }
+pub data Edition {
+  move_id: Text,
+  starts_on: Date,
+  walk: Walk,
+  added_shelves: Size = 0,  // how many had been fitted to the round's frame when it was approved
+}
 
 // Of two editions that start on the same day, the one that was approved later includes the other.
 pub fn walk_on(round: Round, editions: [Edition], day: Date) -> Walk {
   editions.last_where(edition => edition.starts_on <= day)?.walk else walk.opening_walk(round)
+}
+
+// The added shelves that the day's walk was approved with.
+pub fn added_shelves_on(editions: [Edition], day: Date) -> Size {
+  editions.last_where(edition => edition.starts_on <= day)?.added_shelves else 0
 }
 
 // How the round will be walked once all these editions have started.

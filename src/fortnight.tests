@@ -277,7 +277,7 @@ fn Fortnight.compare_walks(self, date: Int) {
   expect delivered.size == 286 and Set.of(delivered).size == 286
   for plan in plans {
     expect plan.walk == @model.walk(plan.round, date)
-    expect plan.walk.size <= frame.capacity(plan.round)
+    expect plan.walk.size <= frame.capacity(plan.shelves)
     expect plan.carrier.map(it => person_named(it.name)) == @model.carrier(plan.round)
   }
 }

@@ -18,7 +18,7 @@ pub type Proposal = move.Proposal
 // Addresses that an unfinished move has.
 pub data Hold { key id: Text, stretch: Stretch }
 
-pub data Receiver { side: Side, walk: Walk, earliest_start: Date, can_receive: Bool }
+pub data Receiver { side: Side, walk: Walk, shelves: Int, earliest_start: Date, can_receive: Bool }
 
 // What a round's carrier has to choose from. The walks include every approved move.
 pub data Choices {
@@ -46,6 +46,7 @@ fn choices_for(db: State, user: User, from: Round, today: Date) -> Choices {
   receivers = Round.all.map(to => Receiver {
     side: requests.side_of(db, to),
     walk: db.final_walk(to),
+    shelves: db.shelves_of(to),
     earliest_start: feasibility.earliest_start(db, from, to, today),
     can_receive: receiver_problem(db, user, to) is none,
   })

@@ -1,7 +1,7 @@
 // Requests, as they're shown to the people who may see them.
 import time { Date }
 import server/backend { Now, User }
-import ../share/handover { Placement, Walks }
+import ../share/handover { Placement, Shelves, Walks }
 import ../share/roles { Role }
 import ../share/round { Round }
 import ../share/signing { Step }
@@ -53,6 +53,7 @@ pub data Sheet {
   version: Version,
   author: Text,
   before: Walks?,  // A withdrawn request has no figures, since its addresses may have moved on.
+  shelves: Shelves,
   placement: Placement?,  // This is none until a place is chosen, and again if that place has gone.
   signatures: List<SignedBy>,
   turn: Step?,
@@ -83,6 +84,10 @@ export query sheet(user: User, db: State, now: Now, id: Text) -> Sheet {
     version: version_of(db, id, saved),
     author: account.name_of(db, saved.author_id),
     before: if saved.status is :withdrawn { none } else { before },
+    shelves: Shelves {
+      giver: db.shelves_for(saved.from, id),
+      receiver: db.shelves_for(saved.to, id),
+    },
     placement: if is_placed { saved.placement } else { none },
     signatures: saved.signatures.map(it => SignedBy {
       name: account.name_of(db, it.user_id),

@@ -1,17 +1,18 @@
-// The rounds, which everyone in the office may see, and who walks each.
+// The rounds, which everyone in the office may see, who walks each, and its frame's shelves.
 import calls { Edit }
 import time { Date }
 import server/backend { Now, Staff, Tx, User }
+import ../share/frame
 import ../share/roles
 import ../share/round { Round }
 import ../share/walk { Walk }
 import ./access
 import ./account
 import ./calendar
-import ./state { State }
+import ./state { Fitting, State }
 
 pub data Carrier { key id: Text, name: Text }
-pub data RoundPlan { key round: Round, carrier: Carrier?, is_mine: Bool, walk: Walk }
+pub data RoundPlan { key round: Round, carrier: Carrier?, is_mine: Bool, walk: Walk, shelves: Int }
 pub data DayPlan { day: Date, rounds: List<RoundPlan> }
 
 // With no `day`, this gives today's.
@@ -22,6 +23,7 @@ export query plan(user: User, db: State, now: Now, day: Date?) -> DayPlan {
     carrier: carrier_of(db, round),
     is_mine: access.walks(db, user, round),
     walk: db.walk_on(round, shown_day),
+    shelves: db.shelves_on(round, shown_day),
   })
 
   DayPlan { day: shown_day, rounds }
@@ -46,6 +48,22 @@ export mutation assign(
 
   db.carriers.put(round.number, id)
   id
+}
+
+// `shelf` counts from 0 at the top. Naming it means that two records of one shelf don't add two.
+export mutation record_shelf(user: User, edit db: State, now: Now, round: Round, shelf: Int) {
+  access.check_may_record_shelves(user)
+  next = db.shelves_of(round)
+  if round.shelves <= shelf < next { return }
+  if next >= frame.most_shelves {
+    fail calls.invalid("A frame has {frame.most_shelves} shelves at most.")
+  }
+
+  if shelf != next {
+    fail calls.invalid("{round.title()}'s next shelf is {frame.shelf_name(next)}.")
+  }
+
+  db.fit_shelf(round, Fitting { user_id: user.id, at: now })
 }
 
 pub fn carrier_of(db: State, round: Round) -> Carrier? {

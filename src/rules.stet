@@ -182,7 +182,7 @@ fn steps_left(request: Move) -> Int {
 fn is_signed_with_room(db: State, was: Move?, now: Move) -> Bool {
   if now.signatures.size <= max(1, was?.signatures.size else 0) { return true }
   Stretch { first, last, .. } = now.proposal.stretch
-  db.final_walk(now.to).size + last - first + 1 <= frame.capacity(now.to)
+  db.final_walk(now.to).size + last - first + 1 <= frame.capacity(db.shelves_of(now.to))
 }
 
 // Every door of the stretch leaves the giver's walk, and joins the receiver's at the chosen place.
@@ -201,8 +201,13 @@ fn is_carried_out(before: State, after: State, id: Str, approved: Move) -> Bool 
   shorter = giver.filter(door => not stretch.has(door))
   longer = receiver[..place] + doors + receiver[place..]
   doors.all(door => giver.has(door))
-    and after.editions_of(from).last() == Edition { move_id: id, starts_on, walk: shorter }
-    and after.editions_of(to).last() == Edition { move_id: id, starts_on, walk: longer }
+    and ends_with(after, from, Edition { move_id: id, starts_on, walk: shorter })
+    and ends_with(after, to, Edition { move_id: id, starts_on, walk: longer })
+}
+
+// The round's last edition is this one, with the shelves that the frame has now.
+fn ends_with(db: State, round: Round, expected: Edition) -> Bool {
+  db.editions_of(round).last() == Edition { ..expected, added_shelves: db.fittings_of(round).size }
 }
 
 // A round gains one edition, from a move of its own that this change approves.
@@ -223,4 +228,11 @@ fn is_approved_edition(
     and (approved.from.number == round_number or approved.to.number == round_number)
     and starts_on > today
     and starts_on >= (was.last()?.starts_on else starts_on)
+}
+
+// A frame gains one shelf, which a sorting lead records in their own name.
+fn is_next_shelf(actor: Actor, round_number: Int, was: [Fitting], now: [Fitting]) -> Bool {
+  roles.with_rank(actor.rank) is :sorting_lead
+    and now == was + [Fitting { user_id: actor.id, at: actor.at }]
+    and Round.all.any(round => round.number == round_number and round.shelves + now.size <= 10)
 }

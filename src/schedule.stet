@@ -46,9 +46,15 @@ fn State.do_editions_cover_town(self) -> Bool {
 }
 
 fn State.do_editions_fit(self) -> Bool {
-  claim if result { do_rounds_always_fit(@editions) }
+  claim if result { do_rounds_always_fit(@editions, @fittings) }
 
-  Round.all.all(round => @editions_of(round).all(it => 1 <= it.walk.size <= frame.capacity(round)))
+  Round.all.all(round => {
+    fitted = @fittings_of(round).size
+    @editions_of(round).all(it => {
+      it.added_shelves <= fitted
+        and 1 <= it.walk.size <= frame.capacity(round.shelves + it.added_shelves)
+    })
+  })
 }
 
 // Adds the move to both of its rounds, from its start date.
@@ -96,15 +102,24 @@ pub fn State.carry_out(edit self, id: Str, approved: Move) {
     giver_has_each_once(self, approved)
   }
 
-  @add_edition(from, Edition { move_id: id, starts_on: proposal.starts_on, walk: walks.giver })
-  @add_edition(to, Edition { move_id: id, starts_on: proposal.starts_on, walk: walks.receiver })
-  prove if old @is_valid() { do_rounds_always_fit(@editions) }
+  @add_edition(from, @edition_for(from, id, approved, walks.giver))
+  @add_edition(to, @edition_for(to, id, approved, walks.receiver))
+  prove if old @is_valid() { do_rounds_always_fit(@editions, @fittings) }
   prove every day: Date {
     every address: Address {
       deliveries(@editions, address, day) == deliveries(old @editions, address, day)
     }
   } by {
     swap_keeps_deliveries(old self, self, from, to, address, day)
+  }
+}
+
+fn State.edition_for(self, round: Round, id: Str, approved: Move, walk: Walk) -> Edition {
+  Edition {
+    move_id: id,
+    starts_on: approved.proposal.starts_on,
+    walk,
+    added_shelves: @fittings_of(round).size,
   }
 }
 
@@ -131,7 +146,7 @@ pub spec fn State.can_spare(self, round: Round, stretch: Stretch) -> Bool {
 }
 
 pub spec fn State.has_room(self, round: Round, stretch: Stretch) -> Bool {
-  @final_walk(round).size + stretch.size() <= frame.capacity(round)
+  @final_walk(round).size + stretch.size() <= frame.capacity(@shelves_of(round))
 }
 
 fn State.add_edition(edit self, round: Round, added: Edition) {

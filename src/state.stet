@@ -1,6 +1,7 @@
 // What the server saves, and the rules that it follows. Rows are held in memory, and each change is
 // synced to a log on disk before the reply is sent.
 part coverage
+part fittings
 part rules
 part saved_moves
 part schedule
@@ -32,6 +33,7 @@ pub type State {
   pub names: store.Table<Text, UserName> = store.Table(),
   pub carriers: store.Table<Int, Text> = store.Table(),           // user ids, by the round's number
   pub editions: store.Table<Int, List<Edition>> = store.Table(),  // likewise, and oldest first
+  pub fittings: store.Table<Int, List<Fitting>> = store.Table(),  // likewise
   pub moves: store.Table<Text, Private<Move>> = store.Table(),    // by id
 }
 
@@ -57,7 +59,7 @@ pub State is saved_state.Stored {
   // This runs after every change, whichever mutation or job made it. If a rule is broken, nothing
   // is saved. Each `proved require` has the prover show that no mutation can break its rule.
   fn rules(before: State, after: State, edit tx: saved_state.Tx) {
-    State { names, carriers, editions, moves: _ } = after
+    State { names, carriers, editions, fittings, moves: _ } = after
     is_staff = tx.role >= Role.supervisor.rank()
 
     only_own_name = names.all_changes(before.names, (member_id, _, _) => member_id == tx.user_id)
@@ -184,6 +186,14 @@ pub State is saved_state.Stored {
     )
     proved require kept_editions
 
+    kept_shelves = tx.keeps_rule(
+      "only a sorting lead adds a shelf, up to ten, and none is removed",
+      fittings.all_changes(before.fittings, (number, was, now) => {
+        is_next_shelf(actor, number, was else [], now else [])
+      }),
+    )
+    proved require kept_shelves
+
     // On any day, every address is on exactly one round, and no round is empty or overfills its
     // frame. This doesn't rest on the checks in `invariants`. Only tests skip proofs.
     if not tx.skips_proof {
@@ -195,6 +205,7 @@ pub State is saved_state.Stored {
   // These are checked after every change too, and on the rows that a new release starts with.
   fn invariants(before: State, after: State, edit checks: saved_state.Checks) {
     is_same = after.editions.all_changes(before.editions, (_, _, _) => false)
+      and after.fittings.all_changes(before.fittings, (_, _, _) => false)
     is_covered = is_same or after.do_editions_cover_town()
     checks.guard_rule("every address is on exactly one round on any day", is_covered)
     do_fit = is_same or after.do_editions_fit()
@@ -202,9 +213,7 @@ pub State is saved_state.Stored {
 
     // So a release only starts on rows that the proofs in `rules` can rest on.
     proof same_rows_stay_valid(before, after)
-    proved require if checks.have_passed() and is_same {
-      has_same_rows(before.editions, after.editions)
-    }
+    proved require if checks.have_passed() and is_same { has_same_rows(before, after) }
 
     proved require if before.is_valid() and checks.have_passed() { after.is_valid() }
   }

@@ -93,6 +93,37 @@ test "a frame may be full, but no fuller" {
   expect db.do_editions_fit() == (count == 14)
 }
 
+test "a walk only counts on shelves that it was approved with, and that have been fitted" {
+  var db = State {}
+  (fitted, added_shelves) = (each(0, 1), each(0, 1))
+  walk = opening_walk(:riverside) + opening_walk(:orchards)[..15]
+  db.editions.put(3, [Edition { move_id: "m", starts_on: march(15), walk, added_shelves }])
+  db.fittings.put(3, List.filled(fitted, Fitting { user_id: "lena", at }))
+  expect db.do_editions_fit() == (fitted == 1 and added_shelves == 1)
+}
+
+// The rule that someone breaks by saving these for Riverside, which has six shelves and `had` more.
+fn fitting(name: Str, had: Int, now: [Fitting]) -> Text {
+  var before = State {}
+  before.fittings.put(3, List.filled(had, Fitting { user_id: "lena", at }))
+  broken_rule(before, name, role_of(name), db => db.fittings.put(3, now))
+}
+
+test "only a sorting lead adds a shelf, in their own name, up to ten, and none is removed" {
+  (name, lenas) = (each(everyone), Fitting { user_id: "lena", at })
+  expect (fitting(name, 0, [Fitting { user_id: name, at }]) == "") == (name == "lena")
+  expect fitting("lena", 3, List.filled(4, lenas)) == ""
+  for broken in [
+    fitting("lena", 4, List.filled(5, lenas)),
+    fitting("lena", 0, [lenas, lenas]),
+    fitting("lena", 0, [Fitting { ..lenas, user_id: "uma" }]),
+    fitting("lena", 1, [Fitting { ..lenas, at: at - 24h }, lenas]),
+    fitting("lena", 2, [lenas]),
+  ] {
+    expect broken.contains("adds a shelf")
+  }
+}
+
 test "a round with no addresses is noticed" {
   var db = State {}
   left = each(0, 1)

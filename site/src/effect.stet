@@ -1,5 +1,5 @@
 // What a move would do to its two rounds, which is all that its figures draw.
-import ../../share/handover { Placement, Walks }
+import ../../share/handover { Placement, Shelves, Walks }
 import ../../share/round { Round }
 import ../../share/town { Address, Stretch }
 import ../../share/walk
@@ -14,6 +14,7 @@ pub data Effect {
   is_chosen: Bool,
   before: Walks,
   after: Walks,
+  shelves: Shelves,
 }
 
 pub fn Effect.new(
@@ -21,11 +22,12 @@ pub fn Effect.new(
   to: Round,
   stretch: Stretch,
   before: Walks,
+  shelves: Shelves,
   chosen: Placement?,
 ) -> Effect {
   placement = chosen else handover.quickest_placement(before, stretch)
   after = handover.hand_over(before, stretch, placement)
-  Effect { from, to, stretch, placement, is_chosen: chosen is not none, before, after }
+  Effect { from, to, stretch, placement, is_chosen: chosen is not none, before, after, shelves }
 }
 
 // `trial` is a place that the receiving carrier is looking at, and hasn't agreed to.
@@ -35,7 +37,8 @@ pub fn effect_of(sheet: Sheet, trial: Placement? = none) -> Effect? {
   // Another move may have taken that place away while they looked.
   is_trying = summary.task == :sign(:agree) and trial?.position_in(before.receiver) is not none
   chosen = if is_trying { trial } else { sheet.placement }
-  Effect(summary.giver.round, summary.receiver.round, summary.proposal.stretch, before, chosen)
+  (from, to) = (summary.giver.round, summary.receiver.round)
+  Effect(from, to, summary.proposal.stretch, before, sheet.shelves, chosen)
 }
 
 pub fn added_minutes(before: [Address], after: [Address]) -> Int {

@@ -18,8 +18,14 @@ pub data Label { address: Address, mark: Mark = :stays }
 
 // `callouts` are the slots to point at, in rising order. Labels that don't fit are drawn below the
 // frame.
-pub view FrameDrawing(round: Round, labels: [Label], callouts: [Int], description: Str) {
-  capacity = frame.capacity(round)
+pub view FrameDrawing(
+  round: Round,
+  shelves: Int,
+  labels: [Label],
+  callouts: [Int],
+  description: Str,
+) {
+  capacity = frame.capacity(shelves)
   count = max(capacity, labels.size)
   leaders = leaders_to(callouts)
   height = max(
@@ -33,7 +39,7 @@ pub view FrameDrawing(round: Round, labels: [Label], callouts: [Int], descriptio
     role="img"
     aria-label={description}
   >
-    <Cabinet shelves={round.shelves}/>
+    <Cabinet shelves={shelves}/>
     for slot in 0..count {
       <Slot slot={slot} label={labels.get(slot)} is_outside={slot >= capacity}/>
     }

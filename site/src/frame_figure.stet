@@ -8,11 +8,12 @@ import ./frame_drawing { FrameDrawing, Label, Mark }
 
 // Both frames, before and after, as four figures that are numbered from `first`.
 pub view FrameFigures(first: Int, effect: Effect) {
-  Effect { from, to, stretch, before, after, .. } = effect
+  Effect { from, to, stretch, before, after, shelves, .. } = effect
 
   <FramePair
     first={first}
     round={from}
+    shelves={shelves.giver}
     stretch={stretch}
     before={before.giver}
     after={after.giver}
@@ -20,17 +21,26 @@ pub view FrameFigures(first: Int, effect: Effect) {
   <FramePair
     first={first + 2}
     round={to}
+    shelves={shelves.receiver}
     stretch={stretch}
     before={before.receiver}
     after={after.receiver}
   />
 }
 
-view FramePair(first: Int, round: Round, stretch: Stretch, before: [Address], after: [Address]) {
+view FramePair(
+  first: Int,
+  round: Round,
+  shelves: Int,
+  stretch: Stretch,
+  before: [Address],
+  after: [Address],
+) {
   <div class="pair">
     <FrameFigure
       number={first}
       round={round}
+      shelves={shelves}
       stretch={stretch}
       labels={marked(before, after)}
       when="before"
@@ -38,6 +48,7 @@ view FramePair(first: Int, round: Round, stretch: Stretch, before: [Address], af
     <FrameFigure
       number={first + 1}
       round={round}
+      shelves={shelves}
       stretch={stretch}
       labels={marked(after, before)}
       when="after"
@@ -45,13 +56,22 @@ view FramePair(first: Int, round: Round, stretch: Stretch, before: [Address], af
   </div>
 }
 
-view FrameFigure(number: Int, round: Round, stretch: Stretch, labels: [Label], when: Str) {
-  caption = "{round.title()}'s frame {when}: {labels.size} labels, {frame.capacity(round)} slots"
-  parts = parts_of(round, stretch, labels)
+view FrameFigure(
+  number: Int,
+  round: Round,
+  shelves: Int,
+  stretch: Stretch,
+  labels: [Label],
+  when: Str,
+) {
+  capacity = frame.capacity(shelves)
+  caption = "{round.title()}'s frame {when}: {labels.size} labels, {capacity} slots"
+  parts = parts_of(capacity, stretch, labels)
 
   <Figure number={number} caption={caption} legend={parts.map(part => "{part.name}, {part.place}")}>
     <FrameDrawing
       round={round}
+      shelves={shelves}
       labels={labels}
       callouts={parts.map(part => part.slot)}
       description={caption}
@@ -74,8 +94,7 @@ fn marked(addresses: [Address], other: [Address]) -> List<Label> {
 // `slot` is the one that its callout points at.
 data Part { name: Text, place: Text, slot: Int }
 
-fn parts_of(round: Round, stretch: Stretch, labels: [Label]) -> List<Part> {
-  capacity = frame.capacity(round)
+fn parts_of(capacity: Int, stretch: Stretch, labels: [Label]) -> List<Part> {
   var moving = List<Int>(), shifted = List<Int>(), spare = List<Int>()
   for slot in 0..max(capacity, labels.size) {
     match labels.get(slot)?.mark {

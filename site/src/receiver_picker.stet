@@ -1,6 +1,6 @@
 // Choosing who takes a stretch, by what it would cost each of them.
 import ../../share/frame
-import ../../share/handover { Walks }
+import ../../share/handover { Shelves, Walks }
 import ../../share/round { Round }
 import ../../share/town { Stretch }
 import ../../src/proposals { Choices, Receiver }
@@ -11,7 +11,12 @@ import ./words
 
 pub fn preview(choices: Choices, stretch: Stretch, receiver: Receiver) -> Effect {
   before = Walks { giver: choices.walk, receiver: receiver.walk }
-  Effect(choices.from, receiver.side.round, stretch, before, none)
+  shelves = Shelves {
+    giver: choices.receivers[Int(choices.from)].shelves,
+    receiver: receiver.shelves,
+  }
+
+  Effect(choices.from, receiver.side.round, stretch, before, shelves, none)
 }
 
 // `spare_slots` is negative if the frame would be too full.
@@ -21,7 +26,7 @@ fn cost(choices: Choices, stretch: Stretch, receiver: Receiver) -> Cost {
   after = preview(choices, stretch, receiver).after.receiver
   Cost {
     minutes: added_minutes(receiver.walk, after),
-    spare_slots: frame.capacity(receiver.side.round) - after.size,
+    spare_slots: frame.capacity(receiver.shelves) - after.size,
   }
 }
 

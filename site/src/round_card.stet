@@ -9,7 +9,7 @@ import ./words
 pub view RoundCard(plan: RoundPlan, day: Date? = none) {
   round = plan.round
   minutes = walk.timing(plan.walk).total()
-  capacity = frame.capacity(round)
+  capacity = frame.capacity(plan.shelves)
   link: Href = if day is some(chosen) {
     "/rounds/{round.name}?day={chosen}"
   } else {

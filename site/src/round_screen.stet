@@ -40,6 +40,7 @@ view RoundScreen(round: Round, edit day: Date? = none) at "/rounds/{round}" in S
         <div class="frame">
           <FrameDrawing
             round={round}
+            shelves={@plan.shelves}
             labels={@plan.walk.map(address => Label { address })}
             callouts={@legs.map(leg => leg.at)}
             description="{round.title()}'s frame"

@@ -70,7 +70,7 @@ fn sign(step: Step, seen: Seen<Version>, placement: Placement) {
 }
 
 view SlotCount(effect: Effect) {
-  capacity = frame.capacity(effect.to)
+  capacity = frame.capacity(effect.shelves.receiver)
   spare = capacity - effect.after.receiver.size
 
   <dl class="sum">
