@@ -12,21 +12,50 @@ import ./calendar
 import ./state { Fitting, State }
 
 pub data Carrier { key id: Text, name: Text }
-pub data RoundPlan { key round: Round, carrier: Carrier?, is_mine: Bool, walk: Walk, shelves: Int }
+
+// `name` and `at` say who recorded it, and when.
+pub data AddedShelf { key shelf: Int, name: Text, at: Moment }
+
+pub data RoundPlan {
+  key round: Round,
+  carrier: Carrier?,
+  is_mine: Bool,
+  walk: Walk,
+  shelves: Int,
+  added_shelves: List<AddedShelf>,
+  next_shelf: Int?,  // for whoever may record it, unless the day has passed
+}
+
 pub data DayPlan { day: Date, rounds: List<RoundPlan> }
 
 // With no `day`, this gives today's.
 export query plan(user: User, db: State, now: Now, day: Date?) -> DayPlan {
-  shown_day = day else calendar.today(now)
-  rounds = Round.all.map(round => RoundPlan {
-    round,
-    carrier: carrier_of(db, round),
-    is_mine: access.walks(db, user, round),
-    walk: db.walk_on(round, shown_day),
-    shelves: db.shelves_on(round, shown_day),
+  today = calendar.today(now)
+  shown_day = day else today
+  may_record = shown_day >= today and access.may_record_shelves(user)
+  rounds = Round.all.map(round => {
+    (shelves, next) = (db.shelves_on(round, shown_day), db.shelves_of(round))
+    RoundPlan {
+      round,
+      carrier: carrier_of(db, round),
+      is_mine: access.walks(db, user, round),
+      walk: db.walk_on(round, shown_day),
+      shelves,
+      added_shelves: added_shelves(db, round).filter(it => it.shelf < shelves),
+      next_shelf: if may_record and next < frame.most_shelves { next } else { none },
+    }
   })
 
   DayPlan { day: shown_day, rounds }
+}
+
+fn added_shelves(db: State, round: Round) -> List<AddedShelf> {
+  fittings = db.fittings_of(round)
+  List.filled_by(fittings.size, i => AddedShelf {
+    shelf: round.shelves + i,
+    name: account.name_of(db, fittings[i].user_id),
+    at: fittings[i].at,
+  })
 }
 
 export mutation assign(

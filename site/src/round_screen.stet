@@ -13,6 +13,7 @@ import ./layout { Heading, Shell }
 import ./map_geometry
 import ./round_card { RoundCard }
 import ./rounds_screen { DayField }
+import ./shelves_panel { ShelvesPanel }
 import ./town_map { Doors, OtherDoors, TownMap }
 import ./words
 
@@ -29,6 +30,7 @@ view RoundScreen(round: Round, edit day: Date? = none) at "/rounds/{round}" in S
     <div class="stack">
       <RoundCard plan={@plan} day={@day}/>
       <WalkingOrder legs={@legs}/>
+      <ShelvesPanel plan={@plan}/>
       if @me.is_staff { <CarrierForm plan={@plan}/> }
     </div>
     <div class="stack">

@@ -1,9 +1,12 @@
+// Recording shelves, and the room that they make.
 import tasks
+import time { Date }
 import server/scenarios { TestClient, day, kill, move_clock, start, stored_rows, wait }
+import ../share/frame
 import ../share/town { doors }
 import ./decisions { sign, sign_in_turn }
 import ./main { play }
-import ./move { march, mill_lane }
+import ./move { Proposal, march, mill_lane }
 import ./proposals { ask }
 import ./requests { sheet_for }
 import ./rounds

@@ -1,0 +1,41 @@
+// The shelves that have been added to a round's frame, and the sorting lead's button for the next.
+import locale
+import widgets/dialog
+import ../../share/frame { shelf_name, slots_per_shelf }
+import ../../share/round { Round }
+import ../../src/rounds { RoundPlan }
+
+pub view ShelvesPanel(plan: RoundPlan) {
+  <section class="panel stack shelves">
+    <h2>"Shelves"</h2>
+    <p>"The frame has {plan.shelves} shelves, and can have {frame.most_shelves} at most."</p>
+    if not plan.added_shelves.is_empty() {
+      <ul class="list">
+        for added in plan.added_shelves {
+          <li>
+            <div>
+              <p><b>{added.name}</b>" recorded that shelf {shelf_name(added.shelf)} was fitted."</p>
+              <small>{locale.date_time(added.at)}</small>
+            </div>
+          </li>
+        }
+      </ul>
+    }
+    if plan.next_shelf is some(next) {
+      <button class="screen-only" on.click={await record(plan.round, next)}>
+        "Record shelf {shelf_name(next)}…"
+      </button>
+    }
+  </section>
+}
+
+// This sends the shelf that it asked about, even if another is next by the time that she answers.
+fn record(round: Round, shelf: Int) {
+  if await dialog.confirm(
+    "Has shelf {shelf_name(shelf)} been fitted to {round.title()}'s frame?",
+    detail: "It adds {slots_per_shelf} empty slots at the bottom, and can't be removed.",
+    accept: "Record shelf {shelf_name(shelf)}",
+  ) {
+    await Server.rounds.record_shelf(round, shelf)
+  }
+}
