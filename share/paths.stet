@@ -6,11 +6,26 @@ pub data Spot { street: Street, meters: Int }
 
 pub const office = Spot { street: :market, meters: 0 }
 
-// Facing pairs of doors are evenly spaced along their street.
+const new_pairs_apart = 50  // meters
+
+// Facing pairs of original doors are evenly spaced along their street.
 pub fn spot_of(address: Address) -> Spot {
+  if address.is_new() { return new_spot(address) }
   street = address.street
   pairs = street.doors.ceil_div(2)
   Spot { street, meters: street.meters * address.number.ceil_div(2) / (pairs + 1) }
+}
+
+// New houses are in six facing pairs around the street's middle, clear of the corners. They're
+// numbered back from its end, where the original numbers stop, or from its start if it has none.
+fn new_spot(address: Address) -> Spot {
+  street = address.street
+  pair = (address.number - street.doors).ceil_div(2)
+  past_middle = (2 * pair - 7) * new_pairs_apart / 2
+  Spot {
+    street,
+    meters: street.meters / 2 + if street.doors == 0 { past_middle } else { -past_middle },
+  }
 }
 
 // `junctions` are those that it passes, in order.

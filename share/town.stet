@@ -32,8 +32,8 @@ pub table Premises | door_seconds: Int {
   shops            | 120
 }
 
-// A street's numbers rise from `start` to `end`, with odd and even facing each other. `code` is
-// what its slot labels say.
+// A street's original numbers, of which it has `doors`, rise from `start` to `end`, with odd and
+// even facing each other. `code` is what its slot labels say.
 pub table Street | title: Str | code: Str | start: Junction | end: Junction | meters: Int
     | doors: Int | premises: Premises {
   abbey    | "Abbey Road"    | "ABB" | :a3 | :a2        | 600 | 14 | :houses
@@ -64,14 +64,25 @@ pub table Street | title: Str | code: Str | start: Junction | end: Junction | me
   weir     | "Weir Lane"     | "WEI" | :c5 | :d5        | 400 | 8  | :houses
 }
 
+// Each street has room for this many new houses, which take the numbers after its original ones.
+pub const room_for_new = 12
+
+// If it's a new house, it may not have been built. It's only an address while it's on a round.
 pub data Address { street: Street, number: Int }
-  where 1 <= number <= street.doors, "There's no such address."
+  where 1 <= number <= street.doors + room_for_new, "There's no such address."
 
 pub fn Address.title(self) -> Text { "{@number} {@street.title}" }
 
+pub fn Address.is_new(self) -> Bool { @number > @street.doors }
+
+pub fn Address.premises(self) -> Premises {
+  if @is_new() { :new_houses } else { @street.premises }
+}
+
 // The doors from `first` to `last`, on both sides of one street.
 pub data Stretch { street: Street, first: Int, last: Int }
-  where 1 <= first <= last <= street.doors, "That street doesn't have those numbers."
+  where 1 <= first <= last <= street.doors + room_for_new,
+    "That street can't have those numbers. It only has room for 12 after its last original one."
 
 pub fn Stretch.size(self) -> Int { @last - @first + 1 }
 
@@ -114,21 +125,36 @@ pub fn number_range(from: Int, to: Int) -> Text {
   if from == to { "{from}" } else { "{from}–{to}" }
 }
 
+// The numbers that the street's new houses can have.
+pub fn Street.new_numbers(self) -> Stretch {
+  Stretch { street: self, first: @doors + 1, last: @doors + room_for_new }
+}
+
+// Their original addresses.
 pub fn addresses_on(streets: [Street]) -> List<Address> {
-  claim every address: Address { result.count_of(address) == streets.count_of(address.street) }
+  claim every address: Address {
+    result.count_of(address) == if address.is_new() { 0 } else { streets.count_of(address.street) }
+  }
+
   claim result.size == streets.sum(street => street.doors)
 
   var found = List<Address>()
   for done, street in streets {
     invariant every address: Address {
-      found.count_of(address) == streets[..done].count_of(address.street)
+      found.count_of(address)
+        == if address.is_new() { 0 } else { streets[..done].count_of(address.street) }
     }
 
     invariant found.size == streets[..done].sum(it => it.doors)
 
     doors = List.filled_by(street.doors, i => Address { street, number: i + 1 })
-    prove every address: Address { doors.count_of(address) == Int(address.street == street) } by {
-      prove if address.street == street { doors[address.number - 1] == address }
+    prove every address: Address {
+      doors.count_of(address) == Int(address.street == street and not address.is_new())
+    } by {
+      prove if address.street == street and not address.is_new() {
+        doors[address.number - 1] == address
+      }
+
       once_if_distinct(doors, address)
     }
 
@@ -138,7 +164,7 @@ pub fn addresses_on(streets: [Street]) -> List<Address> {
   found
 }
 
-pub const all_addresses: List<Address> = addresses_on(Street.all)
+pub const original_addresses: List<Address> = addresses_on(Street.all)
 
 pub proof fn once_if_distinct(addresses: [Address], address: Address) {
   require addresses.all_distinct(it => it)

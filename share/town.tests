@@ -2,6 +2,13 @@ pub fn door(street: Street, number: Int) -> Address { Address { street, number }
 
 pub fn doors(street: Street, first: Int, last: Int) -> Stretch { Stretch { street, first, last } }
 
+// The town once every street has all its new houses.
+pub fn every_number() -> List<Address> {
+  original_addresses + Street.all.flat_map(street => street.new_numbers().addresses())
+}
+
+expect Street.russet.new_numbers().title() == "17–28 Russet Row"
+expect Street.corn.new_numbers().title() == "1–12 Corn Alley"
 expect doors(:mill, 3, 5).addresses() == [door(:mill, 3), door(:mill, 4), door(:mill, 5)]
 expect doors(:mill, 3, 5).walked(true) == [door(:mill, 5), door(:mill, 4), door(:mill, 3)]
 expect doors(:mill, 3, 5).title() == "3–5 Mill Lane"

@@ -25,7 +25,7 @@ pub fn opening_walk(round: Round) -> Walk {
 }
 
 pub proof fn opening_walks_share_the_town(address: Address) {
-  claim Round.all.sum(round => opening_walk(round).count_of(address)) == 1
+  claim Round.all.sum(round => opening_walk(round).count_of(address)) == Int(not address.is_new())
 }
 
 pub fn meters(walk: [Address]) -> Int {
@@ -47,7 +47,7 @@ pub fn Timing.total(self) -> Int { @on_foot + @at_doors }
 pub fn timing(walk: [Address]) -> Timing {
   Timing {
     on_foot: meters(walk).ceil_div(meters_a_minute),
-    at_doors: walk.sum(address => address.street.premises.door_seconds).ceil_div(60),
+    at_doors: walk.sum(address => address.premises().door_seconds).ceil_div(60),
   }
 }
 

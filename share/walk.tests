@@ -2,7 +2,7 @@ import ./town { door, doors }
 
 test "the opening walks have each address once" {
   everything = Round.all.flat_map(round => opening_walk(round))
-  expect town.all_addresses.all(address => everything.count(it => it == address) == 1)
+  expect town.original_addresses.all(address => everything.count(it => it == address) == 1)
 }
 
 test "Riverside is one loop of 58 houses" {
@@ -18,6 +18,12 @@ test "a close is walked in as far as its last door, and out again" {
 test "only the round with the new housing starts over the target" {
   round = each(Round.all)
   expect (timing(opening_walk(round)).total() > target_minutes) == (round is :orchards)
+}
+
+test "a new house takes 80 seconds, even among shops" {
+  stretch = each(doors(:high, 17, 22), doors(:water, 1, 6), doors(:russet, 17, 22))
+  expect timing(stretch.addresses()).at_doors == 8
+  expect timing(doors(:high, 11, 16).addresses()).at_doors == 12
 }
 
 expect timing([]).total() == 0 and legs([]).is_empty()

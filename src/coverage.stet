@@ -10,10 +10,20 @@ spec fn State.is_valid(self) -> Bool {
   is_town_always_covered(@editions) and do_rounds_always_fit(@editions, @fittings)
 }
 
+// An address is on exactly one round, and a number that isn't an address that day is on none.
 spec fn is_town_always_covered(editions: Editions) -> Bool {
   opaque
   every day: Date {
-    every address: Address { deliveries(editions, address, day) == 1 }
+    every address: Address {
+      deliveries(editions, address, day) == Int(is_address(editions, address, day))
+    }
+  }
+}
+
+// It's an original address, or a new house whose start date has come.
+spec fn is_address(editions: Editions, address: Address, day: Date) -> Bool {
+  not address.is_new() or any round: Round {
+    any it in editions.row(round.number) else [] { it.starts_on <= day and it.adds(address) }
   }
 }
 
@@ -51,7 +61,7 @@ proof fn giver_has_each_once(db: State, request: Move) {
   prove every address: Address {
     walk_in(db.editions, request.from, day).count_of(address) <= 1
   } by {
-    prove deliveries(db.editions, address, day) == 1
+    prove deliveries(db.editions, address, day) <= 1
   }
 }
 
@@ -109,7 +119,9 @@ proof fn start_dates_are_enough(editions: Editions, by_round: [List<Edition>]) {
 
   all = by_round.flat_map(own => own)
   prove every day: Date {
-    every address: Address { deliveries(editions, address, day) == 1 }
+    every address: Address {
+      deliveries(editions, address, day) == Int(is_address(editions, address, day))
+    }
   } by {
     if latest_start(all, day) is some(start) {
       prove every round: Round {
@@ -121,8 +133,8 @@ proof fn start_dates_are_enough(editions: Editions, by_round: [List<Edition>]) {
       prove edition.is_each_delivered_once(by_round, start)
       prove Round.all.sum(
         round => edition.walk_on(round, by_round[Int(round)], start).count_of(address)
-      ) == 1
-      prove deliveries(editions, address, start) == 1
+      ) == Int(edition.is_address_on(by_round, address, start))
+      prove deliveries(editions, address, start) == Int(is_address(editions, address, start))
     } else {
       prove every round: Round {
         identical(walk_in(editions, round, day), walk.opening_walk(round))

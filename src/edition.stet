@@ -2,7 +2,7 @@
 // applies from the move's start date, so nothing has to happen on that day.
 import time { Date }
 import ../share/round { Round }
-import ../share/town { Address, Street }
+import ../share/town { Address, Street, Stretch }
 import ../share/walk { Walk }
 
 pub data Edition {
@@ -10,6 +10,7 @@ pub data Edition {
   starts_on: Date,
   walk: Walk,
   added_shelves: Size = 0,  // how many had been fitted to the round's frame when it was approved
+  new_houses: Stretch? = none,  // those that it adds to the town
 }
 
 // Of two editions that start on the same day, the one that was approved later includes the other.
@@ -27,29 +28,55 @@ pub fn final_walk(round: Round, editions: [Edition]) -> Walk {
   editions.last()?.walk else walk.opening_walk(round)
 }
 
-// `by_round` has each round's editions, in the order of Round.
+// Whether the address is an original one, or a new house that has started by that day. `by_round`
+// has each round's editions, in the order of Round.
+pub spec fn is_address_on(by_round: [List<Edition>], address: Address, day: Date) -> Bool {
+  not address.is_new() or any editions in by_round {
+    any it in editions { it.starts_on <= day and it.adds(address) }
+  }
+}
+
+pub fn Edition.adds(self, address: Address) -> Bool {
+  @new_houses is some(stretch) and stretch.has(address)
+}
+
 pub fn is_town_covered_on(by_round: [List<Edition>], day: Date) -> Bool {
   require by_round.size == Round.all.size
   claim if result { is_each_delivered_once(by_round, day) }
 
-  has_each_address_once(Round.all.flat_map(round => walk_on(round, by_round[Int(round)], day)))
+  delivered = Round.all.flat_map(round => walk_on(round, by_round[Int(round)], day))
+  has_each_address_once(delivered, new_houses_on(by_round, day))
 }
 
 pub spec fn is_each_delivered_once(by_round: [List<Edition>], day: Date) -> Bool {
   by_round.size == Round.all.size and every address: Address {
-    Round.all.sum(round => walk_on(round, by_round[Int(round)], day).count_of(address)) == 1
+    Round.all.sum(round => walk_on(round, by_round[Int(round)], day).count_of(address))
+      == Int(is_address_on(by_round, address, day))
   }
 }
 
-fn has_each_address_once(delivered: [Address]) -> Bool {
-  claim if result {
-    every address: Address { delivered.count_of(address) == 1 }
+fn new_houses_on(by_round: [List<Edition>], day: Date) -> List<Address> {
+  claim every address: Address {
+    (not address.is_new() or result.has(address)) == is_address_on(by_round, address, day)
   }
 
-  distinct = Set.of(delivered)
+  by_round.flat_map(editions => editions.flat_map(it => {
+    if it.starts_on <= day and it.new_houses is some(stretch) { stretch.addresses() } else { [] }
+  }))
+}
+
+fn has_each_address_once(delivered: [Address], new_houses: [Address]) -> Bool {
+  claim if result {
+    every address: Address {
+      delivered.count_of(address) == Int(not address.is_new() or new_houses.has(address))
+    }
+  }
+
+  (distinct, built) = (Set.of(delivered), Set.of(new_houses))
   if distinct.size != delivered.size { return false }
   prove every address: Address { delivered.count_of(address) == Int(delivered.has(address)) }
 
-  whole_town = town.addresses_on(Street.all)
-  whole_town.all(address => distinct.has(address))
+  town.addresses_on(Street.all).all(address => distinct.has(address))
+    and new_houses.all(address => distinct.has(address))
+    and delivered.all(address => not address.is_new() or built.has(address))
 }

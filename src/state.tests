@@ -86,6 +86,30 @@ test "an address on two rounds or on none is noticed, even for one day" {
   expect db.do_editions_cover_town() == (gained == 2 and gained_on == 15)
 }
 
+test "a new house is on a round from its start date, and on no other round or day" {
+  (houses, riverside) = (doors(:water, 1, 2), opening_walk(:riverside))
+  (count, is_added, twice_on) = (each(1, 2, 3), each(true, false), each(none, some(14), some(16)))
+  var db = State {}
+  db.add_edition(:riverside, Edition {
+    move_id: "m",
+    starts_on: march(15),
+    walk: riverside + doors(:water, 1, count).addresses(),
+    new_houses: if is_added { houses } else { none },
+  })
+
+  if twice_on is some(day) {
+    walk = opening_walk(:minster) + houses.addresses()
+    db.add_edition(:minster, Edition {
+      move_id: "n",
+      starts_on: march(day),
+      walk,
+      new_houses: houses,
+    })
+  }
+
+  expect db.do_editions_cover_town() == (count == 2 and is_added and twice_on is none)
+}
+
 test "a frame may be full, but no fuller" {
   var db = State {}
   count = each(14, 15)

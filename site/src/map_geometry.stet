@@ -5,6 +5,7 @@ import ./figure { Point, point }
 
 // How far a house stands from the middle of its street.
 const setback = 17.0
+const second_row_setback = 32.0
 
 pub fn junction_point(junction: Junction) -> Point { point(junction.x, junction.y) }
 
@@ -22,10 +23,17 @@ pub fn spot_point(spot: Spot) -> Point {
   junction_point(spot.street.start).moved(x * share, y * share)
 }
 
+// New houses stand behind the original ones, if the street has any.
+fn setback_of(address: Address) -> F64 {
+  if address.is_new() and address.street.doors > 0 { second_row_setback } else { setback }
+}
+
+pub fn door_point(address: Address) -> Point { beside_street(address, setback_of(address)) }
+
 // Odd numbers are on the left, going up the street.
-pub fn door_point(address: Address) -> Point {
+fn beside_street(address: Address, distance: F64) -> Point {
   Point { x, y } = span(address.street)
-  scale = (if address.number % 2 == 1 { setback } else { -setback }) / (x * x + y * y).sqrt()
+  scale = (if address.number % 2 == 1 { distance } else { -distance }) / (x * x + y * y).sqrt()
   spot_point(paths.spot_of(address)).moved(y * scale, -x * scale)
 }
 
@@ -54,6 +62,5 @@ pub fn trail(addresses: [Address]) -> List<Point> {
 pub fn leader_from(address: Address?) -> List<Point> {
   office = spot_point(paths.office)
   house = address else return [office, office.moved(-38.0, 44.0)]
-  (road, door) = (spot_point(paths.spot_of(house)), door_point(house))
-  [door, door.moved((door.x - road.x) * 1.7, (door.y - road.y) * 1.7)]
+  [door_point(house), beside_street(house, setback_of(house) + 1.7 * setback)]
 }
