@@ -2,9 +2,10 @@
 import ./town { Address, Stretch }
 import ./walk { Walk }
 
+// New houses come from no round, so their `giver` is a walk of just those houses.
 pub data Walks { giver: Walk, receiver: Walk }
 
-// How high the two frames are.
+// How high the two frames are. For new houses, `giver` is 0.
 pub data Shelves { giver: Int, receiver: Int }
 
 // Where a stretch goes in the receiver's walk. With no `after` it comes first, and if it

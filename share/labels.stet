@@ -6,7 +6,8 @@ import ./handover { Placement, Walks }
 import ./town { Address, Stretch }
 
 // In the order that they're done: the receiver's labels shift along to open a gap, the stretch's
-// labels are carried over, and the giver's shift back to close the gap that's left.
+// labels are carried over, and the giver's shift back to close the gap that's left. New houses'
+// labels are carried over from a pile that's written for them, so there's no gap to close.
 pub type Operation = open_gap | carry_over | close_gap
 
 // `from` and `to` are slots.

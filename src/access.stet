@@ -13,10 +13,15 @@ fn role_of(user: User) -> Role { roles.with_rank(user.role) }
 
 pub fn walks(db: State, user: User, round: Round) -> Bool { db.carrier_id(round) == user.id }
 
-pub fn check_walks(db: State, user: User, round: Round) {
-  if not walks(db, user, round) {
-    fail calls.forbidden("Only {round.title()}'s carrier can hand over its addresses.")
-  }
+// Whether they're the one to ask for a stretch from that round, or with no round, for new houses.
+fn asks_for(db: State, user: User, from: Round?) -> Bool {
+  if from is some(round) { walks(db, user, round) } else { role_of(user) is :admin }
+}
+
+pub fn check_may_ask(db: State, user: User, from: Round?) {
+  if asks_for(db, user, from) { return }
+  round = from else fail calls.forbidden("Only an admin can ask for new houses.")
+  fail calls.forbidden("Only {round.title()}'s carrier can hand over its addresses.")
 }
 
 pub fn may_record_shelves(user: User) -> Bool { role_of(user) is :sorting_lead }
@@ -32,11 +37,12 @@ pub fn check_may_record_shelves(user: User) {
 fn readable(db: State, user: User, stored: Private<Move>) -> Move? {
   // A carrier is only given a request that touches one of their rounds.
   claim if result is some(shown) and user.role == Role.carrier.rank() {
-    db.carriers.row(shown.from.number) == user.id or db.carriers.row(shown.to.number) == user.id
+    (shown.from is some(from) and db.carriers.row(from.number) == user.id)
+      or db.carriers.row(shown.to.number) == user.id
   }
 
   saved = try stored.read(private_rows.read_as(stored.owner))
-  is_involved = walks(db, user, saved.from) or walks(db, user, saved.to)
+  is_involved = (saved.from is some(from) and walks(db, user, from)) or walks(db, user, saved.to)
   if is_involved or role_of(user) is not :carrier { saved } else { none }
 }
 
@@ -99,6 +105,14 @@ pub fn may(db: State, user: User, saved: Move, action: Action) -> Bool {
     result
   }
 
+  // Any admin can withdraw a request for new houses.
+  claim if saved.status is :signing | :sent_back
+      and action is :withdraw
+      and saved.from is none
+      and user.role == Role.admin.rank() {
+    result
+  }
+
   refusal(db, user, saved, action) is none
 }
 
@@ -120,21 +134,28 @@ fn refusal(db: State, user: User, saved: Move, action: Action) -> Text? {
     return "This request has already been approved."
   }
 
-  is_giver = walks(db, user, saved.from)
+  is_giver = asks_for(db, user, saved.from)
   match action {
     :revise if is_giver and saved.author_id == user.id => none
-    :revise => "Only the carrier who made this request can change it."
+    :revise => "Only the {authors_job(saved)} who made this request can change it."
     :withdraw if is_giver or role_of(user) is :supervisor => none
-    :withdraw => "Only {saved.from.title()}'s carrier or a supervisor can withdraw this request."
+    :withdraw if saved.from is some(from) =>
+      "Only {from.title()}'s carrier or a supervisor can withdraw this request."
+    :withdraw => "Only an admin or a supervisor can withdraw this request."
     :sign(step) => signing_refusal(db, user, saved, step)
     :send_back => signing_refusal(db, user, saved, saved.turn())
     :record_labels => labels_refusal(user, saved)
   }
 }
 
+fn authors_job(saved: Move) -> Text {
+  if saved.from is none { "admin" } else { "carrier" }
+}
+
 fn signing_refusal(db: State, user: User, saved: Move, step: Step?) -> Text? {
   if saved.author_id == user.id { return "You can't sign or send back your own request." }
-  turn = saved.turn() else return "This request has been sent back to the carrier who made it."
+  turn = saved.turn()
+    else return "This request has been sent back to the {authors_job(saved)} who made it."
   if saved.is_signed_by(user.id) { return "You've already signed this request." }
 
   has_the_job = match turn {

@@ -52,15 +52,13 @@ pub proof fn new_office_is_valid() { claim State {}.is_valid() }
 
 // ## Lemmas
 
-proof fn giver_has_each_once(db: State, request: Move) {
-  require db.is_valid(), db.starts_last(request.from, request)
-  require db.can_spare(request.from, request.proposal.stretch)
-  claim handover.has_each_once(db.final_walk(request.from), request.proposal.stretch)
+proof fn giver_has_each_once(db: State, request: Move, from: Round) {
+  require db.is_valid(), db.starts_last(from, request)
+  require db.can_spare(from, request.proposal.stretch)
+  claim handover.has_each_once(db.final_walk(from), request.proposal.stretch)
 
   day = request.proposal.starts_on
-  prove every address: Address {
-    walk_in(db.editions, request.from, day).count_of(address) <= 1
-  } by {
+  prove every address: Address { walk_in(db.editions, from, day).count_of(address) <= 1 } by {
     prove deliveries(db.editions, address, day) <= 1
   }
 }

@@ -30,9 +30,9 @@ pub spec fn can_be_made(db: State, saved: Move, today: Date) -> Bool {
   Proposal { stretch, starts_on, .. } = saved.proposal
   today < starts_on
     and time.days_between(today, starts_on) <= 90
-    and db.starts_last(saved.from, saved)
+    and (saved.from is not some(from) or db.starts_last(from, saved))
     and db.starts_last(saved.to, saved)
-    and db.can_spare(saved.from, stretch)
+    and db.can_supply(saved.from, stretch)
     and if saved.placement is some(placement) {
       placement.position_in(db.final_walk(saved.to)) is not none and db.has_room(saved.to, stretch)
     }
@@ -40,29 +40,29 @@ pub spec fn can_be_made(db: State, saved: Move, today: Date) -> Bool {
 
 // A round's moves start in the order that they're approved, so that the slot numbers in
 // instructions that have been issued stay right.
-pub fn earliest_start(db: State, from: Round, to: Round, today: Date) -> Date {
+pub fn earliest_start(db: State, from: Round?, to: Round, today: Date) -> Date {
   tomorrow = calendar.days_after(today, 1)
   max(tomorrow, max(last_start(db, from) else tomorrow, last_start(db, to) else tomorrow))
 }
 
-fn last_start(db: State, round: Round) -> Date? { db.editions_of(round).last()?.starts_on }
+fn last_start(db: State, round: Round?) -> Date? { db.editions_of(try round).last()?.starts_on }
 
 // Whether `other` is being signed, and would need a new date only because `saved` was approved.
 pub fn would_block(db: State, saved: Move, other: Move, today: Date) -> Bool {
-  rounds = [saved.from, saved.to]
   other.status is :signing
-    and (rounds.has(other.from) or rounds.has(other.to))
+    and Round.all.any(round => saved.touches(round) and other.touches(round))
     and earliest_start(db, other.from, other.to, today)
       <= other.proposal.starts_on
       < saved.proposal.starts_on
 }
 
-pub fn date_problem(db: State, from: Round, to: Round, starts_on: Date, today: Date) -> Text? {
+pub fn date_problem(db: State, from: Round?, to: Round, starts_on: Date, today: Date) -> Text? {
   earliest = earliest_start(db, from, to, today)
   if starts_on <= today {
     "The start date has to be after today."
   } else if starts_on < earliest {
-    "An approved move changes one of these rounds on {calendar.in_words(earliest)}, so this one can't start before then."
+    changed = if from is none { to.title() } else { "one of these rounds" }
+    "An approved move changes {changed} on {calendar.in_words(earliest)}, so this one can't start before then."
   } else if time.days_between(today, starts_on) > most_days_ahead {
     "The start date has to be within {most_days_ahead} days."
   } else {
@@ -70,16 +70,32 @@ pub fn date_problem(db: State, from: Round, to: Round, starts_on: Date, today: D
   }
 }
 
-pub fn stretch_problem(db: State, from: Round, stretch: Stretch) -> Text? {
-  giver = db.final_walk(from)
+pub fn stretch_problem(db: State, from: Round?, stretch: Stretch) -> Text? {
+  round = from else return already_an_address(try db.first_taken(stretch))
+  giver = db.final_walk(round)
   if giver.all(address => stretch.has(address)) {
-    return "That would leave {from.title()} with no addresses."
+    return "That would leave {round.title()} with no addresses."
   }
 
-  stray_address(giver, from, stretch)
+  stray_address(giver, round, stretch)
 }
 
-pub fn stray_address(own: [Address], round: Round, stretch: Stretch) -> Text? {
+// What's wrong with the stretch that anyone could tell from the rounds, whatever requests there
+// are.
+pub fn plain_problem(db: State, from: Round?, stretch: Stretch, today: Date) -> Text? {
+  if from is some(round) {
+    return stray_address(db.walk_on(round, today) + db.final_walk(round), round, stretch)
+  }
+
+  built = db.new_houses(today)
+  already_an_address(
+    try stretch.addresses().first_where(door => not door.is_new() or built.has(door))
+  )
+}
+
+fn already_an_address(door: Address) -> Text { "{door.title()} is already an address." }
+
+fn stray_address(own: [Address], round: Round, stretch: Stretch) -> Text? {
   stray = try stretch.addresses().first_where(address => not own.has(address))
   "{stray.title()} isn't on {round.title()}."
 }

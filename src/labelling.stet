@@ -60,7 +60,7 @@ fn is_near(saved: Move, today: Date) -> Bool {
 
 // A move between the same two rounds comes twice.
 fn approved_before(db: State, id: Str, saved: Move) -> List<Text> {
-  db.moves_before(saved.from, id) + db.moves_before(saved.to, id)
+  (saved.from.map(from => db.moves_before(from, id)) else []) + db.moves_before(saved.to, id)
 }
 
 // To a carrier, a move that they may not see is like one that's done.

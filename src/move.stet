@@ -1,5 +1,5 @@
-// A request to move a stretch between two rounds, as it's saved, and what each action does to it.
-// access.stet says who may take those actions, and when.
+// A request to move a stretch onto a round, as it's saved, and what each action does to it. The
+// stretch is another round's, or is of new houses. access.stet says who may take each action.
 import time { Date }
 import ../share/handover { Placement }
 import ../share/round { Round }
@@ -32,7 +32,7 @@ pub data Event { user_id: Text, at: Moment, deed: Deed }
 
 pub data Move {
   author_id: Text,
-  from: Round,
+  from: Round?,  // This is none for new houses.
   to: Round,
   proposal: Proposal,
   status: Status = :signing,
@@ -45,7 +45,7 @@ pub data Move {
     (status is :approved) == (signatures.size == 3),
     (placement is none) == (signatures.size == 0)
 
-pub fn Move.new(author_id: Str, at: Moment, from: Round, to: Round, proposal: Proposal) -> Move {
+pub fn Move.new(author_id: Str, at: Moment, from: Round?, to: Round, proposal: Proposal) -> Move {
   Move {
     author_id,
     from,
@@ -64,6 +64,8 @@ pub fn Move.turn(self) -> Step? {
     else => :approve
   }
 }
+
+pub fn Move.touches(self, round: Round) -> Bool { @from == round or @to == round }
 
 pub fn Move.is_open(self) -> Bool { @status is :signing | :sent_back }
 

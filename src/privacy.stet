@@ -1,5 +1,5 @@
-// Proves what a carrier can't learn of a request between two other rounds, whatever stage it has
-// reached. That leaves out what an approval does to the rounds, which everyone may see. Nothing
+// Proves what a carrier can't learn of a request that touches only other rounds, whatever its
+// stage. That leaves out what an approval does to the rounds, which everyone may see. Nothing
 // calls this code, and access.tests tries the other routes.
 import server/backend { Now, User }
 import ../share/roles { Role }
@@ -18,7 +18,7 @@ fn outcome<T, E>(call: fn() -> T fails E) -> Outcome<T, E> {
 // This doesn't call access.stet, or a slip there would change the rule along with the code.
 fn is_hidden(db: State, user: User, request: Move) -> Bool {
   user.role == Role.carrier.rank()
-    and db.carriers.get(request.from.number) != user.id
+    and (request.from is not some(from) or db.carriers.get(from.number) != user.id)
     and db.carriers.get(request.to.number) != user.id
 }
 

@@ -20,17 +20,17 @@ pub data Hold { key id: Text, stretch: Stretch }
 
 pub data Receiver { side: Side, walk: Walk, shelves: Int, earliest_start: Date, can_receive: Bool }
 
-// What a round's carrier has to choose from. The walks include every approved move.
+// What a request's author has to choose from. The walks include every approved move.
 pub data Choices {
-  from: Round,
-  walk: Walk,
+  from: Round?,
+  walk: Walk,  // This is empty for new houses.
   holds: List<Hold>,
   receivers: List<Receiver>,
   latest_start: Date,
 }
 
 export query choices(user: User, db: State, now: Now, from: Round) -> Choices {
-  access.check_walks(db, user, from)
+  access.check_may_ask(db, user, from)
   choices_for(db, user, from, calendar.today(now))
 }
 
@@ -41,7 +41,7 @@ export query choices_to_revise(user: User, db: State, now: Now, id: Text) -> Cho
   found
 }
 
-fn choices_for(db: State, user: User, from: Round, today: Date) -> Choices {
+fn choices_for(db: State, user: User, from: Round?, today: Date) -> Choices {
   holds = visible_holds(db, user, today)
   receivers = Round.all.map(to => Receiver {
     side: requests.side_of(db, to),
@@ -52,7 +52,13 @@ fn choices_for(db: State, user: User, from: Round, today: Date) -> Choices {
   })
 
   latest_start = calendar.days_after(today, feasibility.most_days_ahead)
-  Choices { from, walk: db.final_walk(from), holds, receivers, latest_start }
+  Choices {
+    from,
+    walk: from.map(round => db.final_walk(round)) else [],
+    holds,
+    receivers,
+    latest_start,
+  }
 }
 
 fn visible_holds(db: State, user: User, today: Date) -> List<Hold> {
@@ -79,7 +85,28 @@ export mutation propose(
   to: Round,
   proposal: Proposal,
 ) -> Text {
-  access.check_walks(db, user, from)
+  add_request(edit db, user, now, from, to, proposal)
+}
+
+export mutation propose_houses(
+  user: User,
+  edit db: State,
+  now: Now,
+  to: Round,
+  proposal: Proposal,
+) -> Text {
+  add_request(edit db, user, now, none, to, proposal)
+}
+
+fn add_request(
+  edit db: State,
+  user: User,
+  now: Moment,
+  from: Round?,
+  to: Round,
+  proposal: Proposal,
+) -> Text {
+  access.check_may_ask(db, user, from)
   if receiver_problem(db, user, to) is some(reason) { fail calls.invalid(reason) }
 
   id = next_id(db, from, to)
@@ -109,14 +136,15 @@ export mutation revise(
   revised.proposal
 }
 
-// The third request from Round 2 to Round 4 is "2-4-03". One counter for the whole office would
-// tell a carrier how many requests the others had made.
-fn next_id(db: State, from: Round, to: Round) -> Text {
+// The third request from Round 2 to Round 4 is "2-4-03", and for new houses on Round 4, "N-4-03".
+// One counter for the whole office would tell a carrier how many requests the others had made.
+fn next_id(db: State, from: Round?, to: Round) -> Text {
   claim not db.moves.has(result)
 
+  source = if from is some(round) { "{round.number}" } else { "N" }
   var count = 1
   loop {
-    id = "{from.number}-{to.number}-{count.zero_pad(2)}"
+    id = "{source}-{to.number}-{count.zero_pad(2)}"
     if not db.moves.has(id) { return id }
     count += 1
   }
@@ -124,7 +152,7 @@ fn next_id(db: State, from: Round, to: Round) -> Text {
 
 fn check_can_be_asked(db: State, user: User, id: Str, asked: Move, today: Date) {
   claim if succeeds { db.is_free(id, asked.proposal.stretch, today) }
-  claim if succeeds { db.can_spare(asked.from, asked.proposal.stretch) }
+  claim if succeeds { db.can_supply(asked.from, asked.proposal.stretch) }
 
   // A move that can be made, and overlaps no other, isn't refused.
   claim if feasibility.can_be_made(db, asked, today)
@@ -135,15 +163,16 @@ fn check_can_be_asked(db: State, user: User, id: Str, asked: Move, today: Date) 
   Proposal { stretch, starts_on, .. } = asked.proposal
 
   // This comes first, so that asking for someone else's addresses doesn't reveal their requests.
-  own = db.walk_on(asked.from, today) + db.final_walk(asked.from)
-  if feasibility.stray_address(own, asked.from, stretch) is some(reason) {
+  if feasibility.plain_problem(db, asked.from, stretch, today) is some(reason) {
     fail calls.invalid(reason)
   }
 
   if not db.is_free(id, stretch, today) {
     other = visible_holds(db, user, today)
         .first_where(it => it.id != id and it.stretch.overlaps(stretch))
-      else panic("a round's addresses are only held while a move of its own is unfinished")
+      else panic(
+        "a round's addresses are only held while a move of its own is unfinished, and an admin sees every move"
+      )
     fail calls.invalid(
       "Some of those addresses are in request {other.id}, which isn't finished. Nothing has been changed."
     )

@@ -19,12 +19,12 @@ import ./state { State }
 
 pub type Deed = move.Deed
 
-// One of a request's two rounds, and the name of whoever walks it now.
+// One of a request's rounds, and the name of whoever walks it now.
 pub data Side { round: Round, carrier: Text? }
 
 pub data Summary {
   key id: Text,
-  giver: Side,
+  giver: Side?,  // This is none for new houses.
   receiver: Side,
   proposal: Proposal,
   stage: Stage,
@@ -45,7 +45,7 @@ pub data HistoryLine { name: Text, at: Moment, deed: Deed }
 // Another request, which would need a new date if this one were approved.
 pub data Blocked { key id: Text, stretch: Stretch, starts_on: Date, signatures: Int }
 
-// An approval leaves both rounds with no move before its date. `blocked` is soonest first.
+// An approval leaves its rounds with no move before its date. `blocked` is soonest first.
 pub data Warning { blocked: List<Blocked> }
 
 pub data Sheet {
@@ -77,7 +77,11 @@ export query list(user: User, db: State, now: Now) -> List<Summary> {
 export query sheet(user: User, db: State, now: Now, id: Text) -> Sheet {
   today = calendar.today(now)
   saved = access.visible_move(db, user, id)
-  before = Walks { giver: db.walk_before(saved.from, id), receiver: db.walk_before(saved.to, id) }
+  before = Walks {
+    giver: saved.from.map(from => db.walk_before(from, id)) else saved.proposal.stretch.addresses(),
+    receiver: db.walk_before(saved.to, id),
+  }
+
   is_placed = saved.placement?.position_in(before.receiver) is not none
   Sheet {
     summary: summary_of(db, user, id, saved, today),
@@ -85,7 +89,7 @@ export query sheet(user: User, db: State, now: Now, id: Text) -> Sheet {
     author: account.name_of(db, saved.author_id),
     before: if saved.status is :withdrawn { none } else { before },
     shelves: Shelves {
-      giver: db.shelves_for(saved.from, id),
+      giver: saved.from.map(from => db.shelves_for(from, id)) else 0,
       receiver: db.shelves_for(saved.to, id),
     },
     placement: if is_placed { saved.placement } else { none },
@@ -134,7 +138,8 @@ fn labels_obstacle_for(db: State, user: User, id: Str, saved: Move, today: Date)
 }
 
 pub fn version_of(db: State, id: Str, saved: Move) -> Version {
-  walks = "{outline(db.final_walk(saved.from))}; {outline(db.final_walk(saved.to))}"
+  giver = saved.from.map(from => db.final_walk(from)) else []
+  walks = "{outline(giver)}; {outline(db.final_walk(saved.to))}"
   Version { id, events: saved.history.size, walks }
 }
 
@@ -148,7 +153,7 @@ fn summary_of(db: State, user: User, id: Str, saved: Move, today: Date) -> Summa
   stage = stage_of(db, saved, today)
   Summary {
     id,
-    giver: side_of(db, saved.from),
+    giver: saved.from.map(from => side_of(db, from)),
     receiver: side_of(db, saved.to),
     proposal: saved.proposal,
     stage,

@@ -14,11 +14,17 @@ fn State.all_changed_moves(self, before: State, is_allowed: fn(Text, Move?, Move
 }
 
 fn is_authors_work(db: State, actor: Actor, was: Move?, now: Move) -> Bool {
-  is_author = now.author_id == actor.id and db.carrier_id(now.from) == actor.id
+  is_author = now.author_id == actor.id and is_giver(db, actor, now)
   earlier = was else return is_author
   is_sent_again = earlier.status is :sent_back and now.status is :signing
   (earlier.author_id, earlier.from, earlier.to) == (now.author_id, now.from, now.to)
     and (is_author or (earlier.proposal == now.proposal and not is_sent_again))
+}
+
+// A stretch is given by its round's carrier, and new houses by an admin.
+fn is_giver(db: State, actor: Actor, request: Move) -> Bool {
+  from = request.from else return roles.with_rank(actor.rank) is :admin
+  db.carrier_id(from) == actor.id
 }
 
 // The terms are what people sign for, which is all of a proposal but its note.
@@ -28,8 +34,18 @@ fn has_same_terms(was: Move, now: Move) -> Bool {
 
 // Otherwise a carrier could tie up a colleague's street, in a request that the colleague can't see.
 fn is_own_stretch(db: State, was: Move?, now: Move) -> Bool {
-  (stretch, own) = (now.proposal.stretch, db.final_walk(now.from))
+  from = now.from else return true
+  (stretch, own) = (now.proposal.stretch, db.final_walk(from))
   was?.proposal.stretch == stretch or stretch.addresses().all(door => own.has(door))
+}
+
+// This is tested when the numbers are asked for, and again when they're approved.
+fn is_added_once(db: State, was: Move?, now: Move) -> Bool {
+  stretch = now.proposal.stretch
+  is_approval = now.status is :approved and was?.status != :approved
+  now.from is not none
+    or (was?.proposal.stretch == stretch and not is_approval)
+    or db.first_taken(stretch) is none
 }
 
 fn is_unsigned_if_changed(was: Move?, now: Move) -> Bool {
@@ -80,7 +96,7 @@ fn is_stopped_rightly(db: State, actor: Actor, was: Move?, now: Move) -> Bool {
     :sent_back => is_actors_turn(db, actor, earlier)
       and now.history.last()?.deed is some(:sent_back(reason))
       and writing.is_readable(reason)
-    :withdrawn => db.carrier_id(now.from) == actor.id or roles.with_rank(actor.rank) is :supervisor
+    :withdrawn => is_giver(db, actor, now) or roles.with_rank(actor.rank) is :supervisor
     :signing | :approved => true
   }
 }
@@ -143,7 +159,7 @@ fn are_labels_in_time(db: State, id: Str, was: Move?, now: Move, today: Date) ->
 // is public for claims. It reads hidden requests, so it mustn't decide what a carrier is shown.
 pub fn State.are_labels_due(self, id: Str, request: Move, today: Date) -> Bool {
   time.days_between(today, request.proposal.starts_on) <= 3
-    and is_frame_ready(self, request.from, id)
+    and (request.from is not some(from) or is_frame_ready(self, from, id))
     and is_frame_ready(self, request.to, id)
 }
 
@@ -185,12 +201,12 @@ fn is_signed_with_room(db: State, was: Move?, now: Move) -> Bool {
   db.final_walk(now.to).size + last - first + 1 <= frame.capacity(db.shelves_of(now.to))
 }
 
-// Every door of the stretch leaves the giver's walk, and joins the receiver's at the chosen place.
+// Every door of the stretch leaves the giver's walk, if there's one, and joins the receiver's at
+// the chosen place.
 fn is_carried_out(before: State, after: State, id: Str, approved: Move) -> Bool {
-  Move { from, to, .. } = approved
   Proposal { stretch, starts_on, .. } = approved.proposal
   placement = approved.placement else return false
-  (giver, receiver) = (before.final_walk(from), before.final_walk(to))
+  receiver = before.final_walk(approved.to)
   place = if placement.after is some(door) {
     (receiver.find(door) else return false) + 1
   } else {
@@ -198,11 +214,14 @@ fn is_carried_out(before: State, after: State, id: Str, approved: Move) -> Bool 
   }
 
   doors = stretch.walked(placement.is_reversed)
-  shorter = giver.filter(door => not stretch.has(door))
-  longer = receiver[..place] + doors + receiver[place..]
+  longer = Edition { move_id: id, starts_on, walk: receiver[..place] + doors + receiver[place..] }
+  from = approved.from
+    else return ends_with(after, approved.to, Edition { ..longer, new_houses: stretch })
+  giver = before.final_walk(from)
+  shorter = Edition { move_id: id, starts_on, walk: giver.filter(door => not stretch.has(door)) }
   doors.all(door => giver.has(door))
-    and ends_with(after, from, Edition { move_id: id, starts_on, walk: shorter })
-    and ends_with(after, to, Edition { move_id: id, starts_on, walk: longer })
+    and ends_with(after, from, shorter)
+    and ends_with(after, approved.to, longer)
 }
 
 // The round's last edition is this one, with the shelves that the frame has now.
@@ -225,7 +244,7 @@ fn is_approved_edition(
   approved = opened(after.moves.get(move_id) else return false)
   pending.status is :signing
     and approved.status is :approved
-    and (approved.from.number == round_number or approved.to.number == round_number)
+    and (approved.from?.number == round_number or approved.to.number == round_number)
     and starts_on > today
     and starts_on >= (was.last()?.starts_on else starts_on)
 }

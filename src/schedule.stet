@@ -25,6 +25,21 @@ pub fn State.walk_before(self, round: Round, move_id: Str) -> Walk {
   edition.final_walk(round, editions[..count])
 }
 
+// The new houses that are on a round that day, or with no day, once every approved one has started.
+pub fn State.new_houses(self, day: Date?) -> List<Address> {
+  Round.all
+    .flat_map(round => if day is some(date) { @walk_on(round, date) } else { @final_walk(round) })
+    .filter(address => address.is_new())
+}
+
+// The stretch's first number that's an address already, or has been approved as one.
+pub fn State.first_taken(self, stretch: Stretch) -> Address? {
+  claim (result is none) == @is_unbuilt(stretch)
+
+  added = Round.all.flat_map(round => @editions_of(round).filter_map(it => it.new_houses))
+  stretch.addresses().first_where(door => not door.is_new() or added.any(it => it.has(door)))
+}
+
 // The ids of the round's moves that were approved before this one. Some may be hidden from a user.
 pub fn State.moves_before(self, round: Round, move_id: Str) -> List<Text> {
   ids = @editions_of(round).map(it => it.move_id)
@@ -57,10 +72,24 @@ fn State.do_editions_fit(self) -> Bool {
   })
 }
 
-// Adds the move to both of its rounds, from its start date.
+// Adds the move to its rounds, from its start date.
 pub fn State.carry_out(edit self, id: Str, approved: Move) {
-  proved require @starts_last(approved.from, approved) and @starts_last(approved.to, approved)
-  proved require @can_spare(approved.from, approved.proposal.stretch)
+  proved require @starts_last(approved.to, approved)
+  proved require if approved.from is some(from) { @starts_last(from, approved) }
+  proved require @can_supply(approved.from, approved.proposal.stretch)
+  proved require @has_room(approved.to, approved.proposal.stretch)
+
+  if approved.from is some(from) {
+    @pass_stretch(id, approved, from)
+  } else {
+    @add_houses(id, approved)
+  }
+}
+
+fn State.pass_stretch(edit self, id: Str, approved: Move, from: Round) {
+  proved require approved.from == from
+  proved require @starts_last(from, approved) and @starts_last(approved.to, approved)
+  proved require @can_spare(from, approved.proposal.stretch)
   proved require @has_room(approved.to, approved.proposal.stretch)
 
   claim if old @is_valid() { @is_valid() }
@@ -68,15 +97,15 @@ pub fn State.carry_out(edit self, id: Str, approved: Move) {
   // On any day, the two rounds have the same addresses between them as they would have had.
   claim every day: Date {
     is_permutation(
-      @walk_on(approved.from, day) + @walk_on(approved.to, day),
-      old @walk_on(approved.from, day) + old @walk_on(approved.to, day),
+      @walk_on(from, day) + @walk_on(approved.to, day),
+      old @walk_on(from, day) + old @walk_on(approved.to, day),
     )
   }
 
   // No other round changes, and nor does any earlier day.
   claim every round: Round {
     every day: Date {
-      if day < approved.proposal.starts_on or (round != approved.from and round != approved.to) {
+      if day < approved.proposal.starts_on or (round != from and round != approved.to) {
         @walk_on(round, day) == old @walk_on(round, day)
       }
     }
@@ -84,10 +113,10 @@ pub fn State.carry_out(edit self, id: Str, approved: Move) {
 
   // Each of the two rounds gains one edition, which is this move's, and nothing else changes.
   claim if old @is_valid() { is_carried_out(old self, self, id, approved) }
-  claim has_gained(old self, self, approved.from, id, approved)
+  claim has_gained(old self, self, from, id, approved)
   claim has_gained(old self, self, approved.to, id, approved)
   claim every number: Int {
-    if number != approved.from.number and number != approved.to.number {
+    if number != from.number and number != approved.to.number {
       identical(@editions.row(number), old @editions.row(number))
     }
   }
@@ -95,11 +124,11 @@ pub fn State.carry_out(edit self, id: Str, approved: Move) {
   claim identical(self, State { ..old self, editions: @editions })
   claim @editions.has_same_origin(old @editions)  // so that `all_changes` can compare them
 
-  Move { from, to, proposal, .. } = approved
+  Move { to, proposal, .. } = approved
   placement = approved.placement else panic("the first signature came with a place")
   walks = handover.hand_over(@final_walks(from, to), proposal.stretch, placement)
   prove if @is_valid() { handover.has_each_once(@final_walk(from), proposal.stretch) } by {
-    giver_has_each_once(self, approved)
+    giver_has_each_once(self, approved, from)
   }
 
   @add_edition(from, @edition_for(from, id, approved, walks.giver))
@@ -114,12 +143,48 @@ pub fn State.carry_out(edit self, id: Str, approved: Move) {
   }
 }
 
+fn State.add_houses(edit self, id: Str, approved: Move) {
+  proved require approved.from is none and @starts_last(approved.to, approved)
+  proved require @is_unbuilt(approved.proposal.stretch)
+  proved require @has_room(approved.to, approved.proposal.stretch)
+
+  claim if old @is_valid() { @is_valid() }
+
+  // Each house is on no round before the start date, and on exactly one from then on.
+  claim if old @is_valid() {
+    every day: Date {
+      every address: Address {
+        if approved.proposal.stretch.has(address) {
+          deliveries(@editions, address, day) == Int(day >= approved.proposal.starts_on)
+        }
+      }
+    }
+  }
+
+  // The round gains one edition, which is this request's, and nothing else changes.
+  claim is_carried_out(old self, self, id, approved)
+  claim has_gained(old self, self, approved.to, id, approved)
+  claim every number: Int {
+    if number != approved.to.number { identical(@editions.row(number), old @editions.row(number)) }
+  }
+
+  claim identical(self, State { ..old self, editions: @editions })
+  claim @editions.has_same_origin(old @editions)
+
+  Move { to, proposal, .. } = approved
+  placement = approved.placement else panic("the first signature came with a place")
+  walks = Walks { giver: proposal.stretch.addresses(), receiver: @final_walk(to) }
+  longer = handover.hand_over(walks, proposal.stretch, placement).receiver
+  @add_edition(to, @edition_for(to, id, approved, longer))
+}
+
 fn State.edition_for(self, round: Round, id: Str, approved: Move, walk: Walk) -> Edition {
   Edition {
     move_id: id,
     starts_on: approved.proposal.starts_on,
     walk,
     added_shelves: @fittings_of(round).size,
+    new_houses: if approved.from is none { approved.proposal.stretch } else { none },
   }
 }
 
@@ -135,6 +200,21 @@ spec fn has_gained(before: State, after: State, round: Round, id: Str, approved:
 // No move that's already approved for the round starts after this one.
 pub spec fn State.starts_last(self, round: Round, request: Move) -> Bool {
   if @editions_of(round).last() is some(latest) { latest.starts_on <= request.proposal.starts_on }
+}
+
+pub spec fn State.can_supply(self, from: Round?, stretch: Stretch) -> Bool {
+  if from is some(round) { @can_spare(round, stretch) } else { @is_unbuilt(stretch) }
+}
+
+// None of its numbers is an address on any day.
+pub spec fn State.is_unbuilt(self, stretch: Stretch) -> Bool {
+  every address: Address {
+    if stretch.has(address) {
+      address.is_new() and every round: Round {
+        every it in @editions_of(round) { not it.adds(address) }
+      }
+    }
+  }
 }
 
 // The round has every address of the stretch, and at least one more.

@@ -79,7 +79,7 @@ pub State is saved_state.Stored {
     today = calendar.today(tx.now)
 
     kept_authors = tx.keeps_rule(
-      "only a round's carrier makes or changes a request for it",
+      "only a round's carrier makes or changes a request for it, and only an admin one for new houses",
       after.all_changed_moves(before, (_, was, now) => is_authors_work(before, actor, was, now)),
     )
     proved require kept_authors
@@ -89,6 +89,12 @@ pub State is saved_state.Stored {
       after.all_changed_moves(before, (_, was, now) => is_own_stretch(before, was, now)),
     )
     proved require kept_own
+
+    kept_new = tx.keeps_rule(
+      "an address is added only once",
+      after.all_changed_moves(before, (_, was, now) => is_added_once(before, was, now)),
+    )
+    proved require kept_new
 
     kept_apart = tx.keeps_rule(
       "a request doesn't overlap another unfinished move",

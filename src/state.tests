@@ -466,3 +466,81 @@ test "an approval isn't saved on top of rows that have lost an address, or overf
 
   expect broken.contains(rule)
 }
+
+// ## New houses
+
+// The admin's request for 1–8 Water Lane on Riverside, with its first few signatures.
+fn new_houses(signatures: Int, stretch: Stretch = doors(:water, 1, 8)) -> Move {
+  var request = Move("admin", at, none, :riverside, Proposal { ..mill_lane(), stretch })
+  for name in ["tom", "lena", "sam"][..signatures] { request = signed_next(request, name) }
+  request
+}
+
+test "only an admin asks for new houses, and only that admin changes the request" {
+  name = each(everyone)
+  own = Move(name, at, none, :riverside, new_houses(0).proposal)
+  expect (saving(name, none, own) == "") == (name == "admin")
+
+  role = each(Role.all)
+  changed = new_houses(1).revised(at, Proposal { ..own.proposal, note: "Plot 4" })
+  broken = saving(name, new_houses(1), changed, role: role)
+  expect if name == "admin" and role is :admin {
+    broken == ""
+  } else {
+    broken.contains("only an admin")
+  }
+}
+
+test "only an admin or a supervisor withdraws a request for new houses" {
+  (was, name) = (new_houses(1), each(everyone))
+  expect (saving(name, was, was.withdrawn(name, at)) == "") == (name == "admin" or name == "sam")
+}
+
+test "an address isn't asked for or approved as a new house" {
+  var before = office_with(none)
+  before.carry_out("old", new_houses(3, doors(:russet, 17, 18)))
+  (first, is_taken) = each((16, true), (18, true), (19, false))
+  stretch = doors(:russet, first, first)
+  asked = broken_rule(before, "admin", :admin, db => db.save_move("m", new_houses(0, stretch)))
+
+  before.save_move("m", new_houses(2, stretch))
+  approved = broken_rule(before, "sam", :supervisor, db => {
+    db.save_move("m", new_houses(3, stretch))
+    db.carry_out("m", new_houses(3, stretch))
+  })
+
+  for broken in [asked, approved] {
+    expect if is_taken { broken.contains("added only once") } else { broken == "" }
+  }
+}
+
+test "an approval adds just the houses that were signed for, and a move adds none" {
+  var right = State {}
+  right.carry_out("m", new_houses(3))
+  edition = copy right.editions_of(:riverside)[0]
+  for saved in [
+    copy edition,
+    Edition { ..edition, new_houses: none },
+    Edition { ..edition, new_houses: doors(:water, 1, 9) },
+    Edition { ..edition, walk: edition.walk.reversed() },
+    Edition { ..edition, starts_on: march(16) },
+    Edition { ..edition, added_shelves: 1 },
+  ] {
+    broken = broken_rule(office_with(new_houses(2)), "sam", :supervisor, db => {
+      db.save_move("m", new_houses(3))
+      db.add_edition(:riverside, saved)
+    })
+
+    expect if saved == edition { broken == "" } else { broken.contains("as it was signed") }
+  }
+
+  with_houses = broken_rule(office_with(signed_move(2)), "sam", :supervisor, db => {
+    db.save_move("m", signed_move(3))
+    db.carry_out("m", signed_move(3))
+    db.editions.put(3, [
+      Edition { ..db.editions_of(:riverside)[0], new_houses: edition.new_houses },
+    ])
+  })
+
+  expect with_houses.contains("as it was signed")
+}

@@ -79,8 +79,11 @@ view WaitingCard(summary: Summary) {
     <span class="eyebrow">"Waiting for you · {summary.id}"</span>
     <h3>{summary.proposal.stretch.title()}</h3>
     <span>
-      <RoundTag round={summary.giver.round}/>
-      " to "
+      if summary.giver is some(giver) {
+        <RoundTag round={giver.round}/>" to "
+      } else {
+        "New houses on "
+      }
       <RoundTag round={summary.receiver.round}/>
       ", from {locale.date(summary.proposal.starts_on, :month_and_day)}"
     </span>

@@ -1,4 +1,4 @@
-// What a move would do to its two rounds, which is all that its figures draw.
+// What a move would do to its rounds, which is all that its figures draw.
 import ../../share/handover { Placement, Shelves, Walks }
 import ../../share/round { Round }
 import ../../share/town { Address, Stretch }
@@ -7,7 +7,7 @@ import ../../src/requests { Sheet }
 
 // If no place `is_chosen` yet, `placement` is the quickest one.
 pub data Effect {
-  from: Round,
+  from: Round?,  // This is none for new houses.
   to: Round,
   stretch: Stretch,
   placement: Placement,
@@ -18,7 +18,7 @@ pub data Effect {
 }
 
 pub fn Effect.new(
-  from: Round,
+  from: Round?,
   to: Round,
   stretch: Stretch,
   before: Walks,
@@ -30,6 +30,11 @@ pub fn Effect.new(
   Effect { from, to, stretch, placement, is_chosen: chosen is not none, before, after, shelves }
 }
 
+// The number of the figure that has the receiver's frame before the move. The next has it after.
+pub fn Effect.receivers_figure(self) -> Int {
+  if @from is none { 3 } else { 6 }
+}
+
 // `trial` is a place that the receiving carrier is looking at, and hasn't agreed to.
 pub fn effect_of(sheet: Sheet, trial: Placement? = none) -> Effect? {
   (summary, before) = (sheet.summary, try sheet.before)
@@ -37,7 +42,7 @@ pub fn effect_of(sheet: Sheet, trial: Placement? = none) -> Effect? {
   // Another move may have taken that place away while they looked.
   is_trying = summary.task == :sign(:agree) and trial?.position_in(before.receiver) is not none
   chosen = if is_trying { trial } else { sheet.placement }
-  (from, to) = (summary.giver.round, summary.receiver.round)
+  (from, to) = (summary.giver?.round, summary.receiver.round)
   Effect(from, to, summary.proposal.stretch, before, sheet.shelves, chosen)
 }
 

@@ -6,20 +6,22 @@ import ./effect { Effect }
 import ./figure { Figure }
 import ./frame_drawing { FrameDrawing, Label, Mark }
 
-// Both frames, before and after, as four figures that are numbered from `first`.
-pub view FrameFigures(first: Int, effect: Effect) {
-  Effect { from, to, stretch, before, after, shelves, .. } = effect
+// Each round's frame, before and after. The map and the walking times come before these figures.
+pub view FrameFigures(effect: Effect) {
+  Effect { to, stretch, before, after, shelves, .. } = effect
 
+  if effect.from is some(from) {
+    <FramePair
+      first={4}
+      round={from}
+      shelves={shelves.giver}
+      stretch={stretch}
+      before={before.giver}
+      after={after.giver}
+    />
+  }
   <FramePair
-    first={first}
-    round={from}
-    shelves={shelves.giver}
-    stretch={stretch}
-    before={before.giver}
-    after={after.giver}
-  />
-  <FramePair
-    first={first + 2}
+    first={effect.receivers_figure()}
     round={to}
     shelves={shelves.receiver}
     stretch={stretch}

@@ -3,14 +3,14 @@ import locale
 import ../../src/requests { Deed, HistoryLine }
 import ./words
 
-pub view History(lines: [HistoryLine]) {
+pub view History(lines: [HistoryLine], is_for_new_houses: Bool) {
   <section class="panel stack">
     <h2>"History"</h2>
     <ol class="list history">
       for i, line in lines.reversed() key i {
         <li>
           <div>
-            <p><b>{line.name}</b>" {describe(line.deed)}"</p>
+            <p><b>{line.name}</b>" {describe(line.deed, is_for_new_houses)}"</p>
             <small>{locale.date_time(line.at)}</small>
           </div>
         </li>
@@ -19,9 +19,10 @@ pub view History(lines: [HistoryLine]) {
   </section>
 }
 
-fn describe(deed: Deed) -> Text {
+fn describe(deed: Deed, is_for_new_houses: Bool) -> Text {
+  verb = if is_for_new_houses { "add" } else { "move" }
   match deed {
-    :proposed(asked) => "asked to move {asked.stretch.title()} from {words.day(asked.starts_on)}."
+    :proposed(asked) => "asked to {verb} {asked.stretch.title()} from {words.day(asked.starts_on)}."
     :changed(asked) => "changed it to {asked.stretch.title()} from {words.day(asked.starts_on)}, which cleared any signatures."
     :changed_note => "changed the note."
     :sent_again => "sent it again."

@@ -26,7 +26,7 @@ view LabelsScreen(id: Text) at "/requests/{id}/labels" in Shell {
   <TitleBlock sheet={@sheet}/>
   if @sheet.summary.stage.is_approved() and effect_of(@sheet) is some(approved) {
     <Procedure sheet={@sheet} effect={approved}/>
-    <FrameFigures first={4} effect={approved}/>
+    <FrameFigures effect={approved}/>
   } else {
     <p class="empty">
       "The instructions are only issued once the supervisor has approved the move."
@@ -35,27 +35,39 @@ view LabelsScreen(id: Text) at "/requests/{id}/labels" in Shell {
 }
 
 view Procedure(sheet: Sheet, effect: Effect) {
-  Effect { from, to, before, after, .. } = effect
-
   <ol class="panel procedure">
     <li>
-      <h2>"Check both frames"</h2>
+      <h2>
+        {if effect.from is none { "Check the frame" } else { "Check both frames" }}
+      </h2>
       <p>
-        "Work after the last sort before {words.day(sheet.summary.proposal.starts_on)}. {from.title()} should have {before.giver.size} labels (Fig. 4) and {to.title()} should have {before.receiver.size} (Fig. 6). If either differs from its figure, an earlier move's labels have to be done first."
+        "Work after the last sort before {words.day(sheet.summary.proposal.starts_on)}. {first_check(effect)}, an earlier move's labels have to be done first."
       </p>
       if not sheet.earlier_moves.is_empty() { <EarlierMoves ids={sheet.earlier_moves}/> }
     </li>
-    for instruction in labels.instructions(before, after) {
+    for instruction in labels.instructions(effect.before, effect.after) {
       <Operation instruction={instruction} effect={effect}/>
     }
     <li>
       <h2>"Check your work"</h2>
-      <p>
-        "{from.title()} now has {after.giver.size} labels (Fig. 5) and {to.title()} has {after.receiver.size} (Fig. 7), with no gaps."
-      </p>
+      <p>"{counts_after(effect)}, with no gaps."</p>
       <Completion sheet={sheet}/>
     </li>
   </ol>
+}
+
+fn first_check(effect: Effect) -> Text {
+  (to, count, figure) = (effect.to.title(), effect.before.receiver.size, effect.receivers_figure())
+  from = effect.from
+    else return "{to} should have {count} labels (Fig. {figure}). If it differs from its figure"
+  "{from.title()} should have {effect.before.giver.size} labels (Fig. 4) and {to} should have {count} (Fig. {figure}). If either differs from its figure"
+}
+
+fn counts_after(effect: Effect) -> Text {
+  (to, count, figure) =
+    (effect.to.title(), effect.after.receiver.size, effect.receivers_figure() + 1)
+  from = effect.from else return "{to} now has {count} labels (Fig. {figure})"
+  "{from.title()} now has {effect.after.giver.size} labels (Fig. 5) and {to} has {count} (Fig. {figure})"
 }
 
 view EarlierMoves(ids: [Text]) {
@@ -72,7 +84,8 @@ view EarlierMoves(ids: [Text]) {
 }
 
 view Operation(instruction: Instruction, effect: Effect) {
-  (giver, receiver) = (effect.from.title(), effect.to.title())
+  receiver = effect.to.title()
+  is_new = effect.from is none and instruction.operation is :carry_over
   count = instruction.labels.size.with_noun("label", "labels")
   sources = slots_name(instruction.labels.map(it => it.from).sorted())
   targets = slots_name(instruction.labels.map(it => it.to).sorted())
@@ -85,30 +98,38 @@ view Operation(instruction: Instruction, effect: Effect) {
           "Move {count} from {sources} to {targets}. Work down each column of this list, so that each goes into an empty slot."
         </p>
       }
-      :carry_over => {
+      :carry_over if effect.from is some(giver) => {
         <h2>"Carry the stretch over"</h2>
-        <p>"Move {count} from {giver}'s {sources} to {receiver}'s {targets}."</p>
+        <p>"Move {count} from {giver.title()}'s {sources} to {receiver}'s {targets}."</p>
+      }
+      :carry_over => {
+        <h2>"Write the new labels"</h2>
+        <p>"Write {count} for {receiver}'s {targets}."</p>
       }
       :close_gap => {
-        <h2>"Close the gap in {giver}'s frame"</h2>
+        giver = effect.from else panic("new houses leave no gap")
+        <h2>"Close the gap in {giver.title()}'s frame"</h2>
         <p>"Move {count} from {sources} to {targets}. Work down each column of this list."</p>
       }
     }
     <ol class="checklist {instruction.operation.name}">
-      for label in instruction.labels key label.from { <CheckLine label={label}/> }
+      for label in instruction.labels key label.from { <CheckLine label={label} is_new={is_new}/> }
     </ol>
   </li>
 }
 
 // The tick only keeps the reader's place, and isn't saved.
-view CheckLine(label: LabelMove) {
+view CheckLine(label: LabelMove, is_new: Bool) {
   var is_done = false
 
   <li>
     <label>
       <input type="checkbox" checked={edit @is_done}/>
       <span>"{label.address.title()} "</span>
-      <b>"{slot_name(label.from)} → {slot_name(label.to)}"</b>
+      <b>
+        if not is_new { "{slot_name(label.from)} → " }
+        {slot_name(label.to)}
+      </b>
     </label>
   </li>
 }

@@ -1,4 +1,5 @@
-// A move's seven figures: the map, both walking times, and both frames before and after.
+// A move's seven figures: the map, both walking times, and both frames before and after. New
+// houses have four, since they touch one round.
 import ../../share/town { Address }
 import ../../share/walk
 import ./effect { Effect }
@@ -15,7 +16,7 @@ pub view MoveFigures(effect: Effect, on.pick: Address) {
   <div class="stack">
     <MapFigure effect={effect} on.pick={on.pick(value)}/>
     <TimeFigures effect={effect}/>
-    <FrameFigures first={4} effect={effect}/>
+    <FrameFigures effect={effect}/>
   </div>
 }
 
@@ -33,11 +34,19 @@ view MapFigure(effect: Effect, on.pick: Address) {
     "{place} {words.placement(placement)}",
   ]
 
-  <Figure number={1} caption="The stretch, with {to.title()}'s new walk shaded" legend={legend}>
-    <p class="row"><RoundTag round={from}/>"hands over to"<RoundTag round={to}/></p>
-    <TownMap label="Map of both rounds" route={after.receiver} class="round-{to.number}">
+  subject = if from is none { "The new houses" } else { "The stretch" }
+  label = if from is none { "Map of {to.title()}" } else { "Map of both rounds" }
+
+  <Figure number={1} caption="{subject}, with {to.title()}'s new walk shaded" legend={legend}>
+    <p class="row">
+      if from is some(giver) { <RoundTag round={giver}/>"hands over to" } else { "New houses on" }
+      <RoundTag round={to}/>
+    </p>
+    <TownMap label={label} route={after.receiver} class="round-{to.number}">
       <OtherDoors besides={both_rounds}/>
-      <Doors class="round-{from.number}" addresses={after.giver} on.pick={on.pick(value)}/>
+      if from is some(giver) {
+        <Doors class="round-{giver.number}" addresses={after.giver} on.pick={on.pick(value)}/>
+      }
       <Doors class="round-{to.number}" addresses={before.receiver}/>
       <MovingStretch number={1} stretch={stretch}/>
       <Callout number={2} leader={map_geometry.leader_from(placement.after)}/>
@@ -51,7 +60,15 @@ view TimeFigures(effect: Effect) {
   hours = max(4, times.map(it => it.total().ceil_div(60)).max() else 0)
 
   <div class="pair">
-    <TimeFigure number={2} round={from} before={times[0]} after={times[1]} hours={hours}/>
-    <TimeFigure number={3} round={to} before={times[2]} after={times[3]} hours={hours}/>
+    if from is some(giver) {
+      <TimeFigure number={2} round={giver} before={times[0]} after={times[1]} hours={hours}/>
+    }
+    <TimeFigure
+      number={if from is none { 2 } else { 3 }}
+      round={to}
+      before={times[2]}
+      after={times[3]}
+      hours={hours}
+    />
   </div>
 }

@@ -150,9 +150,9 @@ view Preview(choices: Choices, stretch: Stretch?, receiver: Receiver?, on.choose
 
   if stretch is some(moving) and receiver is some(other) {
     <MoveFigures effect={preview(choices, moving, other)} on.pick={pick(value)}/>
-  } else {
+  } else if choices.from is some(from) {
     <Figure number={1} caption="Your round. Choose a street, or press one of its houses here.">
-      <TownMap label="Map of your round" route={choices.walk} class="round-{choices.from.number}">
+      <TownMap label="Map of your round" route={choices.walk} class="round-{from.number}">
         <OtherDoors besides={choices.walk}/>
         <Doors addresses={choices.walk} style.cursor="pointer" on.pick={pick(value)}/>
       </TownMap>

@@ -10,9 +10,13 @@ import ./title_block { SideName }
 import ./words
 
 pub fn preview(choices: Choices, stretch: Stretch, receiver: Receiver) -> Effect {
-  before = Walks { giver: choices.walk, receiver: receiver.walk }
+  before = Walks {
+    giver: if choices.from is none { stretch.addresses() } else { choices.walk },
+    receiver: receiver.walk,
+  }
+
   shelves = Shelves {
-    giver: choices.receivers[Int(choices.from)].shelves,
+    giver: choices.from.map(from => choices.receivers[Int(from)].shelves) else 0,
     receiver: receiver.shelves,
   }
 

@@ -1,4 +1,4 @@
-// One request: what it asks for, who has signed it, and what it would do to both rounds.
+// One request: what it asks for, who has signed it, and what it would do to its rounds.
 import calls
 import icons { Icon }
 import widgets/dialog
@@ -16,6 +16,7 @@ import ./words
 view RequestScreen(id: Text) at "/requests/{id}" in Shell {
   live sheet = await Server.requests.sheet(id)
   var trial: Placement? = none
+  live is_for_new_houses = @sheet.summary.giver is none
   live shown = effect_of(@sheet, @trial)
 
   <Heading eyebrow="Request {id}" title={@sheet.summary.proposal.stretch.title()}>
@@ -43,10 +44,12 @@ view RequestScreen(id: Text) at "/requests/{id}" in Shell {
           <a class="button primary" href="/requests/{id}/labels">"Label instructions"</a>
         </section>
       }
-      <History lines={@sheet.history}/>
+      <History lines={@sheet.history} is_for_new_houses={@is_for_new_houses}/>
     </div>
     if @shown is some(shown) {
       <MoveFigures effect={shown}/>
+    } else if @is_for_new_houses {
+      <p class="empty">"This request was withdrawn, so no houses are added."</p>
     } else {
       <p class="empty">"This request was withdrawn, so neither round changes."</p>
     }
@@ -66,7 +69,13 @@ view WithdrawButton(sheet: Sheet) {
   live decision = calls.deciding_on(sheet.version)
 
   fn withdraw() {
-    detail = "The addresses stay where they are, and it can't be reopened."
+    outcome = if sheet.summary.giver is none {
+      "No houses are added"
+    } else {
+      "The addresses stay where they are"
+    }
+
+    detail = "{outcome}, and it can't be reopened."
     if await dialog.confirm(
       "Withdraw this request?",
       detail: detail,

@@ -23,7 +23,7 @@ fn Row.new(summary: Summary) -> Row {
   Row {
     id: summary.id,
     stretch: summary.proposal.stretch.title(),
-    from: side_text(summary.giver),
+    from: summary.giver.map(giver => side_text(giver)) else "New houses",
     to: side_text(summary.receiver),
     starts_on: summary.proposal.starts_on,
     status: summary.stage.title,

@@ -72,6 +72,7 @@ fn sign(step: Step, seen: Seen<Version>, placement: Placement) {
 view SlotCount(effect: Effect) {
   capacity = frame.capacity(effect.shelves.receiver)
   spare = capacity - effect.after.receiver.size
+  figure = effect.receivers_figure() + 1
 
   <dl class="sum">
     <div><dt>"Slots in {effect.to.title()}'s frame"</dt><dd>"{capacity}"</dd></div>
@@ -81,7 +82,7 @@ view SlotCount(effect: Effect) {
       <dt>
         if spare < 0 { "Short by" } else { "Spare afterward" }
         " ("
-        <a href="#figure-7">"Fig. 7"</a>")"
+        <a href="#figure-{figure}">"Fig. {figure}"</a>")"
       </dt>
       <dd>"{spare.abs()}"</dd>
     </div>
@@ -90,7 +91,9 @@ view SlotCount(effect: Effect) {
 
 view Outcome(effect: Effect) {
   <dl class="sum">
-    <TimeChange round={effect.from} before={effect.before.giver} after={effect.after.giver}/>
+    if effect.from is some(from) {
+      <TimeChange round={from} before={effect.before.giver} after={effect.after.giver}/>
+    }
     <TimeChange round={effect.to} before={effect.before.receiver} after={effect.after.receiver}/>
   </dl>
   <p class="muted">
@@ -108,11 +111,16 @@ view TimeChange(round: Round, before: [Address], after: [Address]) {
 }
 
 view DateWarning(summary: Summary, warning: Warning) {
-  (from, to) = (summary.giver.round.number, summary.receiver.round.number)
+  to = summary.receiver.round.number
+  rounds = if summary.giver?.round.number is some(from) {
+    "Rounds {min(from, to)} and {max(from, to)}"
+  } else {
+    "Round {to}"
+  }
 
   <div class="alert warning blocks" role="status">
     <p>
-      "Once you approve, Rounds {min(from, to)} and {max(from, to)} can have no move that starts before {words.day(summary.proposal.starts_on)}."
+      "Once you approve, {rounds} can have no move that starts before {words.day(summary.proposal.starts_on)}."
     </p>
     if not warning.blocked.is_empty() {
       <p>

@@ -11,7 +11,12 @@ pub view TitleBlock(sheet: Sheet) {
 
   <div class="title-block">
     <dl class="particulars">
-      <div><dt class="eyebrow">"From"</dt><dd><SideName side={summary.giver}/></dd></div>
+      <div>
+        <dt class="eyebrow">"From"</dt>
+        <dd>
+          if summary.giver is some(giver) { <SideName side={giver}/> } else { "New houses" }
+        </dd>
+      </div>
       <div><dt class="eyebrow">"To"</dt><dd><SideName side={summary.receiver}/></dd></div>
       <div><dt class="eyebrow">"Starts"</dt><dd>{words.day(summary.proposal.starts_on)}</dd></div>
       <div><dt class="eyebrow">"Status"</dt><dd><StageBadge stage={summary.stage}/></dd></div>

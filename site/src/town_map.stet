@@ -81,7 +81,10 @@ view Door(address: Address, ...rect) {
 
 // The rest of the town, for a figure that's about just these addresses.
 pub view OtherDoors(besides: [Address]) {
-  <Doors class="faded" addresses={town.original_addresses.filter(address => not besides.has(address))}/>
+  <Doors
+    class="faded"
+    addresses={town.original_addresses.filter(address => not besides.has(address))}
+  />
 }
 
 // A stretch in red, with a callout.

@@ -1,0 +1,165 @@
+// Asking for new houses, and signing for them.
+import calls { Edit }
+import tasks
+import server/scenarios { TestClient, day, kill, start, stored_rows, wait }
+import ../share/handover { Placement }
+import ../share/round { Round }
+import ../share/town { Street, door, doors }
+import ./account { signed_in }
+import ./decisions { seen_by, sign, sign_in_turn }
+import ./main { play }
+import ./move { Proposal, march }
+import ./people { id_of, invited }
+import ./proposals { ask }
+import ./requests { sheet_for }
+import ./rounds { give_round }
+import ./sample { Office, staffed_office }
+
+with scenarios
+
+pub fn houses(street: Street, first: Int, last: Int, on: Int = 8) -> Proposal {
+  Proposal { stretch: doors(street, first, last), starts_on: march(on), note: "" }
+}
+
+pub fn water_lane(on: Int = 8) -> Proposal { houses(:water, 1, 8, on: on) }
+
+pub fn ask_for_houses(admin: TestClient, proposal: Proposal, to: Round = :riverside) -> Text {
+  admin.send(Server.proposals.propose_houses(to, proposal))
+}
+
+// Priya gets 17–20 Russet Row from March 3, after number 16, as N-2-01.
+pub fn approve_russet_row(office: Office) {
+  id = ask_for_houses(office.admin, houses(:russet, 17, 20, on: 3), to: :orchards)
+  sign(office.priya, id, :agree, Placement { after: door(:russet, 16), is_reversed: false })
+  sign(office.lena, id, :confirm)
+  sign(office.sam, id, :approve)
+}
+
+fn round_sizes(office: Office, day_of_march: Int) -> List<Int> {
+  office.owen.send(Server.rounds.plan(march(day_of_march))).rounds.map(it => Int(it.walk.size))
+}
+
+test "new houses join their round on their start date, and survive a restart" {
+  play(() => {
+    office = staffed_office()
+    expect ask_for_houses(office.admin, water_lane()) == "N-3-01"
+    sign_in_turn(office, "N-3-01", 2)
+    expect round_sizes(office, 8) == [68, 92, 58, 68]
+    sign(office.sam, "N-3-01", :approve)
+    kill()
+    start([])
+    expect round_sizes(office, 7) == [68, 92, 58, 68] and round_sizes(office, 8) == [68, 92, 66, 68]
+  })
+}
+
+test "they can be handed over once they've started, with old numbers but not unbuilt ones" {
+  play(() => {
+    office = staffed_office()
+    approve_russet_row(office)
+    wait(day)
+    expect ask(office.priya, houses(:russet, 15, 18)) fails e
+      and e.message.contains("in request N-2-01, which isn't finished")
+
+    wait(day)
+    expect ask(office.priya, houses(:russet, 19, 21)) fails e
+      and e.message == "21 Russet Row isn't on Round 2."
+    sign_in_turn(office, ask(office.priya, houses(:russet, 15, 18)))
+    expect round_sizes(office, 8) == [68, 92, 62, 68]
+    expect ask_for_houses(office.admin, houses(:russet, 18, 21)) fails e
+      and e.message == "18 Russet Row is already an address."
+  })
+}
+
+test "a number that's asked for, built or beyond the street's room is refused, with the reason" {
+  play(() => {
+    office = staffed_office()
+    first = ask_for_houses(office.admin, water_lane())
+    saved = stored_rows("moves")
+    expect ask_for_houses(office.admin, houses(:water, 8, 10), to: :minster) fails e
+      and e.message.contains("in request N-3-01")
+    expect ask_for_houses(office.admin, houses(:russet, 16, 18), to: :minster) fails e
+      and e.message == "16 Russet Row is already an address."
+    call = Server.proposals.propose_houses(:minster, houses(:russet, 28, 28))
+    reply = office.admin.post(call.path, call.body.replace(`"last":28`, `"last":29`))
+    expect reply.status() == 400 and reply.contains("room for 12 after its last original one")
+    expect stored_rows("moves") == saved
+
+    expect ask_for_houses(office.admin, houses(:water, 11, 12), to: :minster) == "N-1-01"
+    office.sam.send(Server.decisions.withdraw(seen_by(office.sam, first)))
+    expect ask_for_houses(office.admin, houses(:water, 8, 10), to: :minster) == "N-1-02"
+    expect office.admin.send(call) == "N-1-03"
+  })
+}
+
+test "only an admin asks for new houses, and only for a round that has a carrier" {
+  play(() => {
+    office = staffed_office()
+    for other in [office.sam, office.lena, office.tom] {
+      expect ask_for_houses(other, houses(:corn, 1, 2)) fails e and e.kind is :forbidden
+    }
+
+    give_round(office.sam, :riverside, none)
+    expect ask_for_houses(office.admin, houses(:corn, 1, 2)) fails e
+      and e.message.contains("Round 3 has no carrier")
+    expect stored_rows("moves").is_empty()
+  })
+}
+
+test "of four requests for one number that are sent at once, one is accepted" {
+  play(() => {
+    admin = staffed_office().admin
+    simulate(only: [], () => {
+      replies = tasks.map_index(4, i => {
+        admin.post_call(Server.proposals.propose_houses(Round.all[i], houses(:corn, i + 1, i + 5)))
+      })
+
+      expect replies.count(reply => reply.status() == 200) == 1
+    })
+
+    expect stored_rows("moves").size == 1
+  })
+}
+
+test "only its author changes it, while still an admin, and never signs it" {
+  play(() => {
+    office = staffed_office()
+    (id, fewer) = (ask_for_houses(office.admin, water_lane()), houses(:water, 1, 6))
+    sign_in_turn(office, id, 2)
+    _ = office.admin.send(Server.proposals.revise(id, Edit.of(water_lane(), fewer)))
+    expect sheet_for(office.tom, id).signatures.is_empty()
+
+    (second_admin, _) = invited("ann", :admin)
+    change = Server.proposals.revise(id, Edit.of(fewer, water_lane()))
+    for other in [copy office.tom, copy second_admin] {
+      expect other.send(change) fails e
+        and e.message == "Only the admin who made this request can change it."
+    }
+
+    office.tom.send(Server.decisions.send_back(seen_by(office.tom, id), "Not built yet"))
+    expect sheet_for(office.admin, id).summary.task == :revise
+    _ = office.admin.send(Server.proposals.revise(id, Edit.of(fewer, fewer)))
+    sign_in_turn(office, id, 2)
+
+    second_admin.send(Server.people.set_role(id_of(second_admin, "admin"), :supervisor))
+    author = signed_in("admin")
+    expect author.send(change) fails e and e.kind is :forbidden
+    expect sign(author, id, :approve) fails e and e.message.contains("your own request")
+    sign(office.sam, id, :approve)
+  })
+}
+
+test "any admin or supervisor withdraws it, and nobody else" {
+  play(() => {
+    office = staffed_office()
+    id = ask_for_houses(office.admin, water_lane())
+    withdrawal = Server.decisions.withdraw(seen_by(office.sam, id))
+    for other in [office.tom, office.lena] {
+      expect other.send(withdrawal) fails e
+        and e.message == "Only an admin or a supervisor can withdraw this request."
+    }
+
+    expect office.priya.send(withdrawal) fails e and e.kind is :not_found
+    each(office.admin, office.sam, invited("ann", :admin).0).send(withdrawal)
+    expect sheet_for(office.tom, id).summary.stage is :withdrawn
+  })
+}
