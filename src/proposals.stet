@@ -3,7 +3,7 @@ import calls { Edit }
 import time { Date }
 import server/backend { Now, User }
 import ../share/round { Round }
-import ../share/town { Stretch }
+import ../share/town { Address, Stretch }
 import ../share/walk { Walk }
 import ./access
 import ./calendar
@@ -24,6 +24,7 @@ pub data Receiver { side: Side, walk: Walk, shelves: Int, earliest_start: Date, 
 pub data Choices {
   from: Round?,
   walk: Walk,  // This is empty for new houses.
+  new_houses: List<Address>,  // every round's
   holds: List<Hold>,
   receivers: List<Receiver>,
   latest_start: Date,
@@ -51,14 +52,9 @@ fn choices_for(db: State, user: User, from: Round?, today: Date) -> Choices {
     can_receive: receiver_problem(db, user, to) is none,
   })
 
+  new_houses = receivers.flat_map(it => it.walk.filter(address => address.is_new()))
   latest_start = calendar.days_after(today, feasibility.most_days_ahead)
-  Choices {
-    from,
-    walk: from.map(round => db.final_walk(round)) else [],
-    holds,
-    receivers,
-    latest_start,
-  }
+  Choices { from, walk: from.map(round => db.final_walk(round)) else [], new_houses, holds, receivers, latest_start }
 }
 
 fn visible_holds(db: State, user: User, today: Date) -> List<Hold> {

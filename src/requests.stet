@@ -6,7 +6,7 @@ import ../share/roles { Role }
 import ../share/round { Round }
 import ../share/signing { Step }
 import ../share/stage { Stage }
-import ../share/town { Stretch }
+import ../share/town { Address, Stretch }
 import ../share/walk { Walk }
 import ./access
 import ./account
@@ -54,6 +54,7 @@ pub data Sheet {
   author: Text,
   before: Walks?,  // A withdrawn request has no figures, since its addresses may have moved on.
   shelves: Shelves,
+  new_houses: List<Address>,  // every round's, for the background of its map
   placement: Placement?,  // This is none until a place is chosen, and again if that place has gone.
   signatures: List<SignedBy>,
   turn: Step?,
@@ -92,6 +93,7 @@ export query sheet(user: User, db: State, now: Now, id: Text) -> Sheet {
       giver: saved.from.map(from => db.shelves_for(from, id)) else 0,
       receiver: db.shelves_for(saved.to, id),
     },
+    new_houses: db.new_houses(approval_day(saved)),
     placement: if is_placed { saved.placement } else { none },
     signatures: saved.signatures.map(it => SignedBy {
       name: account.name_of(db, it.user_id),
@@ -111,6 +113,9 @@ export query sheet(user: User, db: State, now: Now, id: Text) -> Sheet {
     may_withdraw: access.may(db, user, saved, :withdraw),
   }
 }
+
+// An approved request's map keeps the town as it stood that day, which nothing can change later.
+fn approval_day(saved: Move) -> Date? { calendar.today((try saved.signatures.get(2)).at) }
 
 // No move can start before tomorrow anyway, so one that starts then blocks nothing.
 fn warning_for(db: State, user: User, saved: Move, today: Date) -> Warning? {

@@ -5,6 +5,7 @@ import server/backend { Now, Staff, Tx, User }
 import ../share/frame
 import ../share/roles
 import ../share/round { Round }
+import ../share/town { Address }
 import ../share/walk { Walk }
 import ./access
 import ./account
@@ -26,7 +27,7 @@ pub data RoundPlan {
   next_shelf: Int?,  // for whoever may record it, unless the day has passed
 }
 
-pub data DayPlan { day: Date, rounds: List<RoundPlan> }
+pub data DayPlan { day: Date, rounds: List<RoundPlan>, new_houses: List<Address> }
 
 // With no `day`, this gives today's.
 export query plan(user: User, db: State, now: Now, day: Date?) -> DayPlan {
@@ -46,7 +47,8 @@ export query plan(user: User, db: State, now: Now, day: Date?) -> DayPlan {
     }
   })
 
-  DayPlan { day: shown_day, rounds }
+  new_houses = rounds.flat_map(it => it.walk.filter(address => address.is_new()))
+  DayPlan { day: shown_day, rounds, new_houses }
 }
 
 fn added_shelves(db: State, round: Round) -> List<AddedShelf> {

@@ -1,6 +1,7 @@
 // The first screen: what's waiting for this person, their rounds, and every request they may see.
 import icons { Icon }
 import locale
+import ../../share/town { Address }
 import ../../src/account
 import ../../src/requests { Summary, Task }
 import ../../src/rounds { RoundPlan }
@@ -43,7 +44,7 @@ view DeskScreen() at "/" in Shell {
         </h2>
         if @summaries.is_empty() { <HowItWorks/> } else { <RequestTable summaries={@summaries}/> }
       </section>
-      <UnfinishedMoves plans={@shown_rounds} summaries={@summaries}/>
+      <UnfinishedMoves plans={@shown_rounds} new_houses={@plan.new_houses} summaries={@summaries}/>
     </div>
   </div>
 }
@@ -91,7 +92,7 @@ view WaitingCard(summary: Summary) {
   </a>
 }
 
-view UnfinishedMoves(plans: [RoundPlan], summaries: [Summary]) {
+view UnfinishedMoves(plans: [RoundPlan], new_houses: [Address], summaries: [Summary]) {
   stretches =
     summaries.filter(it => it.stage is not :started | :withdrawn).map(it => it.proposal.stretch)
   caption = if stretches.is_empty() {
@@ -102,7 +103,7 @@ view UnfinishedMoves(plans: [RoundPlan], summaries: [Summary]) {
 
   <Figure number={1} caption={caption} legend={stretches.map(stretch => stretch.title())}>
     <TownMap label="Map of today's deliveries">
-      <OtherDoors besides={plans.flat_map(plan => plan.walk)}/>
+      <OtherDoors new_houses={new_houses} besides={plans.flat_map(plan => plan.walk)}/>
       for plan in plans {
         <Doors class="round-{plan.round.number}" addresses={plan.walk}/>
       }

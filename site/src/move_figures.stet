@@ -12,15 +12,15 @@ import ./town_map { Doors, MovingStretch, OtherDoors, TownMap }
 import ./words
 
 // `on.pick` hears a click on a door that the giver is keeping.
-pub view MoveFigures(effect: Effect, on.pick: Address) {
+pub view MoveFigures(effect: Effect, new_houses: [Address], on.pick: Address) {
   <div class="stack">
-    <MapFigure effect={effect} on.pick={on.pick(value)}/>
+    <MapFigure effect={effect} new_houses={new_houses} on.pick={on.pick(value)}/>
     <TimeFigures effect={effect}/>
     <FrameFigures effect={effect}/>
   </div>
 }
 
-view MapFigure(effect: Effect, on.pick: Address) {
+view MapFigure(effect: Effect, new_houses: [Address], on.pick: Address) {
   Effect { from, to, stretch, placement, before, after, .. } = effect
   both_rounds = before.giver + before.receiver
   place = if effect.is_chosen {
@@ -43,7 +43,7 @@ view MapFigure(effect: Effect, on.pick: Address) {
       <RoundTag round={to}/>
     </p>
     <TownMap label={label} route={after.receiver} class="round-{to.number}">
-      <OtherDoors besides={both_rounds}/>
+      <OtherDoors new_houses={new_houses} besides={both_rounds}/>
       if from is some(giver) {
         <Doors class="round-{giver.number}" addresses={after.giver} on.pick={on.pick(value)}/>
       }

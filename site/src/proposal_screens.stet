@@ -149,11 +149,11 @@ view Preview(choices: Choices, stretch: Stretch?, receiver: Receiver?, on.choose
   fn pick(door: Address) { on.choose(free_stretch_around(choices, door) else return) }
 
   if stretch is some(moving) and receiver is some(other) {
-    <MoveFigures effect={preview(choices, moving, other)} on.pick={pick(value)}/>
+    <MoveFigures effect={preview(choices, moving, other)} new_houses={choices.new_houses} on.pick={pick(value)}/>
   } else if choices.from is some(from) {
     <Figure number={1} caption="Your round. Choose a street, or press one of its houses here.">
       <TownMap label="Map of your round" route={choices.walk} class="round-{from.number}">
-        <OtherDoors besides={choices.walk}/>
+        <OtherDoors new_houses={choices.new_houses} besides={choices.walk}/>
         <Doors addresses={choices.walk} style.cursor="pointer" on.pick={pick(value)}/>
       </TownMap>
     </Figure>

@@ -47,7 +47,7 @@ view RequestScreen(id: Text) at "/requests/{id}" in Shell {
       <History lines={@sheet.history} is_for_new_houses={@is_for_new_houses}/>
     </div>
     if @shown is some(shown) {
-      <MoveFigures effect={shown}/>
+      <MoveFigures effect={shown} new_houses={@sheet.new_houses}/>
     } else if @is_for_new_houses {
       <p class="empty">"This request was withdrawn, so no houses are added."</p>
     } else {

@@ -3,6 +3,7 @@ import editing { Draft }
 import time { Date }
 import ../../share/frame
 import ../../share/round { Round }
+import ../../share/town { Address }
 import ../../share/walk { Leg }
 import ../../src/account
 import ../../src/people
@@ -34,7 +35,7 @@ view RoundScreen(round: Round, edit day: Date? = none) at "/rounds/{round}" in S
       if @me.is_staff { <CarrierForm plan={@plan}/> }
     </div>
     <div class="stack">
-      <RouteFigure plan={@plan} legs={@legs}/>
+      <RouteFigure plan={@plan} legs={@legs} new_houses={@everyone.new_houses}/>
       <Figure
         number={2}
         caption="The frame. The numbers mark where each part of the walking order begins."
@@ -67,14 +68,14 @@ view WalkingOrder(legs: [Leg]) {
   </section>
 }
 
-view RouteFigure(plan: RoundPlan, legs: [Leg]) {
+view RouteFigure(plan: RoundPlan, legs: [Leg], new_houses: [Address]) {
   <Figure number={1} caption="The walk, from the office and back. The numbers give its order.">
     <TownMap
       label="Map of {plan.round.title()}"
       route={plan.walk}
       class="round-{plan.round.number}"
     >
-      <OtherDoors besides={plan.walk}/>
+      <OtherDoors new_houses={new_houses} besides={plan.walk}/>
       <Doors addresses={plan.walk}/>
       for i, leg in legs {
         <Callout

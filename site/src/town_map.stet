@@ -80,11 +80,9 @@ view Door(address: Address, ...rect) {
 }
 
 // The rest of the town, for a figure that's about just these addresses.
-pub view OtherDoors(besides: [Address]) {
-  <Doors
-    class="faded"
-    addresses={town.original_addresses.filter(address => not besides.has(address))}
-  />
+pub view OtherDoors(new_houses: [Address], besides: [Address]) {
+  others = (town.original_addresses + new_houses).filter(address => not besides.has(address))
+  <Doors class="faded" addresses={others}/>
 }
 
 // A stretch in red, with a callout.
