@@ -23,7 +23,7 @@ pub data Receiver { side: Side, walk: Walk, shelves: Int, earliest_start: Date, 
 // What a request's author has to choose from. The walks include every approved move.
 pub data Choices {
   from: Round?,
-  walk: Walk,  // This is empty for new houses.
+  walk: Walk,                 // This is empty for new houses.
   new_houses: List<Address>,  // every round's
   holds: List<Hold>,
   receivers: List<Receiver>,
@@ -33,6 +33,11 @@ pub data Choices {
 export query choices(user: User, db: State, now: Now, from: Round) -> Choices {
   access.check_may_ask(db, user, from)
   choices_for(db, user, from, calendar.today(now))
+}
+
+export query choices_for_houses(user: User, db: State, now: Now) -> Choices {
+  access.check_may_ask(db, user, none)
+  choices_for(db, user, none, calendar.today(now))
 }
 
 export query choices_to_revise(user: User, db: State, now: Now, id: Text) -> Choices {
@@ -54,7 +59,14 @@ fn choices_for(db: State, user: User, from: Round?, today: Date) -> Choices {
 
   new_houses = receivers.flat_map(it => it.walk.filter(address => address.is_new()))
   latest_start = calendar.days_after(today, feasibility.most_days_ahead)
-  Choices { from, walk: from.map(round => db.final_walk(round)) else [], new_houses, holds, receivers, latest_start }
+  Choices {
+    from,
+    walk: from.map(round => db.final_walk(round)) else [],
+    new_houses,
+    holds,
+    receivers,
+    latest_start,
+  }
 }
 
 fn visible_holds(db: State, user: User, today: Date) -> List<Hold> {

@@ -19,7 +19,13 @@ view DeskScreen() at "/" in Shell {
   live is_carrier = @me.role is :carrier
   live shown_rounds = @plan.rounds.filter(round => round.is_mine or not @is_carrier)
 
-  <Heading eyebrow={words.day(@plan.day)} title="Requests"/>
+  <Heading eyebrow={words.day(@plan.day)} title="Requests">
+    if @me.role is :admin {
+      <a class="button primary" href="/new-houses">
+        <Icon name={icons.house_plus}/>"Add new houses"
+      </a>
+    }
+  </Heading>
   if @me.is_staff and @plan.rounds.all(round => round.carrier is none) {
     <p class="alert">
       <span>

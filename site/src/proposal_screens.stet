@@ -1,4 +1,5 @@
-// Asking to hand over a stretch, and changing that request. The figures follow the form.
+// Asking to hand over a stretch or to add new houses, and changing that request. The figures follow
+// the form.
 import editing { Draft }
 import router
 import ../../share/round { Round }
@@ -16,43 +17,60 @@ import ./town_map { Doors, OtherDoors, TownMap }
 
 view NewRequest(from: Round) at "/rounds/{from}/hand-over" in Shell {
   live choices = await Server.proposals.choices(from)
+
+  <Heading eyebrow="{from.title()} · {from.district}" title="Hand over a stretch"/>
+  <RequestForm choices={@choices}/>
+}
+
+view NewHouses() at "/new-houses" in Shell {
+  live choices = await Server.proposals.choices_for_houses()
+
+  <Heading eyebrow="Alderwick delivery office" title="Add new houses"/>
+  <RequestForm choices={@choices}/>
+}
+
+view RequestForm(choices: Choices) {
   var draft = Draft<Proposal>.blank()
 
   // This is kept, and not worked out from `choices`, so that nobody else's change can swap it.
   var shown_round: Round? = none
   var is_chosen = false
   live stretch = @draft.stretch.value()
-  live receiver = @shown_round.map(round => @choices.receivers[Int(round)])
+  live receiver = @shown_round.map(round => choices.receivers[Int(round)])
   live is_lost = @receiver?.can_receive == false
 
   // A suggestion follows the addresses. But once a round is lost, only a choice replaces it.
   fn choose_stretch(chosen: Stretch) {
     @draft.stretch.set(chosen)
-    if not @is_chosen and not @is_lost { @shown_round = suggestion(@choices, chosen) }
+    if not @is_chosen and not @is_lost { @shown_round = suggestion(choices, chosen) }
   }
 
   // There may have been no round to suggest when the addresses were chosen.
   task suggest_first_round {
     run while @shown_round is none
-    restart on @choices
+    restart on choices
 
-    if @stretch is some(stretch) { @shown_round = suggestion(@choices, stretch) }
+    if @stretch is some(stretch) { @shown_round = suggestion(choices, stretch) }
   }
 
   fn send(proposal: Proposal, to: Round) {
-    id = await Server.proposals.propose(from, to, proposal)
+    id = if choices.from is some(from) {
+      await Server.proposals.propose(from, to, proposal)
+    } else {
+      await Server.proposals.propose_houses(to, proposal)
+    }
+
     router.push("/requests/{id}")
   }
 
-  <Heading eyebrow="{from.title()} · {from.district}" title="Hand over a stretch"/>
   <div class="workbench">
-    <form class="panel" edits={edit @draft} key={from} on.submit={await send(form)}>
+    <form class="panel" edits={edit @draft} key={choices.from} on.submit={await send(form)}>
       <h2>"1. The addresses"</h2>
-      <StretchPicker choices={@choices} chosen={@stretch} on.choose={choose_stretch(value)}/>
+      <StretchPicker choices={choices} chosen={@stretch} on.choose={choose_stretch(value)}/>
       if @stretch is some(stretch) {
         <h2>"2. Who takes them"</h2>
         <ReceiverPicker
-          choices={@choices}
+          choices={choices}
           stretch={stretch}
           shown={@receiver}
           on.choose={
@@ -63,14 +81,14 @@ view NewRequest(from: Round) at "/rounds/{from}/hand-over" in Shell {
       }
       if @receiver is some(receiver) {
         <h2>"3. When"</h2>
-        <DateAndNote draft={edit @draft} choices={@choices} receiver={receiver}/>
+        <DateAndNote draft={edit @draft} choices={choices} receiver={receiver}/>
         <button class="primary" disabled={@is_lost}>
           if @is_lost { "Send" } else { "Send to {receiver.side.carrier else "them"}" }
         </button>
       }
     </form>
     <Preview
-      choices={@choices}
+      choices={choices}
       stretch={@stretch}
       receiver={if @is_lost { none } else { @receiver }}
       on.choose={choose_stretch(value)}
@@ -149,12 +167,24 @@ view Preview(choices: Choices, stretch: Stretch?, receiver: Receiver?, on.choose
   fn pick(door: Address) { on.choose(free_stretch_around(choices, door) else return) }
 
   if stretch is some(moving) and receiver is some(other) {
-    <MoveFigures effect={preview(choices, moving, other)} new_houses={choices.new_houses} on.pick={pick(value)}/>
+    <MoveFigures
+      effect={preview(choices, moving, other)}
+      new_houses={choices.new_houses}
+      on.pick={pick(value)}
+    />
   } else if choices.from is some(from) {
     <Figure number={1} caption="Your round. Choose a street, or press one of its houses here.">
       <TownMap label="Map of your round" route={choices.walk} class="round-{from.number}">
         <OtherDoors new_houses={choices.new_houses} besides={choices.walk}/>
         <Doors addresses={choices.walk} style.cursor="pointer" on.pick={pick(value)}/>
+      </TownMap>
+    </Figure>
+  } else {
+    <Figure number={1} caption="Every round. Choose a street to see its new houses here.">
+      <TownMap label="Map of every round">
+        for other in choices.receivers key other.side.round {
+          <Doors class="round-{other.side.round.number}" addresses={other.walk}/>
+        }
       </TownMap>
     </Figure>
   }

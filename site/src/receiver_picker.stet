@@ -72,6 +72,12 @@ pub view ReceiverPicker(choices: Choices, stretch: Stretch, shown: Receiver?, on
       </label>
     }
     has_others = choices.receivers.any(it => it.can_receive)
+    nobody_else = if choices.from is none {
+      "No round has a carrier yet."
+    } else {
+      "No other round has a carrier yet. Ask your supervisor."
+    }
+
     if shown is some(lost) and not lost.can_receive {
       <p class="alert warning" role="alert">
         "{why_lost(lost.side)} "
@@ -82,8 +88,6 @@ pub view ReceiverPicker(choices: Choices, stretch: Stretch, shown: Receiver?, on
     }
   </fieldset>
 }
-
-const nobody_else = "No other round has a carrier yet. Ask your supervisor."
 
 fn why_lost(side: Side) -> Text {
   if side.carrier is none {

@@ -5,23 +5,47 @@ import ../../src/proposals { Choices }
 import ./words
 
 fn is_free(choices: Choices, address: Address) -> Bool {
-  choices.walk.has(address) and not choices.holds.any(hold => hold.stretch.has(address))
+  is_on_offer = if choices.from is none {
+    address.is_new() and not choices.new_houses.has(address)
+  } else {
+    choices.walk.has(address)
+  }
+
+  is_on_offer and not is_held(choices, address)
 }
 
-// The longest stretch around a door that could be handed over, if the door itself could.
+fn is_held(choices: Choices, address: Address) -> Bool {
+  choices.holds.any(hold => hold.stretch.has(address))
+}
+
+// The numbers to choose among: a street's new ones, or else all of them up to the round's highest.
+fn numbers_on(choices: Choices, street: Street) -> Stretch {
+  if choices.from is none { return street.new_numbers() }
+  highest = choices.walk.filter(it => it.street == street).map(it => it.number).max() else 1
+  Stretch { street, first: 1, last: max(street.doors, highest) }
+}
+
+// The longest stretch around a door that could be asked for, if the door itself could.
 pub fn free_stretch_around(choices: Choices, address: Address) -> Stretch? {
   if not is_free(choices, address) { return none }
   street = address.street
-  taken = town.addresses_on([street]).filter(it => not is_free(choices, it)).map(it => it.number)
+  numbers = numbers_on(choices, street)
+  taken = numbers.addresses().filter(it => not is_free(choices, it)).map(it => it.number)
   Stretch {
     street,
-    first: (taken.last_where(number => number < address.number) else 0) + 1,
-    last: (taken.first_where(number => number > address.number) else (street.doors + 1)) - 1,
+    first: (taken.last_where(number => number < address.number) else (numbers.first - 1)) + 1,
+    last: (taken.first_where(number => number > address.number) else (numbers.last + 1)) - 1,
   }
 }
 
 pub view StretchPicker(choices: Choices, chosen: Stretch?, on.choose: Stretch) {
-  live free = choices.walk.filter(address => is_free(choices, address))
+  live doors = if choices.from is none {
+    Street.all.flat_map(street => street.new_numbers().addresses())
+  } else {
+    copy choices.walk
+  }
+
+  live free = @doors.filter(address => is_free(choices, address))
 
   fn choose_street(name: Str) {
     door = @free.first_where(address => address.street.name == name) else return
@@ -32,10 +56,11 @@ pub view StretchPicker(choices: Choices, chosen: Stretch?, on.choose: Stretch) {
     "Street"
     <select value={Text(chosen?.street.name else "")} on.change={choose_street(value)}>
       <option value="" disabled>"Choose a street"</option>
-      for street in Street.all if choices.walk.any(address => address.street == street) {
-        is_held = not @free.any(address => address.street == street)
-        <option value={street.name} disabled={is_held}>
-          "{street.title}{if is_held { " (in another request)" } else { "" }}"
+      for street in Street.all if @doors.any(address => address.street == street) {
+        why = if choices.from is none { "no numbers left" } else { "in another request" }
+        is_taken = not @free.any(address => address.street == street)
+        <option value={street.name} disabled={is_taken}>
+          "{street.title}{if is_taken { " ({why})" } else { "" }}"
         </option>
       }
     </select>
@@ -70,8 +95,10 @@ view DoorPicker(choices: Choices, stretch: Stretch, on.choose: Stretch) {
     }
   }
 
+  numbers = numbers_on(choices, stretch.street)
+
   <div class="street" role="group" aria-label="Doors">
-    for door in town.addresses_on([stretch.street]) key door.number {
+    for door in numbers.addresses() key door.number {
       <button
         type="button"
         class="plain"
@@ -91,12 +118,29 @@ view DoorPicker(choices: Choices, stretch: Stretch, on.choose: Stretch) {
       "Now press the last door."
     }
   </small>
-  for hold in choices.holds if hold.stretch.street == stretch.street {
+  for hold in choices.holds if hold.stretch.overlaps(numbers) {
     <small class="muted">
       "{hold.stretch.title()} is in "<a href="/requests/{hold.id}">"request {hold.id}"</a>"."
     </small>
   }
 
+  if choices.from is none {
+    <RoomOnStreet choices={choices} numbers={numbers}/>
+  } else {
+    <TimeWithout choices={choices} stretch={stretch}/>
+  }
+}
+
+view RoomOnStreet(choices: Choices, numbers: Stretch) {
+  built = numbers.addresses().filter(it => choices.new_houses.has(it) and not is_held(choices, it))
+
+  for leg in walk.legs(built) {
+    <small class="muted">"{leg.title()} is already built."</small>
+  }
+  <b>"New houses on {numbers.street.title} can have numbers {numbers.first} to {numbers.last}."</b>
+}
+
+view TimeWithout(choices: Choices, stretch: Stretch) {
   minutes = walk.timing(choices.walk.filter(address => not stretch.has(address))).total()
   these = if stretch.size() == 1 {
     Text("this address")

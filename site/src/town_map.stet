@@ -82,6 +82,7 @@ view Door(address: Address, ...rect) {
 // The rest of the town, for a figure that's about just these addresses.
 pub view OtherDoors(new_houses: [Address], besides: [Address]) {
   others = (town.original_addresses + new_houses).filter(address => not besides.has(address))
+
   <Doors class="faded" addresses={others}/>
 }
 
