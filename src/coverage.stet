@@ -22,6 +22,7 @@ spec fn is_town_always_covered(editions: Editions) -> Bool {
 
 // It's an original address, or a new house whose start date has come.
 spec fn is_address(editions: Editions, address: Address, day: Date) -> Bool {
+  opaque
   not address.is_new() or any round: Round {
     any it in editions.row(round.number) else [] { it.starts_on <= day and it.adds(address) }
   }
@@ -37,7 +38,7 @@ spec fn do_rounds_always_fit(editions: Editions, fittings: Fittings) -> Bool {
   opaque
   every round: Round {
     every day: Date {
-      added = edition.added_shelves_on(editions.row(round.number) else [], day)
+      added = shelves_in(editions, round, day)
       added <= (fittings.row(round.number) else []).size
         and 1 <= walk_in(editions, round, day).size <= (round.shelves + added) * 12
     }
@@ -46,6 +47,10 @@ spec fn do_rounds_always_fit(editions: Editions, fittings: Fittings) -> Bool {
 
 spec fn walk_in(editions: Editions, round: Round, day: Date) -> [Address] {
   edition.walk_on(round, editions.row(round.number) else [], day)
+}
+
+spec fn shelves_in(editions: Editions, round: Round, day: Date) -> Size {
+  edition.added_shelves_on(editions.row(round.number) else [], day)
 }
 
 pub proof fn new_office_is_valid() { claim State {}.is_valid() }
@@ -91,6 +96,25 @@ proof fn swap_keeps_deliveries(
   )
 }
 
+proof fn gain_adds_deliveries(
+  before: State,
+  after: State,
+  to: Round,
+  gained: Int,
+  address: Address,
+  day: Date,
+) {
+  require walk_in(after.editions, to, day).count_of(address)
+    == walk_in(before.editions, to, day).count_of(address) + gained
+  require every round: Round {
+    round == to
+      or identical(walk_in(after.editions, round, day), walk_in(before.editions, round, day))
+  }
+
+  claim deliveries(after.editions, address, day)
+    == deliveries(before.editions, address, day) + gained
+}
+
 spec fn has_same_rows(before: State, after: State) -> Bool {
   every round: Round {
     after.editions.row(round.number) == before.editions.row(round.number)
@@ -116,6 +140,12 @@ proof fn start_dates_are_enough(editions: Editions, by_round: [List<Edition>]) {
   claim is_town_always_covered(editions)
 
   all = by_round.flat_map(own => own)
+  prove every round: Round {
+    every it in editions.row(round.number) else [] { all.has(it) }
+  } by {
+    prove by_round[Int(round)].has(it)
+  }
+
   prove every day: Date {
     every address: Address {
       deliveries(editions, address, day) == Int(is_address(editions, address, day))
@@ -132,7 +162,9 @@ proof fn start_dates_are_enough(editions: Editions, by_round: [List<Edition>]) {
       prove Round.all.sum(
         round => edition.walk_on(round, by_round[Int(round)], start).count_of(address)
       ) == Int(edition.is_address_on(by_round, address, start))
+      prove edition.is_address_on(by_round, address, start) == is_address(editions, address, start)
       prove deliveries(editions, address, start) == Int(is_address(editions, address, start))
+      prove is_address(editions, address, day) == is_address(editions, address, start)
     } else {
       prove every round: Round {
         identical(walk_in(editions, round, day), walk.opening_walk(round))
@@ -140,6 +172,7 @@ proof fn start_dates_are_enough(editions: Editions, by_round: [List<Edition>]) {
         prove every it in by_round[Int(round)] { all.has(it) }
       }
 
+      prove is_address(editions, address, day) == not address.is_new()
       walk.opening_walks_share_the_town(address)
     }
   }

@@ -83,14 +83,13 @@ pub fn stretch_problem(db: State, from: Round?, stretch: Stretch) -> Text? {
 // What's wrong with the stretch that anyone could tell from the rounds, whatever requests there
 // are.
 pub fn plain_problem(db: State, from: Round?, stretch: Stretch, today: Date) -> Text? {
+  claim if db.can_supply(from, stretch) { result is none }
+
   if from is some(round) {
     return stray_address(db.walk_on(round, today) + db.final_walk(round), round, stretch)
   }
 
-  built = db.new_houses(today)
-  already_an_address(
-    try stretch.addresses().first_where(door => not door.is_new() or built.has(door))
-  )
+  already_an_address(try db.first_taken(stretch, by: today))
 }
 
 fn already_an_address(door: Address) -> Text { "{door.title()} is already an address." }

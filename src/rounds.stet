@@ -83,6 +83,13 @@ export mutation assign(
 
 // `shelf` counts from 0 at the top. Naming it means that two records of one shelf don't add two.
 export mutation record_shelf(user: User, edit db: State, now: Now, round: Round, shelf: Int) {
+  // The frame then has that shelf and no more, unless it already had. Nothing else changes.
+  claim if succeeds {
+    db.shelves_of(round) == max(old db.shelves_of(round), shelf + 1)
+  }
+
+  claim identical(db, State { ..old db, fittings: db.fittings })
+
   access.check_may_record_shelves(user)
   next = db.shelves_of(round)
   if round.shelves <= shelf < next { return }

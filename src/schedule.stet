@@ -32,11 +32,15 @@ pub fn State.new_houses(self, day: Date?) -> List<Address> {
     .filter(address => address.is_new())
 }
 
-// The stretch's first number that's an address already, or has been approved as one.
-pub fn State.first_taken(self, stretch: Stretch) -> Address? {
-  claim (result is none) == @is_unbuilt(stretch)
+// The stretch's first number that's an address `by` that day, or with no day, ever will be.
+pub fn State.first_taken(self, stretch: Stretch, by: Date? = none) -> Address? {
+  claim if @is_unbuilt(stretch) { result is none }
+  claim if by is none and result is none { @is_unbuilt(stretch) }
 
-  added = Round.all.flat_map(round => @editions_of(round).filter_map(it => it.new_houses))
+  added = Round.all.flat_map(round => @editions_of(round).filter_map(it => {
+    if by is some(day) and day < it.starts_on { none } else { it.new_houses }
+  }))
+
   stretch.addresses().first_where(door => not door.is_new() or added.any(it => it.has(door)))
 }
 
@@ -131,6 +135,13 @@ fn State.pass_stretch(edit self, id: Str, approved: Move, from: Round) {
     giver_has_each_once(self, approved, from)
   }
 
+  prove if @is_valid() { @final_walk(from).size <= frame.capacity(@shelves_of(from)) } by {
+    prove identical(@final_walk(from), walk_in(@editions, from, proposal.starts_on))
+  }
+
+  prove 1 <= walks.giver.size <= @final_walk(from).size
+  prove if @is_valid() { 1 <= walks.receiver.size <= frame.capacity(@shelves_of(to)) }
+
   @add_edition(from, @edition_for(from, id, approved, walks.giver))
   @add_edition(to, @edition_for(to, id, approved, walks.receiver))
   prove if old @is_valid() { do_rounds_always_fit(@editions, @fittings) }
@@ -140,6 +151,12 @@ fn State.pass_stretch(edit self, id: Str, approved: Move, from: Round) {
     }
   } by {
     swap_keeps_deliveries(old self, self, from, to, address, day)
+  }
+
+  prove every day: Date {
+    every address: Address {
+      is_address(@editions, address, day) == is_address(old @editions, address, day)
+    }
   }
 }
 
@@ -174,8 +191,50 @@ fn State.add_houses(edit self, id: Str, approved: Move) {
   Move { to, proposal, .. } = approved
   placement = approved.placement else panic("the first signature came with a place")
   walks = Walks { giver: proposal.stretch.addresses(), receiver: @final_walk(to) }
-  longer = handover.hand_over(walks, proposal.stretch, placement).receiver
-  @add_edition(to, @edition_for(to, id, approved, longer))
+  prove every address: Address {
+    walks.giver.count_of(address) == Int(proposal.stretch.has(address))
+  } by {
+    town.once_if_distinct(walks.giver, address)
+  }
+
+  after = handover.hand_over(walks, proposal.stretch, placement)
+  prove after.giver.is_empty()
+  prove after.receiver.size == walks.receiver.size + proposal.stretch.size()
+  prove every address: Address {
+    after.receiver.count_of(address)
+      == walks.receiver.count_of(address) + Int(proposal.stretch.has(address))
+  } by {
+    permutation_count_of(after.giver + after.receiver, walks.giver + walks.receiver, address)
+  }
+
+  prove every day: Date {
+    every address: Address {
+      if proposal.stretch.has(address) { not is_address(@editions, address, day) }
+    }
+  }
+
+  prove every day: Date {
+    if day >= proposal.starts_on { identical(walk_in(@editions, to, day), walks.receiver) }
+  }
+
+  @add_edition(to, @edition_for(to, id, approved, after.receiver))
+  prove if old @is_valid() { do_rounds_always_fit(@editions, @fittings) }
+  prove every day: Date {
+    every address: Address {
+      deliveries(@editions, address, day)
+        == deliveries(old @editions, address, day)
+          + Int(day >= proposal.starts_on and proposal.stretch.has(address))
+    }
+  } by {
+    gain_adds_deliveries(
+      old self,
+      self,
+      to,
+      Int(day >= proposal.starts_on and proposal.stretch.has(address)),
+      address,
+      day,
+    )
+  }
 }
 
 fn State.edition_for(self, round: Round, id: Str, approved: Move, walk: Walk) -> Edition {
@@ -240,6 +299,25 @@ fn State.add_edition(edit self, round: Round, added: Edition) {
           old @walk_on(other, day)
         },
       )
+    }
+  }
+
+  claim every other: Round {
+    every day: Date {
+      shelves_in(@editions, other, day)
+        == if other == round and day >= added.starts_on {
+          added.added_shelves
+        } else {
+          shelves_in(old @editions, other, day)
+        }
+    }
+  }
+
+  claim every day: Date {
+    every address: Address {
+      is_address(@editions, address, day)
+        == (is_address(old @editions, address, day)
+          or (day >= added.starts_on and added.adds(address)))
     }
   }
 
