@@ -7,7 +7,7 @@ import ../share/handover { Placement }
 import ../share/roles { Role }
 import ../share/round { Round }
 import ../share/signing { Step }
-import ../share/town { Address, doors }
+import ../share/town { Address, Street, Stretch, doors }
 import ./account { signed_in }
 import ./decisions { seen_by }
 import ./main { play }
@@ -19,8 +19,15 @@ import ./requests { Blocked, sheet_for }
 import ./rounds { give_round }
 import ./sample { staffed_office }
 
-// `met` has the refusals that the server has given so far.
-type Fortnight { model: Model, dice: random.Rng, clients: List<TestClient>, met: Set<Refusal> }
+// `met` has the refusals that the server has given so far. If the town `is_growing`, there are new
+// houses and shelves among the moves.
+type Fortnight {
+  model: Model,
+  dice: random.Rng,
+  clients: List<TestClient>,
+  met: Set<Refusal>,
+  is_growing: Bool,
+}
 
 fn Fortnight.client(self, who: Person) -> TestClient { @clients[Int(who)] }
 
@@ -42,13 +49,25 @@ fn Fortnight.mostly<T: Copy>(edit self, take likely: List<T>, take all: List<T>)
 
 fn Fortnight.some_door(edit self, round: Round) -> Address {
   own = @model.walk(round, @model.today)
-  @mostly(contested.filter(it => own.has(it)), contested)
+  @mostly(contested.filter(it => own.has(it)) + own.filter(it => it.is_new()), contested)
 }
 
-fn Fortnight.some_proposal(edit self, from: Round) -> Proposal {
-  Address { street, number } = @some_door(from)
+// For new houses, this now and then starts at the street's last original number.
+fn Fortnight.some_stretch(edit self, from: Round?) -> Stretch {
+  Address { street, number } = if from is some(round) {
+    @some_door(round)
+  } else {
+    site = @one_of([Street.mill, :bridge, :castle, :school, :water, :corn])
+    Address { street: site, number: max(1, site.doors + @dice.below(13)) }
+  }
+
+  highest = if @is_growing { street.doors + 12 } else { street.doors }
+  doors(street, number, min(number + @dice.below(6), highest))
+}
+
+fn Fortnight.some_proposal(edit self, from: Round?) -> Proposal {
   Proposal {
-    stretch: doors(street, number, min(number + @dice.below(6), street.doors)),
+    stretch: @some_stretch(from),
     starts_on: march(@model.today + 1 + @dice.below(3)),
     note: @one_of(["", "Dog at 4"]),
   }
@@ -82,7 +101,7 @@ fn Fortnight.someone_for(edit self, request: Request, action: Action) -> Person 
   likely = Person.all.filter(who => match action {
     :sign(_, _) | :send_back => @model.has_the_turn(who, request)
     :revise(_) => who == request.author
-    :withdraw => @model.carrier(request.from) == who or @model.job(who) is :supervisor
+    :withdraw => @model.is_giver(who, request.from) or @model.job(who) is :supervisor
     :record_labels => @model.job(who) is :sorting_lead
   })
 
@@ -123,13 +142,37 @@ fn Fortnight.propose(edit self) {
   @ask(author, from, to, proposal)
 }
 
-fn Fortnight.ask(edit self, author: Person, from: Round, to: Round, proposal: Proposal) {
+fn Fortnight.propose_houses(edit self) {
+  author = @mostly(Person.all.filter(who => @model.job(who) is :admin), Person.all)
+  (to, proposal) = (@one_of(Round.all), @some_proposal(none))
+  @ask(author, none, to, proposal)
+}
+
+// This is the next shelf, the one after it, or the last one again.
+fn Fortnight.record_shelf(edit self) {
+  who = @mostly(Person.all.filter(it => @model.job(it) is :sorting_lead), Person.all)
+  round = @one_of([Round.orchards, :orchards, :riverside, :commons])
+  shelf = max(round.shelves, @model.height(round) + @one_of([-1, 0, 0, 1]))
+  (client, reasons) = (@client(who), @model.shelf_refusals(who, round, shelf))
+  if @attempt(who, reasons, () => client.send(Server.rounds.record_shelf(round, shelf))) {
+    @model.fit_shelf(round, shelf)
+  }
+}
+
+fn Fortnight.ask(edit self, author: Person, from: Round?, to: Round, proposal: Proposal) {
   number = @model.requests.count(it => (it.from, it.to) == (from, to)) + 1
-  id = "{from.number}-{to.number}-{number.zero_pad(2)}"
+  id = "{from.map(it => "{it.number}") else "N"}-{to.number}-{number.zero_pad(2)}"
   request = Request { id, author, from, to, proposal, history: [(author, :proposed(proposal))] }
   (client, reasons) = (@client(author), @model.proposal_refusals(request))
   is_accepted = @attempt(author, reasons, () => {
-    given_id = client.send(Server.proposals.propose(from, to, proposal))
+    given_id = client.send(
+      if from is some(round) {
+        Server.proposals.propose(round, to, proposal)
+      } else {
+        Server.proposals.propose_houses(to, proposal)
+      }
+    )
+
     expect given_id == id
   })
 
@@ -186,10 +229,12 @@ fn Fortnight.work_a_day(edit self) {
   usual_job = @model.job(who)
   for hour in 0..6 {
     if hour == 4 {
-      @give_job(who, @one_of([Role.carrier, :sorting_lead, :supervisor]))
+      jobs: List<Role> = [:carrier, :sorting_lead, :supervisor]
+      @give_job(who, @one_of(if @is_growing { jobs + [:admin, :admin] } else { jobs }))
     }
 
-    @propose()
+    if @is_growing and hour % 2 == 0 { @propose_houses() } else { @propose() }
+    if @is_growing and hour % 3 == 2 { @record_shelf() }
     for _ in 0..7 { @act() }
   }
 
@@ -202,13 +247,17 @@ fn Fortnight.work_a_day(edit self) {
 }
 
 // The clock turns out to be fast, so moves that had started are unfinished again. Each held
-// stretch's addresses are then asked for by whoever delivers to them.
+// stretch's addresses are then asked for by whoever delivers to them, or else as new houses.
 fn Fortnight.set_clock_back(edit self, days: Int) {
   move_clock(-day * days)
   @model.today -= days
   for held in @model.requests.filter(it => @model.stage(it) is not :withdrawn | :started) {
     door = held.proposal.stretch.addresses()[0]
-    from = Round.all.first_where(it => @model.walk(it, @model.today).has(door)) else never
+    from = Round.all.first_where(it => @model.walk(it, @model.today).has(door)) else {
+      @ask(:admin, none, :minster, held.proposal)
+      continue
+    }
+
     @ask(@model.carrier(from) else never, from, Round.all[(Int(from) + 1) % 4], held.proposal)
   }
 
@@ -230,6 +279,7 @@ fn Fortnight.compare_sheet(self, request: Request) {
   sheet = sheet_for(@client(:admin), request.id)
   expect sheet.summary.proposal == request.proposal and sheet.summary.stage == @model.stage(request)
   expect sheet.before == @model.figures(request)
+  expect sheet.shelves == @model.drawn_shelves(request)
   expect request.status is not :approved or sheet.placement == request.placement
   expect sheet.signatures.map(it => person_named(it.name)) == request.signers
   expect sheet.history.map(it => (person_named(it.name), it.deed)) == request.history
@@ -274,18 +324,24 @@ fn Fortnight.compare_lists(self) {
 fn Fortnight.compare_walks(self, date: Int) {
   plans = @client(:admin).send(Server.rounds.plan(march(date))).rounds
   delivered = plans.flat_map(plan => plan.walk)
-  expect delivered.size == 286 and Set.of(delivered).size == 286
+  started = @model.requests.filter(
+    it => it.from is none and it.status is :approved and it.proposal.starts_on <= march(date)
+  )
+
+  in_town = 286 + started.sum(it => it.proposal.stretch.size())
+  expect delivered.size == in_town and Set.of(delivered).size == in_town
   for plan in plans {
     expect plan.walk == @model.walk(plan.round, date)
+    expect plan.shelves == @model.height(plan.round, date)
     expect plan.walk.size <= frame.capacity(plan.shelves)
     expect plan.carrier.map(it => person_named(it.name)) == @model.carrier(plan.round)
   }
 }
 
-fn work_a_fortnight(seed: u64) -> Fortnight {
+fn work_a_fortnight(seed: u64, is_growing: Bool = false) -> Fortnight {
   _ = staffed_office()
   clients = Person.all.map(who => signed_in(who.name))
-  var run = Fortnight { model: Model(), dice: random.new(seed), clients, met: Set() }
+  var run = Fortnight { model: Model(), dice: random.new(seed), clients, met: Set(), is_growing }
   while run.model.today <= 14 {
     run.work_a_day()
     wait(day)
@@ -304,6 +360,10 @@ fn work_a_fortnight(seed: u64) -> Fortnight {
   run
 }
 
+const only_when_growing: List<Refusal> = [
+  :not_an_admin, :already_built, :not_their_shelf, :not_next_shelf, :frame_too_high,
+]
+
 test "each refusal, request and day's walking order is the one that the model says" with scenarios {
   set_time_limit(5m)
   play(() => {
@@ -311,6 +371,24 @@ test "each refusal, request and day's walking order is the one that the model sa
 
     // Any seed has to agree with the model. These were chosen because each also reaches every case.
     expect run.model.requests.count(it => it.status is :approved) >= 10
-    expect Refusal.all.filter(it => not run.met.has(it)) == []
+    expect Refusal.all.filter(it => not run.met.has(it)) == only_when_growing
+  })
+}
+
+test "the model also agrees when there are new houses and shelves among the moves" with scenarios {
+  set_time_limit(5m)
+  play(() => {
+    run = work_a_fortnight(each(2, 4, 5), is_growing: true)
+
+    // In each of these, some of the new houses are handed on.
+    approved = run.model.requests.filter(it => it.status is :approved)
+    expect approved.count(it => it.from is none) >= 9
+    expect approved.any(it => {
+      it.from is not none and it.proposal.stretch.addresses().any(door => door.is_new())
+    })
+
+    expect (only_when_growing + [:overlap, :no_room, :too_early, :labels_ahead]).all(
+      it => run.met.has(it)
+    )
   })
 }

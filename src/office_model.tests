@@ -1,6 +1,6 @@
 // A plain model of the office, written from NOTES.md, for fortnight.tests. It keeps every round's
 // walk for every day, and calls none of the code that it's compared with.
-import ../share/handover { Placement, Walks }
+import ../share/handover { Placement, Shelves, Walks }
 import ../share/roles { Role }
 import ../share/round { Round }
 import ../share/signing { Step }
@@ -39,24 +39,29 @@ pub table Refusal | kind: Str   | words: Str {
   no_room         | "invalid"   | "spare slot"
   labels_early    | "invalid"   | "can't be recorded until"
   labels_ahead    | "invalid"   | "moved and recorded first"
+  not_an_admin    | "forbidden" | "Only an admin can ask"
+  already_built   | "invalid"   | "already an address"
+  not_their_shelf | "forbidden" | "that a shelf was fitted"
+  not_next_shelf  | "invalid"   | "next shelf is"
+  frame_too_high  | "invalid"   | "shelves at most"
 }
 
 pub data Request {
   id: Text,
   author: Person,
-  from: Round,
+  from: Round?,  // none for new houses
   to: Round,
   proposal: Proposal,
   status: Status = :signing,
   signers: List<Person> = [],
   placement: Placement? = none,
   signed_figures: Walks? = none,  // as they were when it was approved
+  signed_shelves: Shelves? = none,  // likewise
   history: List<(Person, Deed)> = [],
 }
 
 // Days are those of March.
 pub const last_day = 18
-const slots = [84, 96, 72, 72]
 
 pub data Model {
   today: Int = 1,
@@ -65,10 +70,15 @@ pub data Model {
   requests: List<Request> = [],
   approvals: List<Text> = [],  // ids, oldest first
   walks: List<List<Walk>>,     // by day, and then by round
+  shelves: List<List<Int>>,  // likewise
 }
 
 pub fn Model.new() -> Model {
-  Model { walks: List.filled(last_day + 1, Round.all.map(round => opening_walk(round))) }
+  first_shelves: List<Int> = [7, 8, 6, 6]
+  Model {
+    walks: List.filled(last_day + 1, Round.all.map(round => opening_walk(round))),
+    shelves: List.filled(last_day + 1, first_shelves),
+  }
 }
 
 fn doors_of(stretch: Stretch) -> List<Address> {
@@ -81,8 +91,19 @@ pub fn Model.carrier(self, round: Round) -> Person? { @carriers[Int(round)] }
 
 pub fn Model.walk(self, round: Round, day: Int = last_day) -> Walk { @walks[day][Int(round)] }
 
+pub fn Model.height(self, round: Round, day: Int = last_day) -> Int { @shelves[day][Int(round)] }
+
+fn Request.rounds(self) -> List<Round> { Round.all.filter(it => it == @from or it == @to) }
+
+fn Request.shares_a_round(self, other: Request) -> Bool { @rounds().any(it => other.rounds().has(it)) }
+
+// Whether they walk the round that gives the stretch, or for new houses, are an admin.
+pub fn Model.is_giver(self, who: Person, from: Round?) -> Bool {
+  if from is some(round) { @carrier(round) == who } else { @job(who) is :admin }
+}
+
 pub fn Model.can_see(self, who: Person, request: Request) -> Bool {
-  @job(who) is not :carrier or @carrier(request.from) == who or @carrier(request.to) == who
+  @job(who) is not :carrier or request.rounds().any(it => @carrier(it) == who)
 }
 
 pub fn Model.has_the_turn(self, who: Person, request: Request) -> Bool {
@@ -106,7 +127,13 @@ pub fn Model.stage(self, request: Request) -> Stage {
 // The two walks that its "before" figures and its label instructions start from.
 pub fn Model.figures(self, request: Request) -> Walks? {
   if request.status is :withdrawn { return none }
-  request.signed_figures else Walks { giver: @walk(request.from), receiver: @walk(request.to) }
+  giver = request.from.map(it => @walk(it)) else doors_of(request.proposal.stretch)
+  request.signed_figures else Walks { giver, receiver: @walk(request.to) }
+}
+
+pub fn Model.drawn_shelves(self, request: Request) -> Shelves {
+  giver = request.from.map(it => @height(it)) else 0
+  request.signed_shelves else Shelves { giver, receiver: @height(request.to) }
 }
 
 // The other unfinished moves that have any of its addresses.
@@ -134,10 +161,9 @@ pub fn Model.blocked_by(self, who: Person, request: Request) -> List<Request>? {
 
 // The moves on either of its rounds that were approved before it, and whose labels aren't recorded.
 pub fn Model.labels_ahead_of(self, request: Request) -> List<Request> {
-  rounds = [request.from, request.to]
   @approvals[..@approvals.find(request.id) else 0]
     .map(id => @requests.first_where(it => it.id == id) else never)
-    .filter(it => (rounds.has(it.from) or rounds.has(it.to)) and not it.has_labels_recorded())
+    .filter(it => it.shares_a_round(request) and not it.has_labels_recorded())
 }
 
 fn Request.has_labels_recorded(self) -> Bool { @history.any(line => line.1 is :moved_labels) }
@@ -150,7 +176,10 @@ fn those_that_apply(reasons: [(Refusal, Bool)]) -> List<Refusal> {
 }
 
 pub fn Model.proposal_refusals(self, request: Request) -> List<Refusal> {
-  if @carrier(request.from) != request.author { return [:not_their_round] }
+  if not @is_giver(request.author, request.from) {
+    return if request.from is none { [:not_an_admin] } else { [:not_their_round] }
+  }
+
   @asking_refusals(request) + those_that_apply([
     (:own_receiver, @carrier(request.to) == request.author),
     (:no_receiver, @carrier(request.to) is none),
@@ -158,17 +187,18 @@ pub fn Model.proposal_refusals(self, request: Request) -> List<Refusal> {
 }
 
 fn Model.asking_refusals(self, request: Request) -> List<Refusal> {
-  own = @walk(request.from)
+  wanted = doors_of(request.proposal.stretch)
   @date_refusals(request) + those_that_apply([
-    (:stray, doors_of(request.proposal.stretch).any(it => not own.has(it))),
+    (:stray, request.from is some(from) and wanted.any(it => not @walk(from).has(it))),
+    (:already_built, request.from is none and @walks[last_day].any(walk => wanted.any(it => walk.has(it)))),
     (:overlap, not @in_the_way(request).is_empty()),
   ])
 }
 
 fn Model.date_refusals(self, request: Request) -> List<Refusal> {
-  (rounds, starts_on) = ([request.from, request.to], request.proposal.starts_on)
+  starts_on = request.proposal.starts_on
   ahead =
-    @requests.filter(it => it.status is :approved and (rounds.has(it.from) or rounds.has(it.to)))
+    @requests.filter(it => it.status is :approved and it.shares_a_round(request))
   those_that_apply([
     (:date_passed, starts_on.day <= @today),
     (:too_early, ahead.any(it => it.proposal.starts_on > starts_on)),
@@ -180,7 +210,7 @@ pub fn Model.refusals(self, who: Person, request: Request, action: Action) -> Li
   if request.status is :withdrawn { return [:was_withdrawn] }
   if request.status is :approved and action is not :record_labels { return [:was_approved] }
 
-  is_giver = @carrier(request.from) == who
+  is_giver = @is_giver(who, request.from)
   match action {
     :sign(step, chosen) =>
       @signer_refusals(who, request, Int(step)) + @signing_refusals(request, chosen)
@@ -215,11 +245,25 @@ fn Model.signing_refusals(self, request: Request, chosen: Placement) -> List<Ref
       :no_place,
       (request.placement else chosen).after is some(previous) and not receiver.has(previous),
     ),
-    (:no_room, not request.signers.is_empty() and needed > slots[Int(request.to)]),
+    (:no_room, not request.signers.is_empty() and needed > 12 * @height(request.to)),
+  ])
+}
+
+// `shelf` counts from 0, and is never one that the frame began with.
+pub fn Model.shelf_refusals(self, who: Person, round: Round, shelf: Int) -> List<Refusal> {
+  those_that_apply([
+    (:not_their_shelf, @job(who) is not :sorting_lead),
+    (:not_next_shelf, shelf > @height(round)),
+    (:frame_too_high, shelf >= 10),
   ])
 }
 
 // ## What's accepted
+
+pub fn Model.fit_shelf(edit self, round: Round, shelf: Int) {
+  if shelf < @height(round) { return }
+  for day in @today..=last_day { @shelves[day][Int(round)] += 1 }
+}
 
 pub fn Model.apply(edit self, who: Person, index: Int, action: Action) {
   var request = copy @requests[index]
@@ -229,6 +273,7 @@ pub fn Model.apply(edit self, who: Person, index: Int, action: Action) {
       if step is :agree { request.placement = placement }
       if step is :approve {
         request.signed_figures = @figures(request)
+        request.signed_shelves = @drawn_shelves(request)
         request.status = :approved
         @approvals.push(request.id)
         @move_doors(request)
@@ -268,7 +313,7 @@ fn Model.move_doors(edit self, request: Request) {
   Placement { after, is_reversed } = request.placement else never
   for day in request.proposal.starts_on.day..=last_day {
     for count, address in doors_of(request.proposal.stretch) {
-      @walks[day][Int(request.from)].retain(it => it != address)
+      if request.from is some(from) { @walks[day][Int(from)].retain(it => it != address) }
       edit receiver = @walks[day][Int(request.to)]
       place = if after is some(previous) { (receiver.find(previous) else never) + 1 } else { 0 }
       receiver.insert(if is_reversed { place } else { place + count }, address)
