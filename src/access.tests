@@ -11,6 +11,7 @@ import ./decisions { at_the_start, seen_by, sign, sign_in_turn }
 import ./labelling { approve_abbey_road, approve_mill_lane }
 import ./main { play }
 import ./move { Proposal, march, mill_lane, signed_move }
+import ./new_houses { ask_for_houses, houses, water_lane }
 import ./people { id_of, invited }
 import ./proposals { ask }
 import ./requests { Version, sheet_for, version_of }
@@ -149,6 +150,7 @@ fn pry(office: Office) {
   _ = office.owen.post_call(Server.proposals.revise(id, Edit.of(own, mill_lane())))
   _ = office.owen.post_call(Server.proposals.propose(:minster, :riverside, mill_lane()))
   _ = office.owen.post_call(Server.proposals.propose(:orchards, :riverside, mill_lane()))
+  _ = office.owen.post_call(Server.proposals.propose_houses(:minster, water_lane()))
   sign(office.tom, id, :agree)
   _ = sheet_for(office.owen, id)
 }
@@ -210,6 +212,64 @@ test "nothing that a carrier is sent names a hidden move whose labels come befor
   })
 }
 
+// Takes the admin's request for new houses on Tom's round as far as `progress`.
+fn ask_for_houses_and_reach(office: Office, progress: Progress) -> Reply {
+  reply = office.admin.post_call(Server.proposals.propose_houses(:riverside, water_lane()))
+  id = "N-3-01"
+  sign_in_turn(office, id, if progress is :asked { 0 } else { 2 })
+  if progress is :withdrawn {
+    office.sam.send(Server.decisions.withdraw(seen_by(office.sam, id)))
+  }
+
+  reply
+}
+
+test "a carrier can't tell that new houses have been asked for on another round" with scenarios {
+  set_time_limit(5m)
+  progress = each(Progress.asked, :confirmed, :withdrawn)
+  two_worlds.run(play, worlds => {
+    office = staffed_office()
+    _ = worlds.secretly(
+      owner: office.admin,
+      outsiders: [office.owen, anonymous()],
+      () => ask_for_houses_and_reach(office, progress),
+    )
+
+    _ = office.owen.post_call(Server.requests.sheet("N-3-01"))
+    _ = office.owen.post_call(Server.proposals.propose(:minster, :riverside, water_lane()))
+    _ = sheet_for(office.owen, ask_for_houses(office.admin, houses(:corn, 1, 2), to: :minster))
+    pry(office)
+  })
+}
+
+test "nothing that a carrier is sent names another round's request for new houses" with scenarios {
+  play(() => {
+    office = staffed_office()
+    sign_in_turn(office, ask_for_houses(office.admin, water_lane(on: 3)))
+    approve_mill_lane(office, 3)
+    for reply in [
+      office.priya.post_call(Server.requests.sheet("2-3-01")),
+      office.priya.post_call(Server.requests.list()),
+      office.priya.post_call(Server.rounds.plan(march(3))),
+      office.priya.post_call(Server.proposals.choices(:orchards)),
+      office.priya.post_call(Server.proposals.choices_for_houses()),
+      office.priya.post_call(Server.proposals.propose(:orchards, :riverside, water_lane())),
+      office.priya.post_call(
+        Server.proposals.propose(:orchards, :riverside, mill_lane(5, 6, day: 2))
+      ),
+      office.priya.post_call(Server.decisions.record_labels("2-3-01")),
+    ] {
+      expect not reply.contains("N-3-01")
+    }
+
+    for id in ["N-3-01", "N-3-99"] {
+      expect sheet_for(office.priya, id) fails e
+        and e.kind is :not_found
+        and e.message == "There's no such request, or it doesn't touch your round."
+    }
+  })
+}
+
 test "a carrier can't tell whether a hidden move's labels have been recorded" with scenarios {
   set_time_limit(5m)
   two_worlds.run(play, worlds => {
@@ -223,6 +283,8 @@ test "a carrier can't tell whether a hidden move's labels have been recorded" wi
     )
 
     _ = sheet_for(office.priya, "2-3-01")
+    _ = office.priya.post_call(Server.proposals.propose_houses(:riverside, water_lane()))
+    _ = office.priya.post_call(Server.rounds.record_shelf(:riverside, 6))
     for id in ["1-3-01", "2-3-01"] {
       _ = office.priya.post_call(Server.decisions.record_labels(id))
       _ = office.priya.post_call(Server.proposals.revise(id, Edit.of(mill_lane(), mill_lane(2))))
@@ -248,6 +310,7 @@ test "an overlap doesn't name a hidden request, even after a fast clock is put r
 
 // List what a lower role may use after `except`, so that a route that's added later is refused too.
 const only_for_admins = """
+  /_calls/proposals/propose_houses /_calls/proposals/choices_for_houses
   /_calls/sample/* /_calls/people/* except /_calls/people/list /_calls/people/invite
   /_calls/people/withdraw /_calls/people/set_disabled
   """
@@ -255,6 +318,8 @@ const only_for_admins = """
 const not_for_carriers: List<Text> = [
   "/_calls/people/*",
   "/_calls/sample/*",
+  "/_calls/proposals/propose_houses",
+  "/_calls/proposals/choices_for_houses",
   "/_calls/rounds/assign",
   "/_calls/rounds/record_shelf",
   "/_calls/decisions/confirm",
@@ -294,6 +359,7 @@ fn set_up_users(name: Str) -> Customer {
     (invited("lead-{name}", :sorting_lead), invited("boss-{name}", :supervisor))
   (leaver, leaver_id) = invited("left-{name}", :supervisor)
 
+  lead.send(Server.rounds.record_shelf(to, to.shelves))
   proposals = List.filled_by(7, i => Proposal {
     stretch: doors(street, i + 1, i + 1),
     starts_on: march(4),
@@ -312,7 +378,13 @@ fn set_up_users(name: Str) -> Customer {
   _ = giver.send(Server.proposals.choices(from))
   give_round(supervisor, from, id_of(admin, name))
   lead.send(Server.decisions.record_labels(ids[5]))
-  lead.send(Server.rounds.record_shelf(to, to.shelves))
+  new_door = street.doors + 1
+  _ = ask_for_houses(
+    admin,
+    Proposal { ..houses(street, new_door, new_door), note: "For {name}" },
+    to: to,
+  )
+  _ = admin.send(Server.proposals.choices_for_houses())
   Customer {
     people: [giver, receiver],
     staff: [copy admin, copy supervisor, lead],  // They may see every request.
@@ -320,6 +392,9 @@ fn set_up_users(name: Str) -> Customer {
     refused: [
       (signed_out, "/_calls/account/me"),
       (supervisor, only_for_admins),
+      (lead, "/_calls/proposals/propose_houses /_calls/proposals/choices_for_houses"),
+      (supervisor, "/_calls/rounds/record_shelf"),
+      (admin, "/_calls/rounds/record_shelf"),
       (lead, "/_calls/people/* /_calls/sample/* /_calls/rounds/assign"),
     ],
     leavers: [(leaver, admin.new_call(Server.people.set_disabled(leaver_id, true)))],
