@@ -28,6 +28,11 @@ fn setback_of(address: Address) -> F64 {
   if address.is_new() and address.street.doors > 0 { second_row_setback } else { setback }
 }
 
+// New houses are closer together, so they're drawn narrower.
+pub fn door_width(address: Address) -> F64 {
+  if address.is_new() { 10.0 } else { 13.0 }
+}
+
 pub fn door_point(address: Address) -> Point { beside_street(address, setback_of(address)) }
 
 // Odd numbers are on the left, going up the street.

@@ -1,9 +1,9 @@
 import ../../share/town { every_number }
 
-// The corners of a house, which the map draws 13 wide and 12 deep, and turns with its street.
+// The corners of a house, which the map draws 12 deep, and turns with its street.
 fn corners(address: Address) -> List<Point> {
-  angle = slope(address.street).to_radians()
-  [(-6.5, -6.0), (6.5, -6.0), (6.5, 6.0), (-6.5, 6.0)].map(((along, across)) => {
+  (angle, half) = (slope(address.street).to_radians(), door_width(address) / 2.0)
+  [(-half, -6.0), (half, -6.0), (half, 6.0), (-half, 6.0)].map(((along, across)) => {
     door_point(address)
       .moved(along * angle.cos() - across * angle.sin(), along * angle.sin() + across * angle.cos())
   })

@@ -1,3 +1,4 @@
+svg { max-width: 40rem; margin-inline: auto }
 .name { font-size: 14px; font-weight: 700; text-anchor: end; text-transform: uppercase }
 rect { stroke: var(--ink); stroke-width: 1.2 }
 .on-foot { fill: var(--hue) }

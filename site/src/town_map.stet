@@ -65,12 +65,12 @@ pub view Doors(addresses: [Address], on.pick: Address, ...g) {
 }
 
 view Door(address: Address, ...rect) {
-  here = door_point(address)
+  (here, width) = (door_point(address), map_geometry.door_width(address))
   <rect
     class="door"
-    x="-6.5"
+    x={-width / 2.0}
     y="-6"
-    width="13"
+    width={width}
     height="12"
     transform="translate({here.x.to_fixed(1)} {here.y.to_fixed(1)}) rotate({slope(address.street).to_fixed(1)})"
     ...

@@ -48,13 +48,17 @@ test "no screen is wider than a phone or a laptop, with the longest names, notes
       ("ann", ["/", "/account", "/requests/{ids[0]}", "/requests/{ids[0]}/change"]),
       ("bo", ["/requests/{ids[1]}/labels", "/requests/{ids[2]}", "/rounds/riverside/hand-over"]),
       ("sam", ["/people", "/rounds", "/rounds/orchards"]),
+      ("admin", ["/", "/new-houses"]),
     ]
     var too_wide = List<Text>()
     for (name, addresses) in screens {
       tab = signed_in(name).open_tab("/")
       for address in addresses {
         tab.visit(address)
-        if address.ends_with("hand-over") { tab.type("Street", "Quay Street") }
+        if address.ends_with("hand-over") or address == "/new-houses" {
+          tab.type("Street", "Quay Street")
+        }
+
         for width in [390, 1280] {
           tab.resize(width, 800)
           if tab.overflows_horizontally(css("html")) { too_wide.push("{address} at {width}") }
