@@ -3,7 +3,6 @@
 ## Open questions
 Each says what the app does until the owner decides.
 
-- **May a shelf that was recorded by mistake be taken back?** No, since the ticket says that none can be removed. Nor can a new house that was approved by mistake, since demolitions aren't wanted yet. Both are worth a second look before signing.
 - **Who takes over a request for new houses whose author is no longer an admin?** Nobody. It can still be signed, but if it's sent back or needs a new date, an admin has to withdraw it and ask again.
 
 ## Rules that always hold
@@ -80,5 +79,6 @@ In these notes, a request for new houses counts as a move on its one round, whic
 
 ## Shelves
 - A shelf adds 12 empty slots at the bottom of the frame, from the day that it's recorded. It moves no label, clears no signature, and doesn't make anyone look again before they sign.
+- If the clock was fast when a shelf was recorded, it counts from the start of any earlier move that was approved with it.
 - The sorting lead confirms a shelf by its letter, so recording one that's already there does nothing, and the first record stands.
 - A round's screen lists the shelves that had been recorded by the day that it shows. It doesn't offer the next one on a day in the past.
