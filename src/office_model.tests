@@ -55,7 +55,7 @@ pub data Request {
   status: Status = :signing,
   signers: List<Person> = [],
   placement: Placement? = none,
-  signed_figures: Walks? = none,  // as they were when it was approved
+  signed_figures: Walks? = none,    // as they were when it was approved
   signed_shelves: Shelves? = none,  // likewise
   history: List<(Person, Deed)> = [],
 }
@@ -70,7 +70,7 @@ pub data Model {
   requests: List<Request> = [],
   approvals: List<Text> = [],  // ids, oldest first
   walks: List<List<Walk>>,     // by day, and then by round
-  shelves: List<List<Int>>,  // likewise
+  shelves: List<List<Int>>,    // likewise
 }
 
 pub fn Model.new() -> Model {
@@ -95,7 +95,9 @@ pub fn Model.height(self, round: Round, day: Int = last_day) -> Int { @shelves[d
 
 fn Request.rounds(self) -> List<Round> { Round.all.filter(it => it == @from or it == @to) }
 
-fn Request.shares_a_round(self, other: Request) -> Bool { @rounds().any(it => other.rounds().has(it)) }
+fn Request.shares_a_round(self, other: Request) -> Bool {
+  @rounds().any(it => other.rounds().has(it))
+}
 
 // Whether they walk the round that gives the stretch, or for new houses, are an admin.
 pub fn Model.is_giver(self, who: Person, from: Round?) -> Bool {
@@ -190,15 +192,17 @@ fn Model.asking_refusals(self, request: Request) -> List<Refusal> {
   wanted = doors_of(request.proposal.stretch)
   @date_refusals(request) + those_that_apply([
     (:stray, request.from is some(from) and wanted.any(it => not @walk(from).has(it))),
-    (:already_built, request.from is none and @walks[last_day].any(walk => wanted.any(it => walk.has(it)))),
+    (
+      :already_built,
+      request.from is none and @walks[last_day].any(walk => wanted.any(it => walk.has(it))),
+    ),
     (:overlap, not @in_the_way(request).is_empty()),
   ])
 }
 
 fn Model.date_refusals(self, request: Request) -> List<Refusal> {
   starts_on = request.proposal.starts_on
-  ahead =
-    @requests.filter(it => it.status is :approved and it.shares_a_round(request))
+  ahead = @requests.filter(it => it.status is :approved and it.shares_a_round(request))
   those_that_apply([
     (:date_passed, starts_on.day <= @today),
     (:too_early, ahead.any(it => it.proposal.starts_on > starts_on)),
