@@ -3,7 +3,8 @@
 ## Open questions
 Each says what the app does until the owner decides.
 
-- **Who takes over a request for new houses whose author is no longer an admin?** Nobody. It can still be signed, but if it's sent back or needs a new date, an admin has to withdraw it and ask again.
+- **Is a shelf empty if a move has started, but nobody has recorded that its labels were moved off it?** No. The sorting lead has to record the labels first.
+- **Should there be a limit on fitting shelves and taking them off?** Each adds a line to a list, so rule 16 needs one. Someone who has made 300 such records in 24 hours can't take a shelf off until fewer are that recent. They can still record a fitting.
 
 ## Rules that always hold
 In these notes, a request for new houses counts as a move on its one round, which receives them.
@@ -26,13 +27,15 @@ In these notes, a request for new houses counts as a move on its one round, whic
 16. No request's history, and nobody's work in a day, grows without limit. No limit stops a signature, a sending back or a withdrawal.
 17. Only an admin lets a disabled person back in, or shuts out a sorting lead.
 18. An address is added only once, and only with three signatures, none of them its author's. It's one of the 12 numbers after its street's last original one.
-19. Only a sorting lead records a shelf. A frame has ten at most, and none is ever removed. Earlier days, and requests that were already approved, keep the shelves that they had.
+19. Only a sorting lead records that a shelf was fitted or taken off, in their own name, and no record is ever changed. A frame has ten shelves at most, and never fewer than it began with.
+20. Earlier days, and the figures of requests that were already approved, keep the shelves that they had.
+21. Only a frame's bottom shelf is taken off, and only when it's empty. That moves no label.
 
 | Who | Sees | Does |
 |-|-|-|
 | A visitor | The sign-in form, and a map of the rounds as they first were | Nothing. Accounts are by invitation |
 | A carrier | Every round, and the requests that touch theirs | Asks to hand over a stretch, changes or withdraws that request, and signs for a stretch that they'd receive |
-| A sorting lead | Every round and request | Confirms that the frame has room, and records that the labels have been moved or a shelf has been fitted |
+| A sorting lead | Every round and request | Confirms that the frame has room, and records that the labels have been moved or a shelf has been fitted or taken off |
 | A supervisor | Every round, request and account | Signs last, withdraws any open request, invites carriers, gives out rounds, disables carriers, and withdraws their invitations |
 | An admin | Every round, request and account | Gives out jobs and rounds, invites, disables and enables anyone else, and loads the sample staff. Asks for new houses, and withdraws any open request for them. Signs nothing |
 
@@ -72,13 +75,16 @@ In these notes, a request for new houses counts as a move on its one round, whic
 ## New houses
 - A street's 12 new numbers can be asked for in any order, and with gaps. A request is refused if any of its numbers is beyond them, is already an address, or is in another request that isn't withdrawn. The form doesn't offer those.
 - The requests are numbered for each round, as N-3-01 and N-3-02. The round has to have a carrier, and can't be changed afterward.
+- Nobody takes over a request whose author is no longer an admin. It can still be signed, but if it's sent back or needs a new date, an admin has to withdraw it and ask again.
 - **Where they stand.** The 12 make six facing pairs, 50 m apart and centered on the middle of the street, with odd numbers on the same side as the old odd ones. They're in a second row, behind the old houses. Their numbers run back from the street's far end, so 17 and 18 Russet Row are the pair nearest to 16. Corn Alley and Water Lane have no old houses, so theirs are at the roadside, and rise from the street's start like any others. Water Lane starts at Quay Street, and Corn Alley at School Lane.
 - The Rounds screens have a house from its start date. The first screen's map shows an unfinished request's houses in red, as it does a move's.
 - Behind a request's own rounds, its map shows the other rounds' new houses faintly. While it's open, that's all that are approved. Once it's approved, it's those that stood on that day, so the figure never changes.
 - The label instructions open a gap, and then list each new label to write, with its slot.
 
 ## Shelves
-- A shelf adds 12 empty slots at the bottom of the frame, from the day that it's recorded. It moves no label, clears no signature, and doesn't make anyone look again before they sign.
-- If the clock was fast when a shelf was recorded, it counts from the start of any earlier move that was approved with it.
-- The sorting lead confirms a shelf by its letter, so recording one that's already there does nothing, and the first record stands.
-- A round's screen lists the shelves that had been recorded by the day that it shows. It doesn't offer the next one on a day in the past.
+- A shelf adds 12 empty slots at the bottom of the frame from the day that it's recorded, and taking it off leaves 12 fewer from that day. Neither moves a label, clears a signature, or makes anyone look again before they sign.
+- A shelf is empty if the round needs none of its slots today or after any move that's been approved, and no move whose labels are still to be recorded has one going onto it or off it. Otherwise the sorting lead is given the reason in place of the button.
+- An open request doesn't hold a shelf. If it no longer fits, it keeps its signatures, and can't be confirmed or approved until there's room.
+- The sorting lead confirms a shelf by its letter. So fitting one that's already there, or taking off one that has already gone, does nothing, and the first record stands. Taking off one that was never fitted is refused.
+- A round's screen lists each fitting and removal up to the day that it shows, oldest first, and draws the frame as the last of them left it. It offers neither on a day in the past. On a later day it offers the same as today, and the record counts from today.
+- Records count in the order that they were made. If the clock was fast for one, it counts no later than the start of a move that was approved after it, or the day of a removal that was recorded after it. A fitting never counts before a removal that was recorded ahead of it.
