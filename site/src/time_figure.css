@@ -8,3 +8,4 @@ path { fill: none; stroke: var(--ink); stroke-width: 1 }
 .over .total { fill: var(--moving) }
 .rule text { font-size: 13px; text-anchor: middle }
 .target { stroke-dasharray: 9 3 2 3 }
+.rule .target-name { text-anchor: start }

@@ -23,7 +23,7 @@ pub view TimeFigure(number: Int, round: Round, before: Timing, after: Timing, ho
   >
     <svg
       class="round-{round.number}"
-      viewBox="0 0 504 172"
+      viewBox="0 0 504 188"
       role="img"
       aria-label="{words.duration(before.total())} before, and {words.duration(after.total())} after"
     >
@@ -51,17 +51,18 @@ view Bar(name: Str, top: F64, timing: Timing, scale: F64) {
   </g>
 }
 
+// It's low enough for the word TARGET to be under the callouts, however far along those are.
 view Rule(hours: Int, scale: F64) {
   target = F64(target_minutes) * scale
 
-  <g class="rule" transform="translate({left} 144)">
+  <g class="rule" transform="translate({left} 160)">
     <path d="M0 0H{width}"/>
     for quarter in 0..=hours * 4 {
       x = F64(quarter * 15) * scale
       <path d="M{x} 0v{if quarter % 4 == 0 { 10 } else { 5 }}"/>
       if quarter % 4 == 0 { <text x={x} y="25">"{quarter / 4} h"</text> }
     }
-    <path class="target" d="M{target} 0V-140"/>
-    <text x={target + 28.0} y="-8">"TARGET"</text>
+    <path class="target" d="M{target} 0V-156"/>
+    <text class="target-name" x={target + 6.0} y="-8">"TARGET"</text>
   </g>
 }

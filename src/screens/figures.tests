@@ -2,11 +2,13 @@
 import test_tabs { BrowserTab, css }
 import server/scenarios
 import ../../share/handover { Placement }
-import ../../share/town { door, doors }
-import ../decisions { sign_in_turn }
+import ../../share/town { Street, door, doors }
+import ../decisions { sign, sign_in_turn }
 import ../main { play }
 import ../move { Proposal, mill_lane }
+import ../new_houses { ask_for_houses, houses }
 import ../proposals { ask }
+import ../rounds
 import ../sample { staffed_office }
 
 with scenarios, test_tabs
@@ -51,6 +53,36 @@ test "the walking times are shown before and after" {
     expect measure(tab, ".bar.over .on-foot", "width") == "120.4"
     expect drawn(tab, "#figure-2 .target", "d").starts_with("M318.7")
     expect figure_text(tab, 1)[2].starts_with("No place has been chosen")
+  })
+}
+
+test "nothing covers the word TARGET on a very long round" {
+  set_time_limit(2m)
+  play(() => {
+    office = staffed_office()
+    for shelf in [8, 9] {
+      office.lena.send(Server.rounds.record_shelf(:orchards, shelf))
+    }
+
+    for street in [Street.russet, :orchard] {
+      id = ask_for_houses(office.admin, houses(street, 17, 28, on: 2), to: :orchards)
+      sign(office.priya, id, :agree, Placement { after: door(street, 16), is_reversed: false })
+      sign(office.lena, id, :confirm)
+      sign(office.sam, id, :approve)
+    }
+
+    id = ask_for_houses(office.admin, houses(:corn, 1, 12, on: 9), to: :orchards)
+    tab = office.admin.open_tab("/requests/{id}")
+    expect tab.texts(css(".bar .total")) == ["3 h 59 min", "4 h 26 min"]
+    for width in [390, 1280] {
+      tab.resize(width, 800)
+      word = tab.bounding_box(css("#figure-2 text", text: "TARGET"))
+      others = tab.bounding_boxes(css("#figure-2 :is(.callout, .bar, .rule path)"))
+      expect others.all(it => not it.overlaps(word))
+
+      // It's below the balloons, so none could cover it on a round of any other length either.
+      expect tab.bounding_boxes(css("#figure-2 .callout")).all(it => it.y + it.height <= word.y)
+    }
   })
 }
 
