@@ -3,11 +3,11 @@
 part of state
 
 type Editions = store.Table<Int, List<Edition>>
-type Fittings = store.Table<Int, List<Fitting>>
+type ShelfRecords = store.Table<Int, List<ShelfRecord>>
 
 // A new office starts out like this, and `State.rules` has the prover show that it stays so.
 spec fn State.is_valid(self) -> Bool {
-  is_town_always_covered(@editions) and do_rounds_always_fit(@editions, @fittings)
+  is_town_always_covered(@editions) and do_rounds_always_fit(@editions, @shelf_records)
 }
 
 // An address is on exactly one round, and a number that isn't an address that day is on none.
@@ -33,14 +33,14 @@ spec fn deliveries(editions: Editions, address: Address, day: Date) -> Int {
   Round.all.sum(round => walk_in(editions, round, day).count_of(address))
 }
 
-// Each day's walk fits the shelves that it was approved with, and those have all been fitted.
-spec fn do_rounds_always_fit(editions: Editions, fittings: Fittings) -> Bool {
+// Each day's walk fits the frame that it was approved with.
+spec fn do_rounds_always_fit(editions: Editions, shelf_records: ShelfRecords) -> Bool {
   opaque
   every round: Round {
     every day: Date {
-      added = shelves_in(editions, round, day)
-      added <= (fittings.row(round.number) else []).size
-        and 1 <= walk_in(editions, round, day).size <= (round.shelves + added) * 12
+      (records, count) = (shelf_records.row(round.number) else [], records_in(editions, round, day))
+      count <= records.size
+        and 1 <= walk_in(editions, round, day).size <= shelves_after(round, records[..count]) * 12
     }
   }
 }
@@ -49,8 +49,8 @@ spec fn walk_in(editions: Editions, round: Round, day: Date) -> [Address] {
   edition.walk_on(round, editions.row(round.number) else [], day)
 }
 
-spec fn shelves_in(editions: Editions, round: Round, day: Date) -> Size {
-  edition.added_shelves_on(editions.row(round.number) else [], day)
+spec fn records_in(editions: Editions, round: Round, day: Date) -> Size {
+  edition.shelf_records_on(editions.row(round.number) else [], day)
 }
 
 pub proof fn new_office_is_valid() { claim State {}.is_valid() }
@@ -118,7 +118,7 @@ proof fn gain_adds_deliveries(
 spec fn has_same_rows(before: State, after: State) -> Bool {
   every round: Round {
     after.editions.row(round.number) == before.editions.row(round.number)
-      and after.fittings.row(round.number) == before.fittings.row(round.number)
+      and after.shelf_records.row(round.number) == before.shelf_records.row(round.number)
   }
 }
 

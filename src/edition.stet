@@ -1,6 +1,7 @@
 // A round's walk is never edited. Each approved move adds an edition to both of its rounds, which
 // applies from the move's start date, so nothing has to happen on that day.
 import time { Date }
+import server/store
 import ../share/round { Round }
 import ../share/town { Address, Street, Stretch }
 import ../share/walk { Walk }
@@ -9,18 +10,21 @@ pub data Edition {
   move_id: Text,
   starts_on: Date,
   walk: Walk,
-  added_shelves: Size = 0,  // how many had been fitted to the round's frame when it was approved
+  shelf_records: Size = 0,      // how many the round's frame had when it was approved
   new_houses: Stretch? = none,  // those that it adds to the town
 }
+
+// Until shelves could be taken off, each record added one.
+pub Edition is store.Row { shelf_records as "added_shelves" }
 
 // Of two editions that start on the same day, the one that was approved later includes the other.
 pub fn walk_on(round: Round, editions: [Edition], day: Date) -> Walk {
   editions.last_where(edition => edition.starts_on <= day)?.walk else walk.opening_walk(round)
 }
 
-// The added shelves that the day's walk was approved with.
-pub fn added_shelves_on(editions: [Edition], day: Date) -> Size {
-  editions.last_where(edition => edition.starts_on <= day)?.added_shelves else 0
+// How many of the frame's records the day's walk was approved with.
+pub fn shelf_records_on(editions: [Edition], day: Date) -> Size {
+  editions.last_where(edition => edition.starts_on <= day)?.shelf_records else 0
 }
 
 // How the round will be walked once all these editions have started.

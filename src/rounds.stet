@@ -10,12 +10,14 @@ import ../share/walk { Walk }
 import ./access
 import ./account
 import ./calendar
-import ./state { Fitting, State }
+import ./state { ShelfRecord, State }
 
 pub data Carrier { key id: Text, name: Text }
 
+pub type ShelfChange = state.ShelfChange
+
 // `name` and `at` say who recorded it, and when.
-pub data AddedShelf { key shelf: Int, name: Text, at: Moment }
+pub data ShelfLine { shelf: Int, change: ShelfChange, name: Text, at: Moment }
 
 pub data RoundPlan {
   key round: Round,
@@ -23,8 +25,8 @@ pub data RoundPlan {
   is_mine: Bool,
   walk: Walk,
   shelves: Int,
-  added_shelves: List<AddedShelf>,
-  next_shelf: Int?,  // for whoever may record it, unless the day has passed
+  shelf_history: List<ShelfLine>,  // up to that day, oldest first
+  next_shelf: Int?,                // for whoever may record it, unless the day has passed
 }
 
 pub data DayPlan { day: Date, rounds: List<RoundPlan>, new_houses: List<Address> }
@@ -35,14 +37,14 @@ export query plan(user: User, db: State, now: Now, day: Date?) -> DayPlan {
   shown_day = day else today
   may_record = shown_day >= today and access.may_record_shelves(user)
   rounds = Round.all.map(round => {
-    (shelves, next) = (db.shelves_on(round, shown_day), db.shelves_of(round))
+    next = db.shelves_of(round)
     RoundPlan {
       round,
       carrier: carrier_of(db, round),
       is_mine: access.walks(db, user, round),
       walk: db.walk_on(round, shown_day),
-      shelves,
-      added_shelves: added_shelves(db, round).filter(it => it.shelf < shelves),
+      shelves: db.shelves_on(round, shown_day),
+      shelf_history: shelf_history(db, round, shown_day),
       next_shelf: if may_record and next < frame.most_shelves { next } else { none },
     }
   })
@@ -51,12 +53,14 @@ export query plan(user: User, db: State, now: Now, day: Date?) -> DayPlan {
   DayPlan { day: shown_day, rounds, new_houses }
 }
 
-fn added_shelves(db: State, round: Round) -> List<AddedShelf> {
-  fittings = db.fittings_of(round)
-  List.filled_by(fittings.size, i => AddedShelf {
-    shelf: round.shelves + i,
-    name: account.name_of(db, fittings[i].user_id),
-    at: fittings[i].at,
+fn shelf_history(db: State, round: Round, day: Date) -> List<ShelfLine> {
+  records = db.shelf_records_on(round, day)
+  heights = state.frame_heights(round, records)
+  List.filled_by(records.size, i => ShelfLine {
+    shelf: min(heights[i], heights[i + 1]),
+    change: records[i].change,
+    name: account.name_of(db, records[i].user_id),
+    at: records[i].at,
   })
 }
 
@@ -88,7 +92,7 @@ export mutation record_shelf(user: User, edit db: State, now: Now, round: Round,
     db.shelves_of(round) == max(old db.shelves_of(round), shelf + 1)
   }
 
-  claim identical(db, State { ..old db, fittings: db.fittings })
+  claim identical(db, State { ..old db, shelf_records: db.shelf_records })
 
   access.check_may_record_shelves(user)
   next = db.shelves_of(round)
@@ -101,7 +105,7 @@ export mutation record_shelf(user: User, edit db: State, now: Now, round: Round,
     fail calls.invalid("{round.title()}'s next shelf is {frame.shelf_name(next)}.")
   }
 
-  db.fit_shelf(round, Fitting { user_id: user.id, at: now })
+  db.add_shelf_record(round, ShelfRecord { user_id: user.id, at: now, change: :fitted })
 }
 
 pub fn carrier_of(db: State, round: Round) -> Carrier? {

@@ -226,7 +226,8 @@ fn is_carried_out(before: State, after: State, id: Str, approved: Move) -> Bool 
 
 // The round's last edition is this one, with the shelves that the frame has now.
 fn ends_with(db: State, round: Round, expected: Edition) -> Bool {
-  db.editions_of(round).last() == Edition { ..expected, added_shelves: db.fittings_of(round).size }
+  db.editions_of(round).last()
+    == Edition { ..expected, shelf_records: db.shelf_records_of(round).size }
 }
 
 // A round gains one edition, from a move of its own that this change approves.
@@ -250,8 +251,8 @@ fn is_approved_edition(
 }
 
 // A frame gains one shelf, which a sorting lead records in their own name.
-fn is_next_shelf(actor: Actor, round_number: Int, was: [Fitting], now: [Fitting]) -> Bool {
+fn is_next_shelf(actor: Actor, round_number: Int, was: [ShelfRecord], now: [ShelfRecord]) -> Bool {
   roles.with_rank(actor.rank) is :sorting_lead
-    and now == was + [Fitting { user_id: actor.id, at: actor.at }]
+    and now == was + [ShelfRecord { user_id: actor.id, at: actor.at }]
     and Round.all.any(round => round.number == round_number and round.shelves + now.size <= 10)
 }

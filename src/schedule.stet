@@ -65,14 +65,16 @@ fn State.do_editions_cover_town(self) -> Bool {
 }
 
 fn State.do_editions_fit(self) -> Bool {
-  claim if result { do_rounds_always_fit(@editions, @fittings) }
+  claim if result { do_rounds_always_fit(@editions, @shelf_records) }
 
-  Round.all.all(round => {
-    fitted = @fittings_of(round).size
-    @editions_of(round).all(it => {
-      it.added_shelves <= fitted
-        and 1 <= it.walk.size <= frame.capacity(round.shelves + it.added_shelves)
-    })
+  Round.all.all(round => does_frame_fit(round, @editions_of(round), @shelf_records_of(round)))
+}
+
+fn does_frame_fit(round: Round, editions: [Edition], records: [ShelfRecord]) -> Bool {
+  heights = frame_heights(round, records)
+  editions.all(it => {
+    it.shelf_records <= records.size
+      and 1 <= it.walk.size <= frame.capacity(heights[it.shelf_records])
   })
 }
 
@@ -144,7 +146,7 @@ fn State.pass_stretch(edit self, id: Str, approved: Move, from: Round) {
 
   @add_edition(from, @edition_for(from, id, approved, walks.giver))
   @add_edition(to, @edition_for(to, id, approved, walks.receiver))
-  prove if old @is_valid() { do_rounds_always_fit(@editions, @fittings) }
+  prove if old @is_valid() { do_rounds_always_fit(@editions, @shelf_records) }
   prove every day: Date {
     every address: Address {
       deliveries(@editions, address, day) == deliveries(old @editions, address, day)
@@ -218,7 +220,7 @@ fn State.add_houses(edit self, id: Str, approved: Move) {
   }
 
   @add_edition(to, @edition_for(to, id, approved, after.receiver))
-  prove if old @is_valid() { do_rounds_always_fit(@editions, @fittings) }
+  prove if old @is_valid() { do_rounds_always_fit(@editions, @shelf_records) }
   prove every day: Date {
     every address: Address {
       deliveries(@editions, address, day)
@@ -242,7 +244,7 @@ fn State.edition_for(self, round: Round, id: Str, approved: Move, walk: Walk) ->
     move_id: id,
     starts_on: approved.proposal.starts_on,
     walk,
-    added_shelves: @fittings_of(round).size,
+    shelf_records: @shelf_records_of(round).size,
     new_houses: if approved.from is none { approved.proposal.stretch } else { none },
   }
 }
@@ -304,11 +306,11 @@ fn State.add_edition(edit self, round: Round, added: Edition) {
 
   claim every other: Round {
     every day: Date {
-      shelves_in(@editions, other, day)
+      records_in(@editions, other, day)
         == if other == round and day >= added.starts_on {
-          added.added_shelves
+          added.shelf_records
         } else {
-          shelves_in(old @editions, other, day)
+          records_in(old @editions, other, day)
         }
     }
   }

@@ -1,10 +1,10 @@
 // What the server saves, and the rules that it follows. Rows are held in memory, and each change is
 // synced to a log on disk before the reply is sent.
 part coverage
-part fittings
 part rules
 part saved_moves
 part schedule
+part shelf_records
 
 import time { Date }
 import server/members
@@ -31,13 +31,13 @@ pub type UserName = Text
 pub type State {
   // By user id. Show these to others, and not email addresses.
   pub names: store.Table<Text, UserName> = store.Table(),
-  pub carriers: store.Table<Int, Text> = store.Table(),           // user ids, by the round's number
+  pub carriers: store.Table<Int, Text> = store.Table(),  // user ids, by the round's number
   pub editions: store.Table<Int, List<Edition>> = store.Table(),  // likewise, and oldest first
-  pub fittings: store.Table<Int, List<Fitting>> = store.Table(),  // likewise
-  pub moves: store.Table<Text, Private<Move>> = store.Table(),    // by id
+  pub shelf_records: store.Table<Int, List<ShelfRecord>> = store.Table(),  // likewise
+  pub moves: store.Table<Text, Private<Move>> = store.Table(),  // by id
 }
 
-pub State is store.Tables
+pub State is store.Tables { shelf_records as "fittings" }
 
 pub const database = saved_state.Database<State>.new()
 
@@ -59,7 +59,7 @@ pub State is saved_state.Stored {
   // This runs after every change, whichever mutation or job made it. If a rule is broken, nothing
   // is saved. Each `proved require` has the prover show that no mutation can break its rule.
   fn rules(before: State, after: State, edit tx: saved_state.Tx) {
-    State { names, carriers, editions, fittings, moves: _ } = after
+    State { names, carriers, editions, shelf_records, moves: _ } = after
     is_staff = tx.role >= Role.supervisor.rank()
 
     only_own_name = names.all_changes(before.names, (member_id, _, _) => member_id == tx.user_id)
@@ -194,7 +194,7 @@ pub State is saved_state.Stored {
 
     kept_shelves = tx.keeps_rule(
       "only a sorting lead adds a shelf, up to ten, and none is removed",
-      fittings.all_changes(before.fittings, (number, was, now) => {
+      shelf_records.all_changes(before.shelf_records, (number, was, now) => {
         is_next_shelf(actor, number, was else [], now else [])
       }),
     )
@@ -211,7 +211,7 @@ pub State is saved_state.Stored {
   // These are checked after every change too, and on the rows that a new release starts with.
   fn invariants(before: State, after: State, edit checks: saved_state.Checks) {
     is_same = after.editions.all_changes(before.editions, (_, _, _) => false)
-      and after.fittings.all_changes(before.fittings, (_, _, _) => false)
+      and after.shelf_records.all_changes(before.shelf_records, (_, _, _) => false)
     is_covered = is_same or after.do_editions_cover_town()
     checks.guard_rule("every address is on exactly one round on any day", is_covered)
     do_fit = is_same or after.do_editions_fit()

@@ -119,29 +119,29 @@ test "a frame may be full, but no fuller" {
 
 test "a walk only counts on shelves that it was approved with, and that have been fitted" {
   var db = State {}
-  (fitted, added_shelves) = (each(0, 1), each(0, 1))
+  (fitted, shelf_records) = (each(0, 1), each(0, 1))
   walk = opening_walk(:riverside) + opening_walk(:orchards)[..15]
-  db.editions.put(3, [Edition { move_id: "m", starts_on: march(15), walk, added_shelves }])
-  db.fittings.put(3, List.filled(fitted, Fitting { user_id: "lena", at }))
-  expect db.do_editions_fit() == (fitted == 1 and added_shelves == 1)
+  db.editions.put(3, [Edition { move_id: "m", starts_on: march(15), walk, shelf_records }])
+  db.shelf_records.put(3, List.filled(fitted, ShelfRecord { user_id: "lena", at }))
+  expect db.do_editions_fit() == (fitted == 1 and shelf_records == 1)
 }
 
 // The rule that someone breaks by saving these for Riverside, which has six shelves and `had` more.
-fn fitting(name: Str, had: Int, now: [Fitting]) -> Text {
+fn fitting(name: Str, had: Int, now: [ShelfRecord]) -> Text {
   var before = State {}
-  before.fittings.put(3, List.filled(had, Fitting { user_id: "lena", at }))
-  broken_rule(before, name, role_of(name), db => db.fittings.put(3, now))
+  before.shelf_records.put(3, List.filled(had, ShelfRecord { user_id: "lena", at }))
+  broken_rule(before, name, role_of(name), db => db.shelf_records.put(3, now))
 }
 
 test "only a sorting lead adds a shelf, in their own name, up to ten, and none is removed" {
-  (name, lenas) = (each(everyone), Fitting { user_id: "lena", at })
-  expect (fitting(name, 0, [Fitting { user_id: name, at }]) == "") == (name == "lena")
+  (name, lenas) = (each(everyone), ShelfRecord { user_id: "lena", at })
+  expect (fitting(name, 0, [ShelfRecord { user_id: name, at }]) == "") == (name == "lena")
   expect fitting("lena", 3, List.filled(4, lenas)) == ""
   for broken in [
     fitting("lena", 4, List.filled(5, lenas)),
     fitting("lena", 0, [lenas, lenas]),
-    fitting("lena", 0, [Fitting { ..lenas, user_id: "uma" }]),
-    fitting("lena", 1, [Fitting { ..lenas, at: at - 24h }, lenas]),
+    fitting("lena", 0, [ShelfRecord { ..lenas, user_id: "uma" }]),
+    fitting("lena", 1, [ShelfRecord { ..lenas, at: at - 24h }, lenas]),
     fitting("lena", 2, [lenas]),
   ] {
     expect broken.contains("adds a shelf")
@@ -524,7 +524,7 @@ test "an approval adds just the houses that were signed for, and a move adds non
     Edition { ..edition, new_houses: doors(:water, 1, 9) },
     Edition { ..edition, walk: edition.walk.reversed() },
     Edition { ..edition, starts_on: march(16) },
-    Edition { ..edition, added_shelves: 1 },
+    Edition { ..edition, shelf_records: 1 },
   ] {
     broken = broken_rule(office_with(new_houses(2)), "sam", :supervisor, db => {
       db.save_move("m", new_houses(3))

@@ -9,13 +9,14 @@ pub view ShelvesPanel(plan: RoundPlan) {
   <section class="panel stack shelves">
     <h2>"Shelves"</h2>
     <p>"The frame has {plan.shelves} shelves, and can have {frame.most_shelves} at most."</p>
-    if not plan.added_shelves.is_empty() {
+    if not plan.shelf_history.is_empty() {
       <ul class="list">
-        for added in plan.added_shelves {
+        for i, line in plan.shelf_history key i {
+          done = if line.change is :fitted { "fitted" } else { "taken off" }
           <li>
             <div>
-              <p><b>{added.name}</b>" recorded that shelf {shelf_name(added.shelf)} was fitted."</p>
-              <small>{locale.date_time(added.at)}</small>
+              <p><b>{line.name}</b>" recorded that shelf {shelf_name(line.shelf)} was {done}."</p>
+              <small>{locale.date_time(line.at)}</small>
             </div>
           </li>
         }
