@@ -28,7 +28,7 @@ pub fn may_record_shelves(user: User) -> Bool { role_of(user) is :sorting_lead }
 
 pub fn check_may_record_shelves(user: User) {
   if not may_record_shelves(user) {
-    fail calls.forbidden("Only a sorting lead can record that a shelf was fitted.")
+    fail calls.forbidden("Only a sorting lead can record that a shelf was fitted or taken off.")
   }
 }
 

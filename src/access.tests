@@ -285,6 +285,7 @@ test "a carrier can't tell whether a hidden move's labels have been recorded" wi
     _ = sheet_for(office.priya, "2-3-01")
     _ = office.priya.post_call(Server.proposals.propose_houses(:riverside, water_lane()))
     _ = office.priya.post_call(Server.rounds.record_shelf(:riverside, 6))
+    _ = office.priya.post_call(Server.rounds.take_off_shelf(:riverside, 6))
     for id in ["1-3-01", "2-3-01"] {
       _ = office.priya.post_call(Server.decisions.record_labels(id))
       _ = office.priya.post_call(Server.proposals.revise(id, Edit.of(mill_lane(), mill_lane(2))))
@@ -322,6 +323,7 @@ const not_for_carriers: List<Text> = [
   "/_calls/proposals/choices_for_houses",
   "/_calls/rounds/assign",
   "/_calls/rounds/record_shelf",
+  "/_calls/rounds/take_off_shelf",
   "/_calls/decisions/confirm",
   "/_calls/decisions/approve",
   "/_calls/decisions/record_labels",
@@ -359,7 +361,8 @@ fn set_up_users(name: Str) -> Customer {
     (invited("lead-{name}", :sorting_lead), invited("boss-{name}", :supervisor))
   (leaver, leaver_id) = invited("left-{name}", :supervisor)
 
-  lead.send(Server.rounds.record_shelf(to, to.shelves))
+  for shelf in to.shelves..to.shelves + 2 { lead.send(Server.rounds.record_shelf(to, shelf)) }
+  lead.send(Server.rounds.take_off_shelf(to, to.shelves + 1))
   proposals = List.filled_by(7, i => Proposal {
     stretch: doors(street, i + 1, i + 1),
     starts_on: march(4),
@@ -393,8 +396,8 @@ fn set_up_users(name: Str) -> Customer {
       (signed_out, "/_calls/account/me"),
       (supervisor, only_for_admins),
       (lead, "/_calls/proposals/propose_houses /_calls/proposals/choices_for_houses"),
-      (supervisor, "/_calls/rounds/record_shelf"),
-      (admin, "/_calls/rounds/record_shelf"),
+      (supervisor, "/_calls/rounds/record_shelf /_calls/rounds/take_off_shelf"),
+      (admin, "/_calls/rounds/record_shelf /_calls/rounds/take_off_shelf"),
       (lead, "/_calls/people/* /_calls/sample/* /_calls/rounds/assign"),
     ],
     leavers: [(leaver, admin.new_call(Server.people.set_disabled(leaver_id, true)))],

@@ -27,6 +27,11 @@ pub fn shelf_records_on(editions: [Edition], day: Date) -> Size {
   editions.last_where(edition => edition.starts_on <= day)?.shelf_records else 0
 }
 
+// The edition that's walked that day, if there's one, and all that were approved after it.
+pub fn from_day(editions: [Edition], day: Date) -> [Edition] {
+  editions[editions.find_last_where(edition => edition.starts_on <= day) else 0..]
+}
+
 // How the round will be walked once all these editions have started.
 pub fn final_walk(round: Round, editions: [Edition]) -> Walk {
   editions.last()?.walk else walk.opening_walk(round)

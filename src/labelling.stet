@@ -64,7 +64,7 @@ fn approved_before(db: State, id: Str, saved: Move) -> List<Text> {
 }
 
 // To a carrier, a move that they may not see is like one that's done.
-fn undone(db: State, user: User, id: Str) -> Move? {
+pub fn undone(db: State, user: User, id: Str) -> Move? {
   found = try access.find_move(db, user, id)
   if found.are_labels_moved() { none } else { found }
 }

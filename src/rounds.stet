@@ -10,6 +10,7 @@ import ../share/walk { Walk }
 import ./access
 import ./account
 import ./calendar
+import ./shelves
 import ./state { ShelfRecord, State }
 
 pub data Carrier { key id: Text, name: Text }
@@ -106,6 +107,27 @@ export mutation record_shelf(user: User, edit db: State, now: Now, round: Round,
   }
 
   db.add_shelf_record(round, ShelfRecord { user_id: user.id, at: now, change: :fitted })
+}
+
+// This names the shelf too, so that two records of one removal don't take off two.
+export mutation take_off_shelf(user: User, edit db: State, now: Now, round: Round, shelf: Int) {
+  access.check_may_record_shelves(user)
+  if shelf < round.shelves {
+    fail calls.invalid("Only an added shelf can be taken off, and not one that the frame began with.")
+  }
+
+  bottom = db.shelves_of(round) - 1
+  was_fitted = state.frame_heights(round, db.shelf_records_of(round)).any(it => it > shelf)
+  if shelf > bottom and was_fitted { return }
+  if shelf != bottom {
+    fail calls.invalid("{round.title()}'s bottom shelf is {frame.shelf_name(bottom)}.")
+  }
+
+  if shelves.obstacle(db, user, round, calendar.today(now)) is some(reason) {
+    fail calls.invalid(reason)
+  }
+
+  db.add_shelf_record(round, ShelfRecord { user_id: user.id, at: now, change: :taken_off })
 }
 
 pub fn carrier_of(db: State, round: Round) -> Carrier? {

@@ -167,10 +167,13 @@ pub fn State.are_labels_due(self, id: Str, request: Move, today: Date) -> Bool {
 fn is_frame_ready(db: State, round: Round, id: Str) -> Bool {
   editions = db.editions_of(round)
   count = editions.find_where(it => it.move_id == id) else editions.size
-  editions[..count].all(it => {
-    db.moves.get(it.move_id) is not some(stored)
-      or opened(stored).history.any(line => line.deed is :moved_labels)
-  })
+  editions[..count].all(it => has_labels(db, it))
+}
+
+// Whether the labels have been recorded for the move that made this edition.
+fn has_labels(db: State, made: Edition) -> Bool {
+  db.moves.get(made.move_id) is not some(stored)
+    or opened(stored).history.any(line => line.deed is :moved_labels)
 }
 
 // Past either limit, a change has to bring a request nearer to its end, so only four more can
@@ -250,9 +253,34 @@ fn is_approved_edition(
     and starts_on >= (was.last()?.starts_on else starts_on)
 }
 
-// A frame gains one shelf, which a sorting lead records in their own name.
-fn is_next_shelf(actor: Actor, round_number: Int, was: [ShelfRecord], now: [ShelfRecord]) -> Bool {
+// A frame gains or loses one shelf, which a sorting lead records in their own name.
+fn is_next_shelf_record(
+  actor: Actor,
+  round_number: Int,
+  was: [ShelfRecord],
+  now: [ShelfRecord],
+) -> Bool {
+  round = Round.all.first_where(it => it.number == round_number) else return false
+  change = now.last()?.change else return false
   roles.with_rank(actor.rank) is :sorting_lead
-    and now == was + [ShelfRecord { user_id: actor.id, at: actor.at }]
-    and Round.all.any(round => round.number == round_number and round.shelves + now.size <= 10)
+    and now == was + [ShelfRecord { user_id: actor.id, at: actor.at, change }]
+    and match change {
+      :fitted => shelves_after(round, now) <= 10
+      :taken_off => shelves_after(round, now) >= round.shelves
+    }
+}
+
+fn is_removal(now: [ShelfRecord]) -> Bool { now.last()?.change == :taken_off }
+
+// Any walk that reaches the shelf has been replaced by today, and the labels have been recorded for
+// both the move that made it and the next. Like `are_labels_due`, this is public for claims.
+pub fn State.is_bottom_shelf_empty(self, round: Round, today: Date) -> Bool {
+  (editions, slots_left) = (@editions_of(round), 12 * (@shelves_of(round) - 1))
+  for i, it in editions {
+    if it.walk.size <= slots_left { continue }
+    if not editions[i + 1..].any(later => later.starts_on <= today) { return false }
+    if not (has_labels(self, it) and has_labels(self, editions[i + 1])) { return false }
+  }
+
+  true
 }

@@ -72,10 +72,22 @@ fn State.do_editions_fit(self) -> Bool {
 
 fn does_frame_fit(round: Round, editions: [Edition], records: [ShelfRecord]) -> Bool {
   heights = frame_heights(round, records)
-  editions.all(it => {
-    it.shelf_records <= records.size
-      and 1 <= it.walk.size <= frame.capacity(heights[it.shelf_records])
-  })
+  if heights.any(it => it < round.shelves) { return false }
+
+  // A removal leaves room for every walk that had been approved, from its day on.
+  for i, record in records {
+    if record.change is :taken_off {
+      walked = edition.from_day(editions, calendar.today(record.at))
+      slots = frame.capacity(heights[i + 1])
+      if walked.any(it => it.shelf_records <= i and it.walk.size > slots) { return false }
+    }
+  }
+
+  edition.final_walk(round, editions).size <= frame.capacity(heights[records.size])
+    and editions.all(it => {
+      it.shelf_records <= records.size
+        and 1 <= it.walk.size <= frame.capacity(heights[it.shelf_records])
+    })
 }
 
 // Adds the move to its rounds, from its start date.

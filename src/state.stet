@@ -193,12 +193,21 @@ pub State is saved_state.Stored {
     proved require kept_editions
 
     kept_shelves = tx.keeps_rule(
-      "only a sorting lead adds a shelf, up to ten, and none is removed",
+      "only a sorting lead records a shelf, and a frame has from its first shelves to ten",
       shelf_records.all_changes(before.shelf_records, (number, was, now) => {
-        is_next_shelf(actor, number, was else [], now else [])
+        is_next_shelf_record(actor, number, was else [], now else [])
       }),
     )
     proved require kept_shelves
+
+    kept_empty = tx.keeps_rule(
+      "only an empty shelf is taken off",
+      shelf_records.all_changes(before.shelf_records, (number, _, now) => {
+        not is_removal(now else [])
+          or Round.all.all(it => it.number != number or before.is_bottom_shelf_empty(it, today))
+      }),
+    )
+    proved require kept_empty
 
     // On any day, every address is on exactly one round, and no round is empty or overfills its
     // frame. This doesn't rest on the checks in `invariants`. Only tests skip proofs.
