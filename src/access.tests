@@ -74,6 +74,29 @@ test "only a round's carrier gets its choices, which show only the holds that th
   })
 }
 
+// The access test tries these too, but it still passes if a change to its set-up stops it.
+test "no carrier can confirm or approve, whether or not the request touches their round"
+    with scenarios {
+  play(() => {
+    office = staffed_office()
+    id = ask(office.priya, mill_lane())
+    sign_in_turn(office, id, 1)
+    for i, signer in [office.lena, office.sam] {
+      seen = seen_by(signer, id)
+      call = [Server.decisions.confirm(seen), Server.decisions.approve(seen)][i]
+      for name in ["priya", "tom"] {
+        expect signed_in(name).send(call) fails e and e.kind is :forbidden
+      }
+
+      for name in ["owen", "marta"] {
+        expect signed_in(name).send(call) fails e and e.kind is :not_found
+      }
+
+      signer.send(call)
+    }
+  })
+}
+
 test "a supervisor who has left can't see or sign a request that they had open" with scenarios {
   play(() => {
     office = staffed_office()
@@ -361,6 +384,8 @@ fn set_up_users(name: Str) -> Customer {
     (invited("lead-{name}", :sorting_lead), invited("boss-{name}", :supervisor))
   (leaver, leaver_id) = invited("left-{name}", :supervisor)
 
+  // The test copies this. If it came after the signatures, it wouldn't try those as a carrier.
+  give_round(supervisor, from, id_of(admin, name))
   for shelf in to.shelves..to.shelves + 2 { lead.send(Server.rounds.record_shelf(to, shelf)) }
   lead.send(Server.rounds.take_off_shelf(to, to.shelves + 1))
   proposals = List.filled_by(7, i => Proposal {
@@ -379,7 +404,6 @@ fn set_up_users(name: Str) -> Customer {
 
   // The test copies these, and can send each of them again.
   _ = giver.send(Server.proposals.choices(from))
-  give_round(supervisor, from, id_of(admin, name))
   lead.send(Server.decisions.record_labels(ids[5]))
   new_door = street.doors + 1
   _ = ask_for_houses(
