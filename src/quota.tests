@@ -8,6 +8,7 @@ import ./move { Proposal, march, mill_lane }
 import ./proposals { ask }
 import ./sample { Office, staffed_office }
 import ./requests
+import ./shelves { record_shelf, take_off_shelf }
 
 with scenarios
 
@@ -72,5 +73,22 @@ test "in one day, the longest round can offer each door by itself, change each a
     }
 
     expect office.priya.send(Server.requests.list()).size == 92
+  })
+}
+
+test "after 300 records of shelves in 24 hours, a sorting lead can fit one but not take one off" {
+  set_time_limit(2m)
+  play(() => {
+    office = staffed_office()
+    for _ in 0..150 {
+      record_shelf(office.lena, 'G')
+      take_off_shelf(office.lena, 'G')
+    }
+
+    take_off_shelf(office.lena, 'G')  // It has already gone, so this saves nothing.
+    record_shelf(office.lena, 'G')
+    expect take_off_shelf(office.lena, 'G') fails e and e.message.contains("last 24 hours")
+    wait(day)
+    take_off_shelf(office.lena, 'G')
   })
 }

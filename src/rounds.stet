@@ -10,6 +10,7 @@ import ../share/walk { Walk }
 import ./access
 import ./account
 import ./calendar
+import ./quota
 import ./shelves
 import ./state { ShelfRecord, State }
 
@@ -127,6 +128,7 @@ export mutation take_off_shelf(user: User, edit db: State, now: Now, round: Roun
     fail calls.invalid(reason)
   }
 
+  quota.check_allows_removal(db, user.id, now)
   db.add_shelf_record(round, ShelfRecord { user_id: user.id, at: now, change: :taken_off })
 }
 

@@ -62,6 +62,13 @@ fn count_made_by(records: [ShelfRecord], day: Date) -> Int {
   start + fittings.count(it => it.is_made_by(day))
 }
 
+// How many this person has made, on any frame, in the 24 hours before `now`.
+pub fn State.recent_shelf_records(self, user_id: Str, now: Moment) -> Int {
+  Round.all.sum(
+    round => @shelf_records_of(round).count(it => it.user_id == user_id and now - it.at < 24h)
+  )
+}
+
 pub fn State.add_shelf_record(edit self, round: Round, record: ShelfRecord) {
   @shelf_records.put(round.number, @shelf_records_of(round) + [record])
 }

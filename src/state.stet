@@ -209,6 +209,15 @@ pub State is saved_state.Stored {
     )
     proved require kept_empty
 
+    kept_shelf_quota = tx.keeps_rule(
+      "nobody's records of shelves in a day grow without limit",
+      shelf_records.all_changes(before.shelf_records, (_, _, now) => {
+        not is_removal(now else [])
+          or before.recent_shelf_records(actor.id, actor.at) < quota.most_lines_in_a_day
+      }),
+    )
+    proved require kept_shelf_quota
+
     // On any day, every address is on exactly one round, and no round is empty or overfills its
     // frame. This doesn't rest on the checks in `invariants`. Only tests skip proofs.
     if not tx.skips_proof {

@@ -195,6 +195,21 @@ test "a shelf isn't taken off while a walk will need it, or labels may be on it"
   expect if is_empty { broken == "" } else { broken.contains("only an empty shelf") }
 }
 
+test "nobody takes a shelf off after making 300 records in 24 hours, on any frames" {
+  (count, age, name) = (each(299, 300), each(24h - 1s, 24h), each("lena", "uma"))
+  var before = State {}
+  for i in 0..count {
+    change = if i % 2 == 0 { ShelfChange.fitted } else { :taken_off }
+    before.add_shelf_record(:commons, ShelfRecord { user_id: name, at: at - age, change })
+  }
+
+  before.add_shelf_record(:riverside, ShelfRecord { ..lenas_fitting, user_id: "uma" })
+  broken =
+    broken_rule(before, "lena", :sorting_lead, db => db.add_shelf_record(:riverside, lenas_removal))
+  is_over = count == 300 and age < 24h and name == "lena"
+  expect if is_over { broken.contains("without limit") } else { broken == "" }
+}
+
 test "a frame that a removal leaves too small is noticed, even for one day" {
   (count, day) = (each(14, 15), each(2, 5, 6))
   var db = office_with_loan(count, 2)
