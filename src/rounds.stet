@@ -21,6 +21,9 @@ pub type ShelfChange = state.ShelfChange
 // `name` and `at` say who recorded it, and when.
 pub data ShelfLine { shelf: Int, change: ShelfChange, name: Text, at: Moment }
 
+// An added shelf that's at the bottom of its frame, and why it can't be taken off, if it can't.
+pub data BottomShelf { shelf: Int, obstacle: Text? }
+
 pub data RoundPlan {
   key round: Round,
   carrier: Carrier?,
@@ -29,6 +32,7 @@ pub data RoundPlan {
   shelves: Int,
   shelf_history: List<ShelfLine>,  // up to that day, oldest first
   next_shelf: Int?,                // for whoever may record it, unless the day has passed
+  bottom_shelf: BottomShelf?,  // likewise
 }
 
 pub data DayPlan { day: Date, rounds: List<RoundPlan>, new_houses: List<Address> }
@@ -48,6 +52,11 @@ export query plan(user: User, db: State, now: Now, day: Date?) -> DayPlan {
       shelves: db.shelves_on(round, shown_day),
       shelf_history: shelf_history(db, round, shown_day),
       next_shelf: if may_record and next < frame.most_shelves { next } else { none },
+      bottom_shelf: if may_record and next > round.shelves {
+        BottomShelf { shelf: next - 1, obstacle: shelves.obstacle(db, user, round, today) }
+      } else {
+        none
+      },
     }
   })
 

@@ -1,4 +1,4 @@
-// The shelves that have been added to a round's frame, and the sorting lead's button for the next.
+// The shelves that have been fitted to a round's frame or taken off, and the sorting lead's buttons.
 import locale
 import widgets/dialog
 import ../../share/frame { shelf_name, slots_per_shelf }
@@ -27,6 +27,15 @@ pub view ShelvesPanel(plan: RoundPlan) {
         "Record shelf {shelf_name(next)}…"
       </button>
     }
+    if plan.bottom_shelf is some(bottom) {
+      if bottom.obstacle is some(reason) {
+        <p class="muted screen-only obstacle">{reason}</p>
+      } else {
+        <button class="screen-only" on.click={await take_off(plan.round, bottom.shelf)}>
+          "Take off shelf {shelf_name(bottom.shelf)}…"
+        </button>
+      }
+    }
   </section>
 }
 
@@ -34,9 +43,21 @@ pub view ShelvesPanel(plan: RoundPlan) {
 fn record(round: Round, shelf: Int) {
   if await dialog.confirm(
     "Has shelf {shelf_name(shelf)} been fitted to {round.title()}'s frame?",
-    detail: "It adds {slots_per_shelf} empty slots at the bottom, and can't be removed.",
+    detail: "It adds {slots_per_shelf} empty slots at the bottom.",
     accept: "Record shelf {shelf_name(shelf)}",
   ) {
     await Server.rounds.record_shelf(round, shelf)
+  }
+}
+
+// Likewise, this sends its own shelf, and not whichever is at the bottom by then.
+fn take_off(round: Round, shelf: Int) {
+  if await dialog.confirm(
+    "Has shelf {shelf_name(shelf)} been taken off {round.title()}'s frame?",
+    detail: "The frame has {slots_per_shelf} fewer slots from today. No label moves.",
+    accept: "Take off shelf {shelf_name(shelf)}",
+    is_destructive: true,
+  ) {
+    await Server.rounds.take_off_shelf(round, shelf)
   }
 }
