@@ -16,17 +16,18 @@ import ./office_model { Action, Model, Person, Refusal, Request, last_day }
 import ./people { id_of }
 import ./proposals
 import ./requests { Blocked, sheet_for }
-import ./rounds { give_round }
+import ./rounds { BottomShelf, give_round }
 import ./sample { staffed_office }
 
 // `met` has the refusals that the server has given so far. If the town `is_growing`, there are new
-// houses and shelves among the moves.
+// houses and shelves among the moves, and if the office `is_refitting`, shelves come off too.
 type Fortnight {
   model: Model,
   dice: random.Rng,
   clients: List<TestClient>,
   met: Set<Refusal>,
   is_growing: Bool,
+  is_refitting: Bool,
 }
 
 fn Fortnight.client(self, who: Person) -> TestClient { @clients[Int(who)] }
@@ -134,8 +135,10 @@ fn Fortnight.attempt(
   true
 }
 
+// While shelves are coming off, a round that uses an added one is the likeliest to give doors away.
 fn Fortnight.propose(edit self) {
-  from = @one_of(Round.all)
+  crowded = Round.all.filter(it => @model.walk(it).size > 12 * it.shelves)
+  from = if @is_refitting { @mostly(crowded, Round.all) } else { @one_of(Round.all) }
   to = Round.all[(Int(from) + 1 + @dice.below(3)) % 4]
   author = @mostly(Person.all.filter(who => @model.carrier(from) == who), Person.all)
   proposal = @some_proposal(from)
@@ -155,7 +158,23 @@ fn Fortnight.record_shelf(edit self) {
   shelf = max(round.shelves, @model.height(round) + @one_of([-1, 0, 0, 1]))
   (client, reasons) = (@client(who), @model.shelf_refusals(who, round, shelf))
   if @attempt(who, reasons, () => client.send(Server.rounds.record_shelf(round, shelf))) {
-    @model.fit_shelf(round, shelf)
+    @model.fit_shelf(who, round, shelf)
+  }
+}
+
+// This is the bottom shelf, or one of its neighbors. The screen has to offer just what would work.
+fn Fortnight.take_off_shelf(edit self) {
+  who = @mostly(Person.all.filter(it => @model.job(it) is :sorting_lead), Person.all)
+  round = @one_of([Round.orchards, :orchards, :riverside, :commons])
+  (client, bottom) = (@client(who), @model.height(round) - 1)
+  offer = client.send(Server.rounds.plan(none)).rounds[Int(round)].bottom_shelf
+  expect (offer == BottomShelf { shelf: bottom, obstacle: none })
+    == @model.removal_refusals(who, round, bottom).is_empty()
+
+  shelf = bottom + @one_of([-1, 0, 0, 0, 1])
+  reasons = @model.removal_refusals(who, round, shelf)
+  if @attempt(who, reasons, () => client.send(Server.rounds.take_off_shelf(round, shelf))) {
+    @model.take_off_shelf(who, round, shelf)
   }
 }
 
@@ -236,6 +255,7 @@ fn Fortnight.work_a_day(edit self) {
     if @is_growing and hour % 2 == 0 { @propose_houses() } else { @propose() }
     if @is_growing and hour % 3 == 2 { @record_shelf() }
     for _ in 0..7 { @act() }
+    if @is_refitting { @take_off_shelf() }
   }
 
   @compare_lists()
@@ -333,15 +353,27 @@ fn Fortnight.compare_walks(self, date: Int) {
   for plan in plans {
     expect plan.walk == @model.walk(plan.round, date)
     expect plan.shelves == @model.height(plan.round, date)
+    expect plan.shelf_history.map(it => (person_named(it.name), it.shelf, it.change is :taken_off))
+      == @model.shelf_jobs
+        .filter(it => it.round == plan.round and it.day <= date)
+        .map(it => (it.who, it.shelf, it.is_removal))
     expect plan.walk.size <= frame.capacity(plan.shelves)
     expect plan.carrier.map(it => person_named(it.name)) == @model.carrier(plan.round)
   }
 }
 
-fn work_a_fortnight(seed: u64, is_growing: Bool = false) -> Fortnight {
+fn work_a_fortnight(seed: u64, is_growing: Bool = false, is_refitting: Bool = false) -> Fortnight {
   _ = staffed_office()
   clients = Person.all.map(who => signed_in(who.name))
-  var run = Fortnight { model: Model(), dice: random.new(seed), clients, met: Set(), is_growing }
+  var run = Fortnight {
+    model: Model(),
+    dice: random.new(seed),
+    clients,
+    met: Set(),
+    is_growing,
+    is_refitting,
+  }
+
   while run.model.today <= 14 {
     run.work_a_day()
     wait(day)
@@ -364,6 +396,10 @@ const only_when_growing: List<Refusal> = [
   :not_an_admin, :already_built, :not_their_shelf, :not_next_shelf, :frame_too_high,
 ]
 
+const only_when_refitting: List<Refusal> = [
+  :original_shelf, :not_the_bottom, :shelf_in_use, :shelf_needed, :shelf_labelled,
+]
+
 test "each refusal, request and day's walking order is the one that the model says" with scenarios {
   set_time_limit(5m)
   play(() => {
@@ -371,7 +407,7 @@ test "each refusal, request and day's walking order is the one that the model sa
 
     // Any seed has to agree with the model. These were chosen because each also reaches every case.
     expect run.model.requests.count(it => it.status is :approved) >= 10
-    expect Refusal.all.filter(it => not run.met.has(it)) == only_when_growing
+    expect Refusal.all.filter(it => not run.met.has(it)) == only_when_growing + only_when_refitting
   })
 }
 
@@ -390,5 +426,16 @@ test "the model also agrees when there are new houses and shelves among the move
     expect (only_when_growing + [:overlap, :no_room, :too_early, :labels_ahead]).all(
       it => run.met.has(it)
     )
+  })
+}
+
+test "the model also agrees when shelves are taken off" with scenarios {
+  set_time_limit(5m)
+  play(() => {
+    run = work_a_fortnight(each(17, 24, 48), is_growing: true, is_refitting: true)
+
+    // These seeds were chosen because each reaches every refusal of a removal.
+    expect run.model.shelf_jobs.count(it => it.is_removal) >= 8
+    expect (only_when_refitting + [:no_room]).all(it => run.met.has(it))
   })
 }

@@ -44,6 +44,11 @@ pub table Refusal | kind: Str   | words: Str {
   not_their_shelf | "forbidden" | "that a shelf was fitted"
   not_next_shelf  | "invalid"   | "next shelf is"
   frame_too_high  | "invalid"   | "shelves at most"
+  original_shelf  | "invalid"   | "the frame began with"
+  not_the_bottom  | "invalid"   | "bottom shelf is"
+  shelf_in_use    | "invalid"   | "isn't empty"
+  shelf_needed    | "invalid"   | "is needed from"
+  shelf_labelled  | "invalid"   | "is needed until"
 }
 
 pub data Request {
@@ -60,6 +65,8 @@ pub data Request {
   history: List<(Person, Deed)> = [],
 }
 
+pub data ShelfJob { day: Int, who: Person, round: Round, shelf: Int, is_removal: Bool }
+
 // Days are those of March.
 pub const last_day = 18
 
@@ -71,6 +78,7 @@ pub data Model {
   approvals: List<Text> = [],  // ids, oldest first
   walks: List<List<Walk>>,     // by day, and then by round
   shelves: List<List<Int>>,    // likewise
+  shelf_jobs: List<ShelfJob> = [],
 }
 
 pub fn Model.new() -> Model {
@@ -262,11 +270,43 @@ pub fn Model.shelf_refusals(self, who: Person, round: Round, shelf: Int) -> List
   ])
 }
 
+pub fn Model.removal_refusals(self, who: Person, round: Round, shelf: Int) -> List<Refusal> {
+  if @job(who) is not :sorting_lead { return [:not_their_shelf] }
+  if shelf < @height(round, 0) { return [:original_shelf] }
+  if shelf >= @height(round) and @shelf_jobs.any(it => (it.round, it.shelf) == (round, shelf)) {
+    return []
+  }
+
+  if shelf != @height(round) - 1 { return [:not_the_bottom] }
+  moves = @requests.filter(it => it.status is :approved and it.rounds().has(round))
+  those_that_apply([
+    (:shelf_in_use, @walk(round, @today).size > 12 * shelf),
+    (:shelf_needed, moves.any(it => @stage(it) is :approved and it.sizes_of(round).1 > 12 * shelf)),
+    (:shelf_labelled, moves.any(it => {
+      (before, after) = it.sizes_of(round)
+      max(before, after) > 12 * shelf and not it.has_labels_recorded()
+    })),
+  ])
+}
+
+// How many labels one of its frames has before an approved move, and after it.
+fn Request.sizes_of(self, round: Round) -> (Int, Int) {
+  (walks, moved) = (@signed_figures else never, doors_of(@proposal.stretch).size)
+  if round == @to { (walks.receiver.size, walks.receiver.size + moved) } else { (walks.giver.size, walks.giver.size - moved) }
+}
+
 // ## What's accepted
 
-pub fn Model.fit_shelf(edit self, round: Round, shelf: Int) {
+pub fn Model.fit_shelf(edit self, who: Person, round: Round, shelf: Int) {
   if shelf < @height(round) { return }
   for day in @today..=last_day { @shelves[day][Int(round)] += 1 }
+  @shelf_jobs.push(ShelfJob { day: @today, who, round, shelf, is_removal: false })
+}
+
+pub fn Model.take_off_shelf(edit self, who: Person, round: Round, shelf: Int) {
+  if shelf >= @height(round) { return }
+  for day in @today..=last_day { @shelves[day][Int(round)] -= 1 }
+  @shelf_jobs.push(ShelfJob { day: @today, who, round, shelf, is_removal: true })
 }
 
 pub fn Model.apply(edit self, who: Person, index: Int, action: Action) {
