@@ -3,8 +3,16 @@ import time { Date }
 import tzdata
 
 pub fn today(now: Moment) -> Date {
+  claim day_of(now) == result
+
   zone = tzdata.load("Europe/London") else panic("tzdata has London")
   zone.to_local(now).date
+}
+
+// This is `today` for proofs, which can't count on code that may panic.
+pub spec fn day_of(at: Moment) -> Date? {
+  opaque
+  tzdata.load("Europe/London")?.to_local(at).date
 }
 
 pub fn days_after(day: Date, days: Int) -> Date {

@@ -29,6 +29,12 @@ pub fn shelf_records_on(editions: [Edition], day: Date) -> Size {
 
 // The edition that's walked that day, if there's one, and all that were approved after it.
 pub fn from_day(editions: [Edition], day: Date) -> [Edition] {
+  claim result.size <= editions.size and identical(result, editions[editions.size - result.size..])
+  claim every i in 0..editions.size {
+    (i < editions.size - result.size)
+      == any later in i + 1..editions.size { editions[later].starts_on <= day }
+  }
+
   editions[editions.find_last_where(edition => edition.starts_on <= day) else 0..]
 }
 

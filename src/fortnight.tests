@@ -353,7 +353,7 @@ fn Fortnight.compare_walks(self, date: Int) {
   for plan in plans {
     expect plan.walk == @model.walk(plan.round, date)
     expect plan.shelves == @model.height(plan.round, date)
-    expect plan.shelf_history.map(it => (person_named(it.name), it.shelf, it.change is :taken_off))
+    expect plan.shelf_history.map(it => (person_named(it.name), it.shelf, it.is_removal))
       == @model.shelf_jobs
         .filter(it => it.round == plan.round and it.day <= date)
         .map(it => (it.who, it.shelf, it.is_removal))

@@ -282,17 +282,24 @@ pub fn Model.removal_refusals(self, who: Person, round: Round, shelf: Int) -> Li
   those_that_apply([
     (:shelf_in_use, @walk(round, @today).size > 12 * shelf),
     (:shelf_needed, moves.any(it => @stage(it) is :approved and it.sizes_of(round).1 > 12 * shelf)),
-    (:shelf_labelled, moves.any(it => {
-      (before, after) = it.sizes_of(round)
-      max(before, after) > 12 * shelf and not it.has_labels_recorded()
-    })),
+    (
+      :shelf_labelled,
+      moves.any(it => {
+        (before, after) = it.sizes_of(round)
+        max(before, after) > 12 * shelf and not it.has_labels_recorded()
+      }),
+    ),
   ])
 }
 
 // How many labels one of its frames has before an approved move, and after it.
 fn Request.sizes_of(self, round: Round) -> (Int, Int) {
   (walks, moved) = (@signed_figures else never, doors_of(@proposal.stretch).size)
-  if round == @to { (walks.receiver.size, walks.receiver.size + moved) } else { (walks.giver.size, walks.giver.size - moved) }
+  if round == @to {
+    (walks.receiver.size, walks.receiver.size + moved)
+  } else {
+    (walks.giver.size, walks.giver.size - moved)
+  }
 }
 
 // ## What's accepted

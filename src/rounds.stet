@@ -16,10 +16,8 @@ import ./state { ShelfRecord, State }
 
 pub data Carrier { key id: Text, name: Text }
 
-pub type ShelfChange = state.ShelfChange
-
 // `name` and `at` say who recorded it, and when.
-pub data ShelfLine { shelf: Int, change: ShelfChange, name: Text, at: Moment }
+pub data ShelfLine { shelf: Int, is_removal: Bool, name: Text, at: Moment }
 
 // An added shelf that's at the bottom of its frame, and why it can't be taken off, if it can't.
 pub data BottomShelf { shelf: Int, obstacle: Text? }
@@ -32,7 +30,7 @@ pub data RoundPlan {
   shelves: Int,
   shelf_history: List<ShelfLine>,  // up to that day, oldest first
   next_shelf: Int?,                // for whoever may record it, unless the day has passed
-  bottom_shelf: BottomShelf?,  // likewise
+  bottom_shelf: BottomShelf?,      // likewise
 }
 
 pub data DayPlan { day: Date, rounds: List<RoundPlan>, new_houses: List<Address> }
@@ -69,7 +67,7 @@ fn shelf_history(db: State, round: Round, day: Date) -> List<ShelfLine> {
   heights = state.frame_heights(round, records)
   List.filled_by(records.size, i => ShelfLine {
     shelf: min(heights[i], heights[i + 1]),
-    change: records[i].change,
+    is_removal: records[i].change is :taken_off(_),
     name: account.name_of(db, records[i].user_id),
     at: records[i].at,
   })
@@ -121,9 +119,24 @@ export mutation record_shelf(user: User, edit db: State, now: Now, round: Round,
 
 // This names the shelf too, so that two records of one removal don't take off two.
 export mutation take_off_shelf(user: User, edit db: State, now: Now, round: Round, shelf: Int) {
+  // That shelf has then gone, and no other has. Nothing else changes.
+  claim if succeeds { db.shelves_of(round) == min(old db.shelves_of(round), shelf) }
+  claim if succeeds { db.shelves_of(round) >= old db.shelves_of(round) - 1 }
+  claim identical(db, State { ..old db, shelf_records: db.shelf_records })
+
+  // A sorting lead isn't refused an empty, added shelf at the bottom, short of the day's limit.
+  claim if roles.with_rank(user.role) is :sorting_lead
+      and round.shelves <= shelf == old db.shelves_of(round) - 1
+      and old db.is_bottom_shelf_empty(round, calendar.today(now))
+      and old db.recent_shelf_records(user.id, now) < 300 {
+    succeeds
+  }
+
   access.check_may_record_shelves(user)
   if shelf < round.shelves {
-    fail calls.invalid("Only an added shelf can be taken off, and not one that the frame began with.")
+    fail calls.invalid(
+      "Only an added shelf can be taken off, and not one that the frame began with."
+    )
   }
 
   bottom = db.shelves_of(round) - 1
@@ -133,12 +146,11 @@ export mutation take_off_shelf(user: User, edit db: State, now: Now, round: Roun
     fail calls.invalid("{round.title()}'s bottom shelf is {frame.shelf_name(bottom)}.")
   }
 
-  if shelves.obstacle(db, user, round, calendar.today(now)) is some(reason) {
-    fail calls.invalid(reason)
-  }
+  today = calendar.today(now)
+  if shelves.obstacle(db, user, round, today) is some(reason) { fail calls.invalid(reason) }
 
   quota.check_allows_removal(db, user.id, now)
-  db.add_shelf_record(round, ShelfRecord { user_id: user.id, at: now, change: :taken_off })
+  db.add_shelf_record(round, ShelfRecord { user_id: user.id, at: now, change: :taken_off(today) })
 }
 
 pub fn carrier_of(db: State, round: Round) -> Carrier? {

@@ -266,15 +266,24 @@ fn is_next_shelf_record(
     and now == was + [ShelfRecord { user_id: actor.id, at: actor.at, change }]
     and match change {
       :fitted => shelves_after(round, now) <= 10
-      :taken_off => shelves_after(round, now) >= round.shelves
+      :taken_off(on) =>
+        on == calendar.today(actor.at) and shelves_after(round, now) >= round.shelves
     }
 }
 
-fn is_removal(now: [ShelfRecord]) -> Bool { now.last()?.change == :taken_off }
+fn is_removal(now: [ShelfRecord]) -> Bool { now.last()?.change is some(:taken_off(_)) }
 
 // Any walk that reaches the shelf has been replaced by today, and the labels have been recorded for
 // both the move that made it and the next. Like `are_labels_due`, this is public for claims.
 pub fn State.is_bottom_shelf_empty(self, round: Round, today: Date) -> Bool {
+  spec saved = @editions_of(round)
+  claim result == every i in 0..saved.size {
+    saved[i].walk.size <= 12 * (@shelves_of(round) - 1)
+      or ((any later in i + 1..saved.size { saved[later].starts_on <= today })
+        and has_labels(self, saved[i])
+        and has_labels(self, saved[i + 1]))
+  }
+
   (editions, slots_left) = (@editions_of(round), 12 * (@shelves_of(round) - 1))
   for i, it in editions {
     if it.walk.size <= slots_left { continue }

@@ -71,13 +71,25 @@ fn State.do_editions_fit(self) -> Bool {
 }
 
 fn does_frame_fit(round: Round, editions: [Edition], records: [ShelfRecord]) -> Bool {
+  claim if result { always_fits(round, editions, records) }
+
   heights = frame_heights(round, records)
   if heights.any(it => it < round.shelves) { return false }
 
   // A removal leaves room for every walk that had been approved, from its day on.
   for i, record in records {
-    if record.change is :taken_off {
-      walked = edition.from_day(editions, calendar.today(record.at))
+    invariant every earlier in 0..i {
+      every day: Date {
+        if records[earlier].is_removal_by(day)
+            and edition.shelf_records_on(editions, day) <= earlier {
+          editions.last_where(it => it.starts_on <= day) is not some(walked)
+            or walked.walk.size <= heights[earlier + 1] * 12
+        }
+      }
+    }
+
+    if record.change is :taken_off(on) {
+      walked = edition.from_day(editions, on)
       slots = frame.capacity(heights[i + 1])
       if walked.any(it => it.shelf_records <= i and it.walk.size > slots) { return false }
     }
@@ -149,9 +161,7 @@ fn State.pass_stretch(edit self, id: Str, approved: Move, from: Round) {
     giver_has_each_once(self, approved, from)
   }
 
-  prove if @is_valid() { @final_walk(from).size <= frame.capacity(@shelves_of(from)) } by {
-    prove identical(@final_walk(from), walk_in(@editions, from, proposal.starts_on))
-  }
+  prove if @is_valid() { @final_walk(from).size <= frame.capacity(@shelves_of(from)) }
 
   prove 1 <= walks.giver.size <= @final_walk(from).size
   prove if @is_valid() { 1 <= walks.receiver.size <= frame.capacity(@shelves_of(to)) }
@@ -318,11 +328,11 @@ fn State.add_edition(edit self, round: Round, added: Edition) {
 
   claim every other: Round {
     every day: Date {
-      records_in(@editions, other, day)
+      edition.shelf_records_on(@editions_of(other), day)
         == if other == round and day >= added.starts_on {
           added.shelf_records
         } else {
-          records_in(old @editions, other, day)
+          edition.shelf_records_on(old @editions_of(other), day)
         }
     }
   }
@@ -335,5 +345,13 @@ fn State.add_edition(edit self, round: Round, added: Edition) {
     }
   }
 
+  spec fits = do_rounds_always_fit(old @editions, old @shelf_records)
+    and added.shelf_records == old @shelf_records_of(round).size
+    and 1 <= added.walk.size <= frame.capacity(old @shelves_of(round))
+  claim if fits { do_rounds_always_fit(@editions, @shelf_records) }
+
   @editions.put(round.number, @editions_of(round) + [added])
+  proof if fits {
+    edition_keeps_fit(round, old @editions_of(round), @editions_of(round), @shelf_records_of(round))
+  }
 }

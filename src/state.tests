@@ -149,7 +149,11 @@ test "only a sorting lead adds a shelf, in their own name, up to ten, and no rec
 }
 
 const lenas_fitting = ShelfRecord { user_id: "lena", at, change: :fitted }
-const lenas_removal = ShelfRecord { user_id: "lena", at, change: :taken_off }
+const lenas_removal = ShelfRecord { user_id: "lena", at, change: :taken_off(march(1)) }
+
+fn removal_on(day: Date) -> ShelfRecord {
+  ShelfRecord { user_id: "lena", at: day.start_of_day(), change: :taken_off(day) }
+}
 
 test "only a sorting lead takes a shelf off, in their own name, and only one that was added" {
   name = each(everyone)
@@ -159,6 +163,7 @@ test "only a sorting lead takes a shelf off, in their own name, and only one tha
     fitting("lena", 0, [lenas_removal]),
     fitting("lena", 1, [lenas_fitting, ShelfRecord { ..lenas_removal, user_id: "uma" }]),
     fitting("lena", 1, [lenas_fitting, ShelfRecord { ..lenas_removal, at: at - 24h }]),
+    fitting("lena", 1, [lenas_fitting, ShelfRecord { ..removal_on(march(2)), at }]),
     fitting("lena", 2, [lenas_fitting, lenas_fitting, lenas_removal, lenas_removal]),
     fitting("lena", 1, []),
   ] {
@@ -188,7 +193,7 @@ fn office_with_loan(count: Int, labelled: Int) -> State {
 test "a shelf isn't taken off while a walk will need it, or labels may be on it" {
   (count, labelled, day) = (each(14, 15), each(0..=2), each(2, 5, 6))
   broken = broken_rule(office_with_loan(count, labelled), "lena", :sorting_lead, day: day, db => {
-    db.add_shelf_record(:riverside, ShelfRecord { ..lenas_removal, at: march(day).start_of_day() })
+    db.add_shelf_record(:riverside, removal_on(march(day)))
   })
 
   is_empty = count == 14 or (labelled == 2 and day == 6)
@@ -199,7 +204,7 @@ test "nobody takes a shelf off after making 300 records in 24 hours, on any fram
   (count, age, name) = (each(299, 300), each(24h - 1s, 24h), each("lena", "uma"))
   var before = State {}
   for i in 0..count {
-    change = if i % 2 == 0 { ShelfChange.fitted } else { :taken_off }
+    change = if i % 2 == 0 { ShelfChange.fitted } else { lenas_removal.change }
     before.add_shelf_record(:commons, ShelfRecord { user_id: name, at: at - age, change })
   }
 
@@ -213,7 +218,7 @@ test "nobody takes a shelf off after making 300 records in 24 hours, on any fram
 test "a frame that a removal leaves too small is noticed, even for one day" {
   (count, day) = (each(14, 15), each(2, 5, 6))
   var db = office_with_loan(count, 2)
-  db.add_shelf_record(:riverside, ShelfRecord { ..lenas_removal, at: march(day).start_of_day() })
+  db.add_shelf_record(:riverside, removal_on(march(day)))
   expect db.do_editions_fit() == (count == 14 or day == 6)
 }
 

@@ -1,4 +1,4 @@
-// The shelves that have been fitted to a round's frame or taken off, and the sorting lead's buttons.
+// The shelves that have been fitted to a frame or taken off it, and the sorting lead's buttons.
 import locale
 import widgets/dialog
 import ../../share/frame { shelf_name, slots_per_shelf }
@@ -12,7 +12,7 @@ pub view ShelvesPanel(plan: RoundPlan) {
     if not plan.shelf_history.is_empty() {
       <ul class="list">
         for i, line in plan.shelf_history key i {
-          done = if line.change is :fitted { "fitted" } else { "taken off" }
+          done = if line.is_removal { "taken off" } else { "fitted" }
           <li>
             <div>
               <p><b>{line.name}</b>" recorded that shelf {shelf_name(line.shelf)} was {done}."</p>
