@@ -3,6 +3,7 @@
 import calls { Seen }
 import server/backend { Now, User }
 import ../share/handover { Placement }
+import ../share/roles
 import ../share/signing { Step }
 import ../share/writing
 import ./access { Action }
@@ -43,6 +44,9 @@ export mutation approve(user: User, edit db: State, now: Now, seen: Seen<Version
   saved = seen_move(db, user, seen, :sign(:approve))
   check_can_be_made(db, saved, now)
   approved = saved.approved(user.id, now)
+  prove saved.signatures.size == 2 and approved.signatures[..2] == saved.signatures
+  prove approved.signatures[2] == move.Signature { user_id: user.id, at: now }
+  prove roles.with_rank(user.role) is :supervisor
   db.save_move(seen.value.id, approved)
   db.carry_out(seen.value.id, approved)
 }
