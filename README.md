@@ -28,49 +28,67 @@ A real office invites its people instead. The town of Alderwick, its four rounds
 The page uses Stet's look, data tables, zoomable picture, dialogs, menus, toasts and icons. The supervisor's warning is a few lines in a narrow panel, so it's a plain list and not a data table, as is the list of a frame's fittings and removals, which is always read oldest first. The page leaves out extra/sortable, since the receiving carrier places one stretch and may not reorder the rest, and the combobox, since the town has only 26 streets and a round's doors are listed in walking order.
 
 ## What's proved, and what's tested
-`stet prove --thorough` proves that no call to the server can do any of these. Each is also checked before a change is saved. A request for new houses counts as a move here.
-- Leave an address on two rounds or on none, on any day, or leave a round empty or too big for the frame that it has that day.
-- Put a new house on a round before its start date, or leave it on any number of rounds but one from then on.
-- Ask for or approve a new house whose number is an original address or has already been approved, or add one other than by approving a request for it.
-- Make or change a request for a round that the caller doesn't walk, or ask for an address that isn't that round's.
-- Ask for new houses as anyone but an admin, or change that request as anyone but its author, while an admin.
-- Save a new or changed stretch that overlaps another unfinished move.
-- Keep a signature when the addresses or the date change or the request is sent back, or clear one for any other reason.
-- Add a signature out of turn, in another's name, to the signer's own request, or to one that already has theirs.
-- Confirm or approve a stretch that the frame has no room for.
-- Send a request back out of turn or without a reason, or withdraw one as anyone but the giving carrier or a supervisor, or for new houses, an admin or a supervisor.
-- Record that the labels were moved as anyone but a sorting lead, before the approval, or twice.
-- Record them more than three days before the move starts, or while a move that was approved before it on either round hasn't had its own recorded.
-- Change a request without adding one line to its history that says who did what, and when.
-- Reopen an approved or withdrawn request or alter anything but its history, or take anything out of a history.
-- Approve a move without passing every address of its stretch to the receiving round from its start date, at the chosen place and in the chosen direction, with the rest of its rounds' walks left in order.
-- Change a round's addresses other than by approving a move that starts after today.
-- Make or change a request past the limits on its history and on one person's work in a day. Counting that day's work is only tested.
-- Record that a shelf was fitted or taken off as anyone but a sorting lead or in another's name, or alter or remove such a record.
-- Add an eleventh shelf, or leave a frame with fewer than it began with, on any day.
-- Take off a shelf that the round needs today or after an approved move, or that a move's unrecorded labels go onto or come off.
-- Take off a shelf past the limit on one person's records in a day. Counting those is only tested.
-- Give out a round as anyone but a supervisor or an admin.
+The proofs are about the server and the label instructions. Nothing about the screens is proved, so a form could still send something that its user didn't choose, or a figure could be wrong. [REVIEWS.md](REVIEWS.md) has the bugs that reviews have found.
 
-It also proves that only an admin changes anyone's job or enables an account, and that anyone else can disable, or withdraw the invitation of, only a carrier who isn't disabled. That a disabled address can't be invited again, and what the People screen offers, are only tested.
+### Proved of every call to the server
+`stet prove --thorough` proves these, and the server also checks them before it saves a change. A request for new houses counts as a move here.
 
-These are proved of single functions:
+Rounds:
+- On any day, every address is on exactly one round, and no round is empty or too big for the frame that it has that day.
+- A round's addresses change only when a move is approved that starts after today.
+- An approval puts the whole stretch on the receiving round from its start date, at the chosen place and in the chosen direction. The rest of each walk stays in order.
+- A new house is added only by approving a request for it, and is on no round before its start date. Nobody can ask for or approve a number that's an original address or has already been approved.
+- Only a supervisor or an admin says who walks a round.
+
+Requests:
+- Only a round's carrier asks to hand over its addresses, and only an admin asks for new houses. Only a request's author changes it, while they still have that round or job.
+- A new or changed stretch never overlaps another unfinished move.
+- Changing the addresses or the date clears the signatures, and so does sending the request back. Nothing else does.
+- Nobody signs out of turn, in another's name, or for their own request, and nobody signs one twice.
+- Nobody confirms or approves a stretch that the frame has no room for.
+- Only the person whose turn it is sends a request back, and they give a reason.
+- Only the giving carrier or a supervisor withdraws a request, or for new houses, an admin or a supervisor.
+- Each change adds one line to the request's history, which says who did what, and when. No line is ever removed.
+- Once a request is approved or withdrawn, only its history can change.
+- Nobody makes or changes a request past the limit on its history, or on their own work in a day.
+
+Labels and shelves:
+- Only a sorting lead records that a move's labels were moved, once, after the approval. They can't do so more than three days before it starts, or ahead of a move that was approved earlier on either round.
+- Only a sorting lead records that a shelf was fitted or taken off, in their own name. No record is ever changed or removed.
+- A frame never has more than ten shelves, or fewer than it began with.
+- A shelf isn't taken off if the round needs it today or after an approved move, or if labels that move onto it or off it haven't been recorded.
+- Nobody takes off a shelf past the limit on their records in a day.
+
+Two rules about accounts are proved too. Only an admin changes anyone's job or enables an account. Anyone else can disable an account, or withdraw its invitation, only if it's a carrier's and isn't disabled.
+
+### Proved of single functions
+Here, the code around each function is only tested.
 
 | Proved | Only tested |
 |-|-|
-| Asking for a request's sheet, or for leave to act on one, gets a carrier the same reply or refusal whether or not there's a request that isn't approved and touches only other rounds. Nor does a sheet show whether such a request's labels have been recorded, or give a carrier the supervisor's warning. Their list never includes a request that touches only other rounds, at any stage. | That nothing else gives it away, such as the rest of that list, the addresses shown as held, a refused proposal or a new request's number. An approved one shows in the rounds' walks, and so in other requests' figures and dates. |
-| The check of addresses and dates lets through a move that can be made and overlaps no other, and whoever is next is allowed to sign it or send it back. | That the whole call then succeeds, and saves what was asked for. |
-| The check of a move's labels lets a sorting lead through on any day from three days before, once the earlier moves' are recorded. | The first day and the moves that a refusal or the instructions name, and what's under "Waiting for you". |
-| A decision's check of its screen refuses it if the request's history has grown since. | That each decision makes that check, and is refused if another move has changed the figures. |
-| Recording a shelf adds it once, and taking one off removes it once and no other, however often either is sent. Neither changes a request or a walk. A sorting lead who's within the day's limit isn't refused an empty, added shelf at the bottom. | That the screen offers the right shelf and sends the one that it asked about, and the reasons that it gives. |
+| A request that touches only other rounds is hidden from a carrier. It's never in their list, and opening it or acting on it is refused as if it didn't exist. Their own requests show no sign of it before it's approved, nor of whether its labels have been recorded. A carrier is never given the supervisor's warning. | That nothing else gives it away, such as the rest of their list, the addresses shown as held, a refused proposal or a new request's number. Once it's approved, its result shows in the rounds' walks, and so in other requests' figures and dates. |
+| The checks let fair work through. A move that can be made and overlaps no other passes the check of its addresses and date. Whoever is next has permission to sign it or send it back, unless they made it or have already signed. A sorting lead may record its labels from three days before, once the earlier moves' are recorded. | That the whole call then succeeds, and saves the addresses, date and place that were sent. Also the days and moves that a refusal or the instructions name, and what's under "Waiting for you". |
+| The check for an out-of-date screen refuses a decision if the request has changed since it was shown. | That each decision makes that check, and is also refused if another move has changed the figures. |
+| Recording a shelf adds it to its frame, and taking one off removes just that one. Sending either twice in a row does it once. Neither changes a request or a walk. A sorting lead who's within the day's limit can always take off an empty, added shelf at the bottom. | That a sorting lead can fit the next shelf, that no other frame changes, that the screen offers the right one, and the reasons that it gives. A shelf is known only by its letter, so a late confirmation can take off one that has since been fitted again. |
 | A fitting or a removal leaves every earlier day, and every approved request, with the shelves that it had. From a removal's day on, the frame is one shelf lower. | That a later approval leaves them alone too, that a fitting shows from its day, and that the screens draw those shelves and list the records. |
-| For a move between two walks that repeat no address, each label is where the instructions say and goes into an empty slot, and both frames end in the new walking order. | That the screen starts from the right walks, how it names the slots, and that it lists new houses' labels as ones to write. Nothing can check that labels which were recorded were really moved. |
+| The label instructions work, if both frames start in their old walking order. Each label is where they say and goes into an empty slot, and both frames end in the new order. | That the screen starts from the right walks, how it lists the steps and names the slots, and that it gives new houses' labels as ones to write. Nothing can check that the labels were really moved. |
 
-The proofs trust Stet's store and sign-in, and that a refused call saves nothing. They take each account to be a different person, and today to be what the server's clock says, so setting it back can leave a stretch in two unfinished moves. They don't cover a call that panics, which saves nothing either. A release refuses to start on saved rounds that break the first rule above, but it doesn't recheck old requests.
+### What the proofs assume
+- Stet's store and sign-in work, and a call that's refused or panics saves nothing.
+- Each account is a different person. A supervisor who invites a second address of their own can give it any name and any round, and then sign as that round's carrier too.
+- The server's clock is right. Setting it back can leave a stretch in two unfinished moves.
+- Requests that an earlier release saved are sound, since they aren't checked again. Saved rounds are checked: a new release won't start if an address isn't on exactly one, or one is empty or overfills its frame.
 
-The rest is only tested, by `stet test --thorough --scripts`: working out the office's date, telling whether a reason has anything to read, showing a day's rounds, the walking times, where new houses stand and that none hides another on the map, the figures, the requests that the supervisor is warned of, and what happens with races, lost replies and crashes. Nothing about the page's screens is proved. src/fortnight.tests compares two weeks of random work with a plain model, down to each refusal, warning, history, shelf and walking order. src/screens/receiver.tests changes the rounds at random under an open form, which has to keep its receiving round.
+### Only tested
+`stet test --thorough --scripts` tests the rest:
+- The office's date, whether a reason has anything to read, the sizes of the limits, and counting someone's work in a day.
+- The walking times, which place is quickest, where new houses stand, the figures, and showing a day's rounds.
+- Which requests the supervisor is warned of, that a disabled person can't be invited again, and what the People screen offers.
+- Races, lost replies and crashes.
 
-The generated tests in src/access.tests print some "not tested" notes. Its two runs of the access test each reach most of the routes that the other gives up on, though not with every round and street. Both try confirming and approving as a carrier, and a plain test tries those as every carrier too. Scenes cover each round's choices, who may ask for new houses, and a supervisor who has left. The fortnight checks that no refusal has an email address in it. Nothing tests whether reset/set_password reveals a request, though it reads none and replies with nothing.
+src/fortnight.tests compares two weeks of random work with a plain model, down to each refusal, warning, history, shelf and walking order. src/screens/receiver.tests changes the rounds at random under an open form, which has to keep its receiving round.
+
+src/access.tests calls the server's routes as people who shouldn't be able to use them. It prints "not tested" for what it can't try, so it runs twice with different set-ups, and each run reaches most of what the other misses. Both try confirming and approving as a carrier, and a plain test tries those as every carrier. Other tests cover who may choose from a round's addresses or ask for new houses, a supervisor who has left, and that no refusal has an email address in it. Nothing tests whether choosing a new password reveals a request, though that call reads none and replies with nothing.
 
 ## Putting it online
 Stet's pages are experimental, and `stet doc KNOWN.pages` lists their known bugs.
