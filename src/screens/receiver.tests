@@ -1,5 +1,5 @@
 // Who a new request goes to, while other people change the rounds under its form.
-import test_tabs { BrowserTab, css, wait }
+import test_tabs { BrowserTab, css, role, wait }
 import server/scenarios
 import ../../share/round { Round }
 import ../../share/town { doors }
@@ -12,6 +12,7 @@ import ../proposals { ask }
 import ../requests { sheet_for }
 import ../rounds { give_round }
 import ../sample { Office, staffed_office }
+import ./figures { figure_text }
 
 with scenarios, test_tabs
 
@@ -91,6 +92,45 @@ test "a suggestion follows her addresses, and a choice doesn't" {
     tab.click(radio(:commons))
     tab.type("Street", "Mill Lane")
     expect picked(tab) == :commons
+  })
+}
+
+test "pressing the round that's already ticked chooses it, and otherwise it's only a suggestion" {
+  play(() => {
+    tab = staffed_office().priya.open_tab("/rounds/orchards/hand-over")
+    tab.type("Street", "Russet Row")
+    expect picked(tab) == :minster
+    is_pressed = each(true, false)
+    if is_pressed { tab.click(radio(:minster)) }
+    for door in ["1 Russet Row", "12 Russet Row"] { tab.click(role(:button, door)) }
+    tab.type("Start date", "2027-03-15")
+    caption = copy figure_text(tab, 3)[0]
+    if is_pressed {
+      expect picked(tab) == :minster
+      expect caption == "Fig. 3 Round 1's walking time: +47 min, ending 17 min over target"
+      tab.click("Send to Owen Price")
+      expect tab.address() == "/requests/2-1-01"
+    } else {
+      expect picked(tab) == :riverside
+      expect caption == "Fig. 3 Round 3's walking time: +42 min, ending 22 min under target"
+      tab.click("Send to Tom Okafor")
+      expect tab.address() == "/requests/2-3-01"
+    }
+  })
+}
+
+test "pressing the ticked round chooses it for new houses too" {
+  play(() => {
+    tab = staffed_office().admin.open_tab("/new-houses")
+    tab.type("Street", "Water Lane")
+    expect picked(tab) == :riverside
+    tab.click(radio(:riverside))
+    tab.type("Street", "Abbey Road")
+    expect picked(tab) == :riverside and figure_text(tab, 1)[1] == "15–26 Abbey Road, 12 addresses"
+    expect figure_text(tab, 2)[0].starts_with("Fig. 2 Round 3's walking time: +52 min")
+    tab.type("Start date", "2027-03-15")
+    tab.click("Send to Tom Okafor")
+    expect tab.address() == "/requests/N-3-01"
   })
 }
 
