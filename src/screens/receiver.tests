@@ -2,7 +2,7 @@
 import test_tabs { BrowserTab, css, role, wait }
 import server/scenarios
 import ../../share/round { Round }
-import ../../share/town { doors }
+import ../../share/town { Street, doors }
 import ../account { signed_in }
 import ../decisions { sign }
 import ../main { play }
@@ -13,6 +13,7 @@ import ../requests { sheet_for }
 import ../rounds { give_round }
 import ../sample { Office, staffed_office }
 import ./figures { figure_text }
+import ./proposal { shown_stretch }
 
 with scenarios, test_tabs
 
@@ -253,5 +254,81 @@ test "a suggestion stands when another round becomes the better one" {
     )
 
     expect_no_swap(before, none, meanwhile)
+  })
+}
+
+// ## Whatever the author does
+
+// All of these are on Round 2, and they don't all have the same suggestion.
+type OwnStreet = mill | russet | kiln | station
+type Door = Int where 0 <= it < 10
+type Press = by_mouse | on_its_label | by_keyboard
+
+type Step =
+  | street(OwnStreet)
+  | door(Door)
+  | round(OtherRound, Press)
+  | ticked_round(Press)
+  | away_and_back(OtherRound)  // It loses its carrier for a while.
+
+type Steps = List<Step> where it.size <= 6
+
+const carriers: List<Text> = ["Owen Price", "Priya Nair", "Tom Okafor", "Marta Kowal"]
+
+fn press(tab: BrowserTab, round: Round, how: Press) -> Round {
+  match how {
+    :by_mouse => tab.click(radio(round))
+    :on_its_label => tab.click(css(".receiver .round-tag", text: round.title()))
+    :by_keyboard => tab.press_in(radio(round), "space")
+  }
+
+  round
+}
+
+// Returns the round that was pressed, if one was.
+fn take_step(office: Office, tab: BrowserTab, step: Step) -> Round? {
+  match step {
+    :street(own) => tab.type("Street", Street.from_name(own.name)?.title else never)
+    :door(index) => tab.click(css(".street button:nth-of-type({index + 1})"))
+    :round(round, how) => return press(tab, round, how)
+    :ticked_round(how) => return press(tab, picked(tab) else never, how)
+    :away_and_back(round) => for carrier in [none, colleague(office, round)?.id] {
+      give_round(office.sam, round, carrier)
+      wait(3s)
+    }
+  }
+
+  none
+}
+
+test "the tick, the button and the figures show the round and stretch that are sent" (
+  is_for_new_houses: Bool,
+  steps: Steps,
+) {
+  set_time_limit(5m)
+  play(() => {
+    office = staffed_office()
+    tab = if is_for_new_houses {
+      office.admin.open_tab("/new-houses")
+    } else {
+      office.priya.open_tab("/rounds/orchards/hand-over")
+    }
+
+    var pressed: Round? = none
+    for step in [Step.street(:russet)] + steps + [Step.street(:mill), :door(2), :door(5)] {
+      pressed = take_step(office, tab, step) else pressed
+      round = picked(tab) else never
+      expect pressed is none or pressed == round
+      expect tab.texts(send_button) == ["Send to {carriers[Int(round)]}"]
+      expect figure_text(tab, 1)[0].ends_with("with {round.title()}'s new walk shaded")
+      _ = shown_stretch(tab)
+    }
+
+    (round, stretch) = (picked(tab), shown_stretch(tab))
+    tab.type("Start date", "2027-03-15")
+    tab.click(send_button)
+    expect office.sam.send(Server.requests.list())
+        .map(it => (some(it.receiver.round), it.proposal.stretch))
+      == [(round, stretch)]
   })
 }
