@@ -30,6 +30,7 @@ In these notes, a request for new houses counts as a move on its one round, whic
 19. Only a sorting lead records that a shelf was fitted or taken off, in their own name, and no record is ever changed. A frame has ten shelves at most, and never fewer than it began with.
 20. Earlier days, and the figures of requests that were already approved, keep the shelves that they had.
 21. Only a frame's bottom shelf is taken off, and only when it's empty. That moves no label.
+22. A form's tick, button and figures show the one round and stretch that it sends, and it never sends a mix of two choices.
 
 | Who | Sees | Does |
 |-|-|-|
@@ -53,6 +54,7 @@ In these notes, a request for new houses counts as a move on its one round, whic
 - Each account counts as one person, though a supervisor could invite a second address of their own as a carrier.
 - A request goes to a round that someone else walks. To offer the stretch to a different round, withdraw it and ask again.
 - Once the form for a new request shows a receiving round, chosen or suggested, nothing that someone else does swaps it. If that round can't receive, the form says why, keeps what was entered, and can't be sent until another is chosen or that one can receive again, when it's picked again. A suggestion still follows the author's own changes to the addresses, unless its round has been lost.
+- Pressing a round chooses it, even if it's already ticked. One that hasn't been pressed is only a suggestion.
 - A reason or a name has to have at least one character that shows.
 - Changing only a request's note keeps its signatures.
 - A request with 100 lines of history can't be changed or sent again, so its author withdraws it and asks afresh. Someone who has added 300 lines to histories in 24 hours can't make or change a request until fewer are that recent.
@@ -69,7 +71,7 @@ In these notes, a request for new houses counts as a move on its one round, whic
 - Until its labels can be recorded, a move isn't waiting for the sorting lead, and its instructions give them the reason in place of the button. The instructions can be read and printed from the approval on. Their first step names each earlier move that's still to be done, of those that the reader may see.
 - A move starts on its date whether or not anyone has recorded that the labels were moved.
 - The ticks on the label instructions only keep the reader's place, and aren't saved.
-- Reloading the form for a new request forgets the addresses, and quotes the date and the note in a notice. They come back, with the chosen colleague, once a street is chosen again.
+- Reloading the form for a new request forgets the addresses, and quotes the date and the note in a notice. They come back, with the chosen colleague, once a street is chosen again, unless a door, the map or the suggested round had been pressed.
 - The sample staff can be loaded once, and only while no round has a carrier.
 
 ## New houses

@@ -53,7 +53,9 @@ view RequestForm(choices: Choices) {
     if @stretch is some(stretch) { @shown_round = suggestion(choices, stretch) }
   }
 
-  fn send(proposal: Proposal, to: Round) {
+  // It goes to the round that the button and the figures show, so the field "to" isn't read.
+  fn send(proposal: Proposal) {
+    to = @shown_round else return
     id = if choices.from is some(from) {
       await Server.proposals.propose(from, to, proposal)
     } else {

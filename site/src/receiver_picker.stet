@@ -51,6 +51,7 @@ pub view ReceiverPicker(choices: Choices, stretch: Stretch, shown: Receiver?, on
       round = receiver.side.round
       if round == choices.from { continue }
       Cost { minutes, spare_slots } = cost(choices, stretch, receiver)
+      is_ticked = shown?.side.round == round and receiver.can_receive
 
       // It's hidden, and not left out, since a choice from before a reload goes back in whenever
       // its field appears, and would then replace the round that's shown.
@@ -59,8 +60,12 @@ pub view ReceiverPicker(choices: Choices, stretch: Stretch, shown: Receiver?, on
           type="radio"
           name="to"
           value={round.name}
-          checked={shown?.side.round == round and receiver.can_receive}
+          checked={is_ticked}
           on.change={on.choose(round)}
+          // Pressing the ticked one sends no change. The others leave it to `on.change`, since a
+          // choice that's made by a click isn't put back after a reload.
+          on.click={if is_ticked { on.choose(round) }}
+          on.keydown.space={if is_ticked { on.choose(round) }}
         />
         <span class="who">
           <SideName side={receiver.side}/>
