@@ -14,7 +14,7 @@ import ./request { signatures }
 
 with scenarios, test_tabs
 
-fn press_doors(tab: BrowserTab, first: Str, last: Str) {
+pub fn press_doors(tab: BrowserTab, first: Str, last: Str) {
   for door in [first, last] { tab.click(role(:button, door)) }
 }
 

@@ -1,0 +1,77 @@
+// The form for changing a request, while the request changes on another screen.
+import calls { Edit }
+import test_tabs { BrowserTab, css, wait }
+import server/scenarios { TestClient }
+import ../../share/town { Stretch, doors }
+import ../main { play }
+import ../move { Proposal, mill_lane }
+import ../proposals { ask }
+import ../requests { sheet_for }
+import ../sample { staffed_office }
+import ./figures { figure_text }
+import ./houses_form { press_doors }
+import ./proposal { shown_stretch }
+
+with scenarios, test_tabs
+
+fn notices(tab: BrowserTab) -> List<Text> { tab.texts(css("form .alert[role=alert]")) }
+
+fn now_has(stretch: Stretch) -> List<Text> {
+  [
+    "This request has changed on another screen. It's now {stretch.title()}. Your choice is kept here.",
+  ]
+}
+
+fn saved(author: TestClient, id: Str = "2-3-01") -> Proposal {
+  sheet_for(author, id).summary.proposal
+}
+
+fn expect_refusal(tab: BrowserTab) {
+  tab.click("Save")
+  expect tab.has_text(css("form"), "changed since you opened it")
+}
+
+test "a screen keeps the addresses that she picked there, and otherwise shows the saved ones" {
+  play(() => {
+    priya = staffed_office().priya
+    id = ask(priya, mill_lane(1, 10))
+    [first, second, third] = [1, 2, 3].map(_ => priya.open_tab("/requests/{id}/change")) else never
+    press_doors(first, "3 Mill Lane", "6 Mill Lane")
+    second.type("Note (optional)", "Dog at 4")
+    third.type("Street", "Kiln Lane")
+    third.click("Save")
+    wait(5s)
+    expect shown_stretch(first) == doors(:mill, 3, 6)
+    expect figure_text(first, 3)[0].starts_with("Fig. 3 Round 3's walking time: +14 min")
+    expect notices(first) == now_has(doors(:kiln, 1, 10))
+    expect shown_stretch(second) == doors(:kiln, 1, 10) and notices(second) == []
+    expect second.value("Note (optional)") == "Dog at 4"
+
+    expect_refusal(first)
+    expect saved(priya).stretch == doors(:kiln, 1, 10)
+    first.click("Save")
+    expect first.address() == "/requests/{id}" and saved(priya) == mill_lane(3, 6)
+  })
+}
+
+test "two choices on one street aren't mixed" {
+  play(() => {
+    priya = staffed_office().priya
+    id = ask(priya, mill_lane())
+    (here, there) = each(
+      (mill_lane(1, 8), mill_lane(5, 12)),
+      (mill_lane(1, 4), mill_lane(9, 12)),
+      (mill_lane(3, 8), mill_lane(5, 10)),
+      (mill_lane(1, 12), mill_lane(5, 12)),
+    )
+
+    tab = priya.open_tab("/requests/{id}/change")
+    press_doors(tab, "{here.stretch.first} Mill Lane", "{here.stretch.last} Mill Lane")
+    _ = priya.send(Server.proposals.revise(id, Edit.of(mill_lane(), there)))
+    wait(5s)
+    expect shown_stretch(tab) == here.stretch and notices(tab) == now_has(there.stretch)
+    expect_refusal(tab)
+    tab.click("Save")
+    expect saved(priya) == here
+  })
+}
