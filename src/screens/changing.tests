@@ -2,7 +2,7 @@
 import calls { Edit }
 import test_tabs { BrowserTab, css, wait }
 import server/scenarios { TestClient }
-import ../../share/town { Stretch, doors }
+import ../../share/town { Street, Stretch, doors }
 import ../main { play }
 import ../move { Proposal, mill_lane }
 import ../proposals { ask }
@@ -73,5 +73,65 @@ test "two choices on one street aren't mixed" {
     expect_refusal(tab)
     tab.click("Save")
     expect saved(priya) == here
+  })
+}
+
+// ## Whatever is saved meanwhile
+
+// There are few of these, so that two choices often share a street or an end.
+type End = Int where 0 <= it < 4
+data Choice { is_on_kiln_lane: Bool, one_end: End, other_end: End }
+
+fn Choice.stretch(self) -> Stretch {
+  street: Street = if @is_on_kiln_lane { :kiln } else { :mill }
+  doors(street, 3 * min(@one_end, @other_end) + 1, 3 * max(@one_end, @other_end) + 1)
+}
+
+type Step = pick(Choice) | type_note | save_elsewhere(Choice)
+type Steps = List<Step> where it.size <= 5
+
+test "the form shows and saves her last whole choice, or else the saved one" (steps: Steps) {
+  set_time_limit(5m)
+  play(() => {
+    priya = staffed_office().priya
+    id = ask(priya, mill_lane(1, 10))
+    tab = priya.open_tab("/requests/{id}/change")
+    var picked: Stretch? = none
+    var note = "", is_overtaken = false, is_choice_overtaken = false
+    for step in steps {
+      was = saved(priya)
+      match step {
+        :pick(choice) => {
+          Stretch { street, first, last } = choice.stretch()
+          tab.type("Street", street.title)
+          press_doors(tab, "{first} {street.title}", "{last} {street.title}")
+          picked = choice.stretch()
+        }
+        :type_note => {
+          note = "Dog at 4"
+          tab.type("Note (optional)", note)
+        }
+        :save_elsewhere(choice) => if choice.stretch() != was.stretch {
+          change = Edit.of(was, Proposal { ..was, stretch: choice.stretch() })
+          _ = priya.send(Server.proposals.revise(id, change))
+          wait(5s)
+          is_choice_overtaken = picked is not none
+          is_overtaken = is_choice_overtaken or note != ""
+        }
+      }
+
+      now = saved(priya).stretch
+      expect shown_stretch(tab) == (picked else now)
+      expect notices(tab) == if is_choice_overtaken and picked != now { now_has(now) } else { [] }
+    }
+
+    (was, stretch) = (saved(priya), shown_stretch(tab))
+    if is_overtaken {
+      expect_refusal(tab)
+      expect saved(priya) == was
+    }
+
+    tab.click("Save")
+    expect saved(priya) == Proposal { ..was, stretch, note }
   })
 }
