@@ -55,6 +55,7 @@ In these notes, a request for new houses counts as a move on its one round, whic
 - A request goes to a round that someone else walks. To offer the stretch to a different round, withdraw it and ask again.
 - Once the form for a new request shows a receiving round, chosen or suggested, nothing that someone else does swaps it. If that round can't receive, the form says why, keeps what was entered, and can't be sent until another is chosen or that one can receive again, when it's picked again. A suggestion still follows the author's own changes to the addresses, unless its round has been lost.
 - Pressing a round chooses it, even if it's already ticked. One that hasn't been pressed is only a suggestion.
+- If a request's addresses change while "Change request" is open on another screen, that screen shows the saved ones, unless its author has picked some there. Then it keeps her whole choice, and says which addresses the request now has. Once she has entered anything there, Save is refused once.
 - A reason or a name has to have at least one character that shows.
 - Changing only a request's note keeps its signatures.
 - A request with 100 lines of history can't be changed or sent again, so its author withdraws it and asks afresh. Someone who has added 300 lines to histories in 24 hours can't make or change a request until fewer are that recent.

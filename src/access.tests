@@ -1,4 +1,4 @@
-import calls { Edit, Seen }
+import calls { Seen }
 import server/access_test { Customer }
 import server/scenarios { Reply, TestClient, anonymous, day, move_clock }
 import server/two_worlds
@@ -13,7 +13,7 @@ import ./main { play }
 import ./move { Proposal, march, mill_lane, signed_move }
 import ./new_houses { ask_for_houses, houses, water_lane }
 import ./people { id_of, invited }
-import ./proposals { ask }
+import ./proposals { ask, revising }
 import ./requests { Version, sheet_for, version_of }
 import ./rounds { give_round }
 import ./sample { Office, staffed_office }
@@ -139,7 +139,7 @@ fn ask_and_reach(office: Office, progress: Progress) -> Reply {
   match progress {
     :asked | :agreed | :confirmed => {}
     :changed => {
-      _ = office.priya.send(Server.proposals.revise(id, Edit.of(mill_lane(), mill_lane(day: 20))))
+      _ = office.priya.send(Server.proposals.revise(id, revising(mill_lane(), mill_lane(day: 20))))
     }
     :sent_back => office.sam.send(Server.decisions.send_back(seen_by(office.sam, id), "Too far"))
     :withdrawn => office.priya.send(Server.decisions.withdraw(seen_by(office.priya, id)))
@@ -166,11 +166,11 @@ fn pry(office: Office) {
 
   own = Proposal { ..mill_lane(), stretch: doors(:abbey, 1, 14) }
   _ = office.owen.post_call(Server.decisions.record_labels("2-3-01"))
-  _ = office.owen.post_call(Server.proposals.revise("2-3-01", Edit.of(mill_lane(), own)))
+  _ = office.owen.post_call(Server.proposals.revise("2-3-01", revising(mill_lane(), own)))
   id = office.owen.send(Server.proposals.propose(:minster, :riverside, own))
   _ = office.owen.send(Server.proposals.choices(:minster))
   _ = office.owen.send(Server.proposals.choices_to_revise(id))
-  _ = office.owen.post_call(Server.proposals.revise(id, Edit.of(own, mill_lane())))
+  _ = office.owen.post_call(Server.proposals.revise(id, revising(own, mill_lane())))
   _ = office.owen.post_call(Server.proposals.propose(:minster, :riverside, mill_lane()))
   _ = office.owen.post_call(Server.proposals.propose(:orchards, :riverside, mill_lane()))
   _ = office.owen.post_call(Server.proposals.propose_houses(:minster, water_lane()))
@@ -311,7 +311,7 @@ test "a carrier can't tell whether a hidden move's labels have been recorded" wi
     _ = office.priya.post_call(Server.rounds.take_off_shelf(:riverside, 6))
     for id in ["1-3-01", "2-3-01"] {
       _ = office.priya.post_call(Server.decisions.record_labels(id))
-      _ = office.priya.post_call(Server.proposals.revise(id, Edit.of(mill_lane(), mill_lane(2))))
+      _ = office.priya.post_call(Server.proposals.revise(id, revising(mill_lane(), mill_lane(2))))
     }
   })
 }
@@ -395,7 +395,7 @@ fn set_up_users(name: Str) -> Customer {
   })
 
   ids = proposals.map(proposal => giver.send(Server.proposals.propose(from, to, proposal)))
-  _ = giver.send(Server.proposals.revise(ids[0], Edit.of(proposals[0], Proposal {
+  _ = giver.send(Server.proposals.revise(ids[0], revising(proposals[0], Proposal {
     ..proposals[0],
     starts_on: march(16),
   })))

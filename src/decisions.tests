@@ -1,4 +1,3 @@
-import calls { Edit }
 import server/scenarios { TestClient, day, kill, start, wait }
 import ../share/round { Round }
 import ../share/town { Address, door }
@@ -6,7 +5,7 @@ import ./account { signed_in }
 import ./main { play }
 import ./move { Proposal, after_bridge_street, march, mill_lane }
 import ./people
-import ./proposals { ask }
+import ./proposals { ask, revising }
 import ./requests { sheet_for }
 import ./rounds { give_round }
 import ./sample { Office, staffed_office }
@@ -112,7 +111,7 @@ test "a signature isn't taken for a request that has changed since it was seen" 
     office = staffed_office()
     id = ask(office.priya, mill_lane(1, 2))
     seen = seen_by(office.tom, id)
-    _ = office.priya.send(Server.proposals.revise(id, Edit.of(mill_lane(1, 2), mill_lane())))
+    _ = office.priya.send(Server.proposals.revise(id, revising(mill_lane(1, 2), mill_lane())))
     expect office.tom.send(Server.decisions.agree(seen, at_the_start)) fails e
       and e.message.contains("changed since you saw")
   })
@@ -125,7 +124,7 @@ test "no decision is taken on a request whose note has changed since it was seen
     sign_in_turn(office, id, signatures)
     (signer, seen) = ([office.tom, office.lena, office.sam][signatures], seen_by(office.sam, id))
     with_note = Proposal { ..mill_lane(), note: "Dog at 4" }
-    _ = office.priya.send(Server.proposals.revise(id, Edit.of(mill_lane(), with_note)))
+    _ = office.priya.send(Server.proposals.revise(id, revising(mill_lane(), with_note)))
     signings = [
       Server.decisions.agree(seen, at_the_start),
       Server.decisions.confirm(seen),
@@ -184,7 +183,7 @@ test "only its author changes a request, and withdrawing it frees its addresses"
   play(() => {
     office = staffed_office()
     id = ask(office.priya, mill_lane())
-    revision = Server.proposals.revise(id, Edit.of(mill_lane(), mill_lane(day: 20)))
+    revision = Server.proposals.revise(id, revising(mill_lane(), mill_lane(day: 20)))
     withdrawal = Server.decisions.withdraw(seen_by(office.sam, id))
     expect office.sam.send(revision) fails e and e.kind is :forbidden
     for other in [office.tom, office.lena, office.admin] {
@@ -210,7 +209,7 @@ test "an approved move is final, and only a sorting lead records its labels, onc
     expect office.priya.send(Server.decisions.withdraw(seen_by(office.priya, id))) fails e
       and e.message == "This request has already been approved."
     expect office.priya.send(
-      Server.proposals.revise(id, Edit.of(mill_lane(day: 4), mill_lane(2)))
+      Server.proposals.revise(id, revising(mill_lane(day: 4), mill_lane(2)))
     ) fails e and e.kind is :forbidden
     for other in [office.priya, office.tom, office.sam] {
       expect other.send(recording) fails e and e.kind is :forbidden

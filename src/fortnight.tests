@@ -1,5 +1,5 @@
 // A busy fortnight on the real server, compared at each step with the model in office_model.tests.
-import calls { Edit, Seen }
+import calls { Seen }
 import random
 import server/scenarios { TestClient, day, move_clock, wait }
 import ../share/frame
@@ -14,7 +14,7 @@ import ./main { play }
 import ./move { Proposal, march }
 import ./office_model { Action, Model, Person, Refusal, Request, last_day }
 import ./people { id_of }
-import ./proposals
+import ./proposals { revising }
 import ./requests { Blocked, sheet_for }
 import ./rounds { BottomShelf, give_round }
 import ./sample { staffed_office }
@@ -220,7 +220,7 @@ fn Fortnight.carry_out(edit self, who: Person, index: Int, action: Action) {
     :withdraw => client.send(Server.decisions.withdraw(seen))
     :record_labels => client.send(Server.decisions.record_labels(request.id))
     :revise(proposal) => {
-      _ = client.send(Server.proposals.revise(request.id, Edit.of(request.proposal, proposal)))
+      _ = client.send(Server.proposals.revise(request.id, revising(request.proposal, proposal)))
     }
   })
 

@@ -1,5 +1,4 @@
 // Asking for new houses, and signing for them.
-import calls { Edit }
 import tasks
 import server/scenarios { TestClient, day, kill, start, stored_rows, wait }
 import ../share/handover { Placement }
@@ -10,7 +9,7 @@ import ./decisions { seen_by, sign, sign_in_turn }
 import ./main { play }
 import ./move { Proposal, march }
 import ./people { id_of, invited }
-import ./proposals { ask }
+import ./proposals { ask, revising }
 import ./requests { sheet_for }
 import ./rounds { give_round }
 import ./sample { Office, staffed_office }
@@ -125,11 +124,11 @@ test "only its author changes it, while still an admin, and never signs it" {
     office = staffed_office()
     (id, fewer) = (ask_for_houses(office.admin, water_lane()), houses(:water, 1, 6))
     sign_in_turn(office, id, 2)
-    _ = office.admin.send(Server.proposals.revise(id, Edit.of(water_lane(), fewer)))
+    _ = office.admin.send(Server.proposals.revise(id, revising(water_lane(), fewer)))
     expect sheet_for(office.tom, id).signatures.is_empty()
 
     (second_admin, _) = invited("ann", :admin)
-    change = Server.proposals.revise(id, Edit.of(fewer, water_lane()))
+    change = Server.proposals.revise(id, revising(fewer, water_lane()))
     for other in [copy office.tom, copy second_admin] {
       expect other.send(change) fails e
         and e.message == "Only the admin who made this request can change it."
@@ -137,7 +136,7 @@ test "only its author changes it, while still an admin, and never signs it" {
 
     office.tom.send(Server.decisions.send_back(seen_by(office.tom, id), "Not built yet"))
     expect sheet_for(office.admin, id).summary.task == :revise
-    _ = office.admin.send(Server.proposals.revise(id, Edit.of(fewer, fewer)))
+    _ = office.admin.send(Server.proposals.revise(id, revising(fewer, fewer)))
     sign_in_turn(office, id, 2)
 
     second_admin.send(Server.people.set_role(id_of(second_admin, "admin"), :supervisor))

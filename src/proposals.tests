@@ -11,6 +11,15 @@ pub fn ask(carrier: TestClient, proposal: Proposal) -> Text {
   carrier.send(Server.proposals.propose(:orchards, :riverside, proposal))
 }
 
+// What the form sends to change a request.
+pub fn revising(was: Proposal, now: Proposal) -> Edit<Revision> {
+  Edit.of(revision_of(was), Revision {
+    ..revision_of(now),
+    stretch: was.stretch,
+    picked: now.stretch,
+  })
+}
+
 test "only a round's carrier can offer its addresses, and only to someone else" with scenarios {
   play(() => {
     office = staffed_office()
@@ -67,7 +76,7 @@ test "a new or changed request that overlaps another is refused, and neither is 
       Server.proposals.propose(:orchards, :minster, mill_lane(6, 6, day: 30))
     ) fails e and e.message.contains("in request 2-3-01, which isn't finished")
     expect priya.send(
-      Server.proposals.revise(second, Edit.of(mill_lane(7, 12), mill_lane(6, 12)))
+      Server.proposals.revise(second, revising(mill_lane(7, 12), mill_lane(6, 12)))
     ) fails e and e.message.contains("in request 2-3-01")
     expect saved.size == 2 and stored_rows("moves") == saved
   })

@@ -1,11 +1,10 @@
-import calls { Edit }
 import server/scenarios { day, wait }
 import ../share/town { doors }
 import ../share/walk { opening_walk }
 import ./decisions { seen_by, sign_in_turn }
 import ./main { play }
 import ./move { Proposal, march, mill_lane }
-import ./proposals { ask }
+import ./proposals { ask, revising }
 import ./sample { Office, staffed_office }
 import ./requests
 import ./shelves { record_shelf, take_off_shelf }
@@ -13,7 +12,7 @@ import ./shelves { record_shelf, take_off_shelf }
 with scenarios
 
 fn revise(office: Office, id: Str, was: Proposal, now: Proposal) {
-  _ = office.priya.send(Server.proposals.revise(id, Edit.of(was, now)))
+  _ = office.priya.send(Server.proposals.revise(id, revising(was, now)))
 }
 
 fn withdraw(office: Office, id: Str) {

@@ -2,9 +2,10 @@
 // the form.
 import editing { Draft }
 import router
+import time { Date }
 import ../../share/round { Round }
 import ../../share/town { Address, Stretch }
-import ../../src/proposals { Choices, Proposal, Receiver }
+import ../../src/proposals { Choices, Note, Proposal, Receiver, Revision }
 import ../../src/requests
 import ./figure { Figure }
 import ./layout { Field, Heading, Shell }
@@ -83,7 +84,12 @@ view RequestForm(choices: Choices) {
       }
       if @receiver is some(receiver) {
         <h2>"3. When"</h2>
-        <DateAndNote draft={edit @draft} choices={choices} receiver={receiver}/>
+        <DateAndNote
+          starts_on={edit @draft.starts_on}
+          note={edit @draft.note}
+          choices={choices}
+          receiver={receiver}
+        />
         <button class="primary" disabled={@is_lost}>
           if @is_lost { "Send" } else { "Send to {receiver.side.carrier else "them"}" }
         </button>
@@ -101,11 +107,19 @@ view RequestForm(choices: Choices) {
 view ChangeRequest(id: Text) at "/requests/{id}/change" in Shell {
   live sheet = await Server.requests.sheet(id)
   live choices = await Server.proposals.choices_to_revise(id)
-  var draft = Draft.of(@sheet.summary.proposal)
   live saved = @sheet.summary.proposal
-  live stretch = @draft.stretch.value()
+  var draft =
+    Draft.of(Revision { stretch: @saved.stretch, starts_on: @saved.starts_on, note: @saved.note })
+  var is_pick_overtaken = false
+  live stretch = @draft.picked.value() else @saved.stretch
   live receiver = @choices.receivers[Int(@sheet.summary.receiver.round)]
   live is_changed = @stretch != @saved.stretch or @draft.starts_on.value() != @saved.starts_on
+
+  task notice_new_addresses {
+    restart on @saved.stretch
+
+    @is_pick_overtaken = @draft.picked.value() is not none
+  }
 
   <Heading eyebrow="Request {id}" title="Change the request"/>
   <Holdup sheet={@sheet}/>
@@ -120,7 +134,12 @@ view ChangeRequest(id: Text) at "/requests/{id}/change" in Shell {
       }
     >
       <h2>"1. The addresses"</h2>
-      <StretchPicker choices={@choices} chosen={@stretch} on.choose={@draft.stretch.set(value)}/>
+      if @is_pick_overtaken and @stretch != @saved.stretch {
+        <p class="alert warning" role="alert">
+          "This request has changed on another screen. It's now {@saved.stretch.title()}. Your choice is kept here."
+        </p>
+      }
+      <StretchPicker choices={@choices} chosen={@stretch} on.choose={@draft.picked.set(value)}/>
       <h2>"2. Who takes them"</h2>
       <p>
         <SideName side={@receiver.side}/>
@@ -128,7 +147,12 @@ view ChangeRequest(id: Text) at "/requests/{id}/change" in Shell {
         <small class="muted">"To ask someone else, withdraw this and make a new request."</small>
       </p>
       <h2>"3. When"</h2>
-      <DateAndNote draft={edit @draft} choices={@choices} receiver={@receiver}/>
+      <DateAndNote
+        starts_on={edit @draft.starts_on}
+        note={edit @draft.note}
+        choices={@choices}
+        receiver={@receiver}
+      />
       if @is_changed and not @sheet.signatures.is_empty() {
         <p class="alert warning">
           "Saving this clears {@sheet.signatures.size.with_noun("signature", "signatures")}."
@@ -145,22 +169,27 @@ view ChangeRequest(id: Text) at "/requests/{id}/change" in Shell {
       choices={@choices}
       stretch={@stretch}
       receiver={@receiver}
-      on.choose={@draft.stretch.set(value)}
+      on.choose={@draft.picked.set(value)}
     />
   </div>
 }
 
-view DateAndNote(edit draft: Draft<Proposal>, choices: Choices, receiver: Receiver) {
+view DateAndNote(
+  edit starts_on: Draft<Date>,
+  edit note: Draft<Note>,
+  choices: Choices,
+  receiver: Receiver,
+) {
   <Field
     label="Start date"
     type="date"
-    value={edit @draft.starts_on}
+    value={edit @starts_on}
     min="{receiver.earliest_start}"
     max="{choices.latest_start}"
     required
   />
   <div>
-    <label>"Note (optional)" <textarea rows="2" value={edit @draft.note}></textarea></label>
+    <label>"Note (optional)" <textarea rows="2" value={edit @note}></textarea></label>
   </div>
 }
 

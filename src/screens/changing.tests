@@ -1,11 +1,10 @@
 // The form for changing a request, while the request changes on another screen.
-import calls { Edit }
 import test_tabs { BrowserTab, css, wait }
 import server/scenarios { TestClient }
 import ../../share/town { Street, Stretch, doors }
 import ../main { play }
 import ../move { Proposal, mill_lane }
-import ../proposals { ask }
+import ../proposals { ask, revising }
 import ../requests { sheet_for }
 import ../sample { staffed_office }
 import ./figures { figure_text }
@@ -67,12 +66,29 @@ test "two choices on one street aren't mixed" {
 
     tab = priya.open_tab("/requests/{id}/change")
     press_doors(tab, "{here.stretch.first} Mill Lane", "{here.stretch.last} Mill Lane")
-    _ = priya.send(Server.proposals.revise(id, Edit.of(mill_lane(), there)))
+    _ = priya.send(Server.proposals.revise(id, revising(mill_lane(), there)))
     wait(5s)
     expect shown_stretch(tab) == here.stretch and notices(tab) == now_has(there.stretch)
     expect_refusal(tab)
     tab.click("Save")
     expect saved(priya) == here
+  })
+}
+
+test "a save that's overtaken on its way is refused once too" {
+  play(() => {
+    priya = staffed_office().priya
+    id = ask(priya, mill_lane())
+    tab = priya.open_tab("/requests/{id}/change")
+    press_doors(tab, "1 Mill Lane", "4 Mill Lane")
+    tab.set_network(:lost_request(1), only: "proposals/revise")
+    tab.click("Save")
+    _ = priya.send(Server.proposals.revise(id, revising(mill_lane(), mill_lane(9, 12))))
+    wait(45s)
+    expect tab.has_text(css("form"), "changed since you saw it")
+    expect saved(priya) == mill_lane(9, 12) and notices(tab) == now_has(doors(:mill, 9, 12))
+    tab.click("Save")
+    expect saved(priya) == mill_lane(1, 4)
   })
 }
 
@@ -112,7 +128,7 @@ test "the form shows and saves her last whole choice, or else the saved one" (st
           tab.type("Note (optional)", note)
         }
         :save_elsewhere(choice) => if choice.stretch() != was.stretch {
-          change = Edit.of(was, Proposal { ..was, stretch: choice.stretch() })
+          change = revising(was, Proposal { ..was, stretch: choice.stretch() })
           _ = priya.send(Server.proposals.revise(id, change))
           wait(5s)
           is_choice_overtaken = picked is not none

@@ -1,5 +1,4 @@
 // A request's screen, as each person uses it.
-import calls { Edit }
 import test_tabs { BrowserTab, css, wait }
 import server/scenarios { becomes_true }
 import ../../share/town { doors }
@@ -7,7 +6,7 @@ import ../decisions { sign, sign_in_turn }
 import ../feasibility { tom_gives_away }
 import ../main { play }
 import ../move { Proposal, mill_lane }
-import ../proposals { ask }
+import ../proposals { ask, revising }
 import ../sample { staffed_office }
 import ./figures { figure_text, label_in }
 
@@ -116,7 +115,7 @@ test "a signer is stopped once if the request changes on their screen" {
     id = ask(office.priya, mill_lane())
     tab = office.tom.open_tab("/requests/{id}")
     tab.click("After 14 Bridge Street, +26 min")
-    _ = office.priya.send(Server.proposals.revise(id, Edit.of(mill_lane(), mill_lane(day: 2))))
+    _ = office.priya.send(Server.proposals.revise(id, revising(mill_lane(), mill_lane(day: 2))))
     expect becomes_true(15s, () => tab.is_visible("Tue, Mar 2, 2027"))
     tab.click("Agree and sign")
     expect tab.screen().contains("changed since") and signatures(tab)[0] == "To sign next"

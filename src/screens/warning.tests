@@ -1,5 +1,4 @@
 // What the supervisor is told that an approval would block.
-import calls { Edit }
 import test_tabs { BrowserTab, css, wait }
 import server/scenarios { becomes_true }
 import ../../share/town { doors }
@@ -8,7 +7,7 @@ import ../calendar
 import ../decisions { seen_by, sign, sign_in_turn }
 import ../main { play }
 import ../move { Proposal, march, mill_lane }
-import ../proposals { ask }
+import ../proposals { ask, revising }
 import ../requests { sheet_for }
 import ../sample { Office, staffed_office }
 
@@ -63,7 +62,7 @@ test "a request for the same day or later isn't listed, and one for the day befo
     for (was, now) in [(10, 8), (8, 7)] {
       expect listed(tab).is_empty()
       _ = office.owen.send(
-        Server.proposals.revise("1-3-01", Edit.of(abbey_road(was), abbey_road(now)))
+        Server.proposals.revise("1-3-01", revising(abbey_road(was), abbey_road(now)))
       )
       wait(5s)
     }
