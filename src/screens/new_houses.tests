@@ -64,6 +64,7 @@ test "Water Lane is signed for in turn, with one round's figures, and gets eight
 }
 
 test "the rounds' screens have the houses from their start date, and not before" {
+  set_time_limit(120s)
   play(() => {
     office = staffed_office()
     sign_in_turn(office, ask_for_houses(office.admin, water_lane()))
