@@ -28,7 +28,10 @@ pub type Deed =
   | withdrew
   | moved_labels
 
-pub data Event { user_id: Text, at: Moment, deed: Deed }
+// It has the old words too, since an earlier release didn't keep them when they were written.
+pub data NoteChange { was: Note, now: Note }
+
+pub data Event { user_id: Text, at: Moment, deed: Deed, note_change: NoteChange? = none }
 
 pub data Move {
   author_id: Text,

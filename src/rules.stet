@@ -141,6 +141,15 @@ fn is_what_happened(deed: Deed, was: Move?, now: Move) -> Bool {
   }
 }
 
+// A request's first line has its first note, in the proposal.
+fn is_note_recorded(was: Move?, now: Move) -> Bool {
+  earlier = was else return true
+  line =
+    now.history.get(earlier.history.size) else return now.proposal.note == earlier.proposal.note
+  words = line.note_change else return now.proposal.note == earlier.proposal.note
+  words.was == earlier.proposal.note and words.now == now.proposal.note
+}
+
 fn are_labels_recorded_rightly(actor: Actor, was: Move?, now: Move) -> Bool {
   earlier = was else return true
   if now.history.get(earlier.history.size)?.deed is not some(:moved_labels) { return true }

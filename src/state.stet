@@ -147,6 +147,12 @@ pub State is saved_state.Stored {
     )
     proved require kept_history
 
+    kept_notes = tx.keeps_rule(
+      "a line that changes the note has its words, before and after",
+      after.all_changed_moves(before, (_, was, now) => is_note_recorded(was, now)),
+    )
+    proved require kept_notes
+
     kept_labels = tx.keeps_rule(
       "only a sorting lead records that an approved move's labels were moved, and only once",
       after.all_changed_moves(

@@ -2,7 +2,7 @@
 // would notice if a rule were weakened or removed.
 import ../share/town { doors }
 import ../share/walk { opening_walk }
-import ./move { Event, Proposal, march, mill_lane, signed_move, after_bridge_street }
+import ./move { Event, NoteChange, Proposal, march, mill_lane, signed_move, after_bridge_street }
 
 table role_of(name: Str) -> Role {
   "lena"  => :sorting_lead
@@ -383,6 +383,30 @@ test "each change adds one line to the history, which says who did what, and whe
     lacks_reason = now.status is :sent_back and lines.last()?.deed != line.deed
     expect saving(line.user_id, was, Move { ..now, history: earlier + lines })
       .contains(if lacks_reason { "sends back" } else { "adds one line" })
+  }
+}
+
+test "a line that changes the note has its words, and no other line makes some up" {
+  returned = signed_move(1).sent_back("lena", at, "No")
+  (was, proposal) = each(
+    (signed_move(1), with_note()),
+    (signed_move(1), Proposal { ..with_note(), starts_on: march(16) }),
+    (signed_move(1), mill_lane(day: 16)),
+    (returned, with_note()),
+  )
+
+  var now = was.revised(at, proposal)
+  expect saving("priya", was, now) == ""
+
+  right = copy now.history[was.history.size].note_change
+  for note_change in [
+    none,
+    some(NoteChange { was: "", now: "Dog at 4" }),
+    some(NoteChange { was: "", now: "Cat at 4" }),
+    some(NoteChange { was: "Cat at 4", now: "Dog at 4" }),
+  ] {
+    now.history[was.history.size].note_change = note_change
+    expect saving("priya", was, now).contains("has its words") == (note_change != right)
   }
 }
 
