@@ -90,13 +90,20 @@ pub fn Move.revised(self, at: Moment, proposal: Proposal) -> Move {
   require @is_open()
   claim result.proposal == proposal and result.status is :signing
 
+  (was, now) = (@proposal.note, proposal.note)
+  note_change = if was == now { none } else { some(NoteChange { was, now }) }
   if proposal.stretch != @proposal.stretch or proposal.starts_on != @proposal.starts_on {
-    history = @history_with(@author_id, at, :changed(proposal))
+    history = @history_with(@author_id, at, :changed(proposal), note_change: note_change)
     Move { ..self, proposal, status: :signing, signatures: [], placement: none, history }
   } else if @status is :sent_back {
-    Move { ..self, proposal, status: :signing, history: @history_with(@author_id, at, :sent_again) }
-  } else if proposal.note != @proposal.note {
-    Move { ..self, proposal, history: @history_with(@author_id, at, :changed_note) }
+    history = @history_with(@author_id, at, :sent_again, note_change: note_change)
+    Move { ..self, proposal, status: :signing, history }
+  } else if note_change is not none {
+    Move {
+      ..self,
+      proposal,
+      history: @history_with(@author_id, at, :changed_note, note_change: note_change),
+    }
   } else {
     self
   }
@@ -138,6 +145,12 @@ pub fn Move.with_labels_moved(self, user_id: Str, at: Moment) -> Move {
   Move { ..self, history: @history_with(user_id, at, :moved_labels) }
 }
 
-fn Move.history_with(self, user_id: Str, at: Moment, deed: Deed) -> List<Event> {
-  @history + [Event { user_id, at, deed }]
+fn Move.history_with(
+  self,
+  user_id: Str,
+  at: Moment,
+  deed: Deed,
+  note_change: NoteChange? = none,
+) -> List<Event> {
+  @history + [Event { user_id, at, deed, note_change }]
 }
