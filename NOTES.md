@@ -31,6 +31,7 @@ In these notes, a request for new houses counts as a move on its one round, whic
 20. Earlier days, and the figures of requests that were already approved, keep the shelves that they had.
 21. Only a frame's bottom shelf is taken off, and only when it's empty. That moves no label.
 22. A form's tick, button and figures show the one round and stretch that it sends, and it never sends a mix of two choices.
+23. Anyone who may see a request can read the note as each signer saw it. The only exception is a note that was both written and replaced under a release that didn't keep the words.
 
 | Who | Sees | Does |
 |-|-|-|
@@ -57,7 +58,8 @@ In these notes, a request for new houses counts as a move on its one round, whic
 - Pressing a round chooses it, even if it's already ticked. One that hasn't been pressed is only a suggestion.
 - If a request's addresses change while "Change request" is open on another screen, that screen shows the saved ones, unless its author has picked some there. Then it keeps her whole choice, and says which addresses the request now has. Once she has entered anything there, Save is refused once.
 - A reason or a name has to have at least one character that shows.
-- Changing only a request's note keeps its signatures.
+- Changing only a request's note keeps its signatures. Beside the note, even an emptied one, the request then names each person whose standing signature came before the last change. That stays after approval, and even if the old words are put back.
+- The history quotes the first note, and each new one in the line for its change, or says that it was removed. A note of only spaces counts as none. A line that was saved without its words quotes nothing, so the line that next changes the note also says what it read before.
 - A request with 100 lines of history can't be changed or sent again, so its author withdraws it and asks afresh. Someone who has added 300 lines to histories in 24 hours can't make or change a request until fewer are that recent.
 - A stretch that doesn't fit the frame can be asked for and agreed to, since another move may make room. It can't be confirmed or approved.
 - The target for a round is 3 hours. Going over it is shown, and doesn't stop a move.

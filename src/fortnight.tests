@@ -15,7 +15,7 @@ import ./move { Proposal, march }
 import ./office_model { Action, Model, Person, Refusal, Request, last_day }
 import ./people { id_of }
 import ./proposals { revising }
-import ./requests { Blocked, sheet_for }
+import ./requests { Blocked, Quote, sheet_for }
 import ./rounds { BottomShelf, give_round }
 import ./sample { staffed_office }
 
@@ -181,7 +181,8 @@ fn Fortnight.take_off_shelf(edit self) {
 fn Fortnight.ask(edit self, author: Person, from: Round?, to: Round, proposal: Proposal) {
   number = @model.requests.count(it => (it.from, it.to) == (from, to)) + 1
   id = "{from.map(it => "{it.number}") else "N"}-{to.number}-{number.zero_pad(2)}"
-  request = Request { id, author, from, to, proposal, history: [(author, :proposed(proposal))] }
+  var request = Request { id, author, from, to, proposal, history: [(author, :proposed(proposal))] }
+  if proposal.note != "" { request.new_notes.push((0, proposal.note)) }
   (client, reasons) = (@client(author), @model.proposal_refusals(request))
   is_accepted = @attempt(author, reasons, () => {
     given_id = client.send(
@@ -303,6 +304,10 @@ fn Fortnight.compare_sheet(self, request: Request) {
   expect request.status is not :approved or sheet.placement == request.placement
   expect sheet.signatures.map(it => person_named(it.name)) == request.signers
   expect sheet.history.map(it => (person_named(it.name), it.deed)) == request.history
+  expect request.signers[..sheet.signed_before_note] == request.signed_old_note
+  for i, line in sheet.history {
+    expect line.quote == Quote { note: request.new_notes.first_where(it => it.0 == i)?.1 }
+  }
 }
 
 // What someone is told of other requests, on this one's screens.

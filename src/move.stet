@@ -28,7 +28,8 @@ pub type Deed =
   | withdrew
   | moved_labels
 
-// It has the old words too, since an earlier release didn't keep them when they were written.
+// Each revision's line has this, even if the words are the same. Earlier releases saved none, so the
+// old words may be in no other line.
 pub data NoteChange { was: Note, now: Note }
 
 pub data Event { user_id: Text, at: Moment, deed: Deed, note_change: NoteChange? = none }
@@ -90,15 +91,14 @@ pub fn Move.revised(self, at: Moment, proposal: Proposal) -> Move {
   require @is_open()
   claim result.proposal == proposal and result.status is :signing
 
-  (was, now) = (@proposal.note, proposal.note)
-  note_change = if was == now { none } else { some(NoteChange { was, now }) }
+  note_change = NoteChange { was: @proposal.note, now: proposal.note }
   if proposal.stretch != @proposal.stretch or proposal.starts_on != @proposal.starts_on {
     history = @history_with(@author_id, at, :changed(proposal), note_change: note_change)
     Move { ..self, proposal, status: :signing, signatures: [], placement: none, history }
   } else if @status is :sent_back {
     history = @history_with(@author_id, at, :sent_again, note_change: note_change)
     Move { ..self, proposal, status: :signing, history }
-  } else if note_change is not none {
+  } else if proposal.note != @proposal.note {
     Move {
       ..self,
       proposal,

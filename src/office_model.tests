@@ -63,6 +63,8 @@ pub data Request {
   signed_figures: Walks? = none,    // as they were when it was approved
   signed_shelves: Shelves? = none,  // likewise
   history: List<(Person, Deed)> = [],
+  new_notes: List<(Int, Text)> = [],  // each with the number of the line that brought it
+  signed_old_note: List<Person> = [],
 }
 
 pub data ShelfJob { day: Int, who: Person, round: Round, shelf: Int, is_removal: Bool }
@@ -334,6 +336,7 @@ pub fn Model.apply(edit self, who: Person, index: Int, action: Action) {
     }
     :send_back => {
       request = Request { ..request, status: :sent_back, signers: [], placement: none }
+      request.signed_old_note = []
       :sent_back("Not now")
     }
     :withdraw => {
@@ -351,8 +354,14 @@ pub fn Model.apply(edit self, who: Person, index: Int, action: Action) {
 // Returns none if that changes nothing.
 fn Request.revise(edit self, proposal: Proposal) -> Deed? {
   (was, status) = (replace(edit @proposal, proposal), replace(edit @status, :signing))
+  if was.note != proposal.note {
+    @new_notes.push((@history.size, proposal.note))
+    @signed_old_note = @signers
+  }
+
   if (was.stretch, was.starts_on) != (proposal.stretch, proposal.starts_on) {
     @signers = []
+    @signed_old_note = []
     @placement = none
     return :changed(proposal)
   }

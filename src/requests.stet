@@ -13,11 +13,13 @@ import ./account
 import ./calendar
 import ./feasibility
 import ./labelling
-import ./move { Move, Proposal }
+import ./move { Event, Move, Proposal }
+import ./notes
 import ./rounds
 import ./state { State }
 
 pub type Deed = move.Deed
+pub type Quote = notes.Quote
 
 // One of a request's rounds, and the name of whoever walks it now.
 pub data Side { round: Round, carrier: Text? }
@@ -40,7 +42,7 @@ pub type Task = sign(Step) | revise | move_labels
 pub data Version { id: Text, events: Int, walks: Text }
 
 pub data SignedBy { name: Text, at: Moment }
-pub data HistoryLine { name: Text, at: Moment, deed: Deed }
+pub data HistoryLine { name: Text, at: Moment, deed: Deed, quote: Quote }
 
 // Another request, which would need a new date if this one were approved.
 pub data Blocked { key id: Text, stretch: Stretch, starts_on: Date, signatures: Int }
@@ -57,6 +59,7 @@ pub data Sheet {
   new_houses: List<Address>,  // every round's, for the background of its map
   placement: Placement?,  // This is none until a place is chosen, and again if that place has gone.
   signatures: List<SignedBy>,
+  signed_before_note: Int,  // how many of those came before the last change to the note
   turn: Step?,
   obstacle: Text?,
   warning: Warning?,          // for whoever can approve it
@@ -83,6 +86,7 @@ export query sheet(user: User, db: State, now: Now, id: Text) -> Sheet {
     receiver: db.walk_before(saved.to, id),
   }
 
+  quotes = notes.quotes(saved.history)
   is_placed = saved.placement?.position_in(before.receiver) is not none
   Sheet {
     summary: summary_of(db, user, id, saved, today),
@@ -99,15 +103,15 @@ export query sheet(user: User, db: State, now: Now, id: Text) -> Sheet {
       name: account.name_of(db, it.user_id),
       at: it.at,
     }),
+    signed_before_note: notes.signatures_before_change(saved),
     turn: saved.turn(),
     obstacle: feasibility.obstacle(db, saved, today),
     warning: warning_for(db, user, saved, today),
     earlier_moves: labelling.earlier_moves(db, user, id, saved),
     labels_obstacle: labels_obstacle_for(db, user, id, saved, today),
-    history: saved.history.map(it => HistoryLine {
-      name: account.name_of(db, it.user_id),
-      at: it.at,
-      deed: it.deed,
+    history: List.filled_by(saved.history.size, i => {
+      Event { user_id, at, deed, .. } = saved.history[i]
+      HistoryLine { name: account.name_of(db, user_id), at, deed, quote: quotes[i] }
     }),
     may_revise: access.may(db, user, saved, :revise),
     may_withdraw: access.may(db, user, saved, :withdraw),

@@ -398,7 +398,6 @@ test "a line that changes the note has its words, and no other line makes some u
   var now = was.revised(at, proposal)
   expect saving("priya", was, now) == ""
 
-  right = copy now.history[was.history.size].note_change
   for note_change in [
     none,
     some(NoteChange { was: "", now: "Dog at 4" }),
@@ -406,7 +405,9 @@ test "a line that changes the note has its words, and no other line makes some u
     some(NoteChange { was: "Cat at 4", now: "Dog at 4" }),
   ] {
     now.history[was.history.size].note_change = note_change
-    expect saving("priya", was, now).contains("has its words") == (note_change != right)
+    is_true = (note_change else NoteChange { was: "", now: "" })
+      == NoteChange { was: "", now: proposal.note }
+    expect saving("priya", was, now).contains("has its words") != is_true
   }
 }
 

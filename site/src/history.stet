@@ -10,13 +10,30 @@ pub view History(lines: [HistoryLine], is_for_new_houses: Bool) {
       for i, line in lines.reversed() key i {
         <li>
           <div>
-            <p><b>{line.name}</b>" {describe(line.deed, is_for_new_houses)}"</p>
+            <p><b>{line.name}</b>" {sentences(line, is_for_new_houses)}"</p>
             <small>{locale.date_time(line.at)}</small>
           </div>
         </li>
       }
     </ol>
   </section>
+}
+
+fn sentences(line: HistoryLine, is_for_new_houses: Bool) -> Text {
+  deed = describe(line.deed, is_for_new_houses)
+  told = match line.quote.note {
+    none => deed
+    some("") if line.deed is :changed_note => "removed the note."
+    some(note) if line.deed is :changed_note => "changed the note to “{note}”"
+    some("") => "{deed} The note was removed."
+    some(note) => "{deed} Note: “{note}”"
+  }
+
+  match line.quote.replaced {
+    none => told
+    some("") => "{told} (Before that, there was no note.)"
+    some(note) => "{told} (Before that, it read “{note}”.)"
+  }
 }
 
 fn describe(deed: Deed, is_for_new_houses: Bool) -> Text {

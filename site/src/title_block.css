@@ -3,7 +3,8 @@
 .particulars { grid-template-columns: 2fr 2fr 1fr 1fr }
 .signatures { grid-template-columns: repeat(3, minmax(0, 1fr)) }
 .particulars > div, li, .note { margin: 0; padding: .5rem .75rem; background: var(--plate) }
-.note { max-width: none; white-space: pre-line }
+.note { display: grid; gap: .4rem }
+.note p { max-width: none; margin: 0; white-space: pre-line }
 dd, li p { margin: .1rem 0 0 }
 li[aria-current] { box-shadow: inset 0 -4px var(--moving) }
 li[aria-current] .unsigned { font-weight: 700; color: var(--moving) }

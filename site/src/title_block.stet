@@ -24,8 +24,22 @@ pub view TitleBlock(sheet: Sheet) {
     <ol class="signatures" aria-label="Signatures">
       for step in Step.all { <SignatureBox sheet={sheet} step={step}/> }
     </ol>
-    if not summary.proposal.note.is_blank() {
-      <p class="note"><b>"{sheet.author}: "</b>{summary.proposal.note}</p>
+    <NoteBox sheet={sheet}/>
+  </div>
+}
+
+view NoteBox(sheet: Sheet) {
+  note = sheet.summary.proposal.note
+  earlier_signers = sheet.signatures[..sheet.signed_before_note].map(it => it.name)
+
+  if note.is_blank() and earlier_signers.is_empty() { return }
+
+  <div class="note">
+    if not note.is_blank() { <p><b>"{sheet.author}: "</b>{note}</p> }
+    if not earlier_signers.is_empty() {
+      <p class="alert warning">
+        "The note was changed after {earlier_signers.join(" and ")} signed."
+      </p>
     }
   </div>
 }
