@@ -29,6 +29,13 @@ test "the quickest place for Mill Lane is where it meets Bridge Street" {
   expect meters_with(before, stretch, placement) == walk.meters(before.receiver) + 2 * 420
 }
 
+test "the quickest place for new houses can be partway along their street" {
+  stretch = doors(:quay, 13, 24)
+  before = Walks { giver: stretch.addresses(), receiver: walk.opening_walk(:riverside) }
+  expect quickest_placement(before, stretch)
+    == Placement { after: door(:quay, 6), is_reversed: true }
+}
+
 test "a stretch is walked backward where that's quicker" {
   before = Walks {
     giver: doors(:mill, 1, 12).addresses(),
