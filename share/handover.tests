@@ -1,4 +1,5 @@
-import ./town { door, doors }
+import ./round { Round }
+import ./town { Street, door, doors }
 
 pub fn orchards_and_riverside() -> Walks {
   Walks { giver: walk.opening_walk(:orchards), receiver: walk.opening_walk(:riverside) }
@@ -47,3 +48,57 @@ test "a stretch is walked backward where that's quicker" {
 }
 
 expect Placement { after: door(:mill, 1), is_reversed: false }.position_in([door(:mill, 2)]) is none
+
+// ## Every place that could be chosen
+
+// This walks the whole round for each of them. Ties go as NOTES.md says.
+fn quickest_by_trying(before: Walks, stretch: Stretch) -> Placement {
+  own = before.receiver
+  var tried = List<((Int, Bool, Bool), Placement)>()
+  for at in 0..=own.size {
+    splits_street = 0 < at < own.size and own[at - 1].street == own[at].street
+    splits_run = splits_street and (own[at - 1].number - own[at].number).abs() == 1
+    for is_reversed in [false, true] {
+      placement = Placement { after: own.get(at - 1), is_reversed }
+      meters = walk.meters(hand_over(before, stretch, placement).receiver)
+      tried.push(((meters, splits_street, splits_run), placement))
+    }
+  }
+
+  tried.min_by(it => it.0)?.1 else never
+}
+
+test "no place is quicker for any street's houses, on any round as it began" {
+  (street, receiver) = (each(Street.all), walk.opening_walk(each(Round.all)))
+  for stretch in [street.new_numbers(), doors(street, 1, max(1, street.doors))] {
+    before = Walks { giver: stretch.addresses().filter(it => not receiver.has(it)), receiver }
+    expect quickest_placement(before, stretch) == quickest_by_trying(before, stretch)
+  }
+}
+
+// These streets meet, so that places often tie.
+type Corner = quay | water | ferry | bridge
+data Part { corner: Corner, one_end: u8, other_end: u8, at: u8, is_reversed: Bool }
+type Parts = List<Part> where it.size <= 6
+
+fn Part.stretch(self) -> Stretch {
+  street = Street.from_name(@corner.name) else never
+  [a, b] = [@one_end, @other_end].map(it => Int(it) % (street.doors + 12) + 1) else never
+  doors(street, min(a, b), max(a, b))
+}
+
+test "no place is quicker, however earlier moves have cut the walk up" (
+  earlier: Parts,
+  last: Part,
+) {
+  var receiver = List<Address>()
+  for part in earlier {
+    at = Int(part.at) % (receiver.size + 1)
+    added = part.stretch().walked(part.is_reversed).filter(it => not receiver.has(it))
+    receiver = receiver[..at] + added + receiver[at..]
+  }
+
+  stretch = last.stretch()
+  before = Walks { giver: stretch.addresses().filter(it => not receiver.has(it)), receiver }
+  expect quickest_placement(before, stretch) == quickest_by_trying(before, stretch)
+}
