@@ -32,6 +32,7 @@ In these notes, a request for new houses counts as a move on its one round, whic
 21. Only a frame's bottom shelf is taken off, and only when it's empty. That moves no label.
 22. A form's tick, button and figures show the one round and stretch that it sends, and it never sends a mix of two choices.
 23. Anyone who may see a request can read the note as each signer saw it. The only exception is a note that was both written and replaced under a release that didn't keep the words.
+24. No place that the receiving carrier can choose is quicker than the one that's called the quickest.
 
 | Who | Sees | Does |
 |-|-|-|
@@ -66,7 +67,9 @@ In these notes, a request for new houses counts as a move on its one round, whic
 - A frame has one slot for each address, in walking order from the top left, with no gaps.
 - A request's "before" figures include every move that was approved ahead of it, even one that hasn't started. Once it's approved, they never change. A withdrawn request has none.
 - A round's time is the shortest way from the office past its doors in order and back, at 80 m a minute, plus 75 seconds at a house, 80 at a new house and 120 at a shop. A house that's added takes 80 on any street.
-- Until the receiving carrier chooses a place, the figures show the quickest one, and say so.
+- Until the receiving carrier chooses a place, the figures show the quickest one, and say so. The minutes beside each round on the form, and the suggestion, use it too.
+- The quickest place is the shortest walk in meters: first, or after any door, in either direction. A tie goes to a place that isn't between two doors of one street, then to one that isn't between two consecutive numbers, and then to the earliest place and the rising numbers.
+- The receiving carrier's list of places always has the quickest. Only a place that's just as short is badged with it, and not a longer one that rounds to the same minutes.
 - A round has at most one carrier, and a carrier may cover several. Requests follow the round, so a new carrier sees its old ones, and may withdraw an open one that would give its addresses away.
 - Someone who is disabled, or stops being a carrier, loses their rounds.
 - A supervisor can't withdraw the invitation of a carrier who is disabled, since they could then invite the address again.

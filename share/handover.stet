@@ -84,20 +84,26 @@ fn gathered(giver: [Address], stretch: Stretch, is_reversed: Bool) -> List<Addre
   moved
 }
 
-// The natural places for a stretch, which are the start of the walk and the end of each leg.
-pub fn gaps(receiver: [Address]) -> List<Address?> {
-  var found: List<Address?> = [none]
-  for leg in walk.legs(receiver) { found.push(leg.last) }
-  found
-}
-
-// Of equally short walks, these two choose the earliest place and the rising numbers.
+// The shortest walk of all that the receiver could choose. A tie goes to a place that splits no
+// street, then to one that splits no leg, and then to the earliest place and the rising numbers.
 pub fn quickest_placement(before: Walks, stretch: Stretch) -> Placement {
-  choices = gaps(before.receiver).map(after => quickest_after(before, stretch, after))
-  choices.min_by(placement => meters_with(before, stretch, placement))
-    else panic("every walk has a start")
+  own = before.receiver
+  (rising, falling) =
+    (gathered(before.giver, stretch, false), gathered(before.giver, stretch, true))
+  var choices = List<(Int, Bool)>()
+  for at in 0..=own.size { choices.extend([(at, false), (at, true)]) }
+
+  // The stretch itself is as long either way, so only the detour to it differs.
+  (position, is_reversed) = choices.min_by(((at, is_falling)) => {
+    splits_street = 0 < at < own.size and own[at - 1].street == own[at].street
+    splits_leg = splits_street and walk.are_neighbors(own[at - 1], own[at])
+    (walk.detour(own, at, if is_falling { falling } else { rising }), splits_street, splits_leg)
+  }) else panic("every walk has a start")
+
+  Placement { after: own.get(position - 1), is_reversed }
 }
 
+// A tie goes to the rising numbers.
 pub fn quickest_after(before: Walks, stretch: Stretch, after: Address?) -> Placement {
   rising = Placement { after, is_reversed: false }
   falling = Placement { after, is_reversed: true }
@@ -108,6 +114,6 @@ pub fn quickest_after(before: Walks, stretch: Stretch, after: Address?) -> Place
   }
 }
 
-fn meters_with(before: Walks, stretch: Stretch, placement: Placement) -> Int {
+pub fn meters_with(before: Walks, stretch: Stretch, placement: Placement) -> Int {
   walk.meters(hand_over(before, stretch, placement).receiver)
 }

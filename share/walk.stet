@@ -39,6 +39,18 @@ pub fn meters(walk: [Address]) -> Int {
   total + paths.shortest_way(here, paths.office).meters
 }
 
+// The meters that `doors` would add at that position, apart from those between their first and
+// last.
+pub fn detour(walk: [Address], at: Int, doors: [Address]) -> Int {
+  if doors.is_empty() { return 0 }
+  [from, to] =
+    [at - 1, at].map(i => walk.get(i).map(it => paths.spot_of(it)) else paths.office) else never
+  (first, last) = (paths.spot_of(doors[0]), paths.spot_of(doors[doors.size - 1]))
+  paths.shortest_way(from, first).meters
+    + paths.shortest_way(last, to).meters
+    - paths.shortest_way(from, to).meters
+}
+
 // Each part is in minutes, and is rounded up by itself, so that the figures on a screen add up.
 pub data Timing { on_foot: Int, at_doors: Int }
 

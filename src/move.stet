@@ -28,8 +28,8 @@ pub type Deed =
   | withdrew
   | moved_labels
 
-// Each revision's line has this, even if the words are the same. Earlier releases saved none, so the
-// old words may be in no other line.
+// Each revision's line has this, even if the words are the same. Earlier releases saved none, so
+// the old words may be in no other line.
 pub data NoteChange { was: Note, now: Note }
 
 pub data Event { user_id: Text, at: Moment, deed: Deed, note_change: NoteChange? = none }

@@ -1,4 +1,5 @@
-// The receiving carrier's walking order, with a place to choose between each of its parts.
+// The receiving carrier's walking order, with a place to choose between each of its parts. A part
+// is cut in two if the quickest place is inside it.
 import ../../share/handover { Placement }
 import ../../share/town { Address }
 import ../../share/walk
@@ -6,13 +7,16 @@ import ./effect { Effect, added_minutes }
 import ./words
 
 pub view PlacementPicker(effect: Effect, on.choose: Placement) {
-  live least = minutes_for(effect, handover.quickest_placement(effect.before, effect.stretch))
+  live quickest = handover.quickest_placement(effect.before, effect.stretch)
+  live least = handover.meters_with(effect.before, effect.stretch, @quickest)
+  own = effect.before.receiver
+  cut = @quickest.position_in(own) else never
 
   <fieldset class="order">
     <legend class="sr-only">"Where it fits"</legend>
     <p class="stop">"Leave the office"</p>
     <Gap effect={effect} after={none} least={@least} on.choose={on.choose(value)}/>
-    for leg in walk.legs(effect.before.receiver) {
+    for leg in walk.legs(own[..cut]) + walk.legs(own[cut..]) key leg.first.title() {
       <p class="stop">{leg.title()}</p>
       <Gap effect={effect} after={leg.last} least={@least} on.choose={on.choose(value)}/>
     }
@@ -36,7 +40,7 @@ fn minutes_for(effect: Effect, placement: Placement) -> Int {
   added_minutes(effect.before.receiver, after.receiver)
 }
 
-// `least` is the number of minutes that the quickest place adds.
+// `least` is the quickest walk in meters, since a longer one can round to the same minutes.
 view Gap(effect: Effect, after: Address?, least: Int, on.choose: Placement) {
   live is_chosen = effect.is_chosen and effect.placement.after == after
   live placement = if @is_chosen {
@@ -46,6 +50,7 @@ view Gap(effect: Effect, after: Address?, least: Int, on.choose: Placement) {
   }
 
   live minutes = minutes_for(effect, @placement)
+  live is_quickest = handover.meters_with(effect.before, effect.stretch, @placement) == least
 
   <label class="gap">
     <input
@@ -58,7 +63,7 @@ view Gap(effect: Effect, after: Address?, least: Int, on.choose: Placement) {
     <span>
       if @is_chosen { {effect.stretch.title()} } else { "Here" }
     </span>
-    if @minutes == least and not @is_chosen { <span class="badge success">"Quickest"</span> }
+    if @is_quickest and not @is_chosen { <span class="badge success">"Quickest"</span> }
     <b>{words.change(@minutes)}</b>
   </label>
 }

@@ -2,11 +2,13 @@
 import test_tabs { css }
 import server/scenarios
 import ../../share/handover { Placement }
-import ../../share/town { door }
+import ../../share/town { door, doors }
 import ../main { play }
+import ../move { Proposal, mill_lane }
+import ../proposals { ask }
 import ../requests { sheet_for }
 import ../sample { staffed_office }
-import ./figures { figure_text }
+import ./figures { figure_text, label_in }
 
 with scenarios, test_tabs
 
@@ -23,7 +25,8 @@ test "the quickest place can be partway along a street, and is chosen with one p
     expect figure_text(tab, 1)[2].ends_with("the quickest: after 6 Quay Street, high numbers first")
     expect figure_text(tab, 2)[0]
       == "Fig. 2 Round 3's walking time: +20 min, ending 44 min under target"
-    expect figure_text(tab, 4)[1] == "24–13 Quay Street, E5–F4"
+    expect figure_text(tab, 4)[1] == "13–24 Quay Street, E5–F4"
+      and label_in(tab, 4, "E5") == "24 QUA"
     expect tab.texts(css(".order p, .gap"))[8..] == [
       "1–12 Ferry Road",
       "Here +26 min",
@@ -39,5 +42,31 @@ test "the quickest place can be partway along a street, and is chosen with one p
     tab.click("Agree and sign")
     expect sheet_for(office.lena, "N-3-01").placement
       == Placement { after: door(:quay, 6), is_reversed: true }
+  })
+}
+
+// Station Road makes Tom's walk 5,550 m if it comes first, and 5,570 m if it comes last. Both round
+// up to 70 minutes, from 43, and the doors add 17.
+test "a longer walk isn't badged, even if it rounds to the same minutes" {
+  play(() => {
+    office = staffed_office()
+    id = ask(office.priya, Proposal { ..mill_lane(), stretch: doors(:station, 1, 14) })
+    tab = office.tom.open_tab("/requests/{id}")
+    places = tab.texts(css(".gap"))
+    expect (places[0], places[5]) == ("Here Quickest +44 min", "Here +44 min")
+  })
+}
+
+test "the tick is at the place that the figures show, even after the ticked one is pressed" {
+  play(() => {
+    office = staffed_office()
+    tab = office.tom.open_tab("/requests/{ask(office.priya, mill_lane())}")
+    expect figure_text(tab, 1)[2]
+      .ends_with("the quickest: after 14 Bridge Street, low numbers first")
+    for _ in 0..2 { tab.click("After 14 Bridge Street, +26 min") }
+    tab.type("Or after any door", "4 Weir Lane")
+    expect tab.count(css(".gap input:checked")) == 0
+    tab.type("Or after any door", "8 Weir Lane")
+    expect tab.texts(css(".gap:has(:checked)")) == ["1–12 Mill Lane +49 min"]
   })
 }
