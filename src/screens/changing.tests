@@ -1,7 +1,9 @@
-// The form for changing a request, while the request changes on another screen.
+// The form for changing a request: its figures, and what a save on another screen does to it.
 import test_tabs { BrowserTab, css, wait }
 import server/scenarios { TestClient }
-import ../../share/town { Street, Stretch, doors }
+import ../../share/handover { Placement }
+import ../../share/town { Street, Stretch, door, doors }
+import ../decisions { sign_in_turn }
 import ../main { play }
 import ../move { Proposal, mill_lane }
 import ../proposals { ask, revising }
@@ -28,6 +30,30 @@ fn saved(author: TestClient, id: Str = "2-3-01") -> Proposal {
 fn expect_refusal(tab: BrowserTab) {
   tab.click("Save")
   expect tab.has_text(css("form"), "changed since you opened it")
+}
+
+fn expect_place(tab: BrowserTab, place: Str, minutes: Int, slots: Str) {
+  expect figure_text(tab, 1)[2] == place
+  expect figure_text(tab, 3)[0].starts_with("Fig. 3 Round 3's walking time: +{minutes} min")
+  expect figure_text(tab, 7)[1] == "1–12 Mill Lane, {slots}"
+}
+
+test "the figures have the place that Tom chose, until the date differs" {
+  play(() => {
+    office = staffed_office()
+    id = ask(office.priya, mill_lane())
+    sign_in_turn(office, id, 2, placement: Placement { after: door(:weir, 8), is_reversed: false })
+    toms = "Walked after 8 Weir Lane, low numbers first"
+    quickest = "No place has been chosen, so these figures use the quickest: after 14 Bridge Street, low numbers first"
+
+    tab = office.priya.open_tab("/requests/{id}/change")
+    tab.type("Note (optional)", "Dog at 4")
+    expect_place(tab, toms, 49, "C11–D10")
+    tab.type("Start date", "2027-03-22")
+    expect_place(tab, quickest, 26, "B3–C2")
+    tab.type("Start date", "2027-03-15")
+    expect_place(tab, toms, 49, "C11–D10")
+  })
 }
 
 test "a screen keeps the addresses that she picked there, and otherwise shows the saved ones" {
