@@ -3,9 +3,11 @@ import test_tabs { BrowserTab, css, wait }
 import server/scenarios { TestClient }
 import ../../share/handover { Placement }
 import ../../share/town { Street, Stretch, door, doors }
-import ../decisions { sign_in_turn }
+import ../decisions { seen_by, sign_in_turn }
+import ../feasibility { tom_gives_away }
 import ../main { play }
 import ../move { Proposal, mill_lane }
+import ../new_houses { ask_for_houses, houses }
 import ../proposals { ask, revising }
 import ../requests { sheet_for }
 import ../sample { staffed_office }
@@ -53,6 +55,39 @@ test "the figures have the place that Tom chose, until the date differs" {
     expect_place(tab, quickest, 26, "B3–C2")
     tab.type("Start date", "2027-03-15")
     expect_place(tab, toms, 49, "C11–D10")
+  })
+}
+
+type Progress = unsigned | agreed | sent_back | place_gone
+type Entry = note | other_doors | other_doors_and_back
+
+test "the form's figures are those that the request has once it's saved" {
+  set_time_limit(2m)
+  play(() => {
+    office = staffed_office()
+    (author, id) = if each(true, false) {
+      (copy office.priya, ask(office.priya, mill_lane()))
+    } else {
+      (copy office.admin, ask_for_houses(office.admin, houses(:water, 1, 12, on: 15)))
+    }
+
+    progress = each(Progress.all)
+    placement = Placement { after: door(:weir, 8), is_reversed: true }
+    if progress is not :unsigned { sign_in_turn(office, id, 1, placement: placement) }
+    if progress is :sent_back {
+      office.lena.send(Server.decisions.send_back(seen_by(office.lena, id), "Not now"))
+    } else if progress is :place_gone {
+      tom_gives_away(office, Proposal { ..mill_lane(), stretch: doors(:weir, 7, 8) })
+    }
+
+    (tab, entry) = (author.open_tab("/requests/{id}/change"), each(Entry.all))
+    street = saved(author, id: id).stretch.street.title
+    tab.type("Note (optional)", "Dog at 4")
+    if entry is not :note { press_doors(tab, "3 {street}", "6 {street}") }
+    if entry is :other_doors_and_back { press_doors(tab, "1 {street}", "12 {street}") }
+    drawn = tab.texts(css("figure"))
+    tab.click(css("form button.primary"))
+    expect tab.address() == "/requests/{id}" and tab.texts(css("figure")) == drawn
   })
 }
 
