@@ -7,6 +7,7 @@ import ../../share/round { Round }
 import ../../share/town { Address, Stretch }
 import ../../src/proposals { Choices, Note, Proposal, Receiver, Revision }
 import ../../src/requests
+import ./effect { Effect, effect_of }
 import ./figure { Figure }
 import ./layout { Field, Heading, Shell }
 import ./move_figures { MoveFigures }
@@ -39,6 +40,13 @@ view RequestForm(choices: Choices) {
   live stretch = @draft.stretch.value()
   live receiver = @shown_round.map(round => choices.receivers[Int(round)])
   live is_lost = @receiver?.can_receive == false
+  live effect: Effect? = if @stretch is some(stretch)
+      and @receiver is some(receiver)
+      and not @is_lost {
+    preview(choices, stretch, receiver)
+  } else {
+    none
+  }
 
   // A suggestion follows the addresses. But once a round is lost, only a choice replaces it.
   fn choose_stretch(chosen: Stretch) {
@@ -95,12 +103,7 @@ view RequestForm(choices: Choices) {
         </button>
       }
     </form>
-    <Preview
-      choices={choices}
-      stretch={@stretch}
-      receiver={if @is_lost { none } else { @receiver }}
-      on.choose={choose_stretch(value)}
-    />
+    <Preview choices={choices} effect={@effect} on.choose={choose_stretch(value)}/>
   </div>
 }
 
@@ -114,6 +117,13 @@ view ChangeRequest(id: Text) at "/requests/{id}/change" in Shell {
   live stretch = @draft.picked.value() else @saved.stretch
   live receiver = @choices.receivers[Int(@sheet.summary.receiver.round)]
   live is_changed = @stretch != @saved.stretch or @draft.starts_on.value() != @saved.starts_on
+
+  // New addresses or a new date would clear the place that was chosen.
+  live effect = if @is_changed {
+    some(preview(@choices, @stretch, @receiver))
+  } else {
+    effect_of(@sheet)
+  }
 
   task notice_new_addresses {
     restart on @saved.stretch
@@ -165,12 +175,7 @@ view ChangeRequest(id: Text) at "/requests/{id}/change" in Shell {
         </button>
       </footer>
     </form>
-    <Preview
-      choices={@choices}
-      stretch={@stretch}
-      receiver={@receiver}
-      on.choose={@draft.picked.set(value)}
-    />
+    <Preview choices={@choices} effect={@effect} on.choose={@draft.picked.set(value)}/>
   </div>
 }
 
@@ -194,15 +199,11 @@ view DateAndNote(
 }
 
 // Until there's a move to draw, this is a map of the round to choose from.
-view Preview(choices: Choices, stretch: Stretch?, receiver: Receiver?, on.choose: Stretch) {
+view Preview(choices: Choices, effect: Effect?, on.choose: Stretch) {
   fn pick(door: Address) { on.choose(free_stretch_around(choices, door) else return) }
 
-  if stretch is some(moving) and receiver is some(other) {
-    <MoveFigures
-      effect={preview(choices, moving, other)}
-      new_houses={choices.new_houses}
-      on.pick={pick(value)}
-    />
+  if effect is some(shown) {
+    <MoveFigures effect={shown} new_houses={choices.new_houses} on.pick={pick(value)}/>
   } else if choices.from is some(from) {
     <Figure number={1} caption="Your round. Choose a street, or press one of its houses here.">
       <TownMap label="Map of your round" route={choices.walk} class="round-{from.number}">
