@@ -1,10 +1,7 @@
 # Notes
 
 ## Open questions
-Each says what the app does until the owner decides.
-
-- **Is a shelf empty if a move has started, but nobody has recorded that its labels were moved off it?** No. The sorting lead has to record the labels first.
-- **Should there be a limit on fitting shelves and taking them off?** Each adds a line to a list, so rule 16 needs one. Someone who has made 300 such records in 24 hours can't take a shelf off until fewer are that recent. They can still record a fitting.
+There are none.
 
 ## Rules that always hold
 In these notes, a request for new houses counts as a move on its one round, which receives them.
@@ -92,7 +89,8 @@ In these notes, a request for new houses counts as a move on its one round, whic
 
 ## Shelves
 - A shelf adds 12 empty slots at the bottom of the frame from the day that it's recorded, and taking it off leaves 12 fewer from that day. Neither moves a label, clears a signature, or makes anyone look again before they sign.
-- A shelf is empty if the round needs none of its slots today or after any move that's been approved, and no move whose labels are still to be recorded has one going onto it or off it. Otherwise the sorting lead is given the reason in place of the button.
+- A shelf is empty if the round needs none of its slots today or after any move that's been approved, and no move whose labels are still to be recorded has one going onto it or off it, even if that move has started. Otherwise the sorting lead is given the reason in place of the button.
+- Someone who has recorded 300 fittings and removals in 24 hours can't take a shelf off until fewer are that recent. They can still record a fitting.
 - An open request doesn't hold a shelf. If it no longer fits, it keeps its signatures, and can't be confirmed or approved until there's room.
 - The sorting lead confirms a shelf by its letter. So fitting one that's already there, or taking off one that has already gone, does nothing, and the first record stands. Taking off one that was never fitted is refused.
 - A round's screen lists each fitting and removal up to the day that it shows, oldest first, and draws the frame as the last of them left it. It offers neither on a day in the past. On a later day it offers the same as today, and the record counts from today.
