@@ -144,11 +144,6 @@ view ChangeRequest(id: Text) at "/requests/{id}/change" in Shell {
       }
     >
       <h2>"1. The addresses"</h2>
-      if @is_pick_overtaken and @stretch != @saved.stretch {
-        <p class="alert warning" role="alert">
-          "This request has changed on another screen. It's now {@saved.stretch.title()}. Your choice is kept here."
-        </p>
-      }
       <StretchPicker choices={@choices} chosen={@stretch} on.choose={@draft.picked.set(value)}/>
       <h2>"2. Who takes them"</h2>
       <p>
@@ -163,6 +158,11 @@ view ChangeRequest(id: Text) at "/requests/{id}/change" in Shell {
         choices={@choices}
         receiver={@receiver}
       />
+      if @is_pick_overtaken and @stretch != @saved.stretch {
+        <p class="alert warning" role="alert">
+          "This request has changed on another screen. It's now {@saved.stretch.title()}. Your choice is kept here."
+        </p>
+      }
       if @is_changed and not @sheet.signatures.is_empty() {
         <p class="alert warning">
           "Saving this clears {@sheet.signatures.size.with_noun("signature", "signatures")}."
