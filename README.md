@@ -49,6 +49,7 @@ Requests:
 - Only the person whose turn it is sends a request back, and they give a reason.
 - Only the giving carrier or a supervisor withdraws a request, or for new houses, an admin or a supervisor.
 - Each change adds one line to the request's history, which says who did what, and when. No line is ever removed.
+- A request's first line keeps its first note, and a line that changes the note keeps the words from before and after.
 - Once a request is approved or withdrawn, only its history can change.
 - Nobody makes or changes a request past the limit on its history, or on their own work in a day.
 
@@ -83,10 +84,12 @@ Here, the code around each function is only tested.
 `stet test --thorough --scripts` tests the rest:
 - The office's date, whether a reason has anything to read, the sizes of the limits, and counting someone's work in a day.
 - The walking times, which place is quickest, where new houses stand, the figures, and showing a day's rounds.
+- That a form sends the round and stretch that it shows.
+- Which notes the history quotes, and who is named as having signed before the note was changed.
 - Which requests the supervisor is warned of, that a disabled person can't be invited again, and what the People screen offers.
 - Races, lost replies and crashes.
 
-src/fortnight.tests compares two weeks of random work with a plain model, down to each refusal, warning, history, shelf and walking order. src/screens/receiver.tests changes the rounds at random under an open form, which has to keep its receiving round.
+src/fortnight.tests compares two weeks of random work with a plain model, down to each refusal, warning, history, shelf and walking order. src/screens/receiver.tests changes the rounds at random under an open form, which has to keep its receiving round. It and src/screens/changing.tests also make random choices on the forms, which have to save what they show. share/handover.tests compares the quickest place with walking every place that could be chosen, and src/notes.tests reads back the note as each signer saw it.
 
 src/access.tests calls the server's routes as people who shouldn't be able to use them. It prints "not tested" for what it can't try, so it runs twice with different set-ups, and each run reaches most of what the other misses. Both try confirming and approving as a carrier, and a plain test tries those as every carrier. Other tests cover who may choose from a round's addresses or ask for new houses, a supervisor who has left, and that no refusal has an email address in it. Nothing tests whether choosing a new password reveals a request, though that call reads none and replies with nothing.
 
@@ -100,4 +103,4 @@ For a hosting service, run `stet release --verify --target x86_64-linux-gnu` and
 - ADMIN_EMAIL and ADMIN_PASSWORD add an admin. Use an address that's yours, since its mail can reset the password. If no admin can sign in, a new address adds another. Any admin can demote or disable the others.
 - SMTP is the mail relay's HOST:PORT, and SMTP_LOGIN is user:password@HOST if it needs a login. MAIL_FROM is the sender's address, and SITE_URL is where a mail's links lead.
 
-Once this release has saved a shelf's fitting or removal, an earlier release won't start on the data. Nor will one from before new houses, once a request for those has been saved. So take a backup before you upgrade.
+Once this release has saved a request or a shelf's record, an earlier release may not start on the data. So take a backup before you upgrade.

@@ -1,4 +1,5 @@
 # Reviews
+Each review describes the commit that it names. Since then, the first review's three bugs have been fixed, and so have the second's first bug and its gap about rewritten notes. The rest still stand.
 
 ## 8 January 2027, of commit 0e3ed03
 Three bugs, all in the page. I found none in what the server allows or saves.
