@@ -54,7 +54,7 @@ In these notes, a request for new houses counts as a move on its one round, whic
 - A request goes to a round that someone else walks. To offer the stretch to a different round, withdraw it and ask again.
 - Once the form for a new request shows a receiving round, chosen or suggested, nothing that someone else does swaps it. If that round can't receive, the form says why, keeps what was entered, and can't be sent until another is chosen or that one can receive again, when it's picked again. A suggestion still follows the author's own changes to the addresses, unless its round has been lost.
 - Pressing a round chooses it, even if it's already ticked. One that hasn't been pressed is only a suggestion.
-- If a request's addresses change while "Change request" is open on another screen, that screen shows the saved ones, unless its author has picked some there. Then it keeps her whole choice, and says which addresses the request now has. Once she has entered anything there, Save is refused once.
+- If a request's addresses change while "Change request" is open on another screen, that screen shows the saved ones, unless its author has picked some there. Then it keeps her whole choice, and says which addresses the request now has. Save is refused once if the request differs from when she first entered anything there.
 - While "Change request" has the saved addresses and date, its figures are the request's own. Once either differs, they show the quickest place, and say so.
 - A reason or a name has to have at least one character that shows.
 - Changing only a request's note keeps its signatures. Beside the note, even an emptied one, the request then names each person whose standing signature came before the last change. That stays after approval, and even if the old words are put back.

@@ -153,6 +153,23 @@ test "a save that's overtaken on its way is refused once too" {
   })
 }
 
+test "Save isn't refused if the request has been put back as it was" {
+  play(() => {
+    priya = staffed_office().priya
+    id = ask(priya, mill_lane())
+    tab = priya.open_tab("/requests/{id}/change")
+    press_doors(tab, "1 Mill Lane", "4 Mill Lane")
+    for (was, now) in [(mill_lane(), mill_lane(9, 12)), (mill_lane(9, 12), mill_lane())] {
+      _ = priya.send(Server.proposals.revise(id, revising(was, now)))
+      wait(5s)
+      expect notices(tab) == now_has(now.stretch)
+    }
+
+    tab.click("Save")
+    expect saved(priya) == mill_lane(1, 4)
+  })
+}
+
 // ## Whatever is saved meanwhile
 
 // There are few of these, so that two choices often share a street or an end.
@@ -174,9 +191,11 @@ test "the form shows and saves her last whole choice, or else the saved one" (st
     id = ask(priya, mill_lane(1, 10))
     tab = priya.open_tab("/requests/{id}/change")
     var picked: Stretch? = none
-    var note = "", is_overtaken = false, is_choice_overtaken = false
+    var begun_on: Proposal? = none  // what was saved when she first entered anything
+    var note = "", is_choice_overtaken = false
     for step in steps {
       was = saved(priya)
+      if begun_on is none and step is not :save_elsewhere(_) { begun_on = was }
       match step {
         :pick(choice) => {
           Stretch { street, first, last } = choice.stretch()
@@ -193,7 +212,6 @@ test "the form shows and saves her last whole choice, or else the saved one" (st
           _ = priya.send(Server.proposals.revise(id, change))
           wait(5s)
           is_choice_overtaken = picked is not none
-          is_overtaken = is_choice_overtaken or note != ""
         }
       }
 
@@ -203,7 +221,7 @@ test "the form shows and saves her last whole choice, or else the saved one" (st
     }
 
     (was, stretch) = (saved(priya), shown_stretch(tab))
-    if is_overtaken {
+    if begun_on is not none and begun_on != was {
       expect_refusal(tab)
       expect saved(priya) == was
     }
