@@ -1,9 +1,6 @@
+import ./helpers { door, doors, orchards_and_riverside }
 import ./round { Round }
-import ./town { Street, door, doors }
-
-pub fn orchards_and_riverside() -> Walks {
-  Walks { giver: walk.opening_walk(:orchards), receiver: walk.opening_walk(:riverside) }
-}
+import ./town { Street }
 
 fn leg_titles(addresses: [Address]) -> List<Text> { walk.legs(addresses).map(leg => leg.title()) }
 

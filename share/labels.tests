@@ -1,5 +1,5 @@
-import ./handover { Placement, hand_over, orchards_and_riverside }
-import ./town { door, doors }
+import ./handover { Placement, hand_over }
+import ./helpers { door, doors, orchards_and_riverside }
 
 // A real frame, in which a slot has one label or none.
 fn frame_with(addresses: [Address]) -> List<Address?> {

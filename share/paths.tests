@@ -1,4 +1,4 @@
-import ./town { door }
+import ./helpers { door, every_number }
 
 fn way(from: Address, to: Address) -> Way { shortest_way(spot_of(from), spot_of(to)) }
 
@@ -11,7 +11,7 @@ test "new houses are numbered back from the far end, or from the start of an emp
   expect [16, 17, 18, 19, 28].map(number => spot_of(door(:russet, number)).meters)
     == [560, 440, 440, 390, 190]
   expect [1, 2, 3, 12].map(number => spot_of(door(:water, number)).meters) == [120, 120, 170, 370]
-  expect town.every_number().all(it => 0 < spot_of(it).meters < it.street.meters)
+  expect every_number().all(it => 0 < spot_of(it).meters < it.street.meters)
 }
 
 test "a way between two streets leaves and enters by their nearer ends" {
@@ -21,7 +21,7 @@ test "a way between two streets leaves and enters by their nearer ends" {
 }
 
 test "every door can be reached, and no detour is a short cut" (i: u16, j: u16) {
-  all = town.every_number()
+  all = every_number()
   (from, to) = (spot_of(all[Int(i) % all.size]), spot_of(all[Int(j) % all.size]))
   meters = shortest_way(from, to).meters
   expect meters < 5_000 and meters == shortest_way(to, from).meters

@@ -1,11 +1,4 @@
-pub fn door(street: Street, number: Int) -> Address { Address { street, number } }
-
-pub fn doors(street: Street, first: Int, last: Int) -> Stretch { Stretch { street, first, last } }
-
-// The town once every street has all its new houses.
-pub fn every_number() -> List<Address> {
-  original_addresses + Street.all.flat_map(street => street.new_numbers().addresses())
-}
+import ./helpers { door, doors }
 
 expect Street.russet.new_numbers().title() == "17–28 Russet Row"
 expect Street.corn.new_numbers().title() == "1–12 Corn Alley"

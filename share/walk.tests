@@ -1,4 +1,5 @@
-import ./town { door, doors }
+import ./helpers { door, doors }
+import ./town
 
 test "the opening walks have each address once" {
   everything = Round.all.flat_map(round => opening_walk(round))

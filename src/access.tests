@@ -3,20 +3,23 @@ import server/access_test { Customer }
 import server/scenarios { Reply, TestClient, anonymous, day, move_clock }
 import server/two_worlds
 import ../share/handover { Placement }
+import ../share/helpers { doors }
 import ../share/round { Round }
-import ../share/town { Street, doors }
+import ../share/town { Street }
 import ../share/walk { opening_walk }
-import ./account { joined, signed_in }
-import ./decisions { at_the_start, seen_by, sign, sign_in_turn }
-import ./labelling { approve_abbey_road, approve_mill_lane }
+import ./decisions
+import ./helpers/accounts { id_of, invited, signed_in }
+import ./helpers/actions {
+  Office, approve_abbey_road, approve_mill_lane, ask, ask_for_houses, give_round, revising, seen_by,
+  sheet_for, sign, sign_in_turn, staffed_office,
+}
+import ./helpers/samples { at_the_start, houses, march, mill_lane, signed_move, water_lane }
 import ./main { play }
-import ./move { Proposal, march, mill_lane, signed_move }
-import ./new_houses { ask_for_houses, houses, water_lane }
-import ./people { id_of, invited }
-import ./proposals { ask, revising }
-import ./requests { Version, sheet_for, version_of }
-import ./rounds { give_round }
-import ./sample { Office, staffed_office }
+import ./move { Proposal }
+import ./people
+import ./proposals
+import ./requests { Version, version_of }
+import ./rounds
 import ./state { State }
 
 const shared_routes: List<access_test.Exception> = [
@@ -377,7 +380,7 @@ fn play_with_carriers(scene: fn()) {
 // This is called twice on one server.
 fn set_up_users(name: Str) -> Customer {
   (from, to, street) = rounds_of(name)
-  (signed_out, admin) = (joined("old-{name}"), signed_in("admin"))
+  (signed_out, admin) = (invited("old-{name}").0, signed_in("admin"))
   expect signed_out.post("/_calls/sign_out", "").status() == 204
   (giver, receiver) = (signed_in(name), signed_in("next-{name}"))
   ((lead, _), (supervisor, _)) =

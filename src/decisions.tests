@@ -1,41 +1,17 @@
 import server/scenarios { TestClient, day, kill, start, wait }
+import ../share/helpers { door }
 import ../share/round { Round }
-import ../share/town { Address, door }
-import ./account { signed_in }
+import ../share/town { Address }
+import ./helpers/accounts { signed_in }
+import ./helpers/actions {
+  Office, ask, give_round, revising, seen_by, sheet_for, sign, sign_in_turn, staffed_office,
+}
+import ./helpers/samples { at_the_start, invisible_texts, march, mill_lane }
 import ./main { play }
-import ./move { Proposal, after_bridge_street, march, mill_lane }
+import ./move { Proposal }
 import ./people
-import ./proposals { ask, revising }
-import ./requests { sheet_for }
-import ./rounds { give_round }
-import ./sample { Office, staffed_office }
-
-pub fn seen_by(client: TestClient, id: Str) -> Seen<Version> {
-  Seen.of(sheet_for(client, id).version)
-}
-
-pub const at_the_start = Placement { after: none, is_reversed: false }
-
-pub fn sign(client: TestClient, id: Str, step: Step, placement: Placement = at_the_start) {
-  seen = seen_by(client, id)
-  client.send(match step {
-    :agree => Server.decisions.agree(seen, placement)
-    :confirm => Server.decisions.confirm(seen)
-    :approve => Server.decisions.approve(seen)
-  })
-}
-
-// Gives a request to Tom its first `count` signatures.
-pub fn sign_in_turn(
-  office: Office,
-  id: Str,
-  count: Int = 3,
-  placement: Placement = after_bridge_street(),
-) {
-  if count >= 1 { sign(office.tom, id, :agree, placement) }
-  if count >= 2 { sign(office.lena, id, :confirm) }
-  if count >= 3 { sign(office.sam, id, :approve) }
-}
+import ./proposals
+import ./rounds
 
 fn rounds_with(client: TestClient, address: Address, day_of_march: Int?) -> List<Round> {
   plan = client.send(Server.rounds.plan(day_of_march.map(it => march(it))))
@@ -153,16 +129,6 @@ test "a request can't be approved once its date has come, but can be sent back" 
     expect ask(office.priya, mill_lane()) fails e and e.message.contains("isn't finished")
   })
 }
-
-// Each of these shows as nothing, and isn't white space.
-pub const invisible_texts: List<Text> = [
-  "\u{ad}",
-  "\u{7f}",
-  "\u{2060} \u{200e}",
-  "\u{3164}",
-  "\u{2800}",
-  "\u{fe0f}",
-]
 
 test "a reason has to have something to read, in any script" with scenarios {
   play(() => {

@@ -1,27 +1,22 @@
 // What one move does to another that shares a round with it.
 import tasks
 import server/scenarios { day, wait }
-import ../share/town { Street, doors }
-import ./account { signed_in }
-import ./decisions { at_the_start, seen_by, sign, sign_in_turn }
+import ../share/helpers { doors }
+import ../share/town { Street }
+import ./decisions
 import ./edition
+import ./helpers/accounts { signed_in }
+import ./helpers/actions {
+  Office, ask, seen_by, sheet_for, sign, sign_in_turn, staffed_office, tom_gives_away,
+}
+import ./helpers/samples { at_the_start, march, mill_lane }
 import ./main { play }
-import ./move { Proposal, march, mill_lane }
-import ./proposals { ask }
-import ./requests { sheet_for }
+import ./move { Proposal }
+import ./proposals
 import ./rounds
-import ./sample { Office, staffed_office }
 
 fn proposal_for(stretch: Stretch, day_of_march: Int = 15) -> Proposal {
   Proposal { ..mill_lane(day: day_of_march), stretch }
-}
-
-// Tom hands a stretch to Owen, and everyone signs.
-pub fn tom_gives_away(office: Office, proposal: Proposal) {
-  id = office.tom.send(Server.proposals.propose(:riverside, :minster, proposal))
-  sign(office.owen, id, :agree)
-  sign(office.lena, id, :confirm)
-  sign(office.sam, id, :approve)
 }
 
 fn round_sizes(office: Office) -> List<Int> {

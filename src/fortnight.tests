@@ -4,20 +4,24 @@ import random
 import server/scenarios { TestClient, day, move_clock, wait }
 import ../share/frame
 import ../share/handover { Placement }
+import ../share/helpers { doors }
 import ../share/roles { Role }
 import ../share/round { Round }
 import ../share/signing { Step }
-import ../share/town { Address, Street, Stretch, doors }
-import ./account { signed_in }
-import ./decisions { seen_by }
+import ../share/town { Address, Street, Stretch }
+import ./decisions
+import ./helpers/accounts { id_of, signed_in }
+import ./helpers/actions {
+  ask, give_round, record_shelf, revising, seen_by, sheet_for, staffed_office, take_off_shelf,
+}
+import ./helpers/samples { march }
 import ./main { play }
-import ./move { Proposal, march }
+import ./move { Proposal }
 import ./office_model { Action, Model, Person, Refusal, Request, last_day }
-import ./people { id_of }
-import ./proposals { revising }
-import ./requests { Blocked, Quote, sheet_for }
-import ./rounds { BottomShelf, give_round }
-import ./sample { staffed_office }
+import ./people
+import ./proposals
+import ./requests { Blocked, Quote }
+import ./rounds { BottomShelf }
 
 // `met` has the refusals that the server has given so far. If the town `is_growing`, there are new
 // houses and shelves among the moves, and if the office `is_refitting`, shelves come off too.

@@ -1,24 +1,16 @@
 import tasks
 import server/scenarios { day, wait }
-import ../share/town { doors }
-import ./account { signed_in }
-import ./decisions { sign, sign_in_turn }
+import ../share/helpers { doors }
+import ./decisions
+import ./helpers/accounts { signed_in }
+import ./helpers/actions {
+  Office, approve_abbey_road, approve_mill_lane, ask, sheet_for, sign, sign_in_turn, staffed_office,
+}
+import ./helpers/samples { mill_lane }
 import ./main { play }
-import ./move { Proposal, mill_lane }
-import ./proposals { ask }
-import ./requests { sheet_for }
-import ./sample { Office, staffed_office }
-
-// Priya's 1–4 Mill Lane goes to Tom, as 2-3-01.
-pub fn approve_mill_lane(office: Office, day_of_march: Int) {
-  sign_in_turn(office, ask(office.priya, mill_lane(1, 4, day: day_of_march)))
-}
-
-// Owen's 1–2 Abbey Road goes to Tom on March 3, as 1-3-01.
-pub fn approve_abbey_road(office: Office) {
-  proposal = Proposal { ..mill_lane(day: 3), stretch: doors(:abbey, 1, 2) }
-  sign_in_turn(office, office.owen.send(Server.proposals.propose(:minster, :riverside, proposal)))
-}
+import ./move { Proposal }
+import ./proposals
+import ./requests
 
 fn record(office: Office, id: Str) { office.lena.send(Server.decisions.record_labels(id)) }
 

@@ -1,25 +1,4 @@
-import ../share/town { door, doors }
-
-// Scenes start on March 1.
-pub fn march(day: Int) -> Date { Date.of(2027, 3, day) else panic("March has no such day") }
-
-pub fn mill_lane(first: Int = 1, last: Int = 12, day: Int = 15) -> Proposal {
-  Proposal { stretch: doors(:mill, first, last), starts_on: march(day), note: "" }
-}
-
-pub fn after_bridge_street() -> Placement {
-  Placement { after: door(:bridge, 14), is_reversed: true }
-}
-
-// Priya's request to hand Mill Lane to Tom, with its first few signatures.
-pub fn signed_move(signatures: Int) -> Move {
-  at = march(1).start_of_day()
-  var move = Move("priya", at, :orchards, :riverside, mill_lane())
-  if signatures >= 1 { move = move.agreed("tom", at, after_bridge_street()) }
-  if signatures >= 2 { move = move.confirmed("lena", at) }
-  if signatures >= 3 { move = move.approved("sam", at) }
-  move
-}
+import ./helpers/samples { march, mill_lane, signed_move }
 
 test "the turn passes from the receiving carrier to the sorting lead to the supervisor" {
   turns: List<Step?> = [:agree, :confirm, :approve, none]

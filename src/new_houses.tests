@@ -1,38 +1,20 @@
 // Asking for new houses, and signing for them.
 import tasks
 import server/scenarios { TestClient, day, kill, start, stored_rows, wait }
-import ../share/handover { Placement }
 import ../share/round { Round }
-import ../share/town { Street, door, doors }
-import ./account { signed_in }
-import ./decisions { seen_by, sign, sign_in_turn }
+import ./decisions
+import ./helpers/accounts { id_of, invited, signed_in }
+import ./helpers/actions {
+  Office, approve_russet_row, ask, ask_for_houses, give_round, revising, seen_by, sheet_for, sign,
+  sign_in_turn, staffed_office,
+}
+import ./helpers/samples { houses, march, water_lane }
 import ./main { play }
-import ./move { Proposal, march }
-import ./people { id_of, invited }
-import ./proposals { ask, revising }
-import ./requests { sheet_for }
-import ./rounds { give_round }
-import ./sample { Office, staffed_office }
+import ./people
+import ./proposals
+import ./rounds
 
 with scenarios
-
-pub fn houses(street: Street, first: Int, last: Int, on: Int = 8) -> Proposal {
-  Proposal { stretch: doors(street, first, last), starts_on: march(on), note: "" }
-}
-
-pub fn water_lane(on: Int = 8) -> Proposal { houses(:water, 1, 8, on: on) }
-
-pub fn ask_for_houses(admin: TestClient, proposal: Proposal, to: Round = :riverside) -> Text {
-  admin.send(Server.proposals.propose_houses(to, proposal))
-}
-
-// Priya gets 17–20 Russet Row from March 3, after number 16, as N-2-01.
-pub fn approve_russet_row(office: Office) {
-  id = ask_for_houses(office.admin, houses(:russet, 17, 20, on: 3), to: :orchards)
-  sign(office.priya, id, :agree, Placement { after: door(:russet, 16), is_reversed: false })
-  sign(office.lena, id, :confirm)
-  sign(office.sam, id, :approve)
-}
 
 fn round_sizes(office: Office, day_of_march: Int) -> List<Int> {
   office.owen.send(Server.rounds.plan(march(day_of_march))).rounds.map(it => Int(it.walk.size))

@@ -1,4 +1,5 @@
-import ./move { Proposal, after_bridge_street, march, mill_lane }
+import ./helpers/samples { after_bridge_street, march, mill_lane }
+import ./move { Proposal }
 
 type Words = no_note | spaces | june | september
 

@@ -1,11 +1,12 @@
 // A plain model of the office, written from NOTES.md, for fortnight.tests. It keeps every round's
 // walk for every day, and calls none of the code that it's compared with.
 import ../share/handover { Placement, Shelves, Walks }
+import ../share/helpers { door }
 import ../share/roles { Role }
 import ../share/round { Round }
 import ../share/signing { Step }
 import ../share/stage { Stage }
-import ../share/town { Address, Stretch, door }
+import ../share/town { Address, Stretch }
 import ../share/walk { Walk, opening_walk }
 import ./move { Deed, Proposal, Status }
 

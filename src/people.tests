@@ -1,27 +1,11 @@
 import test_tabs { BrowserTab, css, open_tab }
 import server/scenarios { TestClient, anonymous, checkpoint }
-import ./account { mailed_code, signed_in }
-import ./decisions { invisible_texts }
+import ./helpers/accounts { account_of, id_of, invited, mailed_code, signed_in }
+import ./helpers/actions { staffed_office }
+import ./helpers/samples { invisible_texts }
 import ./main { play }
 import ./people
 import ./reset
-import ./sample { staffed_office }
-import ../share/roles { Role }
-
-// Returns someone whom the admin has invited, and their account's id.
-pub fn invited(name: Str, role: Role = :carrier) -> (TestClient, Text) {
-  (admin, since) = (signed_in("admin"), checkpoint())
-  admin.send(Server.people.invite(name, "{name}@example.com", role))
-  anonymous().send(Server.reset.set_password(mailed_code(name, since), "a-password"))
-  (signed_in(name), id_of(admin, name))
-}
-
-fn listed(staff: TestClient, name: Str) -> Person {
-  everyone = staff.send(Server.people.list())
-  copy (everyone.first_where(it => it.email == "{name}@example.com") else panic("not listed"))
-}
-
-pub fn id_of(staff: TestClient, name: Str) -> Text { listed(staff, name).id }
 
 test "an admin invites someone as a supervisor, demotes them, and disables them"
     with scenarios, test_tabs {
@@ -63,11 +47,11 @@ test "a supervisor can't change a job by inviting someone again, though an admin
     admin.send(Server.people.invite("Lee", "lee@example.com", :sorting_lead))
     as_carrier = Server.people.invite("Lee", "lee@example.com", :carrier)
     expect sam.send(as_carrier) fails e and e.kind is :forbidden
-    expect listed(admin, "lee").role is :sorting_lead
+    expect account_of(admin, "lee").role is :sorting_lead
 
     admin.send(as_carrier)
     sam.send(as_carrier)
-    expect listed(admin, "lee").role is :carrier
+    expect account_of(admin, "lee").role is :carrier
   })
 }
 
@@ -124,7 +108,7 @@ test "a supervisor is offered and allowed only disabling a carrier, or withdrawi
     sam.send(Server.people.withdraw(id_of(sam, "bo")))
     his.click("Change marta@example.com")
     his.click("Disable")
-    expect listed(admin, "marta").is_disabled and offers(his, "marta").is_empty()
+    expect account_of(admin, "marta").is_disabled and offers(his, "marta").is_empty()
     for call in [
       Server.people.set_disabled(id_of(sam, "tom"), false),
       Server.people.set_disabled(id_of(sam, "marta"), false),
@@ -150,6 +134,6 @@ test "a supervisor can't let a disabled person back in by inviting them afresh" 
     office.admin.send(Server.people.set_disabled(id, true))
     expect office.sam.send(Server.people.withdraw(id)) fails e and e.kind is :forbidden
     expect office.sam.send(Server.people.invite("New", "{name}@example.com", :carrier)) fails _
-    expect listed(office.admin, name).is_disabled
+    expect account_of(office.admin, name).is_disabled
   })
 }

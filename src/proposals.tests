@@ -1,24 +1,9 @@
 import tasks
 import server/scenarios { TestClient, kill, start, stored_rows }
-import ../share/town { doors }
+import ../share/helpers { doors }
+import ./helpers/actions { ask, give_round, revising, staffed_office }
+import ./helpers/samples { march, mill_lane }
 import ./main { play }
-import ./move { march, mill_lane }
-import ./rounds { give_round }
-import ./sample { staffed_office }
-
-// Asks to hand a stretch from Orchards to Riverside.
-pub fn ask(carrier: TestClient, proposal: Proposal) -> Text {
-  carrier.send(Server.proposals.propose(:orchards, :riverside, proposal))
-}
-
-// What the form sends to change a request.
-pub fn revising(was: Proposal, now: Proposal) -> Edit<Revision> {
-  Edit.of(revision_of(was), Revision {
-    ..revision_of(now),
-    stretch: was.stretch,
-    picked: now.stretch,
-  })
-}
 
 test "only a round's carrier can offer its addresses, and only to someone else" with scenarios {
   play(() => {

@@ -1,13 +1,15 @@
 import server/scenarios { day, wait }
-import ../share/town { doors }
+import ../share/helpers { doors }
 import ../share/walk { opening_walk }
-import ./decisions { seen_by, sign_in_turn }
+import ./decisions
+import ./helpers/actions {
+  Office, ask, record_shelf, revising, seen_by, sign_in_turn, staffed_office, take_off_shelf,
+}
+import ./helpers/samples { march, mill_lane }
 import ./main { play }
-import ./move { Proposal, march, mill_lane }
-import ./proposals { ask, revising }
-import ./sample { Office, staffed_office }
+import ./move { Proposal }
+import ./proposals
 import ./requests
-import ./shelves { record_shelf, take_off_shelf }
 
 with scenarios
 

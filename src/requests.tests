@@ -1,12 +1,9 @@
 import server/scenarios { TestClient, anonymous, day, wait }
+import ./helpers/accounts { invited }
+import ./helpers/actions { ask, give_round, sheet_for, staffed_office }
+import ./helpers/samples { mill_lane }
 import ./main { play }
-import ./move { mill_lane }
-import ./people { invited }
-import ./proposals { ask }
-import ./rounds { give_round }
-import ./sample { staffed_office }
-
-pub fn sheet_for(client: TestClient, id: Str) -> Sheet { client.send(Server.requests.sheet(id)) }
+import ./proposals
 
 fn ids_seen_by(client: TestClient) -> List<Text> {
   client.send(Server.requests.list()).map(it => it.id)

@@ -1,14 +1,11 @@
 import server/scenarios { TestClient }
-import ./account { signed_in }
+import ./helpers/accounts { invited, signed_in }
+import ./helpers/actions { give_round }
 import ./main { play }
-import ./people { invited }
+import ./people
 
 fn carrier(client: TestClient, round: Round) -> Carrier? {
   copy client.send(Server.rounds.plan(none)).rounds[Int(round)].carrier
-}
-
-pub fn give_round(staff: TestClient, round: Round, id: Text?) {
-  _ = staff.send(Server.rounds.assign(round, Edit.of(carrier(staff, round)?.id, id)))
 }
 
 test "only staff give out rounds, and only to carriers" with scenarios {

@@ -1,32 +1,9 @@
 import test_tabs { css }
 import server/scenarios { TestClient }
-import ./account { signed_in }
+import ./helpers/accounts { signed_in }
+import ./helpers/actions { staffed_office }
 import ./main { play }
 import ./rounds
-
-// Priya walks Orchards, Tom walks Riverside and Owen walks Minster. Lena is the sorting lead, and
-// Sam is the supervisor.
-pub data Office {
-  admin: TestClient,
-  priya: TestClient,
-  tom: TestClient,
-  owen: TestClient,
-  lena: TestClient,
-  sam: TestClient,
-}
-
-pub fn staffed_office() -> Office {
-  admin = signed_in("admin")
-  admin.send(Server.sample.load("a-password"))
-  Office {
-    admin,
-    priya: signed_in("priya"),
-    tom: signed_in("tom"),
-    owen: signed_in("owen"),
-    lena: signed_in("lena"),
-    sam: signed_in("sam"),
-  }
-}
 
 test "only an admin loads the sample staff, and only once" with scenarios {
   play(() => {

@@ -3,30 +3,19 @@ import tasks
 import time { Date }
 import server/scenarios { TestClient, day, kill, move_clock, start, stored_rows, wait }
 import ../share/frame
-import ../share/town { doors }
-import ./decisions { seen_by, sign, sign_in_turn }
+import ../share/helpers { doors }
+import ./decisions
+import ./helpers/actions {
+  Office, ask, record_shelf, seen_by, sheet_for, sign, sign_in_turn, staffed_office, take_off_shelf,
+}
+import ./helpers/samples { march, mill_lane, russet_row }
 import ./main { play }
-import ./move { Proposal, march, mill_lane }
-import ./proposals { ask }
-import ./requests { sheet_for }
+import ./move { Proposal }
+import ./proposals
 import ./rounds
-import ./sample { Office, staffed_office }
-
-// Records a shelf of Round 3's frame, by its letter.
-pub fn record_shelf(client: TestClient, letter: u8) {
-  client.send(Server.rounds.record_shelf(:riverside, Int(letter) - 'A'))
-}
-
-pub fn take_off_shelf(client: TestClient, letter: u8) {
-  client.send(Server.rounds.take_off_shelf(:riverside, Int(letter) - 'A'))
-}
 
 fn slots_on(office: Office, date: Date?) -> List<Int> {
   office.tom.send(Server.rounds.plan(date)).rounds.map(it => frame.capacity(it.shelves))
-}
-
-pub fn russet_row(day_of_march: Int = 15) -> Proposal {
-  Proposal { ..mill_lane(day: day_of_march), stretch: doors(:russet, 1, 16) }
 }
 
 test "a shelf makes room for a move at once, and only a sorting lead records one" with scenarios {

@@ -1,8 +1,9 @@
 // These tests break each rule in `State.rules` on purpose. The mutations never do, so nothing else
 // would notice if a rule were weakened or removed.
-import ../share/town { doors }
+import ../share/helpers { doors }
 import ../share/walk { opening_walk }
-import ./move { Event, NoteChange, Proposal, march, mill_lane, signed_move, after_bridge_street }
+import ./helpers/samples { after_bridge_street, march, mill_lane, signed_move }
+import ./move { Event, NoteChange, Proposal }
 
 table role_of(name: Str) -> Role {
   "lena"  => :sorting_lead

@@ -1,4 +1,4 @@
-import ../../share/town { every_number }
+import ../../share/helpers { every_number }
 
 // The corners of a house, which the map draws 12 deep, and turns with its street.
 fn corners(address: Address) -> List<Point> {

@@ -2,18 +2,17 @@
 import test_tabs { BrowserTab, css, wait }
 import server/scenarios { TestClient }
 import ../../share/handover { Placement }
-import ../../share/town { Street, Stretch, door, doors }
-import ../decisions { seen_by, sign_in_turn }
-import ../feasibility { tom_gives_away }
+import ../../share/helpers { door, doors }
+import ../../share/town { Street, Stretch }
+import ../decisions
+import ../helpers/actions {
+  ask, ask_for_houses, revising, seen_by, sheet_for, sign_in_turn, staffed_office, tom_gives_away,
+}
+import ../helpers/samples { houses, mill_lane }
+import ../helpers/screens { figure_text, press_doors, shown_stretch }
 import ../main { play }
-import ../move { Proposal, mill_lane }
-import ../new_houses { ask_for_houses, houses }
-import ../proposals { ask, revising }
-import ../requests { sheet_for }
-import ../sample { staffed_office }
-import ./figures { figure_text }
-import ./houses_form { press_doors }
-import ./proposal { shown_stretch }
+import ../move { Proposal }
+import ../proposals
 
 with scenarios, test_tabs
 

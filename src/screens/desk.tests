@@ -1,11 +1,10 @@
 // The first screen, as each person sees it.
 import test_tabs { css }
 import server/scenarios { TestClient, wait }
-import ../decisions { seen_by, sign_in_turn }
+import ../decisions
+import ../helpers/actions { Office, ask, seen_by, sign_in_turn, staffed_office }
+import ../helpers/samples { mill_lane }
 import ../main { play }
-import ../move { mill_lane }
-import ../proposals { ask }
-import ../sample { Office, staffed_office }
 
 with scenarios, test_tabs
 

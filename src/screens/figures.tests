@@ -2,25 +2,16 @@
 import test_tabs { BrowserTab, css }
 import server/scenarios
 import ../../share/handover { Placement }
-import ../../share/town { Street, door, doors }
-import ../decisions { sign, sign_in_turn }
+import ../../share/helpers { door, doors }
+import ../../share/town { Street }
+import ../helpers/actions { ask, ask_for_houses, sign, sign_in_turn, staffed_office }
+import ../helpers/samples { houses, mill_lane }
+import ../helpers/screens { figure_text, label_in }
 import ../main { play }
-import ../move { Proposal, mill_lane }
-import ../new_houses { ask_for_houses, houses }
-import ../proposals { ask }
+import ../move { Proposal }
 import ../rounds
-import ../sample { staffed_office }
 
 with scenarios, test_tabs
-
-// Its caption, and then its legend.
-pub fn figure_text(tab: BrowserTab, number: Int) -> List<Text> {
-  tab.texts(css("#figure-{number} figcaption p")) + tab.texts(css("#figure-{number} li"))
-}
-
-pub fn label_in(tab: BrowserTab, figure: Int, slot: Str) -> Text {
-  tab.texts(css("#figure-{figure} [data-slot={slot}] text")).join(" ")
-}
 
 fn drawn(tab: BrowserTab, selector: Str, name: Str) -> Text {
   tab.attribute(css(selector), name) else never

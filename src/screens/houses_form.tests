@@ -1,22 +1,18 @@
 // The admin's form for new houses, and the carrier's form once they're built.
 import test_tabs { BrowserTab, css, role, wait }
 import server/scenarios { becomes_true, day }
-import ../decisions { seen_by, sign_in_turn }
+import ../decisions
+import ../helpers/accounts { id_of }
+import ../helpers/actions {
+  approve_russet_row, ask_for_houses, give_round, seen_by, sheet_for, sign_in_turn, staffed_office,
+}
+import ../helpers/samples { houses, water_lane }
+import ../helpers/screens { figure_text, press_doors, signatures }
 import ../main { play }
 import ../move { Proposal }
-import ../new_houses { approve_russet_row, ask_for_houses, houses, water_lane }
-import ../people { id_of }
-import ../requests { sheet_for }
-import ../rounds { give_round }
-import ../sample { staffed_office }
-import ./figures { figure_text }
-import ./request { signatures }
+import ../requests
 
 with scenarios, test_tabs
-
-pub fn press_doors(tab: BrowserTab, first: Str, last: Str) {
-  for door in [first, last] { tab.click(role(:button, door)) }
-}
 
 fn open_doors(tab: BrowserTab) -> Text { tab.texts(css(".street button:enabled")).join(" ") }
 

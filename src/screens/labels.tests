@@ -2,13 +2,12 @@
 import test_tabs { css }
 import server/scenarios { becomes_true, day, wait }
 import ../../share/handover { Placement }
-import ../../share/town { door }
-import ../decisions { sign_in_turn }
-import ../labelling { approve_abbey_road, approve_mill_lane }
+import ../../share/helpers { door }
+import ../helpers/actions {
+  approve_abbey_road, approve_mill_lane, ask, sign_in_turn, staffed_office,
+}
+import ../helpers/samples { mill_lane }
 import ../main { play }
-import ../move { mill_lane }
-import ../proposals { ask }
-import ../sample { staffed_office }
 
 with scenarios, test_tabs
 

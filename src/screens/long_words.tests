@@ -2,15 +2,14 @@
 import test_tabs { css }
 import server/scenarios { anonymous, checkpoint }
 import ../../share/round { Round }
-import ../account { mailed_code, signed_in }
-import ../decisions { seen_by, sign }
+import ../decisions
+import ../helpers/accounts { id_of, mailed_code, signed_in }
+import ../helpers/actions { ask, give_round, seen_by, sign, staffed_office }
+import ../helpers/samples { mill_lane }
 import ../main { play }
-import ../move { Proposal, mill_lane }
-import ../people { id_of }
-import ../proposals { ask }
+import ../move { Proposal }
+import ../people
 import ../reset
-import ../rounds { give_round }
-import ../sample { staffed_office }
 
 with scenarios, test_tabs
 

@@ -1,15 +1,14 @@
 // A request for new houses, from its figures to its labels, and the rounds afterward.
 import test_tabs { BrowserTab, css }
 import server/scenarios { becomes_true, day, wait }
-import ../decisions { sign, sign_in_turn }
-import ../labelling { approve_mill_lane }
+import ../decisions
+import ../helpers/actions {
+  approve_mill_lane, approve_russet_row, ask, ask_for_houses, record_shelf, sign, sign_in_turn,
+  staffed_office,
+}
+import ../helpers/samples { houses, mill_lane, water_lane }
+import ../helpers/screens { figure_text }
 import ../main { play }
-import ../move { mill_lane }
-import ../new_houses { approve_russet_row, ask_for_houses, houses, water_lane }
-import ../proposals { ask }
-import ../sample { staffed_office }
-import ../shelves { record_shelf }
-import ./figures { figure_text }
 
 with scenarios, test_tabs
 

@@ -1,13 +1,13 @@
 // A note that changes after people have signed, and what the request and its history say of it.
 import test_tabs { BrowserTab, css }
 import server/scenarios { kill, start }
-import ../decisions { seen_by, sign }
+import ../decisions
+import ../helpers/actions { Office, ask, revising, seen_by, sheet_for, sign, staffed_office }
+import ../helpers/samples { march, mill_lane }
+import ../helpers/screens { signatures }
 import ../main { play }
-import ../move { Proposal, march, mill_lane }
-import ../proposals { ask, revising }
-import ../requests { sheet_for }
-import ../sample { Office, staffed_office }
-import ./request { signatures }
+import ../move { Proposal }
+import ../proposals
 
 with scenarios, test_tabs
 

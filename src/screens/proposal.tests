@@ -1,26 +1,14 @@
 // The screens where a carrier makes a request and changes it.
 import test_tabs { BrowserTab, css, role, wait }
 import server/scenarios
-import ../../share/town { Street, Stretch, doors }
-import ../decisions { seen_by, sign_in_turn }
+import ../decisions
+import ../helpers/actions { ask, seen_by, sign_in_turn, staffed_office }
+import ../helpers/samples { mill_lane }
+import ../helpers/screens { figure_text, signatures }
 import ../main { play }
-import ../move { mill_lane }
-import ../proposals { ask }
 import ../requests
-import ../sample { staffed_office }
-import ./figures { figure_text }
-import ./request { signatures }
 
 with scenarios, test_tabs
-
-// The stretch that a form's street and doors show, which its figures have to draw too.
-pub fn shown_stretch(tab: BrowserTab) -> Stretch {
-  street = Street.from_name(tab.value("Street")) else never
-  numbers = tab.texts(css(".street [aria-pressed=true]")).filter_map(it => it.to_int())
-  stretch = doors(street, numbers[0], numbers[numbers.size - 1])
-  expect figure_text(tab, 1)[1].starts_with("{stretch.title()},")
-  stretch
-}
 
 test "a carrier selects addresses, compares her colleagues and sends one request" {
   set_time_limit(120s)

@@ -2,13 +2,12 @@
 import test_tabs { css }
 import server/scenarios
 import ../../share/handover { Placement }
-import ../../share/town { door, doors }
+import ../../share/helpers { door, doors }
+import ../helpers/actions { ask, sheet_for, staffed_office }
+import ../helpers/samples { mill_lane }
+import ../helpers/screens { figure_text, label_in }
 import ../main { play }
-import ../move { Proposal, mill_lane }
-import ../proposals { ask }
-import ../requests { sheet_for }
-import ../sample { staffed_office }
-import ./figures { figure_text, label_in }
+import ../move { Proposal }
 
 with scenarios, test_tabs
 

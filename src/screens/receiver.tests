@@ -1,19 +1,19 @@
 // Who a new request goes to, while other people change the rounds under its form.
 import test_tabs { BrowserTab, css, role, wait }
 import server/scenarios
+import ../../share/helpers { door, doors }
 import ../../share/round { Round }
-import ../../share/town { Street, doors }
-import ../account { signed_in }
-import ../decisions { sign }
+import ../../share/town { Street }
+import ../helpers/accounts { id_of, signed_in }
+import ../helpers/actions { Office, ask, give_round, sheet_for, sign, staffed_office }
+import ../helpers/samples { mill_lane }
+import ../helpers/screens { figure_text, shown_stretch }
 import ../main { play }
-import ../move { Proposal, mill_lane }
-import ../people { id_of }
-import ../proposals { ask }
-import ../requests { sheet_for }
-import ../rounds { give_round }
-import ../sample { Office, staffed_office }
-import ./figures { figure_text }
-import ./proposal { shown_stretch }
+import ../move { Proposal }
+import ../people
+import ../requests
+import ../rounds
+import ./proposal
 
 with scenarios, test_tabs
 

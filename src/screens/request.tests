@@ -1,18 +1,15 @@
 // A request's screen, as each person uses it.
 import test_tabs { BrowserTab, css, wait }
 import server/scenarios { becomes_true }
-import ../../share/town { doors }
-import ../decisions { sign, sign_in_turn }
-import ../feasibility { tom_gives_away }
+import ../../share/helpers { doors }
+import ../helpers/actions { ask, revising, sign, sign_in_turn, staffed_office, tom_gives_away }
+import ../helpers/samples { mill_lane }
+import ../helpers/screens { figure_text, label_in, signatures }
 import ../main { play }
-import ../move { Proposal, mill_lane }
-import ../proposals { ask, revising }
-import ../sample { staffed_office }
-import ./figures { figure_text, label_in }
+import ../move { Proposal }
+import ../proposals
 
 with scenarios, test_tabs
-
-pub fn signatures(tab: BrowserTab) -> List<Text> { tab.texts(css(".signatures p")) }
 
 test "the title block and the history follow the signatures as they're given" {
   play(() => {

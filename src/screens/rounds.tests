@@ -1,11 +1,9 @@
 // The screens that show the rounds.
 import test_tabs { css }
 import server/scenarios
-import ../decisions { sign_in_turn }
+import ../helpers/actions { ask, sign_in_turn, staffed_office }
+import ../helpers/samples { mill_lane }
 import ../main { play }
-import ../move { mill_lane }
-import ../proposals { ask }
-import ../sample { staffed_office }
 
 with scenarios, test_tabs
 

@@ -1,15 +1,14 @@
 // Fitting a shelf or taking one off on a round's screen, and the frames that are drawn afterward.
 import test_tabs { BrowserTab, css }
 import server/scenarios { becomes_true, day, kill, start, wait }
-import ../decisions { sign_in_turn }
+import ../decisions
+import ../helpers/actions {
+  ask, ask_for_houses, record_shelf, sign_in_turn, staffed_office, take_off_shelf,
+}
+import ../helpers/samples { mill_lane, russet_row, water_lane }
+import ../helpers/screens { figure_text }
 import ../main { play }
-import ../move { mill_lane }
-import ../new_houses { ask_for_houses, water_lane }
-import ../proposals { ask }
 import ../rounds
-import ../sample { staffed_office }
-import ../shelves { record_shelf, russet_row, take_off_shelf }
-import ./figures { figure_text }
 
 with scenarios, test_tabs
 

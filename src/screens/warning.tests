@@ -1,15 +1,17 @@
 // What the supervisor is told that an approval would block.
 import test_tabs { BrowserTab, css, wait }
 import server/scenarios { becomes_true }
-import ../../share/town { doors }
-import ../account { signed_in }
+import ../../share/helpers { doors }
 import ../calendar
-import ../decisions { seen_by, sign, sign_in_turn }
+import ../decisions
+import ../helpers/accounts { signed_in }
+import ../helpers/actions {
+  Office, ask, revising, seen_by, sheet_for, sign, sign_in_turn, staffed_office,
+}
+import ../helpers/samples { march, mill_lane }
 import ../main { play }
-import ../move { Proposal, march, mill_lane }
-import ../proposals { ask, revising }
-import ../requests { sheet_for }
-import ../sample { Office, staffed_office }
+import ../move { Proposal }
+import ../proposals
 
 with scenarios, test_tabs
 
