@@ -3,7 +3,6 @@ import server/access_test { Customer }
 import server/scenarios { Reply, TestClient, anonymous, day, move_clock }
 import server/two_worlds
 import ../share/handover { Placement }
-import ../share/helpers { doors }
 import ../share/round { Round }
 import ../share/town { Street }
 import ../share/walk { opening_walk }
@@ -13,7 +12,7 @@ import ./helpers/actions {
   Office, approve_abbey_road, approve_mill_lane, ask, ask_for_houses, give_round, revising, seen_by,
   sheet_for, sign, sign_in_turn, staffed_office,
 }
-import ./helpers/samples { at_the_start, houses, march, mill_lane, signed_move, water_lane }
+import ./helpers/samples { at_the_start, march, mill_lane, proposal_for, signed_move, water_lane }
 import ./main { play }
 import ./move { Proposal }
 import ./people
@@ -167,7 +166,7 @@ fn pry(office: Office) {
     }
   }
 
-  own = Proposal { ..mill_lane(), stretch: doors(:abbey, 1, 14) }
+  own = proposal_for(:abbey, 1, 14)
   _ = office.owen.post_call(Server.decisions.record_labels("2-3-01"))
   _ = office.owen.post_call(Server.proposals.revise("2-3-01", revising(mill_lane(), own)))
   id = office.owen.send(Server.proposals.propose(:minster, :riverside, own))
@@ -213,7 +212,7 @@ test "a carrier sees where two others' addresses have gone, and nothing of how" 
     _ = worlds.secretly_either(
       owner: office.priya,
       outsiders: [office.owen, anonymous()],
-      () => hand_over_all(office, [Proposal { ..mill_lane(), note: "Bad knee" }]),
+      () => hand_over_all(office, [mill_lane(note: "Bad knee")]),
       () => hand_over_all(office, [mill_lane(7, 12), mill_lane(1, 6)]),
     )
 
@@ -226,7 +225,7 @@ test "nothing that a carrier is sent names a hidden move whose labels come befor
   play(() => {
     office = staffed_office()
     approve_abbey_road(office)
-    approve_mill_lane(office, 3)
+    approve_mill_lane(office, day: 3)
     for reply in [
       office.priya.post_call(Server.requests.sheet("2-3-01")),
       office.priya.post_call(Server.requests.list()),
@@ -263,7 +262,10 @@ test "a carrier can't tell that new houses have been asked for on another round"
 
     _ = office.owen.post_call(Server.requests.sheet("N-3-01"))
     _ = office.owen.post_call(Server.proposals.propose(:minster, :riverside, water_lane()))
-    _ = sheet_for(office.owen, ask_for_houses(office.admin, houses(:corn, 1, 2), to: :minster))
+    _ = sheet_for(
+      office.owen,
+      ask_for_houses(office.admin, proposal_for(:corn, 1, 2, day: 8), to: :minster),
+    )
     pry(office)
   })
 }
@@ -271,8 +273,8 @@ test "a carrier can't tell that new houses have been asked for on another round"
 test "nothing that a carrier is sent names another round's request for new houses" with scenarios {
   play(() => {
     office = staffed_office()
-    sign_in_turn(office, ask_for_houses(office.admin, water_lane(on: 3)))
-    approve_mill_lane(office, 3)
+    sign_in_turn(office, ask_for_houses(office.admin, water_lane(day: 3)))
+    approve_mill_lane(office, day: 3)
     for reply in [
       office.priya.post_call(Server.requests.sheet("2-3-01")),
       office.priya.post_call(Server.requests.list()),
@@ -301,7 +303,7 @@ test "a carrier can't tell whether a hidden move's labels have been recorded" wi
   two_worlds.run(play, worlds => {
     office = staffed_office()
     approve_abbey_road(office)
-    approve_mill_lane(office, 3)
+    approve_mill_lane(office, day: 3)
     _ = worlds.secretly(
       owner: office.lena,
       outsiders: [office.priya],
@@ -391,12 +393,8 @@ fn set_up_users(name: Str) -> Customer {
   give_round(supervisor, from, id_of(admin, name))
   for shelf in to.shelves..to.shelves + 2 { lead.send(Server.rounds.record_shelf(to, shelf)) }
   lead.send(Server.rounds.take_off_shelf(to, to.shelves + 1))
-  proposals = List.filled_by(7, i => Proposal {
-    stretch: doors(street, i + 1, i + 1),
-    starts_on: march(4),
-    note: "From {name}",
-  })
-
+  proposals =
+    List.filled_by(7, i => proposal_for(street, i + 1, i + 1, day: 4, note: "From {name}"))
   ids = proposals.map(proposal => giver.send(Server.proposals.propose(from, to, proposal)))
   _ = giver.send(Server.proposals.revise(ids[0], revising(proposals[0], Proposal {
     ..proposals[0],
@@ -411,7 +409,7 @@ fn set_up_users(name: Str) -> Customer {
   new_door = street.doors + 1
   _ = ask_for_houses(
     admin,
-    Proposal { ..houses(street, new_door, new_door), note: "For {name}" },
+    proposal_for(street, new_door, new_door, day: 8, note: "For {name}"),
     to: to,
   )
   _ = admin.send(Server.proposals.choices_for_houses())

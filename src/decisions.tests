@@ -8,13 +8,12 @@ import ./helpers/actions {
 }
 import ./helpers/samples { at_the_start, invisible_texts, march, mill_lane }
 import ./main { play }
-import ./move { Proposal }
 import ./people
 import ./proposals
 import ./rounds
 
-fn rounds_with(client: TestClient, address: Address, day_of_march: Int?) -> List<Round> {
-  plan = client.send(Server.rounds.plan(day_of_march.map(it => march(it))))
+fn rounds_with(client: TestClient, address: Address, date: Int?) -> List<Round> {
+  plan = client.send(Server.rounds.plan(date.map(it => march(it))))
   plan.rounds.filter(it => it.walk.has(address)).map(it => it.round)
 }
 
@@ -99,7 +98,7 @@ test "no decision is taken on a request whose note has changed since it was seen
     id = ask(office.priya, mill_lane())
     sign_in_turn(office, id, signatures)
     (signer, seen) = ([office.tom, office.lena, office.sam][signatures], seen_by(office.sam, id))
-    with_note = Proposal { ..mill_lane(), note: "Dog at 4" }
+    with_note = mill_lane(note: "Dog at 4")
     _ = office.priya.send(Server.proposals.revise(id, revising(mill_lane(), with_note)))
     signings = [
       Server.decisions.agree(seen, at_the_start),

@@ -9,15 +9,10 @@ import ./helpers/accounts { signed_in }
 import ./helpers/actions {
   Office, ask, seen_by, sheet_for, sign, sign_in_turn, staffed_office, tom_gives_away,
 }
-import ./helpers/samples { at_the_start, march, mill_lane }
+import ./helpers/samples { at_the_start, march, mill_lane, proposal_for }
 import ./main { play }
-import ./move { Proposal }
 import ./proposals
 import ./rounds
-
-fn proposal_for(stretch: Stretch, day_of_march: Int = 15) -> Proposal {
-  Proposal { ..mill_lane(day: day_of_march), stretch }
-}
 
 fn round_sizes(office: Office) -> List<Int> {
   office.sam.send(Server.rounds.plan(march(31))).rounds.map(it => Int(it.walk.size))
@@ -26,11 +21,11 @@ fn round_sizes(office: Office) -> List<Int> {
 test "a stretch that's too long for the frame is only confirmed once there's room" with scenarios {
   play(() => {
     office = staffed_office()
-    id = ask(office.priya, proposal_for(doors(:russet, 1, 15)))
+    id = ask(office.priya, proposal_for(:russet, 1, 15))
     sign_in_turn(office, id, 1)
     expect sign(office.lena, id, :confirm) fails e
       and e.message == "Round 3's frame has 14 spare slots, and this stretch needs 15."
-    tom_gives_away(office, proposal_for(doors(:quay, 1, 1)))
+    tom_gives_away(office, proposal_for(:quay, 1, 1))
     sign(office.lena, id, :confirm)
   })
 }
@@ -38,10 +33,7 @@ test "a stretch that's too long for the frame is only confirmed once there's roo
 test "of two approvals at once that each need the last slots, one succeeds" with scenarios {
   play(() => {
     office = staffed_office()
-    ids = [
-      ask(office.priya, mill_lane(1, 10)),
-      ask(office.priya, proposal_for(doors(:kiln, 1, 10))),
-    ]
+    ids = [ask(office.priya, mill_lane(1, 10)), ask(office.priya, proposal_for(:kiln, 1, 10))]
     for id in ids { sign_in_turn(office, id, 2) }
     approvals = ids.map(id => Server.decisions.approve(seen_by(office.sam, id)))
     simulate(only: [], () => {
@@ -66,7 +58,7 @@ test "a signature isn't taken once another move has changed either round's figur
       (marta, Round.commons, Street.school),
     )
 
-    other = giver.send(Server.proposals.propose(from, :minster, proposal_for(doors(street, 2, 2))))
+    other = giver.send(Server.proposals.propose(from, :minster, proposal_for(street, 2, 2)))
     sign(office.owen, other, :agree)
     sign(office.lena, other, :confirm)
     sign(office.sam, other, :approve)
@@ -98,7 +90,7 @@ test "a move isn't approved if the address that it was to follow has gone" with 
     office = staffed_office()
     (id, unsigned) = (ask(office.priya, mill_lane(1, 6)), ask(office.priya, mill_lane(7, 12)))
     sign_in_turn(office, id, 2)
-    tom_gives_away(office, proposal_for(doors(:bridge, 13, 14)))
+    tom_gives_away(office, proposal_for(:bridge, 13, 14))
     gone = "The stretch can't follow 14 Bridge Street, which won't be on Round 3 by then."
     expect sign(office.sam, id, :approve) fails e and e.message == gone
     expect sign_in_turn(office, unsigned, 1) fails e and e.message == gone
@@ -111,10 +103,10 @@ test "a move can't start before one that's approved for either of its rounds" wi
     office = staffed_office()
     id = ask(office.priya, mill_lane(day: 15))
     sign_in_turn(office, id, 2)
-    tom_gives_away(office, proposal_for(doors(:quay, 1, 2), 16))
+    tom_gives_away(office, proposal_for(:quay, 1, 2, day: 16))
     expect sign(office.sam, id, :approve) fails e and e.message.contains("on March 16")
     expect sheet_for(office.priya, id).summary.task == :revise
-    earlier = proposal_for(doors(:quay, 3, 4), 15)
+    earlier = proposal_for(:quay, 3, 4, day: 15)
     expect office.tom.send(Server.proposals.propose(:riverside, :commons, earlier)) fails e
       and e.message.contains("on March 16")
   })

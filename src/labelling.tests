@@ -1,14 +1,12 @@
 import tasks
 import server/scenarios { day, wait }
-import ../share/helpers { doors }
 import ./decisions
 import ./helpers/accounts { signed_in }
 import ./helpers/actions {
   Office, approve_abbey_road, approve_mill_lane, ask, sheet_for, sign, sign_in_turn, staffed_office,
 }
-import ./helpers/samples { mill_lane }
+import ./helpers/samples { mill_lane, proposal_for }
 import ./main { play }
-import ./move { Proposal }
 import ./proposals
 import ./requests
 
@@ -23,7 +21,7 @@ test "labels are recorded from three days before the start date, or on any later
     with scenarios {
   play(() => {
     office = staffed_office()
-    approve_mill_lane(office, 8)
+    approve_mill_lane(office, day: 8)
     wait(day * 3 + 14h + 59m)
     expect waiting(office).is_empty()
     expect record(office, "2-3-01") fails e
@@ -39,7 +37,7 @@ test "labels wait for those of an earlier move on either round" with scenarios {
   play(() => {
     office = staffed_office()
     approve_abbey_road(office)
-    approve_mill_lane(office, 3)
+    approve_mill_lane(office, day: 3)
     history = sheet_for(office.lena, "2-3-01").history
     expect waiting(office) == ["1-3-01"]
     expect record(office, "2-3-01") fails e
@@ -55,12 +53,12 @@ test "labels wait for those of an earlier move on either round" with scenarios {
 test "moves that share no round are recorded in any order" with scenarios {
   play(() => {
     office = staffed_office()
-    proposal = Proposal { ..mill_lane(day: 3), stretch: doors(:high, 1, 2) }
+    proposal = proposal_for(:high, 1, 2, day: 3)
     id = signed_in("marta").send(Server.proposals.propose(:commons, :minster, proposal))
     sign(office.owen, id, :agree)
     sign(office.lena, id, :confirm)
     sign(office.sam, id, :approve)
-    approve_mill_lane(office, 3)
+    approve_mill_lane(office, day: 3)
     expect waiting(office) == ["2-3-01", "4-1-01"]
     record(office, "2-3-01")
   })
@@ -84,7 +82,7 @@ test "of two records that are sent at once, the later move's is never saved firs
   play(() => {
     office = staffed_office()
     approve_abbey_road(office)
-    approve_mill_lane(office, 3)
+    approve_mill_lane(office, day: 3)
     ids = ["2-3-01", "1-3-01"]
     simulate(only: [], () => {
       replies =

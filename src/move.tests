@@ -13,8 +13,7 @@ test "changing the addresses or the date clears the signatures and the chosen pl
 
 test "changing only the note keeps the signatures, and changing nothing records nothing" {
   signed = signed_move(2)
-  expect signed.revised(Moment.epoch(), Proposal { ..mill_lane(), note: "Dog at 4" }).signatures
-    == signed.signatures
+  expect signed.revised(Moment.epoch(), mill_lane(note: "Dog at 4")).signatures == signed.signatures
   expect signed.revised(Moment.epoch(), mill_lane()) == signed
 }
 

@@ -8,7 +8,7 @@ import ./helpers/actions {
   Office, approve_russet_row, ask, ask_for_houses, give_round, revising, seen_by, sheet_for, sign,
   sign_in_turn, staffed_office,
 }
-import ./helpers/samples { houses, march, water_lane }
+import ./helpers/samples { march, proposal_for, water_lane }
 import ./main { play }
 import ./people
 import ./proposals
@@ -16,8 +16,8 @@ import ./rounds
 
 with scenarios
 
-fn round_sizes(office: Office, day_of_march: Int) -> List<Int> {
-  office.owen.send(Server.rounds.plan(march(day_of_march))).rounds.map(it => Int(it.walk.size))
+fn round_sizes(office: Office, date: Int) -> List<Int> {
+  office.owen.send(Server.rounds.plan(march(date))).rounds.map(it => Int(it.walk.size))
 }
 
 test "new houses join their round on their start date, and survive a restart" {
@@ -38,15 +38,15 @@ test "they can be handed over once they've started, with old numbers but not unb
     office = staffed_office()
     approve_russet_row(office)
     wait(day)
-    expect ask(office.priya, houses(:russet, 15, 18)) fails e
+    expect ask(office.priya, proposal_for(:russet, 15, 18)) fails e
       and e.message.contains("in request N-2-01, which isn't finished")
 
     wait(day)
-    expect ask(office.priya, houses(:russet, 19, 21)) fails e
+    expect ask(office.priya, proposal_for(:russet, 19, 21)) fails e
       and e.message == "21 Russet Row isn't on Round 2."
-    sign_in_turn(office, ask(office.priya, houses(:russet, 15, 18)))
+    sign_in_turn(office, ask(office.priya, proposal_for(:russet, 15, 18, day: 8)))
     expect round_sizes(office, 8) == [68, 92, 62, 68]
-    expect ask_for_houses(office.admin, houses(:russet, 18, 21)) fails e
+    expect ask_for_houses(office.admin, proposal_for(:russet, 18, 21)) fails e
       and e.message == "18 Russet Row is already an address."
   })
 }
@@ -56,18 +56,18 @@ test "a number that's asked for, built or beyond the street's room is refused, w
     office = staffed_office()
     first = ask_for_houses(office.admin, water_lane())
     saved = stored_rows("moves")
-    expect ask_for_houses(office.admin, houses(:water, 8, 10), to: :minster) fails e
+    expect ask_for_houses(office.admin, proposal_for(:water, 8, 10), to: :minster) fails e
       and e.message.contains("in request N-3-01")
-    expect ask_for_houses(office.admin, houses(:russet, 16, 18), to: :minster) fails e
+    expect ask_for_houses(office.admin, proposal_for(:russet, 16, 18), to: :minster) fails e
       and e.message == "16 Russet Row is already an address."
-    call = Server.proposals.propose_houses(:minster, houses(:russet, 28, 28))
+    call = Server.proposals.propose_houses(:minster, proposal_for(:russet, 28, 28))
     reply = office.admin.post(call.path, call.body.replace(`"last":28`, `"last":29`))
     expect reply.status() == 400 and reply.contains("room for 12 after its last original one")
     expect stored_rows("moves") == saved
 
-    expect ask_for_houses(office.admin, houses(:water, 11, 12), to: :minster) == "N-1-01"
+    expect ask_for_houses(office.admin, proposal_for(:water, 11, 12), to: :minster) == "N-1-01"
     office.sam.send(Server.decisions.withdraw(seen_by(office.sam, first)))
-    expect ask_for_houses(office.admin, houses(:water, 8, 10), to: :minster) == "N-1-02"
+    expect ask_for_houses(office.admin, proposal_for(:water, 8, 10), to: :minster) == "N-1-02"
     expect office.admin.send(call) == "N-1-03"
   })
 }
@@ -76,11 +76,11 @@ test "only an admin asks for new houses, and only for a round that has a carrier
   play(() => {
     office = staffed_office()
     for other in [office.sam, office.lena, office.tom] {
-      expect ask_for_houses(other, houses(:corn, 1, 2)) fails e and e.kind is :forbidden
+      expect ask_for_houses(other, proposal_for(:corn, 1, 2)) fails e and e.kind is :forbidden
     }
 
     give_round(office.sam, :riverside, none)
-    expect ask_for_houses(office.admin, houses(:corn, 1, 2)) fails e
+    expect ask_for_houses(office.admin, proposal_for(:corn, 1, 2)) fails e
       and e.message.contains("Round 3 has no carrier")
     expect stored_rows("moves").is_empty()
   })
@@ -91,7 +91,9 @@ test "of four requests for one number that are sent at once, one is accepted" {
     admin = staffed_office().admin
     simulate(only: [], () => {
       replies = tasks.map_index(4, i => {
-        admin.post_call(Server.proposals.propose_houses(Round.all[i], houses(:corn, i + 1, i + 5)))
+        admin.post_call(
+          Server.proposals.propose_houses(Round.all[i], proposal_for(:corn, i + 1, i + 5))
+        )
       })
 
       expect replies.count(reply => reply.status() == 200) == 1
@@ -104,7 +106,7 @@ test "of four requests for one number that are sent at once, one is accepted" {
 test "only its author changes it, while still an admin, and never signs it" {
   play(() => {
     office = staffed_office()
-    (id, fewer) = (ask_for_houses(office.admin, water_lane()), houses(:water, 1, 6))
+    (id, fewer) = (ask_for_houses(office.admin, water_lane()), proposal_for(:water, 1, 6, day: 8))
     sign_in_turn(office, id, 2)
     _ = office.admin.send(Server.proposals.revise(id, revising(water_lane(), fewer)))
     expect sheet_for(office.tom, id).signatures.is_empty()

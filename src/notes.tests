@@ -16,7 +16,7 @@ type Step = sign | send_back | write(Words) | write_with_new_date(Words)
 const at = march(1).start_of_day()
 
 fn asked_with(note: Str) -> Move {
-  Move("priya", at, :orchards, :riverside, Proposal { ..mill_lane(), note })
+  Move("priya", at, :orchards, :riverside, mill_lane(note: note))
 }
 
 fn after_step(request: Move, step: Step) -> Move {

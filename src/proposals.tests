@@ -1,8 +1,7 @@
 import tasks
 import server/scenarios { TestClient, kill, start, stored_rows }
-import ../share/helpers { doors }
 import ./helpers/actions { ask, give_round, revising, staffed_office }
-import ./helpers/samples { march, mill_lane }
+import ./helpers/samples { march, mill_lane, proposal_for }
 import ./main { play }
 
 test "only a round's carrier can offer its addresses, and only to someone else" with scenarios {
@@ -12,7 +11,7 @@ test "only a round's carrier can offer its addresses, and only to someone else" 
       expect ask(other, mill_lane()) fails e and e.kind is :forbidden
     }
 
-    expect ask(office.priya, Proposal { ..mill_lane(), stretch: doors(:abbey, 1, 2) }) fails e
+    expect ask(office.priya, proposal_for(:abbey, 1, 2)) fails e
       and e.message == "1 Abbey Road isn't on Round 2."
     expect office.priya.send(Server.proposals.propose(:orchards, :orchards, mill_lane())) fails e
       and e.message == "Choose a round that someone else walks."

@@ -1,11 +1,10 @@
 import server/scenarios { day, wait }
-import ../share/helpers { doors }
 import ../share/walk { opening_walk }
 import ./decisions
 import ./helpers/actions {
   Office, ask, record_shelf, revising, seen_by, sign_in_turn, staffed_office, take_off_shelf,
 }
-import ./helpers/samples { march, mill_lane }
+import ./helpers/samples { march, mill_lane, proposal_for }
 import ./main { play }
 import ./move { Proposal }
 import ./proposals
@@ -21,7 +20,7 @@ fn withdraw(office: Office, id: Str) {
   office.priya.send(Server.decisions.withdraw(seen_by(office.priya, id)))
 }
 
-fn draft(number: Int) -> Proposal { Proposal { ..mill_lane(day: 4), note: "Draft {number}" } }
+fn draft(number: Int) -> Proposal { mill_lane(day: 4, note: "Draft {number}") }
 
 test "a request with 100 lines of history can't be changed, but can still be finished" {
   play(() => {
@@ -54,7 +53,7 @@ test "a carrier who has done 300 things in a day can only finish requests until 
 
     // Nobody else is held up, even on her requests.
     sign_in_turn(office, first)
-    toms = Proposal { ..mill_lane(), stretch: doors(:quay, 1, 2) }
+    toms = proposal_for(:quay, 1, 2)
     expect office.tom.send(Server.proposals.propose(:riverside, :minster, toms)) == "3-1-01"
 
     wait(61m)
@@ -67,7 +66,7 @@ test "in one day, the longest round can offer each door by itself, change each a
   play(() => {
     office = staffed_office()
     for door in opening_walk(:orchards) {
-      proposal = Proposal { ..mill_lane(), stretch: doors(door.street, door.number, door.number) }
+      proposal = proposal_for(door.street, door.number, door.number)
       id = ask(office.priya, proposal)
       revise(office, id, proposal, Proposal { ..proposal, starts_on: march(16) })
       withdraw(office, id)

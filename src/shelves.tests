@@ -3,14 +3,12 @@ import tasks
 import time { Date }
 import server/scenarios { TestClient, day, kill, move_clock, start, stored_rows, wait }
 import ../share/frame
-import ../share/helpers { doors }
 import ./decisions
 import ./helpers/actions {
   Office, ask, record_shelf, seen_by, sheet_for, sign, sign_in_turn, staffed_office, take_off_shelf,
 }
-import ./helpers/samples { march, mill_lane, russet_row }
+import ./helpers/samples { march, mill_lane, proposal_for }
 import ./main { play }
-import ./move { Proposal }
 import ./proposals
 import ./rounds
 
@@ -21,7 +19,7 @@ fn slots_on(office: Office, date: Date?) -> List<Int> {
 test "a shelf makes room for a move at once, and only a sorting lead records one" with scenarios {
   play(() => {
     office = staffed_office()
-    id = ask(office.priya, russet_row())
+    id = ask(office.priya, proposal_for(:russet, 1, 16))
     sign_in_turn(office, id, 1)
     expect sign(office.lena, id, :confirm) fails e and e.message.contains("has 14 spare slots")
     for other in [office.tom, office.sam, office.admin] {
@@ -90,7 +88,7 @@ test "a round isn't shown overfull if its shelf was recorded while the clock was
     move_clock(day * 4)
     record_shelf(office.lena, 'G')
     move_clock(-day * 4)
-    sign_in_turn(office, ask(office.priya, russet_row(3)))
+    sign_in_turn(office, ask(office.priya, proposal_for(:russet, 1, 16, day: 3)))
     expect [2, 3, 5].map(date => slots_on(office, march(date))[2]) == [72, 84, 84]
   })
 }
@@ -112,8 +110,8 @@ fn is_refused(office: Office, letter: u8, reason: Str) -> Bool {
 }
 
 // Tom hands the last two doors of Russet Row back to Priya, which leaves him with 72.
-fn hand_two_back(office: Office, day_of_march: Int) {
-  proposal = Proposal { ..russet_row(day_of_march), stretch: doors(:russet, 15, 16) }
+fn hand_two_back(office: Office, date: Int) {
+  proposal = proposal_for(:russet, 15, 16, day: date)
   id = office.tom.send(Server.proposals.propose(:riverside, :orchards, proposal))
   sign(office.priya, id, :agree)
   sign(office.lena, id, :confirm)
@@ -168,7 +166,7 @@ test "of a removal and an approval that needs the shelf, sent at once, one is re
   play(() => {
     office = staffed_office()
     record_shelf(office.lena, 'G')
-    id = ask(office.priya, russet_row())
+    id = ask(office.priya, proposal_for(:russet, 1, 16))
     sign_in_turn(office, id, 2)
     approval = Server.decisions.approve(seen_by(office.sam, id))
     removal = Server.rounds.take_off_shelf(:riverside, 6)
@@ -193,7 +191,7 @@ test "a shelf stays while a move needs it, the round uses it, or labels may be o
   play(() => {
     office = staffed_office()
     record_shelf(office.lena, 'G')
-    sign_in_turn(office, ask(office.priya, russet_row(2)))
+    sign_in_turn(office, ask(office.priya, proposal_for(:russet, 1, 16, day: 2)))
     expect is_refused(
       office,
       'G',
@@ -237,7 +235,7 @@ test "an open request that loses its room keeps its signatures, and waits for a 
   play(() => {
     office = staffed_office()
     record_shelf(office.lena, 'G')
-    id = ask(office.priya, russet_row())
+    id = ask(office.priya, proposal_for(:russet, 1, 16))
     sign_in_turn(office, id, 2)
     take_off_shelf(office.lena, 'G')
     expect sheet_for(office.sam, id).signatures.size == 2
@@ -266,7 +264,7 @@ test "a round isn't shown overfull if shelves were taken off while the clock was
   play(() => {
     office = staffed_office()
     for letter in "GH".bytes { record_shelf(office.lena, letter) }
-    sign_in_turn(office, ask(office.priya, russet_row(2)))
+    sign_in_turn(office, ask(office.priya, proposal_for(:russet, 1, 16, day: 2)))
     move_clock(day * 2)
     hand_two_back(office, 4)
     move_clock(day * 2)

@@ -2,7 +2,9 @@
 // would notice if a rule were weakened or removed.
 import ../share/helpers { doors }
 import ../share/walk { opening_walk }
-import ./helpers/samples { after_bridge_street, march, mill_lane, signed_move }
+import ./helpers/samples {
+  after_bridge_street, march, mill_lane, proposal_for, signed_move, water_lane,
+}
 import ./move { Event, NoteChange, Proposal }
 
 table role_of(name: Str) -> Role {
@@ -251,7 +253,7 @@ test "only a round's carrier makes or changes a request for it" {
 }
 
 test "a request only asks for addresses that are its round's" {
-  others = Proposal { ..mill_lane(), stretch: doors(:abbey, 1, 2) }
+  others = proposal_for(:abbey, 1, 2)
   expect saving("priya", none, Move("priya", at, :orchards, :riverside, others))
     .contains("its round's")
   expect saving("priya", signed_move(0), signed_move(0).revised(at, others)).contains("its round's")
@@ -338,7 +340,7 @@ test "nobody clears the signatures for no reason, or keeps them on a request tha
   }).contains("are cleared")
 }
 
-fn with_note() -> Proposal { Proposal { ..mill_lane(), note: "Dog at 4" } }
+fn with_note() -> Proposal { mill_lane(note: "Dog at 4") }
 
 fn starting_soon(signatures: Int, day: Int = 4) -> Move {
   Move { ..signed_move(signatures), proposal: mill_lane(day: day) }
@@ -538,17 +540,13 @@ test "an approval moves all of the stretch, to the place, direction and day that
 }
 
 test "a stretch that the giver doesn't have isn't approved" {
-  was = Move {
-    ..signed_move(2),
-    proposal: Proposal { ..mill_lane(), stretch: doors(:abbey, 1, 2) },
-  }
-
+  was = Move { ..signed_move(2), proposal: proposal_for(:abbey, 1, 2) }
   expect saving("sam", was, was.approved("sam", at)).contains("as it was signed")
 }
 
 test "only the receiving carrier may sign while the frame has no room" {
   (count, size) = (each(0..3), each(14, 15))
-  proposal = Proposal { ..mill_lane(), stretch: doors(:russet, 1, size) }
+  proposal = proposal_for(:russet, 1, size)
   (was, name) = (Move { ..signed_move(count), proposal }, ["tom", "lena", "sam"][count])
   broken = saving(name, was, signed_next(was, name))
   expect if count == 0 or size == 14 { broken == "" } else { broken.contains("no room") }
@@ -576,8 +574,8 @@ test "an approval isn't saved on top of rows that have lost an address, or overf
 // ## New houses
 
 // The admin's request for 1–8 Water Lane on Riverside, with its first few signatures.
-fn new_houses(signatures: Int, stretch: Stretch = doors(:water, 1, 8)) -> Move {
-  var request = Move("admin", at, none, :riverside, Proposal { ..mill_lane(), stretch })
+fn new_houses(signatures: Int, proposal: Proposal = water_lane(day: 15)) -> Move {
+  var request = Move("admin", at, none, :riverside, proposal)
   for name in ["tom", "lena", "sam"][..signatures] { request = signed_next(request, name) }
   request
 }
@@ -604,15 +602,15 @@ test "only an admin or a supervisor withdraws a request for new houses" {
 
 test "an address isn't asked for or approved as a new house" {
   var before = office_with(none)
-  before.carry_out("old", new_houses(3, doors(:russet, 17, 18)))
+  before.carry_out("old", new_houses(3, proposal_for(:russet, 17, 18)))
   (first, is_taken) = each((16, true), (18, true), (19, false))
-  stretch = doors(:russet, first, first)
-  asked = broken_rule(before, "admin", :admin, db => db.save_move("m", new_houses(0, stretch)))
+  house = proposal_for(:russet, first, first)
+  asked = broken_rule(before, "admin", :admin, db => db.save_move("m", new_houses(0, house)))
 
-  before.save_move("m", new_houses(2, stretch))
+  before.save_move("m", new_houses(2, house))
   approved = broken_rule(before, "sam", :supervisor, db => {
-    db.save_move("m", new_houses(3, stretch))
-    db.carry_out("m", new_houses(3, stretch))
+    db.save_move("m", new_houses(3, house))
+    db.carry_out("m", new_houses(3, house))
   })
 
   for broken in [asked, approved] {

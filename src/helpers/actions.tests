@@ -2,7 +2,7 @@
 import calls { Edit, Seen }
 import server/scenarios { TestClient }
 import ../../share/handover { Placement }
-import ../../share/helpers { door, doors }
+import ../../share/helpers { door }
 import ../../share/round { Round }
 import ../../share/signing { Step }
 import ../decisions
@@ -12,7 +12,7 @@ import ../requests { Sheet, Version }
 import ../rounds
 import ../sample
 import ./accounts { signed_in }
-import ./samples { after_bridge_street, at_the_start, houses, mill_lane }
+import ./samples { after_bridge_street, at_the_start, mill_lane, proposal_for }
 
 // Priya walks Orchards, Tom walks Riverside and Owen walks Minster. Lena is the sorting lead, and
 // Sam is the supervisor.
@@ -98,19 +98,19 @@ pub fn tom_gives_away(office: Office, proposal: Proposal) {
 }
 
 // Priya's 1–4 Mill Lane goes to Tom, as 2-3-01.
-pub fn approve_mill_lane(office: Office, day_of_march: Int) {
-  sign_in_turn(office, ask(office.priya, mill_lane(1, 4, day: day_of_march)))
+pub fn approve_mill_lane(office: Office, day: Int = 15) {
+  sign_in_turn(office, ask(office.priya, mill_lane(1, 4, day: day)))
 }
 
 // Owen's 1–2 Abbey Road goes to Tom on March 3, as 1-3-01.
 pub fn approve_abbey_road(office: Office) {
-  proposal = Proposal { ..mill_lane(day: 3), stretch: doors(:abbey, 1, 2) }
+  proposal = proposal_for(:abbey, 1, 2, day: 3)
   sign_in_turn(office, office.owen.send(Server.proposals.propose(:minster, :riverside, proposal)))
 }
 
 // Priya gets 17–20 Russet Row from March 3, after number 16, as N-2-01.
 pub fn approve_russet_row(office: Office) {
-  id = ask_for_houses(office.admin, houses(:russet, 17, 20, on: 3), to: :orchards)
+  id = ask_for_houses(office.admin, proposal_for(:russet, 17, 20, day: 3), to: :orchards)
   sign(office.priya, id, :agree, Placement { after: door(:russet, 16), is_reversed: false })
   sign(office.lena, id, :confirm)
   sign(office.sam, id, :approve)

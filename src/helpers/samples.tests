@@ -8,18 +8,25 @@ import ../move { Move, Proposal }
 // Scenes start on March 1.
 pub fn march(day: Int) -> Date { Date.of(2027, 3, day) else panic("March has no such day") }
 
-pub fn mill_lane(first: Int = 1, last: Int = 12, day: Int = 15) -> Proposal {
-  Proposal { stretch: doors(:mill, first, last), starts_on: march(day), note: "" }
+// It starts on that `day` of March.
+pub fn proposal_for(
+  street: Street,
+  first: Int,
+  last: Int,
+  day: Int = 15,
+  note: Str = "",
+) -> Proposal {
+  Proposal { stretch: doors(street, first, last), starts_on: march(day), note }
 }
 
-pub fn houses(street: Street, first: Int, last: Int, on: Int = 8) -> Proposal {
-  Proposal { stretch: doors(street, first, last), starts_on: march(on), note: "" }
+// The usual stretch to hand over. It's Priya's, and fits Tom's frame.
+pub fn mill_lane(first: Int = 1, last: Int = 12, day: Int = 15, note: Str = "") -> Proposal {
+  proposal_for(:mill, first, last, day: day, note: note)
 }
 
-pub fn water_lane(on: Int = 8) -> Proposal { houses(:water, 1, 8, on: on) }
-
-pub fn russet_row(day_of_march: Int = 15) -> Proposal {
-  Proposal { ..mill_lane(day: day_of_march), stretch: doors(:russet, 1, 16) }
+// The usual new houses. They start a week before Mill Lane.
+pub fn water_lane(day: Int = 8, note: Str = "") -> Proposal {
+  proposal_for(:water, 1, 8, day: day, note: note)
 }
 
 pub const at_the_start = Placement { after: none, is_reversed: false }

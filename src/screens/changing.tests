@@ -8,7 +8,7 @@ import ../decisions
 import ../helpers/actions {
   ask, ask_for_houses, revising, seen_by, sheet_for, sign_in_turn, staffed_office, tom_gives_away,
 }
-import ../helpers/samples { houses, mill_lane }
+import ../helpers/samples { mill_lane, proposal_for }
 import ../helpers/screens { figure_text, press_doors, shown_stretch }
 import ../main { play }
 import ../move { Proposal }
@@ -67,7 +67,7 @@ test "the form's figures are those that the request has once it's saved" {
     (author, id) = if each(true, false) {
       (copy office.priya, ask(office.priya, mill_lane()))
     } else {
-      (copy office.admin, ask_for_houses(office.admin, houses(:water, 1, 12, on: 15)))
+      (copy office.admin, ask_for_houses(office.admin, proposal_for(:water, 1, 12)))
     }
 
     progress = each(Progress.all)
@@ -76,7 +76,7 @@ test "the form's figures are those that the request has once it's saved" {
     if progress is :sent_back {
       office.lena.send(Server.decisions.send_back(seen_by(office.lena, id), "Not now"))
     } else if progress is :place_gone {
-      tom_gives_away(office, Proposal { ..mill_lane(), stretch: doors(:weir, 7, 8) })
+      tom_gives_away(office, proposal_for(:weir, 7, 8))
     }
 
     (tab, entry) = (author.open_tab("/requests/{id}/change"), each(Entry.all))

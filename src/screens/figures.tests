@@ -2,13 +2,12 @@
 import test_tabs { BrowserTab, css }
 import server/scenarios
 import ../../share/handover { Placement }
-import ../../share/helpers { door, doors }
+import ../../share/helpers { door }
 import ../../share/town { Street }
 import ../helpers/actions { ask, ask_for_houses, sign, sign_in_turn, staffed_office }
-import ../helpers/samples { houses, mill_lane }
+import ../helpers/samples { mill_lane, proposal_for }
 import ../helpers/screens { figure_text, label_in }
 import ../main { play }
-import ../move { Proposal }
 import ../rounds
 
 with scenarios, test_tabs
@@ -56,13 +55,13 @@ test "nothing covers the word TARGET on a very long round" {
     }
 
     for street in [Street.russet, :orchard] {
-      id = ask_for_houses(office.admin, houses(street, 17, 28, on: 2), to: :orchards)
+      id = ask_for_houses(office.admin, proposal_for(street, 17, 28, day: 2), to: :orchards)
       sign(office.priya, id, :agree, Placement { after: door(street, 16), is_reversed: false })
       sign(office.lena, id, :confirm)
       sign(office.sam, id, :approve)
     }
 
-    id = ask_for_houses(office.admin, houses(:corn, 1, 12, on: 9), to: :orchards)
+    id = ask_for_houses(office.admin, proposal_for(:corn, 1, 12, day: 9), to: :orchards)
     tab = office.admin.open_tab("/requests/{id}")
     expect tab.texts(css(".bar .total")) == ["3 h 59 min", "4 h 26 min"]
     for width in [390, 1280] {
@@ -120,7 +119,7 @@ test "the map and the frames show what moves, what shifts and what's spare" {
 test "labels that wouldn't fit are drawn outside the frame" {
   play(() => {
     office = staffed_office()
-    id = ask(office.priya, Proposal { ..mill_lane(), stretch: doors(:russet, 1, 16) })
+    id = ask(office.priya, proposal_for(:russet, 1, 16))
     tab = office.priya.open_tab("/requests/{id}")
     expect tab.count(css("#figure-7 .outside")) == 2
     expect figure_text(tab, 7)[2..]

@@ -6,10 +6,9 @@ import ../helpers/accounts { id_of }
 import ../helpers/actions {
   approve_russet_row, ask_for_houses, give_round, seen_by, sheet_for, sign_in_turn, staffed_office,
 }
-import ../helpers/samples { houses, water_lane }
+import ../helpers/samples { proposal_for, water_lane }
 import ../helpers/screens { figure_text, press_doors, signatures }
 import ../main { play }
-import ../move { Proposal }
 import ../requests
 
 with scenarios, test_tabs
@@ -38,7 +37,7 @@ test "an admin compares the rounds for some new houses, and sends one request" {
     wait(45s)
     expect tab.address() == "/requests/N-3-01"
     expect admin.send(Server.requests.list()).map(it => it.proposal)
-      == [Proposal { ..water_lane(), note: "Keys in March" }]
+      == [water_lane(note: "Keys in March")]
   })
 }
 
@@ -57,8 +56,8 @@ test "the form says which numbers are built or asked for, and offers the rest" {
     office = staffed_office()
     approve_russet_row(office)
     wait(day * 2)
-    _ = ask_for_houses(office.admin, houses(:russet, 23, 24))
-    _ = ask_for_houses(office.admin, houses(:corn, 1, 12))
+    _ = ask_for_houses(office.admin, proposal_for(:russet, 23, 24, day: 8))
+    _ = ask_for_houses(office.admin, proposal_for(:corn, 1, 12, day: 8))
     tab = office.admin.open_tab("/new-houses")
     expect tab.texts(css("option:disabled"))[1..] == ["Corn Alley (no numbers left)"]
     tab.type("Street", "Russet Row")
@@ -69,7 +68,7 @@ test "the form says which numbers are built or asked for, and offers the rest" {
     expect tab.is_visible("New houses on Russet Row can have numbers 17 to 28.")
 
     tab.type("Start date", "2027-03-08")
-    _ = ask_for_houses(office.admin, houses(:russet, 22, 22), to: :commons)
+    _ = ask_for_houses(office.admin, proposal_for(:russet, 22, 22, day: 8), to: :commons)
     tab.click(css("form button.primary"))
     expect tab.screen().contains("Some of those addresses are in request N-4-01")
   })
@@ -80,7 +79,7 @@ test "the form keeps the round that it shows, or says why it can't be sent" {
     office = staffed_office()
     tab = office.admin.open_tab("/new-houses")
     tab.type("Street", "Water Lane")
-    sign_in_turn(office, ask_for_houses(office.admin, houses(:quay, 13, 24)))
+    sign_in_turn(office, ask_for_houses(office.admin, proposal_for(:quay, 13, 24, day: 8)))
     expect becomes_true(15s, () => tab.texts(css(".receiver small"))[2] == "10 slots short")
     expect tab.is_enabled("Send to Tom Okafor")
 
@@ -139,7 +138,7 @@ test "a carrier can select new houses once they've started, along with old ones"
 test "a street that has only new houses can be handed over, but not across a gap" {
   play(() => {
     office = staffed_office()
-    for proposal in [houses(:water, 2, 3, on: 2), houses(:water, 7, 7, on: 2)] {
+    for proposal in [proposal_for(:water, 2, 3, day: 2), proposal_for(:water, 7, 7, day: 2)] {
       sign_in_turn(office, ask_for_houses(office.admin, proposal))
     }
 

@@ -7,7 +7,6 @@ import ../helpers/accounts { id_of, mailed_code, signed_in }
 import ../helpers/actions { ask, give_round, seen_by, sign, staffed_office }
 import ../helpers/samples { mill_lane }
 import ../main { play }
-import ../move { Proposal }
 import ../people
 import ../reset
 
@@ -37,7 +36,7 @@ test "no screen is wider than a phone or a laptop, with the longest names, notes
     }
 
     (ann, bo) = (signed_in("ann"), signed_in("bo"))
-    ids = [1, 2, 3].map(door => ask(ann, Proposal { ..mill_lane(door, door), note: words }))
+    ids = [1, 2, 3].map(door => ask(ann, mill_lane(door, door, note: words)))
     bo.send(Server.decisions.send_back(seen_by(bo, ids[0]), words))
     sign(bo, ids[1], :agree)
     sign(office.lena, ids[1], :confirm)

@@ -6,7 +6,7 @@ import ../helpers/actions {
   approve_mill_lane, approve_russet_row, ask, ask_for_houses, record_shelf, sign, sign_in_turn,
   staffed_office,
 }
-import ../helpers/samples { houses, mill_lane, water_lane }
+import ../helpers/samples { mill_lane, proposal_for, water_lane }
 import ../helpers/screens { figure_text }
 import ../main { play }
 
@@ -106,7 +106,7 @@ test "new houses and a move share their round's dates, room and order of labels"
   play(() => {
     office = staffed_office()
     sign_in_turn(office, ask(office.priya, mill_lane(day: 8)), 2)
-    sign_in_turn(office, ask_for_houses(office.admin, water_lane(on: 10)), 2)
+    sign_in_turn(office, ask_for_houses(office.admin, water_lane(day: 10)), 2)
     sam = office.sam.open_tab("/requests/N-3-01")
     expect sam.texts(css(".blocks p, .blocks li")) == [
       "Once you approve, Round 3 can have no move that starts before Wed, Mar 10, 2027.",
@@ -137,8 +137,8 @@ test "new houses and a move share their round's dates, room and order of labels"
 test "a later move's figures include the houses, and name their request only to who may see it" {
   play(() => {
     office = staffed_office()
-    sign_in_turn(office, ask_for_houses(office.admin, water_lane(on: 3)))
-    approve_mill_lane(office, 3)
+    sign_in_turn(office, ask_for_houses(office.admin, water_lane(day: 3)))
+    approve_mill_lane(office, day: 3)
     [lena, tom, priya] = [office.lena, office.tom, office.priya].map(
       it => it.open_tab("/requests/2-3-01/labels")
     ) else never
@@ -157,8 +157,8 @@ test "an open request's map has every approved house, and an approved one's neve
   play(() => {
     office = staffed_office()
     approve_russet_row(office)
-    sign_in_turn(office, ask_for_houses(office.admin, water_lane(on: 2)))
-    later = ask_for_houses(office.admin, houses(:high, 17, 18), to: :minster)
+    sign_in_turn(office, ask_for_houses(office.admin, water_lane(day: 2)))
+    later = ask_for_houses(office.admin, proposal_for(:high, 17, 18, day: 8), to: :minster)
     expect new_on_map(office.owen.open_tab("/requests/{later}")) == 4 + 8 + 2
     wait(day * 2)
     expect new_on_map(office.priya.open_tab("/requests/N-2-01")) == 4

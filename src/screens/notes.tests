@@ -13,9 +13,7 @@ with scenarios, test_tabs
 
 const id = "2-3-01"
 
-fn ask_with_note(office: Office, note: Str) {
-  _ = ask(office.priya, Proposal { ..mill_lane(), note })
-}
+fn ask_with_note(office: Office, note: Str) { _ = ask(office.priya, mill_lane(note: note)) }
 
 fn change(office: Office, note: Str, day: Int = 15) {
   was = sheet_for(office.priya, id).summary.proposal

@@ -2,12 +2,11 @@
 import test_tabs { css }
 import server/scenarios
 import ../../share/handover { Placement }
-import ../../share/helpers { door, doors }
+import ../../share/helpers { door }
 import ../helpers/actions { ask, sheet_for, staffed_office }
-import ../helpers/samples { mill_lane }
+import ../helpers/samples { mill_lane, proposal_for }
 import ../helpers/screens { figure_text, label_in }
 import ../main { play }
-import ../move { Proposal }
 
 with scenarios, test_tabs
 
@@ -49,7 +48,7 @@ test "the quickest place can be partway along a street, and is chosen with one p
 test "a longer walk isn't badged, even if it rounds to the same minutes" {
   play(() => {
     office = staffed_office()
-    id = ask(office.priya, Proposal { ..mill_lane(), stretch: doors(:station, 1, 14) })
+    id = ask(office.priya, proposal_for(:station, 1, 14))
     tab = office.tom.open_tab("/requests/{id}")
     places = tab.texts(css(".gap"))
     expect (places[0], places[5]) == ("Here Quickest +44 min", "Here +44 min")

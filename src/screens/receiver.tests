@@ -1,12 +1,12 @@
 // Who a new request goes to, while other people change the rounds under its form.
 import test_tabs { BrowserTab, css, role, wait }
 import server/scenarios
-import ../../share/helpers { door, doors }
+import ../../share/helpers { door }
 import ../../share/round { Round }
 import ../../share/town { Street }
 import ../helpers/accounts { id_of, signed_in }
 import ../helpers/actions { Office, ask, give_round, sheet_for, sign, staffed_office }
-import ../helpers/samples { mill_lane }
+import ../helpers/samples { mill_lane, proposal_for }
 import ../helpers/screens { figure_text, shown_stretch }
 import ../main { play }
 import ../move { Proposal }
@@ -34,7 +34,7 @@ fn filled_form(office: Office) -> BrowserTab {
   tab
 }
 
-fn as_filled() -> Proposal { Proposal { ..mill_lane(day: 8), note: "Dog at 4" } }
+fn as_filled() -> Proposal { mill_lane(day: 8, note: "Dog at 4") }
 
 test "if the round that she chose loses its carrier, she's told, and has to pick another" {
   play(() => {
@@ -200,7 +200,7 @@ fn make(office: Office, change: Change) {
     :fill_round_3 => {
       carrier = colleague(office, :riverside) else return
       if not office.sam.send(Server.requests.list()).is_empty() { return }
-      id = ask(office.priya, Proposal { ..mill_lane(day: 2), stretch: doors(:station, 1, 14) })
+      id = ask(office.priya, proposal_for(:station, 1, 14, day: 2))
       sign(signed_in(carrier.name.cut(' ').0.lower_ascii()), id, :agree)
       sign(office.lena, id, :confirm)
       sign(office.sam, id, :approve)

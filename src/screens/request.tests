@@ -1,12 +1,10 @@
 // A request's screen, as each person uses it.
 import test_tabs { BrowserTab, css, wait }
 import server/scenarios { becomes_true }
-import ../../share/helpers { doors }
 import ../helpers/actions { ask, revising, sign, sign_in_turn, staffed_office, tom_gives_away }
-import ../helpers/samples { mill_lane }
+import ../helpers/samples { mill_lane, proposal_for }
 import ../helpers/screens { figure_text, label_in, signatures }
 import ../main { play }
-import ../move { Proposal }
 import ../proposals
 
 with scenarios, test_tabs
@@ -92,7 +90,7 @@ test "the sorting lead and the supervisor each see their own sum, when it's thei
 test "the sorting lead can't confirm a frame that's too full, and sends it back with a reason" {
   play(() => {
     office = staffed_office()
-    id = ask(office.priya, Proposal { ..mill_lane(), stretch: doors(:russet, 1, 16) })
+    id = ask(office.priya, proposal_for(:russet, 1, 16))
     sign_in_turn(office, id, 1)
     tab = office.lena.open_tab("/requests/{id}")
     expect tab.is_disabled("Confirm and sign") and tab.has_text(css(".result"), "Short by")
@@ -136,7 +134,7 @@ test "if the place that he's trying leaves his round, he has to choose again" {
     office = staffed_office()
     tab = office.tom.open_tab("/requests/{ask(office.priya, mill_lane())}")
     tab.click("After 14 Bridge Street, +26 min")
-    tom_gives_away(office, Proposal { ..mill_lane(), stretch: doors(:bridge, 13, 14) })
+    tom_gives_away(office, proposal_for(:bridge, 13, 14))
     expect becomes_true(15s, () => tab.is_visible("1–12 Bridge Street"))
     expect tab.is_disabled("Agree and sign")
   })

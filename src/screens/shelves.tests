@@ -5,7 +5,7 @@ import ../decisions
 import ../helpers/actions {
   ask, ask_for_houses, record_shelf, sign_in_turn, staffed_office, take_off_shelf,
 }
-import ../helpers/samples { mill_lane, russet_row, water_lane }
+import ../helpers/samples { mill_lane, proposal_for, water_lane }
 import ../helpers/screens { figure_text }
 import ../main { play }
 import ../rounds
@@ -19,7 +19,7 @@ fn slots(tab: BrowserTab) -> Text { tab.texts(css(".round-card dd b"))[1] }
 test "a shelf that's confirmed on two screens is added once, and lets a move be confirmed" {
   play(() => {
     office = staffed_office()
-    id = ask(office.priya, russet_row())
+    id = ask(office.priya, proposal_for(:russet, 1, 16))
     sign_in_turn(office, id, 1)
     request = office.lena.open_tab("/requests/{id}")
     expect figure_text(request, 7)[0] == "Fig. 7 Round 3's frame after: 74 labels, 72 slots"
@@ -203,7 +203,7 @@ test "a shelf that's needed gives the reason in place of its button, and its que
     record_shelf(office.lena, 'G')
     tab = office.lena.open_tab("/rounds/riverside")
     tab.click("Take off shelf G…")
-    sign_in_turn(office, ask(office.priya, russet_row()))
+    sign_in_turn(office, ask(office.priya, proposal_for(:russet, 1, 16)))
     reason = "Shelf G is needed from March 15, when 2-3-01 leaves Round 3 with 74 addresses."
     expect becomes_true(15s, () => tab.texts(css(".shelves .obstacle")) == [reason])
     expect tab.has_text(css("body"), "This page changed before you could answer")

@@ -1,30 +1,27 @@
 // What the supervisor is told that an approval would block.
 import test_tabs { BrowserTab, css, wait }
 import server/scenarios { becomes_true }
-import ../../share/helpers { doors }
 import ../calendar
 import ../decisions
 import ../helpers/accounts { signed_in }
 import ../helpers/actions {
   Office, ask, revising, seen_by, sheet_for, sign, sign_in_turn, staffed_office,
 }
-import ../helpers/samples { march, mill_lane }
+import ../helpers/samples { march, mill_lane, proposal_for }
 import ../main { play }
 import ../move { Proposal }
 import ../proposals
 
 with scenarios, test_tabs
 
-fn abbey_road(day_of_march: Int) -> Proposal {
-  Proposal { ..mill_lane(day: day_of_march), stretch: doors(:abbey, 1, 2) }
-}
-
 // 2-3-01 is for March 8, 1-3-01 for March 10, 4-1-01 for March 5 and 2-3-02 for May 30.
 fn office_with_four_requests() -> Office {
   office = staffed_office()
   sign_in_turn(office, ask(office.priya, mill_lane(3, 12, day: 8)), 2)
-  _ = office.owen.send(Server.proposals.propose(:minster, :riverside, abbey_road(10)))
-  high_street = Proposal { ..mill_lane(day: 5), stretch: doors(:high, 1, 2) }
+  _ = office.owen.send(
+    Server.proposals.propose(:minster, :riverside, proposal_for(:abbey, 1, 2, day: 10))
+  )
+  high_street = proposal_for(:high, 1, 2, day: 5)
   _ = signed_in("marta").send(Server.proposals.propose(:commons, :minster, high_street))
   in_may = Proposal { ..mill_lane(1, 1), starts_on: calendar.days_after(march(1), 90) }
   sign_in_turn(office, ask(office.priya, in_may), 2)
@@ -64,7 +61,10 @@ test "a request for the same day or later isn't listed, and one for the day befo
     for (was, now) in [(10, 8), (8, 7)] {
       expect listed(tab).is_empty()
       _ = office.owen.send(
-        Server.proposals.revise("1-3-01", revising(abbey_road(was), abbey_road(now)))
+        Server.proposals.revise(
+          "1-3-01",
+          revising(proposal_for(:abbey, 1, 2, day: was), proposal_for(:abbey, 1, 2, day: now)),
+        )
       )
       wait(5s)
     }
@@ -81,7 +81,7 @@ test "a request that was sent back, or needs a new date already, isn't listed" {
     expect listed(tab) == ["1-3-01"]
 
     // This touches neither of his two rounds, but it holds up Owen's.
-    later = Proposal { ..mill_lane(day: 11), stretch: doors(:glebe, 1, 2) }
+    later = proposal_for(:glebe, 1, 2, day: 11)
     id = office.owen.send(Server.proposals.propose(:minster, :commons, later))
     sign(signed_in("marta"), id, :agree)
     sign(office.lena, id, :confirm)
