@@ -9,8 +9,8 @@ import ../share/walk { opening_walk }
 import ./decisions
 import ./helpers/accounts { id_of, invited, signed_in }
 import ./helpers/actions {
-  Office, approve_abbey_road, approve_mill_lane, ask, ask_for_houses, give_round, revising, seen_by,
-  sheet_for, sign, sign_in_turn, staffed_office,
+  Office, approve_abbey_road, approve_move, ask, ask_for_houses, give_round, record_labels, revise,
+  revising, seen_by, send_back, sheet_for, sign, sign_in_turn, staffed_office, withdraw,
 }
 import ./helpers/samples { at_the_start, march, mill_lane, proposal_for, signed_move, water_lane }
 import ./main { play }
@@ -56,7 +56,7 @@ test "only a round's carrier gets its choices, which show only the holds that th
       office.owen,
       office.priya,
       office.tom,
-      signed_in("marta"),
+      office.marta,
       office.lena,
       office.sam,
       office.admin,
@@ -140,11 +140,9 @@ fn ask_and_reach(office: Office, progress: Progress) -> Reply {
 
   match progress {
     :asked | :agreed | :confirmed => {}
-    :changed => {
-      _ = office.priya.send(Server.proposals.revise(id, revising(mill_lane(), mill_lane(day: 20))))
-    }
-    :sent_back => office.sam.send(Server.decisions.send_back(seen_by(office.sam, id), "Too far"))
-    :withdrawn => office.priya.send(Server.decisions.withdraw(seen_by(office.priya, id)))
+    :changed => revise(office.priya, id, mill_lane(), mill_lane(day: 20))
+    :sent_back => send_back(office.sam, id, "Too far")
+    :withdrawn => withdraw(office.priya, id)
   }
 
   reply
@@ -169,7 +167,7 @@ fn pry(office: Office) {
   own = proposal_for(:abbey, 1, 14)
   _ = office.owen.post_call(Server.decisions.record_labels("2-3-01"))
   _ = office.owen.post_call(Server.proposals.revise("2-3-01", revising(mill_lane(), own)))
-  id = office.owen.send(Server.proposals.propose(:minster, :riverside, own))
+  id = ask(office.owen, own, from: :minster)
   _ = office.owen.send(Server.proposals.choices(:minster))
   _ = office.owen.send(Server.proposals.choices_to_revise(id))
   _ = office.owen.post_call(Server.proposals.revise(id, revising(own, mill_lane())))
@@ -225,7 +223,7 @@ test "nothing that a carrier is sent names a hidden move whose labels come befor
   play(() => {
     office = staffed_office()
     approve_abbey_road(office)
-    approve_mill_lane(office, day: 3)
+    approve_move(office, mill_lane(1, 4, day: 3))
     for reply in [
       office.priya.post_call(Server.requests.sheet("2-3-01")),
       office.priya.post_call(Server.requests.list()),
@@ -242,9 +240,7 @@ fn ask_for_houses_and_reach(office: Office, progress: Progress) -> Reply {
   reply = office.admin.post_call(Server.proposals.propose_houses(:riverside, water_lane()))
   id = "N-3-01"
   sign_in_turn(office, id, if progress is :asked { 0 } else { 2 })
-  if progress is :withdrawn {
-    office.sam.send(Server.decisions.withdraw(seen_by(office.sam, id)))
-  }
+  if progress is :withdrawn { withdraw(office.sam, id) }
 
   reply
 }
@@ -274,7 +270,7 @@ test "nothing that a carrier is sent names another round's request for new house
   play(() => {
     office = staffed_office()
     sign_in_turn(office, ask_for_houses(office.admin, water_lane(day: 3)))
-    approve_mill_lane(office, day: 3)
+    approve_move(office, mill_lane(1, 4, day: 3))
     for reply in [
       office.priya.post_call(Server.requests.sheet("2-3-01")),
       office.priya.post_call(Server.requests.list()),
@@ -303,7 +299,7 @@ test "a carrier can't tell whether a hidden move's labels have been recorded" wi
   two_worlds.run(play, worlds => {
     office = staffed_office()
     approve_abbey_road(office)
-    approve_mill_lane(office, day: 3)
+    approve_move(office, mill_lane(1, 4, day: 3))
     _ = worlds.secretly(
       owner: office.lena,
       outsiders: [office.priya],
@@ -325,12 +321,9 @@ test "an overlap doesn't name a hidden request, even after a fast clock is put r
     with scenarios {
   play(() => {
     office = staffed_office()
-    id = office.priya.send(Server.proposals.propose(:orchards, :minster, mill_lane(day: 2)))
-    sign(office.owen, id, :agree)
-    sign(office.lena, id, :confirm)
-    sign(office.sam, id, :approve)
+    approve_move(office, mill_lane(day: 2), to: :minster)
     move_clock(day)
-    _ = office.owen.send(Server.proposals.propose(:minster, :commons, mill_lane()))
+    _ = ask(office.owen, mill_lane(), from: :minster, to: :commons)
     move_clock(-day)
     expect ask(office.priya, mill_lane()) fails e
       and e.message.contains("in request 2-1-01, which isn't finished")
@@ -395,17 +388,13 @@ fn set_up_users(name: Str) -> Customer {
   lead.send(Server.rounds.take_off_shelf(to, to.shelves + 1))
   proposals =
     List.filled_by(7, i => proposal_for(street, i + 1, i + 1, day: 4, note: "From {name}"))
-  ids = proposals.map(proposal => giver.send(Server.proposals.propose(from, to, proposal)))
-  _ = giver.send(Server.proposals.revise(ids[0], revising(proposals[0], Proposal {
-    ..proposals[0],
-    starts_on: march(16),
-  })))
-
+  ids = proposals.map(proposal => ask(giver, proposal, from: from, to: to))
+  revise(giver, ids[0], proposals[0], Proposal { ..proposals[0], starts_on: march(16) })
   leave_one_at_each_stage(ids, to, giver, receiver, lead, supervisor)
 
   // The test copies these, and can send each of them again.
   _ = giver.send(Server.proposals.choices(from))
-  lead.send(Server.decisions.record_labels(ids[5]))
+  record_labels(lead, ids[5])
   new_door = street.doors + 1
   _ = ask_for_houses(
     admin,
@@ -442,8 +431,8 @@ fn leave_one_at_each_stage(
   lead: TestClient,
   supervisor: TestClient,
 ) {
-  giver.send(Server.decisions.withdraw(seen_by(giver, ids[1])))
-  receiver.send(Server.decisions.send_back(seen_by(receiver, ids[2]), "Too far"))
+  withdraw(giver, ids[1])
+  send_back(receiver, ids[2], "Too far")
   placement = Placement { after: opening_walk(to)[0], is_reversed: false }
   for id in ids[3..] { sign(receiver, id, :agree, placement) }
   for id in ids[4..] { sign(lead, id, :confirm) }

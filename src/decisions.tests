@@ -4,7 +4,7 @@ import ../share/round { Round }
 import ../share/town { Address }
 import ./helpers/accounts { signed_in }
 import ./helpers/actions {
-  Office, ask, give_round, revising, seen_by, sheet_for, sign, sign_in_turn, staffed_office,
+  Office, ask, give_round, revise, revising, seen_by, sheet_for, sign, sign_in_turn, staffed_office,
 }
 import ./helpers/samples { at_the_start, invisible_texts, march, mill_lane }
 import ./main { play }
@@ -86,7 +86,7 @@ test "a signature isn't taken for a request that has changed since it was seen" 
     office = staffed_office()
     id = ask(office.priya, mill_lane(1, 2))
     seen = seen_by(office.tom, id)
-    _ = office.priya.send(Server.proposals.revise(id, revising(mill_lane(1, 2), mill_lane())))
+    revise(office.priya, id, mill_lane(1, 2), mill_lane())
     expect office.tom.send(Server.decisions.agree(seen, at_the_start)) fails e
       and e.message.contains("changed since you saw")
   })
@@ -99,7 +99,7 @@ test "no decision is taken on a request whose note has changed since it was seen
     sign_in_turn(office, id, signatures)
     (signer, seen) = ([office.tom, office.lena, office.sam][signatures], seen_by(office.sam, id))
     with_note = mill_lane(note: "Dog at 4")
-    _ = office.priya.send(Server.proposals.revise(id, revising(mill_lane(), with_note)))
+    revise(office.priya, id, mill_lane(), with_note)
     signings = [
       Server.decisions.agree(seen, at_the_start),
       Server.decisions.confirm(seen),
@@ -123,7 +123,7 @@ test "a request can't be approved once its date has come, but can be sent back" 
     wait(day)
     expect sign(office.sam, id, :approve) fails e
       and e.message == "The start date has to be after today."
-    office.sam.send(Server.decisions.send_back(seen_by(office.sam, id), "Too late"))
+    actions.send_back(office.sam, id, "Too late")
     expect sheet_for(office.priya, id).signatures.is_empty()
     expect ask(office.priya, mill_lane()) fails e and e.message.contains("isn't finished")
   })
@@ -171,11 +171,10 @@ test "an approved move is final, and only a sorting lead records its labels, onc
     expect office.lena.send(recording) fails e
       and e.message.contains("until the request is approved")
     sign_in_turn(office, id)
-    expect office.priya.send(Server.decisions.withdraw(seen_by(office.priya, id))) fails e
+    expect actions.withdraw(office.priya, id) fails e
       and e.message == "This request has already been approved."
-    expect office.priya.send(
-      Server.proposals.revise(id, revising(mill_lane(day: 4), mill_lane(2)))
-    ) fails e and e.kind is :forbidden
+    expect revise(office.priya, id, mill_lane(day: 4), mill_lane(2)) fails e
+      and e.kind is :forbidden
     for other in [office.priya, office.tom, office.sam] {
       expect other.send(recording) fails e and e.kind is :forbidden
     }

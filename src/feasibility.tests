@@ -5,18 +5,11 @@ import ../share/helpers { doors }
 import ../share/town { Street }
 import ./decisions
 import ./edition
-import ./helpers/accounts { signed_in }
 import ./helpers/actions {
-  Office, ask, seen_by, sheet_for, sign, sign_in_turn, staffed_office, tom_gives_away,
+  approve_move, ask, round_sizes, seen_by, sheet_for, sign, sign_in_turn, staffed_office,
 }
 import ./helpers/samples { at_the_start, march, mill_lane, proposal_for }
 import ./main { play }
-import ./proposals
-import ./rounds
-
-fn round_sizes(office: Office) -> List<Int> {
-  office.sam.send(Server.rounds.plan(march(31))).rounds.map(it => Int(it.walk.size))
-}
 
 test "a stretch that's too long for the frame is only confirmed once there's room" with scenarios {
   play(() => {
@@ -25,7 +18,7 @@ test "a stretch that's too long for the frame is only confirmed once there's roo
     sign_in_turn(office, id, 1)
     expect sign(office.lena, id, :confirm) fails e
       and e.message == "Round 3's frame has 14 spare slots, and this stretch needs 15."
-    tom_gives_away(office, proposal_for(:quay, 1, 1))
+    approve_move(office, proposal_for(:quay, 1, 1), from: :riverside, to: :minster)
     sign(office.lena, id, :confirm)
   })
 }
@@ -44,24 +37,21 @@ test "of two approvals at once that each need the last slots, one succeeds" with
 
     loser = ids.first_where(id => sheet_for(office.sam, id).turn is not none) else never
     expect sign(office.sam, loser, :approve) fails e and e.message.contains("has 4 spare slots")
-    expect round_sizes(office) == [68, 82, 68, 68]
+    expect round_sizes(office, 31) == [68, 82, 68, 68]
   })
 }
 
 test "a signature isn't taken once another move has changed either round's figures" with scenarios {
   play(() => {
-    (office, marta) = (staffed_office(), signed_in("marta"))
+    office = staffed_office()
     seen = seen_by(office.tom, ask(office.priya, mill_lane()))
-    (giver, from, street) = each(
-      (copy office.priya, Round.orchards, Street.kiln),
-      (copy office.tom, Round.riverside, Street.quay),
-      (marta, Round.commons, Street.school),
+    (from, street) = each(
+      (Round.orchards, Street.kiln),
+      (Round.riverside, Street.quay),
+      (Round.commons, Street.school),
     )
 
-    other = giver.send(Server.proposals.propose(from, :minster, proposal_for(street, 2, 2)))
-    sign(office.owen, other, :agree)
-    sign(office.lena, other, :confirm)
-    sign(office.sam, other, :approve)
+    approve_move(office, proposal_for(street, 2, 2), from: from, to: :minster)
     reply = office.tom.post_call(Server.decisions.agree(seen, at_the_start))
     expect if from is :commons {
       reply.status() == 200
@@ -81,7 +71,7 @@ test "an approval changes both rounds once, even if the server crashes or its di
     approval = Server.decisions.approve(seen_by(office.sam, id))
     _ = simulate(() => same_call.post_call(approval))
     same_call.send(approval)
-    expect round_sizes(office) == [68, 80, 70, 68]
+    expect round_sizes(office, 31) == [68, 80, 70, 68]
   })
 }
 
@@ -90,7 +80,7 @@ test "a move isn't approved if the address that it was to follow has gone" with 
     office = staffed_office()
     (id, unsigned) = (ask(office.priya, mill_lane(1, 6)), ask(office.priya, mill_lane(7, 12)))
     sign_in_turn(office, id, 2)
-    tom_gives_away(office, proposal_for(:bridge, 13, 14))
+    approve_move(office, proposal_for(:bridge, 13, 14), from: :riverside, to: :minster)
     gone = "The stretch can't follow 14 Bridge Street, which won't be on Round 3 by then."
     expect sign(office.sam, id, :approve) fails e and e.message == gone
     expect sign_in_turn(office, unsigned, 1) fails e and e.message == gone
@@ -103,11 +93,11 @@ test "a move can't start before one that's approved for either of its rounds" wi
     office = staffed_office()
     id = ask(office.priya, mill_lane(day: 15))
     sign_in_turn(office, id, 2)
-    tom_gives_away(office, proposal_for(:quay, 1, 2, day: 16))
+    approve_move(office, proposal_for(:quay, 1, 2, day: 16), from: :riverside, to: :minster)
     expect sign(office.sam, id, :approve) fails e and e.message.contains("on March 16")
     expect sheet_for(office.priya, id).summary.task == :revise
     earlier = proposal_for(:quay, 3, 4, day: 15)
-    expect office.tom.send(Server.proposals.propose(:riverside, :commons, earlier)) fails e
+    expect ask(office.tom, earlier, from: :riverside, to: :commons) fails e
       and e.message.contains("on March 16")
   })
 }
@@ -120,11 +110,12 @@ test "an approved move holds its addresses until it starts, and then keeps its f
     sign_in_turn(office, id)
     figures = sheet_for(office.lena, id).before
     expect ask(office.priya, mill_lane()) fails e and e.message.contains("isn't finished")
-    expect tom_gives_away(office, mill_lane()) fails e and e.message.contains("isn't finished")
+    expect approve_move(office, mill_lane(), from: :riverside, to: :minster) fails e
+      and e.message.contains("isn't finished")
 
     wait(day)
     expect ask(office.priya, mill_lane()) fails e and e.message == "1 Mill Lane isn't on Round 2."
-    tom_gives_away(office, mill_lane())
+    approve_move(office, mill_lane(), from: :riverside, to: :minster)
     expect sheet_for(office.lena, id).before == figures
   })
 }

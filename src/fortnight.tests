@@ -11,9 +11,7 @@ import ../share/signing { Step }
 import ../share/town { Address, Street, Stretch }
 import ./decisions
 import ./helpers/accounts { id_of, signed_in }
-import ./helpers/actions {
-  ask, give_round, record_shelf, revising, seen_by, sheet_for, staffed_office, take_off_shelf,
-}
+import ./helpers/actions { give_round, record_labels, revise, seen_by, sheet_for, staffed_office }
 import ./helpers/samples { march }
 import ./main { play }
 import ./move { Proposal }
@@ -223,10 +221,8 @@ fn Fortnight.carry_out(edit self, who: Person, index: Int, action: Action) {
     :sign(:approve, _) => client.send(Server.decisions.approve(seen))
     :send_back => client.send(Server.decisions.send_back(seen, "Not now"))
     :withdraw => client.send(Server.decisions.withdraw(seen))
-    :record_labels => client.send(Server.decisions.record_labels(request.id))
-    :revise(proposal) => {
-      _ = client.send(Server.proposals.revise(request.id, revising(request.proposal, proposal)))
-    }
+    :record_labels => record_labels(client, request.id)
+    :revise(proposal) => revise(client, request.id, request.proposal, proposal)
   })
 
   if is_accepted { @model.apply(who, index, action) }

@@ -1,16 +1,13 @@
 import tasks
 import server/scenarios { day, wait }
 import ./decisions
-import ./helpers/accounts { signed_in }
 import ./helpers/actions {
-  Office, approve_abbey_road, approve_mill_lane, ask, sheet_for, sign, sign_in_turn, staffed_office,
+  Office, approve_abbey_road, approve_move, ask, record_labels, sheet_for, sign_in_turn,
+  staffed_office,
 }
 import ./helpers/samples { mill_lane, proposal_for }
 import ./main { play }
-import ./proposals
 import ./requests
-
-fn record(office: Office, id: Str) { office.lena.send(Server.decisions.record_labels(id)) }
 
 fn waiting(office: Office) -> List<Text> {
   listed = office.lena.send(Server.requests.list())
@@ -21,15 +18,15 @@ test "labels are recorded from three days before the start date, or on any later
     with scenarios {
   play(() => {
     office = staffed_office()
-    approve_mill_lane(office, day: 8)
+    approve_move(office, mill_lane(1, 4, day: 8))
     wait(day * 3 + 14h + 59m)
     expect waiting(office).is_empty()
-    expect record(office, "2-3-01") fails e
+    expect record_labels(office.lena, "2-3-01") fails e
       and e.message == "These labels can't be recorded until March 5."
 
     wait(each(1m, day * 15 + 1m))
     expect waiting(office) == ["2-3-01"]
-    record(office, "2-3-01")
+    record_labels(office.lena, "2-3-01")
   })
 }
 
@@ -37,30 +34,26 @@ test "labels wait for those of an earlier move on either round" with scenarios {
   play(() => {
     office = staffed_office()
     approve_abbey_road(office)
-    approve_mill_lane(office, day: 3)
+    approve_move(office, mill_lane(1, 4, day: 3))
     history = sheet_for(office.lena, "2-3-01").history
     expect waiting(office) == ["1-3-01"]
-    expect record(office, "2-3-01") fails e
+    expect record_labels(office.lena, "2-3-01") fails e
       and e.message == "The labels for 1-3-01 have to be moved and recorded first."
     expect sheet_for(office.lena, "2-3-01").history == history
 
-    record(office, "1-3-01")
+    record_labels(office.lena, "1-3-01")
     expect waiting(office) == ["2-3-01"]
-    record(office, "2-3-01")
+    record_labels(office.lena, "2-3-01")
   })
 }
 
 test "moves that share no round are recorded in any order" with scenarios {
   play(() => {
     office = staffed_office()
-    proposal = proposal_for(:high, 1, 2, day: 3)
-    id = signed_in("marta").send(Server.proposals.propose(:commons, :minster, proposal))
-    sign(office.owen, id, :agree)
-    sign(office.lena, id, :confirm)
-    sign(office.sam, id, :approve)
-    approve_mill_lane(office, day: 3)
+    approve_move(office, proposal_for(:high, 1, 2, day: 3), from: :commons, to: :minster)
+    approve_move(office, mill_lane(1, 4, day: 3))
     expect waiting(office) == ["2-3-01", "4-1-01"]
-    record(office, "2-3-01")
+    record_labels(office.lena, "2-3-01")
   })
 }
 
@@ -70,9 +63,9 @@ test "a refusal gives the first day, and each earlier move once, in the order of
     office = staffed_office()
     last = ask(office.priya, mill_lane(5, 6, day: 8))
     approve_abbey_road(office)
-    sign_in_turn(office, ask(office.priya, mill_lane(1, 4, day: 3)))
+    approve_move(office, mill_lane(1, 4, day: 3))
     sign_in_turn(office, last)
-    expect record(office, last) fails e
+    expect record_labels(office.lena, last) fails e
       and e.message
         == "These labels can't be recorded until March 5. The labels for 1-3-01, 2-3-02 have to be moved and recorded first."
   })
@@ -82,7 +75,7 @@ test "of two records that are sent at once, the later move's is never saved firs
   play(() => {
     office = staffed_office()
     approve_abbey_road(office)
-    approve_mill_lane(office, day: 3)
+    approve_move(office, mill_lane(1, 4, day: 3))
     ids = ["2-3-01", "1-3-01"]
     simulate(only: [], () => {
       replies =

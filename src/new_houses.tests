@@ -5,20 +5,15 @@ import ../share/round { Round }
 import ./decisions
 import ./helpers/accounts { id_of, invited, signed_in }
 import ./helpers/actions {
-  Office, approve_russet_row, ask, ask_for_houses, give_round, revising, seen_by, sheet_for, sign,
-  sign_in_turn, staffed_office,
+  approve_move, approve_russet_row, ask, ask_for_houses, give_round, revise, revising, round_sizes,
+  seen_by, send_back, sheet_for, sign, sign_in_turn, staffed_office, withdraw,
 }
-import ./helpers/samples { march, proposal_for, water_lane }
+import ./helpers/samples { proposal_for, water_lane }
 import ./main { play }
 import ./people
 import ./proposals
-import ./rounds
 
 with scenarios
-
-fn round_sizes(office: Office, date: Int) -> List<Int> {
-  office.owen.send(Server.rounds.plan(march(date))).rounds.map(it => Int(it.walk.size))
-}
 
 test "new houses join their round on their start date, and survive a restart" {
   play(() => {
@@ -44,7 +39,7 @@ test "they can be handed over once they've started, with old numbers but not unb
     wait(day)
     expect ask(office.priya, proposal_for(:russet, 19, 21)) fails e
       and e.message == "21 Russet Row isn't on Round 2."
-    sign_in_turn(office, ask(office.priya, proposal_for(:russet, 15, 18, day: 8)))
+    approve_move(office, proposal_for(:russet, 15, 18, day: 8))
     expect round_sizes(office, 8) == [68, 92, 62, 68]
     expect ask_for_houses(office.admin, proposal_for(:russet, 18, 21)) fails e
       and e.message == "18 Russet Row is already an address."
@@ -66,7 +61,7 @@ test "a number that's asked for, built or beyond the street's room is refused, w
     expect stored_rows("moves") == saved
 
     expect ask_for_houses(office.admin, proposal_for(:water, 11, 12), to: :minster) == "N-1-01"
-    office.sam.send(Server.decisions.withdraw(seen_by(office.sam, first)))
+    withdraw(office.sam, first)
     expect ask_for_houses(office.admin, proposal_for(:water, 8, 10), to: :minster) == "N-1-02"
     expect office.admin.send(call) == "N-1-03"
   })
@@ -108,7 +103,7 @@ test "only its author changes it, while still an admin, and never signs it" {
     office = staffed_office()
     (id, fewer) = (ask_for_houses(office.admin, water_lane()), proposal_for(:water, 1, 6, day: 8))
     sign_in_turn(office, id, 2)
-    _ = office.admin.send(Server.proposals.revise(id, revising(water_lane(), fewer)))
+    revise(office.admin, id, water_lane(), fewer)
     expect sheet_for(office.tom, id).signatures.is_empty()
 
     (second_admin, _) = invited("ann", :admin)
@@ -118,9 +113,9 @@ test "only its author changes it, while still an admin, and never signs it" {
         and e.message == "Only the admin who made this request can change it."
     }
 
-    office.tom.send(Server.decisions.send_back(seen_by(office.tom, id), "Not built yet"))
+    send_back(office.tom, id, "Not built yet")
     expect sheet_for(office.admin, id).summary.task == :revise
-    _ = office.admin.send(Server.proposals.revise(id, revising(fewer, fewer)))
+    revise(office.admin, id, fewer, fewer)
     sign_in_turn(office, id, 2)
 
     second_admin.send(Server.people.set_role(id_of(second_admin, "admin"), :supervisor))

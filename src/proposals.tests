@@ -1,6 +1,6 @@
 import tasks
 import server/scenarios { TestClient, kill, start, stored_rows }
-import ./helpers/actions { ask, give_round, revising, staffed_office }
+import ./helpers/actions { ask, give_round, staffed_office }
 import ./helpers/samples { march, mill_lane, proposal_for }
 import ./main { play }
 
@@ -13,7 +13,7 @@ test "only a round's carrier can offer its addresses, and only to someone else" 
 
     expect ask(office.priya, proposal_for(:abbey, 1, 2)) fails e
       and e.message == "1 Abbey Road isn't on Round 2."
-    expect office.priya.send(Server.proposals.propose(:orchards, :orchards, mill_lane())) fails e
+    expect ask(office.priya, mill_lane(), to: :orchards) fails e
       and e.message == "Choose a round that someone else walks."
     give_round(office.sam, :riverside, none)
     expect ask(office.priya, mill_lane()) fails e and e.message.contains("Round 3 has no carrier")
@@ -56,12 +56,10 @@ test "a new or changed request that overlaps another is refused, and neither is 
     priya = staffed_office().priya
     (_, second) = (ask(priya, mill_lane(1, 6)), ask(priya, mill_lane(7, 12)))
     saved = stored_rows("moves")
-    expect priya.send(
-      Server.proposals.propose(:orchards, :minster, mill_lane(6, 6, day: 30))
-    ) fails e and e.message.contains("in request 2-3-01, which isn't finished")
-    expect priya.send(
-      Server.proposals.revise(second, revising(mill_lane(7, 12), mill_lane(6, 12)))
-    ) fails e and e.message.contains("in request 2-3-01")
+    expect ask(priya, mill_lane(6, 6, day: 30), to: :minster) fails e
+      and e.message.contains("in request 2-3-01, which isn't finished")
+    expect actions.revise(priya, second, mill_lane(7, 12), mill_lane(6, 12)) fails e
+      and e.message.contains("in request 2-3-01")
     expect saved.size == 2 and stored_rows("moves") == saved
   })
 }

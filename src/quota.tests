@@ -1,24 +1,14 @@
 import server/scenarios { day, wait }
 import ../share/walk { opening_walk }
-import ./decisions
 import ./helpers/actions {
-  Office, ask, record_shelf, revising, seen_by, sign_in_turn, staffed_office, take_off_shelf,
+  ask, record_labels, record_shelf, revise, sign_in_turn, staffed_office, take_off_shelf, withdraw,
 }
 import ./helpers/samples { march, mill_lane, proposal_for }
 import ./main { play }
 import ./move { Proposal }
-import ./proposals
 import ./requests
 
 with scenarios
-
-fn revise(office: Office, id: Str, was: Proposal, now: Proposal) {
-  _ = office.priya.send(Server.proposals.revise(id, revising(was, now)))
-}
-
-fn withdraw(office: Office, id: Str) {
-  office.priya.send(Server.decisions.withdraw(seen_by(office.priya, id)))
-}
 
 fn draft(number: Int) -> Proposal { mill_lane(day: 4, note: "Draft {number}") }
 
@@ -26,14 +16,14 @@ test "a request with 100 lines of history can't be changed, but can still be fin
   play(() => {
     office = staffed_office()
     id = ask(office.priya, draft(1))
-    for number in 2..=100 { revise(office, id, draft(number - 1), draft(number)) }
-    expect revise(office, id, draft(100), draft(101)) fails e
+    for number in 2..=100 { revise(office.priya, id, draft(number - 1), draft(number)) }
+    expect revise(office.priya, id, draft(100), draft(101)) fails e
       and e.message.contains("changed too many times")
     if each(true, false) {
       sign_in_turn(office, id)
-      office.lena.send(Server.decisions.record_labels(id))
+      record_labels(office.lena, id)
     } else {
-      withdraw(office, id)
+      withdraw(office.priya, id)
       expect ask(office.priya, draft(101)) == "2-3-02"
     }
   })
@@ -43,18 +33,18 @@ test "a carrier who has done 300 things in a day can only finish requests until 
   set_time_limit(120s)
   play(() => {
     office = staffed_office()
-    for _ in 0..149 { withdraw(office, ask(office.priya, mill_lane())) }
+    for _ in 0..149 { withdraw(office.priya, ask(office.priya, mill_lane())) }
     (first, second) = (ask(office.priya, mill_lane(1, 1)), ask(office.priya, mill_lane(2, 2)))
     wait(23h)
     expect ask(office.priya, mill_lane(3, 3)) fails e and e.message.contains("24 hours")
-    expect revise(office, first, mill_lane(1, 1), mill_lane(3, 3)) fails e
+    expect revise(office.priya, first, mill_lane(1, 1), mill_lane(3, 3)) fails e
       and e.message.contains("24 hours")
-    withdraw(office, second)
+    withdraw(office.priya, second)
 
     // Nobody else is held up, even on her requests.
     sign_in_turn(office, first)
     toms = proposal_for(:quay, 1, 2)
-    expect office.tom.send(Server.proposals.propose(:riverside, :minster, toms)) == "3-1-01"
+    expect ask(office.tom, toms, from: :riverside, to: :minster) == "3-1-01"
 
     wait(61m)
     expect ask(office.priya, mill_lane(3, 3)) == "2-3-152"
@@ -68,8 +58,8 @@ test "in one day, the longest round can offer each door by itself, change each a
     for door in opening_walk(:orchards) {
       proposal = proposal_for(door.street, door.number, door.number)
       id = ask(office.priya, proposal)
-      revise(office, id, proposal, Proposal { ..proposal, starts_on: march(16) })
-      withdraw(office, id)
+      revise(office.priya, id, proposal, Proposal { ..proposal, starts_on: march(16) })
+      withdraw(office.priya, id)
     }
 
     expect office.priya.send(Server.requests.list()).size == 92

@@ -3,7 +3,6 @@ import ./helpers/accounts { invited }
 import ./helpers/actions { ask, give_round, sheet_for, staffed_office }
 import ./helpers/samples { mill_lane }
 import ./main { play }
-import ./proposals
 
 fn ids_seen_by(client: TestClient) -> List<Text> {
   client.send(Server.requests.list()).map(it => it.id)
@@ -14,7 +13,7 @@ test "carriers see only the requests that touch their rounds" with scenarios {
     office = staffed_office()
     to_tom = ask(office.priya, mill_lane(1, 6))
     wait(1s)
-    to_owen = office.priya.send(Server.proposals.propose(:orchards, :minster, mill_lane(7, 12)))
+    to_owen = ask(office.priya, mill_lane(7, 12), to: :minster)
     for client in [office.priya, office.lena, office.sam, office.admin] {
       expect ids_seen_by(client) == [to_owen, to_tom]
     }

@@ -5,11 +5,11 @@ import server/scenarios { TestClient, day, kill, move_clock, start, stored_rows,
 import ../share/frame
 import ./decisions
 import ./helpers/actions {
-  Office, ask, record_shelf, seen_by, sheet_for, sign, sign_in_turn, staffed_office, take_off_shelf,
+  Office, approve_move, ask, record_labels, record_shelf, seen_by, sheet_for, sign, sign_in_turn,
+  staffed_office, take_off_shelf,
 }
 import ./helpers/samples { march, mill_lane, proposal_for }
 import ./main { play }
-import ./proposals
 import ./rounds
 
 fn slots_on(office: Office, date: Date?) -> List<Int> {
@@ -88,7 +88,7 @@ test "a round isn't shown overfull if its shelf was recorded while the clock was
     move_clock(day * 4)
     record_shelf(office.lena, 'G')
     move_clock(-day * 4)
-    sign_in_turn(office, ask(office.priya, proposal_for(:russet, 1, 16, day: 3)))
+    approve_move(office, proposal_for(:russet, 1, 16, day: 3))
     expect [2, 3, 5].map(date => slots_on(office, march(date))[2]) == [72, 84, 84]
   })
 }
@@ -111,11 +111,7 @@ fn is_refused(office: Office, letter: u8, reason: Str) -> Bool {
 
 // Tom hands the last two doors of Russet Row back to Priya, which leaves him with 72.
 fn hand_two_back(office: Office, date: Int) {
-  proposal = proposal_for(:russet, 15, 16, day: date)
-  id = office.tom.send(Server.proposals.propose(:riverside, :orchards, proposal))
-  sign(office.priya, id, :agree)
-  sign(office.lena, id, :confirm)
-  sign(office.sam, id, :approve)
+  approve_move(office, proposal_for(:russet, 15, 16, day: date), from: :riverside, to: :orchards)
 }
 
 test "only a sorting lead takes a shelf off, and only an added one at the bottom" with scenarios {
@@ -191,7 +187,7 @@ test "a shelf stays while a move needs it, the round uses it, or labels may be o
   play(() => {
     office = staffed_office()
     record_shelf(office.lena, 'G')
-    sign_in_turn(office, ask(office.priya, proposal_for(:russet, 1, 16, day: 2)))
+    approve_move(office, proposal_for(:russet, 1, 16, day: 2))
     expect is_refused(
       office,
       'G',
@@ -207,7 +203,7 @@ test "a shelf stays while a move needs it, the round uses it, or labels may be o
         'G',
         "Shelf G is needed until the labels for {id} have been moved and recorded.",
       )
-      office.lena.send(Server.decisions.record_labels(id))
+      record_labels(office.lena, id)
     }
 
     take_off_shelf(office.lena, 'G')
@@ -264,11 +260,11 @@ test "a round isn't shown overfull if shelves were taken off while the clock was
   play(() => {
     office = staffed_office()
     for letter in "GH".bytes { record_shelf(office.lena, letter) }
-    sign_in_turn(office, ask(office.priya, proposal_for(:russet, 1, 16, day: 2)))
+    approve_move(office, proposal_for(:russet, 1, 16, day: 2))
     move_clock(day * 2)
     hand_two_back(office, 4)
     move_clock(day * 2)
-    for id in ["2-3-01", "3-2-01"] { office.lena.send(Server.decisions.record_labels(id)) }
+    for id in ["2-3-01", "3-2-01"] { record_labels(office.lena, id) }
     for letter in "HG".bytes { take_off_shelf(office.lena, letter) }
     move_clock(-day * 4)
     record_shelf(office.lena, 'G')

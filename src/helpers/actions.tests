@@ -12,15 +12,16 @@ import ../requests { Sheet, Version }
 import ../rounds
 import ../sample
 import ./accounts { signed_in }
-import ./samples { after_bridge_street, at_the_start, mill_lane, proposal_for }
+import ./samples { after_bridge_street, at_the_start, march, proposal_for }
 
-// Priya walks Orchards, Tom walks Riverside and Owen walks Minster. Lena is the sorting lead, and
-// Sam is the supervisor.
+// Owen, Priya, Tom and Marta walk Rounds 1 to 4: Minster, Orchards, Riverside and Commons. Lena is
+// the sorting lead, and Sam is the supervisor.
 pub data Office {
   admin: TestClient,
+  owen: TestClient,
   priya: TestClient,
   tom: TestClient,
-  owen: TestClient,
+  marta: TestClient,
   lena: TestClient,
   sam: TestClient,
 }
@@ -30,25 +31,34 @@ pub fn staffed_office() -> Office {
   admin.send(Server.sample.load("a-password"))
   Office {
     admin,
+    owen: signed_in("owen"),
     priya: signed_in("priya"),
     tom: signed_in("tom"),
-    owen: signed_in("owen"),
+    marta: signed_in("marta"),
     lena: signed_in("lena"),
     sam: signed_in("sam"),
   }
 }
 
-// ## Requests
-
-pub fn sheet_for(client: TestClient, id: Str) -> Sheet { client.send(Server.requests.sheet(id)) }
-
-pub fn seen_by(client: TestClient, id: Str) -> Seen<Version> {
-  Seen.of(sheet_for(client, id).version)
+fn Office.first_carrier(self, round: Round) -> TestClient {
+  match round {
+    :minster => @owen
+    :orchards => @priya
+    :riverside => @tom
+    :commons => @marta
+  }
 }
 
-// Asks to hand a stretch from Orchards to Riverside.
-pub fn ask(carrier: TestClient, proposal: Proposal) -> Text {
-  carrier.send(Server.proposals.propose(:orchards, :riverside, proposal))
+// ## Asking
+
+// Returns the request's id. Unless a test says otherwise, it's from Priya's round to Tom's.
+pub fn ask(
+  carrier: TestClient,
+  proposal: Proposal,
+  from: Round = :orchards,
+  to: Round = :riverside,
+) -> Text {
+  carrier.send(Server.proposals.propose(from, to, proposal))
 }
 
 pub fn ask_for_houses(admin: TestClient, proposal: Proposal, to: Round = :riverside) -> Text {
@@ -66,6 +76,18 @@ pub fn revising(was: Proposal, now: Proposal) -> Edit<Revision> {
   })
 }
 
+pub fn revise(author: TestClient, id: Str, was: Proposal, now: Proposal) {
+  _ = author.send(Server.proposals.revise(id, revising(was, now)))
+}
+
+// ## Deciding
+
+pub fn sheet_for(client: TestClient, id: Str) -> Sheet { client.send(Server.requests.sheet(id)) }
+
+pub fn seen_by(client: TestClient, id: Str) -> Seen<Version> {
+  Seen.of(sheet_for(client, id).version)
+}
+
 pub fn sign(client: TestClient, id: Str, step: Step, placement: Placement = at_the_start) {
   seen = seen_by(client, id)
   client.send(match step {
@@ -75,48 +97,65 @@ pub fn sign(client: TestClient, id: Str, step: Step, placement: Placement = at_t
   })
 }
 
-// Gives a request to Tom its first `count` signatures.
+// Gives a request its first `count` signatures. Pass a `receiver` if the round has changed hands.
+// With no `placement`, a stretch follows Bridge Street on Tom's round, and comes first on any
+// other.
 pub fn sign_in_turn(
   office: Office,
   id: Str,
   count: Int = 3,
-  placement: Placement = after_bridge_street(),
+  placement: Placement? = none,
+  receiver: TestClient? = none,
 ) {
-  if count >= 1 { sign(office.tom, id, :agree, placement) }
+  to = sheet_for(office.lena, id).summary.receiver.round
+  usual_place = if to is :riverside { after_bridge_street() } else { at_the_start }
+  if count >= 1 {
+    sign(receiver else office.first_carrier(to), id, :agree, placement else usual_place)
+  }
+
   if count >= 2 { sign(office.lena, id, :confirm) }
   if count >= 3 { sign(office.sam, id, :approve) }
 }
 
-// ## Approved moves
-
-// Tom hands a stretch to Owen, and everyone signs.
-pub fn tom_gives_away(office: Office, proposal: Proposal) {
-  id = office.tom.send(Server.proposals.propose(:riverside, :minster, proposal))
-  sign(office.owen, id, :agree)
-  sign(office.lena, id, :confirm)
-  sign(office.sam, id, :approve)
+pub fn send_back(signer: TestClient, id: Str, reason: Str) {
+  signer.send(Server.decisions.send_back(seen_by(signer, id), reason))
 }
 
-// Priya's 1–4 Mill Lane goes to Tom, as 2-3-01.
-pub fn approve_mill_lane(office: Office, day: Int = 15) {
-  sign_in_turn(office, ask(office.priya, mill_lane(1, 4, day: day)))
+pub fn withdraw(client: TestClient, id: Str) {
+  client.send(Server.decisions.withdraw(seen_by(client, id)))
+}
+
+pub fn record_labels(lead: TestClient, id: Str) { lead.send(Server.decisions.record_labels(id)) }
+
+// ## Approved moves
+
+// The giving round's carrier asks, and everyone signs.
+pub fn approve_move(
+  office: Office,
+  proposal: Proposal,
+  from: Round = :orchards,
+  to: Round = :riverside,
+) {
+  sign_in_turn(office, ask(office.first_carrier(from), proposal, from: from, to: to))
 }
 
 // Owen's 1–2 Abbey Road goes to Tom on March 3, as 1-3-01.
 pub fn approve_abbey_road(office: Office) {
-  proposal = proposal_for(:abbey, 1, 2, day: 3)
-  sign_in_turn(office, office.owen.send(Server.proposals.propose(:minster, :riverside, proposal)))
+  approve_move(office, proposal_for(:abbey, 1, 2, day: 3), from: :minster)
 }
 
 // Priya gets 17–20 Russet Row from March 3, after number 16, as N-2-01.
 pub fn approve_russet_row(office: Office) {
   id = ask_for_houses(office.admin, proposal_for(:russet, 17, 20, day: 3), to: :orchards)
-  sign(office.priya, id, :agree, Placement { after: door(:russet, 16), is_reversed: false })
-  sign(office.lena, id, :confirm)
-  sign(office.sam, id, :approve)
+  sign_in_turn(office, id, placement: Placement { after: door(:russet, 16), is_reversed: false })
 }
 
 // ## Rounds and shelves
+
+// How many addresses each round has on that day of March.
+pub fn round_sizes(office: Office, day: Int) -> List<Int> {
+  office.owen.send(Server.rounds.plan(march(day))).rounds.map(it => Int(it.walk.size))
+}
 
 pub fn give_round(staff: TestClient, round: Round, id: Text?) {
   was = staff.send(Server.rounds.plan(none)).rounds[Int(round)].carrier?.id

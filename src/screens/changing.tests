@@ -4,15 +4,13 @@ import server/scenarios { TestClient }
 import ../../share/handover { Placement }
 import ../../share/helpers { door, doors }
 import ../../share/town { Street, Stretch }
-import ../decisions
 import ../helpers/actions {
-  ask, ask_for_houses, revising, seen_by, sheet_for, sign_in_turn, staffed_office, tom_gives_away,
+  approve_move, ask, ask_for_houses, revise, send_back, sheet_for, sign_in_turn, staffed_office,
 }
 import ../helpers/samples { mill_lane, proposal_for }
 import ../helpers/screens { figure_text, press_doors, shown_stretch }
 import ../main { play }
 import ../move { Proposal }
-import ../proposals
 
 with scenarios, test_tabs
 
@@ -74,9 +72,9 @@ test "the form's figures are those that the request has once it's saved" {
     placement = Placement { after: door(:weir, 8), is_reversed: true }
     if progress is not :unsigned { sign_in_turn(office, id, 1, placement: placement) }
     if progress is :sent_back {
-      office.lena.send(Server.decisions.send_back(seen_by(office.lena, id), "Not now"))
+      send_back(office.lena, id, "Not now")
     } else if progress is :place_gone {
-      tom_gives_away(office, proposal_for(:weir, 7, 8))
+      approve_move(office, proposal_for(:weir, 7, 8), from: :riverside, to: :minster)
     }
 
     (tab, entry) = (author.open_tab("/requests/{id}/change"), each(Entry.all))
@@ -126,7 +124,7 @@ test "two choices on one street aren't mixed" {
 
     tab = priya.open_tab("/requests/{id}/change")
     press_doors(tab, "{here.stretch.first} Mill Lane", "{here.stretch.last} Mill Lane")
-    _ = priya.send(Server.proposals.revise(id, revising(mill_lane(), there)))
+    revise(priya, id, mill_lane(), there)
     wait(5s)
     expect shown_stretch(tab) == here.stretch and notices(tab) == now_has(there.stretch)
     expect_refusal(tab)
@@ -143,7 +141,7 @@ test "a save that's overtaken on its way is refused once too" {
     press_doors(tab, "1 Mill Lane", "4 Mill Lane")
     tab.set_network(:lost_request(1), only: "proposals/revise")
     tab.click("Save")
-    _ = priya.send(Server.proposals.revise(id, revising(mill_lane(), mill_lane(9, 12))))
+    revise(priya, id, mill_lane(), mill_lane(9, 12))
     wait(45s)
     expect tab.has_text(css("form"), "changed since you saw it")
     expect saved(priya) == mill_lane(9, 12) and notices(tab) == now_has(doors(:mill, 9, 12))
@@ -159,7 +157,7 @@ test "Save isn't refused if the request has been put back as it was" {
     tab = priya.open_tab("/requests/{id}/change")
     press_doors(tab, "1 Mill Lane", "4 Mill Lane")
     for (was, now) in [(mill_lane(), mill_lane(9, 12)), (mill_lane(9, 12), mill_lane())] {
-      _ = priya.send(Server.proposals.revise(id, revising(was, now)))
+      revise(priya, id, was, now)
       wait(5s)
       expect notices(tab) == now_has(now.stretch)
     }
@@ -207,8 +205,7 @@ test "the form shows and saves her last whole choice, or else the saved one" (st
           tab.type("Note (optional)", note)
         }
         :save_elsewhere(choice) => if choice.stretch() != was.stretch {
-          change = revising(was, Proposal { ..was, stretch: choice.stretch() })
-          _ = priya.send(Server.proposals.revise(id, change))
+          revise(priya, id, was, Proposal { ..was, stretch: choice.stretch() })
           wait(5s)
           is_choice_overtaken = picked is not none
         }

@@ -1,8 +1,7 @@
 // The first screen, as each person sees it.
 import test_tabs { css }
 import server/scenarios { TestClient, wait }
-import ../decisions
-import ../helpers/actions { Office, ask, seen_by, sign_in_turn, staffed_office }
+import ../helpers/actions { Office, ask, send_back, sign_in_turn, staffed_office, withdraw }
 import ../helpers/samples { mill_lane }
 import ../main { play }
 
@@ -17,7 +16,7 @@ fn busy_office() -> Office {
   }
 
   id = ask(office.priya, mill_lane(5, 5, day: 22))
-  office.tom.send(Server.decisions.send_back(seen_by(office.tom, id), "Too far"))
+  send_back(office.tom, id, "Too far")
   office
 }
 
@@ -47,7 +46,7 @@ test "the table has a carrier's own requests, latest first, and nobody else's" {
       == ["Sent back", "Approved", "With supervisor", "With sorting lead", "With receiving carrier"]
     expect tab.texts(css(".round-card h3")) == ["Round 3 · Riverside"]
     expect tab.count(css(".moving .door")) == 5
-    office.priya.send(Server.decisions.withdraw(seen_by(office.priya, "2-3-01")))
+    withdraw(office.priya, "2-3-01")
     expect scenarios.becomes_true(15s, () => tab.count(css(".moving .door")) == 4)
     expect office.owen.open_tab("/").screen().contains("There are none yet.")
   })

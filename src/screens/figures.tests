@@ -4,7 +4,7 @@ import server/scenarios
 import ../../share/handover { Placement }
 import ../../share/helpers { door }
 import ../../share/town { Street }
-import ../helpers/actions { ask, ask_for_houses, sign, sign_in_turn, staffed_office }
+import ../helpers/actions { ask, ask_for_houses, sign_in_turn, staffed_office }
 import ../helpers/samples { mill_lane, proposal_for }
 import ../helpers/screens { figure_text, label_in }
 import ../main { play }
@@ -56,9 +56,7 @@ test "nothing covers the word TARGET on a very long round" {
 
     for street in [Street.russet, :orchard] {
       id = ask_for_houses(office.admin, proposal_for(street, 17, 28, day: 2), to: :orchards)
-      sign(office.priya, id, :agree, Placement { after: door(street, 16), is_reversed: false })
-      sign(office.lena, id, :confirm)
-      sign(office.sam, id, :approve)
+      sign_in_turn(office, id, placement: Placement { after: door(street, 16), is_reversed: false })
     }
 
     id = ask_for_houses(office.admin, proposal_for(:corn, 1, 12, day: 9), to: :orchards)

@@ -1,10 +1,10 @@
 // The admin's form for new houses, and the carrier's form once they're built.
 import test_tabs { BrowserTab, css, role, wait }
 import server/scenarios { becomes_true, day }
-import ../decisions
 import ../helpers/accounts { id_of }
 import ../helpers/actions {
-  approve_russet_row, ask_for_houses, give_round, seen_by, sheet_for, sign_in_turn, staffed_office,
+  approve_russet_row, ask_for_houses, give_round, send_back, sheet_for, sign_in_turn,
+  staffed_office,
 }
 import ../helpers/samples { proposal_for, water_lane }
 import ../helpers/screens { figure_text, press_doors, signatures }
@@ -107,7 +107,7 @@ test "the author changes the numbers, and sends it again when it comes back" {
     expect tab.texts(css("h1")) == ["1–6 Water Lane"]
     expect signatures(tab) == ["To sign next", "Not signed", "Not signed"]
 
-    office.tom.send(Server.decisions.send_back(seen_by(office.tom, id), "Not built yet"))
+    send_back(office.tom, id, "Not built yet")
     tab.visit("/")
     expect tab.texts(css(".waiting b")) == ["Change it or withdraw it"]
     tab.click(css(".waiting a"))

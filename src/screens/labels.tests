@@ -3,9 +3,7 @@ import test_tabs { css }
 import server/scenarios { becomes_true, day, wait }
 import ../../share/handover { Placement }
 import ../../share/helpers { door }
-import ../helpers/actions {
-  approve_abbey_road, approve_mill_lane, ask, sign_in_turn, staffed_office,
-}
+import ../helpers/actions { approve_abbey_road, approve_move, ask, sign_in_turn, staffed_office }
 import ../helpers/samples { mill_lane }
 import ../main { play }
 
@@ -57,7 +55,7 @@ const record_button = "The labels have been moved"
 test "the instructions can be printed early, and give the first day in place of the button" {
   play(() => {
     office = staffed_office()
-    approve_mill_lane(office, day: 8)
+    approve_move(office, mill_lane(1, 4, day: 8))
     wait(day * 3)
     tab = office.lena.open_tab("/requests/2-3-01/labels")
     expect tab.count(css(".carry_over li")) == 4 and tab.is_enabled("Print")
@@ -79,7 +77,7 @@ test "the first step names an earlier move to those who may see it, until it's r
   play(() => {
     office = staffed_office()
     approve_abbey_road(office)
-    approve_mill_lane(office, day: 3)
+    approve_move(office, mill_lane(1, 4, day: 3))
     [lena, tom, priya] = [office.lena, office.tom, office.priya].map(
       it => it.open_tab("/requests/2-3-01/labels")
     ) else never

@@ -2,10 +2,9 @@
 import test_tabs { css }
 import server/scenarios { anonymous, checkpoint }
 import ../../share/round { Round }
-import ../decisions
 import ../helpers/accounts { id_of, mailed_code, signed_in }
-import ../helpers/actions { ask, give_round, seen_by, sign, staffed_office }
-import ../helpers/samples { mill_lane }
+import ../helpers/actions { ask, give_round, send_back, sign_in_turn, staffed_office }
+import ../helpers/samples { at_the_start, mill_lane }
 import ../main { play }
 import ../people
 import ../reset
@@ -17,7 +16,7 @@ test "a reason with a long link in it stays on a phone's screen" {
     office = staffed_office()
     id = ask(office.priya, mill_lane())
     reason = "See https://example.com/plans/0123456789abcdef0123456789abcdef0123456789abcdef first"
-    office.tom.send(Server.decisions.send_back(seen_by(office.tom, id), reason))
+    send_back(office.tom, id, reason)
     tab = office.priya.open_tab("/requests/{id}")
     tab.resize(390, 800)
     expect not tab.overflows_horizontally(css("html"))
@@ -37,10 +36,8 @@ test "no screen is wider than a phone or a laptop, with the longest names, notes
 
     (ann, bo) = (signed_in("ann"), signed_in("bo"))
     ids = [1, 2, 3].map(door => ask(ann, mill_lane(door, door, note: words)))
-    bo.send(Server.decisions.send_back(seen_by(bo, ids[0]), words))
-    sign(bo, ids[1], :agree)
-    sign(office.lena, ids[1], :confirm)
-    sign(office.sam, ids[1], :approve)
+    send_back(bo, ids[0], words)
+    sign_in_turn(office, ids[1], placement: at_the_start, receiver: bo)
 
     screens: List<(Text, List<Text>)> = [
       ("ann", ["/", "/account", "/requests/{ids[0]}", "/requests/{ids[0]}/change"]),

@@ -1,10 +1,9 @@
 // A request for new houses, from its figures to its labels, and the rounds afterward.
 import test_tabs { BrowserTab, css }
 import server/scenarios { becomes_true, day, wait }
-import ../decisions
 import ../helpers/actions {
-  approve_mill_lane, approve_russet_row, ask, ask_for_houses, record_shelf, sign, sign_in_turn,
-  staffed_office,
+  approve_move, approve_russet_row, ask, ask_for_houses, record_labels, record_shelf, sign,
+  sign_in_turn, staffed_office,
 }
 import ../helpers/samples { mill_lane, proposal_for, water_lane }
 import ../helpers/screens { figure_text }
@@ -129,7 +128,7 @@ test "new houses and a move share their round's dates, room and order of labels"
 
     wait(day * 6)
     expect office.lena.open_tab("/").texts(css(".waiting h3")) == ["1–12 Mill Lane"]
-    expect office.lena.send(Server.decisions.record_labels("N-3-01")) fails e
+    expect record_labels(office.lena, "N-3-01") fails e
       and e.message == "The labels for 2-3-01 have to be moved and recorded first."
   })
 }
@@ -138,7 +137,7 @@ test "a later move's figures include the houses, and name their request only to 
   play(() => {
     office = staffed_office()
     sign_in_turn(office, ask_for_houses(office.admin, water_lane(day: 3)))
-    approve_mill_lane(office, day: 3)
+    approve_move(office, mill_lane(1, 4, day: 3))
     [lena, tom, priya] = [office.lena, office.tom, office.priya].map(
       it => it.open_tab("/requests/2-3-01/labels")
     ) else never

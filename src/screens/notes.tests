@@ -1,24 +1,20 @@
 // A note that changes after people have signed, and what the request and its history say of it.
 import test_tabs { BrowserTab, css }
 import server/scenarios { kill, start }
-import ../decisions
-import ../helpers/actions { Office, ask, revising, seen_by, sheet_for, sign, staffed_office }
+import ../helpers/actions { Office, ask, revise, send_back, sheet_for, sign, staffed_office }
 import ../helpers/samples { march, mill_lane }
 import ../helpers/screens { signatures }
 import ../main { play }
 import ../move { Proposal }
-import ../proposals
 
 with scenarios, test_tabs
 
 const id = "2-3-01"
 
-fn ask_with_note(office: Office, note: Str) { _ = ask(office.priya, mill_lane(note: note)) }
-
 fn change(office: Office, note: Str, day: Int = 15) {
   was = sheet_for(office.priya, id).summary.proposal
   now = Proposal { ..was, starts_on: march(day), note }
-  _ = office.priya.send(Server.proposals.revise(id, revising(was, now)))
+  revise(office.priya, id, was, now)
 }
 
 fn beside_signatures(tab: BrowserTab) -> List<Text> { tab.texts(css(".title-block .note p")) }
@@ -29,7 +25,7 @@ fn history(tab: BrowserTab) -> List<Text> { tab.texts(css(".history p")).reverse
 test "a note that's changed after signing names who signed before, and each one is quoted" {
   play(() => {
     office = staffed_office()
-    ask_with_note(office, "Only until June")
+    _ = ask(office.priya, mill_lane(note: "Only until June"))
     sign(office.tom, id, :agree)
     change(office, "Until September")
     sign(office.lena, id, :confirm)
@@ -62,7 +58,7 @@ test "a note that's changed after signing names who signed before, and each one 
 test "a note that's changed along with the date is quoted in that line, and names nobody" {
   play(() => {
     office = staffed_office()
-    ask_with_note(office, "Only until June")
+    _ = ask(office.priya, mill_lane(note: "Only until June"))
     sign(office.tom, id, :agree)
     change(office, "For good", day: 22)
     tab = office.sam.open_tab("/requests/{id}")
@@ -80,8 +76,8 @@ test "a note that's changed along with the date is quoted in that line, and name
 test "a note that's changed as the request is sent again is quoted in that line" {
   play(() => {
     office = staffed_office()
-    ask_with_note(office, "Only until June")
-    office.tom.send(Server.decisions.send_back(seen_by(office.tom, id), "Too short"))
+    _ = ask(office.priya, mill_lane(note: "Only until June"))
+    send_back(office.tom, id, "Too short")
     (note, ending) = each(
       ("For good", " Note: “For good”"),
       ("", " The note was removed."),

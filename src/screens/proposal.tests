@@ -1,8 +1,7 @@
 // The screens where a carrier makes a request and changes it.
 import test_tabs { BrowserTab, css, role, wait }
 import server/scenarios
-import ../decisions
-import ../helpers/actions { ask, seen_by, sign_in_turn, staffed_office }
+import ../helpers/actions { ask, send_back, sign_in_turn, staffed_office, withdraw }
 import ../helpers/samples { mill_lane }
 import ../helpers/screens { figure_text, signatures }
 import ../main { play }
@@ -64,7 +63,7 @@ test "addresses that another request has taken are refused, and can't be picked 
     for door in ["2 Mill Lane", "9 Mill Lane", "7 Mill Lane"] { tab.click(role(:button, door)) }
     expect figure_text(tab, 1)[1] == "7–9 Mill Lane, 3 addresses"
 
-    priya.send(Server.decisions.withdraw(seen_by(priya, "2-3-01")))
+    withdraw(priya, "2-3-01")
     expect scenarios.becomes_true(15s, () => tab.is_enabled(role(:button, "5 Mill Lane")))
   })
 }
@@ -94,7 +93,7 @@ test "a request that was sent back can be sent again as it is" {
   play(() => {
     office = staffed_office()
     id = ask(office.priya, mill_lane())
-    office.tom.send(Server.decisions.send_back(seen_by(office.tom, id), "Ask me on Friday"))
+    send_back(office.tom, id, "Ask me on Friday")
     tab = office.priya.open_tab("/requests/{id}/change")
     expect tab.is_visible("Tom Okafor sent this back: “Ask me on Friday”")
     tab.click("Send it again")

@@ -5,8 +5,8 @@ import ../../share/helpers { door }
 import ../../share/round { Round }
 import ../../share/town { Street }
 import ../helpers/accounts { id_of, signed_in }
-import ../helpers/actions { Office, ask, give_round, sheet_for, sign, staffed_office }
-import ../helpers/samples { mill_lane, proposal_for }
+import ../helpers/actions { Office, ask, give_round, sheet_for, sign_in_turn, staffed_office }
+import ../helpers/samples { at_the_start, mill_lane, proposal_for }
 import ../helpers/screens { figure_text, shown_stretch }
 import ../main { play }
 import ../move { Proposal }
@@ -201,9 +201,8 @@ fn make(office: Office, change: Change) {
       carrier = colleague(office, :riverside) else return
       if not office.sam.send(Server.requests.list()).is_empty() { return }
       id = ask(office.priya, proposal_for(:station, 1, 14, day: 2))
-      sign(signed_in(carrier.name.cut(' ').0.lower_ascii()), id, :agree)
-      sign(office.lena, id, :confirm)
-      sign(office.sam, id, :approve)
+      receiver = signed_in(carrier.name.cut(' ').0.lower_ascii())
+      sign_in_turn(office, id, placement: at_the_start, receiver: receiver)
     }
   }
 }

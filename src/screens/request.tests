@@ -1,11 +1,10 @@
 // A request's screen, as each person uses it.
 import test_tabs { BrowserTab, css, wait }
 import server/scenarios { becomes_true }
-import ../helpers/actions { ask, revising, sign, sign_in_turn, staffed_office, tom_gives_away }
+import ../helpers/actions { approve_move, ask, revise, sign, sign_in_turn, staffed_office }
 import ../helpers/samples { mill_lane, proposal_for }
 import ../helpers/screens { figure_text, label_in, signatures }
 import ../main { play }
-import ../proposals
 
 with scenarios, test_tabs
 
@@ -110,7 +109,7 @@ test "a signer is stopped once if the request changes on their screen" {
     id = ask(office.priya, mill_lane())
     tab = office.tom.open_tab("/requests/{id}")
     tab.click("After 14 Bridge Street, +26 min")
-    _ = office.priya.send(Server.proposals.revise(id, revising(mill_lane(), mill_lane(day: 2))))
+    revise(office.priya, id, mill_lane(), mill_lane(day: 2))
     expect becomes_true(15s, () => tab.is_visible("Tue, Mar 2, 2027"))
     tab.click("Agree and sign")
     expect tab.screen().contains("changed since") and signatures(tab)[0] == "To sign next"
@@ -134,7 +133,7 @@ test "if the place that he's trying leaves his round, he has to choose again" {
     office = staffed_office()
     tab = office.tom.open_tab("/requests/{ask(office.priya, mill_lane())}")
     tab.click("After 14 Bridge Street, +26 min")
-    tom_gives_away(office, proposal_for(:bridge, 13, 14))
+    approve_move(office, proposal_for(:bridge, 13, 14), from: :riverside, to: :minster)
     expect becomes_true(15s, () => tab.is_visible("1–12 Bridge Street"))
     expect tab.is_disabled("Agree and sign")
   })

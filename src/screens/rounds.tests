@@ -1,7 +1,7 @@
 // The screens that show the rounds.
 import test_tabs { css }
 import server/scenarios
-import ../helpers/actions { ask, sign_in_turn, staffed_office }
+import ../helpers/actions { approve_move, staffed_office }
 import ../helpers/samples { mill_lane }
 import ../main { play }
 
@@ -10,7 +10,7 @@ with scenarios, test_tabs
 test "the cards, the map and the index show the rounds on the chosen day" {
   play(() => {
     office = staffed_office()
-    sign_in_turn(office, ask(office.priya, mill_lane(5, 12)))
+    approve_move(office, mill_lane(5, 12))
     tab = office.owen.open_tab("/rounds?day=2027-03-14")
     expect tab.texts(css("article.round-2 dd"))
       == ["3 h 08 min", "8 min over target", "92 of 96 slots", "4 spare"]

@@ -1,9 +1,9 @@
 // Fitting a shelf or taking one off on a round's screen, and the frames that are drawn afterward.
 import test_tabs { BrowserTab, css }
 import server/scenarios { becomes_true, day, kill, start, wait }
-import ../decisions
 import ../helpers/actions {
-  ask, ask_for_houses, record_shelf, sign_in_turn, staffed_office, take_off_shelf,
+  approve_move, ask, ask_for_houses, record_labels, record_shelf, sign_in_turn, staffed_office,
+  take_off_shelf,
 }
 import ../helpers/samples { mill_lane, proposal_for, water_lane }
 import ../helpers/screens { figure_text }
@@ -166,7 +166,7 @@ test "an approved move's figures and instructions stay as they were when a shelf
     record_shelf(office.lena, 'G')
     id = ask(office.priya, mill_lane(day: 2))
     sign_in_turn(office, id)
-    office.lena.send(Server.decisions.record_labels(id))
+    record_labels(office.lena, id)
     wait(day * 2)
     instructions = office.lena.open_tab("/requests/{id}/labels").screen()
     take_off_shelf(office.lena, 'G')
@@ -203,7 +203,7 @@ test "a shelf that's needed gives the reason in place of its button, and its que
     record_shelf(office.lena, 'G')
     tab = office.lena.open_tab("/rounds/riverside")
     tab.click("Take off shelf G…")
-    sign_in_turn(office, ask(office.priya, proposal_for(:russet, 1, 16)))
+    approve_move(office, proposal_for(:russet, 1, 16))
     reason = "Shelf G is needed from March 15, when 2-3-01 leaves Round 3 with 74 addresses."
     expect becomes_true(15s, () => tab.texts(css(".shelves .obstacle")) == [reason])
     expect tab.has_text(css("body"), "This page changed before you could answer")

@@ -2,15 +2,12 @@
 import test_tabs { BrowserTab, css, wait }
 import server/scenarios { becomes_true }
 import ../calendar
-import ../decisions
-import ../helpers/accounts { signed_in }
 import ../helpers/actions {
-  Office, ask, revising, seen_by, sheet_for, sign, sign_in_turn, staffed_office,
+  Office, approve_move, ask, revise, send_back, sheet_for, sign_in_turn, staffed_office, withdraw,
 }
 import ../helpers/samples { march, mill_lane, proposal_for }
 import ../main { play }
 import ../move { Proposal }
-import ../proposals
 
 with scenarios, test_tabs
 
@@ -18,11 +15,8 @@ with scenarios, test_tabs
 fn office_with_four_requests() -> Office {
   office = staffed_office()
   sign_in_turn(office, ask(office.priya, mill_lane(3, 12, day: 8)), 2)
-  _ = office.owen.send(
-    Server.proposals.propose(:minster, :riverside, proposal_for(:abbey, 1, 2, day: 10))
-  )
-  high_street = proposal_for(:high, 1, 2, day: 5)
-  _ = signed_in("marta").send(Server.proposals.propose(:commons, :minster, high_street))
+  _ = ask(office.owen, proposal_for(:abbey, 1, 2, day: 10), from: :minster)
+  _ = ask(office.marta, proposal_for(:high, 1, 2, day: 5), from: :commons, to: :minster)
   in_may = Proposal { ..mill_lane(1, 1), starts_on: calendar.days_after(march(1), 90) }
   sign_in_turn(office, ask(office.priya, in_may), 2)
   office
@@ -43,7 +37,7 @@ test "he's told which requests would need a new date, as that changes, and may s
     expect tab.attribute("1-3-01", "href") == "/requests/1-3-01"
     expect sheet_for(office.priya, "2-3-02").warning is none
 
-    office.owen.send(Server.decisions.withdraw(seen_by(office.owen, "1-3-01")))
+    withdraw(office.owen, "1-3-01")
     wait(5s)
     expect listed(tab) == ["2-3-01"]
     tab.click("Approve and sign")
@@ -60,11 +54,11 @@ test "a request for the same day or later isn't listed, and one for the day befo
       == ["Once you approve, Rounds 2 and 3 can have no move that starts before Mon, Mar 8, 2027."]
     for (was, now) in [(10, 8), (8, 7)] {
       expect listed(tab).is_empty()
-      _ = office.owen.send(
-        Server.proposals.revise(
-          "1-3-01",
-          revising(proposal_for(:abbey, 1, 2, day: was), proposal_for(:abbey, 1, 2, day: now)),
-        )
+      revise(
+        office.owen,
+        "1-3-01",
+        proposal_for(:abbey, 1, 2, day: was),
+        proposal_for(:abbey, 1, 2, day: now),
       )
       wait(5s)
     }
@@ -76,16 +70,12 @@ test "a request for the same day or later isn't listed, and one for the day befo
 test "a request that was sent back, or needs a new date already, isn't listed" {
   play(() => {
     office = office_with_four_requests()
-    office.sam.send(Server.decisions.send_back(seen_by(office.sam, "2-3-01"), "Not yet"))
+    send_back(office.sam, "2-3-01", "Not yet")
     tab = office.sam.open_tab("/requests/2-3-02")
     expect listed(tab) == ["1-3-01"]
 
     // This touches neither of his two rounds, but it holds up Owen's.
-    later = proposal_for(:glebe, 1, 2, day: 11)
-    id = office.owen.send(Server.proposals.propose(:minster, :commons, later))
-    sign(signed_in("marta"), id, :agree)
-    sign(office.lena, id, :confirm)
-    sign(office.sam, id, :approve)
+    approve_move(office, proposal_for(:glebe, 1, 2, day: 11), from: :minster, to: :commons)
     expect becomes_true(15s, () => listed(tab).is_empty())
   })
 }
