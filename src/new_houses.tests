@@ -8,7 +8,7 @@ import ./helpers/actions {
   approve_move, approve_russet_row, ask, ask_for_houses, give_round, revise, revising, round_sizes,
   seen_by, send_back, sheet_for, sign, sign_in_turn, staffed_office, withdraw,
 }
-import ./helpers/samples { proposal_for, water_lane }
+import ./helpers/samples { at_the_start, mill_lane, proposal_for, water_lane }
 import ./main { play }
 import ./people
 import ./proposals
@@ -139,5 +139,22 @@ test "any admin or supervisor withdraws it, and nobody else" {
     expect office.priya.send(withdrawal) fails e and e.kind is :not_found
     each(office.admin, office.sam, invited("ann", :admin).0).send(withdrawal)
     expect sheet_for(office.tom, id).summary.stage is :withdrawn
+  })
+}
+
+test "approved houses hold up earlier moves on their own round, and on no other" {
+  play(() => {
+    office = staffed_office()
+    id = ask_for_houses(office.admin, proposal_for(:water, 1, 1))
+    sign_in_turn(office, id, placement: at_the_start)
+    expect ask_for_houses(office.admin, proposal_for(:water, 2, 3, day: 14)) fails e
+      and e.message
+        == "An approved move changes Round 3 on March 15, so this one can't start before then."
+    expect ask(office.priya, mill_lane(day: 14)) fails e
+      and e.message
+        == "An approved move changes one of these rounds on March 15, so this one can't start before then."
+    expect ask_for_houses(office.admin, proposal_for(:water, 2, 3)) == "N-3-02"
+    expect ask_for_houses(office.admin, proposal_for(:water, 4, 5, day: 14), to: :minster)
+      == "N-1-01"
   })
 }

@@ -26,3 +26,6 @@ pub fn shown_stretch(tab: BrowserTab) -> Stretch {
   expect figure_text(tab, 1)[1].starts_with("{stretch.title()},")
   stretch
 }
+
+// The numbers that a form offers.
+pub fn open_doors(tab: BrowserTab) -> Text { tab.texts(css(".street button:enabled")).join(" ") }

@@ -5,7 +5,7 @@ import ../../share/handover { Placement }
 import ../../share/helpers { door }
 import ../../share/town { Street }
 import ../helpers/actions { ask, ask_for_houses, sign_in_turn, staffed_office }
-import ../helpers/samples { mill_lane, proposal_for }
+import ../helpers/samples { at_the_start, mill_lane, proposal_for }
 import ../helpers/screens { figure_text, label_in }
 import ../main { play }
 import ../rounds
@@ -122,5 +122,24 @@ test "labels that wouldn't fit are drawn outside the frame" {
     expect tab.count(css("#figure-7 .outside")) == 2
     expect figure_text(tab, 7)[2..]
       == ["44 labels shift, C7–F12 and beyond", "2 too many, drawn below the frame"]
+  })
+}
+
+test "a full frame has no legend, and a stretch that's wholly outside it has no slots" {
+  play(() => {
+    office = staffed_office()
+    sign_in_turn(office, ask(office.priya, proposal_for(:station, 1, 14)), placement: at_the_start)
+    id = ask(office.priya, mill_lane(1, 2))
+    sign_in_turn(office, id, 1, Placement { after: door(:quay, 12), is_reversed: false })
+    tab = office.lena.open_tab("/requests/{id}")
+    expect tab.screen().contains("Round 3's frame has 0 spare slots, and this stretch needs 2.")
+    expect figure_text(tab, 3)[0]
+      == "Fig. 3 Round 3's walking time: +29 min, ending 9 min over target"
+    expect figure_text(tab, 6) == ["Fig. 6 Round 3's frame before: 72 labels, 72 slots"]
+    expect figure_text(tab, 7) == [
+      "Fig. 7 Round 3's frame after: 74 labels, 72 slots",
+      "1–2 Mill Lane, past the last slot",
+      "2 too many, drawn below the frame",
+    ]
   })
 }

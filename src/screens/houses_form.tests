@@ -1,19 +1,17 @@
 // The admin's form for new houses, and the carrier's form once they're built.
 import test_tabs { BrowserTab, css, role, wait }
 import server/scenarios { becomes_true, day }
-import ../helpers/accounts { id_of }
+import ../helpers/accounts { id_of, signed_in }
 import ../helpers/actions {
   approve_russet_row, ask_for_houses, give_round, send_back, sheet_for, sign_in_turn,
   staffed_office,
 }
 import ../helpers/samples { proposal_for, water_lane }
-import ../helpers/screens { figure_text, press_doors, signatures }
+import ../helpers/screens { figure_text, open_doors, press_doors, signatures }
 import ../main { play }
 import ../requests
 
 with scenarios, test_tabs
-
-fn open_doors(tab: BrowserTab) -> Text { tab.texts(css(".street button:enabled")).join(" ") }
 
 test "an admin compares the rounds for some new houses, and sends one request" {
   set_time_limit(120s)
@@ -148,5 +146,18 @@ test "a street that has only new houses can be handed over, but not across a gap
     expect open_doors(tab) == "2 3 7"
     press_doors(tab, "2 Water Lane", "7 Water Lane")
     expect figure_text(tab, 1)[1] == "7 Water Lane, 1 address"
+  })
+}
+
+test "in an office with no staff, the form shows every round, and can't be sent" {
+  play(() => {
+    tab = signed_in("admin").open_tab("/")
+    tab.click("Add new houses")
+    expect figure_text(tab, 1)
+      == ["Fig. 1 Every round. Choose a street to see its new houses here."]
+    tab.type("Street", "Water Lane")
+    expect tab.texts(css("form .alert")) == ["No round has a carrier yet."]
+    expect not tab.is_visible("Start date") and tab.count(css("form button.primary")) == 0
+    expect tab.count(css("figure")) == 1
   })
 }

@@ -5,8 +5,8 @@ import ../helpers/actions {
   approve_move, approve_russet_row, ask, ask_for_houses, record_labels, record_shelf, sign,
   sign_in_turn, staffed_office,
 }
-import ../helpers/samples { mill_lane, proposal_for, water_lane }
-import ../helpers/screens { figure_text }
+import ../helpers/samples { at_the_start, mill_lane, proposal_for, water_lane }
+import ../helpers/screens { figure_text, open_doors, signatures }
 import ../main { play }
 
 with scenarios, test_tabs
@@ -161,5 +161,50 @@ test "an open request's map has every approved house, and an approved one's neve
     expect new_on_map(office.owen.open_tab("/requests/{later}")) == 4 + 8 + 2
     wait(day * 2)
     expect new_on_map(office.priya.open_tab("/requests/N-2-01")) == 4
+  })
+}
+
+test "a withdrawn request keeps its signature, has no figures, and frees its numbers" {
+  play(() => {
+    office = staffed_office()
+    sign_in_turn(office, ask_for_houses(office.admin, water_lane(day: 15)), 1)
+    tab = office.admin.open_tab("/requests/N-3-01")
+    tab.click("Withdraw")
+    expect tab.is_visible("No houses are added, and it can't be reopened.")
+    tab.click("Withdraw it")
+    expect tab.is_visible("This request was withdrawn, so no houses are added.")
+    expect tab.count(css("figure")) == 0 and signatures(tab)[0] == "Tom Okafor"
+
+    tab.visit("/new-houses")
+    tab.type("Street", "Water Lane")
+    expect open_doors(tab) == "1 2 3 4 5 6 7 8 9 10 11 12"
+  })
+}
+
+test "one house that comes first shifts every label, and is then written" {
+  play(() => {
+    office = staffed_office()
+    id = ask_for_houses(office.admin, proposal_for(:water, 1, 1))
+    sign_in_turn(office, id, placement: at_the_start)
+    tab = office.tom.open_tab("/requests/{id}")
+    expect figure_text(tab, 1)[1..]
+      == ["1 Water Lane, 1 address", "Walked straight from the office, low numbers first"]
+    expect figure_text(tab, 2)[0]
+      == "Fig. 2 Round 3's walking time: +10 min, ending 54 min under target"
+    expect figure_text(tab, 4)[1..]
+      == ["1 Water Lane, A1", "58 labels shift, A2–E11", "13 spare, E12–F12"]
+
+    tab.click("Label instructions")
+    expect tab.texts(css(".procedure h2")) == [
+      "Check the frame",
+      "Open a gap in Round 3's frame",
+      "Write the new labels",
+      "Check your work",
+    ]
+    expect tab.screen().contains("Move 58 labels from A1–E10 to A2–E11.")
+    expect tab.texts(css(".checklist li"))[0] == "12 Quay Street E10 → E11"
+    expect tab.is_visible("Write 1 label for Round 3's A1.")
+    expect tab.is_visible("Then tell the sorting lead, who records that it's done.")
+    expect tab.count(css(".procedure button")) == 0
   })
 }

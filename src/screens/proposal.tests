@@ -1,7 +1,8 @@
 // The screens where a carrier makes a request and changes it.
 import test_tabs { BrowserTab, css, role, wait }
 import server/scenarios
-import ../helpers/actions { ask, send_back, sign_in_turn, staffed_office, withdraw }
+import ../helpers/accounts { id_of }
+import ../helpers/actions { ask, give_round, send_back, sign_in_turn, staffed_office, withdraw }
 import ../helpers/samples { mill_lane }
 import ../helpers/screens { figure_text, signatures }
 import ../main { play }
@@ -116,5 +117,29 @@ test "pressing a house on the map chooses its street" {
     tab = staffed_office().priya.open_tab("/rounds/orchards/hand-over")
     tab.click(css(".doors:not(.faded) .door:first-of-type"))
     expect figure_text(tab, 1)[1] == "1–14 Station Road, 14 addresses"
+  })
+}
+
+test "a carrier who is given a second round gets its request, and isn't offered it on the form" {
+  play(() => {
+    office = staffed_office()
+    _ = ask(office.priya, mill_lane())
+    give_round(office.sam, :riverside, id_of(office.sam, "owen"))
+    tom = office.tom.open_tab("/")
+    expect tom.count(css("tbody tr")) == 0
+    expect tom.is_visible("You don't have a round yet. Your supervisor can give you one.")
+
+    tab = office.owen.open_tab("/")
+    expect tab.texts(css(".round-card h3")) == ["Round 1 · Minster", "Round 3 · Riverside"]
+    expect tab.texts(css(".waiting h3")) == ["1–12 Mill Lane"]
+    tab.click(css(".round-card.round-1 a.button"))
+    tab.type("Street", "Abbey Road")
+    expect tab.texts(css(".receiver .round-tag")) == ["Round 2", "Round 4"]
+    expect tab.texts(css(".receiver b")) == ["+45 min", "+56 min"]
+    expect tab.texts(css(".receiver small")) == ["10 slots short", "10 slots short"]
+    expect tab.is_enabled("Send to Priya Nair")
+    tab.click(role(:button, "1 Abbey Road"))
+    expect tab.is_visible("Now press the last door.")
+    expect tab.is_visible("Your round takes 2 h 29 min without this address.")
   })
 }
