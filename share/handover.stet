@@ -29,6 +29,14 @@ pub spec fn has_each_once(addresses: [Address], stretch: Stretch) -> Bool {
   }
 }
 
+// The walk with these doors at that place. They're given in rising order, and are walked from the
+// highest down if the placement `is_reversed`.
+pub fn with_doors(receiver: [Address], doors: [Address], placement: Placement) -> Walk {
+  at = placement.position_in(receiver) else panic("that place isn't on the receiver's walk")
+  walked: Walk = if placement.is_reversed { doors.reversed() } else { doors }
+  receiver[..at] + walked + receiver[at..]
+}
+
 pub fn hand_over(before: Walks, stretch: Stretch, placement: Placement) -> Walks {
   // No address is lost, and none is delivered twice.
   claim is_permutation(result.giver + result.receiver, before.giver + before.receiver)
@@ -52,44 +60,39 @@ pub fn hand_over(before: Walks, stretch: Stretch, placement: Placement) -> Walks
           + before.receiver[place..]
   }
 
-  at = placement.position_in(before.receiver) else panic("that place isn't on the receiver's walk")
-  moved = gathered(before.giver, stretch, placement.is_reversed)
   Walks {
     giver: before.giver.filter(address => not stretch.has(address)),
-    receiver: before.receiver[..at] + moved + before.receiver[at..],
+    receiver: with_doors(before.receiver, gathered(before.giver, stretch), placement),
   }
 }
 
-// Earlier moves may have left the stretch scattered through the giver's walk.
-fn gathered(giver: [Address], stretch: Stretch, is_reversed: Bool) -> List<Address> {
+// The giver's doors of the stretch, in rising order. Earlier moves may have left them scattered.
+pub fn gathered(giver: [Address], stretch: Stretch) -> List<Address> {
   claim is_permutation(result, giver.filter(address => stretch.has(address)))
-  claim if has_each_once(giver, stretch) { result == stretch.walked(is_reversed) }
+  claim if has_each_once(giver, stretch) { result == stretch.addresses() }
 
   var moved = giver.filter(address => stretch.has(address))
-  moved.sort_by(address => if is_reversed { -address.number } else { address.number })
-  spec whole = stretch.walked(is_reversed)
+  moved.sort_by(address => address.number)
+  spec whole = stretch.addresses()
   prove if has_each_once(giver, stretch) { moved == whole } by {
     prove every address: Address { whole.count_of(address) == Int(stretch.has(address)) } by {
       town.once_if_distinct(whole, address)
     }
 
     prove every address: Address { moved.count_of(address) == Int(stretch.has(address)) }
-    permutation_sorted(moved, whole, (a, b) => if is_reversed {
-      a.number > b.number
-    } else {
-      a.number < b.number
-    })
+    permutation_sorted(moved, whole, (a, b) => a.number < b.number)
   }
 
   moved
 }
 
+// ## The quickest place
+// These take the receiver's own walk, and the doors that would join it, in rising order.
+
 // The shortest walk of all that the receiver could choose. A tie goes to a place that splits no
 // street, then to one that splits no leg, and then to the earliest place and the rising numbers.
-pub fn quickest_placement(before: Walks, stretch: Stretch) -> Placement {
-  own = before.receiver
-  (rising, falling) =
-    (gathered(before.giver, stretch, false), gathered(before.giver, stretch, true))
+pub fn quickest_placement(own: [Address], doors: [Address]) -> Placement {
+  falling = doors.reversed()
   var choices = List<(Int, Bool)>()
   for at in 0..=own.size { choices.extend([(at, false), (at, true)]) }
 
@@ -97,23 +100,19 @@ pub fn quickest_placement(before: Walks, stretch: Stretch) -> Placement {
   (position, is_reversed) = choices.min_by(((at, is_falling)) => {
     splits_street = 0 < at < own.size and own[at - 1].street == own[at].street
     splits_leg = splits_street and walk.are_neighbors(own[at - 1], own[at])
-    (walk.detour(own, at, if is_falling { falling } else { rising }), splits_street, splits_leg)
+    (walk.detour(own, at, if is_falling { falling } else { doors }), splits_street, splits_leg)
   }) else panic("every walk has a start")
 
   Placement { after: own.get(position - 1), is_reversed }
 }
 
 // A tie goes to the rising numbers.
-pub fn quickest_after(before: Walks, stretch: Stretch, after: Address?) -> Placement {
+pub fn quickest_after(own: [Address], doors: [Address], after: Address?) -> Placement {
   rising = Placement { after, is_reversed: false }
   falling = Placement { after, is_reversed: true }
-  if meters_with(before, stretch, falling) < meters_with(before, stretch, rising) {
-    falling
-  } else {
-    rising
-  }
+  if meters_with(own, doors, falling) < meters_with(own, doors, rising) { falling } else { rising }
 }
 
-pub fn meters_with(before: Walks, stretch: Stretch, placement: Placement) -> Int {
-  walk.meters(hand_over(before, stretch, placement).receiver)
+pub fn meters_with(own: [Address], doors: [Address], placement: Placement) -> Int {
+  walk.meters(with_doors(own, doors, placement))
 }

@@ -21,27 +21,21 @@ test "a stretch can come first or last" {
 }
 
 test "the quickest place for Mill Lane is where it meets Bridge Street" {
-  (before, stretch) = (orchards_and_riverside(), doors(:mill, 1, 12))
-  placement = quickest_placement(before, stretch)
+  (own, mill_lane) = (walk.opening_walk(:riverside), doors(:mill, 1, 12).addresses())
+  placement = quickest_placement(own, mill_lane)
   expect placement.after == door(:bridge, 14)
-  expect meters_with(before, stretch, placement) == walk.meters(before.receiver) + 2 * 420
+  expect meters_with(own, mill_lane, placement) == walk.meters(own) + 2 * 420
 }
 
 test "the quickest place for new houses can be partway along their street" {
-  stretch = doors(:quay, 13, 24)
-  before = Walks { giver: stretch.addresses(), receiver: walk.opening_walk(:riverside) }
-  expect quickest_placement(before, stretch)
+  expect quickest_placement(walk.opening_walk(:riverside), doors(:quay, 13, 24).addresses())
     == Placement { after: door(:quay, 6), is_reversed: true }
 }
 
 test "a stretch is walked backward where that's quicker" {
-  before = Walks {
-    giver: doors(:mill, 1, 12).addresses(),
-    receiver: [door(:bridge, 14), door(:kiln, 1)],
-  }
-
-  expect quickest_after(before, doors(:mill, 1, 12), door(:bridge, 14)).is_reversed
-  expect not quickest_after(before, doors(:mill, 1, 12), door(:kiln, 1)).is_reversed
+  (own, mill_lane) = ([door(:bridge, 14), door(:kiln, 1)], doors(:mill, 1, 12).addresses())
+  expect quickest_after(own, mill_lane, door(:bridge, 14)).is_reversed
+  expect not quickest_after(own, mill_lane, door(:kiln, 1)).is_reversed
 }
 
 expect Placement { after: door(:mill, 1), is_reversed: false }.position_in([door(:mill, 2)]) is none
@@ -49,15 +43,15 @@ expect Placement { after: door(:mill, 1), is_reversed: false }.position_in([door
 // ## Every place that could be chosen
 
 // This walks the whole round for each of them. Ties go as NOTES.md says.
-fn quickest_by_trying(before: Walks, stretch: Stretch) -> Placement {
-  own = before.receiver
+fn quickest_by_trying(own: [Address], added: [Address]) -> Placement {
   var tried = List<((Int, Bool, Bool), Placement)>()
   for at in 0..=own.size {
     splits_street = 0 < at < own.size and own[at - 1].street == own[at].street
     splits_run = splits_street and (own[at - 1].number - own[at].number).abs() == 1
     for is_reversed in [false, true] {
       placement = Placement { after: own.get(at - 1), is_reversed }
-      meters = walk.meters(hand_over(before, stretch, placement).receiver)
+      walked: List<Address> = if is_reversed { added.reversed() } else { added }
+      meters = walk.meters(own[..at] + walked + own[at..])
       tried.push(((meters, splits_street, splits_run), placement))
     }
   }
@@ -68,8 +62,8 @@ fn quickest_by_trying(before: Walks, stretch: Stretch) -> Placement {
 test "no place is quicker for any street's houses, on any round as it began" {
   (street, receiver) = (each(Street.all), walk.opening_walk(each(Round.all)))
   for stretch in [street.new_numbers(), doors(street, 1, max(1, street.doors))] {
-    before = Walks { giver: stretch.addresses().filter(it => not receiver.has(it)), receiver }
-    expect quickest_placement(before, stretch) == quickest_by_trying(before, stretch)
+    joining = stretch.addresses().filter(it => not receiver.has(it))
+    expect quickest_placement(receiver, joining) == quickest_by_trying(receiver, joining)
   }
 }
 
@@ -95,7 +89,6 @@ test "no place is quicker, however earlier moves have cut the walk up" (
     receiver = receiver[..at] + added + receiver[at..]
   }
 
-  stretch = last.stretch()
-  before = Walks { giver: stretch.addresses().filter(it => not receiver.has(it)), receiver }
-  expect quickest_placement(before, stretch) == quickest_by_trying(before, stretch)
+  joining = last.stretch().addresses().filter(it => not receiver.has(it))
+  expect quickest_placement(receiver, joining) == quickest_by_trying(receiver, joining)
 }

@@ -214,21 +214,14 @@ fn State.add_houses(edit self, id: Str, approved: Move) {
 
   Move { to, proposal, .. } = approved
   placement = approved.placement else panic("the first signature came with a place")
-  walks = Walks { giver: proposal.stretch.addresses(), receiver: @final_walk(to) }
+  own = @final_walk(to)
+  longer = handover.with_doors(own, proposal.stretch.addresses(), placement)
+  spec houses = proposal.stretch.walked(placement.is_reversed)
+  prove longer.size == own.size + proposal.stretch.size()
   prove every address: Address {
-    walks.giver.count_of(address) == Int(proposal.stretch.has(address))
+    longer.count_of(address) == own.count_of(address) + Int(proposal.stretch.has(address))
   } by {
-    town.once_if_distinct(walks.giver, address)
-  }
-
-  after = handover.hand_over(walks, proposal.stretch, placement)
-  prove after.giver.is_empty()
-  prove after.receiver.size == walks.receiver.size + proposal.stretch.size()
-  prove every address: Address {
-    after.receiver.count_of(address)
-      == walks.receiver.count_of(address) + Int(proposal.stretch.has(address))
-  } by {
-    permutation_count_of(after.giver + after.receiver, walks.giver + walks.receiver, address)
+    town.once_if_distinct(houses, address)
   }
 
   prove every day: Date {
@@ -238,10 +231,10 @@ fn State.add_houses(edit self, id: Str, approved: Move) {
   }
 
   prove every day: Date {
-    if day >= proposal.starts_on { identical(walk_in(@editions, to, day), walks.receiver) }
+    if day >= proposal.starts_on { identical(walk_in(@editions, to, day), own) }
   }
 
-  @add_edition(to, @edition_for(to, id, approved, after.receiver))
+  @add_edition(to, @edition_for(to, id, approved, longer))
   prove if old @is_valid() { do_rounds_always_fit(@editions, @shelf_records) }
   prove every day: Date {
     every address: Address {

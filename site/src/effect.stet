@@ -10,6 +10,7 @@ pub data Effect {
   from: Round?,  // This is none for new houses.
   to: Round,
   stretch: Stretch,
+  doors: List<Address>,  // those that the receiver gains, in rising order
   placement: Placement,
   is_chosen: Bool,
   before: Walks,
@@ -25,9 +26,20 @@ pub fn Effect.new(
   shelves: Shelves,
   chosen: Placement?,
 ) -> Effect {
-  placement = chosen else handover.quickest_placement(before, stretch)
+  doors = handover.gathered(before.giver, stretch)
+  placement = chosen else handover.quickest_placement(before.receiver, doors)
   after = handover.hand_over(before, stretch, placement)
-  Effect { from, to, stretch, placement, is_chosen: chosen is not none, before, after, shelves }
+  Effect {
+    from,
+    to,
+    stretch,
+    doors,
+    placement,
+    is_chosen: chosen is not none,
+    before,
+    after,
+    shelves,
+  }
 }
 
 // The number of the figure that has the receiver's frame before the move. The next has it after.

@@ -7,8 +7,8 @@ import ./effect { Effect, added_minutes }
 import ./words
 
 pub view PlacementPicker(effect: Effect, on.choose: Placement) {
-  live quickest = handover.quickest_placement(effect.before, effect.stretch)
-  live least = handover.meters_with(effect.before, effect.stretch, @quickest)
+  live quickest = handover.quickest_placement(effect.before.receiver, effect.doors)
+  live least = handover.meters_with(effect.before.receiver, effect.doors, @quickest)
   own = effect.before.receiver
   cut = @quickest.position_in(own) else never
 
@@ -36,8 +36,8 @@ pub view PlacementPicker(effect: Effect, on.choose: Placement) {
 }
 
 fn minutes_for(effect: Effect, placement: Placement) -> Int {
-  after = handover.hand_over(effect.before, effect.stretch, placement)
-  added_minutes(effect.before.receiver, after.receiver)
+  own = effect.before.receiver
+  added_minutes(own, handover.with_doors(own, effect.doors, placement))
 }
 
 // `least` is the quickest walk in meters, since a longer one can round to the same minutes.
@@ -46,11 +46,11 @@ view Gap(effect: Effect, after: Address?, least: Int, on.choose: Placement) {
   live placement = if @is_chosen {
     effect.placement
   } else {
-    handover.quickest_after(effect.before, effect.stretch, after)
+    handover.quickest_after(effect.before.receiver, effect.doors, after)
   }
 
   live minutes = minutes_for(effect, @placement)
-  live is_quickest = handover.meters_with(effect.before, effect.stretch, @placement) == least
+  live is_quickest = handover.meters_with(effect.before.receiver, effect.doors, @placement) == least
 
   <label class="gap">
     <input
@@ -72,7 +72,7 @@ view Gap(effect: Effect, after: Address?, least: Int, on.choose: Placement) {
 view DoorChoice(effect: Effect, on.choose: Placement) {
   fn choose(title: Str) {
     door = effect.before.receiver.first_where(address => address.title() == title) else return
-    on.choose(handover.quickest_after(effect.before, effect.stretch, door))
+    on.choose(handover.quickest_after(effect.before.receiver, effect.doors, door))
   }
 
   chosen = if effect.is_chosen { effect.placement.after?.title() else "" } else { "" }
