@@ -1,12 +1,16 @@
-// What moving a stretch does to the two walks.
+// What moving a stretch does to the walks of its rounds.
+import ./round { Round }
 import ./town { Address, Stretch }
 import ./walk { Walk }
 
-// New houses come from no round, so their `giver` is a walk of just those houses.
-pub data Walks { giver: Walk, receiver: Walk }
+// A round as a move finds it.
+pub data RoundState { round: Round, walk: Walk, shelves: Int }
 
-// How high the two frames are. For new houses, `giver` is 0.
-pub data Shelves { giver: Int, receiver: Int }
+// New houses come from no round, so they have no `giver`.
+pub data MoveRounds { giver: RoundState?, receiver: RoundState }
+
+// The walks of two rounds, one of which hands a stretch to the other.
+pub data Walks { giver: Walk, receiver: Walk }
 
 // Where a stretch goes in the receiver's walk. With no `after` it comes first, and if it
 // `is_reversed` it's walked from its highest number down.

@@ -300,7 +300,6 @@ fn Fortnight.compare_sheet(self, request: Request) {
   sheet = sheet_for(@client(:admin), request.id)
   expect sheet.summary.proposal == request.proposal and sheet.summary.stage == @model.stage(request)
   expect sheet.before == @model.figures(request)
-  expect sheet.shelves == @model.drawn_shelves(request)
   expect request.status is not :approved or sheet.placement == request.placement
   expect sheet.signatures.map(it => person_named(it.name)) == request.signers
   expect sheet.history.map(it => (person_named(it.name), it.deed)) == request.history

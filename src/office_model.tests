@@ -1,6 +1,6 @@
 // A plain model of the office, written from NOTES.md, for fortnight.tests. It keeps every round's
 // walk for every day, and calls none of the code that it's compared with.
-import ../share/handover { Placement, Shelves, Walks }
+import ../share/handover { MoveRounds, Placement, RoundState }
 import ../share/helpers { door }
 import ../share/roles { Role }
 import ../share/round { Round }
@@ -61,8 +61,7 @@ pub data Request {
   status: Status = :signing,
   signers: List<Person> = [],
   placement: Placement? = none,
-  signed_figures: Walks? = none,    // as they were when it was approved
-  signed_shelves: Shelves? = none,  // likewise
+  signed_figures: MoveRounds? = none,  // as they were when it was approved
   history: List<(Person, Deed)> = [],
   new_notes: List<(Int, Text)> = [],  // each with the number of the line that brought it
   signed_old_note: List<Person> = [],
@@ -137,16 +136,15 @@ pub fn Model.stage(self, request: Request) -> Stage {
   }
 }
 
-// The two walks that its "before" figures and its label instructions start from.
-pub fn Model.figures(self, request: Request) -> Walks? {
+// The walks and frames that its "before" figures and its label instructions start from.
+pub fn Model.figures(self, request: Request) -> MoveRounds? {
   if request.status is :withdrawn { return none }
-  giver = request.from.map(it => @walk(it)) else doors_of(request.proposal.stretch)
-  request.signed_figures else Walks { giver, receiver: @walk(request.to) }
+  giver = request.from.map(it => @as_it_ends(it))
+  request.signed_figures else MoveRounds { giver, receiver: @as_it_ends(request.to) }
 }
 
-pub fn Model.drawn_shelves(self, request: Request) -> Shelves {
-  giver = request.from.map(it => @height(it)) else 0
-  request.signed_shelves else Shelves { giver, receiver: @height(request.to) }
+fn Model.as_it_ends(self, round: Round) -> RoundState {
+  RoundState { round, walk: @walk(round), shelves: @height(round) }
 }
 
 // The other unfinished moves that have any of its addresses.
@@ -297,12 +295,13 @@ pub fn Model.removal_refusals(self, who: Person, round: Round, shelf: Int) -> Li
 
 // How many labels one of its frames has before an approved move, and after it.
 fn Request.sizes_of(self, round: Round) -> (Int, Int) {
-  (walks, moved) = (@signed_figures else never, doors_of(@proposal.stretch).size)
+  (rounds, moved) = (@signed_figures else never, doors_of(@proposal.stretch).size)
   if round == @to {
-    (walks.receiver.size, walks.receiver.size + moved)
-  } else {
-    (walks.giver.size, walks.giver.size - moved)
+    return (rounds.receiver.walk.size, rounds.receiver.walk.size + moved)
   }
+
+  had = rounds.giver?.walk.size else never
+  (had, had - moved)
 }
 
 // ## What's accepted
@@ -327,7 +326,6 @@ pub fn Model.apply(edit self, who: Person, index: Int, action: Action) {
       if step is :agree { request.placement = placement }
       if step is :approve {
         request.signed_figures = @figures(request)
-        request.signed_shelves = @drawn_shelves(request)
         request.status = :approved
         @approvals.push(request.id)
         @move_doors(request)

@@ -2,15 +2,15 @@
 import calls { Edit }
 import time { Date }
 import server/backend { Now, User }
+import ../share/handover { RoundState }
 import ../share/round { Round }
 import ../share/town { Address, Stretch }
-import ../share/walk { Walk }
 import ./access
 import ./calendar
 import ./feasibility
 import ./move { Move }
 import ./quota
-import ./requests { Side }
+import ./rounds
 import ./state { State }
 
 pub type Proposal = move.Proposal
@@ -19,12 +19,11 @@ pub type Note = move.Note
 // Addresses that an unfinished move has.
 pub data Hold { key id: Text, stretch: Stretch }
 
-pub data Receiver { side: Side, walk: Walk, shelves: Int, earliest_start: Date, can_receive: Bool }
+pub data Receiver { before: RoundState, carrier: Text?, earliest_start: Date, can_receive: Bool }
 
 // What a request's author has to choose from. The walks include every approved move.
 pub data Choices {
-  from: Round?,
-  walk: Walk,                 // This is empty for new houses.
+  giver: RoundState?,
   new_houses: List<Address>,  // every round's
   holds: List<Hold>,
   receivers: List<Receiver>,
@@ -51,23 +50,20 @@ export query choices_to_revise(user: User, db: State, now: Now, id: Text) -> Cho
 fn choices_for(db: State, user: User, from: Round?, today: Date) -> Choices {
   holds = visible_holds(db, user, today)
   receivers = Round.all.map(to => Receiver {
-    side: requests.side_of(db, to),
-    walk: db.final_walk(to),
-    shelves: db.shelves_of(to),
+    before: final_round(db, to),
+    carrier: rounds.carrier_of(db, to)?.name,
     earliest_start: feasibility.earliest_start(db, from, to, today),
     can_receive: receiver_problem(db, user, to) is none,
   })
 
-  new_houses = receivers.flat_map(it => it.walk.filter(address => address.is_new()))
+  new_houses = receivers.flat_map(it => it.before.walk.filter(address => address.is_new()))
   latest_start = calendar.days_after(today, feasibility.most_days_ahead)
-  Choices {
-    from,
-    walk: from.map(round => db.final_walk(round)) else [],
-    new_houses,
-    holds,
-    receivers,
-    latest_start,
-  }
+  giver = from.map(round => final_round(db, round))
+  Choices { giver, new_houses, holds, receivers, latest_start }
+}
+
+fn final_round(db: State, round: Round) -> RoundState {
+  RoundState { round, walk: db.final_walk(round), shelves: db.shelves_of(round) }
 }
 
 fn visible_holds(db: State, user: User, today: Date) -> List<Hold> {

@@ -1,7 +1,7 @@
 // Requests, as they're shown to the people who may see them.
 import time { Date }
 import server/backend { Now, User }
-import ../share/handover { Placement, Shelves, Walks }
+import ../share/handover { MoveRounds, Placement, RoundState }
 import ../share/roles { Role }
 import ../share/round { Round }
 import ../share/signing { Step }
@@ -54,8 +54,8 @@ pub data Sheet {
   summary: Summary,
   version: Version,
   author: Text,
-  before: Walks?,  // A withdrawn request has no figures, since its addresses may have moved on.
-  shelves: Shelves,
+  // A withdrawn request has no figures, since its addresses may have moved on.
+  before: MoveRounds?,
   new_houses: List<Address>,  // every round's, for the background of its map
   placement: Placement?,  // This is none until a place is chosen, and again if that place has gone.
   signatures: List<SignedBy>,
@@ -81,22 +81,18 @@ export query list(user: User, db: State, now: Now) -> List<Summary> {
 export query sheet(user: User, db: State, now: Now, id: Text) -> Sheet {
   today = calendar.today(now)
   saved = access.visible_move(db, user, id)
-  before = Walks {
-    giver: saved.from.map(from => db.walk_before(from, id)) else saved.proposal.stretch.addresses(),
-    receiver: db.walk_before(saved.to, id),
+  before = MoveRounds {
+    giver: saved.from.map(from => round_before(db, from, id)),
+    receiver: round_before(db, saved.to, id),
   }
 
   quotes = notes.quotes(saved.history)
-  is_placed = saved.placement?.position_in(before.receiver) is not none
+  is_placed = saved.placement?.position_in(before.receiver.walk) is not none
   Sheet {
     summary: summary_of(db, user, id, saved, today),
     version: version_of(db, id, saved),
     author: account.name_of(db, saved.author_id),
     before: if saved.status is :withdrawn { none } else { before },
-    shelves: Shelves {
-      giver: saved.from.map(from => db.shelves_for(from, id)) else 0,
-      receiver: db.shelves_for(saved.to, id),
-    },
     new_houses: db.new_houses(approval_day(saved)),
     placement: if is_placed { saved.placement } else { none },
     signatures: saved.signatures.map(it => SignedBy {
@@ -116,6 +112,10 @@ export query sheet(user: User, db: State, now: Now, id: Text) -> Sheet {
     may_revise: access.may(db, user, saved, :revise),
     may_withdraw: access.may(db, user, saved, :withdraw),
   }
+}
+
+fn round_before(db: State, round: Round, id: Str) -> RoundState {
+  RoundState { round, walk: db.walk_before(round, id), shelves: db.shelves_for(round, id) }
 }
 
 // An approved request's map keeps the town as it stood that day, which nothing can change later.
@@ -154,7 +154,7 @@ pub fn version_of(db: State, id: Str, saved: Move) -> Version {
 
 fn outline(addresses: Walk) -> Text { walk.legs(addresses).map(leg => leg.title()).join(", ") }
 
-pub fn side_of(db: State, round: Round) -> Side {
+fn side_of(db: State, round: Round) -> Side {
   Side { round, carrier: rounds.carrier_of(db, round)?.name }
 }
 

@@ -4,6 +4,7 @@ import time { Date }
 import server/scenarios { TestClient, day, kill, move_clock, start, stored_rows, wait }
 import ../share/frame
 import ./decisions
+import ../share/handover { MoveRounds }
 import ./helpers/actions {
   Office, approve_move, ask, record_labels, record_shelf, seen_by, sheet_for, sign, sign_in_turn,
   staffed_office, take_off_shelf,
@@ -14,6 +15,10 @@ import ./rounds
 
 fn slots_on(office: Office, date: Date?) -> List<Int> {
   office.tom.send(Server.rounds.plan(date)).rounds.map(it => frame.capacity(it.shelves))
+}
+
+fn rounds_drawn(office: Office, id: Str) -> MoveRounds {
+  sheet_for(office.tom, id).before else never
 }
 
 test "a shelf makes room for a move at once, and only a sorting lead records one" with scenarios {
@@ -75,8 +80,8 @@ test "an approved move keeps the shelves that it had, and an open one gains the 
     record_shelf(office.lena, 'G')
     sign_in_turn(office, ids[1])
     record_shelf(office.lena, 'H')
-    expect ids.map(id => sheet_for(office.tom, id).shelves.receiver) == [6, 7, 8]
-    expect ids.map(id => sheet_for(office.tom, id).shelves.giver) == [8, 8, 8]
+    expect ids.map(id => rounds_drawn(office, id).receiver.shelves) == [6, 7, 8]
+    expect ids.map(id => rounds_drawn(office, id).giver?.shelves else never) == [8, 8, 8]
     expect slots_on(office, march(15))[2] == 96
   })
 }
@@ -222,7 +227,7 @@ test "a shelf that no move reaches can go before they start, and they keep it in
     sign_in_turn(office, ids[1])
     expect riverside_slots(office, [1, 15]) == [72, 72]
     for letter in "GH".bytes { record_shelf(office.lena, letter) }
-    expect ids.map(id => sheet_for(office.tom, id).shelves.receiver) == [7, 6, 8]
+    expect ids.map(id => rounds_drawn(office, id).receiver.shelves) == [7, 6, 8]
   })
 }
 

@@ -2,60 +2,35 @@
 import ../../share/frame
 import ../../share/round { Round }
 import ../../share/town { Address, Stretch }
-import ./effect { Effect }
+import ./effect { Effect, RoundChange }
 import ./figure { Figure }
 import ./frame_drawing { FrameDrawing, Label, Mark }
 
-// Each round's frame, before and after. The map and the walking times come before these figures.
+// Each round's frame, before and after.
 pub view FrameFigures(effect: Effect) {
-  Effect { to, stretch, before, after, shelves, .. } = effect
+  for i, change in effect.rounds() key i {
+    RoundChange { round, shelves, before, after } = change
+    figures = effect.figures_of(change)
 
-  if effect.from is some(from) {
-    <FramePair
-      first={4}
-      round={from}
-      shelves={shelves.giver}
-      stretch={stretch}
-      before={before.giver}
-      after={after.giver}
-    />
+    <div class="pair">
+      <FrameFigure
+        number={figures.frame_before}
+        round={round}
+        shelves={shelves}
+        stretch={effect.stretch}
+        labels={marked(before, after)}
+        when="before"
+      />
+      <FrameFigure
+        number={figures.frame_after}
+        round={round}
+        shelves={shelves}
+        stretch={effect.stretch}
+        labels={marked(after, before)}
+        when="after"
+      />
+    </div>
   }
-  <FramePair
-    first={effect.receivers_figure()}
-    round={to}
-    shelves={shelves.receiver}
-    stretch={stretch}
-    before={before.receiver}
-    after={after.receiver}
-  />
-}
-
-view FramePair(
-  first: Int,
-  round: Round,
-  shelves: Int,
-  stretch: Stretch,
-  before: [Address],
-  after: [Address],
-) {
-  <div class="pair">
-    <FrameFigure
-      number={first}
-      round={round}
-      shelves={shelves}
-      stretch={stretch}
-      labels={marked(before, after)}
-      when="before"
-    />
-    <FrameFigure
-      number={first + 1}
-      round={round}
-      shelves={shelves}
-      stretch={stretch}
-      labels={marked(after, before)}
-      when="after"
-    />
-  </div>
 }
 
 view FrameFigure(

@@ -2,6 +2,7 @@
 import icons { Icon }
 import locale
 import ../../share/frame { slot_name, slots_name }
+import ../../share/handover { Walks }
 import ../../share/labels { Instruction, LabelMove }
 import ../../src/decisions
 import ../../src/requests { Sheet }
@@ -38,14 +39,14 @@ view Procedure(sheet: Sheet, effect: Effect) {
   <ol class="panel procedure">
     <li>
       <h2>
-        {if effect.from is none { "Check the frame" } else { "Check both frames" }}
+        {if effect.giver is none { "Check the frame" } else { "Check both frames" }}
       </h2>
       <p>
         "Work after the last sort before {words.day(sheet.summary.proposal.starts_on)}. {first_check(effect)}, an earlier move's labels have to be done first."
       </p>
       if not sheet.earlier_moves.is_empty() { <EarlierMoves ids={sheet.earlier_moves}/> }
     </li>
-    for instruction in labels.instructions(effect.before, effect.after) {
+    for instruction in instructions_of(effect) {
       <Operation instruction={instruction} effect={effect}/>
     }
     <li>
@@ -56,18 +57,33 @@ view Procedure(sheet: Sheet, effect: Effect) {
   </ol>
 }
 
+fn instructions_of(effect: Effect) -> List<Instruction> {
+  Effect { giver, receiver, doors, .. } = effect
+  labels.instructions(
+    Walks { giver: giver?.before else doors, receiver: receiver.before },
+    Walks { giver: giver?.after else [], receiver: receiver.after },
+  )
+}
+
 fn first_check(effect: Effect) -> Text {
-  (to, count, figure) = (effect.to.title(), effect.before.receiver.size, effect.receivers_figure())
-  from = effect.from
-    else return "{to} should have {count} labels (Fig. {figure}). If it differs from its figure"
-  "{from.title()} should have {effect.before.giver.size} labels (Fig. 4) and {to} should have {count} (Fig. {figure}). If either differs from its figure"
+  changes = effect.rounds()
+  counts = List.filled_by(changes.size, i => {
+    (change, unit) = (changes[i], if i == 0 { " labels" } else { "" })
+    "{change.round.title()} should have {change.before.size}{unit} (Fig. {effect.figures_of(change).frame_before})"
+  })
+
+  "{counts.join(" and ")}. If {if changes.size == 1 { "it" } else { "either" }} differs from its figure"
 }
 
 fn counts_after(effect: Effect) -> Text {
-  (to, count, figure) =
-    (effect.to.title(), effect.after.receiver.size, effect.receivers_figure() + 1)
-  from = effect.from else return "{to} now has {count} labels (Fig. {figure})"
-  "{from.title()} now has {effect.after.giver.size} labels (Fig. 5) and {to} has {count} (Fig. {figure})"
+  changes = effect.rounds()
+  counts = List.filled_by(changes.size, i => {
+    (change, count) = (changes[i], changes[i].after.size)
+    has = if i == 0 { "now has {count} labels" } else { "has {count}" }
+    "{change.round.title()} {has} (Fig. {effect.figures_of(change).frame_after})"
+  })
+
+  counts.join(" and ")
 }
 
 view EarlierMoves(ids: [Text]) {
@@ -84,8 +100,8 @@ view EarlierMoves(ids: [Text]) {
 }
 
 view Operation(instruction: Instruction, effect: Effect) {
-  receiver = effect.to.title()
-  is_new = effect.from is none and instruction.operation is :carry_over
+  receiver = effect.receiver.round.title()
+  is_new = effect.giver is none and instruction.operation is :carry_over
   count = instruction.labels.size.with_noun("label", "labels")
   sources = slots_name(instruction.labels.map(it => it.from).sorted())
   targets = slots_name(instruction.labels.map(it => it.to).sorted())
@@ -98,7 +114,7 @@ view Operation(instruction: Instruction, effect: Effect) {
           "Move {count} from {sources} to {targets}. Work down each column of this list, so that each goes into an empty slot."
         </p>
       }
-      :carry_over if effect.from is some(giver) => {
+      :carry_over if effect.giver?.round is some(giver) => {
         <h2>"Carry the stretch over"</h2>
         <p>"Move {count} from {giver.title()}'s {sources} to {receiver}'s {targets}."</p>
       }
@@ -107,7 +123,7 @@ view Operation(instruction: Instruction, effect: Effect) {
         <p>"Write {count} for {receiver}'s {targets}."</p>
       }
       :close_gap => {
-        giver = effect.from else panic("new houses leave no gap")
+        giver = effect.giver?.round else panic("new houses leave no gap")
         <h2>"Close the gap in {giver.title()}'s frame"</h2>
         <p>"Move {count} from {sources} to {targets}. Work down each column of this list."</p>
       }

@@ -1,5 +1,4 @@
-// A move's seven figures: the map, both walking times, and both frames before and after. New
-// houses have four, since they touch one round.
+// A move's figures: the map, and each round's walking time and frame, before and after.
 import ../../share/town { Address }
 import ../../share/walk
 import ./effect { Effect }
@@ -21,8 +20,8 @@ pub view MoveFigures(effect: Effect, new_houses: [Address], on.pick: Address) {
 }
 
 view MapFigure(effect: Effect, new_houses: [Address], on.pick: Address) {
-  Effect { from, to, stretch, placement, before, after, .. } = effect
-  both_rounds = before.giver + before.receiver
+  Effect { receiver, stretch, placement, .. } = effect
+  to = receiver.round
   place = if effect.is_chosen {
     "Walked"
   } else {
@@ -34,20 +33,24 @@ view MapFigure(effect: Effect, new_houses: [Address], on.pick: Address) {
     "{place} {words.placement(placement)}",
   ]
 
-  subject = if from is none { "The new houses" } else { "The stretch" }
-  label = if from is none { "Map of {to.title()}" } else { "Map of both rounds" }
+  subject = if effect.giver is none { "The new houses" } else { "The stretch" }
+  label = if effect.giver is none { "Map of {to.title()}" } else { "Map of both rounds" }
 
   <Figure number={1} caption="{subject}, with {to.title()}'s new walk shaded" legend={legend}>
     <p class="row">
-      if from is some(giver) { <RoundTag round={giver}/>"hands over to" } else { "New houses on" }
+      if effect.giver is some(giver) {
+        <RoundTag round={giver.round}/>"hands over to"
+      } else {
+        "New houses on"
+      }
       <RoundTag round={to}/>
     </p>
-    <TownMap label={label} route={after.receiver} class="round-{to.number}">
-      <OtherDoors new_houses={new_houses} besides={both_rounds}/>
-      if from is some(giver) {
-        <Doors class="round-{giver.number}" addresses={after.giver} on.pick={on.pick(value)}/>
+    <TownMap label={label} route={receiver.after} class="round-{to.number}">
+      <OtherDoors new_houses={new_houses} besides={effect.rounds().flat_map(it => it.after)}/>
+      if effect.giver is some(giver) {
+        <Doors class="round-{giver.round.number}" addresses={giver.after} on.pick={on.pick(value)}/>
       }
-      <Doors class="round-{to.number}" addresses={before.receiver}/>
+      <Doors class="round-{to.number}" addresses={receiver.before}/>
       <MovingStretch number={1} stretch={stretch}/>
       <Callout number={2} leader={map_geometry.leader_from(placement.after)}/>
     </TownMap>
@@ -55,20 +58,19 @@ view MapFigure(effect: Effect, new_houses: [Address], on.pick: Address) {
 }
 
 view TimeFigures(effect: Effect) {
-  Effect { from, to, before, after, .. } = effect
-  times = [before.giver, after.giver, before.receiver, after.receiver].map(it => walk.timing(it))
-  hours = max(4, times.map(it => it.total().ceil_div(60)).max() else 0)
+  changes = effect.rounds()
+  times = changes.map(it => (walk.timing(it.before), walk.timing(it.after)))
+  longest = times.map(((before, after)) => max(before.total(), after.total())).max() else 0
 
   <div class="pair">
-    if from is some(giver) {
-      <TimeFigure number={2} round={giver} before={times[0]} after={times[1]} hours={hours}/>
+    for i, change in changes key i {
+      <TimeFigure
+        number={effect.figures_of(change).time}
+        round={change.round}
+        before={times[i].0}
+        after={times[i].1}
+        hours={max(4, longest.ceil_div(60))}
+      />
     }
-    <TimeFigure
-      number={if from is none { 2 } else { 3 }}
-      round={to}
-      before={times[2]}
-      after={times[3]}
-      hours={hours}
-    />
   </div>
 }

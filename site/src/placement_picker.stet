@@ -7,9 +7,9 @@ import ./effect { Effect, added_minutes }
 import ./words
 
 pub view PlacementPicker(effect: Effect, on.choose: Placement) {
-  live quickest = handover.quickest_placement(effect.before.receiver, effect.doors)
-  live least = handover.meters_with(effect.before.receiver, effect.doors, @quickest)
-  own = effect.before.receiver
+  live quickest = handover.quickest_placement(effect.receiver.before, effect.doors)
+  live least = handover.meters_with(effect.receiver.before, effect.doors, @quickest)
+  own = effect.receiver.before
   cut = @quickest.position_in(own) else never
 
   <fieldset class="order">
@@ -36,7 +36,7 @@ pub view PlacementPicker(effect: Effect, on.choose: Placement) {
 }
 
 fn minutes_for(effect: Effect, placement: Placement) -> Int {
-  own = effect.before.receiver
+  own = effect.receiver.before
   added_minutes(own, handover.with_doors(own, effect.doors, placement))
 }
 
@@ -46,11 +46,11 @@ view Gap(effect: Effect, after: Address?, least: Int, on.choose: Placement) {
   live placement = if @is_chosen {
     effect.placement
   } else {
-    handover.quickest_after(effect.before.receiver, effect.doors, after)
+    handover.quickest_after(effect.receiver.before, effect.doors, after)
   }
 
   live minutes = minutes_for(effect, @placement)
-  live is_quickest = handover.meters_with(effect.before.receiver, effect.doors, @placement) == least
+  live is_quickest = handover.meters_with(effect.receiver.before, effect.doors, @placement) == least
 
   <label class="gap">
     <input
@@ -71,8 +71,8 @@ view Gap(effect: Effect, after: Address?, least: Int, on.choose: Placement) {
 // For a place that's partway along a street.
 view DoorChoice(effect: Effect, on.choose: Placement) {
   fn choose(title: Str) {
-    door = effect.before.receiver.first_where(address => address.title() == title) else return
-    on.choose(handover.quickest_after(effect.before.receiver, effect.doors, door))
+    door = effect.receiver.before.first_where(address => address.title() == title) else return
+    on.choose(handover.quickest_after(effect.receiver.before, effect.doors, door))
   }
 
   chosen = if effect.is_chosen { effect.placement.after?.title() else "" } else { "" }
@@ -81,7 +81,7 @@ view DoorChoice(effect: Effect, on.choose: Placement) {
     "Or after any door"
     <select value={chosen} on.change={choose(value)}>
       <option value="" disabled>"Choose a door"</option>
-      for address in effect.before.receiver key address.title() {
+      for address in effect.receiver.before key address.title() {
         <option value={address.title()}>{address.title()}</option>
       }
     </select>

@@ -65,8 +65,8 @@ view RequestForm(choices: Choices) {
   // It goes to the round that the button and the figures show, so the field "to" isn't read.
   fn send(proposal: Proposal) {
     to = @shown_round else return
-    id = if choices.from is some(from) {
-      await Server.proposals.propose(from, to, proposal)
+    id = if choices.giver is some(giver) {
+      await Server.proposals.propose(giver.round, to, proposal)
     } else {
       await Server.proposals.propose_houses(to, proposal)
     }
@@ -75,7 +75,7 @@ view RequestForm(choices: Choices) {
   }
 
   <div class="workbench">
-    <form class="panel" edits={edit @draft} key={choices.from} on.submit={await send(form)}>
+    <form class="panel" edits={edit @draft} key={choices.giver?.round} on.submit={await send(form)}>
       <h2>"1. The addresses"</h2>
       <StretchPicker choices={choices} chosen={@stretch} on.choose={choose_stretch(value)}/>
       if @stretch is some(stretch) {
@@ -99,7 +99,7 @@ view RequestForm(choices: Choices) {
           receiver={receiver}
         />
         <button class="primary" disabled={@is_lost}>
-          if @is_lost { "Send" } else { "Send to {receiver.side.carrier else "them"}" }
+          if @is_lost { "Send" } else { "Send to {receiver.carrier else "them"}" }
         </button>
       }
     </form>
@@ -147,7 +147,7 @@ view ChangeRequest(id: Text) at "/requests/{id}/change" in Shell {
       <StretchPicker choices={@choices} chosen={@stretch} on.choose={@draft.picked.set(value)}/>
       <h2>"2. Who takes them"</h2>
       <p>
-        <SideName side={@receiver.side}/>
+        <SideName round={@receiver.before.round} carrier={@receiver.carrier}/>
         <br/>
         <small class="muted">"To ask someone else, withdraw this and make a new request."</small>
       </p>
@@ -204,18 +204,18 @@ view Preview(choices: Choices, effect: Effect?, on.choose: Stretch) {
 
   if effect is some(shown) {
     <MoveFigures effect={shown} new_houses={choices.new_houses} on.pick={pick(value)}/>
-  } else if choices.from is some(from) {
+  } else if choices.giver is some(giver) {
     <Figure number={1} caption="Your round. Choose a street, or press one of its houses here.">
-      <TownMap label="Map of your round" route={choices.walk} class="round-{from.number}">
-        <OtherDoors new_houses={choices.new_houses} besides={choices.walk}/>
-        <Doors addresses={choices.walk} style.cursor="pointer" on.pick={pick(value)}/>
+      <TownMap label="Map of your round" route={giver.walk} class="round-{giver.round.number}">
+        <OtherDoors new_houses={choices.new_houses} besides={giver.walk}/>
+        <Doors addresses={giver.walk} style.cursor="pointer" on.pick={pick(value)}/>
       </TownMap>
     </Figure>
   } else {
     <Figure number={1} caption="Every round. Choose a street to see its new houses here.">
       <TownMap label="Map of every round">
-        for other in choices.receivers key other.side.round {
-          <Doors class="round-{other.side.round.number}" addresses={other.walk}/>
+        for other in choices.receivers key other.before.round {
+          <Doors class="round-{other.before.round.number}" addresses={other.before.walk}/>
         }
       </TownMap>
     </Figure>

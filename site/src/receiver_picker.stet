@@ -1,42 +1,28 @@
 // Choosing who takes a stretch, by what it would cost each of them.
 import ../../share/frame
-import ../../share/handover { Shelves, Walks }
+import ../../share/handover { MoveRounds }
 import ../../share/round { Round }
 import ../../share/town { Stretch }
 import ../../src/proposals { Choices, Receiver }
-import ../../src/requests { Side }
-import ./effect { Effect, added_minutes }
+import ./effect { Effect, RoundChange, added_minutes }
 import ./title_block { SideName }
 import ./words
 
 pub fn preview(choices: Choices, stretch: Stretch, receiver: Receiver) -> Effect {
-  before = Walks {
-    giver: if choices.from is none { stretch.addresses() } else { choices.walk },
-    receiver: receiver.walk,
-  }
-
-  shelves = Shelves {
-    giver: choices.from.map(from => choices.receivers[Int(from)].shelves) else 0,
-    receiver: receiver.shelves,
-  }
-
-  Effect(choices.from, receiver.side.round, stretch, before, shelves, none)
+  Effect(MoveRounds { giver: choices.giver, receiver: receiver.before }, stretch, none)
 }
 
 // `spare_slots` is negative if the frame would be too full.
 data Cost { minutes: Int, spare_slots: Int }
 
 fn cost(choices: Choices, stretch: Stretch, receiver: Receiver) -> Cost {
-  after = preview(choices, stretch, receiver).after.receiver
-  Cost {
-    minutes: added_minutes(receiver.walk, after),
-    spare_slots: frame.capacity(receiver.shelves) - after.size,
-  }
+  RoundChange { shelves, before, after, .. } = preview(choices, stretch, receiver).receiver
+  Cost { minutes: added_minutes(before, after), spare_slots: frame.capacity(shelves) - after.size }
 }
 
 // The suggestion is the round with room that the stretch would slow down least.
 pub fn suggestion(choices: Choices, stretch: Stretch) -> Round? {
-  open_rounds = choices.receivers.filter(it => it.can_receive).map(it => it.side.round)
+  open_rounds = choices.receivers.filter(it => it.can_receive).map(it => it.before.round)
   open_rounds.min_by(round => {
     Cost { minutes, spare_slots } = cost(choices, stretch, choices.receivers[Int(round)])
     (spare_slots < 0, minutes)
@@ -47,11 +33,11 @@ pub fn suggestion(choices: Choices, stretch: Stretch) -> Round? {
 pub view ReceiverPicker(choices: Choices, stretch: Stretch, shown: Receiver?, on.choose: Round) {
   <fieldset>
     <legend class="sr-only">"Who takes them"</legend>
-    for receiver in choices.receivers key receiver.side.round {
-      round = receiver.side.round
-      if round == choices.from { continue }
+    for receiver in choices.receivers key receiver.before.round {
+      round = receiver.before.round
+      if round == choices.giver?.round { continue }
       Cost { minutes, spare_slots } = cost(choices, stretch, receiver)
-      is_ticked = shown?.side.round == round and receiver.can_receive
+      is_ticked = shown?.before.round == round and receiver.can_receive
 
       // It's hidden, and not left out, since a choice from before a reload goes back in whenever
       // its field appears, and would then replace the round that's shown.
@@ -68,7 +54,7 @@ pub view ReceiverPicker(choices: Choices, stretch: Stretch, shown: Receiver?, on
           on.keydown.space={if is_ticked { on.choose(round) }}
         />
         <span class="who">
-          <SideName side={receiver.side}/>
+          <SideName round={round} carrier={receiver.carrier}/>
           <small class.danger={spare_slots < 0}>
             "{spare_slots.abs().with_noun("slot", "slots")} {if spare_slots < 0 { "short" } else { "to spare" }}"
           </small>
@@ -77,7 +63,7 @@ pub view ReceiverPicker(choices: Choices, stretch: Stretch, shown: Receiver?, on
       </label>
     }
     has_others = choices.receivers.any(it => it.can_receive)
-    nobody_else = if choices.from is none {
+    nobody_else = if choices.giver is none {
       "No round has a carrier yet."
     } else {
       "No other round has a carrier yet. Ask your supervisor."
@@ -85,7 +71,7 @@ pub view ReceiverPicker(choices: Choices, stretch: Stretch, shown: Receiver?, on
 
     if shown is some(lost) and not lost.can_receive {
       <p class="alert warning" role="alert">
-        "{why_lost(lost.side)} "
+        "{why_lost(lost)} "
         if has_others { "Choose another round." } else { {nobody_else} }
       </p>
     } else if not has_others {
@@ -94,10 +80,11 @@ pub view ReceiverPicker(choices: Choices, stretch: Stretch, shown: Receiver?, on
   </fieldset>
 }
 
-fn why_lost(side: Side) -> Text {
-  if side.carrier is none {
-    "{side.round.title()} no longer has a carrier."
+fn why_lost(lost: Receiver) -> Text {
+  round = lost.before.round.title()
+  if lost.carrier is none {
+    "{round} no longer has a carrier."
   } else {
-    "You now walk {side.round.title()} yourself."
+    "You now walk {round} yourself."
   }
 }

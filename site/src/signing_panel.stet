@@ -1,16 +1,16 @@
 // What the person whose turn it is sees: the question that's theirs to answer, and their buttons.
 import calls { Seen }
+import time { Date }
 import widgets/dialog
 import widgets/toasts
 import ../../share/frame
 import ../../share/handover { Placement }
-import ../../share/round { Round }
 import ../../share/signing { Step }
 import ../../share/town { Address }
 import ../../share/walk
 import ../../src/decisions { Reason }
 import ../../src/requests { Sheet, Summary, Version, Warning }
-import ./effect { Effect }
+import ./effect { Effect, RoundChange }
 import ./layout { RoundTag }
 import ./placement_picker { PlacementPicker }
 import ./words
@@ -38,7 +38,9 @@ pub view SigningPanel(sheet: Sheet, step: Step, effect: Effect, on.try_place: Pl
       :confirm => <SlotCount effect={effect}/>
       :approve => <Outcome effect={effect}/>
     }
-    if sheet.warning is some(warning) { <DateWarning summary={sheet.summary} warning={warning}/> }
+    if sheet.warning is some(warning) {
+      <DateWarning effect={effect} starts_on={sheet.summary.proposal.starts_on} warning={warning}/>
+    }
     <div class="row">
       <button
         class="primary"
@@ -70,13 +72,14 @@ fn sign(step: Step, seen: Seen<Version>, placement: Placement) {
 }
 
 view SlotCount(effect: Effect) {
-  capacity = frame.capacity(effect.shelves.receiver)
-  spare = capacity - effect.after.receiver.size
-  figure = effect.receivers_figure() + 1
+  RoundChange { round, shelves, before, after } = effect.receiver
+  capacity = frame.capacity(shelves)
+  spare = capacity - after.size
+  figure = effect.figures_of(effect.receiver).frame_after
 
   <dl class="sum">
-    <div><dt>"Slots in {effect.to.title()}'s frame"</dt><dd>"{capacity}"</dd></div>
-    <div><dt>"In use before this move"</dt><dd>"{effect.before.receiver.size}"</dd></div>
+    <div><dt>"Slots in {round.title()}'s frame"</dt><dd>"{capacity}"</dd></div>
+    <div><dt>"In use before this move"</dt><dd>"{before.size}"</dd></div>
     <div><dt>"Needed for the stretch"</dt><dd>"{effect.stretch.size()}"</dd></div>
     <div class="result" class.danger={spare < 0}>
       <dt>
@@ -91,17 +94,16 @@ view SlotCount(effect: Effect) {
 
 view Outcome(effect: Effect) {
   <dl class="sum">
-    if effect.from is some(from) {
-      <TimeChange round={from} before={effect.before.giver} after={effect.after.giver}/>
-    }
-    <TimeChange round={effect.to} before={effect.before.receiver} after={effect.after.receiver}/>
+    for change in effect.rounds() key change.round { <TimeChange change={change}/> }
   </dl>
   <p class="muted">
     "Yours is the last signature. It issues the label instructions, and can't be taken back."
   </p>
 }
 
-view TimeChange(round: Round, before: [Address], after: [Address]) {
+view TimeChange(change: RoundChange) {
+  RoundChange { round, before, after, .. } = change
+
   <div>
     <dt><RoundTag round={round}/></dt>
     <dd>
@@ -110,18 +112,12 @@ view TimeChange(round: Round, before: [Address], after: [Address]) {
   </div>
 }
 
-view DateWarning(summary: Summary, warning: Warning) {
-  to = summary.receiver.round.number
-  rounds = if summary.giver?.round.number is some(from) {
-    "Rounds {min(from, to)} and {max(from, to)}"
-  } else {
-    "Round {to}"
-  }
+view DateWarning(effect: Effect, starts_on: Date, warning: Warning) {
+  numbers = effect.rounds().map(it => it.round.number).sorted().map(it => "{it}")
+  rounds = "{if numbers.size == 1 { "Round" } else { "Rounds" }} {numbers.join(" and ")}"
 
   <div class="alert warning blocks" role="status">
-    <p>
-      "Once you approve, {rounds} can have no move that starts before {words.day(summary.proposal.starts_on)}."
-    </p>
+    <p>"Once you approve, {rounds} can have no move that starts before {words.day(starts_on)}."</p>
     if not warning.blocked.is_empty() {
       <p>
         "{if warning.blocked.size == 1 { "This request" } else { "These requests" }} would need a new date:"

@@ -4,33 +4,47 @@ import ../../share/walk
 import ../../src/proposals { Choices }
 import ./words
 
-fn is_free(choices: Choices, address: Address) -> Bool {
-  is_on_offer = if choices.from is none {
-    address.is_new() and not choices.new_houses.has(address)
-  } else {
-    choices.walk.has(address)
+// What the form offers on one street. It draws a door for each of `numbers`.
+data Offer {
+  key street: Street,
+  is_listed: Bool,
+  numbers: Stretch,
+  free: List<Address>,  // those that can be asked for
+  why_full: Text,       // for when none can
+}
+
+// That's the giver's own doors, or else the street's room for new houses.
+fn offer_on(choices: Choices, street: Street) -> Offer {
+  giver = choices.giver else {
+    numbers = street.new_numbers()
+    free =
+      numbers.addresses().filter(it => not choices.new_houses.has(it) and not is_held(choices, it))
+    return Offer { street, is_listed: true, numbers, free, why_full: "no numbers left" }
   }
 
-  is_on_offer and not is_held(choices, address)
+  own = giver.walk.filter(it => it.street == street)
+  Offer {
+    street,
+    is_listed: not own.is_empty(),
+    numbers: Stretch {
+      street,
+      first: 1,
+      last: max(street.doors, own.map(it => it.number).max() else 1),
+    },
+    free: own.filter(it => not is_held(choices, it)),
+    why_full: "in another request",
+  }
 }
 
 fn is_held(choices: Choices, address: Address) -> Bool {
   choices.holds.any(hold => hold.stretch.has(address))
 }
 
-// The numbers to choose among: a street's new ones, or else all of them up to the round's highest.
-fn numbers_on(choices: Choices, street: Street) -> Stretch {
-  if choices.from is none { return street.new_numbers() }
-  highest = choices.walk.filter(it => it.street == street).map(it => it.number).max() else 1
-  Stretch { street, first: 1, last: max(street.doors, highest) }
-}
-
 // The longest stretch around a door that could be asked for, if the door itself could.
 pub fn free_stretch_around(choices: Choices, address: Address) -> Stretch? {
-  if not is_free(choices, address) { return none }
-  street = address.street
-  numbers = numbers_on(choices, street)
-  taken = numbers.addresses().filter(it => not is_free(choices, it)).map(it => it.number)
+  Offer { street, numbers, free, .. } = offer_on(choices, address.street)
+  if not free.has(address) { return none }
+  taken = numbers.addresses().filter(it => not free.has(it)).map(it => it.number)
   Stretch {
     street,
     first: (taken.last_where(number => number < address.number) else (numbers.first - 1)) + 1,
@@ -39,16 +53,10 @@ pub fn free_stretch_around(choices: Choices, address: Address) -> Stretch? {
 }
 
 pub view StretchPicker(choices: Choices, chosen: Stretch?, on.choose: Stretch) {
-  live doors = if choices.from is none {
-    Street.all.flat_map(street => street.new_numbers().addresses())
-  } else {
-    copy choices.walk
-  }
-
-  live free = @doors.filter(address => is_free(choices, address))
+  live offers = Street.all.map(street => offer_on(choices, street))
 
   fn choose_street(name: Str) {
-    door = @free.first_where(address => address.street.name == name) else return
+    door = @offers.first_where(offer => offer.street.name == name)?.free.first() else return
     on.choose(free_stretch_around(choices, door) else return)
   }
 
@@ -56,11 +64,10 @@ pub view StretchPicker(choices: Choices, chosen: Stretch?, on.choose: Stretch) {
     "Street"
     <select value={Text(chosen?.street.name else "")} on.change={choose_street(value)}>
       <option value="" disabled>"Choose a street"</option>
-      for street in Street.all if @doors.any(address => address.street == street) {
-        why = if choices.from is none { "no numbers left" } else { "in another request" }
-        is_taken = not @free.any(address => address.street == street)
-        <option value={street.name} disabled={is_taken}>
-          "{street.title}{if is_taken { " ({why})" } else { "" }}"
+      for offer in @offers if offer.is_listed {
+        is_full = offer.free.is_empty()
+        <option value={offer.street.name} disabled={is_full}>
+          "{offer.street.title}{if is_full { " ({offer.why_full})" } else { "" }}"
         </option>
       }
     </select>
@@ -95,7 +102,7 @@ view DoorPicker(choices: Choices, stretch: Stretch, on.choose: Stretch) {
     }
   }
 
-  numbers = numbers_on(choices, stretch.street)
+  Offer { numbers, free, .. } = offer_on(choices, stretch.street)
 
   <div class="street" role="group" aria-label="Doors">
     for door in numbers.addresses() key door.number {
@@ -104,7 +111,7 @@ view DoorPicker(choices: Choices, stretch: Stretch, on.choose: Stretch) {
         class="plain"
         aria-label={door.title()}
         aria-pressed={stretch.has(door)}
-        disabled={not is_free(choices, door)}
+        disabled={not free.has(door)}
         on.click={press(door)}
       >
         "{door.number}"
@@ -124,10 +131,10 @@ view DoorPicker(choices: Choices, stretch: Stretch, on.choose: Stretch) {
     </small>
   }
 
-  if choices.from is none {
-    <RoomOnStreet choices={choices} numbers={numbers}/>
+  if choices.giver is some(giver) {
+    <TimeWithout own={giver.walk} stretch={stretch}/>
   } else {
-    <TimeWithout choices={choices} stretch={stretch}/>
+    <RoomOnStreet choices={choices} numbers={numbers}/>
   }
 }
 
@@ -140,8 +147,8 @@ view RoomOnStreet(choices: Choices, numbers: Stretch) {
   <b>"New houses on {numbers.street.title} can have numbers {numbers.first} to {numbers.last}."</b>
 }
 
-view TimeWithout(choices: Choices, stretch: Stretch) {
-  minutes = walk.timing(choices.walk.filter(address => not stretch.has(address))).total()
+view TimeWithout(own: [Address], stretch: Stretch) {
+  minutes = walk.timing(own.filter(address => not stretch.has(address))).total()
   these = if stretch.size() == 1 {
     Text("this address")
   } else {

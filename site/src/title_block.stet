@@ -1,8 +1,9 @@
 // A request's particulars and signatures, set out like the title block of a drawing.
 import locale
+import ../../share/round { Round }
 import ../../share/signing { Step }
 import ../../share/stage { Stage }
-import ../../src/requests { Sheet, Side }
+import ../../src/requests { Sheet }
 import ./layout { RoundTag }
 import ./words
 
@@ -14,10 +15,17 @@ pub view TitleBlock(sheet: Sheet) {
       <div>
         <dt class="eyebrow">"From"</dt>
         <dd>
-          if summary.giver is some(giver) { <SideName side={giver}/> } else { "New houses" }
+          if summary.giver is some(giver) {
+            <SideName round={giver.round} carrier={giver.carrier}/>
+          } else {
+            "New houses"
+          }
         </dd>
       </div>
-      <div><dt class="eyebrow">"To"</dt><dd><SideName side={summary.receiver}/></dd></div>
+      <div>
+        <dt class="eyebrow">"To"</dt>
+        <dd><SideName round={summary.receiver.round} carrier={summary.receiver.carrier}/></dd>
+      </div>
       <div><dt class="eyebrow">"Starts"</dt><dd>{words.day(summary.proposal.starts_on)}</dd></div>
       <div><dt class="eyebrow">"Status"</dt><dd><StageBadge stage={summary.stage}/></dd></div>
     </dl>
@@ -59,8 +67,8 @@ view SignatureBox(sheet: Sheet, step: Step) {
   </li>
 }
 
-pub view SideName(side: Side) {
-  <span><RoundTag round={side.round}/>" {side.carrier else "No carrier"}"</span>
+pub view SideName(round: Round, carrier: Text?) {
+  <span><RoundTag round={round}/>" {carrier else "No carrier"}"</span>
 }
 
 pub view StageBadge(stage: Stage) { <span class="badge {stage.tone}">{stage.title}</span> }
