@@ -71,6 +71,36 @@ pub proof fn every_move_is_a_handover(
   permutation_distinct(after.giver + after.receiver, before.giver + before.receiver, it => it)
 }
 
+// ## New houses
+// To reuse all of the above, the proof has the new labels start in a pile, in rising order, which
+// takes the place of a giver's frame.
+
+spec fn with_pile(houses: Stretch, receiver: Walk) -> Walks {
+  Walks { giver: houses.addresses(), receiver }
+}
+
+spec fn pile_used(receiver: Walk) -> Walks { Walks { giver: [], receiver } }
+
+spec fn steps_from_pile(houses: Stretch, written: [NewLabel]) -> [Step] {
+  written.map(label => Step {
+    address: label.address,
+    from: Slot { is_receivers: false, index: label.address.number - houses.first },
+    to: Slot { is_receivers: true, index: label.slot },
+  })
+}
+
+// So the claim of `instructions_for_houses` covers any houses that aren't on the walk already.
+pub proof fn every_addition_is_a_handover(
+  houses: Stretch,
+  before: Walk,
+  placement: Placement,
+  after: Walk,
+) {
+  require (houses.addresses() + before).all_distinct(it => it)
+  require handover.with_doors(before, houses.addresses(), placement) == after
+  claim is_handover(with_pile(houses, before), pile_used(after))
+}
+
 // ## Lemmas
 
 proof fn filter_moves_down(giver: [Address], stretch: Stretch) {

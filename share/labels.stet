@@ -4,10 +4,10 @@ part following_labels
 
 import ./handover { Placement, Walks }
 import ./town { Address, Stretch }
+import ./walk { Walk }
 
 // In the order that they're done: the receiver's labels shift along to open a gap, the stretch's
-// labels are carried over, and the giver's shift back to close the gap that's left. New houses'
-// labels are carried over from a pile that's written for them, so there's no gap to close.
+// labels are carried over, and the giver's shift back to close the gap that's left.
 pub type Operation = open_gap | carry_over | close_gap
 
 // `from` and `to` are slots.
@@ -43,6 +43,33 @@ pub fn instructions(before: Walks, after: Walks) -> List<Instruction> {
     it => steps_of(it.operation, it.labels),
   )
   all.filter(instruction => not instruction.labels.is_empty())
+}
+
+pub data NewLabel { address: Address, slot: Int }
+
+// First the frame's own labels shift along to open a gap, and then the new ones are written.
+pub data HouseInstructions { opening: List<LabelMove>, written: List<NewLabel> }
+
+// `before` and `after` are the walks of the round that gains the houses.
+pub fn instructions_for_houses(houses: Stretch, before: Walk, after: Walk) -> HouseInstructions {
+  // Following them one label at a time leaves the frame right, with no new label left over.
+  claim if is_handover(with_pile(houses, before), pile_used(after)) {
+    do_steps_work(
+      with_pile(houses, before),
+      pile_used(after),
+      steps_of(:open_gap, result.opening) + steps_from_pile(houses, result.written),
+    )
+  }
+
+  opening = shifted(before, after).reversed()
+  placed = common_labels(houses.addresses(), after)
+  written = placed.map(it => NewLabel { address: it.address, slot: it.to })
+  prove steps_from_pile(houses, written) == steps_of(:carry_over, placed)
+  proof if is_handover(with_pile(houses, before), pile_used(after)) {
+    issued_steps_work(with_pile(houses, before), pile_used(after), opening, placed, [])
+  }
+
+  HouseInstructions { opening, written }
 }
 
 fn shifted(before: [Address], after: [Address]) -> List<LabelMove> {

@@ -72,3 +72,22 @@ test "nothing shifts if the stretch goes from one frame's end to the other's" {
   label = LabelMove { address: door(:mill, 12), from: 91, to: 58 }
   expect instructions(before, after) == [Instruction { operation: :carry_over, labels: [label] }]
 }
+
+test "new houses' labels are written into the gap that's opened for them" {
+  (before, houses) = (walk.opening_walk(:riverside), doors(:water, 3, each(3, 12)))
+  placement = Placement { after: before.get(each(-1, 20, 57)), is_reversed: each(true, false) }
+  after = handover.with_doors(before, houses.addresses(), placement)
+  HouseInstructions { opening, written } = instructions_for_houses(houses, before, after)
+  var slots = frame_with(before)
+  for label in opening {
+    expect slots[label.from] == label.address and slots[label.to] is none
+    slots.swap(label.from, label.to)
+  }
+
+  for label in written {
+    expect slots[label.slot] is none
+    slots[label.slot] = label.address
+  }
+
+  expect slots == frame_with(after)
+}

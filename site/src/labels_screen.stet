@@ -3,10 +3,12 @@ import icons { Icon }
 import locale
 import ../../share/frame { slot_name, slots_name }
 import ../../share/handover { Walks }
-import ../../share/labels { Instruction, LabelMove }
+import ../../share/labels { HouseInstructions, LabelMove }
+import ../../share/round { Round }
+import ../../share/town { Address, Stretch }
 import ../../src/decisions
 import ../../src/requests { Sheet }
-import ./effect { Effect, effect_of }
+import ./effect { Effect, RoundChange, effect_of }
 import ./frame_figure { FrameFigures }
 import ./layout { Heading, Shell }
 import ./title_block { TitleBlock }
@@ -46,8 +48,10 @@ view Procedure(sheet: Sheet, effect: Effect) {
       </p>
       if not sheet.earlier_moves.is_empty() { <EarlierMoves ids={sheet.earlier_moves}/> }
     </li>
-    for instruction in instructions_of(effect) {
-      <Operation instruction={instruction} effect={effect}/>
+    if effect.giver is some(giver) {
+      <HandoverSteps giver={giver} receiver={effect.receiver}/>
+    } else {
+      <NewHouseSteps houses={effect.stretch} receiver={effect.receiver}/>
     }
     <li>
       <h2>"Check your work"</h2>
@@ -55,14 +59,6 @@ view Procedure(sheet: Sheet, effect: Effect) {
       <Completion sheet={sheet}/>
     </li>
   </ol>
-}
-
-fn instructions_of(effect: Effect) -> List<Instruction> {
-  Effect { giver, receiver, doors, .. } = effect
-  labels.instructions(
-    Walks { giver: giver?.before else doors, receiver: receiver.before },
-    Walks { giver: giver?.after else [], receiver: receiver.after },
-  )
 }
 
 fn first_check(effect: Effect) -> Text {
@@ -99,53 +95,86 @@ view EarlierMoves(ids: [Text]) {
   </p>
 }
 
-view Operation(instruction: Instruction, effect: Effect) {
-  receiver = effect.receiver.round.title()
-  is_new = effect.giver is none and instruction.operation is :carry_over
-  count = instruction.labels.size.with_noun("label", "labels")
-  sources = slots_name(instruction.labels.map(it => it.from).sorted())
-  targets = slots_name(instruction.labels.map(it => it.to).sorted())
+view HandoverSteps(giver: RoundChange, receiver: RoundChange) {
+  (from, to) = (giver.round.title(), receiver.round.title())
+  instructions = labels.instructions(
+    Walks { giver: giver.before, receiver: receiver.before },
+    Walks { giver: giver.after, receiver: receiver.after },
+  )
 
-  <li>
+  for instruction in instructions {
+    (count, sources, targets) = outline(instruction.labels)
     match instruction.operation {
-      :open_gap => {
-        <h2>"Open a gap in {receiver}'s frame"</h2>
-        <p>
-          "Move {count} from {sources} to {targets}. Work down each column of this list, so that each goes into an empty slot."
-        </p>
-      }
-      :carry_over if effect.giver?.round is some(giver) => {
+      :open_gap => <OpenGap round={receiver.round} moves={instruction.labels}/>
+      :carry_over => <li>
         <h2>"Carry the stretch over"</h2>
-        <p>"Move {count} from {giver.title()}'s {sources} to {receiver}'s {targets}."</p>
-      }
-      :carry_over => {
-        <h2>"Write the new labels"</h2>
-        <p>"Write {count} for {receiver}'s {targets}."</p>
-      }
-      :close_gap => {
-        giver = effect.giver?.round else panic("new houses leave no gap")
-        <h2>"Close the gap in {giver.title()}'s frame"</h2>
+        <p>"Move {count} from {from}'s {sources} to {to}'s {targets}."</p>
+        <Checklist class="carry_over" moves={instruction.labels}/>
+      </li>
+      :close_gap => <li>
+        <h2>"Close the gap in {from}'s frame"</h2>
         <p>"Move {count} from {sources} to {targets}. Work down each column of this list."</p>
-      }
+        <Checklist class="close_gap" moves={instruction.labels}/>
+      </li>
     }
-    <ol class="checklist {instruction.operation.name}">
-      for label in instruction.labels key label.from { <CheckLine label={label} is_new={is_new}/> }
+  }
+}
+
+view NewHouseSteps(houses: Stretch, receiver: RoundChange) {
+  HouseInstructions { opening, written } =
+    labels.instructions_for_houses(houses, receiver.before, receiver.after)
+  count = written.size.with_noun("label", "labels")
+
+  if not opening.is_empty() { <OpenGap round={receiver.round} moves={opening}/> }
+  <li>
+    <h2>"Write the new labels"</h2>
+    <p>"Write {count} for {receiver.round.title()}'s {slots_name(written.map(it => it.slot))}."</p>
+    <ol class="checklist">
+      for label in written key label.address.number {
+        <CheckLine address={label.address} slots={slot_name(label.slot)}/>
+      }
     </ol>
   </li>
 }
 
+view OpenGap(round: Round, moves: [LabelMove]) {
+  (count, sources, targets) = outline(moves)
+
+  <li>
+    <h2>"Open a gap in {round.title()}'s frame"</h2>
+    <p>
+      "Move {count} from {sources} to {targets}. Work down each column of this list, so that each goes into an empty slot."
+    </p>
+    <Checklist class="open_gap" moves={moves}/>
+  </li>
+}
+
+// How many labels move, the slots that they leave, and the slots that they go to.
+fn outline(moves: [LabelMove]) -> (Text, Text, Text) {
+  (
+    moves.size.with_noun("label", "labels"),
+    slots_name(moves.map(it => it.from).sorted()),
+    slots_name(moves.map(it => it.to).sorted()),
+  )
+}
+
+view Checklist(moves: [LabelMove], ...ol) {
+  <ol class="checklist" ...>
+    for label in moves key label.from {
+      <CheckLine address={label.address} slots="{slot_name(label.from)} → {slot_name(label.to)}"/>
+    }
+  </ol>
+}
+
 // The tick only keeps the reader's place, and isn't saved.
-view CheckLine(label: LabelMove, is_new: Bool) {
+view CheckLine(address: Address, slots: Str) {
   var is_done = false
 
   <li>
     <label>
       <input type="checkbox" checked={edit @is_done}/>
-      <span>"{label.address.title()} "</span>
-      <b>
-        if not is_new { "{slot_name(label.from)} → " }
-        {slot_name(label.to)}
-      </b>
+      <span>"{address.title()} "</span>
+      <b>{slots}</b>
     </label>
   </li>
 }
