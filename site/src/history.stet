@@ -3,14 +3,15 @@ import locale
 import ../../src/requests { Deed, HistoryLine }
 import ./words
 
-pub view History(lines: [HistoryLine], is_for_new_houses: Bool) {
+// `verb` is what the request asks to do to its addresses.
+pub view History(lines: [HistoryLine], verb: Str) {
   <section class="panel stack">
     <h2>"History"</h2>
     <ol class="list history">
       for i, line in lines.reversed() key i {
         <li>
           <div>
-            <p><b>{line.name}</b>" {sentences(line, is_for_new_houses)}"</p>
+            <p><b>{line.name}</b>" {sentences(line, verb)}"</p>
             <small>{locale.date_time(line.at)}</small>
           </div>
         </li>
@@ -19,8 +20,8 @@ pub view History(lines: [HistoryLine], is_for_new_houses: Bool) {
   </section>
 }
 
-fn sentences(line: HistoryLine, is_for_new_houses: Bool) -> Text {
-  deed = describe(line.deed, is_for_new_houses)
+fn sentences(line: HistoryLine, verb: Str) -> Text {
+  deed = describe(line.deed, verb)
   told = match line.quote.note {
     none => deed
     some("") if line.deed is :changed_note => "removed the note."
@@ -36,8 +37,7 @@ fn sentences(line: HistoryLine, is_for_new_houses: Bool) -> Text {
   }
 }
 
-fn describe(deed: Deed, is_for_new_houses: Bool) -> Text {
-  verb = if is_for_new_houses { "add" } else { "move" }
+fn describe(deed: Deed, verb: Str) -> Text {
   match deed {
     :proposed(asked) => "asked to {verb} {asked.stretch.title()} from {words.day(asked.starts_on)}."
     :changed(asked) => "changed it to {asked.stretch.title()} from {words.day(asked.starts_on)}, which cleared any signatures."

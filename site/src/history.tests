@@ -2,7 +2,7 @@ import ../../src/requests { Quote }
 
 // No scene can save a request as an earlier release did, without the note's words.
 fn changed_note(quote: Quote) -> Text {
-  sentences(HistoryLine { name: "Priya", at: Moment.epoch(), deed: :changed_note, quote }, false)
+  sentences(HistoryLine { name: "Priya", at: Moment.epoch(), deed: :changed_note, quote }, "move")
 }
 
 expect changed_note(Quote {}) == "changed the note."

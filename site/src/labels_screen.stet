@@ -11,6 +11,7 @@ import ../../src/requests { Sheet }
 import ./effect { Effect, RoundChange, effect_of }
 import ./frame_figure { FrameFigures }
 import ./layout { Heading, Shell }
+import ./request_kind { wording_for }
 import ./title_block { TitleBlock }
 import ./words
 
@@ -40,9 +41,7 @@ view LabelsScreen(id: Text) at "/requests/{id}/labels" in Shell {
 view Procedure(sheet: Sheet, effect: Effect) {
   <ol class="panel procedure">
     <li>
-      <h2>
-        {if effect.giver is none { "Check the frame" } else { "Check both frames" }}
-      </h2>
+      <h2>{wording_for(effect.giver).first_step}</h2>
       <p>
         "Work after the last sort before {words.day(sheet.summary.proposal.starts_on)}. {first_check(effect)}, an earlier move's labels have to be done first."
       </p>

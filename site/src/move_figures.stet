@@ -6,6 +6,7 @@ import ./figure { Callout, Figure }
 import ./frame_figure { FrameFigures }
 import ./layout { RoundTag }
 import ./map_geometry
+import ./request_kind { wording_for }
 import ./time_figure { TimeFigure }
 import ./town_map { Doors, MovingStretch, OtherDoors, TownMap }
 import ./words
@@ -33,8 +34,8 @@ view MapFigure(effect: Effect, new_houses: [Address], on.pick: Address) {
     "{place} {words.placement(placement)}",
   ]
 
-  subject = if effect.giver is none { "The new houses" } else { "The stretch" }
-  label = if effect.giver is none { "Map of {to.title()}" } else { "Map of both rounds" }
+  subject = wording_for(effect.giver).subject
+  label = "Map of {if effect.giver is none { to.title() } else { "both rounds" }}"
 
   <Figure number={1} caption="{subject}, with {to.title()}'s new walk shaded" legend={legend}>
     <p class="row">

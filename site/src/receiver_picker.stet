@@ -5,6 +5,7 @@ import ../../share/round { Round }
 import ../../share/town { Stretch }
 import ../../src/proposals { Choices, Receiver }
 import ./effect { Effect, RoundChange, added_minutes }
+import ./request_kind { wording_for }
 import ./title_block { SideName }
 import ./words
 
@@ -63,11 +64,7 @@ pub view ReceiverPicker(choices: Choices, stretch: Stretch, shown: Receiver?, on
       </label>
     }
     has_others = choices.receivers.any(it => it.can_receive)
-    nobody_else = if choices.giver is none {
-      "No round has a carrier yet."
-    } else {
-      "No other round has a carrier yet. Ask your supervisor."
-    }
+    nobody_else = wording_for(choices.giver).no_receiver
 
     if shown is some(lost) and not lost.can_receive {
       <p class="alert warning" role="alert">

@@ -9,6 +9,7 @@ import ./effect { effect_of }
 import ./history { History }
 import ./layout { Heading, Shell }
 import ./move_figures { MoveFigures }
+import ./request_kind { wording_for }
 import ./signing_panel { SigningPanel }
 import ./title_block { TitleBlock }
 import ./words
@@ -16,7 +17,7 @@ import ./words
 view RequestScreen(id: Text) at "/requests/{id}" in Shell {
   live sheet = await Server.requests.sheet(id)
   var trial: Placement? = none
-  live is_for_new_houses = @sheet.summary.giver is none
+  live wording = wording_for(@sheet.summary.giver)
   live shown = effect_of(@sheet, @trial)
 
   <Heading eyebrow="Request {id}" title={@sheet.summary.proposal.stretch.title()}>
@@ -44,14 +45,12 @@ view RequestScreen(id: Text) at "/requests/{id}" in Shell {
           <a class="button primary" href="/requests/{id}/labels">"Label instructions"</a>
         </section>
       }
-      <History lines={@sheet.history} is_for_new_houses={@is_for_new_houses}/>
+      <History lines={@sheet.history} verb={@wording.verb}/>
     </div>
     if @shown is some(shown) {
       <MoveFigures effect={shown} new_houses={@sheet.new_houses}/>
-    } else if @is_for_new_houses {
-      <p class="empty">"This request was withdrawn, so no houses are added."</p>
     } else {
-      <p class="empty">"This request was withdrawn, so neither round changes."</p>
+      <p class="empty">{@wording.withdrawn}</p>
     }
   </div>
 }
@@ -69,16 +68,9 @@ view WithdrawButton(sheet: Sheet) {
   live decision = calls.deciding_on(sheet.version)
 
   fn withdraw() {
-    outcome = if sheet.summary.giver is none {
-      "No houses are added"
-    } else {
-      "The addresses stay where they are"
-    }
-
-    detail = "{outcome}, and it can't be reopened."
     if await dialog.confirm(
       "Withdraw this request?",
-      detail: detail,
+      detail: wording_for(sheet.summary.giver).if_withdrawn,
       accept: "Withdraw it",
       is_destructive: true,
     ) {
