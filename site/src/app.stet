@@ -4,10 +4,11 @@ import calls { CallError }
 import site
 import ./layout { Layout }
 import ./account_screen
+import ./change_request_screen
 import ./desk_screen
 import ./labels_screen
+import ./new_request_screens
 import ./people_screen
-import ./proposal_screens
 import ./request_screen
 import ./reset_screens
 import ./round_screen

@@ -3,16 +3,17 @@ import ../../share/handover { MoveRounds, Placement, RoundState, Walks }
 import ../../share/round { Round }
 import ../../share/town { Address, Stretch }
 import ../../share/walk { Walk }
+import ../../src/proposals { Choices, Receiver }
 import ../../src/requests { Sheet }
 
-// If no place `is_chosen` yet, `placement` is the quickest one.
+// Until the receiving carrier has chosen a place, `placement` is the quickest one.
 pub data Effect {
   giver: RoundChange?,  // New houses have none.
   receiver: RoundChange,
   stretch: Stretch,
   doors: List<Address>,  // those that the receiver gains, in rising order
   placement: Placement,
-  is_chosen: Bool,
+  is_place_chosen: Bool,
 }
 
 pub data RoundChange { round: Round, shelves: Int, before: Walk, after: Walk }
@@ -37,7 +38,7 @@ pub fn Effect.figures_of(self, change: RoundChange) -> FigureNumbers {
   FigureNumbers { time: 2 + position, frame_before, frame_after: frame_before + 1 }
 }
 
-pub fn Effect.new(before: MoveRounds, stretch: Stretch, chosen: Placement?) -> Effect {
+fn Effect.new(before: MoveRounds, stretch: Stretch, chosen: Placement?) -> Effect {
   own = before.receiver.walk
   doors = before.giver.map(it => handover.gathered(it.walk, stretch)) else stretch.addresses()
   placement = chosen else handover.quickest_placement(own, doors)
@@ -49,16 +50,21 @@ pub fn Effect.new(before: MoveRounds, stretch: Stretch, chosen: Placement?) -> E
   }
 
   receiver = RoundChange(before.receiver, longer)
-  Effect { giver, receiver, stretch, doors, placement, is_chosen: chosen is not none }
+  Effect { giver, receiver, stretch, doors, placement, is_place_chosen: chosen is not none }
 }
 
-// `trial` is a place that the receiving carrier is looking at, and hasn't agreed to.
+// A saved request's. `trial` is a place that the receiving carrier is looking at, and hasn't agreed to.
 pub fn effect_of(sheet: Sheet, trial: Placement? = none) -> Effect? {
   (summary, before) = (sheet.summary, try sheet.before)
 
   // Another move may have taken that place away while they looked.
   is_trying = summary.task == :sign(:agree) and trial?.position_in(before.receiver.walk) is not none
   Effect(before, summary.proposal.stretch, if is_trying { trial } else { sheet.placement })
+}
+
+// What a form draws for a request that isn't saved. It has no chosen place yet.
+pub fn effect_if_asked(choices: Choices, stretch: Stretch, receiver: Receiver) -> Effect {
+  Effect(MoveRounds { giver: choices.giver, receiver: receiver.before }, stretch, none)
 }
 
 pub fn added_minutes(before: [Address], after: [Address]) -> Int {

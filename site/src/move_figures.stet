@@ -23,7 +23,7 @@ pub view MoveFigures(effect: Effect, new_houses: [Address], on.pick: Address) {
 view MapFigure(effect: Effect, new_houses: [Address], on.pick: Address) {
   Effect { receiver, stretch, placement, .. } = effect
   to = receiver.round
-  place = if effect.is_chosen {
+  place = if effect.is_place_chosen {
     "Walked"
   } else {
     "No place has been chosen, so these figures use the quickest:"

@@ -23,7 +23,7 @@ pub view PlacementPicker(effect: Effect, on.choose: Placement) {
     <p class="stop">"Back to the office"</p>
   </fieldset>
   <DoorChoice effect={effect} on.choose={on.choose(value)}/>
-  if effect.is_chosen and effect.stretch.size() > 1 {
+  if effect.is_place_chosen and effect.stretch.size() > 1 {
     <label>
       <input
         type="checkbox"
@@ -42,8 +42,8 @@ fn minutes_for(effect: Effect, placement: Placement) -> Int {
 
 // `least` is the quickest walk in meters, since a longer one can round to the same minutes.
 view Gap(effect: Effect, after: Address?, least: Int, on.choose: Placement) {
-  live is_chosen = effect.is_chosen and effect.placement.after == after
-  live placement = if @is_chosen {
+  live is_ticked = effect.is_place_chosen and effect.placement.after == after
+  live placement = if @is_ticked {
     effect.placement
   } else {
     handover.quickest_after(effect.receiver.before, effect.doors, after)
@@ -57,13 +57,13 @@ view Gap(effect: Effect, after: Address?, least: Int, on.choose: Placement) {
       type="radio"
       name="place"
       aria-label="After {after?.title() else "leaving the office"}, {words.change(@minutes)}"
-      checked={@is_chosen}
+      checked={@is_ticked}
       on.change={on.choose(@placement)}
     />
     <span>
-      if @is_chosen { {effect.stretch.title()} } else { "Here" }
+      if @is_ticked { {effect.stretch.title()} } else { "Here" }
     </span>
-    if @is_quickest and not @is_chosen { <span class="badge success">"Quickest"</span> }
+    if @is_quickest and not @is_ticked { <span class="badge success">"Quickest"</span> }
     <b>{words.change(@minutes)}</b>
   </label>
 }
@@ -75,7 +75,7 @@ view DoorChoice(effect: Effect, on.choose: Placement) {
     on.choose(handover.quickest_after(effect.receiver.before, effect.doors, door))
   }
 
-  chosen = if effect.is_chosen { effect.placement.after?.title() else "" } else { "" }
+  chosen = if effect.is_place_chosen { effect.placement.after?.title() else "" } else { "" }
 
   <label>
     "Or after any door"

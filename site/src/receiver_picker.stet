@@ -1,23 +1,18 @@
 // Choosing who takes a stretch, by what it would cost each of them.
 import ../../share/frame
-import ../../share/handover { MoveRounds }
 import ../../share/round { Round }
 import ../../share/town { Stretch }
 import ../../src/proposals { Choices, Receiver }
-import ./effect { Effect, RoundChange, added_minutes }
+import ./effect { RoundChange, added_minutes, effect_if_asked }
 import ./request_kind { wording_for }
 import ./title_block { SideName }
 import ./words
-
-pub fn preview(choices: Choices, stretch: Stretch, receiver: Receiver) -> Effect {
-  Effect(MoveRounds { giver: choices.giver, receiver: receiver.before }, stretch, none)
-}
 
 // `spare_slots` is negative if the frame would be too full.
 data Cost { minutes: Int, spare_slots: Int }
 
 fn cost(choices: Choices, stretch: Stretch, receiver: Receiver) -> Cost {
-  RoundChange { shelves, before, after, .. } = preview(choices, stretch, receiver).receiver
+  RoundChange { shelves, before, after, .. } = effect_if_asked(choices, stretch, receiver).receiver
   Cost { minutes: added_minutes(before, after), spare_slots: frame.capacity(shelves) - after.size }
 }
 

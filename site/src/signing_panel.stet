@@ -44,7 +44,7 @@ pub view SigningPanel(sheet: Sheet, step: Step, effect: Effect, on.try_place: Pl
     <div class="row">
       <button
         class="primary"
-        disabled={sheet.obstacle is not none or not effect.is_chosen}
+        disabled={sheet.obstacle is not none or not effect.is_place_chosen}
         on.click={await sign(step, @decision.seen, effect.placement)}
       >
         {answer(step)}
