@@ -3,6 +3,7 @@ import server/access_test { Customer }
 import server/scenarios { Reply, TestClient, anonymous, day, move_clock }
 import server/two_worlds
 import ../share/handover { Placement }
+import ../share/proposal { Proposal }
 import ../share/round { Round }
 import ../share/town { Street }
 import ../share/walk { opening_walk }
@@ -14,7 +15,6 @@ import ./helpers/actions {
 }
 import ./helpers/samples { at_the_start, march, mill_lane, proposal_for, signed_move, water_lane }
 import ./main { play }
-import ./move { Proposal }
 import ./people
 import ./proposals
 import ./requests { Version, version_of }

@@ -3,10 +3,11 @@
 import time { Date }
 import ../share/frame
 import ../share/handover { Placement }
+import ../share/proposal { Proposal }
 import ../share/round { Round }
 import ../share/town { Address, Stretch }
 import ./calendar
-import ./move { Move, Proposal }
+import ./move { Move }
 import ./state { State }
 
 pub const most_days_ahead = 90

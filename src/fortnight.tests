@@ -5,6 +5,7 @@ import server/scenarios { TestClient, day, move_clock, wait }
 import ../share/frame
 import ../share/handover { Placement }
 import ../share/helpers { doors }
+import ../share/proposal { Proposal }
 import ../share/roles { Role }
 import ../share/round { Round }
 import ../share/signing { Step }
@@ -14,7 +15,6 @@ import ./helpers/accounts { id_of, signed_in }
 import ./helpers/actions { give_round, record_labels, revise, seen_by, sheet_for, staffed_office }
 import ./helpers/samples { march }
 import ./main { play }
-import ./move { Proposal }
 import ./office_model { Action, Model, Person, Refusal, Request, last_day }
 import ./people
 import ./proposals

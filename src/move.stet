@@ -2,17 +2,12 @@
 // stretch is another round's, or is of new houses. access.stet says who may take each action.
 import time { Date }
 import ../share/handover { Placement }
+import ../share/proposal { Note, Proposal }
 import ../share/round { Round }
 import ../share/signing { Step }
-import ../share/town { Stretch }
-
-pub type Note = Text where it.char_count() <= 500, "Keep the note to 500 characters."
 
 pub type Reason = Text
   where not it.is_blank() and it.char_count() <= 500, "Give a reason, in up to 500 characters."
-
-// The part of a request that its author can change.
-pub data Proposal { stretch: Stretch, starts_on: Date, note: Note }
 
 pub type Status = signing | sent_back | approved | withdrawn
 

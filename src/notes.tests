@@ -1,5 +1,5 @@
+import ../share/proposal { Proposal }
 import ./helpers/samples { after_bridge_street, march, mill_lane }
-import ./move { Proposal }
 
 type Words = no_note | spaces | june | september
 

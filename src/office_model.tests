@@ -2,13 +2,14 @@
 // walk for every day, and calls none of the code that it's compared with.
 import ../share/handover { MoveRounds, Placement, RoundState }
 import ../share/helpers { door }
+import ../share/proposal { Proposal }
 import ../share/roles { Role }
 import ../share/round { Round }
 import ../share/signing { Step }
 import ../share/stage { Stage }
 import ../share/town { Address, Stretch }
 import ../share/walk { Walk, opening_walk }
-import ./move { Deed, Proposal, Status }
+import ./move { Deed, Status }
 
 pub type Person = owen | priya | tom | marta | lena | sam | admin
 

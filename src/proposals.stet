@@ -3,6 +3,7 @@ import calls { Edit }
 import time { Date }
 import server/backend { Now, User }
 import ../share/handover { RoundState }
+import ../share/proposal { Proposal, Revision }
 import ../share/round { Round }
 import ../share/town { Address, Stretch }
 import ./access
@@ -12,9 +13,6 @@ import ./move { Move }
 import ./quota
 import ./rounds
 import ./state { State }
-
-pub type Proposal = move.Proposal
-pub type Note = move.Note
 
 // Addresses that an unfinished move has.
 pub data Hold { key id: Text, stretch: Stretch }
@@ -122,16 +120,6 @@ fn add_request(
   id
 }
 
-// A proposal, as the form for changing it has it. A form takes in a change from another screen a
-// field at a time, which would mix two stretches. So it leaves `stretch` as it's saved, and one
-// that's `picked` there goes beside it, where no such change reaches.
-pub data Revision { stretch: Stretch, starts_on: Date, note: Note, picked: Stretch? = none }
-
-fn revision_of(proposal: Proposal) -> Revision {
-  Proposal { stretch, starts_on, note } = proposal
-  Revision { stretch, starts_on, note }
-}
-
 // This also sends a request that was sent back on its way again.
 export mutation revise(
   user: User,
@@ -141,15 +129,14 @@ export mutation revise(
   change: Edit<Revision>,
 ) -> Revision {
   saved = access.move_for(db, user, id, :revise)
-  Revision { stretch, starts_on, note, picked } = change.over(revision_of(saved.proposal))
-  revised = saved.revised(now, Proposal { stretch: picked else stretch, starts_on, note })
+  revised = saved.revised(now, change.over(Revision(saved.proposal)).proposal())
   check_can_be_asked(db, user, id, revised, calendar.today(now))
   if revised != saved {
     quota.check_allows(db, user.id, now, revised)
     db.save_move(id, revised)
   }
 
-  revision_of(revised.proposal)
+  Revision(revised.proposal)
 }
 
 // The third request from Round 2 to Round 4 is "2-4-03", and for new houses on Round 4, "N-4-03".

@@ -1,11 +1,11 @@
 import server/scenarios { day, wait }
+import ../share/proposal { Proposal }
 import ../share/walk { opening_walk }
 import ./helpers/actions {
   ask, record_labels, record_shelf, revise, sign_in_turn, staffed_office, take_off_shelf, withdraw,
 }
 import ./helpers/samples { march, mill_lane, proposal_for }
 import ./main { play }
-import ./move { Proposal }
 import ./requests
 
 with scenarios

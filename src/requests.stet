@@ -2,6 +2,7 @@
 import time { Date }
 import server/backend { Now, User }
 import ../share/handover { MoveRounds, Placement, RoundState }
+import ../share/proposal { Proposal }
 import ../share/roles { Role }
 import ../share/round { Round }
 import ../share/signing { Step }
@@ -13,7 +14,7 @@ import ./account
 import ./calendar
 import ./feasibility
 import ./labelling
-import ./move { Event, Move, Proposal }
+import ./move { Event, Move }
 import ./notes
 import ./rounds
 import ./state { State }

@@ -13,6 +13,7 @@ import server/saved_state
 import server/store
 import ../share/frame
 import ../share/handover { Walks }
+import ../share/proposal { Proposal }
 import ../share/roles { Role }
 import ../share/round { Round }
 import ../share/town { Address, Stretch }
@@ -20,7 +21,7 @@ import ../share/walk { Walk }
 import ../share/writing
 import ./calendar
 import ./edition { Edition }
-import ./move { Deed, Move, Proposal, Signature }
+import ./move { Deed, Move, Signature }
 import ./quota
 
 // A form shows the message that follows each `where`.

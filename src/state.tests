@@ -1,11 +1,12 @@
 // These tests break each rule in `State.rules` on purpose. The mutations never do, so nothing else
 // would notice if a rule were weakened or removed.
 import ../share/helpers { doors }
+import ../share/proposal { Proposal }
 import ../share/walk { opening_walk }
 import ./helpers/samples {
   after_bridge_street, march, mill_lane, proposal_for, signed_move, water_lane,
 }
-import ./move { Event, NoteChange, Proposal }
+import ./move { Event, NoteChange }
 
 table role_of(name: Str) -> Role {
   "lena"  => :sorting_lead

@@ -1,7 +1,8 @@
 // Changing a request, or sending it again. It may be changed on another screen meanwhile.
 import editing { Draft }
 import router
-import ../../src/proposals { Revision }
+import ../../share/proposal { Revision }
+import ../../src/proposals
 import ../../src/requests
 import ./effect { effect_if_asked, effect_of }
 import ./layout { Heading, Shell }
@@ -14,8 +15,7 @@ view ChangeRequestScreen(id: Text) at "/requests/{id}/change" in Shell {
   live sheet = await Server.requests.sheet(id)
   live choices = await Server.proposals.choices_to_revise(id)
   live saved = @sheet.summary.proposal
-  var draft =
-    Draft.of(Revision { stretch: @saved.stretch, starts_on: @saved.starts_on, note: @saved.note })
+  var draft = Draft.of(Revision(@saved))
   var is_pick_overtaken = false
   live stretch = @draft.picked.value() else @saved.stretch
   live receiver = @choices.receivers[Int(@sheet.summary.receiver.round)]

@@ -53,7 +53,8 @@ fn Effect.new(before: MoveRounds, stretch: Stretch, chosen: Placement?) -> Effec
   Effect { giver, receiver, stretch, doors, placement, is_place_chosen: chosen is not none }
 }
 
-// A saved request's. `trial` is a place that the receiving carrier is looking at, and hasn't agreed to.
+// A saved request's. `trial` is a place that the receiving carrier is looking at, and hasn't agreed
+// to.
 pub fn effect_of(sheet: Sheet, trial: Placement? = none) -> Effect? {
   (summary, before) = (sheet.summary, try sheet.before)
 

@@ -1,9 +1,10 @@
 // Asking to hand over a stretch, or to add new houses. Both screens have the same form.
 import editing { Draft }
 import router
+import ../../share/proposal { Proposal }
 import ../../share/round { Round }
 import ../../share/town { Stretch }
-import ../../src/proposals { Choices, Proposal }
+import ../../src/proposals { Choices }
 import ./effect { Effect, effect_if_asked }
 import ./layout { Heading, Shell }
 import ./receiver_picker { ReceiverPicker, suggestion }

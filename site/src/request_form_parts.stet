@@ -1,8 +1,9 @@
 // What the form for a new request shares with the one for changing it.
 import editing { Draft }
 import time { Date }
+import ../../share/proposal { Note }
 import ../../share/town { Address, Stretch }
-import ../../src/proposals { Choices, Note, Receiver }
+import ../../src/proposals { Choices, Receiver }
 import ./effect { Effect }
 import ./figure { Figure }
 import ./layout { Field }

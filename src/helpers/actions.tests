@@ -3,11 +3,11 @@ import calls { Edit, Seen }
 import server/scenarios { TestClient }
 import ../../share/handover { Placement }
 import ../../share/helpers { door }
+import ../../share/proposal { Proposal, Revision }
 import ../../share/round { Round }
 import ../../share/signing { Step }
 import ../decisions
-import ../move { Proposal }
-import ../proposals { Revision }
+import ../proposals
 import ../requests { Sheet, Version }
 import ../rounds
 import ../sample
@@ -67,13 +67,7 @@ pub fn ask_for_houses(admin: TestClient, proposal: Proposal, to: Round = :rivers
 
 // What the form sends to change a request.
 pub fn revising(was: Proposal, now: Proposal) -> Edit<Revision> {
-  saved = Revision { stretch: was.stretch, starts_on: was.starts_on, note: was.note }
-  Edit.of(saved, Revision {
-    ..saved,
-    starts_on: now.starts_on,
-    note: now.note,
-    picked: now.stretch,
-  })
+  Edit.of(Revision(was), Revision { ..Revision(now), stretch: was.stretch, picked: now.stretch })
 }
 
 pub fn revise(author: TestClient, id: Str, was: Proposal, now: Proposal) {

@@ -2,8 +2,9 @@
 import time { Date }
 import ../../share/handover { Placement }
 import ../../share/helpers { door, doors }
+import ../../share/proposal { Proposal }
 import ../../share/town { Street }
-import ../move { Move, Proposal }
+import ../move { Move }
 
 // Scenes start on March 1.
 pub fn march(day: Int) -> Date { Date.of(2027, 3, day) else panic("March has no such day") }

@@ -3,6 +3,7 @@ import test_tabs { BrowserTab, css, wait }
 import server/scenarios { TestClient }
 import ../../share/handover { Placement }
 import ../../share/helpers { door, doors }
+import ../../share/proposal { Proposal }
 import ../../share/town { Street, Stretch }
 import ../helpers/actions {
   approve_move, ask, ask_for_houses, revise, send_back, sheet_for, sign_in_turn, staffed_office,
@@ -10,7 +11,6 @@ import ../helpers/actions {
 import ../helpers/samples { mill_lane, proposal_for }
 import ../helpers/screens { figure_text, press_doors, shown_stretch }
 import ../main { play }
-import ../move { Proposal }
 
 with scenarios, test_tabs
 

@@ -1,11 +1,11 @@
 // A note that changes after people have signed, and what the request and its history say of it.
 import test_tabs { BrowserTab, css }
 import server/scenarios { kill, start }
+import ../../share/proposal { Proposal }
 import ../helpers/actions { Office, ask, revise, send_back, sheet_for, sign, staffed_office }
 import ../helpers/samples { march, mill_lane }
 import ../helpers/screens { signatures }
 import ../main { play }
-import ../move { Proposal }
 
 with scenarios, test_tabs
 

@@ -2,6 +2,7 @@
 import test_tabs { BrowserTab, css, role, wait }
 import server/scenarios
 import ../../share/helpers { door }
+import ../../share/proposal { Proposal }
 import ../../share/round { Round }
 import ../../share/town { Street }
 import ../helpers/accounts { id_of, signed_in }
@@ -9,11 +10,9 @@ import ../helpers/actions { Office, ask, give_round, sheet_for, sign_in_turn, st
 import ../helpers/samples { at_the_start, mill_lane, proposal_for }
 import ../helpers/screens { figure_text, shown_stretch }
 import ../main { play }
-import ../move { Proposal }
 import ../people
 import ../requests
 import ../rounds
-import ./proposal
 
 with scenarios, test_tabs
 

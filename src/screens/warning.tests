@@ -1,13 +1,13 @@
 // What the supervisor is told that an approval would block.
 import test_tabs { BrowserTab, css, wait }
 import server/scenarios { becomes_true }
+import ../../share/proposal { Proposal }
 import ../calendar
 import ../helpers/actions {
   Office, approve_move, ask, revise, send_back, sheet_for, sign_in_turn, staffed_office, withdraw,
 }
 import ../helpers/samples { march, mill_lane, proposal_for }
 import ../main { play }
-import ../move { Proposal }
 
 with scenarios, test_tabs
 
