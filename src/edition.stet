@@ -38,6 +38,11 @@ pub fn from_day(editions: [Edition], day: Date) -> [Edition] {
   editions[editions.find_last_where(edition => edition.starts_on <= day) else 0..]
 }
 
+// Those that were approved before this move, which is all of them if it hasn't been approved.
+pub fn before_move(editions: [Edition], move_id: Str) -> [Edition] {
+  editions[..editions.find_where(it => it.move_id == move_id) else editions.size]
+}
+
 // How the round will be walked once all these editions have started.
 pub fn final_walk(round: Round, editions: [Edition]) -> Walk {
   editions.last()?.walk else walk.opening_walk(round)

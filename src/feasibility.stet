@@ -81,9 +81,9 @@ pub fn stretch_problem(db: State, from: Round?, stretch: Stretch) -> Text? {
   stray_address(giver, round, stretch)
 }
 
-// What's wrong with the stretch that anyone could tell from the rounds, whatever requests there
-// are.
-pub fn plain_problem(db: State, from: Round?, stretch: Stretch, today: Date) -> Text? {
+// Finds a number that isn't the giver's, today or after its approved moves, or a new house that's
+// already built. Anyone could tell that from the rounds, so it gives no request away.
+pub fn stray_or_built_problem(db: State, from: Round?, stretch: Stretch, today: Date) -> Text? {
   claim if db.can_supply(from, stretch) { result is none }
 
   if from is some(round) {

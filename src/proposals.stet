@@ -54,10 +54,13 @@ fn choices_for(db: State, user: User, from: Round?, today: Date) -> Choices {
     can_receive: receiver_problem(db, user, to) is none,
   })
 
-  new_houses = receivers.flat_map(it => it.before.walk.filter(address => address.is_new()))
-  latest_start = calendar.days_after(today, feasibility.most_days_ahead)
-  giver = from.map(round => final_round(db, round))
-  Choices { giver, new_houses, holds, receivers, latest_start }
+  Choices {
+    giver: from.map(round => final_round(db, round)),
+    new_houses: db.new_houses(none),
+    holds,
+    receivers,
+    latest_start: calendar.days_after(today, feasibility.most_days_ahead),
+  }
 }
 
 fn final_round(db: State, round: Round) -> RoundState {
@@ -166,7 +169,7 @@ fn check_can_be_asked(db: State, user: User, id: Str, asked: Move, today: Date) 
   Proposal { stretch, starts_on, .. } = asked.proposal
 
   // This comes first, so that asking for someone else's addresses doesn't reveal their requests.
-  if feasibility.plain_problem(db, asked.from, stretch, today) is some(reason) {
+  if feasibility.stray_or_built_problem(db, asked.from, stretch, today) is some(reason) {
     fail calls.invalid(reason)
   }
 

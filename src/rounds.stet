@@ -58,8 +58,7 @@ export query plan(user: User, db: State, now: Now, day: Date?) -> DayPlan {
     }
   })
 
-  new_houses = rounds.flat_map(it => it.walk.filter(address => address.is_new()))
-  DayPlan { day: shown_day, rounds, new_houses }
+  DayPlan { day: shown_day, rounds, new_houses: db.new_houses(shown_day) }
 }
 
 fn shelf_history(db: State, round: Round, day: Date) -> List<ShelfLine> {

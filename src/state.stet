@@ -1,8 +1,10 @@
 // What the server saves, and the rules that it follows. Rows are held in memory, and each change is
 // synced to a log on disk before the reply is sent.
+part approvals
 part coverage
 part rules
 part saved_moves
+part saved_rounds
 part schedule
 part shelf_records
 
