@@ -1,16 +1,101 @@
-// Whether a frame's bottom shelf is empty, so that it can be taken off.
-import time { Date }
-import server/backend { User }
-import ../share/frame
-import ../share/roles
-import ../share/round { Round }
-import ./calendar
-import ./edition
-import ./labelling
-import ./state { State }
+// What a round's screen shows of its shelves, and the sorting lead's calls to fit one or take one
+// off. shelf_records.stet has what's saved, and how many shelves that leaves.
+part of rounds
 
-// Why it isn't, if it isn't. `user` is a sorting lead, who sees every move.
-pub fn obstacle(db: State, user: User, round: Round, today: Date) -> Text? {
+// ## Showing
+
+// `name` and `at` say who recorded it, and when.
+pub data ShelfLine { shelf: Int, is_removal: Bool, name: Text, at: Moment }
+
+// An added shelf that's at the bottom of its frame, and why it can't be taken off, if it can't.
+pub data BottomShelf { shelf: Int, obstacle: Text? }
+
+fn shelf_history(db: State, round: Round, day: Date) -> List<ShelfLine> {
+  records = db.shelf_records_on(round, day)
+  heights = state.frame_heights(round, records)
+  List.filled_by(records.size, i => ShelfLine {
+    shelf: min(heights[i], heights[i + 1]),
+    is_removal: records[i].change is :taken_off(_),
+    name: account.name_of(db, records[i].user_id),
+    at: records[i].at,
+  })
+}
+
+// The one that could be fitted next, if the frame can have another.
+fn next_shelf(db: State, round: Round) -> Int? {
+  next = db.shelves_of(round)
+  if next < frame.most_shelves { next } else { none }
+}
+
+fn bottom_shelf(db: State, user: User, round: Round, today: Date) -> BottomShelf? {
+  count = db.shelves_of(round)
+  if count <= round.shelves { return none }
+  BottomShelf { shelf: count - 1, obstacle: removal_obstacle(db, user, round, today) }
+}
+
+// ## Fitting and taking off
+
+// `shelf` counts from 0 at the top. Naming it means that two records of one shelf don't add two.
+export mutation record_shelf(user: User, edit db: State, now: Now, round: Round, shelf: Int) {
+  // The frame then has that shelf and no more, unless it already had. Nothing else changes.
+  claim if succeeds {
+    db.shelves_of(round) == max(old db.shelves_of(round), shelf + 1)
+  }
+
+  claim identical(db, State { ..old db, shelf_records: db.shelf_records })
+
+  access.check_may_record_shelves(user)
+  next = db.shelves_of(round)
+  if round.shelves <= shelf < next { return }
+  if next >= frame.most_shelves {
+    fail calls.invalid("A frame has {frame.most_shelves} shelves at most.")
+  }
+
+  if shelf != next {
+    fail calls.invalid("{round.title()}'s next shelf is {frame.shelf_name(next)}.")
+  }
+
+  db.add_shelf_record(round, ShelfRecord { user_id: user.id, at: now, change: :fitted })
+}
+
+// This names the shelf too, so that two records of one removal don't take off two.
+export mutation take_off_shelf(user: User, edit db: State, now: Now, round: Round, shelf: Int) {
+  // That shelf has then gone, and no other has. Nothing else changes.
+  claim if succeeds { db.shelves_of(round) == min(old db.shelves_of(round), shelf) }
+  claim if succeeds { db.shelves_of(round) >= old db.shelves_of(round) - 1 }
+  claim identical(db, State { ..old db, shelf_records: db.shelf_records })
+
+  // A sorting lead isn't refused an empty, added shelf at the bottom, short of the day's limit.
+  claim if roles.with_rank(user.role) is :sorting_lead
+      and round.shelves <= shelf == old db.shelves_of(round) - 1
+      and old db.is_bottom_shelf_empty(round, calendar.today(now))
+      and old db.recent_shelf_records(user.id, now) < 300 {
+    succeeds
+  }
+
+  access.check_may_record_shelves(user)
+  if shelf < round.shelves {
+    fail calls.invalid(
+      "Only an added shelf can be taken off, and not one that the frame began with."
+    )
+  }
+
+  bottom = db.shelves_of(round) - 1
+  was_fitted = state.frame_heights(round, db.shelf_records_of(round)).any(it => it > shelf)
+  if shelf > bottom and was_fitted { return }
+  if shelf != bottom {
+    fail calls.invalid("{round.title()}'s bottom shelf is {frame.shelf_name(bottom)}.")
+  }
+
+  today = calendar.today(now)
+  if removal_obstacle(db, user, round, today) is some(reason) { fail calls.invalid(reason) }
+
+  quota.check_allows_removal(db, user.id, now)
+  db.add_shelf_record(round, ShelfRecord { user_id: user.id, at: now, change: :taken_off(today) })
+}
+
+// Why the bottom shelf isn't empty, if it isn't. `user` is a sorting lead, who sees every move.
+fn removal_obstacle(db: State, user: User, round: Round, today: Date) -> Text? {
   claim if roles.with_rank(user.role) is :sorting_lead {
     (result is none) == db.is_bottom_shelf_empty(round, today)
   }
