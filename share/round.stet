@@ -1,5 +1,5 @@
-// The office's rounds. Each has a sorting frame of its own, which was first `shelves` high.
-pub table Round | number: Int | district: Str | shelves: Int {
+// The office's rounds. Each has a sorting frame of its own, which began with `first_shelves`.
+pub table Round | number: Int | district: Str | first_shelves: Int {
   minster       | 1           | "Minster"     | 7
   orchards      | 2           | "Orchards"    | 8
   riverside     | 3           | "Riverside"   | 6

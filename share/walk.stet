@@ -12,7 +12,7 @@ pub const meters_a_minute = 80
 
 // How each round was walked before any move.
 pub fn opening_walk(round: Round) -> Walk {
-  claim 1 <= result.size <= frame.capacity(round.shelves)
+  claim 1 <= result.size <= frame.capacity(round.first_shelves)
 
   streets: List<Street> = match round {
     :minster => [:market, :castle, :abbey, :glebe, :church, :vicarage]

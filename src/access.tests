@@ -384,8 +384,11 @@ fn set_up_users(name: Str) -> Customer {
 
   // The test copies this. If it came after the signatures, it wouldn't try those as a carrier.
   give_round(supervisor, from, id_of(admin, name))
-  for shelf in to.shelves..to.shelves + 2 { lead.send(Server.rounds.record_shelf(to, shelf)) }
-  lead.send(Server.rounds.take_off_shelf(to, to.shelves + 1))
+  for shelf in to.first_shelves..to.first_shelves + 2 {
+    lead.send(Server.rounds.record_shelf(to, shelf))
+  }
+
+  lead.send(Server.rounds.take_off_shelf(to, to.first_shelves + 1))
   proposals =
     List.filled_by(7, i => proposal_for(street, i + 1, i + 1, day: 4, note: "From {name}"))
   ids = proposals.map(proposal => ask(giver, proposal, from: from, to: to))

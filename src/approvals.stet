@@ -60,10 +60,14 @@ fn State.pass_stretch(edit self, id: Str, approved: Move, from: Round) {
     giver_has_each_once(self, approved, from)
   }
 
-  prove if @is_valid() { @final_walk(from).size <= frame.capacity(@shelves_of(from)) }
+  prove if @is_valid() {
+    @final_walk(from).size <= frame.capacity(@current_shelves(from))
+  }
 
   prove 1 <= walks.giver.size <= @final_walk(from).size
-  prove if @is_valid() { 1 <= walks.receiver.size <= frame.capacity(@shelves_of(to)) }
+  prove if @is_valid() {
+    1 <= walks.receiver.size <= frame.capacity(@current_shelves(to))
+  }
 
   @add_edition(from, @edition_for(from, id, approved, walks.giver))
   @add_edition(to, @edition_for(to, id, approved, walks.receiver))
@@ -158,7 +162,7 @@ fn State.edition_for(self, round: Round, id: Str, approved: Move, walk: Walk) ->
     move_id: id,
     starts_on: approved.proposal.starts_on,
     walk,
-    shelf_records: @shelf_records_of(round).size,
+    shelf_record_count: @shelf_records_of(round).size,
     new_houses: if approved.from is none { approved.proposal.stretch } else { none },
   }
 }
@@ -179,11 +183,11 @@ fn State.add_edition(edit self, round: Round, added: Edition) {
 
   claim every other: Round {
     every day: Date {
-      edition.shelf_records_on(@editions_of(other), day)
+      edition.shelf_record_count_on(@editions_of(other), day)
         == if other == round and day >= added.starts_on {
-          added.shelf_records
+          added.shelf_record_count
         } else {
-          edition.shelf_records_on(old @editions_of(other), day)
+          edition.shelf_record_count_on(old @editions_of(other), day)
         }
     }
   }
@@ -197,8 +201,8 @@ fn State.add_edition(edit self, round: Round, added: Edition) {
   }
 
   spec fits = do_rounds_always_fit(old @editions, old @shelf_records)
-    and added.shelf_records == old @shelf_records_of(round).size
-    and 1 <= added.walk.size <= frame.capacity(old @shelves_of(round))
+    and added.shelf_record_count == old @shelf_records_of(round).size
+    and 1 <= added.walk.size <= frame.capacity(old @current_shelves(round))
   claim if fits { do_rounds_always_fit(@editions, @shelf_records) }
 
   @editions.put(round.number, @editions_of(round) + [added])
@@ -248,5 +252,5 @@ pub spec fn State.can_spare(self, round: Round, stretch: Stretch) -> Bool {
 }
 
 pub spec fn State.has_room(self, round: Round, stretch: Stretch) -> Bool {
-  @final_walk(round).size + stretch.size() <= frame.capacity(@shelves_of(round))
+  @final_walk(round).size + stretch.size() <= frame.capacity(@current_shelves(round))
 }

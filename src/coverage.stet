@@ -1,9 +1,8 @@
 // What's true of the whole town on every day. These take just the tables that they need, so that a
-// change to any other plainly keeps them true.
+// change to any other plainly keeps them true. shelf_proofs.stet has the part about frames.
 part of state
 
 type Editions = store.Table<Int, List<Edition>>
-type ShelfRecords = store.Table<Int, List<ShelfRecord>>
 
 // A new office starts out like this, and `State.rules` has the prover show that it stays so.
 spec fn State.is_valid(self) -> Bool {
@@ -33,53 +32,6 @@ spec fn deliveries(editions: Editions, address: Address, day: Date) -> Int {
   Round.all.sum(round => walk_in(editions, round, day).count_of(address))
 }
 
-spec fn do_rounds_always_fit(editions: Editions, shelf_records: ShelfRecords) -> Bool {
-  opaque
-  every round: Round {
-    always_fits(round, editions.row(round.number) else [], shelf_records.row(round.number) else [])
-  }
-}
-
-// The frame has never had fewer shelves than it began with. Each day's walk fits the frame that it
-// was approved with, and the one that each later removal has left by that day.
-spec fn always_fits(round: Round, editions: [Edition], records: [ShelfRecord]) -> Bool {
-  opaque
-  (every count in 0..=records.size { height(round, records, count) >= round.shelves })
-    and edition.final_walk(round, editions).size <= height(round, records, records.size) * 12
-    and (every it in editions { it.shelf_records <= records.size })
-    and every day: Date {
-      size = edition.walk_on(round, editions, day).size
-      count = edition.shelf_records_on(editions, day)
-      1 <= size <= height(round, records, count) * 12 and every i in count..records.size {
-        if records[i].is_removal_by(day) { size <= height(round, records, i + 1) * 12 }
-      }
-    }
-}
-
-// The frame's shelves after its first few records.
-spec fn height(round: Round, records: [ShelfRecord], count: Int) -> Int {
-  round.shelves + records[..count].sum(it => it.change.shelves())
-}
-
-// These three are `shelves_on` and its parts, for claims that compare two days or two states.
-spec fn State.height_on(self, round: Round, day: Date) -> Int {
-  records = @shelf_records_of(round)
-  height(
-    round,
-    records,
-    max(made_by(records, day), edition.shelf_records_on(@editions_of(round), day)),
-  )
-}
-
-spec fn made_by(records: [ShelfRecord], day: Date) -> Int {
-  start = count_to_last_removal(records, day)
-  start + records[start..next_removal(records, start)].count(it => is_dated_by(it, day))
-}
-
-spec fn is_dated_by(record: ShelfRecord, day: Date) -> Bool {
-  calendar.day_of(record.at) is some(made_on) and made_on <= day
-}
-
 spec fn walk_in(editions: Editions, round: Round, day: Date) -> [Address] {
   edition.walk_on(round, editions.row(round.number) else [], day)
 }
@@ -87,70 +39,6 @@ spec fn walk_in(editions: Editions, round: Round, day: Date) -> [Address] {
 pub proof fn new_office_is_valid() { claim State {}.is_valid() }
 
 // ## Lemmas
-
-proof fn edition_keeps_fit(round: Round, was: [Edition], now: [Edition], records: [ShelfRecord]) {
-  require always_fits(round, was, records), now.size == was.size + 1, now[..was.size] == was
-  require now[was.size].shelf_records == records.size
-  require 1 <= now[was.size].walk.size <= height(round, records, records.size) * 12
-  claim always_fits(round, now, records)
-
-  prove every day: Date {
-    if day < now[was.size].starts_on {
-      edition.walk_on(round, now, day).size == edition.walk_on(round, was, day).size
-        and edition.shelf_records_on(now, day) == edition.shelf_records_on(was, day)
-    }
-  }
-}
-
-proof fn record_keeps_fit(
-  round: Round,
-  editions: [Edition],
-  records: [ShelfRecord],
-  added: ShelfRecord,
-) {
-  require always_fits(round, editions, records)
-  require if added.change is :taken_off(_) {
-    left = height(round, records, records.size) - 1
-    left >= round.shelves
-      and edition.final_walk(round, editions).size <= left * 12
-      and every day: Date {
-        if added.is_removal_by(day) { edition.walk_on(round, editions, day).size <= left * 12 }
-      }
-  }
-
-  claim always_fits(round, editions, records + [added])
-
-  prove every count in 0..=records.size {
-    height(round, records + [added], count) == height(round, records, count)
-  }
-
-  prove height(round, records + [added], records.size + 1)
-    == height(round, records, records.size) + added.change.shelves()
-}
-
-proof fn later_record_isnt_counted(was: [ShelfRecord], now: [ShelfRecord], day: Date) {
-  require now.size == was.size + 1, identical(now[..was.size], was)
-  claim if not is_dated_by(now[was.size], day) and not now[was.size].is_removal_by(day) {
-    made_by(now, day) == made_by(was, day)
-  }
-
-  if now[was.size].is_removal_by(day) { return }
-  start = count_to_last_removal(was, day)
-  prove count_to_last_removal(now, day) == start
-  end = next_removal(was, start)
-  prove identical(now[start..end], was[start..end])
-  prove next_removal(now, start) == end
-    or (end == was.size and next_removal(now, start) == now.size)
-  prove if end == was.size { identical(now[start..], was[start..] + [now[end]]) }
-}
-
-proof fn fittings_only_add(round: Round, records: [ShelfRecord], first: Int, end: Int) {
-  require 0 <= first <= end <= records.size
-  require every i in first..end { records[i].change is :fitted }
-  claim height(round, records, first) <= height(round, records, end)
-
-  if first < end { fittings_only_add(round, records, first, end - 1) }
-}
 
 proof fn giver_has_each_once(db: State, request: Move, from: Round) {
   require db.is_valid(), db.starts_last(from, request)

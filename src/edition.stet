@@ -10,12 +10,12 @@ pub data Edition {
   move_id: Text,
   starts_on: Date,
   walk: Walk,
-  shelf_records: Size = 0,      // how many the round's frame had when it was approved
-  new_houses: Stretch? = none,  // those that it adds to the town
+  shelf_record_count: Size = 0,  // how many the round's frame had when it was approved
+  new_houses: Stretch? = none,   // those that it adds to the town
 }
 
 // Until shelves could be taken off, each record added one.
-pub Edition is store.Row { shelf_records as "added_shelves" }
+pub Edition is store.Row { shelf_record_count as "added_shelves" }
 
 // Of two editions that start on the same day, the one that was approved later includes the other.
 pub fn walk_on(round: Round, editions: [Edition], day: Date) -> Walk {
@@ -23,8 +23,8 @@ pub fn walk_on(round: Round, editions: [Edition], day: Date) -> Walk {
 }
 
 // How many of the frame's records the day's walk was approved with.
-pub fn shelf_records_on(editions: [Edition], day: Date) -> Size {
-  editions.last_where(edition => edition.starts_on <= day)?.shelf_records else 0
+pub fn shelf_record_count_on(editions: [Edition], day: Date) -> Size {
+  editions.last_where(edition => edition.starts_on <= day)?.shelf_record_count else 0
 }
 
 // The edition that's walked that day, if there's one, and all that were approved after it.

@@ -107,7 +107,7 @@ pub fn place_problem(db: State, to: Round, placement: Placement) -> Text? {
 }
 
 fn room_problem(db: State, to: Round, stretch: Stretch) -> Text? {
-  spare = frame.capacity(db.shelves_of(to)) - db.final_walk(to).size
+  spare = frame.capacity(db.current_shelves(to)) - db.final_walk(to).size
   if stretch.size() <= spare { return none }
   "{to.title()}'s frame has {spare.with_noun("spare slot", "spare slots")}, and this stretch needs {stretch.size()}."
 }

@@ -139,7 +139,7 @@ fn Fortnight.attempt(
 
 // While shelves are coming off, a round that uses an added one is the likeliest to give doors away.
 fn Fortnight.propose(edit self) {
-  crowded = Round.all.filter(it => @model.walk(it).size > 12 * it.shelves)
+  crowded = Round.all.filter(it => @model.walk(it).size > 12 * it.first_shelves)
   from = if @is_refitting { @mostly(crowded, Round.all) } else { @one_of(Round.all) }
   to = Round.all[(Int(from) + 1 + @dice.below(3)) % 4]
   author = @mostly(Person.all.filter(who => @model.carrier(from) == who), Person.all)
@@ -157,7 +157,7 @@ fn Fortnight.propose_houses(edit self) {
 fn Fortnight.record_shelf(edit self) {
   who = @mostly(Person.all.filter(it => @model.job(it) is :sorting_lead), Person.all)
   round = @one_of([Round.orchards, :orchards, :riverside, :commons])
-  shelf = max(round.shelves, @model.height(round) + @one_of([-1, 0, 0, 1]))
+  shelf = max(round.first_shelves, @model.shelf_count(round) + @one_of([-1, 0, 0, 1]))
   (client, reasons) = (@client(who), @model.shelf_refusals(who, round, shelf))
   if @attempt(who, reasons, () => client.send(Server.rounds.record_shelf(round, shelf))) {
     @model.fit_shelf(who, round, shelf)
@@ -168,7 +168,7 @@ fn Fortnight.record_shelf(edit self) {
 fn Fortnight.take_off_shelf(edit self) {
   who = @mostly(Person.all.filter(it => @model.job(it) is :sorting_lead), Person.all)
   round = @one_of([Round.orchards, :orchards, :riverside, :commons])
-  (client, bottom) = (@client(who), @model.height(round) - 1)
+  (client, bottom) = (@client(who), @model.shelf_count(round) - 1)
   offer = client.send(Server.rounds.plan(none)).rounds[Int(round)].bottom_shelf
   expect (offer == BottomShelf { shelf: bottom, obstacle: none })
     == @model.removal_refusals(who, round, bottom).is_empty()
@@ -356,7 +356,7 @@ fn Fortnight.compare_walks(self, date: Int) {
   expect delivered.size == in_town and Set.of(delivered).size == in_town
   for plan in plans {
     expect plan.walk == @model.walk(plan.round, date)
-    expect plan.shelves == @model.height(plan.round, date)
+    expect plan.shelves == @model.shelf_count(plan.round, date)
     expect plan.shelf_history.map(it => (person_named(it.name), it.shelf, it.is_removal))
       == @model.shelf_jobs
         .filter(it => it.round == plan.round and it.day <= date)

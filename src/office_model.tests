@@ -102,7 +102,9 @@ pub fn Model.carrier(self, round: Round) -> Person? { @carriers[Int(round)] }
 
 pub fn Model.walk(self, round: Round, day: Int = last_day) -> Walk { @walks[day][Int(round)] }
 
-pub fn Model.height(self, round: Round, day: Int = last_day) -> Int { @shelves[day][Int(round)] }
+pub fn Model.shelf_count(self, round: Round, day: Int = last_day) -> Int {
+  @shelves[day][Int(round)]
+}
 
 fn Request.rounds(self) -> List<Round> { Round.all.filter(it => it == @from or it == @to) }
 
@@ -145,7 +147,7 @@ pub fn Model.figures(self, request: Request) -> MoveRounds? {
 }
 
 fn Model.as_it_ends(self, round: Round) -> RoundState {
-  RoundState { round, walk: @walk(round), shelves: @height(round) }
+  RoundState { round, walk: @walk(round), shelves: @shelf_count(round) }
 }
 
 // The other unfinished moves that have any of its addresses.
@@ -259,7 +261,7 @@ fn Model.signing_refusals(self, request: Request, chosen: Placement) -> List<Ref
       :no_place,
       (request.placement else chosen).after is some(previous) and not receiver.has(previous),
     ),
-    (:no_room, not request.signers.is_empty() and needed > 12 * @height(request.to)),
+    (:no_room, not request.signers.is_empty() and needed > 12 * @shelf_count(request.to)),
   ])
 }
 
@@ -267,19 +269,20 @@ fn Model.signing_refusals(self, request: Request, chosen: Placement) -> List<Ref
 pub fn Model.shelf_refusals(self, who: Person, round: Round, shelf: Int) -> List<Refusal> {
   those_that_apply([
     (:not_their_shelf, @job(who) is not :sorting_lead),
-    (:not_next_shelf, shelf > @height(round)),
+    (:not_next_shelf, shelf > @shelf_count(round)),
     (:frame_too_high, shelf >= 10),
   ])
 }
 
 pub fn Model.removal_refusals(self, who: Person, round: Round, shelf: Int) -> List<Refusal> {
   if @job(who) is not :sorting_lead { return [:not_their_shelf] }
-  if shelf < @height(round, 0) { return [:original_shelf] }
-  if shelf >= @height(round) and @shelf_jobs.any(it => (it.round, it.shelf) == (round, shelf)) {
+  if shelf < @shelf_count(round, 0) { return [:original_shelf] }
+  if shelf >= @shelf_count(round)
+      and @shelf_jobs.any(it => (it.round, it.shelf) == (round, shelf)) {
     return []
   }
 
-  if shelf != @height(round) - 1 { return [:not_the_bottom] }
+  if shelf != @shelf_count(round) - 1 { return [:not_the_bottom] }
   moves = @requests.filter(it => it.status is :approved and it.rounds().has(round))
   those_that_apply([
     (:shelf_in_use, @walk(round, @today).size > 12 * shelf),
@@ -308,13 +311,13 @@ fn Request.sizes_of(self, round: Round) -> (Int, Int) {
 // ## What's accepted
 
 pub fn Model.fit_shelf(edit self, who: Person, round: Round, shelf: Int) {
-  if shelf < @height(round) { return }
+  if shelf < @shelf_count(round) { return }
   for day in @today..=last_day { @shelves[day][Int(round)] += 1 }
   @shelf_jobs.push(ShelfJob { day: @today, who, round, shelf, is_removal: false })
 }
 
 pub fn Model.take_off_shelf(edit self, who: Person, round: Round, shelf: Int) {
-  if shelf >= @height(round) { return }
+  if shelf >= @shelf_count(round) { return }
   for day in @today..=last_day { @shelves[day][Int(round)] -= 1 }
   @shelf_jobs.push(ShelfJob { day: @today, who, round, shelf, is_removal: true })
 }

@@ -64,7 +64,7 @@ fn choices_for(db: State, user: User, from: Round?, today: Date) -> Choices {
 }
 
 fn final_round(db: State, round: Round) -> RoundState {
-  RoundState { round, walk: db.final_walk(round), shelves: db.shelves_of(round) }
+  RoundState { round, walk: db.final_walk(round), shelves: db.current_shelves(round) }
 }
 
 fn visible_holds(db: State, user: User, today: Date) -> List<Hold> {

@@ -116,7 +116,7 @@ export query sheet(user: User, db: State, now: Now, id: Text) -> Sheet {
 }
 
 fn round_before(db: State, round: Round, id: Str) -> RoundState {
-  RoundState { round, walk: db.walk_before(round, id), shelves: db.shelves_for(round, id) }
+  RoundState { round, walk: db.walk_before(round, id), shelves: db.shelves_in_figures(round, id) }
 }
 
 // An approved request's map keeps the town as it stood that day, which nothing can change later.

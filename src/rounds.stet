@@ -42,7 +42,7 @@ export query plan(user: User, db: State, now: Now, day: Date?) -> DayPlan {
     carrier: carrier_of(db, round),
     is_mine: access.walks(db, user, round),
     walk: db.walk_on(round, shown_day),
-    shelves: db.shelves_on(round, shown_day),
+    shelves: db.shelves_on_day(round, shown_day),
     shelf_history: shelf_history(db, round, shown_day),
     next_shelf: if may_record { next_shelf(db, round) } else { none },
     bottom_shelf: if may_record { bottom_shelf(db, user, round, today) } else { none },

@@ -210,7 +210,7 @@ fn steps_left(request: Move) -> Int {
 fn is_signed_with_room(db: State, was: Move?, now: Move) -> Bool {
   if now.signatures.size <= max(1, was?.signatures.size else 0) { return true }
   Stretch { first, last, .. } = now.proposal.stretch
-  db.final_walk(now.to).size + last - first + 1 <= frame.capacity(db.shelves_of(now.to))
+  db.final_walk(now.to).size + last - first + 1 <= frame.capacity(db.current_shelves(now.to))
 }
 
 // Every door of the stretch leaves the giver's walk, if there's one, and joins the receiver's at
@@ -239,7 +239,7 @@ fn is_carried_out(before: State, after: State, id: Str, approved: Move) -> Bool 
 // The round's last edition is this one, with the shelves that the frame has now.
 fn ends_with(db: State, round: Round, expected: Edition) -> Bool {
   db.editions_of(round).last()
-    == Edition { ..expected, shelf_records: db.shelf_records_of(round).size }
+    == Edition { ..expected, shelf_record_count: db.shelf_records_of(round).size }
 }
 
 // A round gains one edition, from a move of its own that this change approves.
@@ -274,9 +274,9 @@ fn is_next_shelf_record(
   roles.with_rank(actor.rank) is :sorting_lead
     and now == was + [ShelfRecord { user_id: actor.id, at: actor.at, change }]
     and match change {
-      :fitted => shelves_after(round, now) <= 10
+      :fitted => count_shelves(round, now) <= 10
       :taken_off(on) =>
-        on == calendar.today(actor.at) and shelves_after(round, now) >= round.shelves
+        on == calendar.today(actor.at) and count_shelves(round, now) >= round.first_shelves
     }
 }
 
@@ -287,13 +287,13 @@ fn is_removal(now: [ShelfRecord]) -> Bool { now.last()?.change is some(:taken_of
 pub fn State.is_bottom_shelf_empty(self, round: Round, today: Date) -> Bool {
   spec saved = @editions_of(round)
   claim result == every i in 0..saved.size {
-    saved[i].walk.size <= 12 * (@shelves_of(round) - 1)
+    saved[i].walk.size <= 12 * (@current_shelves(round) - 1)
       or ((any later in i + 1..saved.size { saved[later].starts_on <= today })
         and has_labels(self, saved[i])
         and has_labels(self, saved[i + 1]))
   }
 
-  (editions, slots_left) = (@editions_of(round), 12 * (@shelves_of(round) - 1))
+  (editions, slots_left) = (@editions_of(round), 12 * (@current_shelves(round) - 1))
   for i, it in editions {
     if it.walk.size <= slots_left { continue }
     if not editions[i + 1..].any(later => later.starts_on <= today) { return false }

@@ -25,31 +25,31 @@ fn State.do_editions_fit(self) -> Bool {
 fn does_frame_fit(round: Round, editions: [Edition], records: [ShelfRecord]) -> Bool {
   claim if result { always_fits(round, editions, records) }
 
-  heights = frame_heights(round, records)
-  if heights.any(it => it < round.shelves) { return false }
+  counts = shelf_counts(round, records)
+  if counts.any(it => it < round.first_shelves) { return false }
 
   // A removal leaves room for every walk that had been approved, from its day on.
   for i, record in records {
     invariant every earlier in 0..i {
       every day: Date {
         if records[earlier].is_removal_by(day)
-            and edition.shelf_records_on(editions, day) <= earlier {
+            and edition.shelf_record_count_on(editions, day) <= earlier {
           editions.last_where(it => it.starts_on <= day) is not some(walked)
-            or walked.walk.size <= heights[earlier + 1] * 12
+            or walked.walk.size <= counts[earlier + 1] * 12
         }
       }
     }
 
     if record.change is :taken_off(on) {
       walked = edition.from_day(editions, on)
-      slots = frame.capacity(heights[i + 1])
-      if walked.any(it => it.shelf_records <= i and it.walk.size > slots) { return false }
+      slots = frame.capacity(counts[i + 1])
+      if walked.any(it => it.shelf_record_count <= i and it.walk.size > slots) { return false }
     }
   }
 
-  edition.final_walk(round, editions).size <= frame.capacity(heights[records.size])
+  edition.final_walk(round, editions).size <= frame.capacity(counts[records.size])
     and editions.all(it => {
-      it.shelf_records <= records.size
-        and 1 <= it.walk.size <= frame.capacity(heights[it.shelf_records])
+      it.shelf_record_count <= records.size
+        and 1 <= it.walk.size <= frame.capacity(counts[it.shelf_record_count])
     })
 }

@@ -35,7 +35,8 @@ pub fn State.new_houses(self, day: Date?) -> List<Address> {
 }
 
 fn added_to(round: Round, editions: [Edition], day: Date?) -> List<Address> {
-  walked = day.map(it => edition.walk_on(round, editions, it)) else edition.final_walk(round, editions)
+  walked =
+    day.map(it => edition.walk_on(round, editions, it)) else edition.final_walk(round, editions)
   walked.filter(address => address.is_new())
 }
 

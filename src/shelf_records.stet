@@ -1,5 +1,6 @@
 // The shelves that have been fitted to each round's frame, and taken off it. A round's records are
 // only ever added to, so its frame at any time is the one that its first few records leave.
+// shelves.stet makes the records, and shelf_days.stet says how many of them count on a day.
 part of state
 
 // A removal has the office's date, so whether the saved rounds fit doesn't rest on a time zone.
@@ -14,91 +15,44 @@ pub data ShelfRecord { user_id: Text, at: Moment, change: ShelfChange = :fitted 
 
 fn ShelfRecord.is_removal_by(self, day: Date) -> Bool { @change is :taken_off(on) and on <= day }
 
-fn shelves_after(round: Round, records: [ShelfRecord]) -> Int {
-  round.shelves + records.sum(it => it.change.shelves())
+// How many shelves these records leave the frame with.
+fn count_shelves(round: Round, records: [ShelfRecord]) -> Int {
+  round.first_shelves + records.sum(it => it.change.shelves())
 }
 
 // How many shelves the frame began with, and then how many it had after each record.
-pub fn frame_heights(round: Round, records: [ShelfRecord]) -> List<Int> {
+pub fn shelf_counts(round: Round, records: [ShelfRecord]) -> List<Int> {
   claim result.size == records.size + 1
-  claim every count in 0..=records.size { result[count] == height(round, records, count) }
+  claim every count in 0..=records.size { result[count] == spec_shelves(round, records, count) }
 
-  var heights: List<Int> = [round.shelves]
-  for i, record in records { heights.push(heights[i] + record.change.shelves()) }
-  heights
+  var counts: List<Int> = [round.first_shelves]
+  for i, record in records { counts.push(counts[i] + record.change.shelves()) }
+  counts
 }
 
 pub fn State.shelf_records_of(self, round: Round) -> List<ShelfRecord> {
   @shelf_records.get(round.number) else []
 }
 
-// How high the frame is now, which is what a new move has to fit.
-pub fn State.shelves_of(self, round: Round) -> Int {
-  shelves_after(round, @shelf_records_of(round))
+// How many shelves the frame has now, which is what a new move has to fit.
+pub fn State.current_shelves(self, round: Round) -> Int {
+  count_shelves(round, @shelf_records_of(round))
 }
 
 // The frame that a move's figures draw. An approved move keeps the one that it was approved with.
-pub fn State.shelves_for(self, round: Round, move_id: Str) -> Int {
+pub fn State.shelves_in_figures(self, round: Round, move_id: Str) -> Int {
   editions = @editions_of(round)
-  approved = editions.first_where(it => it.move_id == move_id) else return @shelves_of(round)
-  shelves_after(round, @shelf_records_of(round)[..approved.shelf_records])
+  approved = editions.first_where(it => it.move_id == move_id) else return @current_shelves(round)
+  count_shelves(round, @shelf_records_of(round)[..approved.shelf_record_count])
 }
 
-pub fn State.shelves_on(self, round: Round, day: Date) -> Int {
+// The frame that a round's screen draws for that day.
+pub fn State.shelves_on_day(self, round: Round, day: Date) -> Int {
   claim if @is_valid() { @walk_on(round, day).size <= frame.capacity(result) }
-  claim if @is_valid() { result >= round.shelves }
-  claim result == @height_on(round, day)
+  claim if @is_valid() { result >= round.first_shelves }
+  claim result == @spec_shelves_on_day(round, day)
 
-  shelves_after(round, @shelf_records_on(round, day))
-}
-
-pub fn State.shelf_records_on(self, round: Round, day: Date) -> List<ShelfRecord> {
-  records = @shelf_records_of(round)
-  records[..count_on(round, @editions_of(round), records, day)]
-}
-
-// A record counts from the day that it was made. If the clock was fast that day, a move that was
-// approved after it may start sooner, and then it counts from that start.
-fn count_on(round: Round, editions: [Edition], records: [ShelfRecord], day: Date) -> Int {
-  claim result == max(made_by(records, day), edition.shelf_records_on(editions, day))
-  claim if always_fits(round, editions, records) {
-    0 <= result <= records.size
-      and height(round, records, result) >= round.shelves
-      and edition.walk_on(round, editions, day).size <= height(round, records, result) * 12
-  }
-
-  (made, approved_with) = (count_made_by(records, day), edition.shelf_records_on(editions, day))
-  spec settled = max(approved_with, count_to_last_removal(records, day))
-  proof if settled < made { fittings_only_add(round, records, settled, made) }
-  max(made, approved_with)
-}
-
-// This is just the number that are dated that day or earlier, unless the clock has been set back.
-// Even then it never brings a removal forward for a fitting's sake, since the shelf may be in use.
-fn count_made_by(records: [ShelfRecord], day: Date) -> Int {
-  claim result == made_by(records, day)
-  claim count_to_last_removal(records, day) <= result <= records.size
-  claim every i in count_to_last_removal(records, day)..result { records[i].change is :fitted }
-
-  start = count_to_last_removal(records, day)
-  start + records[start..next_removal(records, start)].count(it => calendar.today(it.at) <= day)
-}
-
-// The position of the first removal from `start` on, or else the end.
-fn next_removal(records: [ShelfRecord], start: Int) -> Int {
-  require 0 <= start <= records.size
-  claim start <= result <= records.size and records.get(result)?.change != :fitted
-  claim every i in start..result { records[i].change is :fitted }
-
-  records[start..].find_where(it => it.change is :taken_off(_)).map(it => start + it)
-    else records.size
-}
-
-fn count_to_last_removal(records: [ShelfRecord], day: Date) -> Int {
-  claim 0 <= result <= records.size and (result == 0 or records[result - 1].is_removal_by(day))
-  claim every i in result..records.size { not records[i].is_removal_by(day) }
-
-  records.find_last_where(it => it.is_removal_by(day)).map(it => it + 1) else 0
+  count_shelves(round, @shelf_records_on(round, day))
 }
 
 // How many this person has made, on any frame, in the 24 hours before `now`.
@@ -111,7 +65,7 @@ pub fn State.recent_shelf_records(self, user_id: Str, now: Moment) -> Int {
 pub fn State.add_shelf_record(edit self, round: Round, record: ShelfRecord) {
   proved require if record.change is :taken_off(on) {
     calendar.day_of(record.at) == on
-      and @shelves_of(round) > round.shelves
+      and @current_shelves(round) > round.first_shelves
       and @is_bottom_shelf_empty(round, on)
   }
 
@@ -121,7 +75,9 @@ pub fn State.add_shelf_record(edit self, round: Round, record: ShelfRecord) {
   claim if old @is_valid() {
     every other: Round {
       every day: Date {
-        if not is_dated_by(record, day) { @height_on(other, day) == old @height_on(other, day) }
+        if not is_dated_by(record, day) {
+          @spec_shelves_on_day(other, day) == old @spec_shelves_on_day(other, day)
+        }
       }
     }
   }
@@ -129,7 +85,7 @@ pub fn State.add_shelf_record(edit self, round: Round, record: ShelfRecord) {
   claim if old @is_valid() {
     every other: Round {
       every it in @editions_of(other) {
-        @shelves_for(other, it.move_id) == old @shelves_for(other, it.move_id)
+        @shelves_in_figures(other, it.move_id) == old @shelves_in_figures(other, it.move_id)
       }
     }
   }
@@ -137,7 +93,9 @@ pub fn State.add_shelf_record(edit self, round: Round, record: ShelfRecord) {
   // From a removal's day on, the frame is one shelf lower than it was.
   claim if old @is_valid() and record.change is :taken_off(on) {
     every day: Date {
-      if on <= day { @height_on(round, day) == old @shelves_of(round) - 1 }
+      if on <= day {
+        @spec_shelves_on_day(round, day) == old @current_shelves(round) - 1
+      }
     }
   }
 
@@ -150,7 +108,7 @@ pub fn State.add_shelf_record(edit self, round: Round, record: ShelfRecord) {
   spec now = @shelf_records_of(round)
   prove every day: Date {
     if not is_dated_by(record, day) and not record.is_removal_by(day) {
-      made_by(now, day) == made_by(was, day)
+      spec_records_by_date(now, day) == spec_records_by_date(was, day)
     }
   } by {
     later_record_isnt_counted(was, now, day)

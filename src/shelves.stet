@@ -12,9 +12,9 @@ pub data BottomShelf { shelf: Int, obstacle: Text? }
 
 fn shelf_history(db: State, round: Round, day: Date) -> List<ShelfLine> {
   records = db.shelf_records_on(round, day)
-  heights = state.frame_heights(round, records)
+  counts = state.shelf_counts(round, records)
   List.filled_by(records.size, i => ShelfLine {
-    shelf: min(heights[i], heights[i + 1]),
+    shelf: min(counts[i], counts[i + 1]),
     is_removal: records[i].change is :taken_off(_),
     name: account.name_of(db, records[i].user_id),
     at: records[i].at,
@@ -23,13 +23,13 @@ fn shelf_history(db: State, round: Round, day: Date) -> List<ShelfLine> {
 
 // The one that could be fitted next, if the frame can have another.
 fn next_shelf(db: State, round: Round) -> Int? {
-  next = db.shelves_of(round)
+  next = db.current_shelves(round)
   if next < frame.most_shelves { next } else { none }
 }
 
 fn bottom_shelf(db: State, user: User, round: Round, today: Date) -> BottomShelf? {
-  count = db.shelves_of(round)
-  if count <= round.shelves { return none }
+  count = db.current_shelves(round)
+  if count <= round.first_shelves { return none }
   BottomShelf { shelf: count - 1, obstacle: removal_obstacle(db, user, round, today) }
 }
 
@@ -39,14 +39,14 @@ fn bottom_shelf(db: State, user: User, round: Round, today: Date) -> BottomShelf
 export mutation record_shelf(user: User, edit db: State, now: Now, round: Round, shelf: Int) {
   // The frame then has that shelf and no more, unless it already had. Nothing else changes.
   claim if succeeds {
-    db.shelves_of(round) == max(old db.shelves_of(round), shelf + 1)
+    db.current_shelves(round) == max(old db.current_shelves(round), shelf + 1)
   }
 
   claim identical(db, State { ..old db, shelf_records: db.shelf_records })
 
   access.check_may_record_shelves(user)
-  next = db.shelves_of(round)
-  if round.shelves <= shelf < next { return }
+  next = db.current_shelves(round)
+  if round.first_shelves <= shelf < next { return }
   if next >= frame.most_shelves {
     fail calls.invalid("A frame has {frame.most_shelves} shelves at most.")
   }
@@ -61,27 +61,33 @@ export mutation record_shelf(user: User, edit db: State, now: Now, round: Round,
 // This names the shelf too, so that two records of one removal don't take off two.
 export mutation take_off_shelf(user: User, edit db: State, now: Now, round: Round, shelf: Int) {
   // That shelf has then gone, and no other has. Nothing else changes.
-  claim if succeeds { db.shelves_of(round) == min(old db.shelves_of(round), shelf) }
-  claim if succeeds { db.shelves_of(round) >= old db.shelves_of(round) - 1 }
+  claim if succeeds {
+    db.current_shelves(round) == min(old db.current_shelves(round), shelf)
+  }
+
+  claim if succeeds {
+    db.current_shelves(round) >= old db.current_shelves(round) - 1
+  }
+
   claim identical(db, State { ..old db, shelf_records: db.shelf_records })
 
   // A sorting lead isn't refused an empty, added shelf at the bottom, short of the day's limit.
   claim if roles.with_rank(user.role) is :sorting_lead
-      and round.shelves <= shelf == old db.shelves_of(round) - 1
+      and round.first_shelves <= shelf == old db.current_shelves(round) - 1
       and old db.is_bottom_shelf_empty(round, calendar.today(now))
       and old db.recent_shelf_records(user.id, now) < 300 {
     succeeds
   }
 
   access.check_may_record_shelves(user)
-  if shelf < round.shelves {
+  if shelf < round.first_shelves {
     fail calls.invalid(
       "Only an added shelf can be taken off, and not one that the frame began with."
     )
   }
 
-  bottom = db.shelves_of(round) - 1
-  was_fitted = state.frame_heights(round, db.shelf_records_of(round)).any(it => it > shelf)
+  bottom = db.current_shelves(round) - 1
+  was_fitted = state.shelf_counts(round, db.shelf_records_of(round)).any(it => it > shelf)
   if shelf > bottom and was_fitted { return }
   if shelf != bottom {
     fail calls.invalid("{round.title()}'s bottom shelf is {frame.shelf_name(bottom)}.")
@@ -100,7 +106,7 @@ fn removal_obstacle(db: State, user: User, round: Round, today: Date) -> Text? {
     (result is none) == db.is_bottom_shelf_empty(round, today)
   }
 
-  bottom = db.shelves_of(round) - 1
+  bottom = db.current_shelves(round) - 1
   (name, slots_left) = (frame.shelf_name(bottom), frame.capacity(bottom))
   editions = db.editions_of(round)
   if edition.from_day(editions, today).first_where(it => it.walk.size > slots_left) is some(full) {

@@ -6,6 +6,8 @@ part rules
 part saved_moves
 part saved_rounds
 part schedule
+part shelf_days
+part shelf_proofs
 part shelf_records
 
 import time { Date }

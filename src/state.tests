@@ -123,11 +123,11 @@ test "a frame may be full, but no fuller" {
 
 test "a walk only counts on shelves that it was approved with, and that have been fitted" {
   var db = State {}
-  (fitted, shelf_records) = (each(0, 1), each(0, 1))
+  (fitted, shelf_record_count) = (each(0, 1), each(0, 1))
   walk = opening_walk(:riverside) + opening_walk(:orchards)[..15]
-  db.editions.put(3, [Edition { move_id: "m", starts_on: march(15), walk, shelf_records }])
+  db.editions.put(3, [Edition { move_id: "m", starts_on: march(15), walk, shelf_record_count }])
   db.shelf_records.put(3, List.filled(fitted, ShelfRecord { user_id: "lena", at }))
-  expect db.do_editions_fit() == (fitted == 1 and shelf_records == 1)
+  expect db.do_editions_fit() == (fitted == 1 and shelf_record_count == 1)
 }
 
 // The rule that someone breaks by saving these for Riverside, which has six shelves and `had` more.
@@ -188,7 +188,11 @@ fn office_with_loan(count: Int, labelled: Int) -> State {
     )
     made = Edition { move_id: id, starts_on: march(day), walk: giver[lent..] }
     db.add_edition(:orchards, made)
-    db.add_edition(:riverside, Edition { ..made, walk: receiver + giver[..lent], shelf_records: 1 })
+    db.add_edition(:riverside, Edition {
+      ..made,
+      walk: receiver + giver[..lent],
+      shelf_record_count: 1,
+    })
   }
 
   db
@@ -629,7 +633,7 @@ test "an approval adds just the houses that were signed for, and a move adds non
     Edition { ..edition, new_houses: doors(:water, 1, 9) },
     Edition { ..edition, walk: edition.walk.reversed() },
     Edition { ..edition, starts_on: march(16) },
-    Edition { ..edition, shelf_records: 1 },
+    Edition { ..edition, shelf_record_count: 1 },
   ] {
     broken = broken_rule(office_with(new_houses(2)), "sam", :supervisor, db => {
       db.save_move("m", new_houses(3))
