@@ -64,6 +64,8 @@ fn State.pass_stretch(edit self, id: Str, approved: Move, from: Round) {
     @final_walk(from).size <= frame.capacity(@current_shelves(from))
   }
 
+  spec doors = proposal.stretch.walked(placement.is_reversed)
+  prove doors.all(door => @final_walk(from).has(door))
   prove 1 <= walks.giver.size <= @final_walk(from).size
   prove if @is_valid() {
     1 <= walks.receiver.size <= frame.capacity(@current_shelves(to))
@@ -71,6 +73,18 @@ fn State.pass_stretch(edit self, id: Str, approved: Move, from: Round) {
 
   @add_edition(from, @edition_for(from, id, approved, walks.giver))
   @add_edition(to, @edition_for(to, id, approved, walks.receiver))
+  prove ends_with(self, from, Edition {
+    move_id: id,
+    starts_on: proposal.starts_on,
+    walk: walks.giver,
+  })
+
+  prove ends_with(self, to, Edition {
+    move_id: id,
+    starts_on: proposal.starts_on,
+    walk: walks.receiver,
+  })
+
   prove if old @is_valid() { do_rounds_always_fit(@editions, @shelf_records) }
   prove every day: Date {
     every address: Address {
