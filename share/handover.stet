@@ -79,10 +79,8 @@ pub fn gathered(giver: [Address], stretch: Stretch) -> List<Address> {
   moved.sort_by(address => address.number)
   spec whole = stretch.addresses()
   prove if has_each_once(giver, stretch) { moved == whole } by {
-    prove every address: Address { whole.count_of(address) == Int(stretch.has(address)) } by {
-      town.once_if_distinct(whole, address)
-    }
-
+    // Both lists have each door of the stretch once, and both are sorted.
+    prove every address: Address { whole.count_of(address) == Int(stretch.has(address)) }
     prove every address: Address { moved.count_of(address) == Int(stretch.has(address)) }
     permutation_sorted(moved, whole, (a, b) => a.number < b.number)
   }

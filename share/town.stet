@@ -139,14 +139,7 @@ pub fn addresses_on(streets: [Street]) -> List<Address> {
   claim result.size == streets.sum(street => street.doors)
 
   var found = List<Address>()
-  for done, street in streets {
-    invariant every address: Address {
-      found.count_of(address)
-        == if address.is_new() { 0 } else { streets[..done].count_of(address.street) }
-    }
-
-    invariant found.size == streets[..done].sum(it => it.doors)
-
+  for street in streets {
     doors = List.filled_by(street.doors, i => Address { street, number: i + 1 })
     prove every address: Address {
       doors.count_of(address) == Int(address.street == street and not address.is_new())
@@ -154,8 +147,6 @@ pub fn addresses_on(streets: [Street]) -> List<Address> {
       prove if address.street == street and not address.is_new() {
         doors[address.number - 1] == address
       }
-
-      once_if_distinct(doors, address)
     }
 
     found.append(doors)

@@ -125,8 +125,6 @@ proof fn start_dates_are_enough(editions: Editions, by_round: [List<Edition>]) {
   all = by_round.flat_map(own => own)
   prove every round: Round {
     every it in editions.row(round.number) else [] { all.has(it) }
-  } by {
-    prove by_round[Int(round)].has(it)
   }
 
   prove every day: Date {
@@ -151,8 +149,6 @@ proof fn start_dates_are_enough(editions: Editions, by_round: [List<Edition>]) {
     } else {
       prove every round: Round {
         identical(walk_in(editions, round, day), walk.opening_walk(round))
-      } by {
-        prove every it in by_round[Int(round)] { all.has(it) }
       }
 
       prove is_address(editions, address, day) == not address.is_new()

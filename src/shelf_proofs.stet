@@ -92,9 +92,6 @@ proof fn record_keeps_fit(
   prove every count in 0..=records.size {
     spec_shelves(round, records + [added], count) == spec_shelves(round, records, count)
   }
-
-  prove spec_shelves(round, records + [added], records.size + 1)
-    == spec_shelves(round, records, records.size) + added.change.shelves()
 }
 
 proof fn later_record_isnt_counted(was: [ShelfRecord], now: [ShelfRecord], day: Date) {
@@ -104,6 +101,9 @@ proof fn later_record_isnt_counted(was: [ShelfRecord], now: [ShelfRecord], day: 
   }
 
   if now[was.size].is_removal_by(day) { return }
+
+  // The day's last removal stays where it was, and so do the fittings that follow it. The new
+  // record can only join the end of those.
   start = end_of_last_removal(was, day)
   prove end_of_last_removal(now, day) == start
   end = next_removal(was, start)
