@@ -71,19 +71,17 @@ fn State.pass_stretch(edit self, id: Str, approved: Move, from: Round) {
     1 <= walks.receiver.size <= frame.capacity(@current_shelves(to))
   }
 
-  @add_edition(from, @edition_for(from, id, approved, walks.giver))
-  @add_edition(to, @edition_for(to, id, approved, walks.receiver))
-  prove ends_with(self, from, Edition {
-    move_id: id,
-    starts_on: proposal.starts_on,
-    walk: walks.giver,
-  })
+  shorter = @edition_for(from, id, approved, walks.giver)
+  longer = @edition_for(to, id, approved, walks.receiver)
+  @add_edition(from, shorter)
+  @add_edition(to, longer)
 
-  prove ends_with(self, to, Edition {
-    move_id: id,
-    starts_on: proposal.starts_on,
-    walk: walks.receiver,
-  })
+  // Each round now ends with its own new edition, as `is_carried_out` asks.
+  prove identical(@editions_of(from).last(), shorter)
+  prove identical(@editions_of(to).last(), longer)
+  spec bare = Edition { move_id: id, starts_on: proposal.starts_on, walk: [] }
+  prove ends_with(self, from, Edition { ..bare, walk: walks.giver })
+  prove ends_with(self, to, Edition { ..bare, walk: walks.receiver })
 
   prove if old @is_valid() { do_rounds_always_fit(@editions, @shelf_records) }
   prove every day: Date {
