@@ -74,10 +74,12 @@ fn State.pass_stretch(edit self, id: Str, approved: Move, from: Round) {
   shorter = @edition_for(from, id, approved, walks.giver)
   longer = @edition_for(to, id, approved, walks.receiver)
   @add_edition(from, shorter)
+  spec givers = @editions_of(from)
+  prove identical(givers.last(), shorter)
   @add_edition(to, longer)
 
   // Each round now ends with its own new edition, as `is_carried_out` asks.
-  prove identical(@editions_of(from).last(), shorter)
+  prove identical(@editions_of(from), givers)
   prove identical(@editions_of(to).last(), longer)
   spec bare = Edition { move_id: id, starts_on: proposal.starts_on, walk: [] }
   prove ends_with(self, from, Edition { ..bare, walk: walks.giver })
